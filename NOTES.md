@@ -1,0 +1,39 @@
+# Notes
+
+## Open questions
+The brief is silent on these. Each says what the app does today.
+
+- **May a rate ever go up?** No. "Earlier periods are worth more" is taken strictly: a new period lowers at least one rate and raises none. So a kind that was undervalued at first can only catch up by lowering the others.
+- **Who says that a repayment happened?** Two people: whoever was paid, and another founder. So nobody can be bought out against their will, and someone who has left has to stay on as an observer to confirm theirs.
+- **What is equipment worth?** What renting it for those days would have cost. It stays the lender's.
+- **Does someone who leaves keep their points?** Yes. There's no vesting.
+
+## Rules that always hold
+
+### Who may see and do what
+- Nobody joins without an invitation from the lead founder, and a visitor sees nothing.
+- An **observer**, such as an adviser or a former founder, sees the split, the rates and who is on the team. They see no entries but their own, and all that they can do is confirm or turn down a repayment to themselves.
+- A **founder** also sees every entry, logs their own, vouches for or questions the others', and records repayments.
+- The **lead founder** is a founder who also sets the rates and the company's details, invites people and gives out roles. Only a lead sees email addresses.
+
+### Entries
+- Nobody vouches for their own entry, not even the lead.
+- An entry that nobody has vouched for earns nothing.
+- A vouched entry earns its amount times the rate of the period in which it was put in, however late it's logged or vouched for.
+- Nobody logs, edits or deletes an entry for someone else.
+- A vouch is for the entry as it stood. Changing the entry takes the vouch away.
+- Whoever vouched can take it back for 24 hours. After that, nobody can take points from you without your agreement.
+- Nobody logs a day that hasn't come.
+- The history of who did what is never rewritten.
+
+### Repayments
+- Repaying part of an entry removes exactly that fraction of the points that it first earned.
+- Nobody is repaid more than they put in, or for an entry that isn't vouched for.
+- A repayment counts once two people agree on it, one of whom is the person who was paid.
+- A confirmed repayment is never changed or removed, and nor is the entry that it repays.
+- A preview changes nothing.
+
+### Rates
+- New rates never change what was put in during an earlier period.
+- No kind of contribution earns more in a later period than in an earlier one.
+- Once anything has been logged, a period that has begun can't be changed or removed, and a new one begins tomorrow or later.
