@@ -1,0 +1,33 @@
+// The company's name, currency and time zone, which the lead founder sets.
+import calls { Edit }
+import time
+import tzdata
+import server/backend { Now, Staff, User }
+import ../share/company { Company }
+import ./roles { Role }
+import ./state { State }
+
+// What every screen needs to know about the company and whoever is looking.
+pub data Context { company: Company, today: time.Date, my_name: Text, my_role: Role }
+
+export query context(user: User, db: State, now: Now) -> Context {
+  Context {
+    company: db.company,
+    today: db.today(now),
+    my_name: db.name_of(user.id),
+    my_role: roles.with_rank(user.role),
+  }
+}
+
+export query time_zones(_: Staff) -> List<Text> { tzdata.names() }
+
+// allow(mass-assignment): the lead sets every field of the company.
+export mutation save(_: Staff, edit db: State, change: Edit<Company>) -> Company {
+  details = change.over(db.company)
+  if tzdata.load(details.time_zone) is none {
+    fail calls.invalid("Choose a time zone from the list.", field: "time_zone")
+  }
+
+  db.company = details
+  details
+}
