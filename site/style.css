@@ -5,6 +5,7 @@
 
 .measure { max-width: 36rem }
 .columns { align-items: start }
+.fields { display: grid; grid-template-columns: repeat(auto-fit, minmax(9rem, 1fr)); gap: 1rem }
 form.card > h2 { margin: 0 }
 
 .me { flex-wrap: nowrap; justify-content: space-between }

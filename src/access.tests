@@ -9,7 +9,7 @@ import ./people { invited }
 // or change what's another's.
 test "each route keeps people apart" with scenarios {
   set_time_limit(5m)
-  access_test.run(play, set_up_users, [:shared("/_calls/reset/*"), :shared("/_calls/people/list")])
+  access_test.run(play, set_up_users, [:shared("/_calls/reset/*"), :shared("/_calls/people/list /_calls/periods/list")])
 }
 
 // This plays a scene twice, changing only a secret, and fails if any route then sends an outsider
@@ -37,6 +37,7 @@ fn set_up_users(name: Str) -> Customer {
     staff: [copy lead],
     staff_only: [
       "/_calls/people/* except /_calls/people/list",
+      "/_calls/periods/* except /_calls/periods/list",
       "/_calls/workspace/* except /_calls/workspace/context",
     ],
     refused: [(signed_out, "/_calls/workspace/context")],

@@ -8,7 +8,7 @@ pub State is saved_state.Stored {
   staff_role = Role.lead.rank()
 
   fn rules(before: State, after: State, edit tx: saved_state.Tx) {
-    State { company: details, names } = after
+    State { company: details, schedule, names } = after
     is_lead = roles.is_lead(tx.role)
 
     only_own_name = names.all_changes(before.names, (id, _, _) => id == tx.user_id)
@@ -17,5 +17,8 @@ pub State is saved_state.Stored {
     kept_company =
       tx.keeps_rule("only a lead describes the company", is_lead or details == before.company)
     proved require kept_company
+
+    kept_rates = tx.keeps_rule("only a lead sets the rates", is_lead or schedule == before.schedule)
+    proved require kept_rates
   }
 }

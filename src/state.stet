@@ -8,6 +8,7 @@ import server/members
 import server/saved_state
 import server/store
 import ../share/company { Company }
+import ../share/rates { Schedule }
 import ./roles { Role }
 
 pub type UserName = Text
@@ -15,6 +16,7 @@ pub type UserName = Text
 
 pub type State {
   pub company: Company = company.unnamed,
+  pub schedule: Schedule = [],
   pub names: store.Table<Text, UserName> = store.Table(),  // by account id
 }
 

@@ -1,5 +1,6 @@
 // These tests break each rule on purpose. The mutations never do, so nothing else would notice if
 // one were weakened or removed.
+import ../share/rates { garage }
 
 table rank_of(user_id: Str) -> Int {
   "ada"  => Role.lead.rank()
@@ -26,4 +27,9 @@ test "only a lead describes the company" {
   expect broken_rule(State {}, "ada", db => db.company.name = "Halo") == ""
   expect broken_rule(State {}, "bo", db => db.company.name = "Halo")
     == "only a lead describes the company"
+}
+
+test "only a lead sets the rates" {
+  expect broken_rule(State {}, "ada", db => db.schedule = [garage()]) == ""
+  expect broken_rule(State {}, "bo", db => db.schedule = [garage()]) == "only a lead sets the rates"
 }

@@ -5,6 +5,7 @@ import ./layout { Layout }
 import ./account_screen
 import ./company_screen
 import ./overview_screen
+import ./rates_screen
 import ./reset_screens
 import ./sign_in { Welcome }
 import ./team_screen

@@ -36,6 +36,9 @@ pub view Shell(children: view()) in Layout {
       <a class="brand" href="/"><Icon name={icons.radar}/>{@context.company.name}</a>
       <nav>
         <a href="/" aria-current={current("")}><Icon name={icons.chart_area}/>"Overview"</a>
+        <a href="/rates" aria-current={current("rates")}>
+          <Icon name={icons.trending_down}/>"Rates"
+        </a>
         <a href="/team" aria-current={current("team")}><Icon name={icons.users}/>"Team"</a>
       </nav>
       <div class="row me">
