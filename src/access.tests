@@ -2,14 +2,19 @@ import server/access_test { Customer }
 import server/scenarios { anonymous }
 import server/two_worlds
 import ./account { signed_in }
+import ./entries { put_in }
 import ./main { play }
 import ./people { invited }
+import ./periods { lead_with_rates }
 
 // This finds each export by itself, and fails if someone can use what isn't for their role, or see
 // or change what's another's.
 test "each route keeps people apart" with scenarios {
   set_time_limit(5m)
-  access_test.run(play, set_up_users, [:shared("/_calls/reset/*"), :shared("/_calls/people/list /_calls/periods/list")])
+  access_test.run(play_with_rates, set_up_users, [
+    :shared("/_calls/reset/*"),
+    :shared("/_calls/people/list /_calls/periods/list"),
+  ])
 }
 
 // This plays a scene twice, changing only a secret, and fails if any route then sends an outsider
@@ -17,7 +22,8 @@ test "each route keeps people apart" with scenarios {
 test "only a lead can tell what someone's email address is" with scenarios {
   set_time_limit(5m)
   two_worlds.run(play, worlds => {
-    (ada, (bo, _)) = (signed_in("ada"), invited("Bo"))
+    (ada, (bo, _)) = (lead_with_rates(), invited("Bo"))
+    _ = bo.send(Server.entries.log(put_in(:hours, 8, "2027-02-01")))
     _ = worlds.secretly_either(
       owner: ada,
       outsiders: [bo, anonymous()],
@@ -27,20 +33,34 @@ test "only a lead can tell what someone's email address is" with scenarios {
   })
 }
 
-// This is called for each of two founders, on one server.
+fn play_with_rates(scene: fn()) {
+  play(() => {
+    _ = lead_with_rates()
+    scene()
+  })
+}
+
+// This is called twice, on one server. Founders share everything, so the people to keep apart are
+// observers. Each of these was a founder, and has an entry from then.
 fn set_up_users(name: Str) -> Customer {
-  ((founder, _), (signed_out, _), lead) = (invited(name), invited("old-{name}"), signed_in("ada"))
+  lead = signed_in("ada")
+  ((observer, observer_id), (founder, _)) = (invited(name), invited("founder-{name}"))
+  _ = observer.send(Server.entries.log(put_in(:hours, 8, "2027-02-01", "{name}'s hours")))
+  lead.send(Server.people.set_role(observer_id, :observer))
+
+  ((signed_out, _), (leaver, leaver_id)) = (invited("old-{name}"), invited("left-{name}"))
   expect signed_out.post("/_calls/sign_out", "").status() == 204
-  (leaver, leaver_id) = invited("left-{name}")
   Customer {
-    people: [founder],
-    staff: [copy lead],
-    staff_only: [
-      "/_calls/people/* except /_calls/people/list",
-      "/_calls/periods/* except /_calls/periods/list",
-      "/_calls/workspace/* except /_calls/workspace/context",
-    ],
-    refused: [(signed_out, "/_calls/workspace/context")],
+    people: [observer],
+    staff: [copy lead, copy founder],
+    staff_only: [only_for_leads, "/_calls/entries/log"],
+    refused: [(signed_out, "/_calls/workspace/context"), (founder, only_for_leads)],
     leavers: [(leaver, lead.new_call(Server.people.set_disabled(leaver_id, true)))],
   }
 }
+
+// What others may use follows `except`, so that a route that's added later is tested too.
+const only_for_leads = """
+  /_calls/people/* /_calls/periods/* /_calls/workspace/*
+  except /_calls/people/list /_calls/periods/list /_calls/workspace/context
+  """

@@ -8,7 +8,7 @@ pub State is saved_state.Stored {
   staff_role = Role.lead.rank()
 
   fn rules(before: State, after: State, edit tx: saved_state.Tx) {
-    State { company: details, schedule, names } = after
+    State { company: details, schedule, names, entries: _ } = after
     is_lead = roles.is_lead(tx.role)
 
     only_own_name = names.all_changes(before.names, (id, _, _) => id == tx.user_id)
@@ -20,5 +20,37 @@ pub State is saved_state.Stored {
 
     kept_rates = tx.keeps_rule("only a lead sets the rates", is_lead or schedule == before.schedule)
     proved require kept_rates
+
+    actor = Actor {
+      id: tx.user_id,
+      is_founder: roles.is_founder(tx.role),
+      today: before.today(tx.now),
+    }
+
+    kept_own_entries = tx.keeps_rule(
+      "only its founder logs, edits or deletes an entry",
+      each_entry(before, after, (was, now) => entry_rules.only_its_founder_writes(was, now, actor)),
+    )
+    proved require kept_own_entries
+
+    kept_priced = tx.keeps_rule(
+      "an entry has the rate of its own period",
+      each_entry(
+        before,
+        after,
+        (was, now) => entry_rules.has_its_periods_rate(was, now, actor, schedule),
+      ),
+    )
+    proved require kept_priced
   }
+}
+
+// Whether `rule` is true of each entry that was added, changed or deleted.
+inline fn each_entry(before: State, after: State, rule: fn(Entry?, Entry?) -> Bool) -> Bool {
+  after.entries.all_changes(before.entries, (_, was, now) => rule(opened(was), opened(now)))
+}
+
+fn opened(row: Private<Entry>?) -> Entry? {
+  stored = try row
+  stored.read(private_rows.read_as(stored.owner))
 }

@@ -5,10 +5,13 @@ part rules
 import time
 import tzdata
 import server/members
+import server/private_rows { Private }
 import server/saved_state
 import server/store
 import ../share/company { Company }
 import ../share/rates { Schedule }
+import ./entry { Entry }
+import ./entry_rules { Actor }
 import ./roles { Role }
 
 pub type UserName = Text
@@ -18,6 +21,9 @@ pub type State {
   pub company: Company = company.unnamed,
   pub schedule: Schedule = [],
   pub names: store.Table<Text, UserName> = store.Table(),  // by account id
+
+  // By id. Each row's owner is its founder, and only access.stet can look inside.
+  pub entries: store.Table<Text, Private<Entry>> = store.Table(),
 }
 
 pub State is store.Tables
@@ -34,6 +40,14 @@ pub const store_options: saved_state.Options = saved_state.Options {
 }
 
 pub fn State.name_of(self, id: Str) -> Text { @names.get(id) else "" }
+
+pub fn State.add_entry(edit self, id: Str, added: Entry) {
+  @entries.insert(id, Private(added.founder_id, added))
+}
+
+pub fn State.save_entry(edit self, id: Str, saved: Entry) {
+  @entries.put(id, Private(saved.founder_id, Entry { ..saved, revision: saved.revision + 1 }))
+}
 
 // The date where the company is.
 pub fn State.today(self, now: Moment) -> time.Date { date_in(@company.time_zone, now) }

@@ -1,6 +1,7 @@
 // These tests break each rule on purpose. The mutations never do, so nothing else would notice if
 // one were weakened or removed.
-import ../share/rates { garage }
+import ../share/rates { date, garage, prototype }
+import ./entries { put_in }
 
 table rank_of(user_id: Str) -> Int {
   "ada"  => Role.lead.rank()
@@ -32,4 +33,52 @@ test "only a lead describes the company" {
 test "only a lead sets the rates" {
   expect broken_rule(State {}, "ada", db => db.schedule = [garage()]) == ""
   expect broken_rule(State {}, "bo", db => db.schedule = [garage()]) == "only a lead sets the rates"
+}
+
+// Bo has logged ten hours in the garage.
+fn bos_hours() -> Entry {
+  Entry { founder_id: "bo", contribution: put_in(:hours, 10, "2026-10-01"), rate: 100 }
+}
+
+// Returns the rule that stops `user_id` from changing an entry from `was` to `now`, or "".
+fn entry_rule(user_id: Str, was: Entry?, now: Entry?) -> Text {
+  var before = State { schedule: [garage(), prototype()] }
+  if was is some(first) { before.save_entry("1", first) }
+  broken_rule(before, user_id, db => {
+    if now is some(second) { db.save_entry("1", second) } else { db.entries.remove("1") }
+  })
+}
+
+test "only its founder logs, edits or deletes an entry" {
+  (was, now) = each<(Entry?, Entry?)>(
+    (none, some(bos_hours())),
+    (
+      some(bos_hours()),
+      some(Entry { ..bos_hours(), contribution: put_in(:hours, 1, "2026-10-01") }),
+    ),
+    (some(bos_hours()), none),
+  )
+  expect entry_rule("bo", was, now) == ""
+  expect entry_rule(each("ada", "cy"), was, now)
+    == "only its founder logs, edits or deletes an entry"
+}
+
+test "an entry can't be given away, or logged by an observer" {
+  rule = "only its founder logs, edits or deletes an entry"
+  expect entry_rule(each("bo", "cy"), bos_hours(), Entry { ..bos_hours(), founder_id: "cy" })
+    == rule
+  expect entry_rule("olga", none, Entry { ..bos_hours(), founder_id: "olga" }) == rule
+}
+
+test "an entry has the rate of its own period" {
+  var wrong = bos_hours()
+  match each(0..4) {
+    0 => wrong.rate = 60
+    1 => wrong.contribution.day = date("2027-01-01")
+    2 => wrong.contribution.until = date("2027-01-01")
+    else => wrong = Entry { ..wrong, contribution: put_in(:hours, 1, "2027-03-02"), rate: 60 }
+  }
+
+  expect entry_rule("bo", each<Entry?>(none, some(bos_hours())), wrong)
+    == "an entry has the rate of its own period"
 }
