@@ -36,4 +36,9 @@ The brief is silent on these. Each says what the app does today.
 ### Rates
 - New rates never change what was put in during an earlier period.
 - No kind of contribution earns more in a later period than in an earlier one.
-- Once anything has been logged, a period that has begun can't be changed or removed, and a new one begins tomorrow or later.
+- While the ledger has any entry, a period that has begun can't be changed or removed, and a new one begins tomorrow or later. Before that, the lead can write down past periods.
+
+## Other rules
+- "Today" is the date in the company's time zone. While the ledger has any entry, the currency is fixed, and the zone can't be moved to one where it's still yesterday.
+- An entry covers one day or a run of days, all in one period, and can't have more than 24 hours for each of them.
+- An amount is from 0.01 to 1,000,000, and a rate from 0 to 10,000, each with two decimals.

@@ -5,7 +5,7 @@ import ./account { signed_in }
 import ./entries { put_in }
 import ./main { play }
 import ./people { invited }
-import ./periods { lead_with_rates }
+import ./periods { lead_with_rates, pilot }
 
 // This finds each export by itself, and fails if someone can use what isn't for their role, or see
 // or change what's another's.
@@ -24,6 +24,7 @@ test "only a lead can tell what someone's email address is" with scenarios {
   two_worlds.run(play, worlds => {
     (ada, (bo, _)) = (lead_with_rates(), invited("Bo"))
     _ = bo.send(Server.entries.log(put_in(:hours, 8, "2027-02-01")))
+    ada.send(Server.periods.add(pilot("2027-06-01")))
     _ = worlds.secretly_either(
       owner: ada,
       outsiders: [bo, anonymous()],

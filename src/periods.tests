@@ -1,7 +1,8 @@
 import test_tabs { css }
-import server/scenarios { TestClient }
+import server/scenarios { TestClient, wait }
 import ../share/rates { Rates, date, garage, prototype }
 import ./account { signed_in }
+import ./entries { details, put_in }
 import ./main { play }
 import ./people { invited }
 
@@ -74,4 +75,40 @@ test "the lead adds, changes and removes a period" with scenarios, test_tabs {
     tab.click("Remove")
     expect tab.texts(css(".period h2")) == ["Garage", "Prototype"]
   })
+}
+
+test "once something is logged, only periods that haven't begun can change"
+    with scenarios, test_tabs {
+  play(() => {
+    ada = lead_with_rates()
+    _ = ada.send(Server.entries.log(put_in(:hours, 10, "2026-10-01")))
+    cheaper = Edit.of(prototype(), Period { ..prototype(), rates: pilot("2027-01-01").rates })
+    expect ada.send(Server.periods.change(prototype().starts, cheaper)) fails e and is_fixed(e)
+    expect ada.send(Server.periods.remove(Seen.of(prototype()))) fails e and is_fixed(e)
+    expect ada.send(Server.periods.add(pilot(each("2027-02-01", "2027-03-01")))) fails e
+      and is_fixed(e)
+
+    ada.send(Server.periods.add(pilot("2027-03-02")))
+    tab = ada.open_tab("/rates")
+    expect tab.texts(css(".period .fixed")) == ["Fixed", "Fixed"] and tab.is_enabled("Edit Pilot")
+  })
+}
+
+test "new rates leave earlier days alone, and are fixed when their day comes" with scenarios {
+  play(() => {
+    ada = lead_with_rates()
+    logged_before = ada.send(Server.entries.log(put_in(:hours, 10, "2027-03-01")))
+    ada.send(Server.periods.add(pilot("2027-03-02")))
+    wait(15h)
+    expect ada.send(Server.periods.remove(Seen.of(pilot("2027-03-02")))) fails e and is_fixed(e)
+
+    logged_after = ada.send(Server.entries.log(put_in(:hours, 10, "2027-03-01")))
+    in_pilot = ada.send(Server.entries.log(put_in(:hours, 10, "2027-03-02")))
+    expect [logged_before, logged_after, in_pilot].map(id => "{details(ada, id).worth}")
+      == ["600.0000", "600.0000", "400.0000"]
+  })
+}
+
+fn is_fixed(error: calls.CallError) -> Bool {
+  error.message.contains("rates up to today are fixed")
 }

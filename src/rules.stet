@@ -21,11 +21,26 @@ pub State is saved_state.Stored {
     kept_rates = tx.keeps_rule("only a lead sets the rates", is_lead or schedule == before.schedule)
     proved require kept_rates
 
-    actor = Actor {
-      id: tx.user_id,
-      is_founder: roles.is_founder(tx.role),
-      today: before.today(tx.now),
-    }
+    today = before.today(tx.now)
+    is_blank = not before.has_entries()
+    kept_past = tx.keeps_rule(
+      "the rates up to today never change",
+      is_blank or rates.begun_by(schedule, today) == rates.begun_by(before.schedule, today),
+    )
+    proved require kept_past
+
+    // Otherwise a lead could reopen today's rates by moving the company west.
+    kept_calendar =
+      tx.keeps_rule("the date never goes back", is_blank or after.today(tx.now) >= today)
+    proved require kept_calendar
+
+    kept_currency = tx.keeps_rule(
+      "amounts stay in their currency",
+      is_blank or details.currency == before.company.currency,
+    )
+    proved require kept_currency
+
+    actor = Actor { id: tx.user_id, is_founder: roles.is_founder(tx.role), today }
 
     kept_own_entries = tx.keeps_rule(
       "only its founder logs, edits or deletes an entry",

@@ -41,6 +41,8 @@ pub const store_options: saved_state.Options = saved_state.Options {
 
 pub fn State.name_of(self, id: Str) -> Text { @names.get(id) else "" }
 
+pub fn State.has_entries(self) -> Bool { @entries.size() > 0 }
+
 pub fn State.add_entry(edit self, id: Str, added: Entry) {
   @entries.insert(id, Private(added.founder_id, added))
 }

@@ -2,6 +2,7 @@
 // one were weakened or removed.
 import ../share/rates { date, garage, prototype }
 import ./entries { put_in }
+import ./periods { pilot }
 
 table rank_of(user_id: Str) -> Int {
   "ada"  => Role.lead.rank()
@@ -81,4 +82,27 @@ test "an entry has the rate of its own period" {
 
   expect entry_rule("bo", each<Entry?>(none, some(bos_hours())), wrong)
     == "an entry has the rate of its own period"
+}
+
+fn with_an_entry() -> State {
+  var sample = State { schedule: [garage(), prototype()] }
+  sample.add_entry("1", bos_hours())
+  sample
+}
+
+test "the rates up to today never change" {
+  rule = "the rates up to today never change"
+  with_pilot_tomorrow = [garage(), prototype(), pilot("2027-03-02")]
+  expect broken_rule(with_an_entry(), "ada", db => db.schedule = with_pilot_tomorrow) == ""
+  expect broken_rule(with_an_entry(), "ada", db => db.schedule = [
+    garage(), prototype(), pilot("2027-03-01"),
+  ]) == rule
+  expect broken_rule(with_an_entry(), "ada", db => db.schedule = [garage()]) == rule
+}
+
+test "the date never goes back, and amounts stay in their currency" {
+  expect broken_rule(with_an_entry(), "ada", db => db.company.time_zone = "Pacific/Honolulu")
+    == "the date never goes back"
+  expect broken_rule(with_an_entry(), "ada", db => db.company.currency = :eur)
+    == "amounts stay in their currency"
 }

@@ -8,7 +8,13 @@ import ./roles { Role }
 import ./state { State }
 
 // What every screen needs to know about the company and whoever is looking.
-pub data Context { company: Company, today: time.Date, my_name: Text, my_role: Role }
+pub data Context {
+  company: Company,
+  today: time.Date,
+  my_name: Text,
+  my_role: Role,
+  has_entries: Bool,
+}
 
 export query context(user: User, db: State, now: Now) -> Context {
   Context {
@@ -16,16 +22,31 @@ export query context(user: User, db: State, now: Now) -> Context {
     today: db.today(now),
     my_name: db.name_of(user.id),
     my_role: roles.with_rank(user.role),
+    has_entries: db.has_entries(),
   }
 }
 
 export query time_zones(_: Staff) -> List<Text> { tzdata.names() }
 
 // allow(mass-assignment): the lead sets every field of the company.
-export mutation save(_: Staff, edit db: State, change: Edit<Company>) -> Company {
+export mutation save(_: Staff, edit db: State, now: Now, change: Edit<Company>) -> Company {
   details = change.over(db.company)
   if tzdata.load(details.time_zone) is none {
     fail calls.invalid("Choose a time zone from the list.", field: "time_zone")
+  }
+
+  if db.has_entries() and details.currency != db.company.currency {
+    fail calls.invalid(
+      "Amounts have already been logged in {db.company.currency.code}.",
+      field: "currency",
+    )
+  }
+
+  if db.has_entries() and state.date_in(details.time_zone, now) < db.today(now) {
+    fail calls.invalid(
+      "It's still yesterday there. Try again once today has begun.",
+      field: "time_zone",
+    )
   }
 
   db.company = details

@@ -1,8 +1,10 @@
 import test_tabs
 import server/scenarios { TestClient, anonymous }
 import ./account { signed_in }
+import ./entries { put_in }
 import ./main { play }
 import ./people { invited }
+import ./periods { lead_with_rates }
 
 pub fn describe_company(lead: TestClient, details: Company) {
   saved = lead.send(Server.workspace.context()).company
@@ -27,5 +29,19 @@ test "only the lead describes the company, and only with a real time zone" with 
     expect describe_company(invited("Bo").0, details) fails e and e.kind is :forbidden
     expect describe_company(signed_in("ada"), details) fails e and e.field == "time_zone"
     expect anonymous().send(Server.workspace.context()) fails e and e.kind is :signed_out
+  })
+}
+
+test "once something is logged, the currency stays and the date can't go back" with scenarios {
+  play(() => {
+    ada = lead_with_rates()
+    _ = ada.send(Server.entries.log(put_in(:spending, 10, "2027-03-01")))
+    expect describe_company(ada, Company { name: "Halo", currency: :eur, time_zone: "UTC" }) fails e
+      and e.message == "Amounts have already been logged in USD."
+
+    in_hawaii = Company { name: "Halo", currency: :usd, time_zone: "Pacific/Honolulu" }
+    expect describe_company(ada, in_hawaii) fails e and e.message.contains("still yesterday")
+    scenarios.wait(1h)
+    describe_company(ada, in_hawaii)
   })
 }

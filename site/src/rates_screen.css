@@ -9,3 +9,4 @@
 .actions { justify-content: end; gap: 0; min-width: 5rem }
 .gauge { height: 4px; border-radius: 2px; background: var(--secondary) }
 .gauge > span { display: block; height: 100%; border-radius: inherit; background: var(--primary) }
+.fixed { display: flex; align-items: center; gap: .375rem; font-size: .8125rem }

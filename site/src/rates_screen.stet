@@ -41,6 +41,13 @@ view RatesScreen() at "/rates" in Shell {
         />
       }
     </ol>
+    <p class="muted">
+      if @context.has_entries {
+        "A period is fixed once it has begun, so new rates never change what's already been put in."
+      } else {
+        "Add any past periods now. Once something has been logged, every period that has begun is fixed."
+      }
+    </p>
   } else {
     <p class="empty">
       "There are no rates yet. Nothing can be logged until the lead founder adds the first period."
@@ -88,7 +95,11 @@ view PeriodCard(period: Period, next_starts: Date?, highest: Rates, context: Con
       }
     </dl>
     <div class="row actions">
-      if context.my_role is :lead { <PeriodButtons period={period} context={context}/> }
+      if @has_begun and context.has_entries {
+        <span class="muted fixed"><Icon name={icons.lock}/>"Fixed"</span>
+      } else if context.my_role is :lead {
+        <PeriodButtons period={period} context={context}/>
+      }
     </div>
   </li>
 }
