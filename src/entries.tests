@@ -1,3 +1,4 @@
+import test_tabs { css }
 import server/scenarios { TestClient, anonymous, kill, start }
 import ../share/contribution { Amount }
 import ../share/rates { Kind, date }
@@ -11,6 +12,13 @@ pub fn put_in(kind: Kind, amount: Amount, day: Str, description: Str = "Optics")
 }
 
 pub fn details(reader: TestClient, id: Str) -> EntryDetails { reader.send(Server.entries.one(id)) }
+
+pub fn seen(reader: TestClient, id: Str) -> Seen<Version> { Seen.of(details(reader, id).version) }
+
+pub fn change_amount(founder: TestClient, id: Str, amount: Amount) {
+  saved = details(founder, id).contribution
+  _ = founder.send(Server.entries.change(id, Edit.of(saved, Contribution { ..saved, amount })))
+}
 
 fn refusal(founder: TestClient, logged: Contribution) -> Text {
   _ = founder.send(Server.entries.log(logged)) catch e { return "{e.field else ""}: {e.message}" }
@@ -72,5 +80,58 @@ test "an entry that's sent again after the server is killed is saved once" with 
     kill()
     start([])
     expect same_call.send(logging) == id and details(signed_in("ada"), id).worth == 60
+  })
+}
+
+test "nobody edits or deletes someone else's entry, not even the lead" with scenarios {
+  play(() => {
+    (ada, (bo, _)) = (lead_with_rates(), invited("Bo"))
+    id = bo.send(Server.entries.log(put_in(:hours, 8, "2027-03-01")))
+    expect not details(ada, id).allowed.has(:change)
+    expect change_amount(ada, id, 1) fails e and e.kind is :forbidden
+    expect ada.send(Server.entries.delete(seen(ada, id))) fails e and e.kind is :forbidden
+  })
+}
+
+// ## Through the page
+
+test "a founder sees what an entry is worth, and logs, edits and deletes it"
+    with scenarios, test_tabs {
+  play(() => {
+    tab = lead_with_rates().open_tab("/log")
+    expect tab.value("Date") == "2027-03-01"
+    tab.click("Spending")
+    tab.type("What was it?", "Laser diodes")
+    tab.type("Amount spent (USD)", "412.50")
+    expect tab.texts(css(".estimate > *")) == ["Prototype: 3 points for $1 spent", "1,237.5 points"]
+    tab.click("Log it")
+    expect tab.texts(css(".stats dd"))[..4] == ["$412.50", "× 3", "points for $1 spent", "1,237.5"]
+
+    tab.click("Edit")
+    tab.type("Date", "2026-12-31")
+    tab.click("Save")
+    expect tab.texts(css(".stats dd"))[..4] == ["$412.50", "× 4", "points for $1 spent", "1,650"]
+    expect tab.is_visible("Lead founder · Dec 31, 2026")
+
+    address = tab.address()
+    tab.click("Delete")
+    tab.click("Delete it")
+    expect tab.is_visible("The entry is deleted.")
+    tab.visit(address)
+    expect tab.is_visible("There's no such entry. It may have been deleted.")
+  })
+}
+
+test "a mistake is explained at its field, and what was typed stays" with scenarios, test_tabs {
+  play(() => {
+    tab = lead_with_rates().open_tab("/log")
+    tab.type("What was it?", "Firmware")
+    tab.type("Hours worked", "0")
+    tab.click("Log it")
+    expect tab.texts(css(".field-error")) == ["Enter an amount from 0.01 to 1,000,000."]
+    tab.type("Hours worked", "40")
+    tab.click("Log it")
+    expect tab.has_text(css(".field-error"), "Those dates only have 24 hours.")
+    expect tab.value("What was it?") == "Firmware"
   })
 }

@@ -4,6 +4,8 @@ import site
 import ./layout { Layout }
 import ./account_screen
 import ./company_screen
+import ./entry_forms
+import ./entry_screen
 import ./overview_screen
 import ./rates_screen
 import ./reset_screens

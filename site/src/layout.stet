@@ -36,6 +36,9 @@ pub view Shell(children: view()) in Layout {
       <a class="brand" href="/"><Icon name={icons.radar}/>{@context.company.name}</a>
       <nav>
         <a href="/" aria-current={current("")}><Icon name={icons.chart_area}/>"Overview"</a>
+        if @context.my_role is not :observer {
+          <a href="/log" aria-current={current("log")}><Icon name={icons.circle_plus}/>"Log"</a>
+        }
         <a href="/rates" aria-current={current("rates")}>
           <Icon name={icons.trending_down}/>"Rates"
         </a>

@@ -1,12 +1,34 @@
 // How amounts, points and dates are written on the page.
+import icons
 import locale
 import time { Date }
 import ../../share/company { Currency }
-import ../../share/rates { Kind }
+import ../../share/contribution { Points }
+import ../../share/rates { Hundredths, Kind }
+
+pub table kind(which: Kind) -> Str {
+  :hours     => "Time"
+  :spending  => "Spending"
+  :equipment => "Equipment"
+}
+
+pub fn icon(which: Kind) -> icons.Drawing {
+  match which {
+    :hours => icons.clock
+    :spending => icons.receipt
+    :equipment => icons.microscope
+  }
+}
+
+pub fn amount(which: Kind, value: Hundredths, currency: Currency) -> Text {
+  if which is :hours { "{locale.number(value)} h" } else { locale.money(value, currency.code) }
+}
+
+pub fn points(value: Points) -> Text { locale.number(value, max_decimals: 2) }
 
 // What a rate is for.
-pub fn unit(kind: Kind, currency: Currency) -> Text {
-  match kind {
+pub fn unit(which: Kind, currency: Currency) -> Text {
+  match which {
     :hours => "an hour"
     :spending => "{currency.symbol}1 spent"
     :equipment => "{currency.symbol}1 of rent saved"

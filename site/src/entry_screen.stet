@@ -1,0 +1,76 @@
+// One entry: what it was, what it's worth, and what can be done about it.
+import calls
+import icons { Icon }
+import locale
+import router
+import widgets/dialog
+import widgets/toasts
+import ../../share/company { Currency }
+import ../../src/entries { EntryDetails }
+import ../../src/workspace
+import ./layout { Shell }
+import ./wording
+
+view EntryScreen(id: Text) at "/entries/{id}" in Shell {
+  live entry = await Server.entries.one(id)
+  live context = await Server.workspace.context()
+  live logged = @entry.contribution
+  live currency = @context.company.currency
+
+  <title>{@logged.description}</title>
+  <header>
+    <hgroup>
+      <h1>{@logged.description}</h1>
+      <p>"{@entry.founder} · {wording.days(@logged.day, @logged.last_day())}"</p>
+    </hgroup>
+    <OwnerButtons entry={@entry}/>
+  </header>
+  <Figures entry={@entry} currency={@currency}/>
+  if not @logged.notes.is_blank() { <p class="notes">{@logged.notes}</p> }
+}
+
+view Figures(entry: EntryDetails, currency: Currency) {
+  live kind = entry.contribution.kind
+
+  <dl class="stats">
+    <div>
+      <dt>{wording.kind(@kind)}</dt>
+      <dd>{wording.amount(@kind, entry.contribution.amount, currency)}</dd>
+    </div>
+    <div>
+      <dt>"Rate in {entry.period}"</dt>
+      <dd>"× {locale.number(entry.rate)}"</dd>
+      <dd class="muted">"points for {wording.unit(@kind, currency)}"</dd>
+    </div>
+    <div><dt>"Worth"</dt><dd>{wording.points(entry.worth)}</dd></div>
+  </dl>
+}
+
+view OwnerButtons(entry: EntryDetails) {
+  live decision = calls.deciding_on(entry.version)
+
+  action delete() {
+    skip if running
+
+    question: Text = "Delete “{entry.contribution.description}”?"
+    if await dialog.confirm(
+      question,
+      detail: "Any points that it has earned go with it.",
+      accept: "Delete it",
+      is_destructive: true,
+    ) {
+      await Server.entries.delete(@decision.seen)
+      router.replace("/")
+      toasts.show("The entry is deleted.")
+    }
+  }
+
+  if entry.allowed.has(:change) {
+    <div class="row">
+      <a class="button" href="/entries/{entry.version.id}/edit">
+        <Icon name={icons.pencil}/>"Edit"
+      </a>
+      <button class="ghost" on.click={delete()}><Icon name={icons.trash_2}/>"Delete"</button>
+    </div>
+  }
+}
