@@ -3,7 +3,7 @@
 import calls { Seen }
 import server/backend { User }
 import server/private_rows { Private }
-import ./entry { Entry, Version }
+import ./entry { Entry, time_to_take_back, Version }
 import ./state { State }
 import ./roles
 
@@ -27,31 +27,54 @@ pub fn check_may_log(user: User) {
 }
 
 // `change` is editing or deleting.
-pub type Action = change
+pub type Action = change | vouch | take_back
 
 // Returns why `user` may not do `action` to this entry, or none if they may. The page gets its
 // buttons from this too, so it offers just what the server allows.
-pub fn refusal(user: User, saved: Entry, action: Action) -> Str? {
+pub fn refusal(user: User, now: Moment, saved: Entry, action: Action) -> Str? {
+  // The rules would all hold if every vouch were refused, so this says exactly when one isn't.
+  claim if action is :vouch {
+    (result is none)
+      == (roles.is_founder(user.role) and saved.founder_id != user.id and saved.vouch is none)
+  }
+
   if not roles.is_founder(user.role) { return only_founders }
   is_own = saved.founder_id == user.id
   match action {
-    :change => if is_own { none } else { "Only its own founder can change an entry." }
+    :change if not is_own => "Only its own founder can change an entry."
+    :vouch if is_own => "You can't vouch for your own entry."
+    :vouch if saved.vouch is not none => "Someone has already vouched for this."
+    :take_back => take_back_refusal(user, now, saved)
+    else => none
   }
 }
 
-pub fn allowed(user: User, saved: Entry) -> List<Action> {
-  Action.all.filter(action => refusal(user, saved, action) is none)
+fn take_back_refusal(user: User, now: Moment, saved: Entry) -> Str? {
+  vouch = saved.vouch else return "Nobody is vouching for this entry."
+  if vouch.by != user.id { return "Only whoever vouched can take it back." }
+  if now - vouch.at >= time_to_take_back { return "A vouch can only be taken back for 24 hours." }
+  none
 }
 
-pub fn entry_to(db: State, user: User, id: Str, action: Action) -> Entry {
+pub fn allowed(user: User, now: Moment, saved: Entry) -> List<Action> {
+  Action.all.filter(action => refusal(user, now, saved, action) is none)
+}
+
+pub fn entry_to(db: State, user: User, now: Moment, id: Str, action: Action) -> Entry {
   saved = entry(db, user, id)
-  if refusal(user, saved, action) is some(reason) { fail calls.forbidden(reason) }
+  if refusal(user, now, saved, action) is some(reason) { fail calls.forbidden(reason) }
   saved
 }
 
 // Like `entry_to`, but also refuses if the entry has changed since the user saw it.
-pub fn seen_entry(db: State, user: User, seen: Seen<Version>, action: Action) -> Entry {
-  saved = entry_to(db, user, seen.value.id, action)
+pub fn seen_entry(
+  db: State,
+  user: User,
+  now: Moment,
+  seen: Seen<Version>,
+  action: Action,
+) -> Entry {
+  saved = entry_to(db, user, now, seen.value.id, action)
   seen.check_unchanged(Version { id: seen.value.id, revision: saved.revision })
   saved
 }

@@ -2,10 +2,11 @@ import server/access_test { Customer }
 import server/scenarios { anonymous }
 import server/two_worlds
 import ./account { signed_in }
-import ./entries { put_in }
+import ./entries { put_in, seen }
 import ./main { play }
 import ./people { invited }
 import ./periods { lead_with_rates, pilot }
+import ./vouching { vouched }
 
 // This finds each export by itself, and fails if someone can use what isn't for their role, or see
 // or change what's another's.
@@ -31,6 +32,7 @@ test "only a lead can tell what someone's email address is" with scenarios {
       () => ada.post_call(Server.people.invite("Ann", "ann@example.com", :founder)),
       () => ada.post_call(Server.people.invite("Ann", "amy@example.com", :founder)),
     )
+    _ = bo.post_call(Server.periods.remove(Seen.of(pilot("2027-06-01"))))
   })
 }
 
@@ -46,7 +48,8 @@ fn play_with_rates(scene: fn()) {
 fn set_up_users(name: Str) -> Customer {
   lead = signed_in("ada")
   ((observer, observer_id), (founder, _)) = (invited(name), invited("founder-{name}"))
-  _ = observer.send(Server.entries.log(put_in(:hours, 8, "2027-02-01", "{name}'s hours")))
+  hours = vouched(observer, lead, put_in(:hours, 8, "2027-02-01", "{name}'s hours"))
+  lead.send(Server.vouching.take_back(seen(lead, hours)))
   lead.send(Server.people.set_role(observer_id, :observer))
 
   ((signed_out, _), (leaver, leaver_id)) = (invited("old-{name}"), invited("left-{name}"))
@@ -54,7 +57,7 @@ fn set_up_users(name: Str) -> Customer {
   Customer {
     people: [observer],
     staff: [copy lead, copy founder],
-    staff_only: [only_for_leads, "/_calls/entries/* except /_calls/entries/one"],
+    staff_only: [only_for_leads, "/_calls/vouching/* /_calls/entries/* except /_calls/entries/one"],
     refused: [(signed_out, "/_calls/workspace/context"), (founder, only_for_leads)],
     leavers: [(leaver, lead.new_call(Server.people.set_disabled(leaver_id, true)))],
   }

@@ -4,9 +4,11 @@ import server/backend { Now, Tx, User }
 import ../share/contribution { Contribution, Points }
 import ../share/rates { Rate }
 import ./access
-import ./entry { Entry, Version }
+import ./entry { Entry, Status, Version }
 import ./pricing
 import ./state { State }
+
+pub data VouchDetails { by: Text, at: Moment }
 
 pub data EntryDetails {
   version: Version,
@@ -15,19 +17,28 @@ pub data EntryDetails {
   period: Text,
   rate: Rate,
   worth: Points,
+  points: Points,
+  status: Status,
+  vouch: VouchDetails?,
   allowed: List<access.Action>,
 }
 
-export query one(user: User, db: State, id: Text) -> EntryDetails {
-  saved = access.entry(db, user, id)
+export query one(user: User, db: State, now: Now, id: Text) -> EntryDetails {
+  describe(db, user, now, id, access.entry(db, user, id))
+}
+
+pub fn describe(db: State, user: User, now: Moment, id: Str, saved: Entry) -> EntryDetails {
   EntryDetails {
     version: Version { id, revision: saved.revision },
     founder: db.name_of(saved.founder_id),
     contribution: saved.contribution,
     period: rates.period_on(db.schedule, saved.contribution.day)?.name else "",
     rate: saved.rate,
-    worth: contribution.points_for(saved.contribution.amount, saved.rate),
-    allowed: access.allowed(user, saved),
+    worth: saved.worth(),
+    points: saved.points(),
+    status: saved.status(),
+    vouch: saved.vouch.map(vouch => VouchDetails { by: db.name_of(vouch.by), at: vouch.at }),
+    allowed: access.allowed(user, now, saved),
   }
 }
 
@@ -48,17 +59,17 @@ export mutation change(
   id: Text,
   edited: Edit<Contribution>,
 ) -> Contribution {
-  saved = access.entry_to(db, user, id, :change)
+  saved = access.entry_to(db, user, tx.now, id, :change)
   logged = edited.over(saved.contribution)
   if logged != saved.contribution {
     rate = pricing.rate_for(db.schedule, db.today(tx.now), logged)
-    db.save_entry(id, Entry { ..saved, contribution: logged, rate })
+    db.save_entry(id, Entry { ..saved, contribution: logged, rate, vouch: none })
   }
 
   logged
 }
 
-export mutation delete(user: User, edit db: State, seen: Seen<Version>) {
-  _ = access.seen_entry(db, user, seen, :change)
+export mutation delete(user: User, edit db: State, now: Now, seen: Seen<Version>) {
+  _ = access.seen_entry(db, user, now, seen, :change)
   db.entries.remove(seen.value.id)
 }

@@ -1,10 +1,41 @@
-// An entry in the ledger, as it's saved.
-import ../share/contribution { Contribution }
+// An entry in the ledger, as it's saved, and the points that it earns.
+import ../share/contribution { Contribution, Points }
 import ../share/rates { Rate }
+
+pub data Vouch { by: Text, at: Moment }
+
+// Whoever vouched has this long to take it back. Any longer, and they could hold someone's points
+// over them in a quarrel.
+pub const time_to_take_back = 24h
 
 // `rate` is that of the contribution's own period. `revision` goes up with every change, so that a
 // decision from a screen that's out of date can be refused.
-pub data Entry { founder_id: Text, contribution: Contribution, rate: Rate, revision: Int = 0 }
+pub data Entry {
+  founder_id: Text,
+  contribution: Contribution,
+  rate: Rate,
+  vouch: Vouch? = none,
+  revision: Int = 0,
+}
 
 // An entry as someone saw it when they made a decision about it.
 pub data Version { id: Text, revision: Int }
+
+pub type Status = waiting | vouched
+
+pub fn Entry.status(self) -> Status {
+  if @vouch is none { :waiting } else { :vouched }
+}
+
+// What it earns once it's vouched for.
+pub fn Entry.worth(self) -> Points { contribution.points_for(@contribution.amount, @rate) }
+
+pub fn Entry.points(self) -> Points {
+  claim if @vouch is none {
+    result == 0
+  } else {
+    result.units == @contribution.amount.units * @rate.units
+  }
+
+  if @vouch is none { 0 } else { @worth() }
+}

@@ -40,7 +40,7 @@ pub State is saved_state.Stored {
     )
     proved require kept_currency
 
-    actor = Actor { id: tx.user_id, is_founder: roles.is_founder(tx.role), today }
+    actor = Actor { id: tx.user_id, is_founder: roles.is_founder(tx.role), at: tx.now, today }
 
     kept_own_entries = tx.keeps_rule(
       "only its founder logs, edits or deletes an entry",
@@ -57,6 +57,24 @@ pub State is saved_state.Stored {
       ),
     )
     proved require kept_priced
+
+    kept_vouched_by_another = tx.keeps_rule(
+      "only another founder vouches for an entry",
+      each_entry(before, after, (was, now) => entry_rules.vouch_is_anothers(was, now, actor)),
+    )
+    proved require kept_vouched_by_another
+
+    kept_vouched_as_is = tx.keeps_rule(
+      "changing an entry takes its vouch away",
+      each_entry(before, after, (was, now) => entry_rules.change_loses_vouch(was, now)),
+    )
+    proved require kept_vouched_as_is
+
+    kept_vouches = tx.keeps_rule(
+      "after a day, only an entry's founder can undo its vouch",
+      each_entry(before, after, (was, now) => entry_rules.vouch_stays(was, now, actor)),
+    )
+    proved require kept_vouches
   }
 }
 

@@ -2,6 +2,7 @@
 // one were weakened or removed.
 import ../share/rates { date, garage, prototype }
 import ./entries { put_in }
+import ./entry { Vouch }
 import ./periods { pilot }
 
 table rank_of(user_id: Str) -> Int {
@@ -10,10 +11,11 @@ table rank_of(user_id: Str) -> Int {
   else   => Role.founder.rank()
 }
 
+fn this_morning() -> Moment { date("2027-03-01").start_of_day() + 9h }
+
 // Returns the name of the rule that stops `user_id` from making this edit, or "" if none does.
 fn broken_rule(before: State, user_id: Str, make_edit: fn(edit State)) -> Text {
-  now = time.parse("2027-03-01T09:00:00Z") else panic("that's a time")
-  var after = copy before, tx = saved_state.fake_tx(user_id, now, rank_of(user_id))
+  var after = copy before, tx = saved_state.fake_tx(user_id, this_morning(), rank_of(user_id))
   make_edit(edit after)
   saved_state.run_rules(before, after, edit tx)
   if tx.broken_rule is some(rule) { "{rule.text()}" } else { "" }
@@ -105,4 +107,30 @@ test "the date never goes back, and amounts stay in their currency" {
     == "the date never goes back"
   expect broken_rule(with_an_entry(), "ada", db => db.company.currency = :eur)
     == "amounts stay in their currency"
+}
+
+fn vouched_by(by: Str, ago: Duration = 0s) -> Entry {
+  Entry { ..bos_hours(), vouch: Vouch { by, at: this_morning() - ago } }
+}
+
+test "only another founder vouches for an entry" {
+  rule = "only another founder vouches for an entry"
+  expect entry_rule("cy", bos_hours(), vouched_by("cy")) == ""
+  expect entry_rule("bo", each<Entry?>(none, bos_hours()), vouched_by(each("bo", "cy"))) == rule
+  expect entry_rule("olga", bos_hours(), vouched_by("olga")) == rule
+  expect entry_rule("cy", bos_hours(), vouched_by("cy", ago: -48h)) == rule
+}
+
+test "changing an entry takes its vouch away" {
+  var padded = vouched_by("cy")
+  padded.contribution.amount = 20
+  expect entry_rule("bo", vouched_by("cy"), padded) == "changing an entry takes its vouch away"
+  expect entry_rule("bo", vouched_by("cy"), Entry { ..padded, vouch: none }) == ""
+}
+
+test "after a day, only an entry's founder can undo its vouch" {
+  rule = "after a day, only an entry's founder can undo its vouch"
+  expect entry_rule("cy", vouched_by("cy", ago: 23h), bos_hours()) == ""
+  expect entry_rule("cy", vouched_by("cy", ago: 24h), bos_hours()) == rule
+  expect entry_rule("ada", vouched_by("cy"), each(bos_hours(), vouched_by("ada"))) == rule
 }

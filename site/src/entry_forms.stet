@@ -62,6 +62,11 @@ view EditScreen(id: Text) at "/entries/{id}/edit" in Shell {
       router.push("/entries/{id}")
     }
   >
+    if @entry.vouch is some(vouch) {
+      <p class="alert warning">
+        "{vouch.by} vouched for this as it stands. If you change it, it earns nothing until someone vouches again."
+      </p>
+    }
     <ContributionFields draft={edit @draft} schedule={@schedule} context={@context}/>
     <footer>
       <button class="primary">"Save"</button>

@@ -9,6 +9,7 @@ import ../../share/company { Currency }
 import ../../src/entries { EntryDetails }
 import ../../src/workspace
 import ./layout { Shell }
+import ./review { Review }
 import ./wording
 
 view EntryScreen(id: Text) at "/entries/{id}" in Shell {
@@ -25,6 +26,7 @@ view EntryScreen(id: Text) at "/entries/{id}" in Shell {
     </hgroup>
     <OwnerButtons entry={@entry}/>
   </header>
+  <Review entry={@entry}/>
   <Figures entry={@entry} currency={@currency}/>
   if not @logged.notes.is_blank() { <p class="notes">{@logged.notes}</p> }
 }
@@ -42,7 +44,12 @@ view Figures(entry: EntryDetails, currency: Currency) {
       <dd>"× {locale.number(entry.rate)}"</dd>
       <dd class="muted">"points for {wording.unit(@kind, currency)}"</dd>
     </div>
-    <div><dt>"Worth"</dt><dd>{wording.points(entry.worth)}</dd></div>
+    <div><dt>"Worth"</dt><dd>{wording.points(entry.worth)}</dd><dd class="muted">"points"</dd></div>
+    <div>
+      <dt>"Counting now"</dt>
+      <dd class="points">{wording.points(entry.points)}</dd>
+      <dd class="muted">"points"</dd>
+    </div>
   </dl>
 }
 
