@@ -6,6 +6,8 @@
 .measure { max-width: 36rem }
 .columns { align-items: start }
 .fields { display: grid; grid-template-columns: repeat(auto-fit, minmax(9rem, 1fr)); gap: 1rem }
+.with-icon { display: inline-flex; align-items: center; gap: .375rem }
+.with-icon > svg { color: var(--muted-foreground) }
 .notes { white-space: pre-wrap; overflow-wrap: anywhere }
 h1, h2 { overflow-wrap: anywhere }
 form.card > h2 { margin: 0 }

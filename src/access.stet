@@ -22,6 +22,11 @@ pub fn entry(db: State, user: User, id: Str) -> Entry {
   fail calls.not_found("There's no such entry. It may have been deleted.")
 }
 
+// Each entry that the user may see, with its id, in the order they were logged.
+pub fn entries(db: State, user: User) -> List<(Text, Entry)> {
+  db.entries.all().to_list().filter_map(((id, stored)) => (copy id, copy try read(user, stored)))
+}
+
 pub fn check_may_log(user: User) {
   if not roles.is_founder(user.role) { fail calls.forbidden(only_founders) }
 }

@@ -48,8 +48,8 @@ fn play_with_rates(scene: fn()) {
 fn set_up_users(name: Str) -> Customer {
   lead = signed_in("ada")
   ((observer, observer_id), (founder, _)) = (invited(name), invited("founder-{name}"))
-  hours = vouched(observer, lead, put_in(:hours, 8, "2027-02-01", "{name}'s hours"))
-  lead.send(Server.vouching.take_back(seen(lead, hours)))
+  _ = vouched(observer, lead, put_in(:hours, 8, "2027-02-01", "{name}'s hours"))
+  _ = observer.send(Server.entries.log(put_in(:spending, 80, "2027-02-02", "{name}'s parts")))
   lead.send(Server.people.set_role(observer_id, :observer))
 
   ((signed_out, _), (leaver, leaver_id)) = (invited("old-{name}"), invited("left-{name}"))

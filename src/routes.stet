@@ -4,6 +4,7 @@ import server/http
 import ./account
 import ./account_mail
 import ./entries
+import ./ledger
 import ./people
 import ./periods
 import ./reset
@@ -22,6 +23,7 @@ pub fn config() -> http.Config {
 pub fn add(edit router: backend.Router) {
   account.add_routes(edit router)
   entries.add_routes(edit router)
+  ledger.add_routes(edit router)
   people.add_routes(edit router)
   periods.add_routes(edit router)
   reset.add_routes(edit router)

@@ -67,7 +67,7 @@ view OwnerButtons(entry: EntryDetails) {
       is_destructive: true,
     ) {
       await Server.entries.delete(@decision.seen)
-      router.replace("/")
+      router.replace("/entries")
       toasts.show("The entry is deleted.")
     }
   }

@@ -4,6 +4,7 @@ import icons { Icon }
 import router
 import widgets/dialog
 import widgets/toasts
+import ../../src/roles { Role }
 import ../../src/workspace
 import ./sign_in { SignInAgain }
 
@@ -36,9 +37,9 @@ pub view Shell(children: view()) in Layout {
       <a class="brand" href="/"><Icon name={icons.radar}/>{@context.company.name}</a>
       <nav>
         <a href="/" aria-current={current("")}><Icon name={icons.chart_area}/>"Overview"</a>
-        if @context.my_role is not :observer {
-          <a href="/log" aria-current={current("log")}><Icon name={icons.circle_plus}/>"Log"</a>
-        }
+        <a href="/entries" aria-current={current("entries")}>
+          <Icon name={icons.book_open}/>"Ledger"
+        </a>
         <a href="/rates" aria-current={current("rates")}>
           <Icon name={icons.trending_down}/>"Rates"
         </a>
@@ -65,6 +66,12 @@ pub view Shell(children: view()) in Layout {
 
 fn current(section: Str) -> Literal? {
   if (router.segments().first() else "") == section { "page" } else { none }
+}
+
+pub view LogButton(role: Role) {
+  if role is not :observer {
+    <a class="button primary" href="/log"><Icon name={icons.plus}/>"Log a contribution"</a>
+  }
 }
 
 // An input and its label. If what's typed is refused, Stet puts the reason after the label, inside

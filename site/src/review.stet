@@ -5,12 +5,12 @@ import locale
 import ../../src/entries { EntryDetails }
 import ../../src/entry { Status }
 import ../../src/vouching
+import ./wording
 
 pub view StatusBadge(status: Status) {
-  match status {
-    :waiting => <span class="badge warning">"Waiting"</span>
-    :vouched => <span class="badge success">"Vouched"</span>
-  }
+  <span class="badge" class.warning={status is :waiting} class.success={status is :vouched}>
+    {wording.status(status)}
+  </span>
 }
 
 pub view Review(entry: EntryDetails) {

@@ -5,6 +5,12 @@ import time { Date }
 import ../../share/company { Currency }
 import ../../share/contribution { Points }
 import ../../share/rates { Hundredths, Kind }
+import ../../src/entry { Status }
+
+pub table status(which: Status) -> Str {
+  :waiting => "Waiting"
+  :vouched => "Vouched"
+}
 
 pub table kind(which: Kind) -> Str {
   :hours     => "Time"

@@ -1,0 +1,88 @@
+// All the entries that someone may see, to search, filter and sort.
+import fields
+import text_search
+import time { Date }
+import unicode
+import extra/data_table { FilterOption, Query, ServerPage }
+import server/backend { User }
+import ../share/contribution { Amount, Points }
+import ../share/rates { Kind }
+import ./access
+import ./entry { Entry, Status }
+import ./state { State }
+
+pub data Line {
+  id: Text,
+  description: Text,
+  founder_id: Text,
+  founder: Text,
+  day: Date,
+  last_day: Date,
+  kind: Kind,
+  amount: Amount,
+  status: Status,
+  points: Points,
+}
+
+pub Line is fields.Fields
+
+// `points` adds up every line that matches, and not just this page's.
+pub data Found { page: ServerPage<Line>, points: Points, founders: List<FilterOption> }
+
+export query search(user: User, db: State, query: Query) -> Found {
+  all = access.entries(db, user).map(((id, saved)) => line_for(db, id, saved))
+  matching = in_order(all.filter(line => matches(line, query)), query)
+  Found {
+    page: query.page_of(matching),
+    points: matching.sum(line => line.points),
+    founders: Map
+      .of(all, line => (line.founder_id, line.founder))
+      .map((id, name) => FilterOption { value: id, label: name })
+      .sorted_by(option => unicode.lower(option.label)),
+  }
+}
+
+fn line_for(db: State, id: Str, saved: Entry) -> Line {
+  logged = saved.contribution
+  Line {
+    id,
+    description: logged.description,
+    founder_id: saved.founder_id,
+    founder: db.name_of(saved.founder_id),
+    day: logged.day,
+    last_day: logged.last_day(),
+    kind: logged.kind,
+    amount: logged.amount,
+    status: saved.status(),
+    points: saved.points(),
+  }
+}
+
+fn matches(line: Line, query: Query) -> Bool {
+  passes(query, "founder", line.founder_id)
+    and passes(query, "kind", line.kind.name)
+    and passes(query, "status", line.status.name)
+    and query.search_words()
+      .all(word => text_search.contains("{line.description} {line.founder}", word))
+}
+
+fn passes(query: Query, field: Str, value: Str) -> Bool {
+  checked = query.filter_values(field)
+  checked.is_empty() or checked.has(value)
+}
+
+fn in_order(take lines: List<Line>, query: Query) -> List<Line> {
+  order = query.order("-day")
+  var sorted = match order.field {
+    "description" => lines.sorted_by(line => unicode.lower(line.description))
+    "founder" => lines.sorted_by(line => (unicode.lower(line.founder), line.day))
+    "amount" => lines.sorted_by(line => (Int(line.kind), line.amount))
+    "kind" => lines.sorted_by(line => (Int(line.kind), line.day))
+    "status" => lines.sorted_by(line => (Int(line.status), line.day))
+    "points" => lines.sorted_by(line => line.points)
+    else => lines.sorted_by(line => line.day)
+  }
+
+  if order.is_descending { sorted.reverse() }
+  sorted
+}

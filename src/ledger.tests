@@ -1,0 +1,63 @@
+import test_tabs { BrowserTab, css }
+import server/scenarios { TestClient, wait }
+import ./entries { put_in }
+import ./main { play }
+import ./people { invited }
+import ./periods { lead_with_rates }
+import ./vouching { vouched }
+
+pub fn lines(reader: TestClient) -> List<Line> {
+  reader.send(Server.ledger.search(Query {})).page.rows
+}
+
+fn titles(tab: BrowserTab) -> List<Text> { tab.texts(css("tbody .row-link")) }
+
+// Returns the lead, and Bo's id.
+fn with_three_entries() -> (TestClient, TestClient, Text) {
+  (ada, (bo, bo_id)) = (lead_with_rates(), invited("Bo"))
+  _ = vouched(bo, ada, put_in(:spending, 250, "2027-01-15", "Laser diodes"))
+  _ = ada.send(Server.entries.log(put_in(:equipment, 900, "2027-02-20", "Oscilloscope")))
+  _ = vouched(ada, bo, put_in(:hours, 12.5, "2026-10-02", "Laser driver"))
+  (ada, bo, bo_id)
+}
+
+test "the ledger lists every entry, latest first, and adds up what counts"
+    with scenarios, test_tabs {
+  play(() => {
+    tab = with_three_entries().0.open_tab("/entries")
+    expect tab.texts(css("tbody td")).chunks(7).map(cells => cells.join(" | ")) == [
+      "Oscilloscope | Lead founder | Feb 20, 2027 | Equipment | $900.00 | Waiting | 0",
+      "Laser diodes | Bo | Jan 15, 2027 | Spending | $250.00 | Vouched | 750",
+      "Laser driver | Lead founder | Oct 2, 2026 | Time | 12.5 h | Vouched | 1,250",
+    ]
+    expect tab.texts(css(".summary")) == ["3 entries · 2,000 points"]
+  })
+}
+
+test "the ledger is searched, filtered and sorted" with scenarios, test_tabs {
+  play(() => {
+    (ada, _, bo_id) = with_three_entries()
+    tab = ada.open_tab("/entries?search=laser&sort=-points")
+    expect titles(tab) == ["Laser driver", "Laser diodes"]
+    tab.visit("/entries?filter=founder:{bo_id}")
+    expect titles(tab) == ["Laser diodes"] and tab.is_visible("1 entry · 750 points")
+    tab.visit("/entries?filter=status:vouched,kind:hours,kind:equipment")
+    expect titles(tab) == ["Laser driver"]
+  })
+}
+
+test "the total covers every page" with scenarios {
+  play(() => {
+    found = with_three_entries().0.send(Server.ledger.search(Query { page: 2, page_size: 2 }))
+    expect found.page.rows.map(line => line.description) == ["Laser driver"]
+      and found.points == 2_000
+  })
+}
+
+test "a founder who becomes an observer sees only their own entries" with scenarios {
+  play(() => {
+    (ada, bo, bo_id) = with_three_entries()
+    ada.send(Server.people.set_role(bo_id, :observer))
+    expect lines(bo).map(line => line.description) == ["Laser diodes"]
+  })
+}
