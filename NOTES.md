@@ -42,3 +42,4 @@ The brief is silent on these. Each says what the app does today.
 - "Today" is the date in the company's time zone. While the ledger has any entry, the currency is fixed, and the zone can't be moved to one where it's still yesterday.
 - An entry covers one day or a run of days, all in one period, and can't have more than 24 hours for each of them.
 - An amount is from 0.01 to 1,000,000, and a rate from 0 to 10,000, each with two decimals.
+- Each share is rounded to a hundredth of a percent by itself, so equal points show as equal shares, and the shares may not add up to exactly 100%.

@@ -3,6 +3,15 @@
 /* The green of a 520 nm laser, on the cool grays of an optics bench. */
 @palette { color: #0b8a6b; gray: cool }
 
+.founder-1 { --founder: var(--chart-1) }
+.founder-2 { --founder: var(--chart-2) }
+.founder-3 { --founder: var(--chart-3) }
+.founder-4 { --founder: var(--chart-4) }
+.founder-5 { --founder: var(--chart-5) }
+.founder-6 { --founder: var(--chart-6) }
+.founder-7 { --founder: var(--chart-7) }
+.founder-8 { --founder: var(--chart-8) }
+
 .measure { max-width: 36rem }
 .columns { align-items: start }
 .fields { display: grid; grid-template-columns: repeat(auto-fit, minmax(9rem, 1fr)); gap: 1rem }

@@ -3,7 +3,7 @@
 import calls { Seen }
 import server/backend { User }
 import server/private_rows { Private }
-import ./entry { Entry, time_to_take_back, Version }
+import ./entry { Entry, Tally, time_to_take_back, Version }
 import ./state { State }
 import ./roles
 
@@ -25,6 +25,13 @@ pub fn entry(db: State, user: User, id: Str) -> Entry {
 // Each entry that the user may see, with its id, in the order they were logged.
 pub fn entries(db: State, user: User) -> List<(Text, Entry)> {
   db.entries.all().to_list().filter_map(((id, stored)) => (copy id, copy try read(user, stored)))
+}
+
+// Even an observer sees the split, so this reads every entry, and gives only its points.
+pub fn tallies(db: State, _user: User) -> List<Tally> {
+  db.entries.all()
+    .values()
+    .filter_map(stored => stored.read(private_rows.read_as(stored.owner))?.tally())
 }
 
 pub fn check_may_log(user: User) {

@@ -14,7 +14,7 @@ test "each route keeps people apart" with scenarios {
   set_time_limit(5m)
   access_test.run(play_with_rates, set_up_users, [
     :shared("/_calls/reset/*"),
-    :shared("/_calls/people/list /_calls/periods/list"),
+    :shared("/_calls/people/list /_calls/periods/list /_calls/ownership/*"),
   ])
 }
 

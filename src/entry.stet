@@ -1,6 +1,6 @@
 // An entry in the ledger, as it's saved, and the points that it earns.
 import ../share/contribution { Contribution, Points }
-import ../share/rates { Rate }
+import ../share/rates { Kind, Rate }
 
 pub data Vouch { by: Text, at: Moment }
 
@@ -38,4 +38,18 @@ pub fn Entry.points(self) -> Points {
   }
 
   if @vouch is none { 0 } else { @worth() }
+}
+
+// The part of an entry that goes into the split. It doesn't say what the entry was for.
+pub data Tally { founder_id: Text, kind: Kind, points: Points, waiting: Points }
+
+pub fn Entry.tally(self) -> Tally {
+  claim result.founder_id == @founder_id and result.points == @points()
+
+  Tally {
+    founder_id: @founder_id,
+    kind: @contribution.kind,
+    points: @points(),
+    waiting: if @vouch is none { @worth() } else { 0 },
+  }
 }

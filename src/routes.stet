@@ -5,6 +5,7 @@ import ./account
 import ./account_mail
 import ./entries
 import ./ledger
+import ./ownership
 import ./people
 import ./periods
 import ./reset
@@ -24,6 +25,7 @@ pub fn add(edit router: backend.Router) {
   account.add_routes(edit router)
   entries.add_routes(edit router)
   ledger.add_routes(edit router)
+  ownership.add_routes(edit router)
   people.add_routes(edit router)
   periods.add_routes(edit router)
   reset.add_routes(edit router)

@@ -1,10 +1,67 @@
-// The first screen.
-import ../../src/workspace
-import ./layout { Shell }
+// The first screen, with the suggested split.
+import icons { Icon }
+import ../../share/company
+import ../../src/ownership
+import ../../src/people
+import ../../src/periods
+import ../../src/workspace { Context }
+import ./layout { LogButton, Shell }
+import ./split_views { Split }
+import ./wording
 
 view OverviewScreen() at "/" in Shell {
   live context = await Server.workspace.context()
+  live founders = await Server.ownership.standings()
+  live schedule = await Server.periods.list()
+  live total = @founders.sum(founder => founder.points)
 
   <title>"Overview"</title>
-  <h1>{@context.company.name}</h1>
+  <header>
+    <hgroup>
+      <h1>"Suggested ownership"</h1>
+      <p class="summary">"From {wording.points(@total)} points that founders have vouched for"</p>
+    </hgroup>
+    if not @schedule.is_empty() { <LogButton role={@context.my_role}/> }
+  </header>
+  if not @founders.is_empty() {
+    <Split founders={@founders}/>
+  } else if @context.my_role is :lead {
+    <FirstSteps context={@context} has_rates={not @schedule.is_empty()}/>
+  } else {
+    <p class="empty">"The split appears here once founders have logged what they've put in."</p>
+  }
+}
+
+// What the lead founder of a new company has to do.
+view FirstSteps(context: Context, has_rates: Bool) {
+  live everyone = Server.people.list()
+
+  <div class="card stack measure">
+    <h2>"Set up your ledger"</h2>
+    <ol class="list steps">
+      <Step to="/company" title="Describe the company" is_done={context.company != company.unnamed}>
+        "Its name, currency and time zone."
+      </Step>
+      <Step to="/rates" title="Set the rates" is_done={has_rates}>
+        "Add past periods now, since they're fixed once anything is logged."
+      </Step>
+      <Step to="/team" title="Invite your co-founders" is_done={(@everyone?.size else 0) > 1}>
+        "It takes another founder to vouch for you."
+      </Step>
+      <Step to="/log" title="Log the first contribution" is_done={false}>
+        "Hours, spending or equipment."
+      </Step>
+    </ol>
+  </div>
+}
+
+view Step(to: Href, title: Str, is_done: Bool, children: view()) {
+  <li>
+    <Icon
+      name={if is_done { icons.circle_check } else { icons.circle_dashed }}
+      class.success={is_done}
+    />
+    <div><a href={to}>{title}</a><small>children()</small></div>
+    if is_done { <span class="badge success">"Done"</span> }
+  </li>
 }

@@ -5,6 +5,7 @@ import time { Date }
 import ../../share/company { Currency }
 import ../../share/contribution { Points }
 import ../../share/rates { Hundredths, Kind }
+import ../../share/split { Percent }
 import ../../src/entry { Status }
 
 pub table status(which: Status) -> Str {
@@ -31,6 +32,8 @@ pub fn amount(which: Kind, value: Hundredths, currency: Currency) -> Text {
 }
 
 pub fn points(value: Points) -> Text { locale.number(value, max_decimals: 2) }
+
+pub fn percent(share: Percent) -> Text { "{locale.number(share, decimals: 2)}%" }
 
 // What a rate is for.
 pub fn unit(which: Kind, currency: Currency) -> Text {

@@ -1,0 +1,28 @@
+// How points become a suggested ownership split.
+import ./contribution { Points }
+
+pub type Percent = Decimal(2)
+
+// Each share is rounded by itself. The shares may then miss 100% by a hair, but equal points always
+// show as equal shares, which founders care about more.
+pub fn share_of(points: Points, total: Points) -> Percent {
+  require 0 <= points <= total
+  claim 0 <= result <= 100
+  claim if points == 0 { result == 0 }
+  claim -total.units <= 2 * (result.units * total.units - 10_000 * points.units) <= total.units
+
+  if total == 0 { return 0 }
+  (part, whole) = (i128(points.units), i128(total.units))
+  Percent.units(Int((20_000 * part + whole) / (2 * whole)))
+}
+
+// The shares of founders who have these points, in the same order.
+pub fn shares(points: [Points]) -> List<Percent> {
+  total = points.sum()
+  points.map(own => share_of(own, total))
+}
+
+pub proof fn more_points_never_own_less(fewer: Points, more: Points, total: Points) {
+  require 0 <= fewer <= more <= total
+  claim share_of(fewer, total) <= share_of(more, total)
+}

@@ -1,0 +1,59 @@
+// The ownership split, as a bar and as a card for each founder.
+import ../../share/contribution { Points }
+import ../../share/split { Percent }
+import ../../src/ownership { Standing }
+import ./wording
+
+// style.css gives each of these classes its `--founder` color.
+pub fn shade(founder: Standing) -> Int { founder.color % 8 + 1 }
+
+pub view Swatch(founder: Standing) { <span class="swatch founder-{shade(founder)}"></span> }
+
+// `shares` is in the order of `founders`. The figures are always written nearby, so screen readers
+// skip the bar.
+pub view SplitBar(founders: List<Standing>, shares: List<Percent>) {
+  <div class="split-bar" aria-hidden="true">
+    for i, founder in founders {
+      if shares[i] > 0 {
+        <span
+          class="founder-{shade(founder)}"
+          style.width="{shares[i]}%"
+          title={founder.name}
+        ></span>
+      }
+    }
+  </div>
+}
+
+pub view Split(founders: List<Standing>) {
+  live shares = split.shares(founders.map(founder => founder.points))
+  live shares_if_vouched = split.shares(founders.map(founder => founder.points + founder.waiting))
+
+  <SplitBar founders={founders} shares={@shares}/>
+  <ul class="standings">
+    for i, founder in founders {
+      <li class="card">
+        <h3><Swatch founder={founder}/>{founder.name}</h3>
+        <p class="share">{wording.percent(@shares[i])}</p>
+        <p class="muted total">"{wording.points(founder.points)} points"</p>
+        <dl>
+          <Part label={wording.kind(:hours)} points={founder.from_hours}/>
+          <Part label={wording.kind(:spending)} points={founder.from_spending}/>
+          <Part label={wording.kind(:equipment)} points={founder.from_equipment}/>
+        </dl>
+        if founders.any(anyone => anyone.waiting > 0) {
+          <dl class="if-vouched">
+            <Part label="Waiting for a vouch" points={founder.waiting}/>
+            <div>
+              <dt>"If all were vouched"</dt><dd>{wording.percent(@shares_if_vouched[i])}</dd>
+            </div>
+          </dl>
+        }
+      </li>
+    }
+  </ul>
+}
+
+view Part(label: Str, points: Points) {
+  <div><dt>{label}</dt><dd>{wording.points(points)}</dd></div>
+}
