@@ -32,6 +32,12 @@ pub fn Contribution.last_day(self) -> Date {
   if @until is some(last) and last > @day { last } else { @day }
 }
 
+// Paying back part of a contribution. The amount is in the contribution's own unit, so for work,
+// it's the hours that have now been paid for.
+pub data Payment { amount: Amount, day: Date, note: Note = "" }
+
+pub Payment is Json
+
 pub fn points_for(amount: Hundredths, rate: Rate) -> Points {
   require 0 <= amount <= 1_000_000
   claim result.units == amount.units * rate.units

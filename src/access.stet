@@ -39,7 +39,7 @@ pub fn check_may_log(user: User) {
 }
 
 // `change` is editing or deleting.
-pub type Action = change | vouch | take_back
+pub type Action = change | vouch | take_back | record_repayment | confirm_repayment | drop_repayment
 
 // Returns why `user` may not do `action` to this entry, or none if they may. The page gets its
 // buttons from this too, so it offers just what the server allows.
@@ -50,12 +50,19 @@ pub fn refusal(user: User, now: Moment, saved: Entry, action: Action) -> Str? {
       == (roles.is_founder(user.role) and saved.founder_id != user.id and saved.vouch is none)
   }
 
+  if action is :confirm_repayment | :drop_repayment { return proposal_refusal(user, saved, action) }
   if not roles.is_founder(user.role) { return only_founders }
   is_own = saved.founder_id == user.id
   match action {
     :change if not is_own => "Only its own founder can change an entry."
     :vouch if is_own => "You can't vouch for your own entry."
     :vouch if saved.vouch is not none => "Someone has already vouched for this."
+    :change | :take_back if not saved.repayments.is_empty() =>
+      "This has a repayment, so it can't change."
+    :change | :take_back | :record_repayment if saved.proposal is not none =>
+      "A repayment is waiting to be confirmed or turned down."
+    :record_repayment if saved.vouch is none => "This can't be repaid until someone vouches for it."
+    :record_repayment if saved.left() == 0 => "This has been repaid in full."
     :take_back => take_back_refusal(user, now, saved)
     else => none
   }
@@ -66,6 +73,21 @@ fn take_back_refusal(user: User, now: Moment, saved: Entry) -> Str? {
   if vouch.by != user.id { return "Only whoever vouched can take it back." }
   if now - vouch.at >= time_to_take_back { return "A vouch can only be taken back for 24 hours." }
   none
+}
+
+fn proposal_refusal(user: User, saved: Entry, action: Action) -> Str? {
+  proposal = saved.proposal else return "No repayment is waiting."
+  if proposal.by == user.id {
+    return if action is :drop_repayment {
+      none
+    } else {
+      "You recorded this, so someone else has to confirm it."
+    }
+  }
+
+  if saved.founder_id == user.id { return none }
+  if proposal.by != saved.founder_id { return "Only whoever was paid can answer this." }
+  if roles.is_founder(user.role) { none } else { only_founders }
 }
 
 pub fn allowed(user: User, now: Moment, saved: Entry) -> List<Action> {

@@ -6,6 +6,7 @@ import ./entries { put_in, seen }
 import ./main { play }
 import ./people { invited }
 import ./periods { lead_with_rates, pilot }
+import ./repayments { record_payment }
 import ./vouching { vouched }
 
 // This finds each export by itself, and fails if someone can use what isn't for their role, or see
@@ -49,6 +50,11 @@ fn set_up_users(name: Str) -> Customer {
   lead = signed_in("ada")
   ((observer, observer_id), (founder, _)) = (invited(name), invited("founder-{name}"))
   _ = vouched(observer, lead, put_in(:hours, 8, "2027-02-01", "{name}'s hours"))
+  record_payment(
+    lead,
+    vouched(observer, lead, put_in(:equipment, 9, "2027-02-01", "{name}'s scope")),
+    3,
+  )
   _ = observer.send(Server.entries.log(put_in(:spending, 80, "2027-02-02", "{name}'s parts")))
   lead.send(Server.people.set_role(observer_id, :observer))
 
@@ -57,7 +63,10 @@ fn set_up_users(name: Str) -> Customer {
   Customer {
     people: [observer],
     staff: [copy lead, copy founder],
-    staff_only: [only_for_leads, "/_calls/vouching/* /_calls/entries/* except /_calls/entries/one"],
+    staff_only: [
+      only_for_leads,
+      "/_calls/repayments/record /_calls/vouching/* /_calls/entries/* except /_calls/entries/one",
+    ],
     refused: [(signed_out, "/_calls/workspace/context"), (founder, only_for_leads)],
     leavers: [(leaver, lead.new_call(Server.people.set_disabled(leaver_id, true)))],
   }

@@ -1,12 +1,17 @@
 // An entry in the ledger, as it's saved, and the points that it earns.
-import ../share/contribution { Contribution, Points }
-import ../share/rates { Kind, Rate }
+import ../share/contribution { Contribution, Payment, Points }
+import ../share/rates { Hundredths, Kind, Rate }
 
 pub data Vouch { by: Text, at: Moment }
 
 // Whoever vouched has this long to take it back. Any longer, and they could hold someone's points
 // over them in a quarrel.
 pub const time_to_take_back = 24h
+
+// A repayment that one person has recorded. It removes no points until another confirms it.
+pub data Proposal { payment: Payment, by: Text }
+
+pub data Repayment { payment: Payment, recorded_by: Text, confirmed_by: Text }
 
 // `rate` is that of the contribution's own period. `revision` goes up with every change, so that a
 // decision from a screen that's out of date can be refused.
@@ -15,29 +20,47 @@ pub data Entry {
   contribution: Contribution,
   rate: Rate,
   vouch: Vouch? = none,
+  repayments: List<Repayment> = [],
+  proposal: Proposal? = none,
   revision: Int = 0,
+}
+  where total_of(repayments) + (proposal?.payment.amount else 0) <= contribution.amount
+    and (vouch is not none or (repayments.is_empty() and proposal is none))
+
+fn total_of(repayments: [Repayment]) -> Hundredths {
+  claim result >= 0
+
+  repayments.sum(repayment => Hundredths.units(repayment.payment.amount.units))
 }
 
 // An entry as someone saw it when they made a decision about it.
 pub data Version { id: Text, revision: Int }
 
-pub type Status = waiting | vouched
+pub type Status = waiting | vouched | partly_repaid | repaid
 
 pub fn Entry.status(self) -> Status {
-  if @vouch is none { :waiting } else { :vouched }
+  if @vouch is none { return :waiting }
+  if @repayments.is_empty() { :vouched } else if @left() > 0 { :partly_repaid } else { :repaid }
 }
 
-// What it earns once it's vouched for.
+pub fn Entry.repaid(self) -> Hundredths { total_of(@repayments) }
+pub fn Entry.left(self) -> Hundredths { @contribution.amount - @repaid() }
+
+// What it first earns, once it's vouched for.
 pub fn Entry.worth(self) -> Points { contribution.points_for(@contribution.amount, @rate) }
 
 pub fn Entry.points(self) -> Points {
-  claim if @vouch is none {
-    result == 0
-  } else {
-    result.units == @contribution.amount.units * @rate.units
+  claim if @vouch is none { result == 0 }
+
+  // The points that are gone are to those first earned as what's repaid is to what was put in.
+  claim if @vouch is not none {
+    (@worth().units - result.units) * @contribution.amount.units == @worth().units * @repaid().units
   }
 
-  if @vouch is none { 0 } else { @worth() }
+  // Nobody ends up owing points, or gains any by being repaid.
+  claim 0 <= result <= @worth()
+
+  if @vouch is none { 0 } else { contribution.points_for(@left(), @rate) }
 }
 
 // The part of an entry that goes into the split. It doesn't say what the entry was for.

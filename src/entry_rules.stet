@@ -2,7 +2,7 @@
 // being added, and `now` is none for one that's being deleted.
 import time { Date }
 import ../share/rates { Schedule }
-import ./entry { Entry, time_to_take_back, Vouch }
+import ./entry { Entry, Repayment, time_to_take_back, Vouch }
 import ./pricing
 
 // Whoever makes a change, and when.
@@ -49,4 +49,34 @@ pub fn vouch_stays(was: Entry?, now: Entry?, actor: Actor) -> Bool {
   now?.vouch == vouch
     or actor.id == first.founder_id
     or (actor.id == vouch.by and actor.at - vouch.at < time_to_take_back)
+}
+
+pub fn proposal_is_own(was: Entry?, now: Entry?, actor: Actor) -> Bool {
+  proposal = now?.proposal else return true
+  was?.proposal == proposal or (actor.is_founder and proposal.by == actor.id)
+}
+
+// The only change to an entry's repayments is that a second person confirms the one that's waiting.
+pub fn repayment_is_agreed(was: Entry?, now: Entry?, actor: Actor) -> Bool {
+  second = now else return true
+  first = was else return second.repayments.is_empty()
+  if second.repayments == first.repayments { return true }
+
+  proposal = first.proposal else return false
+  confirmed = Repayment {
+    payment: proposal.payment,
+    recorded_by: proposal.by,
+    confirmed_by: actor.id,
+  }
+
+  second.repayments == first.repayments + [confirmed]
+    and second.proposal is none
+    and actor.id != proposal.by
+    and (actor.id == first.founder_id or (proposal.by == first.founder_id and actor.is_founder))
+}
+
+pub fn repaid_entry_stays(was: Entry?, now: Entry?) -> Bool {
+  first = was else return true
+  first.repayments.is_empty()
+    or (now?.contribution == first.contribution and now?.vouch == first.vouch)
 }

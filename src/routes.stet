@@ -8,6 +8,7 @@ import ./ledger
 import ./ownership
 import ./people
 import ./periods
+import ./repayments
 import ./reset
 import ./state { database }
 import ./vouching
@@ -28,6 +29,7 @@ pub fn add(edit router: backend.Router) {
   ownership.add_routes(edit router)
   people.add_routes(edit router)
   periods.add_routes(edit router)
+  repayments.add_routes(edit router)
   reset.add_routes(edit router)
   vouching.add_routes(edit router)
   workspace.add_routes(edit router)

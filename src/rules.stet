@@ -75,6 +75,24 @@ pub State is saved_state.Stored {
       each_entry(before, after, (was, now) => entry_rules.vouch_stays(was, now, actor)),
     )
     proved require kept_vouches
+
+    kept_own_proposals = tx.keeps_rule(
+      "a founder records a repayment in their own name",
+      each_entry(before, after, (was, now) => entry_rules.proposal_is_own(was, now, actor)),
+    )
+    proved require kept_own_proposals
+
+    kept_agreed = tx.keeps_rule(
+      "a repayment takes two people, one of whom was paid",
+      each_entry(before, after, (was, now) => entry_rules.repayment_is_agreed(was, now, actor)),
+    )
+    proved require kept_agreed
+
+    kept_repaid = tx.keeps_rule(
+      "an entry with a repayment is never changed or deleted",
+      each_entry(before, after, (was, now) => entry_rules.repaid_entry_stays(was, now)),
+    )
+    proved require kept_repaid
   }
 }
 

@@ -1,8 +1,9 @@
 // These tests break each rule on purpose. The mutations never do, so nothing else would notice if
 // one were weakened or removed.
+import ../share/contribution { Payment }
 import ../share/rates { date, garage, prototype }
 import ./entries { put_in }
-import ./entry { Vouch }
+import ./entry { Proposal, Repayment, Vouch }
 import ./periods { pilot }
 
 table rank_of(user_id: Str) -> Int {
@@ -133,4 +134,40 @@ test "after a day, only an entry's founder can undo its vouch" {
   expect entry_rule("cy", vouched_by("cy", ago: 23h), bos_hours()) == ""
   expect entry_rule("cy", vouched_by("cy", ago: 24h), bos_hours()) == rule
   expect entry_rule("ada", vouched_by("cy"), each(bos_hours(), vouched_by("ada"))) == rule
+}
+
+fn four_hours() -> Payment { Payment { amount: 4, day: date("2027-03-01") } }
+
+fn proposed_by(by: Str) -> Entry {
+  Entry { ..vouched_by("cy"), proposal: Proposal { payment: four_hours(), by } }
+}
+
+fn repaid(recorded_by: Str, confirmed_by: Str) -> Entry {
+  Entry {
+    ..vouched_by("cy"),
+    repayments: [Repayment { payment: four_hours(), recorded_by, confirmed_by }],
+  }
+}
+
+test "a founder records a repayment in their own name" {
+  rule = "a founder records a repayment in their own name"
+  expect entry_rule("ada", vouched_by("cy"), proposed_by("ada")) == ""
+  expect entry_rule("ada", vouched_by("cy"), proposed_by("bo")) == rule
+  expect entry_rule("olga", vouched_by("cy"), proposed_by("olga")) == rule
+}
+
+test "a repayment takes two people, one of whom was paid" {
+  rule = "a repayment takes two people, one of whom was paid"
+  expect entry_rule("bo", proposed_by("ada"), repaid("ada", "bo")) == ""
+  expect entry_rule("ada", proposed_by("bo"), repaid("bo", "ada")) == ""
+
+  (first, second) = each(("ada", "ada"), ("bo", "bo"), ("ada", "cy"), ("bo", "olga"))
+  expect entry_rule(second, proposed_by(first), repaid(first, second)) == rule
+  expect entry_rule("bo", vouched_by("cy"), repaid("ada", "bo")) == rule
+  expect entry_rule("bo", repaid("ada", "bo"), vouched_by("cy")) == rule
+}
+
+test "an entry with a repayment is never changed or deleted" {
+  expect entry_rule("bo", repaid("ada", "bo"), none)
+    == "an entry with a repayment is never changed or deleted"
 }

@@ -9,8 +9,10 @@ import ../../share/split { Percent }
 import ../../src/entry { Status }
 
 pub table status(which: Status) -> Str {
-  :waiting => "Waiting"
-  :vouched => "Vouched"
+  :waiting       => "Waiting"
+  :vouched       => "Vouched"
+  :partly_repaid => "Partly repaid"
+  :repaid        => "Repaid"
 }
 
 pub table kind(which: Kind) -> Str {

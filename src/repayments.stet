@@ -1,0 +1,55 @@
+// Being paid back for an entry. One founder records a repayment, and it counts once a second person
+// confirms it. One of the two is always whoever was paid.
+import calls { Seen }
+import time { Date }
+import server/backend { Now, User }
+import ../share/contribution { Payment }
+import ./access
+import ./entry { Entry, Proposal, Repayment, Version }
+import ./state { State }
+
+// allow(mass-assignment): whoever records a payment gives all of its fields.
+export mutation record(
+  user: User,
+  edit db: State,
+  now: Now,
+  seen: Seen<Version>,
+  payment: Payment,
+) {
+  saved = access.seen_entry(db, user, now, seen, :record_repayment)
+  check_fits(saved, db.today(now), payment)
+  db.save_entry(seen.value.id, Entry { ..saved, proposal: Proposal { payment, by: user.id } })
+}
+
+export mutation confirm(user: User, edit db: State, now: Now, seen: Seen<Version>) {
+  saved = access.seen_entry(db, user, now, seen, :confirm_repayment)
+  Proposal { payment, by } = saved.proposal else panic("access has just checked for one")
+  repayments = saved.repayments + [Repayment { payment, recorded_by: by, confirmed_by: user.id }]
+  db.save_entry(seen.value.id, Entry { ..saved, repayments, proposal: none })
+}
+
+// Either side can drop a repayment that hasn't been confirmed.
+export mutation drop(user: User, edit db: State, now: Now, seen: Seen<Version>) {
+  saved = access.seen_entry(db, user, now, seen, :drop_repayment)
+  db.save_entry(seen.value.id, Entry { ..saved, proposal: none })
+}
+
+fn check_fits(saved: Entry, today: Date, payment: Payment) {
+  claim succeeds
+    == (payment.amount <= saved.left() and saved.contribution.last_day() <= payment.day <= today)
+
+  if payment.amount > saved.left() {
+    fail calls.invalid("Only {saved.left()} is left to repay.", field: "amount")
+  }
+
+  if payment.day > today {
+    fail calls.invalid("That day hasn't come yet. Record it once it's paid.", field: "day")
+  }
+
+  if payment.day < saved.contribution.last_day() {
+    fail calls.invalid(
+      "It can't have been repaid before {saved.contribution.last_day()}, when it was put in.",
+      field: "day",
+    )
+  }
+}

@@ -1,0 +1,132 @@
+import tasks
+import server/scenarios { TestClient, kill, start }
+import ../share/contribution { Amount }
+import ../share/rates { date }
+import ./entries { change_amount, details, seen }
+import ./main { play }
+import ./ownership { Team, small_company }
+import ./people { id_of, invited }
+import ./vouching
+
+pub fn record_payment(recorder: TestClient, id: Str, amount: Amount, day: Str = "2027-03-01") {
+  payment = Payment { amount, day: date(day) }
+  recorder.send(Server.repayments.record(seen(recorder, id), payment))
+}
+
+pub fn confirm_payment(confirmer: TestClient, id: Str) {
+  confirmer.send(Server.repayments.confirm(seen(confirmer, id)))
+}
+
+test "each repayment removes its fraction of the points that were first earned" with scenarios {
+  play(() => {
+    team = small_company()
+    record_payment(team.ada, team.diodes, 125)
+    expect details(team.bo, team.diodes).points == 1_500
+    confirm_payment(team.bo, team.diodes)
+    expect details(team.bo, team.diodes).points == 1_125
+
+    // This is a quarter of the first 500 again, and not a third of what's left.
+    record_payment(team.bo, team.diodes, 125)
+    confirm_payment(team.ada, team.diodes)
+    kill()
+    start([])
+    expect details(team.bo, team.diodes).points == 750
+
+    expect record_payment(team.ada, team.diodes, 250.01) fails e
+      and e.message == "Only 250.00 is left to repay."
+    record_payment(team.ada, team.diodes, 250)
+    confirm_payment(team.bo, team.diodes)
+    expect details(team.bo, team.diodes).points == 0
+      and details(team.bo, team.diodes).status is :repaid
+    expect record_payment(team.ada, team.diodes, 0.01) fails e
+      and e.message == "This has been repaid in full."
+  })
+}
+
+test "a repayment takes two people, one of whom was paid" with scenarios {
+  play(() => {
+    (team, (cy, _)) = (small_company(), invited("Cy"))
+    record_payment(team.ada, team.diodes, 500)
+    expect confirm_payment(team.ada, team.diodes) fails e and e.kind is :forbidden
+    expect confirm_payment(cy, team.diodes) fails e and e.kind is :forbidden
+    expect cy.send(Server.repayments.drop(seen(cy, team.diodes))) fails e and e.kind is :forbidden
+    team.bo.send(Server.repayments.drop(seen(team.bo, team.diodes)))
+    expect confirm_payment(team.bo, team.diodes) fails e and e.message == "No repayment is waiting."
+
+    record_payment(team.bo, team.diodes, 500)
+    expect confirm_payment(team.bo, team.diodes) fails e and e.kind is :forbidden
+    expect details(cy, team.diodes).points == 1_500
+    confirm_payment(cy, team.diodes)
+  })
+}
+
+test "a former founder confirms their own repayment, but can't record one" with scenarios {
+  play(() => {
+    team = small_company()
+    team.ada.send(Server.people.set_role(id_of(team.ada, "Bo"), :observer))
+    expect record_payment(team.bo, team.diodes, 100) fails e and e.kind is :forbidden
+    record_payment(team.ada, team.diodes, 100)
+    confirm_payment(team.bo, team.diodes)
+    expect details(team.bo, team.diodes).points == 1_200
+  })
+}
+
+test "a repayment needs a vouched entry, and a day since it was put in" with scenarios {
+  play(() => {
+    team = small_company()
+    expect record_payment(team.ada, team.unvouched, 1) fails e and e.kind is :forbidden
+    expect record_payment(team.ada, team.diodes, 1, each("2027-01-09", "2027-03-02")) fails e
+      and e.field == "day"
+    record_payment(team.ada, team.diodes, 1, "2027-01-10")
+  })
+}
+
+test "an entry with a repayment can't be edited, deleted or lose its vouch" with scenarios {
+  play(() => {
+    Team { ada, bo, diodes, .. } = small_company()
+    record_payment(ada, diodes, 100)
+    if each(false, true) { confirm_payment(bo, diodes) }
+    expect change_amount(bo, diodes, 900) fails e and e.kind is :forbidden
+    expect bo.send(Server.entries.delete(seen(bo, diodes))) fails e and e.kind is :forbidden
+    expect ada.send(Server.vouching.take_back(seen(ada, diodes))) fails e and e.kind is :forbidden
+  })
+}
+
+test "a repayment that was swapped for a larger one isn't confirmed unseen" with scenarios {
+  play(() => {
+    Team { ada, bo, diodes, .. } = small_company()
+    record_payment(ada, diodes, 5)
+    as_it_was = seen(bo, diodes)
+    ada.send(Server.repayments.drop(seen(ada, diodes)))
+    record_payment(ada, diodes, 500)
+    expect bo.send(Server.repayments.confirm(as_it_was)) fails e and e.code == "changed_elsewhere"
+  })
+}
+
+test "a payment that two people record at once, and two confirm, counts once" with scenarios {
+  play(() => {
+    simulate(only: [], () => {
+      Team { ada, bo, diodes, .. } = small_company()
+      others = [ada, invited("Cy").0]
+      recording =
+        Server.repayments.record(seen(bo, diodes), Payment { amount: 200, day: date("2027-03-01") })
+      expect tasks.map_index(2, i => others[i].post_call(recording)).count(it => it.status() == 200)
+        == 1
+      confirming = Server.repayments.confirm(seen(bo, diodes))
+      expect tasks.map_index(2, _ => bo.post_call(confirming)).count(it => it.status() == 200) == 1
+      expect details(bo, diodes).points == 900
+    })
+  })
+}
+
+test "a confirmation is saved once, even if the server crashes or its disk fails" with scenarios {
+  play(() => {
+    Team { ada, bo, diodes, .. } = small_company()
+    record_payment(ada, diodes, 100)
+    (same_call, confirming) =
+      (bo.with_header("idempotency-key", "k1"), Server.repayments.confirm(seen(bo, diodes)))
+    _ = simulate(() => same_call.post_call(confirming))
+    same_call.send(confirming)
+    expect details(bo, diodes).points == 1_200
+  })
+}
