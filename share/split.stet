@@ -26,3 +26,15 @@ pub proof fn more_points_never_own_less(fewer: Points, more: Points, total: Poin
   require 0 <= fewer <= more <= total
   claim share_of(fewer, total) <= share_of(more, total)
 }
+
+// Being paid back never gets a founder more of the company, and never costs another founder any.
+pub proof fn repayment_only_costs_its_founder(
+  own: Points,
+  other: Points,
+  total: Points,
+  removed: Points,
+) {
+  require 0 <= removed <= own and 0 <= other and own + other <= total
+  claim share_of(own - removed, total - removed) <= share_of(own, total)
+  claim share_of(other, total - removed) >= share_of(other, total)
+}

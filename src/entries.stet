@@ -1,8 +1,8 @@
 // Logging, reading, editing and deleting one entry.
 import calls { Edit, Seen }
 import server/backend { Now, Tx, User }
-import ../share/contribution { Contribution, Points }
-import ../share/rates { Rate }
+import ../share/contribution { Contribution, Payment, Points }
+import ../share/rates { Hundredths, Rate }
 import ./access
 import ./entry { Entry, Status, Version }
 import ./pricing
@@ -10,8 +10,12 @@ import ./state { State }
 
 pub data VouchDetails { by: Text, at: Moment }
 
+// `points` is how many the payment removes.
+pub data PaymentDetails { payment: Payment, points: Points, recorded_by: Text, confirmed_by: Text? }
+
 pub data EntryDetails {
   version: Version,
+  founder_id: Text,
   founder: Text,
   contribution: Contribution,
   period: Text,
@@ -20,6 +24,9 @@ pub data EntryDetails {
   points: Points,
   status: Status,
   vouch: VouchDetails?,
+  left: Hundredths,
+  repayments: List<PaymentDetails>,
+  proposal: PaymentDetails?,
   allowed: List<access.Action>,
 }
 
@@ -30,6 +37,7 @@ export query one(user: User, db: State, now: Now, id: Text) -> EntryDetails {
 pub fn describe(db: State, user: User, now: Moment, id: Str, saved: Entry) -> EntryDetails {
   EntryDetails {
     version: Version { id, revision: saved.revision },
+    founder_id: saved.founder_id,
     founder: db.name_of(saved.founder_id),
     contribution: saved.contribution,
     period: rates.period_on(db.schedule, saved.contribution.day)?.name else "",
@@ -38,6 +46,19 @@ pub fn describe(db: State, user: User, now: Moment, id: Str, saved: Entry) -> En
     points: saved.points(),
     status: saved.status(),
     vouch: saved.vouch.map(vouch => VouchDetails { by: db.name_of(vouch.by), at: vouch.at }),
+    left: saved.left(),
+    repayments: saved.repayments.map(paid => PaymentDetails {
+      payment: paid.payment,
+      points: saved.points_of(paid.payment),
+      recorded_by: db.name_of(paid.recorded_by),
+      confirmed_by: db.name_of(paid.confirmed_by),
+    }),
+    proposal: saved.proposal.map(proposed => PaymentDetails {
+      payment: proposed.payment,
+      points: saved.points_of(proposed.payment),
+      recorded_by: db.name_of(proposed.by),
+      confirmed_by: none,
+    }),
     allowed: access.allowed(user, now, saved),
   }
 }

@@ -49,6 +49,10 @@ pub fn Entry.left(self) -> Hundredths { @contribution.amount - @repaid() }
 // What it first earns, once it's vouched for.
 pub fn Entry.worth(self) -> Points { contribution.points_for(@contribution.amount, @rate) }
 
+pub fn Entry.points_of(self, payment: Payment) -> Points {
+  contribution.points_for(payment.amount, @rate)
+}
+
 pub fn Entry.points(self) -> Points {
   claim if @vouch is none { result == 0 }
 

@@ -1,5 +1,6 @@
 import tasks
-import server/scenarios { TestClient, kill, start }
+import test_tabs { css }
+import server/scenarios { TestClient, becomes_true, kill, start, wait }
 import ../share/contribution { Amount }
 import ../share/rates { date }
 import ./entries { change_amount, details, seen }
@@ -128,5 +129,50 @@ test "a confirmation is saved once, even if the server crashes or its disk fails
     _ = simulate(() => same_call.post_call(confirming))
     same_call.send(confirming)
     expect details(bo, diodes).points == 1_200
+  })
+}
+
+// ## Through the page
+
+test "the preview shows the split after a repayment, and changes nothing"
+    with scenarios, test_tabs {
+  play(() => {
+    team = small_company()
+    tab = team.bo.open_tab("/entries/{team.diodes}")
+    expect tab.texts(css(".shift")) == ["60.00% → 85.71%", "40.00% → 14.29%"]
+
+    tab.type("Percent of what's left", "40")
+    expect tab.value("Repaid (USD)") == "200.00"
+    expect tab.is_visible("That's 40.00% of the entry, so it would remove 600 of its 1,500 points.")
+    expect tab.texts(css(".shift")) == ["60.00% → 68.18%", "40.00% → 31.82%"]
+    expect tab.texts(css(".change")) == ["+8.18", "−8.18"]
+
+    tab.type("Repaid (USD)", each("500.01", "0", "-1", "", "90000000000000000"))
+    expect tab.is_visible("Choose an amount up to the $500.00 that's left.")
+    expect tab.is_disabled("Record this repayment")
+    expect details(team.bo, team.diodes).points == 1_500
+  })
+}
+
+test "a repayment does what its preview said" with scenarios, test_tabs {
+  play(() => {
+    team = small_company()
+    (adas, bos) =
+      (team.ada.open_tab("/entries/{team.diodes}"), team.bo.open_tab("/entries/{team.diodes}"))
+    adas.type("Repaid (USD)", "200")
+    adas.click("Record this repayment")
+    adas.set_network(each(:ok, :lost_reply(1)))
+    adas.click("Record it")
+    wait(45s)
+    expect adas.is_enabled("Withdraw") and not adas.is_visible("Confirm")
+    expect bos.texts(css(".shift")) == ["60.00% → 68.18%", "40.00% → 31.82%"]
+
+    bos.click("Confirm")
+    bos.click("Yes, it was paid")
+    expect bos.texts(css(".points")) == ["900"] and bos.is_visible("−600 points")
+    expect bos.is_visible("Recorded by Lead founder, confirmed by Bo")
+    expect bos.is_visible("That's 60.00% of the entry, so it would remove 900 of its 1,500 points.")
+    bos.visit("/")
+    expect bos.texts(css(".standings .share")) == ["68.18%", "31.82%"]
   })
 }

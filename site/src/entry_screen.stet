@@ -7,14 +7,18 @@ import widgets/dialog
 import widgets/toasts
 import ../../share/company { Currency }
 import ../../src/entries { EntryDetails }
+import ../../src/ownership
 import ../../src/workspace
 import ./layout { Shell }
+import ./payback { Payback, Proposed }
+import ./repayment_views { Repayments }
 import ./review { Review }
 import ./wording
 
 view EntryScreen(id: Text) at "/entries/{id}" in Shell {
   live entry = await Server.entries.one(id)
   live context = await Server.workspace.context()
+  live founders = await Server.ownership.standings()
   live logged = @entry.contribution
   live currency = @context.company.currency
 
@@ -28,7 +32,23 @@ view EntryScreen(id: Text) at "/entries/{id}" in Shell {
   </header>
   <Review entry={@entry}/>
   <Figures entry={@entry} currency={@currency}/>
-  if not @logged.notes.is_blank() { <p class="notes">{@logged.notes}</p> }
+  <div class="columns">
+    if @entry.proposal is some(proposed) {
+      <Proposed entry={@entry} proposed={proposed} founders={@founders} currency={@currency}/>
+    } else if @entry.vouch is not none and @entry.left > 0 {
+      <Payback key={@entry.left} entry={@entry} founders={@founders} context={@context}/>
+    }
+    <div class="stack">
+      if not @logged.notes.is_blank() {
+        <h2>"Notes"</h2>
+        <p class="notes">{@logged.notes}</p>
+      }
+      if not @entry.repayments.is_empty() {
+        <h2>"Repayments"</h2>
+        <Repayments entry={@entry} currency={@currency}/>
+      }
+    </div>
+  </div>
 }
 
 view Figures(entry: EntryDetails, currency: Currency) {

@@ -10,3 +10,9 @@
 .standings dl > div { display: flex; justify-content: space-between; gap: .5rem }
 .standings dt, .if-vouched { color: var(--muted-foreground) }
 .standings dd { margin: 0; font-variant-numeric: tabular-nums }
+
+.bars { display: grid; grid-template-columns: auto 1fr; align-items: center; gap: .375rem .75rem; font-size: .8125rem; color: var(--muted-foreground) }
+.changes { display: grid; gap: .375rem; padding: 0; list-style: none; font-variant-numeric: tabular-nums }
+.changes > li { display: grid; grid-template-columns: 1fr auto 3.5rem; align-items: center; gap: .5rem; margin: 0 }
+.who { display: flex; align-items: center; gap: .5rem; overflow-wrap: anywhere }
+.change { text-align: end }

@@ -57,3 +57,36 @@ pub view Split(founders: List<Standing>) {
 view Part(label: Str, points: Points) {
   <div><dt>{label}</dt><dd>{wording.points(points)}</dd></div>
 }
+
+// The split as it is, and as it would be if one founder lost these points.
+pub view SplitChange(founders: List<Standing>, founder_id: Str, removed: Points) {
+  live now = split.shares(founders.map(founder => founder.points))
+
+  // The entry and the standings are read separately, so for a moment one may be behind the other.
+  live after = split.shares(founders.map(founder => if founder.id == founder_id {
+    max(0, founder.points - removed)
+  } else {
+    founder.points
+  }))
+
+  <div class="bars">
+    <span>"Now"</span>
+    <SplitBar founders={founders} shares={@now}/>
+    <span>"After"</span>
+    <SplitBar founders={founders} shares={@after}/>
+  </div>
+  <ul class="changes">
+    for i, founder in founders {
+      change = @after[i] - @now[i]
+      <li>
+        <span class="who"><Swatch founder={founder}/>{founder.name}</span>
+        <span class="shift">
+          "{wording.percent(@now[i])} → "<b>{wording.percent(@after[i])}</b>
+        </span>
+        <span class="change" class.danger={change < 0} class.success={change > 0}>
+          {wording.signed(change)}
+        </span>
+      </li>
+    }
+  </ul>
+}

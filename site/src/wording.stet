@@ -37,6 +37,16 @@ pub fn points(value: Points) -> Text { locale.number(value, max_decimals: 2) }
 
 pub fn percent(share: Percent) -> Text { "{locale.number(share, decimals: 2)}%" }
 
+// A change in a share, in percentage points.
+pub fn signed(change: Percent) -> Text {
+  sign = if change < 0 { "−" } else if change > 0 { "+" } else { "" }
+  "{sign}{locale.number(change.abs(), decimals: 2)}"
+}
+
+pub fn repaid_label(which: Kind, currency: Currency) -> Text {
+  if which is :hours { "Hours paid for" } else { "Repaid ({currency.code})" }
+}
+
 // What a rate is for.
 pub fn unit(which: Kind, currency: Currency) -> Text {
   match which {

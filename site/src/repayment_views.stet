@@ -1,0 +1,64 @@
+// An entry's repayments, and the one that's waiting to be confirmed.
+import calls
+import icons { Icon }
+import locale
+import widgets/dialog
+import ../../share/company { Currency }
+import ../../src/entries { EntryDetails, PaymentDetails }
+import ../../src/repayments
+import ./wording
+
+pub view Repayments(entry: EntryDetails, currency: Currency) {
+  <ul class="list repayments">
+    for i, paid in entry.repayments key i {
+      <li>
+        <Icon name={icons.hand_coins}/>
+        <PaymentText entry={entry} paid={paid} currency={currency}/>
+        <span class="number">"−{wording.points(paid.points)} points"</span>
+      </li>
+    }
+  </ul>
+}
+
+pub view PaymentText(entry: EntryDetails, paid: PaymentDetails, currency: Currency) {
+  live amount = wording.amount(entry.contribution.kind, paid.payment.amount, currency)
+
+  <div>
+    "{@amount} repaid on {locale.date(paid.payment.day)}"
+    <small>
+      "Recorded by {paid.recorded_by}"
+      if paid.confirmed_by is some(name) { ", confirmed by {name}" }
+    </small>
+    if not paid.payment.note.is_blank() { <small class="notes">{paid.payment.note}</small> }
+  </div>
+}
+
+pub view ProposalButtons(entry: EntryDetails, proposed: PaymentDetails) {
+  live decision = calls.deciding_on(entry.version)
+  live may_confirm = entry.allowed.has(:confirm_repayment)
+
+  <div class="row">
+    if @may_confirm {
+      <button
+        class="primary"
+        on.click={
+          detail: Text = "It removes {wording.points(proposed.points)} points from {entry.founder}, and can't be undone."
+          if await dialog.confirm(
+            "Was this really paid?",
+            detail: detail,
+            accept: "Yes, it was paid",
+          ) {
+            await Server.repayments.confirm(@decision.seen)
+          }
+        }
+      >
+        "Confirm"
+      </button>
+    }
+    if entry.allowed.has(:drop_repayment) {
+      <button on.click={await Server.repayments.drop(@decision.seen)}>
+        if @may_confirm { "Turn down" } else { "Withdraw" }
+      </button>
+    }
+  </div>
+}
