@@ -1,4 +1,5 @@
 // An entry in the ledger, as it's saved, and the points that it earns.
+import time { Date }
 import ../share/contribution { Contribution, Payment, Points }
 import ../share/rates { Hundredths, Kind, Rate }
 
@@ -68,7 +69,16 @@ pub fn Entry.points(self) -> Points {
 }
 
 // The part of an entry that goes into the split. It doesn't say what the entry was for.
-pub data Tally { founder_id: Text, kind: Kind, points: Points, waiting: Points }
+pub data Tally {
+  founder_id: Text,
+  kind: Kind,
+  points: Points,
+  waiting: Points,
+  movements: List<Movement>,
+}
+
+// Points that were earned on a day, or removed if they're negative.
+pub data Movement { day: Date, points: Points }
 
 pub fn Entry.tally(self) -> Tally {
   claim result.founder_id == @founder_id and result.points == @points()
@@ -78,5 +88,13 @@ pub fn Entry.tally(self) -> Tally {
     kind: @contribution.kind,
     points: @points(),
     waiting: if @vouch is none { @worth() } else { 0 },
+    movements: @movements(),
   }
+}
+
+// Points are earned on the last day of the contribution, whenever it was vouched for.
+fn Entry.movements(self) -> List<Movement> {
+  if @vouch is none { return [] }
+  [Movement { day: @contribution.last_day(), points: @worth() }]
+    + @repayments.map(paid => Movement { day: paid.payment.day, points: -@points_of(paid.payment) })
 }

@@ -1,10 +1,14 @@
 import test_tabs { css }
 import server/scenarios { TestClient, becomes_true }
+import ../share/contribution { Amount, Contribution, Payment }
+import ../share/rates { Rate, date }
 import ./account { signed_in }
 import ./entries { put_in, seen }
+import ./entry { Entry, Repayment, Vouch }
 import ./main { play }
 import ./people { invited }
 import ./periods { lead_with_rates }
+import ./repayments { confirm_payment, record_payment }
 import ./vouching { vouched }
 
 pub data Team { ada: TestClient, bo: TestClient, diodes: Text, unvouched: Text }
@@ -64,4 +68,104 @@ test "a new company's lead is shown what's left to set up" with scenarios, test_
     tab.reload()
     expect tab.count(css(".steps .badge")) == 2
   })
+}
+
+// ## The chart
+
+// Bo is repaid for half of the diodes on February 1, so the points go like this:
+//
+//     Oct 1   1,000       0
+//     Dec 1   3,000     500
+//     Jan 10  3,000   2,000
+//     Feb 1   3,000   1,250
+fn open_chart() -> test_tabs.BrowserTab {
+  team = small_company()
+  record_payment(team.ada, team.diodes, 250, "2027-02-01")
+  confirm_payment(team.bo, team.diodes)
+  team.ada.open_tab("/")
+}
+
+test "the chart reads off the split on any day" with scenarios, test_tabs {
+  play(() => {
+    tab = open_chart()
+    expect tab.texts(css(".reading b")) == ["Mar 1, 2027", "70.59%", "29.41%"]
+    tab.type("Day to read", "60")
+    expect tab.texts(css(".reading b")) == ["Nov 30, 2026", "100.00%", "0.00%"]
+    tab.type("Day to read", "61")
+    expect tab.texts(css(".reading b")) == ["Dec 1, 2026", "85.71%", "14.29%"]
+    tab.type("Day to read", "122")
+    tab.click("Points")
+    expect tab.texts(css(".reading b")) == ["Jan 31, 2027", "3,000", "2,000"]
+    expect tab.texts(css(".period-labels span")) == ["Garage", "Prototype"]
+    expect tab.texts(css(".date-labels span"))
+      == ["Oct ’26", "Nov ’26", "Dec ’26", "Jan ’27", "Feb ’27"]
+  })
+}
+
+// The chart is 152 days wide, and the steps come after 61, 101 and 123 of them.
+test "the chart's bands step where the points change" with scenarios, test_tabs {
+  play(() => {
+    tab = open_chart()
+    expect (tab.attribute(css("polygon.founder-1"), "points") else "").starts_with(
+      "0.00,0.00 40.13,0.00 40.13,14.29 66.45,14.29 66.45,40.00 80.92,40.00 80.92,29.41 100.00,29.41 100.00,100.00"
+    )
+
+    tab.click("Points")
+    expect tab.texts(css(".value-labels span")) == ["5K", "2.5K", "0"]
+    expect tab.attribute(css("polygon.founder-2"), "points")
+      == "0.00,80.00 40.13,80.00 40.13,30.00 66.45,30.00 66.45,0.00 80.92,0.00 80.92,15.00 100.00,15.00 "
+        + "100.00,40.00 80.92,40.00 80.92,40.00 66.45,40.00 66.45,40.00 40.13,40.00 40.13,80.00 0.00,80.00"
+  })
+}
+
+type Offset = Int where 0 <= it <= 6
+
+// An entry, with days as offsets, and an amount in quarters of which some are repaid later.
+data Drawn {
+  is_bos: Bool,
+  day: Offset,
+  quarter: u8,
+  rate: Rate,
+  is_vouched: Bool,
+  repaid_after: [Offset?; 4],
+}
+
+fn day_at(offset: Int) -> Date { date("2027-01-01").plus_days(offset) else never }
+
+fn Drawn.entry(self) -> Entry {
+  quarter = Int(@quarter) + 1
+  repayments = @repaid_after.filter_map(after => Repayment {
+    payment: Payment { amount: rates.Hundredths.units(quarter), day: day_at(@day + try after) },
+    recorded_by: "ada",
+    confirmed_by: "bo",
+  })
+
+  Entry {
+    founder_id: if @is_bos { "bo" } else { "ada" },
+    contribution: Contribution {
+      description: "Optics",
+      amount: rates.Hundredths.units(4 * quarter),
+      day: day_at(@day),
+    },
+    rate: @rate,
+    vouch: if @is_vouched { Vouch { by: "cy", at: Moment.epoch() } } else { none },
+    repayments: if @is_vouched { repayments } else { [] },
+  }
+}
+
+// The plain model: a vouched entry has a quarter of its points for each quarter that's unpaid.
+fn Drawn.units_on(self, day: Int) -> Int {
+  if not @is_vouched or day < @day { return 0 }
+  unpaid = @repaid_after.count(after => after is none or @day + (after else 0) > day)
+  unpaid * (Int(@quarter) + 1) * @rate.units
+}
+
+test "on every day, the timeline has what a plain count gives" (drawn: List<Drawn>) {
+  snapshots = snapshots_of(drawn.map(it => it.entry().tally()), ["ada", "bo"])
+  for day in 0..=12 {
+    points = snapshots.last_where(snapshot => snapshot.day <= day_at(day))?.points else [0, 0]
+    expect points.map(it => it.units) == [false, true].map(
+      is_bos => drawn.filter(it => it.is_bos == is_bos).sum(it => it.units_on(day))
+    )
+  }
 }

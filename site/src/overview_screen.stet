@@ -5,14 +5,16 @@ import ../../src/ownership
 import ../../src/people
 import ../../src/periods
 import ../../src/workspace { Context }
+import ./chart { Chart }
 import ./layout { LogButton, Shell }
 import ./split_views { Split }
 import ./wording
 
 view OverviewScreen() at "/" in Shell {
   live context = await Server.workspace.context()
-  live founders = await Server.ownership.standings()
+  live timeline = await Server.ownership.timeline()
   live schedule = await Server.periods.list()
+  live founders = @timeline.founders
   live total = @founders.sum(founder => founder.points)
 
   <title>"Overview"</title>
@@ -25,6 +27,16 @@ view OverviewScreen() at "/" in Shell {
   </header>
   if not @founders.is_empty() {
     <Split founders={@founders}/>
+    if @timeline.snapshots.is_empty() {
+      <p class="empty">"The chart begins with the first entry that's vouched for."</p>
+    } else {
+      <Chart
+        founders={@founders}
+        snapshots={@timeline.snapshots}
+        schedule={@schedule}
+        today={@context.today}
+      />
+    }
   } else if @context.my_role is :lead {
     <FirstSteps context={@context} has_rates={not @schedule.is_empty()}/>
   } else {
