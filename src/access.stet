@@ -34,7 +34,7 @@ pub fn tallies(db: State, _user: User) -> List<Tally> {
     .filter_map(stored => stored.read(private_rows.read_as(stored.owner))?.tally())
 }
 
-pub fn check_may_log(user: User) {
+pub fn check_is_founder(user: User) {
   if not roles.is_founder(user.role) { fail calls.forbidden(only_founders) }
 }
 

@@ -65,11 +65,9 @@ pub fn describe(db: State, user: User, now: Moment, id: Str, saved: Entry) -> En
 
 // allow(mass-assignment): a founder sets every field of their own contribution.
 export mutation log(user: User, edit db: State, edit tx: Tx, logged: Contribution) -> Text {
-  access.check_may_log(user)
+  access.check_is_founder(user)
   rate = pricing.rate_for(db.schedule, db.today(tx.now), logged)
-  id = tx.new_id()
-  db.add_entry(id, Entry { founder_id: user.id, contribution: logged, rate })
-  id
+  db.add_entry(edit tx, Entry { founder_id: user.id, contribution: logged, rate })
 }
 
 // allow(mass-assignment): a founder sets every field of their own contribution.
@@ -84,13 +82,13 @@ export mutation change(
   logged = edited.over(saved.contribution)
   if logged != saved.contribution {
     rate = pricing.rate_for(db.schedule, db.today(tx.now), logged)
-    db.save_entry(id, Entry { ..saved, contribution: logged, rate, vouch: none })
+    db.save_entry(edit tx, id, Entry { ..saved, contribution: logged, rate, vouch: none }, :changed)
   }
 
   logged
 }
 
-export mutation delete(user: User, edit db: State, now: Now, seen: Seen<Version>) {
-  _ = access.seen_entry(db, user, now, seen, :change)
-  db.entries.remove(seen.value.id)
+export mutation delete(user: User, edit db: State, edit tx: Tx, seen: Seen<Version>) {
+  saved = access.seen_entry(db, user, tx.now, seen, :change)
+  db.delete_entry(edit tx, seen.value.id, saved)
 }

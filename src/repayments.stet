@@ -2,7 +2,7 @@
 // confirms it. One of the two is always whoever was paid.
 import calls { Seen }
 import time { Date }
-import server/backend { Now, User }
+import server/backend { Tx, User }
 import ../share/contribution { Payment }
 import ./access
 import ./entry { Entry, Proposal, Repayment, Version }
@@ -12,26 +12,37 @@ import ./state { State }
 export mutation record(
   user: User,
   edit db: State,
-  now: Now,
+  edit tx: Tx,
   seen: Seen<Version>,
   payment: Payment,
 ) {
-  saved = access.seen_entry(db, user, now, seen, :record_repayment)
-  check_fits(saved, db.today(now), payment)
-  db.save_entry(seen.value.id, Entry { ..saved, proposal: Proposal { payment, by: user.id } })
+  saved = access.seen_entry(db, user, tx.now, seen, :record_repayment)
+  check_fits(saved, db.today(tx.now), payment)
+  db.save_entry(
+    edit tx,
+    seen.value.id,
+    Entry { ..saved, proposal: Proposal { payment, by: user.id } },
+    :recorded(payment),
+  )
 }
 
-export mutation confirm(user: User, edit db: State, now: Now, seen: Seen<Version>) {
-  saved = access.seen_entry(db, user, now, seen, :confirm_repayment)
+export mutation confirm(user: User, edit db: State, edit tx: Tx, seen: Seen<Version>) {
+  saved = access.seen_entry(db, user, tx.now, seen, :confirm_repayment)
   Proposal { payment, by } = saved.proposal else panic("access has just checked for one")
   repayments = saved.repayments + [Repayment { payment, recorded_by: by, confirmed_by: user.id }]
-  db.save_entry(seen.value.id, Entry { ..saved, repayments, proposal: none })
+  db.save_entry(
+    edit tx,
+    seen.value.id,
+    Entry { ..saved, repayments, proposal: none },
+    :confirmed(payment),
+  )
 }
 
 // Either side can drop a repayment that hasn't been confirmed.
-export mutation drop(user: User, edit db: State, now: Now, seen: Seen<Version>) {
-  saved = access.seen_entry(db, user, now, seen, :drop_repayment)
-  db.save_entry(seen.value.id, Entry { ..saved, proposal: none })
+export mutation drop(user: User, edit db: State, edit tx: Tx, seen: Seen<Version>) {
+  saved = access.seen_entry(db, user, tx.now, seen, :drop_repayment)
+  payment = saved.proposal?.payment else panic("access has just checked for one")
+  db.save_entry(edit tx, seen.value.id, Entry { ..saved, proposal: none }, :dropped(payment))
 }
 
 fn check_fits(saved: Entry, today: Date, payment: Payment) {

@@ -4,6 +4,7 @@ import server/http
 import ./account
 import ./account_mail
 import ./entries
+import ./history
 import ./ledger
 import ./ownership
 import ./people
@@ -25,6 +26,7 @@ pub fn config() -> http.Config {
 pub fn add(edit router: backend.Router) {
   account.add_routes(edit router)
   entries.add_routes(edit router)
+  history.add_routes(edit router)
   ledger.add_routes(edit router)
   ownership.add_routes(edit router)
   people.add_routes(edit router)

@@ -8,7 +8,7 @@ pub State is saved_state.Stored {
   staff_role = Role.lead.rank()
 
   fn rules(before: State, after: State, edit tx: saved_state.Tx) {
-    State { company: details, schedule, names, entries: _ } = after
+    State { company: details, schedule, names, entries, history } = after
     is_lead = roles.is_lead(tx.role)
 
     only_own_name = names.all_changes(before.names, (id, _, _) => id == tx.user_id)
@@ -93,6 +93,21 @@ pub State is saved_state.Stored {
       each_entry(before, after, (was, now) => entry_rules.repaid_entry_stays(was, now)),
     )
     proved require kept_repaid
+
+    kept_recorded = tx.keeps_rule(
+      "each change to an entry adds to its history",
+      entries.all_changes(
+        before.entries,
+        (id, _, _) => history.count_under(id) > before.history.count_under(id),
+      ),
+    )
+    proved require kept_recorded
+
+    kept_history = tx.keeps_rule(
+      "the history is never rewritten",
+      history.all_old_rows(before.history, _ => false),
+    )
+    proved require kept_history
   }
 }
 

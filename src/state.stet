@@ -6,12 +6,13 @@ import time
 import tzdata
 import server/members
 import server/private_rows { Private }
-import server/saved_state
+import server/saved_state { Tx }
 import server/store
 import ../share/company { Company }
 import ../share/rates { Schedule }
 import ./entry { Entry }
 import ./entry_rules { Actor }
+import ./event { Deed, Event }
 import ./roles { Role }
 
 pub type UserName = Text
@@ -24,6 +25,17 @@ pub type State {
 
   // By id. Each row's owner is its founder, and only access.stet can look inside.
   pub entries: store.Table<Text, Private<Entry>> = store.Table(),
+
+  // By the entry's id and the event's. Each row's owner is the entry's founder.
+  pub history: store.Table<(Text, Text), Private<Event>, store.InMemory, HistoryIndexes> =
+    store.Table(),
+}
+
+// Ids sort in the order they were made.
+pub data HistoryIndexes { newest: store.Index<Text> }
+
+pub HistoryIndexes is store.Indexes<(Text, Text), Private<Event>> {
+  fn add_keys(edit self, key: (Text, Text), _event: Private<Event>) { @newest.add(key.1) }
 }
 
 pub State is store.Tables
@@ -43,12 +55,26 @@ pub fn State.name_of(self, id: Str) -> Text { @names.get(id) else "" }
 
 pub fn State.has_entries(self) -> Bool { @entries.size() > 0 }
 
-pub fn State.add_entry(edit self, id: Str, added: Entry) {
+pub fn State.add_entry(edit self, edit tx: Tx, added: Entry) -> Text {
+  id = tx.new_id()
   @entries.insert(id, Private(added.founder_id, added))
+  @add_event(edit tx, id, added, :logged)
+  id
 }
 
-pub fn State.save_entry(edit self, id: Str, saved: Entry) {
+pub fn State.save_entry(edit self, edit tx: Tx, id: Str, saved: Entry, deed: Deed) {
   @entries.put(id, Private(saved.founder_id, Entry { ..saved, revision: saved.revision + 1 }))
+  @add_event(edit tx, id, saved, deed)
+}
+
+pub fn State.delete_entry(edit self, edit tx: Tx, id: Str, deleted: Entry) {
+  @entries.remove(id)
+  @add_event(edit tx, id, deleted, :deleted)
+}
+
+fn State.add_event(edit self, edit tx: Tx, id: Str, about: Entry, deed: Deed) {
+  happened = Event { by: tx.user_id, at: tx.now, deed, contribution: about.contribution }
+  @history.insert((id, tx.new_id()), Private(about.founder_id, happened))
 }
 
 // The date where the company is.

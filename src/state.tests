@@ -47,10 +47,26 @@ fn bos_hours() -> Entry {
 // Returns the rule that stops `user_id` from changing an entry from `was` to `now`, or "".
 fn entry_rule(user_id: Str, was: Entry?, now: Entry?) -> Text {
   var before = State { schedule: [garage(), prototype()] }
-  if was is some(first) { before.save_entry("1", first) }
-  broken_rule(before, user_id, db => {
-    if now is some(second) { db.save_entry("1", second) } else { db.entries.remove("1") }
-  })
+  if was is some(first) { force(edit before, first) }
+  broken_rule(before, user_id, db => force(edit db, now))
+}
+
+// Saves or deletes the entry "1", with none of the mutations' checks.
+fn force(edit db: State, entry: Entry?) {
+  if entry is some(saved) {
+    db.entries.put("1", Private(saved.founder_id, saved))
+  } else {
+    db.entries.remove("1")
+  }
+
+  happened = Event {
+    by: "bo",
+    at: this_morning(),
+    deed: :changed,
+    contribution: bos_hours().contribution,
+  }
+
+  db.history.put(("1", "{db.history.size()}"), Private("bo", happened))
 }
 
 test "only its founder logs, edits or deletes an entry" {
@@ -89,7 +105,7 @@ test "an entry has the rate of its own period" {
 
 fn with_an_entry() -> State {
   var sample = State { schedule: [garage(), prototype()] }
-  sample.add_entry("1", bos_hours())
+  force(edit sample, bos_hours())
   sample
 }
 
@@ -170,4 +186,11 @@ test "a repayment takes two people, one of whom was paid" {
 test "an entry with a repayment is never changed or deleted" {
   expect entry_rule("bo", repaid("ada", "bo"), none)
     == "an entry with a repayment is never changed or deleted"
+}
+
+test "each change to an entry adds to its history, which is never rewritten" {
+  expect broken_rule(with_an_entry(), "bo", db => db.entries.remove("1"))
+    == "each change to an entry adds to its history"
+  expect broken_rule(with_an_entry(), "ada", db => db.history.remove(("1", "0")))
+    == "the history is never rewritten"
 }

@@ -6,6 +6,7 @@ import ./account_screen
 import ./company_screen
 import ./entry_forms
 import ./entry_screen
+import ./history_views
 import ./ledger_screen
 import ./overview_screen
 import ./rates_screen

@@ -7,8 +7,10 @@ import widgets/dialog
 import widgets/toasts
 import ../../share/company { Currency }
 import ../../src/entries { EntryDetails }
+import ../../src/history
 import ../../src/ownership
 import ../../src/workspace
+import ./history_views { History }
 import ./layout { Shell }
 import ./payback { Payback, Proposed }
 import ./repayment_views { Repayments }
@@ -19,6 +21,7 @@ view EntryScreen(id: Text) at "/entries/{id}" in Shell {
   live entry = await Server.entries.one(id)
   live context = await Server.workspace.context()
   live founders = await Server.ownership.standings()
+  live happenings = await Server.history.of_entry(id)
   live logged = @entry.contribution
   live currency = @context.company.currency
 
@@ -47,6 +50,8 @@ view EntryScreen(id: Text) at "/entries/{id}" in Shell {
         <h2>"Repayments"</h2>
         <Repayments entry={@entry} currency={@currency}/>
       }
+      <h2>"History"</h2>
+      <History happenings={@happenings} currency={@currency}/>
     </div>
   </div>
 }

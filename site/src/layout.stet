@@ -40,6 +40,11 @@ pub view Shell(children: view()) in Layout {
         <a href="/entries" aria-current={current("entries")}>
           <Icon name={icons.book_open}/>"Ledger"
         </a>
+        if @context.my_role is not :observer {
+          <a href="/activity" aria-current={current("activity")}>
+            <Icon name={icons.history}/>"Activity"
+          </a>
+        }
         <a href="/rates" aria-current={current("rates")}>
           <Icon name={icons.trending_down}/>"Rates"
         </a>

@@ -3,7 +3,7 @@ import icons
 import locale
 import time { Date }
 import ../../share/company { Currency }
-import ../../share/contribution { Points }
+import ../../share/contribution { Contribution, Points }
 import ../../share/rates { Hundredths, Kind }
 import ../../share/split { Percent }
 import ../../src/entry { Status }
@@ -58,4 +58,8 @@ pub fn unit(which: Kind, currency: Currency) -> Text {
 
 pub fn days(first: Date, last: Date) -> Text {
   if first == last { locale.date(first) } else { "{locale.date(first)} – {locale.date(last)}" }
+}
+
+pub fn summary(logged: Contribution, currency: Currency) -> Text {
+  "{kind(logged.kind)} · {amount(logged.kind, logged.amount, currency)} · {days(logged.day, logged.last_day())}"
 }

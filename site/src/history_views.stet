@@ -1,0 +1,76 @@
+// Who did what: on an entry's own screen, and for the whole company.
+import avatar { Avatar }
+import locale
+import ../../share/company { Currency }
+import ../../src/event { Deed }
+import ../../src/history { Happening }
+import ../../src/workspace
+import ./layout { Shell }
+import ./wording
+
+view ActivityScreen(before: Text? = none) at "/activity" in Shell {
+  live activity = await Server.history.recent(before)
+  live context = await Server.workspace.context()
+
+  <title>"Activity"</title>
+  <hgroup>
+    <h1>"Activity"</h1>
+    <p>"Everything that's been done to an entry, even one that has been deleted."</p>
+  </hgroup>
+  if @activity.happenings.is_empty() { <p class="empty">"Nothing has happened yet."</p> }
+  <History
+    happenings={@activity.happenings}
+    currency={@context.company.currency}
+    names_entries={true}
+  />
+  <nav class="row">
+    if before is not none { <a href="/activity">"Newest"</a> }
+    if @activity.older is some(older) { <a href="/activity?before={older}" class="end">"Older"</a> }
+  </nav>
+}
+
+pub view History(happenings: List<Happening>, currency: Currency, names_entries: Bool = false) {
+  <ol class="list history">
+    for happening in happenings {
+      <li>
+        <Avatar name={happening.by}/>
+        <div>
+          <p>
+            "{happening.by} {verb(happening.deed)} "
+            if not names_entries {
+              "this"
+            } else if happening.entry_id is some(id) {
+              <a href="/entries/{id}">{happening.contribution.description}</a>
+            } else {
+              <del>{happening.contribution.description}</del>
+            }
+          </p>
+          <small class="notes">{detail(happening, currency)}</small>
+        </div>
+        <time class="muted" title={locale.date_time(happening.at)}>
+          {locale.moment_date(happening.at)}
+        </time>
+      </li>
+    }
+  </ol>
+}
+
+table verb(deed: Deed) -> Str {
+  :logged       => "logged"
+  :changed      => "changed"
+  :deleted      => "deleted"
+  :vouched      => "vouched for"
+  :took_back    => "took back their vouch for"
+  :recorded(_)  => "recorded a repayment of"
+  :confirmed(_) => "confirmed a repayment of"
+  :dropped(_)   => "dropped a repayment of"
+}
+
+fn detail(happening: Happening, currency: Currency) -> Text {
+  logged = happening.contribution
+  match happening.deed {
+    :recorded(payment) | :confirmed(payment) | :dropped(payment) =>
+      "{wording.amount(logged.kind, payment.amount, currency)} · {locale.date(payment.day)}"
+    else => wording.summary(logged, currency)
+  }
+}

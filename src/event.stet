@@ -1,0 +1,18 @@
+// One line of an entry's history, as it's saved.
+import json { Json }
+import ../share/contribution { Contribution, Payment }
+
+pub type Deed =
+  | logged
+  | changed
+  | deleted
+  | vouched
+  | took_back
+  | recorded(Payment)
+  | confirmed(Payment)
+  | dropped(Payment)
+
+pub Deed is Json
+
+// `contribution` is as the deed left it, so the history shows each version that there's been.
+pub data Event { by: Text, at: Moment, deed: Deed, contribution: Contribution }
