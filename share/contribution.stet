@@ -14,6 +14,10 @@ pub type Description = Text
 
 pub type Note = Text where it.char_count() <= 2_000, "Keep this to 2,000 characters."
 
+pub type Remark = Text
+  where not it.is_blank() and it.char_count() <= 2_000,
+    "Write something, in up to 2,000 characters."
+
 // `until` is the last day of one that took several, such as a week's work or a loan.
 pub data Contribution {
   kind: Kind = :hours,

@@ -39,7 +39,15 @@ pub fn check_is_founder(user: User) {
 }
 
 // `change` is editing or deleting.
-pub type Action = change | vouch | take_back | record_repayment | confirm_repayment | drop_repayment
+pub type Action =
+  | change
+  | question
+  | answer
+  | vouch
+  | take_back
+  | record_repayment
+  | confirm_repayment
+  | drop_repayment
 
 // Returns why `user` may not do `action` to this entry, or none if they may. The page gets its
 // buttons from this too, so it offers just what the server allows.
@@ -56,7 +64,11 @@ pub fn refusal(user: User, now: Moment, saved: Entry, action: Action) -> Str? {
   match action {
     :change if not is_own => "Only its own founder can change an entry."
     :vouch if is_own => "You can't vouch for your own entry."
-    :vouch if saved.vouch is not none => "Someone has already vouched for this."
+    :question if is_own => "You can't question your own entry."
+    :vouch | :question if saved.vouch is not none => "Someone has already vouched for this."
+    :question if saved.question is not none => "A question is already waiting for an answer."
+    :answer if not is_own => "Only its own founder can answer for an entry."
+    :answer if saved.question is none => "No question is waiting."
     :change | :take_back if not saved.repayments.is_empty() =>
       "This has a repayment, so it can't change."
     :change | :take_back | :record_repayment if saved.proposal is not none =>

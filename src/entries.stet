@@ -9,6 +9,7 @@ import ./pricing
 import ./state { State }
 
 pub data VouchDetails { by: Text, at: Moment }
+pub data QuestionDetails { by: Text, text: Text }
 
 // `points` is how many the payment removes.
 pub data PaymentDetails { payment: Payment, points: Points, recorded_by: Text, confirmed_by: Text? }
@@ -24,6 +25,7 @@ pub data EntryDetails {
   points: Points,
   status: Status,
   vouch: VouchDetails?,
+  question: QuestionDetails?,
   left: Hundredths,
   repayments: List<PaymentDetails>,
   proposal: PaymentDetails?,
@@ -46,6 +48,10 @@ pub fn describe(db: State, user: User, now: Moment, id: Str, saved: Entry) -> En
     points: saved.points(),
     status: saved.status(),
     vouch: saved.vouch.map(vouch => VouchDetails { by: db.name_of(vouch.by), at: vouch.at }),
+    question: saved.question.map(asked => QuestionDetails {
+      by: db.name_of(asked.by),
+      text: asked.text,
+    }),
     left: saved.left(),
     repayments: saved.repayments.map(paid => PaymentDetails {
       payment: paid.payment,
@@ -82,7 +88,12 @@ export mutation change(
   logged = edited.over(saved.contribution)
   if logged != saved.contribution {
     rate = pricing.rate_for(db.schedule, db.today(tx.now), logged)
-    db.save_entry(edit tx, id, Entry { ..saved, contribution: logged, rate, vouch: none }, :changed)
+    db.save_entry(
+      edit tx,
+      id,
+      Entry { ..saved, contribution: logged, rate, vouch: none, question: none },
+      :changed,
+    )
   }
 
   logged

@@ -1,6 +1,6 @@
 // An entry in the ledger, as it's saved, and the points that it earns.
 import time { Date }
-import ../share/contribution { Contribution, Payment, Points }
+import ../share/contribution { Contribution, Payment, Points, Remark }
 import ../share/rates { Hundredths, Kind, Rate }
 
 pub data Vouch { by: Text, at: Moment }
@@ -8,6 +8,9 @@ pub data Vouch { by: Text, at: Moment }
 // Whoever vouched has this long to take it back. Any longer, and they could hold someone's points
 // over them in a quarrel.
 pub const time_to_take_back = 24h
+
+// What a founder wants to know before they'll vouch.
+pub data Question { by: Text, text: Remark }
 
 // A repayment that one person has recorded. It removes no points until another confirms it.
 pub data Proposal { payment: Payment, by: Text }
@@ -21,6 +24,7 @@ pub data Entry {
   contribution: Contribution,
   rate: Rate,
   vouch: Vouch? = none,
+  question: Question? = none,
   repayments: List<Repayment> = [],
   proposal: Proposal? = none,
   revision: Int = 0,
@@ -37,10 +41,13 @@ fn total_of(repayments: [Repayment]) -> Hundredths {
 // An entry as someone saw it when they made a decision about it.
 pub data Version { id: Text, revision: Int }
 
-pub type Status = waiting | vouched | partly_repaid | repaid
+pub type Status = waiting | questioned | vouched | partly_repaid | repaid
 
 pub fn Entry.status(self) -> Status {
-  if @vouch is none { return :waiting }
+  if @vouch is none {
+    return if @question is none { :waiting } else { :questioned }
+  }
+
   if @repayments.is_empty() { :vouched } else if @left() > 0 { :partly_repaid } else { :repaid }
 }
 

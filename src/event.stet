@@ -1,11 +1,13 @@
 // One line of an entry's history, as it's saved.
 import json { Json }
-import ../share/contribution { Contribution, Payment }
+import ../share/contribution { Contribution, Payment, Remark }
 
 pub type Deed =
   | logged
   | changed
   | deleted
+  | questioned(Remark)
+  | answered(Remark)
   | vouched
   | took_back
   | recorded(Payment)

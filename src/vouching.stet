@@ -1,8 +1,9 @@
-// Vouching for another founder's entry.
+// Vouching for another founder's entry, or asking about it first.
 import calls { Seen }
 import server/backend { Tx, User }
+import ../share/contribution { Remark }
 import ./access
-import ./entry { Entry, Version, Vouch }
+import ./entry { Entry, Question, Version, Vouch }
 import ./state { State }
 
 export mutation vouch(user: User, edit db: State, edit tx: Tx, seen: Seen<Version>) {
@@ -10,7 +11,7 @@ export mutation vouch(user: User, edit db: State, edit tx: Tx, seen: Seen<Versio
   db.save_entry(
     edit tx,
     seen.value.id,
-    Entry { ..saved, vouch: Vouch { by: user.id, at: tx.now } },
+    Entry { ..saved, vouch: Vouch { by: user.id, at: tx.now }, question: none },
     :vouched,
   )
 }
@@ -18,4 +19,22 @@ export mutation vouch(user: User, edit db: State, edit tx: Tx, seen: Seen<Versio
 export mutation take_back(user: User, edit db: State, edit tx: Tx, seen: Seen<Version>) {
   saved = access.seen_entry(db, user, tx.now, seen, :take_back)
   db.save_entry(edit tx, seen.value.id, Entry { ..saved, vouch: none }, :took_back)
+}
+
+export mutation question(
+  user: User,
+  edit db: State,
+  edit tx: Tx,
+  seen: Seen<Version>,
+  text: Remark,
+) {
+  saved = access.seen_entry(db, user, tx.now, seen, :question)
+  questioned = Entry { ..saved, question: Question { by: user.id, text } }
+  db.save_entry(edit tx, seen.value.id, questioned, :questioned(text))
+}
+
+// The entry goes back to waiting, and the question and its answer stay in the history.
+export mutation answer(user: User, edit db: State, edit tx: Tx, seen: Seen<Version>, text: Remark) {
+  saved = access.seen_entry(db, user, tx.now, seen, :answer)
+  db.save_entry(edit tx, seen.value.id, Entry { ..saved, question: none }, :answered(text))
 }

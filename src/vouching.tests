@@ -108,3 +108,44 @@ test "an edit that races a vouch never gets the new amount vouched for" with sce
     })
   })
 }
+
+test "a founder asks about an entry, and vouches once it's answered" with scenarios, test_tabs {
+  play(() => {
+    (ada, (bo, _)) = (lead_with_rates(), invited("Bo"))
+    id = ada.send(Server.entries.log(ten_hours()))
+    bos = bo.open_tab("/entries/{id}")
+    bos.click("Ask about Optics")
+    bos.type("Your question for Lead founder", "Which lens?")
+    bos.click("Send")
+    expect details(ada, id).status is :questioned and details(ada, id).points == 0
+
+    adas = ada.open_tab("/entries/{id}")
+    expect adas.is_visible("Bo asks: “Which lens?”")
+    adas.click("Answer about Optics")
+    adas.type("Your answer", "The collimator.")
+    adas.click("Send")
+    expect adas.texts(css(".history small"))[..2] == ["“The collimator.”", "“Which lens?”"]
+
+    bos.reload()
+    bos.click("Vouch for Optics")
+    expect details(ada, id).points == 600
+  })
+}
+
+test "only another founder asks, only its founder answers, and an edit settles it" with scenarios {
+  play(() => {
+    (ada, (bo, _)) = (lead_with_rates(), invited("Bo"))
+    id = ada.send(Server.entries.log(ten_hours()))
+    expect ada.send(Server.vouching.question(seen(ada, id), "Why?")) fails e
+      and e.kind is :forbidden
+    expect ada.send(Server.vouching.answer(seen(ada, id), "So.")) fails e and e.kind is :forbidden
+    bo.send(Server.vouching.question(seen(bo, id), "Wasn't it eight?"))
+    expect bo.send(Server.vouching.question(seen(bo, id), "Well?")) fails e and e.kind is :forbidden
+    expect bo.send(Server.vouching.answer(seen(bo, id), "Yes.")) fails e and e.kind is :forbidden
+
+    change_amount(ada, id, 8)
+    expect details(ada, id).status is :waiting
+    bo.send(Server.vouching.vouch(seen(bo, id)))
+    expect bo.send(Server.vouching.question(seen(bo, id), "Why?")) fails e and e.kind is :forbidden
+  })
+}

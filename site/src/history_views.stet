@@ -56,14 +56,16 @@ pub view History(happenings: List<Happening>, currency: Currency, names_entries:
 }
 
 table verb(deed: Deed) -> Str {
-  :logged       => "logged"
-  :changed      => "changed"
-  :deleted      => "deleted"
-  :vouched      => "vouched for"
-  :took_back    => "took back their vouch for"
-  :recorded(_)  => "recorded a repayment of"
-  :confirmed(_) => "confirmed a repayment of"
-  :dropped(_)   => "dropped a repayment of"
+  :logged        => "logged"
+  :changed       => "changed"
+  :deleted       => "deleted"
+  :questioned(_) => "asked about"
+  :answered(_)   => "answered a question about"
+  :vouched       => "vouched for"
+  :took_back     => "took back their vouch for"
+  :recorded(_)   => "recorded a repayment of"
+  :confirmed(_)  => "confirmed a repayment of"
+  :dropped(_)    => "dropped a repayment of"
 }
 
 fn detail(happening: Happening, currency: Currency) -> Text {
@@ -71,6 +73,7 @@ fn detail(happening: Happening, currency: Currency) -> Text {
   match happening.deed {
     :recorded(payment) | :confirmed(payment) | :dropped(payment) =>
       "{wording.amount(logged.kind, payment.amount, currency)} · {locale.date(payment.day)}"
+    :questioned(text) | :answered(text) => "“{text}”"
     else => wording.summary(logged, currency)
   }
 }

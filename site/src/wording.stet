@@ -10,6 +10,7 @@ import ../../src/entry { Status }
 
 pub table status(which: Status) -> Str {
   :waiting       => "Waiting"
+  :questioned    => "Questioned"
   :vouched       => "Vouched"
   :partly_repaid => "Partly repaid"
   :repaid        => "Repaid"
