@@ -5,6 +5,7 @@ import ./account
 import ./account_mail
 import ./entries
 import ./history
+import ./inbox
 import ./ledger
 import ./ownership
 import ./people
@@ -27,6 +28,7 @@ pub fn add(edit router: backend.Router) {
   account.add_routes(edit router)
   entries.add_routes(edit router)
   history.add_routes(edit router)
+  inbox.add_routes(edit router)
   ledger.add_routes(edit router)
   ownership.add_routes(edit router)
   people.add_routes(edit router)

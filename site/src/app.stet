@@ -7,6 +7,7 @@ import ./company_screen
 import ./entry_forms
 import ./entry_screen
 import ./history_views
+import ./inbox_screen
 import ./ledger_screen
 import ./overview_screen
 import ./rates_screen

@@ -4,6 +4,7 @@ import icons { Icon }
 import router
 import widgets/dialog
 import widgets/toasts
+import ../../src/inbox
 import ../../src/roles { Role }
 import ../../src/workspace
 import ./sign_in { SignInAgain }
@@ -28,6 +29,7 @@ pub view Narrow(children: view()) in Layout { <main class="flow narrow">children
 // Goes around the screens that need an account.
 pub view Shell(children: view()) in Layout {
   live context = await Server.workspace.context()
+  live waiting = await Server.inbox.count()
 
   // Shows what the others do meanwhile.
   task live { await Server.follow_changes() }
@@ -37,6 +39,11 @@ pub view Shell(children: view()) in Layout {
       <a class="brand" href="/"><Icon name={icons.radar}/>{@context.company.name}</a>
       <nav>
         <a href="/" aria-current={current("")}><Icon name={icons.chart_area}/>"Overview"</a>
+        <a href="/inbox" aria-current={current("inbox")}>
+          <Icon name={icons.inbox}/>
+          "Inbox"
+          if @waiting > 0 { <span class="badge primary">"{@waiting}"</span> }
+        </a>
         <a href="/entries" aria-current={current("entries")}>
           <Icon name={icons.book_open}/>"Ledger"
         </a>

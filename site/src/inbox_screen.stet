@@ -1,0 +1,69 @@
+// What's waiting for this person: repayments to confirm, questions to answer and entries to vouch
+// for.
+import icons { Icon }
+import locale
+import ../../share/company { Currency }
+import ../../src/entries { EntryDetails }
+import ../../src/inbox { Tray }
+import ../../src/workspace
+import ./layout { Shell }
+import ./repayment_views { ProposalButtons }
+import ./review { ReviewButtons }
+import ./wording
+
+table heading(tray: Tray) -> Str {
+  :to_confirm   => "Repayments to confirm"
+  :to_answer    => "Questions to answer"
+  :to_vouch     => "Entries to vouch for"
+  :just_vouched => "You vouched for these in the last day"
+}
+
+view InboxScreen() at "/inbox" in Shell {
+  live items = await Server.inbox.list()
+  live context = await Server.workspace.context()
+
+  <title>"Inbox"</title>
+  <hgroup><h1>"Inbox"</h1><p>"What the other founders need from you."</p></hgroup>
+  if @items.all(item => item.tray is :just_vouched) {
+    <p class="empty"><Icon name={icons.check_check}/>"Nothing is waiting for you."</p>
+  }
+  for tray in Tray.all if @items.any(item => item.tray == tray) {
+    <div class="stack" data-tray={tray.name}>
+      <h2>{heading(tray)}</h2>
+      <ul class="list" tabindex="-1">
+        for item in @items if item.tray == tray key item.entry.version.id {
+          <InboxRow entry={item.entry} currency={@context.company.currency}/>
+        }
+      </ul>
+    </div>
+  }
+}
+
+view InboxRow(entry: EntryDetails, currency: Currency) {
+  live logged = entry.contribution
+
+  <li>
+    <span class="tile"><Icon name={wording.icon(@logged.kind)}/></span>
+    <div class="about">
+      <a href="/entries/{entry.version.id}">{@logged.description}</a>
+      <small>"{entry.founder} · {wording.summary(@logged, currency)}"</small>
+      if entry.proposal is some(proposed) {
+        paid = wording.amount(@logged.kind, proposed.payment.amount, currency)
+        <p>
+          "{proposed.recorded_by} says that {paid} was repaid on {locale.date(proposed.payment.day)}."
+        </p>
+      } else if entry.question is some(question) {
+        <p class="notes">"{question.by} asks: “{question.text}”"</p>
+      } else if not @logged.notes.is_blank() {
+        <p class="notes">{@logged.notes}</p>
+      }
+    </div>
+    if entry.proposal is some(proposed) {
+      <b class="number">"−{wording.points(proposed.points)} points"</b>
+      <ProposalButtons entry={entry} proposed={proposed}/>
+    } else {
+      <b class="number">"{wording.points(entry.worth)} points"</b>
+      <ReviewButtons entry={entry}/>
+    }
+  </li>
+}

@@ -1,0 +1,33 @@
+// The entries that are waiting for someone to do something.
+import server/backend { Now, User }
+import ./access
+import ./entries { EntryDetails }
+import ./entry { Entry }
+import ./state { State }
+
+// `just_vouched` asks nothing of them, but lets them take back a slip.
+pub type Tray = to_confirm | to_answer | to_vouch | just_vouched
+
+pub data Item { tray: Tray, entry: EntryDetails }
+
+export query list(user: User, db: State, now: Now) -> List<Item> {
+  access.entries(db, user).filter_map(((id, saved)) => Item {
+    tray: try tray_for(user, now, saved),
+    entry: entries.describe(db, user, now, id, saved),
+  })
+}
+
+export query count(user: User, db: State, now: Now) -> Int {
+  access.entries(db, user).count(((_, saved)) => {
+    tray_for(user, now, saved) is some(tray) and tray is not :just_vouched
+  })
+}
+
+fn tray_for(user: User, now: Moment, saved: Entry) -> Tray? {
+  allowed = access.allowed(user, now, saved)
+  if allowed.has(:confirm_repayment) { return :to_confirm }
+  if allowed.has(:answer) { return :to_answer }
+  if allowed.has(:vouch) and saved.question is none { return :to_vouch }
+  if allowed.has(:take_back) { return :just_vouched }
+  none
+}
