@@ -47,3 +47,4 @@ The brief is silent on these. Each says what the app does today.
 - Work is repaid in hours, and an entry has one repayment waiting at a time. While one is, the entry can't change.
 - An unvouched entry has one open question at a time. An answer, an edit or a vouch closes it, and it doesn't stop another founder from vouching.
 - A deleted entry's history stays in the company's activity.
+- People choose their own names, but can't take one that's in use.

@@ -19,3 +19,6 @@ pub data Company { name: CompanyName, currency: Currency, time_zone: Text }
 pub Company is Json
 
 pub const unnamed = Company { name: "Our company", currency: :usd, time_zone: "UTC" }
+
+// What the first lead is called until they give their name.
+pub const placeholder_name = "Lead founder"

@@ -3,6 +3,7 @@ import test_tabs { BrowserTab, open_tab }
 import server/scenarios { Checkpoint, TestClient, anonymous, as_user, becomes_true, last_as_reply }
 import ./main { play }
 import ./people { invited }
+import ./workspace
 
 // Returns the code in the newest mail to them, which starts with that or with a link that ends in
 // it.
@@ -36,5 +37,20 @@ test "signing in takes the right password, which its owner can change" with scen
     tab.type("New password", "another-password")
     tab.click("Change password")
     expect tab.is_visible("Your password has been changed.")
+  })
+}
+
+test "someone changes their name, but not to one that's taken" with scenarios, test_tabs {
+  play(() => {
+    (ada, _) = (signed_in("ada"), invited("Bo"))
+    tab = ada.open_tab("/account")
+    tab.type("Your name", "BO")
+    tab.click("Save name")
+    expect tab.has_text(test_tabs.css("main"), "Someone on the team already has that name.")
+    tab.type("Your name", "Ada Okafor")
+    tab.click("Save name")
+    expect ada.send(Server.workspace.context()).my_name == "Ada Okafor"
+    expect ada.send(Server.people.invite("Bo", "other@example.com", :founder)) fails e
+      and e.field == "name"
   })
 }

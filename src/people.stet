@@ -6,6 +6,8 @@
 import server/backend { After, Staff, Tx, User }
 import server/members
 import server/password_reset
+import ../share/company
+import ./account
 import ./account_mail
 import ./roles { Role }
 import ./state { database, State, UserName }
@@ -18,7 +20,7 @@ pub fn add_first_lead() {
     "ADMIN_PASSWORD",
     database,
     Role.lead.rank(),
-    (draft, lead) => { draft.state.names.insert(lead.id, "Lead founder") },
+    (draft, lead) => { draft.state.names.insert(lead.id, company.placeholder_name) },
   )
 }
 
@@ -60,7 +62,7 @@ Invitation is backend.Change {
   fn save(self, staff: Staff, edit db: State, edit tx: Tx) {
     member = password_reset.invite(edit tx, @email, members.as_staff(staff), database)
     members.set_role(edit tx, member.id, @role.rank(), members.as_staff(staff), database)
-    db.names.put(member.id, @name)
+    account.set_name(edit db, member.id, @name)
   }
 }
 

@@ -1,4 +1,5 @@
 // Every screen, with a year of a real company's entries.
+import calls
 import test_tabs { css }
 import server/scenarios { TestClient, wait }
 import ../share/company { Company }
@@ -17,6 +18,7 @@ pub data Halo { ada: TestClient, bo: TestClient, olga: TestClient, diodes: Text 
 
 pub fn halo_lidar() -> Halo {
   ada = signed_in("ada")
+  _ = ada.send(Server.account.rename(calls.Edit.of("Lead founder", "Ada Okafor")))
   describe_company(ada, Company { name: "Halo Lidar", currency: :usd, time_zone: "UTC" })
   add_period(ada, "Garage", "2026-03-01", Rates { hours: 100, spending: 4, equipment: 2 })
   add_period(ada, "First prototype", "2026-08-01", Rates { hours: 75, spending: 3, equipment: 1.5 })

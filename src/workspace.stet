@@ -5,13 +5,13 @@ import tzdata
 import server/backend { Now, Staff, User }
 import ../share/company { Company }
 import ./roles { Role }
-import ./state { State }
+import ./state { State, UserName }
 
 // What every screen needs to know about the company and whoever is looking.
 pub data Context {
   company: Company,
   today: time.Date,
-  my_name: Text,
+  my_name: UserName,
   my_role: Role,
   has_entries: Bool,
 }
@@ -20,7 +20,7 @@ export query context(user: User, db: State, now: Now) -> Context {
   Context {
     company: db.company,
     today: db.today(now),
-    my_name: db.name_of(user.id),
+    my_name: db.names.get(user.id) else panic("every account has a name"),
     my_role: roles.with_rank(user.role),
     has_entries: db.has_entries(),
   }

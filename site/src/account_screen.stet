@@ -1,11 +1,35 @@
 // A user's own account.
+import editing { Draft }
+import widgets/toasts
 import ../../src/account
+import ../../src/state { UserName }
+import ../../src/workspace
 import ./layout { Field, Shell }
 
 view AccountScreen() at "/account" in Shell {
+  live context = await Server.workspace.context()
+
   <title>"Your account"</title>
-  <h1>"Your account"</h1>
-  <div class="columns"><PasswordForm/></div>
+  <header><h1>"Your account"</h1></header>
+  <div class="columns"><NameForm name={@context.my_name}/><PasswordForm/></div>
+}
+
+view NameForm(name: UserName) {
+  var draft = Draft.of(name)
+
+  <form
+    class="card"
+    edits={edit @draft}
+    key={1}
+    on.submit={
+      await Server.account.rename(form)
+      toasts.show("Your name is saved.", kind: :success)
+    }
+  >
+    <h2>"Name"</h2>
+    <Field label="Your name" value={edit @draft} required autocomplete="name"/>
+    <footer><button class="primary">"Save name"</button></footer>
+  </form>
 }
 
 view PasswordForm() {

@@ -51,6 +51,13 @@ view FirstSteps(context: Context, has_rates: Bool) {
   <div class="card stack measure">
     <h2>"Set up your ledger"</h2>
     <ol class="list steps">
+      <Step
+        to="/account"
+        title="Give your name"
+        is_done={context.my_name != company.placeholder_name}
+      >
+        "It goes on your entries and vouches."
+      </Step>
       <Step to="/company" title="Describe the company" is_done={context.company != company.unnamed}>
         "Its name, currency and time zone."
       </Step>
