@@ -22,6 +22,7 @@ The brief is silent on these. Each says what the app does today.
 - A vouched entry earns its amount times the rate of the period in which it was put in, however late it's logged or vouched for.
 - Nobody logs, edits or deletes an entry for someone else.
 - A vouch is for the entry as it stood. Changing the entry takes the vouch away.
+- A receipt is part of what's vouched for. Only its founder attaches or removes it, and only while the entry is unvouched.
 - Whoever vouched can take it back for 24 hours. After that, nobody can take points from you without your agreement.
 - Nobody logs a day that hasn't come.
 - The history of who did what is never rewritten.

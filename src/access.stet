@@ -2,6 +2,7 @@
 // functions, and don't test the user themselves.
 import calls { Seen }
 import server/backend { User }
+import server/backend_uploads { SavedFile }
 import server/private_rows { Private }
 import ./entry { Entry, Tally, time_to_take_back, Version }
 import ./state { State }
@@ -22,6 +23,11 @@ pub fn entry(db: State, user: User, id: Str) -> Entry {
   fail calls.not_found("There's no such entry. It may have been deleted.")
 }
 
+pub fn receipt(db: State, user: User, id: Str) -> SavedFile? {
+  stored = try db.receipts.get(id)
+  copy try read(user, stored)
+}
+
 // Each entry that the user may see, with its id, in the order they were logged.
 pub fn entries(db: State, user: User) -> List<(Text, Entry)> {
   db.entries.all().to_list().filter_map(((id, stored)) => (copy id, copy try read(user, stored)))
@@ -38,9 +44,10 @@ pub fn check_is_founder(user: User) {
   if not roles.is_founder(user.role) { fail calls.forbidden(only_founders) }
 }
 
-// `change` is editing or deleting.
+// `change` is editing or deleting, and `attach` is also removing a receipt.
 pub type Action =
   | change
+  | attach
   | question
   | answer
   | vouch
@@ -62,7 +69,8 @@ pub fn refusal(user: User, now: Moment, saved: Entry, action: Action) -> Str? {
   if not roles.is_founder(user.role) { return only_founders }
   is_own = saved.founder_id == user.id
   match action {
-    :change if not is_own => "Only its own founder can change an entry."
+    :change | :attach if not is_own => "Only its own founder can change an entry."
+    :attach if saved.vouch is not none => "This has been vouched for, so its receipt can't change."
     :vouch if is_own => "You can't vouch for your own entry."
     :question if is_own => "You can't question your own entry."
     :vouch | :question if saved.vouch is not none => "Someone has already vouched for this."

@@ -1,11 +1,15 @@
+import calls { Edit }
 import server/access_test { Customer }
-import server/scenarios { anonymous }
+import server/scenarios { TestClient, anonymous }
 import server/two_worlds
+import ../share/rates { garage }
 import ./account { signed_in }
 import ./entries { put_in, seen }
+import ./ledger { lines }
 import ./main { play }
-import ./people { invited }
+import ./people { id_of, invited }
 import ./periods { lead_with_rates, pilot }
+import ./receipts { attach_file }
 import ./repayments { record_payment }
 import ./vouching { vouched }
 
@@ -25,7 +29,7 @@ test "only a lead can tell what someone's email address is" with scenarios {
   set_time_limit(5m)
   two_worlds.run(play, worlds => {
     (ada, (bo, _)) = (lead_with_rates(), invited("Bo"))
-    _ = bo.send(Server.entries.log(put_in(:hours, 8, "2027-02-01")))
+    attach_file(bo, bo.send(Server.entries.log(put_in(:hours, 8, "2027-02-01"))))
     ada.send(Server.periods.add(pilot("2027-06-01")))
     _ = worlds.secretly_either(
       owner: ada,
@@ -34,6 +38,24 @@ test "only a lead can tell what someone's email address is" with scenarios {
       () => ada.post_call(Server.people.invite("Ann", "amy@example.com", :founder)),
     )
     _ = bo.post_call(Server.periods.remove(Seen.of(pilot("2027-06-01"))))
+  })
+}
+
+test "an observer can't tell what an entry was for" with scenarios {
+  set_time_limit(5m)
+  two_worlds.run(play, worlds => {
+    (ada, (olga, _)) = (lead_with_rates(), invited("Olga", :observer))
+    _ = worlds.secretly_either(
+      owner: ada,
+      outsiders: [olga, anonymous()],
+      () => ada.post_call(
+        Server.entries.log(put_in(:spending, 900, "2027-02-01", "Patent lawyer"))
+      ),
+      () => ada.post_call(Server.entries.log(put_in(:spending, 900, "2027-02-01", "Laser diodes"))),
+    )
+    expect olga.send(Server.periods.remove(Seen.of(garage()))) fails e and e.kind is :forbidden
+    expect attach_file(olga, lines(ada)[0].id) fails e and e.kind is :not_found
+    _ = olga.send(Server.account.rename(Edit.of("Olga", "Olga B")))
   })
 }
 
@@ -49,27 +71,36 @@ fn play_with_rates(scene: fn()) {
 fn set_up_users(name: Str) -> Customer {
   lead = signed_in("ada")
   ((observer, observer_id), (founder, _)) = (invited(name), invited("founder-{name}"))
-  _ = vouched(observer, lead, put_in(:hours, 8, "2027-02-01", "{name}'s hours"))
-  record_payment(
-    lead,
-    vouched(observer, lead, put_in(:equipment, 9, "2027-02-01", "{name}'s scope")),
-    3,
-  )
-  _ = observer.send(Server.entries.log(put_in(:spending, 80, "2027-02-02", "{name}'s parts")))
-  lead.send(Server.people.set_role(observer_id, :observer))
-
   ((signed_out, _), (leaver, leaver_id)) = (invited("old-{name}"), invited("left-{name}"))
   expect signed_out.post("/_calls/sign_out", "").status() == 204
+  scope = add_entries(observer, lead, name)
+  lead.send(Server.people.set_role(observer_id, :observer))
+
+  // Each of these only works once, so the test has the others try it first.
+  record_payment(lead, scope, 3)
+  leads_own = lead.send(Server.entries.log(put_in(:hours, 1, "2027-02-03")))
+  founder.send(Server.vouching.question(seen(founder, leads_own), "Which optics?"))
+  lead.send(Server.vouching.answer(seen(lead, leads_own), "The collimator."))
+  lead.send(Server.people.invite("new-{name}", "new-{name}@example.com", :founder))
+  lead.send(Server.people.withdraw(id_of(lead, "new-{name}")))
   Customer {
     people: [observer],
     staff: [copy lead, copy founder],
     staff_only: [
       only_for_leads,
-      "/_calls/history/recent /_calls/repayments/record /_calls/vouching/* /_calls/entries/* except /_calls/entries/one",
+      "/_calls/history/recent /_calls/receipts/* /_calls/repayments/record /_calls/vouching/* /_calls/entries/* except /_calls/entries/one",
     ],
     refused: [(signed_out, "/_calls/workspace/context"), (founder, only_for_leads)],
     leavers: [(leaver, lead.new_call(Server.people.set_disabled(leaver_id, true)))],
   }
+}
+
+// Returns the id of one that's vouched for.
+fn add_entries(founder: TestClient, lead: TestClient, name: Str) -> Text {
+  _ = vouched(founder, lead, put_in(:hours, 8, "2027-02-01", "{name}'s hours"))
+  parts = founder.send(Server.entries.log(put_in(:spending, 80, "2027-02-02", "{name}'s parts")))
+  attach_file(founder, parts, "%PDF-1.4\n{name}'s receipt")
+  vouched(founder, lead, put_in(:equipment, 9, "2027-02-01", "{name}'s scope"))
 }
 
 // What others may use follows `except`, so that a route that's added later is tested too.

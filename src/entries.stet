@@ -10,6 +10,7 @@ import ./state { State }
 
 pub data VouchDetails { by: Text, at: Moment }
 pub data QuestionDetails { by: Text, text: Text }
+pub data ReceiptDetails { name: Text, is_picture: Bool }
 
 // `points` is how many the payment removes.
 pub data PaymentDetails { payment: Payment, points: Points, recorded_by: Text, confirmed_by: Text? }
@@ -26,6 +27,7 @@ pub data EntryDetails {
   status: Status,
   vouch: VouchDetails?,
   question: QuestionDetails?,
+  receipt: ReceiptDetails?,
   left: Hundredths,
   repayments: List<PaymentDetails>,
   proposal: PaymentDetails?,
@@ -52,6 +54,8 @@ pub fn describe(db: State, user: User, now: Moment, id: Str, saved: Entry) -> En
       by: db.name_of(asked.by),
       text: asked.text,
     }),
+    receipt: access.receipt(db, user, id)
+      .map(file => ReceiptDetails { name: file.name, is_picture: file.is_picture() }),
     left: saved.left(),
     repayments: saved.repayments.map(paid => PaymentDetails {
       payment: paid.payment,

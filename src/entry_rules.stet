@@ -80,3 +80,8 @@ pub fn repaid_entry_stays(was: Entry?, now: Entry?) -> Bool {
   first.repayments.is_empty()
     or (now?.contribution == first.contribution and now?.vouch == first.vouch)
 }
+
+// Asked of the entry whose receipt was attached, replaced or removed.
+pub fn receipt_may_change(was: Entry?, now: Entry?, actor: Actor) -> Bool {
+  was?.founder_id == actor.id and now?.vouch is none
+}

@@ -6,6 +6,8 @@ pub type Deed =
   | logged
   | changed
   | deleted
+  | attached
+  | detached
   | questioned(Remark)
   | answered(Remark)
   | vouched

@@ -1,6 +1,7 @@
 // The server's routes.
 import server/backend
 import server/http
+import server/verbs { Verbs }
 import ./account
 import ./account_mail
 import ./entries
@@ -10,6 +11,7 @@ import ./ledger
 import ./ownership
 import ./people
 import ./periods
+import ./receipts
 import ./repayments
 import ./reset
 import ./state { database }
@@ -33,6 +35,8 @@ pub fn add(edit router: backend.Router) {
   ownership.add_routes(edit router)
   people.add_routes(edit router)
   periods.add_routes(edit router)
+  receipts.add_routes(edit router)
+  router.stream("GET /receipts/:id", receipts.send)
   repayments.add_routes(edit router)
   reset.add_routes(edit router)
   vouching.add_routes(edit router)

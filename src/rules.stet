@@ -5,10 +5,11 @@ part of state
 pub State is saved_state.Stored {
   keeps_members = true
   keeps_jobs = true
+  keeps_files = true
   staff_role = Role.lead.rank()
 
   fn rules(before: State, after: State, edit tx: saved_state.Tx) {
-    State { company: details, schedule, names, entries, history } = after
+    State { company: details, schedule, names, entries, receipts, history } = after
     is_lead = roles.is_lead(tx.role)
 
     only_own_name = names.all_changes(before.names, (id, _, _) => id == tx.user_id)
@@ -93,6 +94,18 @@ pub State is saved_state.Stored {
       each_entry(before, after, (was, now) => entry_rules.repaid_entry_stays(was, now)),
     )
     proved require kept_repaid
+
+    kept_receipts = tx.keeps_rule(
+      "only its founder changes an entry's receipt, and not under a vouch",
+      receipts.all_changes(before.receipts, (id, _, _) => {
+        entry_rules.receipt_may_change(
+          opened(before.entries.get(id)),
+          opened(entries.get(id)),
+          actor,
+        )
+      }),
+    )
+    proved require kept_receipts
 
     kept_recorded = tx.keeps_rule(
       "each change to an entry adds to its history",

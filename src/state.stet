@@ -4,6 +4,7 @@ part rules
 
 import time
 import tzdata
+import server/backend_uploads { SavedFile }
 import server/members
 import server/private_rows { Private }
 import server/saved_state { Tx }
@@ -25,6 +26,7 @@ pub type State {
 
   // By id. Each row's owner is its founder, and only access.stet can look inside.
   pub entries: store.Table<Text, Private<Entry>> = store.Table(),
+  pub receipts: store.Table<Text, Private<SavedFile>> = store.Table(),  // by the entry's id
 
   // By the entry's id and the event's. Each row's owner is the entry's founder.
   pub history: store.Table<(Text, Text), Private<Event>, store.InMemory, HistoryIndexes> =
@@ -69,6 +71,7 @@ pub fn State.save_entry(edit self, edit tx: Tx, id: Str, saved: Entry, deed: Dee
 
 pub fn State.delete_entry(edit self, edit tx: Tx, id: Str, deleted: Entry) {
   @entries.remove(id)
+  @receipts.remove(id)
   @add_event(edit tx, id, deleted, :deleted)
 }
 

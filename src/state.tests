@@ -194,3 +194,11 @@ test "each change to an entry adds to its history, which is never rewritten" {
   expect broken_rule(with_an_entry(), "ada", db => db.history.remove(("1", "0")))
     == "the history is never rewritten"
 }
+
+// Only an upload can make a saved file, so this asks the rule itself.
+test "only its founder changes an entry's receipt, and not under a vouch" {
+  bo = Actor { id: "bo", is_founder: true, at: this_morning(), today: date("2027-03-01") }
+  expect entry_rules.receipt_may_change(bos_hours(), each<Entry?>(bos_hours(), none), bo)
+  expect not entry_rules.receipt_may_change(bos_hours(), bos_hours(), Actor { ..bo, id: "ada" })
+  expect not entry_rules.receipt_may_change(vouched_by("cy"), vouched_by("cy"), bo)
+}

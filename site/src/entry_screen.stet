@@ -13,6 +13,7 @@ import ../../src/workspace
 import ./history_views { History }
 import ./layout { Shell }
 import ./payback { Payback, Proposed }
+import ./receipt_views { Receipt }
 import ./repayment_views { Repayments }
 import ./review { Review }
 import ./wording
@@ -46,6 +47,7 @@ view EntryScreen(id: Text) at "/entries/{id}" in Shell {
         <h2>"Notes"</h2>
         <p class="notes">{@logged.notes}</p>
       }
+      <Receipt entry={@entry}/>
       if not @entry.repayments.is_empty() {
         <h2>"Repayments"</h2>
         <Repayments entry={@entry} currency={@currency}/>

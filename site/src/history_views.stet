@@ -61,6 +61,8 @@ table verb(deed: Deed) -> Str {
   :deleted       => "deleted"
   :questioned(_) => "asked about"
   :answered(_)   => "answered a question about"
+  :attached      => "attached a receipt to"
+  :detached      => "removed the receipt from"
   :vouched       => "vouched for"
   :took_back     => "took back their vouch for"
   :recorded(_)   => "recorded a repayment of"

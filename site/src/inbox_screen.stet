@@ -7,6 +7,7 @@ import ../../src/entries { EntryDetails }
 import ../../src/inbox { Tray }
 import ../../src/workspace
 import ./layout { Shell }
+import ./receipt_views { ReceiptLink }
 import ./repayment_views { ProposalButtons }
 import ./review { ReviewButtons }
 import ./wording
@@ -56,6 +57,9 @@ view InboxRow(entry: EntryDetails, currency: Currency) {
         <p class="notes">"{question.by} asks: “{question.text}”"</p>
       } else if not @logged.notes.is_blank() {
         <p class="notes">{@logged.notes}</p>
+      }
+      if entry.receipt is some(receipt) {
+        <p><ReceiptLink id={entry.version.id} name={receipt.name}/></p>
       }
     </div>
     if entry.proposal is some(proposed) {

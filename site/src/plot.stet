@@ -51,7 +51,10 @@ pub fn band(
   var upper = List<(F64, F64)>(), lower = List<(F64, F64)>()
   for i, snapshot in snapshots {
     whole = if measure is :share { as_float(snapshot.points.sum()) } else { top }
-    for x in [span.x(snapshot.day), snapshots.get(i + 1).map(next => span.x(next.day)) else 100.0] {
+    for x in [
+      span.x(snapshot.day),
+      if i + 1 < snapshots.size { span.x(snapshots[i + 1].day) } else { 100.0 },
+    ] {
       upper.push((x, y(snapshot.points[..founder + 1].sum(), whole)))
       lower.push((x, y(snapshot.points[..founder].sum(), whole)))
     }

@@ -1,0 +1,68 @@
+import test_tabs { css }
+import server/scenarios { TestClient, anonymous, kill, start }
+import ./entries { details, seen }
+import ./main { play }
+import ./ownership { Team, small_company }
+import ./people { invited }
+import ./vouching
+
+const invoice = "%PDF-1.4\n20 laser diodes\n%%EOF\n"
+
+pub fn attach_file(founder: TestClient, id: Str, contents: Str = invoice) {
+  file: Receipt = calls.Upload {
+    client_file_name: "invoice.pdf",
+    client_content_type: "application/pdf",
+    bytes: contents.bytes,
+  }
+
+  founder.send(Server.receipts.attach(id, file))
+}
+
+test "a founder attaches a receipt, which the others see in their inbox" with scenarios, test_tabs {
+  play(() => {
+    Team { ada, bo, unvouched, .. } = small_company()
+    tab = bo.open_tab("/entries/{unvouched}")
+    tab.add_file("invoice.pdf", "application/pdf", invoice.bytes)
+    tab.drop_files(css(".drop-zone"), ["invoice.pdf"])
+    expect tab.is_visible("Bo attached a receipt to this")
+    expect ada.open_tab("/inbox").attribute("invoice.pdf", "href") == "/receipts/{unvouched}"
+
+    tab.click("Remove receipt")
+    expect ada.get("/receipts/{unvouched}").status() == 404
+  })
+}
+
+test "a receipt outlasts a restart, is hidden from outsiders, and goes with its entry"
+    with scenarios {
+  play(() => {
+    (Team { ada, bo, unvouched, .. }, (olga, _)) = (small_company(), invited("Olga", :observer))
+    attach_file(bo, unvouched)
+    kill()
+    start([])
+    path: Text = "/receipts/{unvouched}"
+    expect ada.get(path).contains("20 laser diodes")
+    expect olga.get(path).status() == 404 and anonymous().get(path).status() == 401
+    bo.send(Server.entries.delete(seen(bo, unvouched)))
+    expect ada.get(path).status() == 404
+  })
+}
+
+test "only its founder changes a receipt, and not under a vouch" with scenarios {
+  play(() => {
+    Team { ada, bo, unvouched, .. } = small_company()
+    expect attach_file(ada, unvouched) fails e and e.kind is :forbidden
+    expect attach_file(bo, unvouched, "<script>") fails e
+      and e.message == "Choose a picture or a PDF."
+
+    without_receipt = seen(ada, unvouched)
+    attach_file(bo, unvouched)
+    expect ada.send(Server.vouching.vouch(without_receipt)) fails e
+      and e.code == "changed_elsewhere"
+    expect ada.send(Server.receipts.remove(seen(ada, unvouched))) fails e and e.kind is :forbidden
+
+    ada.send(Server.vouching.vouch(seen(ada, unvouched)))
+    expect attach_file(bo, unvouched) fails e and e.kind is :forbidden
+    expect bo.send(Server.receipts.remove(seen(bo, unvouched))) fails e and e.kind is :forbidden
+    expect details(ada, unvouched).receipt?.name == "invoice.pdf"
+  })
+}
