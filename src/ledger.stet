@@ -1,4 +1,5 @@
 // All the entries that someone may see, to search, filter and sort.
+import csv
 import fields
 import text_search
 import time { Date }
@@ -40,6 +41,39 @@ export query search(user: User, db: State, query: Query) -> Found {
       .map((id, name) => FilterOption { value: id, label: name })
       .sorted_by(option => unicode.lower(option.label)),
   }
+}
+
+// Every entry that matches, for an accountant or a lawyer. Excel needs the mark at the start.
+export query spreadsheet(user: User, db: State, query: Query) -> Text {
+  var sheet = csv.Writer.for_people(',', [:words, :words])
+  sheet.write_row([
+    "Contribution", "Founder", "First day", "Last day", "Kind", "Amount", "Unit", "Rate",
+    "Vouched by", "Repaid", "Points",
+  ])
+
+  entries = Map.of(access.entries(db, user), ((id, saved)) => (copy id, copy saved))
+  all = entries.map((id, saved) => line_for(db, id, saved))
+  for line in in_order(all.filter(line => matches(line, query)), query) {
+    sheet.write_row(cells_for(db, line, entries[line.id]))
+  }
+
+  "\u{feff}{sheet.take_text()}"
+}
+
+fn cells_for(db: State, line: Line, saved: Entry) -> List<Text> {
+  [
+    line.description,
+    line.founder,
+    "{line.day}",
+    "{line.last_day}",
+    line.kind.name,
+    "{line.amount}",
+    if line.kind is :hours { "hours" } else { db.company.currency.code },
+    "{saved.rate}",
+    db.name_of(saved.vouch?.by else ""),
+    "{saved.repaid()}",
+    "{line.points}",
+  ]
 }
 
 fn line_for(db: State, id: Str, saved: Entry) -> Line {

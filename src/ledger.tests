@@ -4,6 +4,7 @@ import ./entries { put_in }
 import ./main { play }
 import ./people { invited }
 import ./periods { lead_with_rates }
+import ./repayments { confirm_payment, record_payment }
 import ./vouching { vouched }
 
 pub fn lines(reader: TestClient) -> List<Line> {
@@ -59,5 +60,21 @@ test "a founder who becomes an observer sees only their own entries" with scenar
     (ada, bo, bo_id) = with_three_entries()
     ada.send(Server.people.set_role(bo_id, :observer))
     expect lines(bo).map(line => line.description) == ["Laser diodes"]
+  })
+}
+
+test "the entries that match are downloaded as a spreadsheet" with scenarios, test_tabs {
+  play(() => {
+    (ada, bo, _) = with_three_entries()
+    record_payment(ada, lines(ada)[1].id, 100)
+    confirm_payment(bo, lines(ada)[1].id)
+    _ = bo.send(Server.entries.log(put_in(:hours, 1, "2027-01-20", "=laser()")))
+    tab = ada.open_tab("/entries?search=laser")
+    tab.click("Download")
+    expect tab.downloads()[0].text().replace("\"", "").lines()[1..] == [
+      "'=laser(),Bo,2027-01-20,2027-01-20,hours,1.00,hours,60.00,,0.00,0.0000",
+      "Laser diodes,Bo,2027-01-15,2027-01-15,spending,250.00,USD,3.00,Lead founder,100.00,450.0000",
+      "Laser driver,Lead founder,2026-10-02,2026-10-02,hours,12.50,hours,100.00,Bo,0.00,1250.0000",
+    ]
   })
 }

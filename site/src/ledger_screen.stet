@@ -1,4 +1,5 @@
 // Every entry, in a table. The server sends a page at a time, and the address has the filters.
+import browser
 import icons { Icon }
 import extra/data_table { DataTable, FilterOption, Query }
 import ../../share/company { Currency }
@@ -58,6 +59,14 @@ view LedgerScreen(
     <LogButton role={@context.my_role}/>
   </header>
   <DataTable table={@table} label="Entries" empty="Nothing has been logged yet.">
+    view buttons() {
+      <button
+        on.click={Files.download(File([await Server.ledger.spreadsheet(@query)], "ledger.csv"))}
+      >
+        <Icon name={icons.download}/>
+        "Download"
+      </button>
+    }
     view cell(line, field) {
       <Cell line={line} field={field} currency={@context.company.currency}/>
     }
