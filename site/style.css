@@ -15,16 +15,21 @@
 .measure { max-width: 36rem }
 .columns { align-items: start }
 .fields { display: grid; grid-template-columns: repeat(auto-fit, minmax(9rem, 1fr)); gap: 1rem }
-.with-icon { display: inline-flex; align-items: center; gap: .375rem }
+.with-icon { display: inline-flex; align-items: center; gap: .375rem; vertical-align: top }
 .with-icon > svg { color: var(--muted-foreground) }
 .notes { white-space: pre-wrap; overflow-wrap: anywhere }
 h1, h2 { overflow-wrap: anywhere }
-form.card > h2 { margin: 0 }
+.card > h2, dialog form > p { margin: 0 }
+.card:not(.stack) > h2 + .list { margin-top: .5rem }
+.list small { white-space: normal }
+.list small.notes { white-space: pre-wrap }
 
+nav .badge { border-radius: 99px; background: var(--primary); color: var(--primary-foreground); font-weight: 600 }
 .me { flex-wrap: nowrap; justify-content: space-between }
 .me > a { display: flex; align-items: center; gap: .5rem; min-width: 0; color: inherit; text-decoration: none }
 .me > a > span:last-child { overflow: hidden; text-overflow: ellipsis; white-space: nowrap }
 
+.team > li { align-items: center; gap: .75rem }
 .roles { display: grid; gap: .5rem; font-size: .875rem; color: var(--muted-foreground) }
 .roles > div { display: grid; grid-template-columns: 7rem 1fr; gap: .5rem }
 .roles dt { font-weight: 600 }

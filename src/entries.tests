@@ -116,7 +116,7 @@ test "a founder sees what an entry is worth, and logs, edits and deletes it"
     address = tab.address()
     tab.click("Delete")
     tab.click("Delete it")
-    expect tab.is_visible("The entry is deleted.")
+    expect tab.is_visible("The entry is deleted.") and tab.address() == "/entries"
     tab.visit(address)
     expect tab.is_visible("There's no such entry. It may have been deleted.")
   })

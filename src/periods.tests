@@ -62,7 +62,7 @@ test "the lead adds, changes and removes a period" with scenarios, test_tabs {
     tab.click("Save")
     expect tab.texts(css(".period h2")) == ["Garage", "Prototype", "Pilot"]
     expect tab.texts(css(".period .dates"))
-      == ["Sep 1, 2026 – Dec 31, 2026", "Jan 1, 2027 – May 31, 2027", "From Jun 1, 2027"]
+      == ["Sep 1 – Dec 31, 2026", "Jan 1 – May 31, 2027", "From Jun 1, 2027"]
     expect tab.texts(css(".period .badge")) == ["Ended", "Current", "Upcoming"]
     expect tab.texts(css(".period dd")) == ["100", "4", "2", "60", "3", "1.5", "40", "3", "1.5"]
 
@@ -91,6 +91,8 @@ test "once something is logged, only periods that haven't begun can change"
     ada.send(Server.periods.add(pilot("2027-03-02")))
     tab = ada.open_tab("/rates")
     expect tab.texts(css(".period .fixed")) == ["Fixed", "Fixed"] and tab.is_enabled("Edit Pilot")
+    tab.visit("/")
+    expect tab.texts(css(".upcoming")) == ["“Pilot” begins on Mar 2, 2027, with lower rates."]
   })
 }
 

@@ -23,6 +23,7 @@ test "an entry earns nothing until another founder vouches for it" with scenario
     (own_tab, bos_tab) = (ada.open_tab("/entries/{id}"), bo.open_tab("/entries/{id}"))
     expect own_tab.texts(css(".points")) == ["0"] and not own_tab.is_visible("Vouch for Optics")
 
+    expect bos_tab.texts(css(".shift")) == ["0.00% → 100.00%"]
     bos_tab.click("Vouch for Optics")
     expect becomes_true(15s, () => own_tab.is_visible("Bo vouched for this on Mar 1, 2027."))
     expect own_tab.texts(css(".points")) == ["600"]

@@ -4,6 +4,8 @@ h2 { margin: 0 }
 .period-labels, .date-labels { position: relative; grid-column: 2; height: 1.25rem }
 .period-labels > span, .date-labels > span { position: absolute; white-space: nowrap }
 .period-labels > span { overflow: hidden; padding-inline: .375rem; border-left: 1px solid var(--input); text-overflow: ellipsis; font-weight: 600 }
+.date-labels > span { translate: -50% }
+.date-labels > span::before { content: ""; position: absolute; left: 50%; top: -.25rem; height: .25rem; border-left: 1px solid var(--input) }
 .value-labels { display: flex; flex-direction: column; justify-content: space-between; grid-column: 1; min-width: 2.25rem; margin-block: -.5em; text-align: end; line-height: 1 }
 
 .plot { position: relative; height: clamp(12rem, 32vh, 20rem); background: var(--muted); cursor: crosshair; touch-action: pan-y }
@@ -17,3 +19,8 @@ line { stroke: var(--card); stroke-opacity: .7; stroke-dasharray: 3 4; vector-ef
 .reading { display: flex; flex-wrap: wrap; gap: .25rem 1.5rem; padding: 0; list-style: none; font-size: .875rem; font-variant-numeric: tabular-nums }
 .reading > li { display: flex; align-items: center; gap: .375rem; margin: 0 }
 .reading > li:first-child { min-width: 6rem }
+
+@media (width < 32rem) {
+  .date-labels > span:nth-child(even) { display: none }
+  .reading > li:first-child { width: 100% }
+}

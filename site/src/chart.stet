@@ -110,8 +110,8 @@ view ValueLabels(measure: Measure, top: Int) {
 
 view DateLabels(span: Span) {
   <div class="date-labels">
-    // A label that starts near the right edge would stick out past it.
-    for day in span.ticks() if span.x(day) < 88.0 key day {
+    // A label that's near the right edge would stick out past it.
+    for day in span.ticks() if span.x(day) < 94.0 key day {
       <span style.left="{span.x(day)}%">
         if span.day_count() <= plot.most_days_by_day {
           {locale.date(day, :month_and_day)}

@@ -11,7 +11,7 @@ view CompanyScreen() at "/company" in Shell {
   var draft = Draft.of(@context.company)
 
   <title>"Company details"</title>
-  <h1>"Company details"</h1>
+  <header><h1>"Company details"</h1></header>
   <form
     class="card measure"
     edits={edit @draft}

@@ -9,6 +9,6 @@
 
 .estimate {
   display: flex; flex-wrap: wrap; justify-content: space-between; gap: .25rem 1rem;
-  padding: .75rem 1rem; border-radius: var(--radius); background: var(--muted); color: var(--muted-foreground);
+  margin: 0; padding: .75rem 1rem; border-radius: var(--radius); background: var(--muted); color: var(--muted-foreground);
 }
 .estimate output { font-weight: 600; color: var(--foreground) }

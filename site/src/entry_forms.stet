@@ -18,10 +18,12 @@ view LogScreen() at "/log" in Shell {
   var draft = Draft<Contribution>.blank().preset((edit new) => new.day.set(@context.today))
 
   <title>"Log a contribution"</title>
-  <hgroup>
-    <h1>"Log a contribution"</h1>
-    <p>"It earns its points once another founder vouches for it."</p>
-  </hgroup>
+  <header>
+    <hgroup>
+      <h1>"Log a contribution"</h1>
+      <p>"It earns its points once another founder vouches for it."</p>
+    </hgroup>
+  </header>
   if @context.my_role is :observer {
     <p class="empty">"Only a founder can log a contribution."</p>
   } else if @schedule.is_empty() {
@@ -52,7 +54,7 @@ view EditScreen(id: Text) at "/entries/{id}/edit" in Shell {
   var draft = Draft.of(@entry.contribution)
 
   <title>"Edit an entry"</title>
-  <h1>"Edit an entry"</h1>
+  <header><h1>"Edit an entry"</h1></header>
   <form
     class="card measure"
     edits={edit @draft}

@@ -8,7 +8,7 @@ import widgets/toasts
 import ../../share/company { Currency }
 import ../../src/entries { EntryDetails }
 import ../../src/history
-import ../../src/ownership
+import ../../src/ownership { Standing }
 import ../../src/workspace
 import ./history_views { History }
 import ./layout { Shell }
@@ -16,6 +16,7 @@ import ./payback { Payback, Proposed }
 import ./receipt_views { Receipt }
 import ./repayment_views { Repayments }
 import ./review { Review }
+import ./split_views { SplitChange }
 import ./wording
 
 view EntryScreen(id: Text) at "/entries/{id}" in Shell {
@@ -37,24 +38,36 @@ view EntryScreen(id: Text) at "/entries/{id}" in Shell {
   <Review entry={@entry}/>
   <Figures entry={@entry} currency={@currency}/>
   <div class="columns">
-    if @entry.proposal is some(proposed) {
+    if @entry.vouch is none {
+      <IfVouched entry={@entry} founders={@founders}/>
+    } else if @entry.proposal is some(proposed) {
       <Proposed entry={@entry} proposed={proposed} founders={@founders} currency={@currency}/>
-    } else if @entry.vouch is not none and @entry.left > 0 {
+    } else if @entry.left > 0 {
       <Payback key={@entry.left} entry={@entry} founders={@founders} context={@context}/>
     }
     <div class="stack">
       if not @logged.notes.is_blank() {
-        <h2>"Notes"</h2>
-        <p class="notes">{@logged.notes}</p>
+        <div class="card stack"><h2>"Notes"</h2><p class="notes">{@logged.notes}</p></div>
       }
-      <Receipt entry={@entry}/>
+      if @entry.receipt is not none or @entry.allowed.has(:attach) {
+        <div class="card stack"><h2>"Receipt"</h2><Receipt entry={@entry}/></div>
+      }
       if not @entry.repayments.is_empty() {
-        <h2>"Repayments"</h2>
-        <Repayments entry={@entry} currency={@currency}/>
+        <div class="card">
+          <h2>"Repayments"</h2><Repayments entry={@entry} currency={@currency}/>
+        </div>
       }
-      <h2>"History"</h2>
-      <History happenings={@happenings} currency={@currency}/>
+      <div class="card">
+        <h2>"History"</h2><History happenings={@happenings} currency={@currency}/>
+      </div>
     </div>
+  </div>
+}
+
+view IfVouched(entry: EntryDetails, founders: List<Standing>) {
+  <div class="card stack">
+    <h2>"If this is vouched for"</h2>
+    <SplitChange founders={founders} founder_id={entry.founder_id} by={entry.worth}/>
   </div>
 }
 
@@ -101,10 +114,11 @@ view OwnerButtons(entry: EntryDetails) {
 
   if entry.allowed.has(:change) {
     <div class="row">
-      <a class="button" href="/entries/{entry.version.id}/edit">
+      <a class="button ghost" href="/entries/{entry.version.id}/edit">
         <Icon name={icons.pencil}/>"Edit"
       </a>
       <button class="ghost" on.click={delete()}><Icon name={icons.trash_2}/>"Delete"</button>
+      <a class="button" href="/log"><Icon name={icons.plus}/>"Log another"</a>
     </div>
   }
 }

@@ -13,10 +13,12 @@ view ActivityScreen(before: Text? = none) at "/activity" in Shell {
   live context = await Server.workspace.context()
 
   <title>"Activity"</title>
-  <hgroup>
-    <h1>"Activity"</h1>
-    <p>"Everything that's been done to an entry, even one that has been deleted."</p>
-  </hgroup>
+  <header>
+    <hgroup>
+      <h1>"Activity"</h1>
+      <p>"Everything that's been done to an entry, even one that has been deleted."</p>
+    </hgroup>
+  </header>
   if @activity.happenings.is_empty() { <p class="empty">"Nothing has happened yet."</p> }
   <History
     happenings={@activity.happenings}

@@ -24,12 +24,14 @@ view InboxScreen() at "/inbox" in Shell {
   live context = await Server.workspace.context()
 
   <title>"Inbox"</title>
-  <hgroup><h1>"Inbox"</h1><p>"What the other founders need from you."</p></hgroup>
+  <header>
+    <hgroup><h1>"Inbox"</h1><p>"What the other founders need from you."</p></hgroup>
+  </header>
   if @items.all(item => item.tray is :just_vouched) {
     <p class="empty"><Icon name={icons.check_check}/>"Nothing is waiting for you."</p>
   }
   for tray in Tray.all if @items.any(item => item.tray == tray) {
-    <div class="stack" data-tray={tray.name}>
+    <div class="card" data-tray={tray.name}>
       <h2>{heading(tray)}</h2>
       <ul class="list" tabindex="-1">
         for item in @items if item.tray == tray key item.entry.version.id {

@@ -1,9 +1,12 @@
 // The first screen, with the suggested split.
 import icons { Icon }
+import locale
 import ../../share/company
+import ../../share/rates { Period }
 import ../../src/ownership
 import ../../src/people
 import ../../src/periods
+import ../../src/roles { Role }
 import ../../src/workspace { Context }
 import ./chart { Chart }
 import ./layout { LogButton, Shell }
@@ -37,11 +40,35 @@ view OverviewScreen() at "/" in Shell {
         today={@context.today}
       />
     }
+    <Pointers next={rates.period_after(@schedule, @context.today)} role={@context.my_role}/>
   } else if @context.my_role is :lead {
     <FirstSteps context={@context} has_rates={not @schedule.is_empty()}/>
   } else {
     <p class="empty">"The split appears here once founders have logged what they've put in."</p>
   }
+}
+
+view Pointers(next: Period?, role: Role) {
+  <div class="columns">
+    if role is not :observer {
+      <p class="alert">
+        <Icon name={icons.hand_coins}/>
+        <span>
+          "To see what being paid back would change, open any "
+          <a href="/entries?filter=status:vouched,status:partly_repaid">"vouched entry"</a> "."
+        </span>
+      </p>
+    }
+    if next is some(period) {
+      <p class="alert upcoming">
+        <Icon name={icons.trending_down}/>
+        <span>
+          "“{period.name}” begins on {locale.date(period.starts)}, with "
+          <a href="/rates">"lower rates"</a> "."
+        </span>
+      </p>
+    }
+  </div>
 }
 
 // What the lead founder of a new company has to do.

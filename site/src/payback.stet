@@ -37,7 +37,7 @@ pub view Payback(entry: EntryDetails, founders: List<Standing>, context: Context
         "Choose an amount up to the {wording.amount(entry.contribution.kind, entry.left, @currency)} that's left."
       }
     </p>
-    <SplitChange founders={founders} founder_id={entry.founder_id} removed={@removed}/>
+    <SplitChange founders={founders} founder_id={entry.founder_id} by={-@removed}/>
     if entry.allowed.has(:record_repayment) {
       <div>
         <button disabled={@amount is none} on.click={@is_recording = true}>
@@ -113,7 +113,7 @@ pub view Proposed(
       </p>
     </hgroup>
     <ul class="list"><li><PaymentText entry={entry} paid={proposed} currency={currency}/></li></ul>
-    <SplitChange founders={founders} founder_id={entry.founder_id} removed={proposed.points}/>
+    <SplitChange founders={founders} founder_id={entry.founder_id} by={-proposed.points}/>
     <ProposalButtons entry={entry} proposed={proposed}/>
   </div>
 }

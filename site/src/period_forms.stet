@@ -26,7 +26,7 @@ pub view NewPeriodDialog(latest: Period?, context: Context, on.close) {
       <h2>"New period"</h2>
       <p class="muted">
         if latest is some(period) {
-          "These are the rates of {period.name}. For a later period, lower at least one."
+          "These are the rates of “{period.name}”. For a later period, lower at least one."
         } else {
           "Start on the day that anyone first put something in. The rates are a suggestion, and later periods can only lower them."
         }

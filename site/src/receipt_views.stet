@@ -16,7 +16,6 @@ pub view Receipt(entry: EntryDetails) {
   live decision = calls.deciding_on(entry.version)
   live may_attach = entry.allowed.has(:attach)
 
-  if entry.receipt is not none or @may_attach { <h2>"Receipt"</h2> }
   if entry.receipt is some(receipt) {
     if receipt.is_picture {
       // The revision makes the browser fetch a picture that has been replaced.

@@ -3,4 +3,4 @@
   padding: .625rem 1rem; border-radius: var(--radius); background: var(--warning-soft);
 }
 .review.is-vouched { background: var(--success-soft) }
-.review > p { flex: 1 1 14rem }
+.review > p { flex: 1 1 14rem; max-width: none; margin: 0 }

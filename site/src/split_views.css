@@ -7,9 +7,15 @@
 .standings p { margin: 0 }
 .share { font-size: 2rem; font-weight: 650; line-height: 1.3; letter-spacing: -.02em }
 .standings dl { display: grid; gap: .125rem; margin: .75rem 0 0; padding-top: .75rem; border-top: 1px solid var(--border); font-size: .875rem }
-.standings dl > div { display: flex; justify-content: space-between; gap: .5rem }
+.standings dl > div { display: flex; justify-content: space-between; align-items: baseline; gap: .5rem }
 .standings dt, .if-vouched { color: var(--muted-foreground) }
 .standings dd { margin: 0; font-variant-numeric: tabular-nums }
+@media (width < 32rem) {
+  .standings { grid-template-columns: 1fr 1fr; gap: .5rem }
+  .standings > li { padding: .75rem }
+  .standings dl, .standings dt { font-size: .75rem }
+  .share { font-size: 1.5rem }
+}
 
 .bars { display: grid; grid-template-columns: auto 1fr; align-items: center; gap: .375rem .75rem; font-size: .8125rem; color: var(--muted-foreground) }
 .changes { display: grid; gap: .375rem; padding: 0; list-style: none; font-variant-numeric: tabular-nums }

@@ -43,9 +43,9 @@ pub view Split(founders: List<Standing>) {
         </dl>
         if founders.any(anyone => anyone.waiting > 0) {
           <dl class="if-vouched">
-            <Part label="Waiting for a vouch" points={founder.waiting}/>
+            <Part label="Unvouched" points={founder.waiting}/>
             <div>
-              <dt>"If all were vouched"</dt><dd>{wording.percent(@shares_if_vouched[i])}</dd>
+              <dt>"If all vouched"</dt><dd>{wording.percent(@shares_if_vouched[i])}</dd>
             </div>
           </dl>
         }
@@ -58,13 +58,13 @@ view Part(label: Str, points: Points) {
   <div><dt>{label}</dt><dd>{wording.points(points)}</dd></div>
 }
 
-// The split as it is, and as it would be if one founder lost these points.
-pub view SplitChange(founders: List<Standing>, founder_id: Str, removed: Points) {
+// The split as it is, and as it would be if one founder's points changed by this much.
+pub view SplitChange(founders: List<Standing>, founder_id: Str, by: Points) {
   live now = split.shares(founders.map(founder => founder.points))
 
   // The entry and the standings are read separately, so for a moment one may be behind the other.
   live after = split.shares(founders.map(founder => if founder.id == founder_id {
-    max(0, founder.points - removed)
+    max(0, founder.points + by)
   } else {
     founder.points
   }))

@@ -58,7 +58,8 @@ pub fn unit(which: Kind, currency: Currency) -> Text {
 }
 
 pub fn days(first: Date, last: Date) -> Text {
-  if first == last { locale.date(first) } else { "{locale.date(first)} – {locale.date(last)}" }
+  if first == last { return locale.date(first) }
+  "{locale.date(first, if first.year == last.year { :month_and_day } else { :medium })} – {locale.date(last)}"
 }
 
 pub fn summary(logged: Contribution, currency: Currency) -> Text {

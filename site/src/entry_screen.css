@@ -1,0 +1,2 @@
+.stats { margin-block: 1.5rem }
+.notes { margin: 0 }
