@@ -33,6 +33,7 @@ pub data Entry {
     and (vouch is not none or (repayments.is_empty() and proposal is none))
 
 fn total_of(repayments: [Repayment]) -> Hundredths {
+  claim result.units == repayments.sum(repayment => repayment.payment.amount.units)
   claim result >= 0
 
   repayments.sum(repayment => Hundredths.units(repayment.payment.amount.units))
@@ -55,7 +56,11 @@ pub fn Entry.repaid(self) -> Hundredths { total_of(@repayments) }
 pub fn Entry.left(self) -> Hundredths { @contribution.amount - @repaid() }
 
 // What it first earns, once it's vouched for.
-pub fn Entry.worth(self) -> Points { contribution.points_for(@contribution.amount, @rate) }
+pub fn Entry.worth(self) -> Points {
+  claim result.units == @contribution.amount.units * @rate.units
+
+  contribution.points_for(@contribution.amount, @rate)
+}
 
 pub fn Entry.points_of(self, payment: Payment) -> Points {
   contribution.points_for(payment.amount, @rate)

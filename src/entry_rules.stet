@@ -85,3 +85,40 @@ pub fn repaid_entry_stays(was: Entry?, now: Entry?) -> Bool {
 pub fn receipt_may_change(was: Entry?, now: Entry?, actor: Actor) -> Bool {
   was?.founder_id == actor.id and now?.vouch is none
 }
+
+// ## The harm that these rules prevent between them
+
+spec fn is_allowed(was: Entry?, now: Entry?, actor: Actor, schedule: Schedule) -> Bool {
+  only_its_founder_writes(was, now, actor)
+    and has_its_periods_rate(was, now, actor, schedule)
+    and vouch_is_anothers(was, now, actor)
+    and change_loses_vouch(was, now)
+    and vouch_stays(was, now, actor)
+    and repayment_is_agreed(was, now, actor)
+}
+
+spec fn points_in(saved: Entry?) -> Int { saved?.points().units else 0 }
+
+pub proof fn nobody_gives_themselves_points(
+  was: Entry?,
+  now: Entry,
+  actor: Actor,
+  schedule: Schedule,
+) {
+  require is_allowed(was, now, actor, schedule), actor.id == now.founder_id
+  claim points_in(now) <= points_in(was)
+}
+
+// Once a vouch is a day old, only a repayment that you've recorded lets someone else touch your
+// points.
+pub proof fn nobody_takes_anothers_points(
+  was: Entry,
+  now: Entry?,
+  actor: Actor,
+  schedule: Schedule,
+) {
+  require is_allowed(was, now, actor, schedule), actor.id != was.founder_id
+  require was.vouch is some(vouch) and actor.at - vouch.at >= 24h
+  require was.proposal?.by != was.founder_id
+  claim points_in(now) == points_in(was)
+}

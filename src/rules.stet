@@ -12,8 +12,11 @@ pub State is saved_state.Stored {
     State { company: details, schedule, names, entries, receipts, history } = after
     is_lead = roles.is_lead(tx.role)
 
+    // ## The company and its rates
+
     only_own_name = names.all_changes(before.names, (id, _, _) => id == tx.user_id)
-    tx.guard_rule("only a lead can set someone else's name", is_lead or only_own_name)
+    kept_names = tx.keeps_rule("only a lead can set someone else's name", is_lead or only_own_name)
+    proved require kept_names
 
     kept_company =
       tx.keeps_rule("only a lead describes the company", is_lead or details == before.company)
@@ -40,6 +43,8 @@ pub State is saved_state.Stored {
       is_blank or details.currency == before.company.currency,
     )
     proved require kept_currency
+
+    // ## Entries
 
     actor = Actor { id: tx.user_id, is_founder: roles.is_founder(tx.role), at: tx.now, today }
 
@@ -106,6 +111,8 @@ pub State is saved_state.Stored {
       }),
     )
     proved require kept_receipts
+
+    // ## The history
 
     kept_recorded = tx.keeps_rule(
       "each change to an entry adds to its history",

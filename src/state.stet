@@ -65,6 +65,9 @@ pub fn State.add_entry(edit self, edit tx: Tx, added: Entry) -> Text {
 }
 
 pub fn State.save_entry(edit self, edit tx: Tx, id: Str, saved: Entry, deed: Deed) {
+  claim opened(@entries.row(id)) == Entry { ..saved, revision: saved.revision + 1 }
+  claim @entries.differs_only_at(old @entries, id)
+
   @entries.put(id, Private(saved.founder_id, Entry { ..saved, revision: saved.revision + 1 }))
   @add_event(edit tx, id, saved, deed)
 }
@@ -84,6 +87,12 @@ fn State.add_event(edit self, edit tx: Tx, id: Str, about: Entry, deed: Deed) {
 pub fn State.today(self, now: Moment) -> time.Date { date_in(@company.time_zone, now) }
 
 pub fn date_in(time_zone: Str, now: Moment) -> time.Date {
-  zone = tzdata.load(time_zone) else return time.date(now)
-  zone.to_local(now).date
+  time.date(now + 1s * seconds_ahead_of_utc(time_zone, now))
+}
+
+// The claim is all that the rules' proofs need to know, and keeps them out of the zone database.
+fn seconds_ahead_of_utc(time_zone: Str, now: Moment) -> Int {
+  claim -1_000_000 < result < 1_000_000
+
+  tzdata.load(time_zone)?.offset_at(now).seconds else 0
 }

@@ -45,7 +45,7 @@ pub view Receipt(entry: EntryDetails) {
 }
 
 pub view ReceiptLink(id: Str, name: Str) {
-  <a class="with-icon" href="/receipts/{id}" target="_blank">
+  <a class="with-icon" href="/receipts/{id}" target="_blank" rel="external">
     <Icon name={icons.paperclip}/>{name}
   </a>
 }
