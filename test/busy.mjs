@@ -1,0 +1,98 @@
+#!/usr/bin/env node
+// Gives the built server five years of daily entries from two founders, and checks that the split is
+// right and that each screen's query still answers promptly.
+import assert from "node:assert/strict";
+import { spawn } from "node:child_process";
+import { mkdtempSync, rmSync } from "node:fs";
+import { tmpdir } from "node:os";
+import { join } from "node:path";
+import { setTimeout as sleep } from "node:timers/promises";
+
+const days = 1826;
+const password = "a-long-password";
+const { PROGRAM, PORT, URL: origin } = process.env;
+const folder = mkdtempSync(join(tmpdir(), "ledger-"));
+const server = spawn(PROGRAM, [], {
+  env: {
+    PORT,
+    DATA: join(folder, "data"),
+    SMTP: "log",
+    ADMIN_EMAIL: "ada@example.com",
+    ADMIN_PASSWORD: password,
+  },
+  timeout: 300_000,
+});
+
+let log = "";
+for (const stream of [server.stdout, server.stderr]) stream.on("data", text => (log += text));
+
+try {
+  await until(() => fetch(`${origin}/healthz`).then(reply => reply.ok, () => false));
+  const [ada, bo] = await setUpCompany();
+  await Promise.all([logEveryDay(ada, bo, 6), logEveryDay(bo, ada, 2.5)]);
+  await checkScreens(ada);
+} finally {
+  server.kill();
+  await new Promise(resolve => server.on("close", resolve));
+  rmSync(folder, { recursive: true });
+}
+
+async function setUpCompany() {
+  const ada = await signIn("ada@example.com");
+  const rates = { hours: 100, spending: 4, equipment: 2 };
+  await ada("periods/add", { period: { name: "Garage", starts: "2020-01-01", rates } });
+  await ada("people/invite", { name: "Bo", email: "bo@example.com", role: "founder" });
+  const [, code] = await until(() => log.match(/\/reset#([\w.-]+)/));
+  await post("reset/set_password", { code, password });
+  return [ada, await signIn("bo@example.com")];
+}
+
+async function logEveryDay(founder, voucher, amount) {
+  for (let offset = 0; offset < days; offset++) {
+    const day = new Date(Date.UTC(2020, 0, 1 + offset)).toISOString().slice(0, 10);
+    const id = await founder("entries/log", { logged: { description: "Optics", amount, day } });
+    await voucher("vouching/vouch", { seen: { id, revision: 0 } });
+  }
+}
+
+async function checkScreens(founder) {
+  const { founders, snapshots } = await promptly(founder, "ownership/timeline", {});
+  assert.deepEqual(founders.map(it => it.points), [600 * days, 250 * days]);
+  assert.equal(snapshots.length, days);
+  const found = await promptly(founder, "ledger/search", { query: { search: "optics" } });
+  assert.equal(found.points, 850 * days);
+  assert.equal(await promptly(founder, "inbox/count", {}), 0);
+}
+
+async function promptly(founder, name, args) {
+  const start = performance.now();
+  const result = await founder(name, args);
+  const ms = Math.round(performance.now() - start);
+  console.log(`${name}: ${ms} ms`);
+  assert.ok(ms < 3000, `${name} took ${ms} ms`);
+  return result;
+}
+
+// Returns a function that calls an export as this person.
+async function signIn(email) {
+  const reply = await post("account/sign_in", { email, password });
+  const cookie = reply.headers.getSetCookie().map(line => line.split(";")[0]).join("; ");
+  return async (name, args) => (await post(name, args, cookie)).json();
+}
+
+async function post(name, args, cookie = "") {
+  const headers = { "content-type": "application/json", origin, cookie };
+  const body = JSON.stringify(args);
+  const reply = await fetch(`${origin}/_calls/${name}`, { method: "POST", headers, body });
+  if (!reply.ok) throw new Error(`${name}: ${reply.status} ${await reply.text()}`);
+  return reply;
+}
+
+async function until(find) {
+  for (let tries = 0; tries < 300; tries++) {
+    const found = await find();
+    if (found) return found;
+    await sleep(100);
+  }
+  throw new Error(`Gave up waiting. The server logged:\n${log}`);
+}
