@@ -47,6 +47,21 @@ test "the ledger is searched, filtered and sorted" with scenarios, test_tabs {
   })
 }
 
+test "each column sorts by what it shows" with scenarios {
+  play(() => {
+    (sort, expected) = each(
+      ("description", "Laser diodes, Laser driver, Oscilloscope"),
+      ("founder", "Laser diodes, Laser driver, Oscilloscope"),
+      ("day", "Laser driver, Laser diodes, Oscilloscope"),
+      ("-amount", "Oscilloscope, Laser diodes, Laser driver"),
+      ("status", "Oscilloscope, Laser driver, Laser diodes"),
+      ("points", "Oscilloscope, Laser diodes, Laser driver"),
+    )
+    found = with_three_entries().0.send(Server.ledger.search(Query { sort }))
+    expect found.page.rows.map(line => line.description).join(", ") == expected
+  })
+}
+
 test "the total covers every page" with scenarios {
   play(() => {
     found = with_three_entries().0.send(Server.ledger.search(Query { page: 2, page_size: 2 }))

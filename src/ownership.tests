@@ -102,6 +102,31 @@ test "the chart reads off the split on any day" with scenarios, test_tabs {
   })
 }
 
+test "pointing at the chart reads off the day that's under the pointer" with scenarios, test_tabs {
+  play(() => {
+    tab = open_chart()
+    plot = tab.bounding_box(css(".plot"))
+    tab.point_at(css(".plot"), plot.width * 101.5 / 152.0, 5.0)
+    expect tab.texts(css(".reading b")) == ["Jan 10, 2027", "60.00%", "40.00%"]
+
+    // Prototype begins after 92 of the chart's 152 days.
+    expect (tab.bounding_box(css(".boundary")).x - plot.x - plot.width * 92.0 / 152.0).abs() < 1.0
+  })
+}
+
+test "a run of days counts from its last" with scenarios {
+  play(() => {
+    (ada, (bo, _)) = (lead_with_rates(), invited("Bo"))
+    _ = vouched(bo, ada, Contribution {
+      ..put_in(:hours, 40, "2027-02-01"),
+      until: date("2027-02-05"),
+    })
+
+    expect ada.send(Server.ownership.timeline()).snapshots
+      == [Snapshot { day: date("2027-02-05"), points: [2_400] }]
+  })
+}
+
 // The chart is 152 days wide, and the steps come after 61, 101 and 123 of them.
 test "the chart's bands step where the points change" with scenarios, test_tabs {
   play(() => {

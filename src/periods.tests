@@ -93,6 +93,11 @@ test "once something is logged, only periods that haven't begun can change"
     expect tab.texts(css(".period .fixed")) == ["Fixed", "Fixed"] and tab.is_enabled("Edit Pilot")
     tab.visit("/")
     expect tab.texts(css(".upcoming")) == ["“Pilot” begins on Mar 2, 2027, with lower rates."]
+
+    wait(15h)
+    tab.visit("/rates")
+    expect tab.texts(css(".period .badge")) == ["Ended", "Ended", "Current"]
+    expect tab.count(css(".period .fixed")) == 3
   })
 }
 

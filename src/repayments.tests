@@ -25,6 +25,7 @@ test "each repayment removes its fraction of the points that were first earned" 
     expect details(team.bo, team.diodes).points == 1_500
     confirm_payment(team.bo, team.diodes)
     expect details(team.bo, team.diodes).points == 1_125
+    expect details(team.bo, team.diodes).status is :partly_repaid
 
     // This is a quarter of the first 500 again, and not a third of what's left.
     record_payment(team.bo, team.diodes, 125)
@@ -146,6 +147,8 @@ test "the preview shows the split after a repayment, and changes nothing"
     expect tab.is_visible("That's 40.00% of the entry, so it would remove 600 of its 1,500 points.")
     expect tab.texts(css(".shift")) == ["60.00% → 68.18%", "40.00% → 31.82%"]
     expect tab.texts(css(".change")) == ["+8.18", "−8.18"]
+    expect tab.count(css(".bars > :nth-child(2) > .founder-2[style*='40']")) == 1
+    expect tab.count(css(".bars > :nth-child(4) > .founder-2[style*='31.82']")) == 1
 
     tab.type("Repaid (USD)", each("500.01", "0", "-1", "", "90000000000000000"))
     expect tab.is_visible("Choose an amount up to the $500.00 that's left.")
@@ -168,6 +171,7 @@ test "a repayment does what its preview said" with scenarios, test_tabs {
     expect bos.texts(css(".shift")) == ["60.00% → 68.18%", "40.00% → 31.82%"]
 
     bos.click("Confirm")
+    expect bos.is_visible("It removes 600 points from Bo, and can't be undone.")
     bos.click("Yes, it was paid")
     expect bos.texts(css(".points")) == ["900"] and bos.is_visible("−600 points")
     expect bos.is_visible("Recorded by Lead founder, confirmed by Bo")

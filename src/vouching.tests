@@ -150,3 +150,16 @@ test "only another founder asks, only its founder answers, and an edit settles i
     expect bo.send(Server.vouching.question(seen(bo, id), "Why?")) fails e and e.kind is :forbidden
   })
 }
+
+test "someone who is editing is warned if a vouch arrives meanwhile" with scenarios, test_tabs {
+  play(() => {
+    (ada, (bo, _)) = (lead_with_rates(), invited("Bo"))
+    id = ada.send(Server.entries.log(ten_hours()))
+    tab = ada.open_tab("/entries/{id}/edit")
+    tab.type("Hours worked", "12")
+    expect tab.count(css(".alert")) == 0
+    bo.send(Server.vouching.vouch(seen(bo, id)))
+    expect becomes_true(15s, () => tab.has_text(css("main"), "Bo vouched for this as it stands."))
+    expect tab.value("Hours worked") == "12"
+  })
+}
