@@ -12,6 +12,7 @@
 .founder-7 { --founder: var(--chart-7) }
 .founder-8 { --founder: var(--chart-8) }
 
+label [role=combobox] { width: 100% }
 .measure { max-width: 36rem }
 .columns { align-items: start }
 .fields { display: grid; grid-template-columns: repeat(auto-fit, minmax(9rem, 1fr)); gap: 1rem }

@@ -1,4 +1,4 @@
-import test_tabs
+import test_tabs { css }
 import server/scenarios { TestClient, anonymous }
 import ./account { signed_in }
 import ./entries { put_in }
@@ -16,7 +16,8 @@ test "the lead names the company, and its time zone decides the date" with scena
     ada = signed_in("ada")
     tab = ada.open_tab("/company")
     tab.type("Company name", "Halo Lidar")
-    tab.type("Time zone", "Pacific/Honolulu")
+    tab.type(css("[role=combobox]"), "honolulu")
+    tab.click("Pacific/Honolulu")
     tab.click("Save")
     expect tab.is_visible("Halo Lidar")
     expect "{ada.send(Server.workspace.context()).today}" == "2027-02-28"

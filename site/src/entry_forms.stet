@@ -64,7 +64,11 @@ view EditScreen(id: Text) at "/entries/{id}/edit" in Shell {
       router.push("/entries/{id}")
     }
   >
-    if @entry.vouch is some(vouch) {
+    if not @entry.allowed.has(:change) {
+      <p class="alert danger">
+        "Only its own founder can change an entry, and not once it has a repayment."
+      </p>
+    } else if @entry.vouch is some(vouch) {
       <p class="alert warning">
         "{vouch.by} vouched for this as it stands. If you change it, it earns nothing until someone vouches again."
       </p>

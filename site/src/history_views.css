@@ -1,2 +1,2 @@
 .history p { margin: 0 }
-.history time { flex: none; font-size: .8125rem }
+.when { flex: none; font-size: .8125rem }

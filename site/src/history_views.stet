@@ -1,6 +1,7 @@
 // Who did what: on an entry's own screen, and for the whole company.
 import avatar { Avatar }
 import locale
+import widgets/relative_time
 import ../../share/company { Currency }
 import ../../src/event { Deed }
 import ../../src/history { Happening }
@@ -49,9 +50,7 @@ pub view History(happenings: List<Happening>, currency: Currency, names_entries:
           </p>
           <small class="notes">{detail(happening, currency)}</small>
         </div>
-        <time class="muted" title={locale.date_time(happening.at)}>
-          {locale.moment_date(happening.at)}
-        </time>
+        <relative_time.RelativeTime class="muted when" at={happening.at} is_past={true}/>
       </li>
     }
   </ol>

@@ -58,7 +58,17 @@ view LedgerScreen(
     </hgroup>
     <LogButton role={@context.my_role}/>
   </header>
-  <DataTable table={@table} label="Entries" empty="Nothing has been logged yet.">
+  <DataTable
+    table={@table}
+    label="Entries"
+    empty={
+      if @context.my_role is :observer {
+        "You have no entries, and only founders see the others'."
+      } else {
+        "Nothing has been logged yet."
+      }
+    }
+  >
     view buttons() {
       <button
         on.click={Files.download(File([await Server.ledger.spreadsheet(@query)], "ledger.csv"))}

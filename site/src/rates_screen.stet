@@ -111,7 +111,7 @@ view PeriodButtons(period: Period, context: Context) {
   <button
     class="ghost icon"
     aria-label="Edit {period.name}"
-    title="Edit"
+    data-tip="Edit"
     on.click={@is_editing = true}
   >
     <Icon name={icons.pencil}/>
@@ -119,7 +119,7 @@ view PeriodButtons(period: Period, context: Context) {
   <button
     class="ghost icon"
     aria-label="Remove {period.name}"
-    title="Remove"
+    data-tip="Remove"
     on.click={
       if await dialog.confirm("Remove {period.name}?", accept: "Remove", is_destructive: true) {
         await Server.periods.remove(@decision.seen)

@@ -18,7 +18,7 @@ pub view SplitBar(founders: List<Standing>, shares: List<Percent>) {
         <span
           class="founder-{shade(founder)}"
           style.width="{shares[i]}%"
-          title={founder.name}
+          data-tip={founder.name}
         ></span>
       }
     }
