@@ -12,7 +12,7 @@ The brief is silent on these. Each says what the app does today.
 
 ### Who may see and do what
 - Nobody joins without an invitation from the lead founder, and a visitor sees nothing.
-- An **observer**, such as an adviser or a former founder, sees the split, the rates and who is on the team. They see no entries but their own, and all that they can do is confirm or turn down a repayment to themselves.
+- An **observer**, such as an adviser or a former founder, sees the split, the rates and who is on the team. They see no entries but their own, and all that they can do to one is settle a repayment that's waiting.
 - A **founder** also sees every entry, logs their own, vouches for or questions the others', and records repayments.
 - The **lead founder** is a founder who also sets the rates and the company's details, invites people and gives out roles. Only a lead sees email addresses.
 
@@ -47,5 +47,7 @@ The brief is silent on these. Each says what the app does today.
 - The chart counts an entry from its last day, whenever it was vouched for, and a repayment from the day that it was paid. A repayment can't be dated before that last day, or after today.
 - Work is repaid in hours, and an entry has one repayment waiting at a time. While one is, the entry can't change.
 - An unvouched entry has one open question at a time. An answer, an edit or a vouch closes it, and it doesn't stop another founder from vouching.
+- A receipt is one picture or PDF, of up to 10 MB.
+- A confirmed repayment that was a mistake is put right by logging that amount again, with the first entry's dates.
 - A deleted entry's history stays in the company's activity.
 - People choose their own names, but can't take one that's in use.
