@@ -31,7 +31,7 @@ pub data Contribution {
 pub Contribution is Json
 
 pub fn Contribution.last_day(self) -> Date {
-  claim result >= @day
+  claim result == max(@day, @until else @day)
 
   if @until is some(last) and last > @day { last } else { @day }
 }

@@ -13,6 +13,9 @@ pub data Rates { hours: Rate, spending: Rate, equipment: Rate }
 pub Rates is Json
 
 pub fn Rates.of_kind(self, kind: Kind) -> Rate {
+  // The rules and the code both call this, so only this claim would notice two kinds being swapped.
+  claim result == [@hours, @spending, @equipment][Int(kind)]
+
   match kind {
     :hours => @hours
     :spending => @spending

@@ -52,7 +52,12 @@ pub fn Entry.status(self) -> Status {
   if @repayments.is_empty() { :vouched } else if @left() > 0 { :partly_repaid } else { :repaid }
 }
 
-pub fn Entry.repaid(self) -> Hundredths { total_of(@repayments) }
+pub fn Entry.repaid(self) -> Hundredths {
+  claim result.units == @repayments.sum(repayment => repayment.payment.amount.units)
+
+  total_of(@repayments)
+}
+
 pub fn Entry.left(self) -> Hundredths { @contribution.amount - @repaid() }
 
 // What it first earns, once it's vouched for.
