@@ -66,3 +66,14 @@ test "only its founder changes a receipt, and not under a vouch" with scenarios 
     expect details(ada, unvouched).receipt?.name == "invoice.pdf"
   })
 }
+
+test "a receipt of 10 MB is kept, and a larger one is refused" with scenarios {
+  set_time_limit(2m)
+  play(() => {
+    Team { bo, unvouched, .. } = small_company()
+    largest = invoice.pad_end(10_000_000)
+    expect attach_file(bo, unvouched, "{largest} ") fails _
+    attach_file(bo, unvouched, largest)
+    expect details(bo, unvouched).receipt is not none
+  })
+}

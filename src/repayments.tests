@@ -107,9 +107,9 @@ test "a repayment that was swapped for a larger one isn't confirmed unseen" with
 
 test "a payment that two people record at once, and two confirm, counts once" with scenarios {
   play(() => {
+    Team { ada, bo, diodes, .. } = small_company()
+    others = [ada, invited("Cy").0]
     simulate(only: [], () => {
-      Team { ada, bo, diodes, .. } = small_company()
-      others = [ada, invited("Cy").0]
       recording =
         Server.repayments.record(seen(bo, diodes), Payment { amount: 200, day: date("2027-03-01") })
       expect tasks.map_index(2, i => others[i].post_call(recording)).count(it => it.status() == 200)

@@ -80,11 +80,11 @@ test "only whoever vouched can take it back, and only for a day" with scenarios 
 
 test "of three founders who vouch at once, one does" with scenarios {
   play(() => {
+    ada = lead_with_rates()
+    others = ["Bo", "Cy", "Di"].map(name => invited(name).0)
+    id = ada.send(Server.entries.log(ten_hours()))
+    vouching = Server.vouching.vouch(seen(ada, id))
     simulate(only: [], () => {
-      ada = lead_with_rates()
-      others = ["Bo", "Cy", "Di"].map(name => invited(name).0)
-      id = ada.send(Server.entries.log(ten_hours()))
-      vouching = Server.vouching.vouch(seen(ada, id))
       replies = tasks.map_index(others.size, i => others[i].post_call(vouching))
       expect replies.count(reply => reply.status() == 200) == 1
       expect replies.count(reply => reply.contains("already vouched")) == 2
@@ -95,10 +95,10 @@ test "of three founders who vouch at once, one does" with scenarios {
 
 test "an edit that races a vouch never gets the new amount vouched for" with scenarios {
   play(() => {
+    (ada, (bo, _)) = (lead_with_rates(), invited("Bo"))
+    id = bo.send(Server.entries.log(ten_hours()))
+    vouching = Server.vouching.vouch(seen(ada, id))
     simulate(only: [], () => {
-      (ada, (bo, _)) = (lead_with_rates(), invited("Bo"))
-      id = bo.send(Server.entries.log(ten_hours()))
-      vouching = Server.vouching.vouch(seen(ada, id))
       _ = tasks.map_index(2, i => if i == 0 {
         _ = ada.post_call(vouching)
       } else {
