@@ -88,11 +88,37 @@ pub State is saved_state.Stored {
     )
     proved require kept_own_proposals
 
+    kept_payment_days = tx.keeps_rule(
+      "a repayment is dated from the entry's last day to today",
+      each_entry(
+        before,
+        after,
+        (was, now) => entry_rules.proposal_is_dated_in_range(was, now, actor),
+      ),
+    )
+    proved require kept_payment_days
+
     kept_agreed = tx.keeps_rule(
       "a repayment takes two people, one of whom was paid",
       each_entry(before, after, (was, now) => entry_rules.repayment_is_agreed(was, now, actor)),
     )
     proved require kept_agreed
+
+    kept_settled = tx.keeps_rule(
+      "a waiting repayment is only confirmed or dropped, by one of its two sides",
+      each_entry(
+        before,
+        after,
+        (was, now) => entry_rules.proposal_is_settled_by_a_party(was, now, actor),
+      ),
+    )
+    proved require kept_settled
+
+    kept_waiting = tx.keeps_rule(
+      "an entry doesn't change while a repayment is waiting",
+      each_entry(before, after, (was, now) => entry_rules.entry_waits_with_proposal(was, now)),
+    )
+    proved require kept_waiting
 
     kept_repaid = tx.keeps_rule(
       "an entry with a repayment is never changed or deleted",
