@@ -149,6 +149,22 @@ pub State is saved_state.Stored {
     )
     proved require kept_recorded
 
+    kept_signed = tx.keeps_rule(
+      "a line of history names whoever made the change, and when",
+      each_new_line(before, after, (_, line) => history_rules.is_signed_by(line, actor)),
+    )
+    proved require kept_signed
+
+    kept_truthful = tx.keeps_rule(
+      "a line of history says what was done",
+      each_new_line(
+        before,
+        after,
+        (id, line) => history_rules.tells_of(line, change_to(id, before, after), actor),
+      ),
+    )
+    proved require kept_truthful
+
     kept_history = tx.keeps_rule(
       "the history is never rewritten",
       history.all_old_rows(before.history, _ => false),
@@ -162,7 +178,23 @@ inline fn each_entry(before: State, after: State, rule: fn(Entry?, Entry?) -> Bo
   after.entries.all_changes(before.entries, (_, was, now) => rule(opened(was), opened(now)))
 }
 
-fn opened(row: Private<Entry>?) -> Entry? {
+// Whether `rule` is true of each line that was added to the history, and its entry's id.
+inline fn each_new_line(before: State, after: State, rule: fn(Str, Event) -> Bool) -> Bool {
+  after.history.all_changes(before.history, (key, _, now) => {
+    if opened(now) is some(line) { rule(key.0, line) } else { true }
+  })
+}
+
+fn change_to(id: Str, before: State, after: State) -> history_rules.Change {
+  history_rules.Change {
+    was: opened(before.entries.get(id)),
+    now: opened(after.entries.get(id)),
+    had_receipt: before.receipts.has(id),
+    has_receipt: after.receipts.has(id),
+  }
+}
+
+fn opened<T: Copy + Owned>(row: Private<T>?) -> T? {
   stored = try row
   stored.read(private_rows.read_as(stored.owner))
 }

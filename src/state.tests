@@ -3,7 +3,7 @@
 import ../share/contribution { Payment }
 import ../share/rates { date, garage, prototype }
 import ./entries { put_in }
-import ./entry { Proposal, Repayment, Vouch }
+import ./entry { Proposal, Question, Repayment, Vouch }
 import ./periods { pilot }
 
 table rank_of(user_id: Str) -> Int {
@@ -46,27 +46,56 @@ fn bos_hours() -> Entry {
 
 // Returns the rule that stops `user_id` from changing an entry from `was` to `now`, or "".
 fn entry_rule(user_id: Str, was: Entry?, now: Entry?) -> Text {
-  var before = State { schedule: [garage(), prototype()] }
-  if was is some(first) { force(edit before, first) }
-  broken_rule(before, user_id, db => force(edit db, now))
+  line_rule(user_id, was, now, line_for(user_id, was, now))
+}
+
+// The same, for a change that adds this line to the history.
+fn line_rule(user_id: Str, was: Entry?, now: Entry?, line: Event) -> Text {
+  broken_rule(holding(was), user_id, db => force(edit db, now, line))
+}
+
+fn holding(entry: Entry?) -> State {
+  var db = State { schedule: [garage(), prototype()] }
+  if entry is not none { force(edit db, entry, line_for("bo", none, entry)) }
+  db
 }
 
 // Saves or deletes the entry "1", with none of the mutations' checks.
-fn force(edit db: State, entry: Entry?) {
+fn force(edit db: State, entry: Entry?, line: Event) {
+  owner: Text = entry?.founder_id else "bo"
   if entry is some(saved) {
-    db.entries.put("1", Private(saved.founder_id, saved))
+    db.entries.put("1", Private(owner, saved))
   } else {
     db.entries.remove("1")
   }
 
-  happened = Event {
-    by: "bo",
-    at: this_morning(),
-    deed: :changed,
-    contribution: bos_hours().contribution,
+  db.history.put(("1", "{db.history.size()}"), Private(owner, line))
+}
+
+// The line that an honest mutation would write.
+fn line_for(by: Str, was: Entry?, now: Entry?) -> Event {
+  contribution = (now else was else bos_hours()).contribution
+  Event { by, at: this_morning(), deed: deed_between(was, now), contribution }
+}
+
+fn deed_between(was: Entry?, now: Entry?) -> Deed {
+  first = was else return :logged
+  second = now else return :deleted
+  if first.contribution != second.contribution { return :changed }
+  if first.vouch != second.vouch {
+    return if second.vouch is none { :took_back } else { :vouched }
   }
 
-  db.history.put(("1", "{db.history.size()}"), Private("bo", happened))
+  if second.proposal is some(proposal) { return :recorded(proposal.payment) }
+  if first.proposal is some(Proposal { payment, .. }) {
+    return if first.repayments == second.repayments {
+      :dropped(payment)
+    } else {
+      :confirmed(payment)
+    }
+  }
+
+  if second.question is some(question) { :questioned(question.text) } else { :answered("Yes.") }
 }
 
 test "only its founder logs, edits or deletes an entry" {
@@ -103,11 +132,7 @@ test "an entry has the rate of its own period" {
     == "an entry has the rate of its own period"
 }
 
-fn with_an_entry() -> State {
-  var sample = State { schedule: [garage(), prototype()] }
-  force(edit sample, bos_hours())
-  sample
-}
+fn with_an_entry() -> State { holding(bos_hours()) }
 
 test "the rates up to today never change" {
   rule = "the rates up to today never change"
@@ -225,6 +250,62 @@ test "each change to an entry adds to its history, which is never rewritten" {
     == "each change to an entry adds to its history"
   expect broken_rule(with_an_entry(), "ada", db => db.history.remove(("1", "0")))
     == "the history is never rewritten"
+}
+
+fn questioned_by(by: Str) -> Entry {
+  Entry { ..bos_hours(), question: Question { by, text: "Which optics?" } }
+}
+
+data Step { by: Text, was: Entry?, now: Entry? }
+
+// A fair change of each kind, apart from a receipt's.
+fn fair_steps() -> List<Step> {
+  edited = Entry { ..bos_hours(), contribution: put_in(:hours, 5, "2026-10-01") }
+  [
+    Step { by: "bo", was: none, now: bos_hours() },
+    Step { by: "bo", was: vouched_by("cy"), now: edited },
+    Step { by: "bo", was: bos_hours(), now: none },
+    Step { by: "cy", was: bos_hours(), now: questioned_by("cy") },
+    Step { by: "bo", was: questioned_by("cy"), now: bos_hours() },
+    Step { by: "cy", was: questioned_by("ada"), now: vouched_by("cy") },
+    Step { by: "cy", was: vouched_by("cy"), now: bos_hours() },
+    Step { by: "ada", was: vouched_by("cy"), now: proposed_by("ada") },
+    Step { by: "bo", was: proposed_by("ada"), now: repaid("ada", "bo") },
+    Step { by: "bo", was: proposed_by("ada"), now: vouched_by("cy") },
+  ]
+}
+
+test "a line of history names whoever made the change, and when" {
+  for Step { by, was, now } in fair_steps() {
+    line = line_for(by, was, now)
+    expect line_rule(by, was, now, line) == ""
+    for forged in [Event { ..line, by: "di" }, Event { ..line, at: line.at - 1s }] {
+      expect line_rule(by, was, now, forged)
+        == "a line of history names whoever made the change, and when"
+    }
+  }
+}
+
+test "a line of history says what was done" {
+  rule = "a line of history says what was done"
+  other_payment = Payment { ..four_hours(), amount: 1 }
+  deeds = fair_steps().map(step => deed_between(step.was, step.now)) + [
+    Deed.attached,
+    :detached,
+    :questioned("Why?"),
+    :recorded(other_payment),
+    :confirmed(other_payment),
+    :dropped(other_payment),
+  ]
+  for Step { by, was, now } in fair_steps() {
+    line = line_for(by, was, now)
+    for deed in deeds.filter(other => other != line.deed) {
+      expect line_rule(by, was, now, Event { ..line, deed }) == rule
+    }
+
+    misquoted = Event { ..line, contribution: put_in(:hours, 2, "2026-10-01") }
+    expect line_rule(by, was, now, misquoted) == rule
+  }
 }
 
 // Only an upload can make a saved file, so this asks the rule itself.

@@ -1,0 +1,62 @@
+// What the rules ask of a line that's added to an entry's history.
+import ./entry { Entry, Proposal, Question, Repayment, Vouch }
+import ./entry_rules { Actor }
+import ./event { Deed, Event }
+
+// What one change did to an entry. `was` is none if it was added, and `now` if it was deleted.
+pub data Change { was: Entry?, now: Entry?, had_receipt: Bool, has_receipt: Bool }
+
+pub fn is_signed_by(line: Event, actor: Actor) -> Bool {
+  line.by == actor.id and line.at == actor.at
+}
+
+// The line names what was done, and nothing else was done under its name.
+pub fn tells_of(line: Event, change: Change, actor: Actor) -> Bool {
+  first =
+    change.was else return line.deed is :logged and change.now?.contribution == line.contribution
+  second = change.now else return line.deed is :deleted and first.contribution == line.contribution
+  second.contribution == line.contribution
+    and is_edit(line.deed, first, second, actor)
+    and match line.deed {
+      :attached => change.has_receipt
+      :detached => change.had_receipt and not change.has_receipt
+      else => change.had_receipt == change.has_receipt
+    }
+}
+
+// Whether doing just this deed to `first` gives `second`.
+fn is_edit(deed: Deed, first: Entry, second: Entry, actor: Actor) -> Bool {
+  var (vouch, question, proposal) = (first.vouch, first.question, first.proposal)
+  var repayments = first.repayments
+  match deed {
+    :logged | :deleted => return false
+    :attached | :detached => {}
+    :changed => (vouch, question) = (none, none)
+    :questioned(text) => question = Question { by: actor.id, text }
+    :answered(_) => {
+      if question is none { return false }
+      question = none
+    }
+    :vouched => (vouch, question) = (some(Vouch { by: actor.id, at: actor.at }), none)
+    :took_back => {
+      if vouch?.by != actor.id { return false }
+      vouch = none
+    }
+    :recorded(payment) => proposal = Proposal { payment, by: actor.id }
+    :confirmed(payment) | :dropped(payment) => {
+      waiting = first.proposal else return false
+      if waiting.payment != payment { return false }
+      if deed is :confirmed(_) {
+        repayments.push(Repayment { payment, recorded_by: waiting.by, confirmed_by: actor.id })
+      }
+
+      proposal = none
+    }
+  }
+
+  (second.contribution != first.contribution) == (deed is :changed)
+    and second.vouch == vouch
+    and second.question == question
+    and second.proposal == proposal
+    and second.repayments == repayments
+}
