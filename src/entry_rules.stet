@@ -28,6 +28,42 @@ pub fn has_its_periods_rate(was: Entry?, now: Entry?, actor: Actor, schedule: Sc
   pricing.is_rate_for(schedule, actor.today, second.contribution, second.rate)
 }
 
+// Its days run forward, and have room for its hours.
+pub fn fits_its_days(was: Entry?, now: Entry?) -> Bool {
+  logged = now?.contribution else return true
+  if was?.contribution == logged { return true }
+  days = time.days_between(logged.day, logged.until else logged.day) + 1
+  days >= 1 and (logged.kind is not :hours or logged.amount.units <= 2_400 * days)
+}
+
+// Every decision quotes the revision that it was made on, so one from an older screen is refused.
+pub fn revision_goes_up(was: Entry?, now: Entry?) -> Bool {
+  first = was else return true
+  second = now else return true
+  second.revision > first.revision
+}
+
+// One question is open at a time. Another founder asks it, and its own founder or a vouch closes it.
+pub fn question_is_anothers(was: Entry?, now: Entry?, actor: Actor) -> Bool {
+  second = now else return true
+  if second.question == was?.question { return true }
+  asked = second.question else {
+    return actor.id == second.founder_id or (was?.vouch is none and second.vouch is not none)
+  }
+
+  was?.question is none and second.vouch is none and asked.by == actor.id and actor.id != second.founder_id
+}
+
+// All that an observer changes is what becomes of a waiting repayment.
+pub fn observer_only_settles(was: Entry?, now: Entry?, actor: Actor) -> Bool {
+  if actor.is_founder { return true }
+  first = was else return false
+  second = now else return false
+  first.proposal is not none
+    and second.proposal is none
+    and (second.contribution, second.vouch, second.question) == (first.contribution, first.vouch, first.question)
+}
+
 // A vouch is made in person, by another founder, for an entry that was already there.
 pub fn vouch_is_anothers(was: Entry?, now: Entry?, actor: Actor) -> Bool {
   second = now else return true
@@ -108,7 +144,7 @@ pub fn repaid_entry_stays(was: Entry?, now: Entry?) -> Bool {
 
 // Asked of the entry whose receipt was attached, replaced or removed.
 pub fn receipt_may_change(was: Entry?, now: Entry?, actor: Actor) -> Bool {
-  was?.founder_id == actor.id and now?.vouch is none
+  actor.is_founder and was?.founder_id == actor.id and now?.vouch is none
 }
 
 // ## The harm that these rules prevent between them

@@ -62,3 +62,14 @@ test "a lead can disable another, even the first, but not themselves" with scena
     expect bo.send(Server.people.set_disabled(bo_id, true)) fails e and e.kind is :forbidden
   })
 }
+
+test "an invitation can't be withdrawn or sent again once it's been accepted" with scenarios {
+  play(() => {
+    (ada, (bo, bo_id)) = (signed_in("ada"), invited("Bo"))
+    expect ada.send(Server.people.withdraw(bo_id)) fails e and e.code == "in_use"
+    expect ada.send(Server.people.invite("Robert", "bo@example.com", :observer)) fails e
+      and e.code == "taken"
+    context = bo.send(Server.workspace.context())
+    expect context.my_name == "Bo" and context.my_role is :founder
+  })
+}

@@ -1,5 +1,5 @@
 // The rules about saved data. They run after every change, whichever mutation made it, and if one
-// is broken, nothing is saved. `stet prove` shows that no mutation breaks one.
+// is broken, nothing is saved. `stet prove` shows that no mutation breaks one of those in `rules`.
 part of state
 
 pub State is saved_state.Stored {
@@ -64,6 +64,12 @@ pub State is saved_state.Stored {
     )
     proved require kept_priced
 
+    kept_days = tx.keeps_rule(
+      "an entry has at most 24 hours for each of its days",
+      each_entry(before, after, (was, now) => entry_rules.fits_its_days(was, now)),
+    )
+    proved require kept_days
+
     kept_vouched_by_another = tx.keeps_rule(
       "only another founder vouches for an entry",
       each_entry(before, after, (was, now) => entry_rules.vouch_is_anothers(was, now, actor)),
@@ -81,6 +87,12 @@ pub State is saved_state.Stored {
       each_entry(before, after, (was, now) => entry_rules.vouch_stays(was, now, actor)),
     )
     proved require kept_vouches
+
+    kept_questions = tx.keeps_rule(
+      "another founder asks one question at a time, and only the entry's founder or a vouch closes it",
+      each_entry(before, after, (was, now) => entry_rules.question_is_anothers(was, now, actor)),
+    )
+    proved require kept_questions
 
     kept_own_proposals = tx.keeps_rule(
       "a founder records a repayment in their own name",
@@ -138,6 +150,37 @@ pub State is saved_state.Stored {
     )
     proved require kept_receipts
 
+    kept_observers_out = tx.keeps_rule(
+      "an observer only settles a waiting repayment",
+      each_entry(before, after, (was, now) => entry_rules.observer_only_settles(was, now, actor)),
+    )
+    proved require kept_observers_out
+
+    // Otherwise a founder could vouch for a receipt that they never saw.
+    kept_revised = tx.keeps_rule(
+      "each change to an entry or its receipt makes a new revision",
+      each_entry(before, after, (was, now) => entry_rules.revision_goes_up(was, now))
+        and receipts.all_changes(before.receipts, (id, _, _) => {
+          entry_rules.revision_goes_up(opened(before.entries.get(id)), opened(entries.get(id)))
+        }),
+    )
+    proved require kept_revised
+
+    // access.read lets a row's owner see it, even if they're an observer.
+    kept_owners = tx.keeps_rule(
+      "an entry, its receipt and its history belong to its founder",
+      entries.all_changes(before.entries, (id, _, now) => is_founders(now, id, before, after))
+        and receipts.all_changes(
+          before.receipts,
+          (id, _, now) => is_founders(now, id, before, after),
+        )
+        and history.all_changes(
+          before.history,
+          (key, _, now) => is_founders(now, key.0, before, after),
+        ),
+    )
+    proved require kept_owners
+
     // ## The history
 
     kept_recorded = tx.keeps_rule(
@@ -171,6 +214,19 @@ pub State is saved_state.Stored {
     )
     proved require kept_history
   }
+
+  // The split lists the people who have names, so anyone without one would drop out of it. This is
+  // only checked, since it rests on the accounts' library refusing to withdraw someone who has
+  // joined.
+  fn invariants(before: State, after: State, edit checks: saved_state.Checks) {
+    checks.guard_rule(
+      "everyone who has an entry has a name",
+      after.entries.all_new_values(before.entries, row => row.owner, id => after.names.has(id))
+        and after.names.all_changes(before.names, (id, _, now) => {
+          now is not none or after.entries.all().values().all(row => row.owner != id)
+        }),
+    )
+  }
 }
 
 // Whether `rule` is true of each entry that was added, changed or deleted.
@@ -192,6 +248,12 @@ fn change_to(id: Str, before: State, after: State) -> history_rules.Change {
     had_receipt: before.receipts.has(id),
     has_receipt: after.receipts.has(id),
   }
+}
+
+// Whether this row is gone, or is owned by the founder of the entry that has or had this id.
+fn is_founders<T>(row: Private<T>?, id: Str, before: State, after: State) -> Bool {
+  stored = row else return true
+  opened(after.entries.get(id) else before.entries.get(id))?.founder_id == stored.owner
 }
 
 fn opened<T: Copy + Owned>(row: Private<T>?) -> T? {

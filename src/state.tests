@@ -1,5 +1,6 @@
 // These tests break each rule on purpose. The mutations never do, so nothing else would notice if
 // one were weakened or removed.
+import server/attachments
 import ../share/contribution { Payment }
 import ../share/rates { date, garage, prototype }
 import ./entries { put_in }
@@ -56,6 +57,7 @@ fn line_rule(user_id: Str, was: Entry?, now: Entry?, line: Event) -> Text {
 
 fn holding(entry: Entry?) -> State {
   var db = State { schedule: [garage(), prototype()] }
+  for id in ["bo", "olga"] { db.names.put(id, "Someone") }
   if entry is not none { force(edit db, entry, line_for("bo", none, entry)) }
   db
 }
@@ -64,7 +66,7 @@ fn holding(entry: Entry?) -> State {
 fn force(edit db: State, entry: Entry?, line: Event) {
   owner: Text = entry?.founder_id else "bo"
   if entry is some(saved) {
-    db.entries.put("1", Private(owner, saved))
+    db.entries.put("1", Private(owner, Entry { ..saved, revision: db.history.size() }))
   } else {
     db.entries.remove("1")
   }
@@ -132,6 +134,21 @@ test "an entry has the rate of its own period" {
     == "an entry has the rate of its own period"
 }
 
+test "an entry has at most 24 hours for each of its days" {
+  rule = "an entry has at most 24 hours for each of its days"
+  var logged = bos_hours()
+  logged.contribution.until = date("2026-10-02")
+  logged.contribution.amount = 48
+  expect entry_rule("bo", none, logged) == ""
+  if each(false, true) {
+    logged.contribution.amount = 48.01
+  } else {
+    logged.contribution.until = date("2026-09-30")
+  }
+
+  expect entry_rule("bo", each<Entry?>(none, bos_hours()), logged) == rule
+}
+
 fn with_an_entry() -> State { holding(bos_hours()) }
 
 test "the rates up to today never change" {
@@ -188,6 +205,34 @@ fn repaid(recorded_by: Str, confirmed_by: Str) -> Entry {
     ..vouched_by("cy"),
     repayments: [Repayment { payment: four_hours(), recorded_by, confirmed_by }],
   }
+}
+
+test "another founder asks one question at a time, and only the entry's founder or a vouch closes it" {
+  rule =
+    "another founder asks one question at a time, and only the entry's founder or a vouch closes it"
+  expect entry_rule("bo", bos_hours(), questioned_by(each("bo", "cy"))) == rule
+  expect entry_rule("ada", bos_hours(), questioned_by("cy")) == rule
+  expect entry_rule("ada", questioned_by("cy"), each(bos_hours(), questioned_by("ada"))) == rule
+  asked_late = Entry { ..vouched_by("cy"), question: questioned_by("ada").question }
+  expect entry_rule("ada", vouched_by("cy"), asked_late) == rule
+}
+
+test "an observer only settles a waiting repayment" {
+  rule = "an observer only settles a waiting repayment"
+  expect entry_rule("olga", bos_hours(), questioned_by("olga")) == rule
+  expect entry_rule("olga", vouched_by("olga"), bos_hours()) == rule
+
+  (was, now, expected) = each(
+    (proposed_by("ada"), repaid("ada", "olga"), ""),
+    (proposed_by("ada"), vouched_by("cy"), ""),
+    (questioned_by("cy"), bos_hours(), rule),
+    (vouched_by("cy"), bos_hours(), rule),
+  )
+  expect entry_rule(
+    "olga",
+    Entry { ..was, founder_id: "olga" },
+    Entry { ..now, founder_id: "olga" },
+  ) == expected
 }
 
 test "a founder records a repayment in their own name" {
@@ -308,10 +353,59 @@ test "a line of history says what was done" {
   }
 }
 
-// Only an upload can make a saved file, so this asks the rule itself.
+fn receipt_of(owner: Str) -> Private<SavedFile> {
+  file = attachments.fake_file("%PDF-1.4")
+  Private(owner, SavedFile { file, name: "invoice.pdf", media_type: "application/pdf" })
+}
+
+// Returns the rule that stops `user_id` from attaching a receipt to this entry, or removing it.
+fn receipt_rule(user_id: Str, entry: Entry, deed: Deed) -> Text {
+  var before = holding(entry)
+  if deed is :detached { before.receipts.put("1", receipt_of(entry.founder_id)) }
+  broken_rule(before, user_id, db => {
+    if deed is :detached {
+      db.receipts.remove("1")
+    } else {
+      db.receipts.put("1", receipt_of(entry.founder_id))
+    }
+
+    force(edit db, entry, Event { ..line_for(user_id, entry, entry), deed })
+  })
+}
+
 test "only its founder changes an entry's receipt, and not under a vouch" {
-  bo = Actor { id: "bo", is_founder: true, at: this_morning(), today: date("2027-03-01") }
-  expect entry_rules.receipt_may_change(bos_hours(), each<Entry?>(bos_hours(), none), bo)
-  expect not entry_rules.receipt_may_change(bos_hours(), bos_hours(), Actor { ..bo, id: "ada" })
-  expect not entry_rules.receipt_may_change(vouched_by("cy"), vouched_by("cy"), bo)
+  rule = "only its founder changes an entry's receipt, and not under a vouch"
+  deed = each(Deed.attached, :detached)
+  expect receipt_rule("bo", bos_hours(), deed) == ""
+  expect receipt_rule("ada", bos_hours(), deed) == rule
+  expect receipt_rule("bo", vouched_by("cy"), deed) == rule
+  expect receipt_rule("olga", Entry { ..bos_hours(), founder_id: "olga" }, deed) == rule
+}
+
+test "each change to an entry or its receipt makes a new revision" {
+  rule = "each change to an entry or its receipt makes a new revision"
+  expect broken_rule(with_an_entry(), "bo", db => db.receipts.put("1", receipt_of("bo"))) == rule
+  expect broken_rule(
+    with_an_entry(),
+    "cy",
+    db => db.entries.put("1", Private("bo", vouched_by("cy"))),
+  ) == rule
+}
+
+test "an entry, its receipt and its history belong to its founder" {
+  line = Event { ..line_for("bo", bos_hours(), bos_hours()), deed: :attached }
+  misfiled = each("entry", "receipt", "line")
+  expect broken_rule(with_an_entry(), "bo", db => {
+    revised = Entry { ..bos_hours(), revision: 1 }
+    db.entries.put("1", Private(if misfiled == "entry" { "olga" } else { "bo" }, revised))
+    db.receipts.put("1", receipt_of(if misfiled == "receipt" { "olga" } else { "bo" }))
+    db.history.put(("1", "1"), Private(if misfiled == "line" { "olga" } else { "bo" }, line))
+  }) == "an entry, its receipt and its history belong to its founder"
+}
+
+test "everyone who has an entry has a name" {
+  rule = "everyone who has an entry has a name"
+  expect broken_rule(holding(none), "ada", db => db.names.remove("bo")) == ""
+  expect broken_rule(with_an_entry(), "ada", db => db.names.remove("bo")) == rule
+  expect entry_rule("cy", none, Entry { ..bos_hours(), founder_id: "cy" }) == rule
 }
