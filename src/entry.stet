@@ -2,6 +2,7 @@
 import time { Date }
 import ../share/contribution { Contribution, Payment, Points, Remark }
 import ../share/rates { Hundredths, Kind, Rate }
+import ./harm
 
 pub data Vouch { by: Text, at: Moment }
 
@@ -72,6 +73,7 @@ pub fn Entry.points_of(self, payment: Payment) -> Points {
 }
 
 pub fn Entry.points(self) -> Points {
+  claim result.units == harm.points_in(self)
   claim if @vouch is none { result == 0 }
 
   // The points that are gone are to those first earned as what's repaid is to what was put in.
@@ -83,6 +85,17 @@ pub fn Entry.points(self) -> Points {
   claim 0 <= result <= @worth()
 
   if @vouch is none { 0 } else { contribution.points_for(@left(), @rate) }
+}
+
+// The entry once the repayment that's waiting has been confirmed.
+pub fn Entry.confirmed_by(self, user_id: Str) -> Entry {
+  require @proposal is not none
+  claim @proposal is some(waiting)
+    and harm.points_in(result) == harm.points_in(self) - waiting.payment.amount.units * @rate.units
+
+  Proposal { payment, by } = @proposal else never
+  repayments = @repayments + [Repayment { payment, recorded_by: by, confirmed_by: user_id }]
+  Entry { ..self, repayments, proposal: none }
 }
 
 // The part of an entry that goes into the split. It doesn't say what the entry was for.

@@ -43,15 +43,18 @@ pub fn revision_goes_up(was: Entry?, now: Entry?) -> Bool {
   second.revision > first.revision
 }
 
-// One question is open at a time. Another founder asks it, and its own founder or a vouch closes it.
+// One question is open at a time. Another founder asks it, and its own founder or a vouch closes
+// it.
 pub fn question_is_anothers(was: Entry?, now: Entry?, actor: Actor) -> Bool {
   second = now else return true
   if second.question == was?.question { return true }
-  asked = second.question else {
-    return actor.id == second.founder_id or (was?.vouch is none and second.vouch is not none)
-  }
+  asked = second.question
+    else return actor.id == second.founder_id or (was?.vouch is none and second.vouch is not none)
 
-  was?.question is none and second.vouch is none and asked.by == actor.id and actor.id != second.founder_id
+  was?.question is none
+    and second.vouch is none
+    and asked.by == actor.id
+    and actor.id != second.founder_id
 }
 
 // All that an observer changes is what becomes of a waiting repayment.
@@ -61,7 +64,8 @@ pub fn observer_only_settles(was: Entry?, now: Entry?, actor: Actor) -> Bool {
   second = now else return false
   first.proposal is not none
     and second.proposal is none
-    and (second.contribution, second.vouch, second.question) == (first.contribution, first.vouch, first.question)
+    and (second.contribution, second.vouch, second.question)
+      == (first.contribution, first.vouch, first.question)
 }
 
 // A vouch is made in person, by another founder, for an entry that was already there.
@@ -145,41 +149,4 @@ pub fn repaid_entry_stays(was: Entry?, now: Entry?) -> Bool {
 // Asked of the entry whose receipt was attached, replaced or removed.
 pub fn receipt_may_change(was: Entry?, now: Entry?, actor: Actor) -> Bool {
   actor.is_founder and was?.founder_id == actor.id and now?.vouch is none
-}
-
-// ## The harm that these rules prevent between them
-
-spec fn is_allowed(was: Entry?, now: Entry?, actor: Actor, schedule: Schedule) -> Bool {
-  only_its_founder_writes(was, now, actor)
-    and has_its_periods_rate(was, now, actor, schedule)
-    and vouch_is_anothers(was, now, actor)
-    and change_loses_vouch(was, now)
-    and vouch_stays(was, now, actor)
-    and repayment_is_agreed(was, now, actor)
-}
-
-spec fn points_in(saved: Entry?) -> Int { saved?.points().units else 0 }
-
-pub proof fn nobody_gives_themselves_points(
-  was: Entry?,
-  now: Entry,
-  actor: Actor,
-  schedule: Schedule,
-) {
-  require is_allowed(was, now, actor, schedule), actor.id == now.founder_id
-  claim points_in(now) <= points_in(was)
-}
-
-// Once a vouch is a day old, only a repayment that you've recorded lets someone else touch your
-// points.
-pub proof fn nobody_takes_anothers_points(
-  was: Entry,
-  now: Entry?,
-  actor: Actor,
-  schedule: Schedule,
-) {
-  require is_allowed(was, now, actor, schedule), actor.id != was.founder_id
-  require was.vouch is some(vouch) and actor.at - vouch.at >= 24h
-  require was.proposal?.by != was.founder_id
-  claim points_in(now) == points_in(was)
 }

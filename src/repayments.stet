@@ -5,7 +5,7 @@ import time { Date }
 import server/backend { Tx, User }
 import ../share/contribution { Payment }
 import ./access
-import ./entry { Entry, Proposal, Repayment, Version }
+import ./entry { Entry, Proposal, Version }
 import ./state { State }
 
 // allow(mass-assignment): whoever records a payment gives all of its fields.
@@ -28,14 +28,8 @@ export mutation record(
 
 export mutation confirm(user: User, edit db: State, edit tx: Tx, seen: Seen<Version>) {
   saved = access.seen_entry(db, user, tx.now, seen, :confirm_repayment)
-  Proposal { payment, by } = saved.proposal else panic("access has just checked for one")
-  repayments = saved.repayments + [Repayment { payment, recorded_by: by, confirmed_by: user.id }]
-  db.save_entry(
-    edit tx,
-    seen.value.id,
-    Entry { ..saved, repayments, proposal: none },
-    :confirmed(payment),
-  )
+  payment = saved.proposal?.payment else panic("access has just checked for one")
+  db.save_entry(edit tx, seen.value.id, saved.confirmed_by(user.id), :confirmed(payment))
 }
 
 // Either side can drop a repayment that hasn't been confirmed.

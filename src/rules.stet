@@ -213,6 +213,24 @@ pub State is saved_state.Stored {
       history.all_old_rows(before.history, _ => false),
     )
     proved require kept_history
+
+    // ## The harm that those prevent between them
+
+    kept_from_giving = tx.keeps_rule(
+      "nobody gives themselves points",
+      each_entry(before, after, (was, now) => harm.gives_self_no_points(was, now, tx.user_id)),
+    )
+    proved require kept_from_giving
+
+    kept_from_taking = tx.keeps_rule(
+      "nobody takes another's points without their agreement",
+      each_entry(
+        before,
+        after,
+        (was, now) => harm.takes_only_what_was_agreed(was, now, tx.user_id, tx.now),
+      ),
+    )
+    proved require kept_from_taking
   }
 
   // The split lists the people who have names, so anyone without one would drop out of it. This is

@@ -14,6 +14,7 @@ import ../share/rates { Schedule }
 import ./entry { Entry }
 import ./entry_rules { Actor }
 import ./event { Deed, Event }
+import ./harm
 import ./history_rules
 import ./roles { Role }
 

@@ -13,7 +13,7 @@ table rank_of(user_id: Str) -> Int {
   else   => Role.founder.rank()
 }
 
-fn this_morning() -> Moment { date("2027-03-01").start_of_day() + 9h }
+pub fn this_morning() -> Moment { date("2027-03-01").start_of_day() + 9h }
 
 // Returns the name of the rule that stops `user_id` from making this edit, or "" if none does.
 fn broken_rule(before: State, user_id: Str, make_edit: fn(edit State)) -> Text {
@@ -41,7 +41,7 @@ test "only a lead sets the rates" {
 }
 
 // Bo has logged ten hours in the garage.
-fn bos_hours() -> Entry {
+pub fn bos_hours() -> Entry {
   Entry { founder_id: "bo", contribution: put_in(:hours, 10, "2026-10-01"), rate: 100 }
 }
 
@@ -168,7 +168,7 @@ test "the date never goes back, and amounts stay in their currency" {
     == "amounts stay in their currency"
 }
 
-fn vouched_by(by: Str, ago: Duration = 0s) -> Entry {
+pub fn vouched_by(by: Str, ago: Duration = 0s) -> Entry {
   Entry { ..bos_hours(), vouch: Vouch { by, at: this_morning() - ago } }
 }
 
@@ -194,13 +194,13 @@ test "after a day, only an entry's founder can undo its vouch" {
   expect entry_rule("ada", vouched_by("cy"), each(bos_hours(), vouched_by("ada"))) == rule
 }
 
-fn four_hours() -> Payment { Payment { amount: 4, day: date("2027-03-01") } }
+pub fn four_hours() -> Payment { Payment { amount: 4, day: date("2027-03-01") } }
 
-fn proposed_by(by: Str) -> Entry {
+pub fn proposed_by(by: Str) -> Entry {
   Entry { ..vouched_by("cy"), proposal: Proposal { payment: four_hours(), by } }
 }
 
-fn repaid(recorded_by: Str, confirmed_by: Str) -> Entry {
+pub fn repaid(recorded_by: Str, confirmed_by: Str) -> Entry {
   Entry {
     ..vouched_by("cy"),
     repayments: [Repayment { payment: four_hours(), recorded_by, confirmed_by }],

@@ -1,0 +1,44 @@
+// The harm that the rules are there to prevent, from the side of a founder whose points are at
+// stake. These are worded without the other rules, and count points by themselves, so that a slip
+// there isn't repeated here. `State.rules` runs them last.
+import ./entry { Entry }
+
+pub fn gives_self_no_points(was: Entry?, now: Entry?, user_id: Str) -> Bool {
+  own_before = if was?.founder_id == user_id { points_in(was) } else { 0 }
+  now?.founder_id != user_id or points_in(now) <= own_before
+}
+
+// Someone else's vouched entry keeps its points, unless you vouched for it less than a day ago, or
+// you confirm a repayment that its founder recorded. That takes just what the repayment is worth.
+pub fn takes_only_what_was_agreed(was: Entry?, now: Entry?, user_id: Str, at: Moment) -> Bool {
+  first = was else return true
+  vouch = first.vouch else return true
+  if first.founder_id == user_id { return true }
+
+  second = now else return false
+  if second.founder_id != first.founder_id { return false }
+
+  // Recording a repayment in their name would be agreeing to it for them.
+  if second.proposal?.by == first.founder_id and second.proposal != first.proposal { return false }
+  if vouch.by == user_id
+      and at - vouch.at < 24h
+      and first.repayments.is_empty()
+      and second.vouch is none {
+    return true
+  }
+
+  if second.repayments == first.repayments { return points_in(now) == points_in(was) }
+
+  agreed = first.proposal else return false
+  agreed.by == first.founder_id
+    and second.proposal is none
+    and points_in(now) == points_in(was) - agreed.payment.amount.units * first.rate.units
+}
+
+// In ten-thousandths. `Entry.points` claims to give the same.
+pub fn points_in(saved: Entry?) -> Int {
+  found = saved else return 0
+  if found.vouch is none { return 0 }
+  repaid = found.repayments.sum(repayment => repayment.payment.amount.units)
+  (found.contribution.amount.units - repaid) * found.rate.units
+}
