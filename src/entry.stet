@@ -69,6 +69,11 @@ pub fn Entry.worth(self) -> Points {
 }
 
 pub fn Entry.points_of(self, payment: Payment) -> Points {
+  claim result.units == payment.amount.units * @rate.units
+
+  // That's the same fraction of the points first earned as the payment is of what was put in.
+  claim result.units * @contribution.amount.units == @worth().units * payment.amount.units
+
   contribution.points_for(payment.amount, @rate)
 }
 
@@ -110,8 +115,35 @@ pub data Tally {
 // Points that were earned on a day, or removed if they're negative.
 pub data Movement { day: Date, points: Points }
 
+pub spec fn units_by(movements: [Movement], day: Date) -> Int {
+  movements.sum(movement => if movement.day <= day { movement.points.units } else { 0 })
+}
+
+// Its points at the end of a day, in ten-thousandths.
+pub spec fn Entry.units_on(self, day: Date) -> Int {
+  if @vouch is none {
+    0
+  } else {
+    (@put_in_by(day) - repaid_by(@repayments, day)) * @rate.units
+  }
+}
+
+spec fn Entry.put_in_by(self, day: Date) -> Int {
+  if @contribution.last_day() <= day { @contribution.amount.units } else { 0 }
+}
+
+spec fn repaid_by(repayments: [Repayment], day: Date) -> Int {
+  repayments.sum(paid => if paid.payment.day <= day { paid.payment.amount.units } else { 0 })
+}
+
 pub fn Entry.tally(self) -> Tally {
   claim result.founder_id == @founder_id and result.points == @points()
+  claim result.kind == @contribution.kind
+  claim result.waiting == if @vouch is none { @worth() } else { 0 }
+
+  // The chart has the right points on every day, and ends at the split's.
+  claim every day: Date { units_by(result.movements, day) == @units_on(day) }
+  claim result.movements.sum(movement => movement.points.units) == result.points.units
 
   Tally {
     founder_id: @founder_id,
@@ -125,6 +157,21 @@ pub fn Entry.tally(self) -> Tally {
 // Points are earned on the last day of the contribution, whenever it was vouched for.
 fn Entry.movements(self) -> List<Movement> {
   if @vouch is none { return [] }
-  [Movement { day: @contribution.last_day(), points: @worth() }]
-    + @repayments.map(paid => Movement { day: paid.payment.day, points: -@points_of(paid.payment) })
+  var movements: List<Movement> = [Movement { day: @contribution.last_day(), points: @worth() }]
+  for done, paid in @repayments {
+    invariant every day: Date {
+      units_by(movements, day)
+        == (@put_in_by(day) - repaid_by(@repayments[..done], day)) * @rate.units
+    }
+
+    invariant movements.sum(movement => movement.points.units)
+      == (
+        @contribution.amount.units
+          - @repayments[..done].sum(repayment => repayment.payment.amount.units)
+      ) * @rate.units
+
+    movements.push(Movement { day: paid.payment.day, points: -@points_of(paid.payment) })
+  }
+
+  movements
 }
