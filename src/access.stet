@@ -35,9 +35,11 @@ pub fn entries(db: State, user: User) -> List<(Text, Entry)> {
 
 // Even an observer sees the split, so this reads every entry, and gives only its points.
 pub fn tallies(db: State, _user: User) -> List<Tally> {
+  claim identical(result, db.every_tally())
+
   db.entries.all()
-    .values()
-    .filter_map(stored => stored.read(private_rows.read_as(stored.owner))?.tally())
+    .to_list()
+    .map(((_, stored)) => (stored.read(private_rows.read_as(stored.owner)) else never).tally())
 }
 
 pub fn check_is_founder(user: User) {

@@ -27,6 +27,8 @@ pub data Snapshot { day: Date, points: List<Points> }
 pub data Timeline { founders: List<Standing>, snapshots: List<Snapshot> }
 
 export query standings(user: User, db: State) -> List<Standing> {
+  claim succeeds and is_split(result, db, db.every_tally())
+
   everyone(db, access.tallies(db, user))
 }
 
@@ -37,10 +39,43 @@ export query timeline(user: User, db: State) -> Timeline {
   Timeline { founders, snapshots }
 }
 
+// Each founder who has an entry is listed once, with the points of all their entries.
+spec fn is_split(founders: [Standing], db: State, tallies: [Tally]) -> Bool {
+  (every founder in founders { adds_up(founder, tallies) })
+    and (every tally in tallies {
+      if db.names.has(tally.founder_id) { is_listed(founders, tally.founder_id) }
+    })
+    and every j in 0..founders.size {
+      every i in 0..j { founders[i].id != founders[j].id }
+    }
+}
+
+spec fn is_listed(founders: [Standing], id: Str) -> Bool {
+  any founder in founders { founder.id == id }
+}
+
+spec fn adds_up(founder: Standing, tallies: [Tally]) -> Bool {
+  own = tallies.filter(tally => tally.founder_id == founder.id)
+  founder.points == own.sum(tally => tally.points)
+    and founder.waiting == own.sum(tally => tally.waiting)
+}
+
 // Everyone who has logged anything, in the order they joined.
 fn everyone(db: State, tallies: [Tally]) -> List<Standing> {
+  claim is_split(result, db, tallies)
+
+  ids = db.names.all().keys()
   var found = List<Standing>()
-  for position, id in db.names.all().keys() {
+  for position, id in ids {
+    invariant every tally in tallies {
+      if ids[..position].has(tally.founder_id) { is_listed(found, tally.founder_id) }
+    }
+
+    invariant every founder in found { ids[..position].has(founder.id) }
+    invariant every j in 0..found.size {
+      every i in 0..j { found[i].id != found[j].id }
+    }
+
     if tallies.any(tally => tally.founder_id == id) {
       found.push(standing(tallies, id, db.name_of(id), color: position))
     }
@@ -50,7 +85,7 @@ fn everyone(db: State, tallies: [Tally]) -> List<Standing> {
 }
 
 fn standing(tallies: [Tally], id: Str, name: Str, color: Int) -> Standing {
-  claim result.points == tallies.filter(tally => tally.founder_id == id).sum(tally => tally.points)
+  claim result.id == id and adds_up(result, tallies)
 
   own = tallies.filter(tally => tally.founder_id == id)
   Standing {

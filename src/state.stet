@@ -11,7 +11,7 @@ import server/saved_state { Tx }
 import server/store
 import ../share/company { Company }
 import ../share/rates { Schedule }
-import ./entry { Entry }
+import ./entry { Entry, Tally }
 import ./entry_rules { Actor }
 import ./event { Deed, Event }
 import ./harm
@@ -56,6 +56,11 @@ pub const store_options: saved_state.Options = saved_state.Options {
 }
 
 pub fn State.name_of(self, id: Str) -> Text { @names.get(id) else "" }
+
+// For claims, which may look inside a row since they never run.
+pub spec fn State.every_tally(self) -> [Tally] {
+  @entries.entries().map(((_, stored)) => (opened(some(stored)) else never).tally())
+}
 
 pub fn State.has_entries(self) -> Bool { @entries.size() > 0 }
 
