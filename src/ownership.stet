@@ -1,10 +1,10 @@
 // The suggested ownership split, which everyone on the team sees.
-import time { Date }
 import server/backend { User }
 import ../share/contribution { Points }
 import ../share/rates { Kind }
 import ./access
 import ./entry { Tally }
+import ./snapshots { Snapshot, is_timeline, snapshots_of }
 import ./state { State }
 
 // `waiting` is what the founder's unvouched entries would add. `color` stays the same as other
@@ -20,9 +20,6 @@ pub data Standing {
   waiting: Points,
 }
 
-// Each founder's points at the end of a day, in the order of the standings.
-pub data Snapshot { day: Date, points: List<Points> }
-
 // There's a snapshot for each day on which anyone's points changed.
 pub data Timeline { founders: List<Standing>, snapshots: List<Snapshot> }
 
@@ -33,10 +30,14 @@ export query standings(user: User, db: State) -> List<Standing> {
 }
 
 export query timeline(user: User, db: State) -> Timeline {
+  claim succeeds and is_split(result.founders, db, db.every_tally())
+  claim succeeds
+    and is_timeline(result.snapshots, db.every_tally(), result.founders.map(founder => founder.id))
+
   tallies = access.tallies(db, user)
   founders = everyone(db, tallies)
-  snapshots = snapshots_of(tallies, founders.map(founder => founder.id))
-  Timeline { founders, snapshots }
+  founder_ids = founders.map(founder => founder.id)
+  Timeline { founders, snapshots: snapshots_of(tallies, founder_ids) }
 }
 
 // Each founder who has an entry is listed once, with the points of all their entries.
@@ -102,20 +103,4 @@ fn standing(tallies: [Tally], id: Str, name: Str, color: Int) -> Standing {
 
 fn points_from(tallies: [Tally], kind: Kind) -> Points {
   tallies.filter(tally => tally.kind == kind).sum(tally => tally.points)
-}
-
-fn snapshots_of(tallies: [Tally], founder_ids: [Text]) -> List<Snapshot> {
-  movements = tallies.flat_map(tally => {
-    founder = founder_ids.find(tally.founder_id) else panic("every account has a name")
-    tally.movements.map(movement => (founder, movement))
-  })
-
-  var points = List<Points>.filled(founder_ids.size, 0), snapshots = List<Snapshot>()
-  for (founder, movement) in movements.sorted_by(((_, movement)) => movement.day) {
-    points[founder] += movement.points
-    if snapshots.last()?.day == movement.day { _ = snapshots.pop() }
-    snapshots.push(Snapshot { day: movement.day, points })
-  }
-
-  snapshots
 }

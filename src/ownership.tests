@@ -1,4 +1,5 @@
 import test_tabs { css }
+import time { Date }
 import server/scenarios { TestClient, becomes_true }
 import ../share/contribution { Amount, Contribution, Payment }
 import ../share/rates { Rate, date }

@@ -4,7 +4,8 @@ import locale
 import time { Date }
 import ../../share/rates { Period }
 import ../../share/split
-import ../../src/ownership { Snapshot, Standing }
+import ../../src/ownership { Standing }
+import ../../src/snapshots { Snapshot }
 import ./plot { Measure, Span }
 import ./split_views { shade, Swatch }
 import ./wording

@@ -2,7 +2,7 @@
 // stretches, so a coordinate is also a percentage of the chart's width or height.
 import time { Date }
 import ../../share/contribution { Points }
-import ../../src/ownership { Snapshot }
+import ../../src/snapshots { Snapshot }
 
 pub type Measure = share | points
 
