@@ -41,6 +41,20 @@ pub fn shares(points: [Points]) -> List<Percent> {
   points.map(own => share_of(own, total))
 }
 
+// The shares if one founder's points changed by this much.
+pub fn shares_after(points: [Points], founder: Size, by: Points) -> List<Percent> {
+  require points.all(own => own >= 0), founder < points.size, points[founder] + by >= 0
+  spec total = points.sum(each => each.units) + by.units
+  claim result.size == points.size
+  claim every i, own in points {
+    is_share(result[i], own.units + if i == founder { by.units } else { 0 }, total)
+  }
+
+  var changed: List<Points> = copy points
+  changed[founder] += by
+  shares(changed)
+}
+
 pub proof fn more_points_never_own_less(fewer: Points, more: Points, total: Points) {
   require 0 <= fewer <= more <= total
   claim share_of(fewer, total) <= share_of(more, total)
@@ -48,12 +62,15 @@ pub proof fn more_points_never_own_less(fewer: Points, more: Points, total: Poin
 
 // Being paid back never gets a founder more of the company, and never costs another founder any.
 pub proof fn repayment_only_costs_its_founder(
-  own: Points,
-  other: Points,
-  total: Points,
+  points: [Points],
+  founder: Size,
   removed: Points,
+  other: Size,
 ) {
-  require 0 <= removed <= own and 0 <= other and own + other <= total
-  claim share_of(own - removed, total - removed) <= share_of(own, total)
-  claim share_of(other, total - removed) >= share_of(other, total)
+  require points.all(own => own >= 0), founder < points.size, other < points.size
+  require 0 <= removed <= points[founder]
+  claim shares_after(points, founder, -removed)[founder] <= shares(points)[founder]
+  claim if other != founder {
+    shares_after(points, founder, -removed)[other] >= shares(points)[other]
+  }
 }

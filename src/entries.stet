@@ -39,6 +39,17 @@ export query one(user: User, db: State, now: Now, id: Text) -> EntryDetails {
 }
 
 pub fn describe(db: State, user: User, now: Moment, id: Str, saved: Entry) -> EntryDetails {
+  // The preview is worked out from these.
+  claim result.contribution == saved.contribution
+    and result.rate == saved.rate
+    and result.left == saved.left()
+  claim result.worth == saved.worth() and result.points == saved.points()
+  claim result.proposal?.points == saved.proposal.map(proposed => saved.points_of(proposed.payment))
+  claim result.repayments.size == saved.repayments.size and every i, paid in saved.repayments {
+    result.repayments[i].payment == paid.payment
+      and result.repayments[i].points == saved.points_of(paid.payment)
+  }
+
   EntryDetails {
     version: Version { id, revision: saved.revision },
     founder_id: saved.founder_id,

@@ -1,6 +1,7 @@
 // An entry in the ledger, as it's saved, and the points that it earns.
 import time { Date }
 import ../share/contribution { Contribution, Payment, Points, Remark }
+import ../share/preview
 import ../share/rates { Hundredths, Kind, Rate }
 import ./harm
 
@@ -59,7 +60,12 @@ pub fn Entry.repaid(self) -> Hundredths {
   total_of(@repayments)
 }
 
-pub fn Entry.left(self) -> Hundredths { @contribution.amount - @repaid() }
+pub fn Entry.left(self) -> Hundredths {
+  claim result.units == @contribution.amount.units - @repaid().units
+    and 0 <= result <= @contribution.amount
+
+  @contribution.amount - @repaid()
+}
 
 // What it first earns, once it's vouched for.
 pub fn Entry.worth(self) -> Points {
@@ -95,8 +101,12 @@ pub fn Entry.points(self) -> Points {
 // The entry once the repayment that's waiting has been confirmed.
 pub fn Entry.confirmed_by(self, user_id: Str) -> Entry {
   require @proposal is not none
-  claim @proposal is some(waiting)
-    and harm.points_in(result) == harm.points_in(self) - waiting.payment.amount.units * @rate.units
+  spec paid = @proposal?.payment.amount else never
+  claim harm.points_in(result) == harm.points_in(self) - paid.units * @rate.units
+
+  // It had a preview, and that showed just the points that now go.
+  claim preview.of(paid, @contribution.amount, @left(), @rate)?.removed.units
+    == harm.points_in(self) - harm.points_in(result)
 
   Proposal { payment, by } = @proposal else never
   repayments = @repayments + [Repayment { payment, recorded_by: by, confirmed_by: user_id }]

@@ -2,8 +2,8 @@ import tasks
 import test_tabs { css }
 import server/scenarios { TestClient, becomes_true, kill, start, wait }
 import ../share/contribution { Amount }
-import ../share/rates { date }
-import ./entries { change_amount, details, seen }
+import ../share/rates { Kind, date }
+import ./entries { change_amount, details, put_in, seen }
 import ./main { play }
 import ./ownership { Team, small_company }
 import ./people { id_of, invited }
@@ -178,5 +178,35 @@ test "a repayment does what its preview said" with scenarios, test_tabs {
     expect bos.is_visible("That's 60.00% of the entry, so it would remove 900 of its 1,500 points.")
     bos.visit("/")
     expect bos.texts(css(".standings .share")) == ["68.18%", "31.82%"]
+  })
+}
+
+// No two rates are the same, and the second repayment starts from an entry that's partly repaid.
+test "for each kind and period, the preview is what a repayment then does"
+    with scenarios, test_tabs {
+  play(() => {
+    Team { ada, bo, .. } = small_company()
+    (kind, day) = (each(Kind.hours, :spending, :equipment), each("2026-11-02", "2027-02-02"))
+    id = vouching.vouched(bo, ada, put_in(kind, 23.99, day))
+    tab = bo.open_tab("/")
+    for amount in ["7.33", "16.66"] {
+      points_before = details(bo, id).points
+      tab.visit("/entries/{id}")
+      tab.type(if kind is :hours { "Hours paid for" } else { "Repaid (USD)" }, amount)
+      (effect, split_after) = (tab.texts(css(".effect")), tab.texts(css(".shift b")))
+      tab.click("Record this repayment")
+      tab.click("Record it")
+      expect tab.texts(css(".shift b")) == split_after
+
+      confirm_payment(ada, id)
+      expect details(bo, id).repayments.last()?.points == points_before - details(bo, id).points
+      tab.reload()
+      removed = tab.texts(css(".repayments .number")).last() else panic("none is listed")
+      expect effect[0].contains(removed.replace("−", "would remove ").replace("points", "of its"))
+      tab.visit("/")
+      expect tab.texts(css(".standings .share")) == split_after
+    }
+
+    expect details(bo, id).points == 0
   })
 }

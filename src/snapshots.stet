@@ -20,7 +20,11 @@ pub spec fn is_timeline(snapshots: [Snapshot], tallies: [Tally], founder_ids: [T
     }
 }
 
-spec fn are_distinct(ids: [Text]) -> Bool { every j in 0..ids.size { every i in 0..j { ids[i] != ids[j] } } }
+spec fn are_distinct(ids: [Text]) -> Bool {
+  every j in 0..ids.size {
+    every i in 0..j { ids[i] != ids[j] }
+  }
+}
 
 spec fn are_in_order(snapshots: [Snapshot]) -> Bool {
   every j in 0..snapshots.size {

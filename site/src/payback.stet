@@ -3,9 +3,9 @@ import calls
 import icons { Icon }
 import widgets/dialog
 import ../../share/company { Currency }
-import ../../share/contribution { Amount, Payment, Points }
+import ../../share/contribution { Amount, Payment }
+import ../../share/preview
 import ../../share/rates { Hundredths }
-import ../../share/split
 import ../../src/entries { EntryDetails, PaymentDetails }
 import ../../src/ownership { Standing }
 import ../../src/repayments
@@ -19,8 +19,7 @@ pub view Payback(entry: EntryDetails, founders: List<Standing>, context: Context
   var chosen: Hundredths? = entry.left
   var is_recording = false
   live currency = context.company.currency
-  live amount = if @chosen is some(typed) and typed <= entry.left { Amount.of(typed) } else { none }
-  live removed = if @amount is some(paid) { contribution.points_for(paid, entry.rate) } else { 0 }
+  live effect = preview.of(@chosen else 0, entry.contribution.amount, entry.left, entry.rate)
 
   <div class="card stack payback">
     <hgroup>
@@ -29,25 +28,23 @@ pub view Payback(entry: EntryDetails, founders: List<Standing>, context: Context
     </hgroup>
     <AmountPicker chosen={edit @chosen} entry={entry} currency={@currency}/>
     <p class="effect" role="status">
-      if @amount is some(paid) {
-        fraction =
-          split.share_of(Points.units(paid.units), Points.units(entry.contribution.amount.units))
-        "That's {wording.percent(fraction)} of the entry, so it would remove {wording.points(@removed)} of its {wording.points(entry.worth)} points."
+      if @effect is some(effect) {
+        "That's {wording.percent(effect.fraction)} of the entry, so it would remove {wording.points(effect.removed)} of its {wording.points(entry.worth)} points."
       } else {
         "Choose an amount up to the {wording.amount(entry.contribution.kind, entry.left, @currency)} that's left."
       }
     </p>
-    <SplitChange founders={founders} founder_id={entry.founder_id} by={-@removed}/>
+    <SplitChange founders={founders} founder_id={entry.founder_id} by={-(@effect?.removed else 0)}/>
     if entry.allowed.has(:record_repayment) {
       <div>
-        <button disabled={@amount is none} on.click={@is_recording = true}>
+        <button disabled={@effect is none} on.click={@is_recording = true}>
           <Icon name={icons.hand_coins}/>
           "Record this repayment"
         </button>
       </div>
     }
   </div>
-  if @is_recording and @amount is some(paid) {
+  if @is_recording and @effect?.amount is some(paid) {
     <RecordDialog entry={entry} amount={paid} context={context} on.close={@is_recording = false}/>
   }
 }

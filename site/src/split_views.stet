@@ -60,14 +60,15 @@ view Part(label: Str, points: Points) {
 
 // The split as it is, and as it would be if one founder's points changed by this much.
 pub view SplitChange(founders: List<Standing>, founder_id: Str, by: Points) {
-  live now = split.shares(founders.map(founder => founder.points))
+  live points = founders.map(founder => founder.points)
+  live now = split.shares(@points)
 
   // The entry and the standings are read separately, so for a moment one may be behind the other.
-  live after = split.shares(founders.map(founder => if founder.id == founder_id {
-    max(0, founder.points + by)
+  live after = if founders.find_where(founder => founder.id == founder_id) is some(position) {
+    split.shares_after(@points, position, max(by, -@points[position]))
   } else {
-    founder.points
-  }))
+    @now
+  }
 
   <div class="bars">
     <span>"Now"</span>
