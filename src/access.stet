@@ -58,14 +58,35 @@ pub type Action =
   | confirm_repayment
   | drop_repayment
 
+spec fn may(user: User, now: Moment, saved: Entry, action: Action) -> Bool {
+  is_founder = roles.is_founder(user.role)
+  (is_own, is_vouched) = (saved.founder_id == user.id, saved.vouch is not none)
+  is_locked = saved.proposal is not none or not saved.repayments.is_empty()
+  is_second_person = saved.proposal is some(waiting)
+    and waiting.by != user.id
+    and (is_own or (is_founder and waiting.by == saved.founder_id))
+  match action {
+    :change => is_founder and is_own and not is_locked
+    :attach => is_founder and is_own and not is_vouched
+    :question => is_founder and not is_own and not is_vouched and saved.question is none
+    :answer => is_founder and is_own and saved.question is not none
+    :vouch => is_founder and not is_own and not is_vouched
+    :take_back => is_founder
+      and not is_locked
+      and saved.vouch is some(vouch)
+      and vouch.by == user.id
+      and now - vouch.at < 24h
+    :record_repayment => is_founder and is_vouched and saved.proposal is none and saved.left() > 0
+    :confirm_repayment => is_second_person
+    :drop_repayment => is_second_person or saved.proposal?.by == user.id
+  }
+}
+
 // Returns why `user` may not do `action` to this entry, or none if they may. The page gets its
 // buttons from this too, so it offers just what the server allows.
 pub fn refusal(user: User, now: Moment, saved: Entry, action: Action) -> Str? {
-  // The rules would all hold if every vouch were refused, so this says exactly when one isn't.
-  claim if action is :vouch {
-    (result is none)
-      == (roles.is_founder(user.role) and saved.founder_id != user.id and saved.vouch is none)
-  }
+  // The rules would all hold if everything were refused, so this says exactly when it isn't.
+  claim (result is none) == may(user, now, saved, action)
 
   if action is :confirm_repayment | :drop_repayment { return proposal_refusal(user, saved, action) }
   if not roles.is_founder(user.role) { return only_founders }
@@ -117,6 +138,16 @@ pub fn allowed(user: User, now: Moment, saved: Entry) -> List<Action> {
 }
 
 pub fn entry_to(db: State, user: User, now: Moment, id: Str, action: Action) -> Entry {
+  claim if succeeds { db.entry_at(id) == result and may(user, now, result, action) }
+
+  // An observer who recorded a repayment of someone else's entry can no longer see it to withdraw
+  // it.
+  claim if db.entry_at(id) is some(found)
+      and may(user, now, found, action)
+      and (roles.is_founder(user.role) or db.entries.row(id)?.owner == user.id) {
+    succeeds
+  }
+
   saved = entry(db, user, id)
   if refusal(user, now, saved, action) is some(reason) { fail calls.forbidden(reason) }
   saved
@@ -130,6 +161,10 @@ pub fn seen_entry(
   seen: Seen<Version>,
   action: Action,
 ) -> Entry {
+  claim if succeeds {
+    db.entry_at(seen.value.id) == result and result.revision == seen.value.revision
+  }
+
   saved = entry_to(db, user, now, seen.value.id, action)
   seen.check_unchanged(Version { id: seen.value.id, revision: saved.revision })
   saved

@@ -6,6 +6,7 @@ import ../share/rates { Hundredths, Rate }
 import ./access
 import ./entry { Entry, Status, Version }
 import ./pricing
+import ./roles
 import ./state { State }
 
 pub data VouchDetails { by: Text, at: Moment }
@@ -86,6 +87,11 @@ pub fn describe(db: State, user: User, now: Moment, id: Str, saved: Entry) -> En
 
 // allow(mass-assignment): a founder sets every field of their own contribution.
 export mutation log(user: User, edit db: State, edit tx: Tx, logged: Contribution) -> Text {
+  claim succeeds
+    == (roles.is_founder(user.role)
+      and pricing.can_be_logged(old db.schedule, old db.today(tx.now), logged))
+  claim if succeeds { db.entry_at(result)?.contribution == logged }
+
   access.check_is_founder(user)
   rate = pricing.rate_for(db.schedule, db.today(tx.now), logged)
   db.add_entry(edit tx, Entry { founder_id: user.id, contribution: logged, rate })
@@ -99,6 +105,8 @@ export mutation change(
   id: Text,
   edited: Edit<Contribution>,
 ) -> Contribution {
+  claim if succeeds { db.entry_at(id)?.contribution == result }
+
   saved = access.entry_to(db, user, tx.now, id, :change)
   logged = edited.over(saved.contribution)
   if logged != saved.contribution {

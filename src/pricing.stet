@@ -6,6 +6,7 @@ import ../share/rates { Rate, Schedule }
 
 pub fn rate_for(schedule: Schedule, today: Date, logged: Contribution) -> Rate {
   claim if succeeds { is_rate_for(schedule, today, logged, result) }
+  claim succeeds == can_be_logged(schedule, today, logged)
 
   check_days(today, logged)
   period = rates.period_on(schedule, logged.day) else fail too_early(schedule)
@@ -19,8 +20,30 @@ pub fn rate_for(schedule: Schedule, today: Date, logged: Contribution) -> Rate {
   period.rates.of_kind(logged.kind)
 }
 
+// Its days have come, and hold its hours. A period has begun by the first, and none begins after
+// it.
+pub spec fn can_be_logged(schedule: Schedule, today: Date, logged: Contribution) -> Bool {
+  last = logged.until else logged.day
+  logged.day <= last <= today
+    and (logged.kind is not :hours
+      or logged.amount.units <= 2_400 * (time.days_between(logged.day, last) + 1))
+    and (any period in schedule { period.starts <= logged.day })
+    and every period in schedule { period.starts <= logged.day or period.starts > last }
+}
+
 // Whether all of the contribution's days have come, are in one period, and have this rate.
 pub fn is_rate_for(schedule: Schedule, today: Date, logged: Contribution, rate: Rate) -> Bool {
+  // The rules call this too, so it's checked against the dates themselves.
+  claim if result {
+    logged.last_day() <= today and any period in schedule {
+      period.starts <= logged.day
+        and rate == period.rates.of_kind(logged.kind)
+        and every other in schedule {
+          other.starts <= period.starts or other.starts > logged.last_day()
+        }
+    }
+  }
+
   period = rates.period_on(schedule, logged.day) else return false
   logged.last_day() <= today
     and rates.period_on(schedule, logged.last_day()) == period

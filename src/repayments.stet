@@ -16,6 +16,8 @@ export mutation record(
   seen: Seen<Version>,
   payment: Payment,
 ) {
+  claim if succeeds { db.entry_at(seen.value.id)?.proposal?.payment == payment }
+
   saved = access.seen_entry(db, user, tx.now, seen, :record_repayment)
   check_fits(saved, db.today(tx.now), payment)
   db.save_entry(

@@ -57,7 +57,9 @@ pub const store_options: saved_state.Options = saved_state.Options {
 
 pub fn State.name_of(self, id: Str) -> Text { @names.get(id) else "" }
 
-// For claims, which may look inside a row since they never run.
+// These two are for claims, which may look inside a row since they never run.
+pub spec fn State.entry_at(self, id: Str) -> Entry? { opened(@entries.row(id)) }
+
 pub spec fn State.every_tally(self) -> [Tally] {
   @entries.entries().map(((_, stored)) => (opened(some(stored)) else never).tally())
 }
@@ -72,7 +74,7 @@ pub fn State.add_entry(edit self, edit tx: Tx, added: Entry) -> Text {
 }
 
 pub fn State.save_entry(edit self, edit tx: Tx, id: Str, saved: Entry, deed: Deed) {
-  claim opened(@entries.row(id)) == Entry { ..saved, revision: saved.revision + 1 }
+  claim @entry_at(id) == Entry { ..saved, revision: saved.revision + 1 }
   claim @entries.differs_only_at(old @entries, id)
 
   @entries.put(id, Private(saved.founder_id, Entry { ..saved, revision: saved.revision + 1 }))
