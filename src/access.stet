@@ -30,7 +30,14 @@ pub fn receipt(db: State, user: User, id: Str) -> SavedFile? {
 
 // Each entry that the user may see, with its id, in the order they were logged.
 pub fn entries(db: State, user: User) -> List<(Text, Entry)> {
+  claim identical(result, visible_rows(db, user).map(((id, stored)) => (id, state.inside(stored))))
+
   db.entries.all().to_list().filter_map(((id, stored)) => (copy id, copy try read(user, stored)))
+}
+
+pub spec fn visible_rows(db: State, user: User) -> [(Text, Private<Entry>)] {
+  db.entries.entries()
+    .filter(((_, stored)) => roles.is_founder(user.role) or stored.owner == user.id)
 }
 
 // Even an observer sees the split, so this reads every entry, and gives only its points.

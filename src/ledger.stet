@@ -43,20 +43,23 @@ export query search(user: User, db: State, query: Query) -> Found {
   }
 }
 
-// Every entry that matches, for an accountant or a lawyer. Excel needs the mark at the start.
+// Every entry that matches, for an accountant or a lawyer.
 export query spreadsheet(user: User, db: State, query: Query) -> Text {
+  entries = Map.of(access.entries(db, user), ((id, saved)) => (copy id, copy saved))
+  all = entries.map((id, saved) => line_for(db, id, saved))
+  matching = in_order(all.filter(line => matches(line, query)), query)
+  sheet_of(matching.map(line => cells_for(db, line, entries[line.id])))
+}
+
+// Excel needs the mark at the start.
+fn sheet_of(rows: [List<Text>]) -> Text {
   var sheet = csv.Writer.for_people(',', [:words, :words])
   sheet.write_row([
     "Contribution", "Founder", "First day", "Last day", "Kind", "Amount", "Unit", "Rate",
     "Vouched by", "Repaid", "Points",
   ])
 
-  entries = Map.of(access.entries(db, user), ((id, saved)) => (copy id, copy saved))
-  all = entries.map((id, saved) => line_for(db, id, saved))
-  for line in in_order(all.filter(line => matches(line, query)), query) {
-    sheet.write_row(cells_for(db, line, entries[line.id]))
-  }
-
+  for row in rows { sheet.write_row(row) }
   "\u{feff}{sheet.take_text()}"
 }
 

@@ -57,11 +57,13 @@ pub const store_options: saved_state.Options = saved_state.Options {
 
 pub fn State.name_of(self, id: Str) -> Text { @names.get(id) else "" }
 
-// These two are for claims, which may look inside a row since they never run.
+// These three are for claims, which may look inside a row since they never run.
+pub spec fn inside(stored: Private<Entry>) -> Entry { opened(some(stored)) else never }
+
 pub spec fn State.entry_at(self, id: Str) -> Entry? { opened(@entries.row(id)) }
 
 pub spec fn State.every_tally(self) -> [Tally] {
-  @entries.entries().map(((_, stored)) => (opened(some(stored)) else never).tally())
+  @entries.entries().map(((_, stored)) => inside(stored).tally())
 }
 
 pub fn State.has_entries(self) -> Bool { @entries.size() > 0 }
