@@ -2,7 +2,8 @@ import calls { Edit }
 import server/access_test { Customer }
 import server/scenarios { TestClient, anonymous }
 import server/two_worlds
-import ../share/rates { garage }
+import ../share/contribution { Payment }
+import ../share/rates { date, garage }
 import ./account { signed_in }
 import ./entries { put_in, seen }
 import ./ledger { lines }
@@ -76,13 +77,17 @@ fn set_up_users(name: Str) -> Customer {
   scope = add_entries(observer, lead, name)
   lead.send(Server.people.set_role(observer_id, :observer))
 
-  // Each of these only works once, so the test has the others try it first.
-  record_payment(lead, scope, 3)
+  lead.send(Server.people.invite("new-{name}", "new-{name}@example.com", :founder))
   leads_own = lead.send(Server.entries.log(put_in(:hours, 1, "2027-02-03")))
   founder.send(Server.vouching.question(seen(founder, leads_own), "Which optics?"))
-  lead.send(Server.vouching.answer(seen(lead, leads_own), "The collimator."))
-  lead.send(Server.people.invite("new-{name}", "new-{name}@example.com", :founder))
-  lead.send(Server.people.withdraw(id_of(lead, "new-{name}")))
+  (to_repay, to_answer, invitee) =
+    (seen(lead, scope), seen(lead, leads_own), id_of(lead, "new-{name}"))
+
+  // Each of these only works once, so the test has the others try it first. It only does that for
+  // people whom no later step mentions, so these come last, after every read.
+  lead.send(Server.repayments.record(to_repay, Payment { amount: 3, day: date("2027-03-01") }))
+  lead.send(Server.vouching.answer(to_answer, "The collimator."))
+  lead.send(Server.people.withdraw(invitee))
   Customer {
     people: [observer],
     staff: [copy lead, copy founder],
