@@ -1,17 +1,17 @@
 import calls { Edit }
 import server/access_test { Customer }
-import server/scenarios { TestClient, anonymous }
+import server/scenarios { Reply, TestClient, anonymous }
 import server/two_worlds
-import ../share/contribution { Payment }
+import ../share/contribution { Contribution, Payment }
 import ../share/rates { date, garage }
 import ./account { signed_in }
-import ./entries { put_in, seen }
+import ./entries { details, put_in, seen }
 import ./ledger { lines }
 import ./main { play }
 import ./people { id_of, invited }
 import ./periods { lead_with_rates, pilot }
 import ./receipts { attach_file }
-import ./repayments { record_payment }
+import ./repayments { confirm_payment, record_payment }
 import ./vouching { vouched }
 
 // This finds each export by itself, and fails if someone can use what isn't for their role, or see
@@ -58,6 +58,73 @@ test "an observer can't tell what an entry was for" with scenarios {
     expect attach_file(olga, lines(ada)[0].id) fails e and e.kind is :not_found
     _ = olga.send(Server.account.rename(Edit.of("Olga", "Olga B")))
   })
+}
+
+// Olga was a founder, so her own screens have something on them.
+test "an observer can't read any note, receipt, question or answer, or tell that there is one"
+    with scenarios {
+  set_time_limit(5m)
+  other_words = each<Str?>("laser", none)
+  two_worlds.run(play, worlds => {
+    (ada, (bo, _), (olga, olga_id)) = (lead_with_rates(), invited("Bo"), invited("Olga"))
+    own = vouched(olga, ada, put_in(:hours, 8, "2027-02-01"))
+    record_payment(ada, own, 1)
+    ada.send(Server.people.set_role(olga_id, :observer))
+    open = bo.send(Server.entries.log(put_in(:spending, 900, "2027-02-01")))
+    repaid = vouched(bo, ada, put_in(:equipment, 70, "2027-02-02"))
+    _ = worlds.secretly_either(
+      owner: bo,
+      outsiders: [olga, anonymous()],
+      () => write_everywhere(bo, ada, open, repaid, "patent"),
+      () => write_everywhere(bo, ada, open, repaid, other_words),
+    )
+
+    // An id and its revision have to agree, which the test wouldn't manage by itself.
+    for id in [open, repaid] {
+      for revision in 0..=5 { try_each_decision(olga, Seen.of(Version { id, revision })) }
+    }
+  })
+}
+
+// Puts `words` in each place that takes any. With none, it makes only the change that moves points.
+fn write_everywhere(
+  founder: TestClient,
+  other: TestClient,
+  open: Str,
+  repaid: Str,
+  words: Str?,
+) -> Reply {
+  payment = Payment { amount: 20, day: date("2027-03-01"), note: words else "" }
+  other.send(Server.repayments.record(seen(other, repaid), payment))
+  confirm_payment(founder, repaid)
+  if words is some(word) {
+    other.send(Server.repayments.record(seen(other, repaid), payment))
+    saved = details(founder, open).contribution
+    reworded = Contribution { ..saved, description: "The {word} bill", notes: "For the {word}" }
+    _ = founder.send(Server.entries.change(open, Edit.of(saved, reworded)))
+    attach_file(founder, open, "%PDF-1.4\n{word}", name: "{word}.pdf")
+    other.send(Server.vouching.question(seen(other, open), "Which {word}?"))
+    founder.send(Server.vouching.answer(seen(founder, open), "The first {word}."))
+    other.send(Server.vouching.question(seen(other, open), "Was the {word} needed?"))
+  }
+
+  founder.post_call(Server.entries.one(open))
+}
+
+fn try_each_decision(outsider: TestClient, version: Seen<Version>) {
+  _ = outsider.post_call(Server.entries.delete(version))
+  _ = outsider.post_call(Server.receipts.remove(version))
+  _ = outsider.post_call(Server.vouching.vouch(version))
+  _ = outsider.post_call(Server.vouching.take_back(version))
+  _ = outsider.post_call(Server.vouching.question(version, "Why?"))
+  _ = outsider.post_call(Server.vouching.answer(version, "So."))
+  _ = outsider.post_call(Server.repayments.record(version, Payment {
+    amount: 1,
+    day: date("2027-03-01"),
+  }))
+
+  _ = outsider.post_call(Server.repayments.confirm(version))
+  _ = outsider.post_call(Server.repayments.drop(version))
 }
 
 fn play_with_rates(scene: fn()) {

@@ -8,9 +8,9 @@ import ./vouching
 
 const invoice = "%PDF-1.4\n20 laser diodes\n%%EOF\n"
 
-pub fn attach_file(founder: TestClient, id: Str, contents: Str = invoice) {
+pub fn attach_file(founder: TestClient, id: Str, contents: Str = invoice, name: Str = "invoice.pdf") {
   file: Receipt = calls.Upload {
-    client_file_name: "invoice.pdf",
+    client_file_name: name,
     client_content_type: "application/pdf",
     bytes: contents.bytes,
   }
