@@ -1,0 +1,280 @@
+// Runs generated steps on the server and on a plain model that's written from NOTES.md. The rules
+// can't see a fair call being refused, or a reply that's wrong, and this can.
+import calls
+import time { Date }
+import server/scenarios { TestClient, kill, start, wait }
+import ../share/contribution { Contribution, Payment, Points }
+import ../share/rates { Hundredths, Kind, Period, Rates, date }
+import ./entries { details, seen }
+import ./entry { Version }
+import ./main { play }
+import ./people { id_of, invited }
+import ./periods { lead_with_rates }
+import ./repayments
+import ./vouching
+import ./ownership
+import ./history
+
+type Person = ada | bo | cy
+type Slot = Int where 0 <= it <= 1
+type Quantity = Int where 1 <= it <= 4
+
+table Day   | offset: Int {
+  today     | 0
+  yesterday | -1
+  in_garage | -90
+  tomorrow  | 1
+}
+
+data Form { kind: Kind, amount: Quantity, day: Day }
+
+type Action =
+  | write(Form)
+  | delete
+  | question
+  | answer
+  | vouch
+  | take_back
+  | record(Quantity, Day)
+  | confirm
+  | drop
+
+// Everyone tries an action in turn, starting with this person, until one of them is allowed.
+type Step =
+  | act(Person, Slot, Action)
+  | repay(Person, Slot, Quantity)
+  | change_bos_role
+  | lower_rates
+  | next_day
+  | crash
+
+type Steps = List<Step> where it.size <= 14
+
+// Days count from the scene's first, and points are in halves.
+data Paid { by: Person, amount: Int, day: Int }
+
+data Held {
+  id: Text,
+  founder: Person,
+  kind: Kind,
+  amount: Int,
+  day: Int,
+  vouch: (Person, Int)? = none,
+  is_questioned: Bool = false,
+  waiting: Paid? = none,
+  repaid: List<Paid> = [],
+  history: List<Person>,
+}
+
+data Model {
+  slots: [Held?; 2] = [none, none],
+  today: Int = 0,
+  is_bo_founder: Bool = true,
+  pilot_starts: Int? = none,
+}
+
+fn Model.rate(self, held: Held) -> Int {
+  is_in_pilot = @pilot_starts is some(starts) and held.day >= starts
+  halves = if held.day < -59 { [200, 8, 4] } else if is_in_pilot { [80, 4, 2] } else { [120, 6, 3] }
+  halves[Int(held.kind)]
+}
+
+fn Model.halves_on(self, founder: Person, day: Int) -> Int {
+  @slots.sum(slot => {
+    held = slot else return 0
+    if held.founder != founder or held.vouch is none or day < held.day { return 0 }
+    (held.amount - held.repaid.filter(paid => paid.day <= day).sum(paid => paid.amount))
+      * @rate(held)
+  })
+}
+
+fn Model.allows(self, who: Person, slot: Slot, action: Action) -> Bool {
+  is_founder = who is not :bo or @is_bo_founder
+  if action is :write(form) and form.day is :tomorrow { return false }
+  held = @slots[slot] else return is_founder and action is :write(_)
+  is_own = who == held.founder
+  if not is_founder and not (is_own and action is :confirm | :drop) { return false }
+  is_free = held.waiting is none and held.repaid.is_empty()
+  is_other_side =
+    held.waiting is some(paid) and who != paid.by and (is_own or paid.by == held.founder)
+  match action {
+    :write(_) | :delete => is_own and is_free
+    :question => not is_own and held.vouch is none and not held.is_questioned
+    :answer => is_own and held.is_questioned
+    :vouch => not is_own and held.vouch is none
+    :take_back => held.vouch == (who, @today) and is_free
+    :record(amount, day) => held.vouch is not none
+      and held.waiting is none
+      and amount + held.repaid.sum(paid => paid.amount) <= held.amount
+      and held.day <= @today + day.offset <= @today
+    :confirm => is_other_side
+    :drop => is_other_side or held.waiting?.by == who
+  }
+}
+
+fn Model.apply(edit self, who: Person, slot: Slot, action: Action, id: Str) {
+  today = @today
+  var held = @slots[slot]
+    else Held { id, founder: who, kind: :hours, amount: 0, day: 0, history: [] }
+  match action {
+    :write(Form { kind, amount, day }) => {
+      if (held.kind, held.amount, held.day) == (kind, amount, today + day.offset) { return }
+      held = Held {
+        ..held,
+        kind,
+        amount,
+        day: today + day.offset,
+        vouch: none,
+        is_questioned: false,
+      }
+    }
+    :delete => {
+      @slots[slot] = none
+      return
+    }
+    :question => held.is_questioned = true
+    :answer => held.is_questioned = false
+    :vouch => held = Held { ..held, vouch: (who, today), is_questioned: false }
+    :take_back => held.vouch = none
+    :record(amount, day) => held.waiting = Paid { by: who, amount, day: today + day.offset }
+    :confirm => held.repaid.push(held.waiting.take() else panic("it was allowed"))
+    :drop => held.waiting = none
+  }
+
+  held.history.push(who)
+  @slots[slot] = held
+}
+
+fn day_at(offset: Int) -> Date { date("2027-03-01").plus_days(offset) else panic("it's near") }
+
+fn whole(amount: Quantity) -> Hundredths { Hundredths.units(100 * amount) }
+
+// Returns the entry's id. The lead reads it, so that an observer has what they'd need to try.
+fn send(client: TestClient, lead: TestClient, today: Int, saved_id: Text?, action: Action) -> Text {
+  if action is :write(Form { kind, amount, day }) {
+    logged = Contribution {
+      kind,
+      description: "Optics",
+      amount: whole(amount),
+      day: day_at(today + day.offset),
+    }
+
+    id = saved_id else return client.send(Server.entries.log(logged))
+    _ = client.send(
+      Server.entries.change(id, calls.Edit.of(details(lead, id).contribution, logged))
+    )
+    return id
+  }
+
+  id = saved_id else "nothing"
+  version = if saved_id is none {
+    calls.Seen.of(Version { id, revision: 0 })
+  } else {
+    seen(lead, id)
+  }
+
+  match action {
+    :write(_) => never
+    :delete => client.send(Server.entries.delete(version))
+    :question => client.send(Server.vouching.question(version, "Why?"))
+    :answer => client.send(Server.vouching.answer(version, "So."))
+    :vouch => client.send(Server.vouching.vouch(version))
+    :take_back => client.send(Server.vouching.take_back(version))
+    :record(amount, day) => client.send(Server.repayments.record(version, Payment {
+      amount: whole(amount),
+      day: day_at(today + day.offset),
+    }))
+    :confirm => client.send(Server.repayments.confirm(version))
+    :drop => client.send(Server.repayments.drop(version))
+  }
+
+  id
+}
+
+fn act(edit model: Model, clients: [TestClient], first: Person, slot: Slot, action: Action) {
+  for turn in 0..3 {
+    who = Person.all[(Int(first) + turn) % 3]
+    is_allowed = model.allows(who, slot, action)
+    id = send(
+      clients[Int(who)],
+      clients[0],
+      model.today,
+      model.slots[slot]?.id,
+      action,
+    ) catch refusal {
+      expect not is_allowed and refusal.kind is :forbidden | :not_found | :invalid
+      continue
+    }
+
+    expect is_allowed
+    model.apply(who, slot, action, id)
+    return
+  }
+}
+
+const names: [Str] = ["Lead founder", "Bo", "Cy"]
+
+fn compare(model: Model, clients: [TestClient]) {
+  timeline = clients[1].send(Server.ownership.timeline())
+  expect timeline.founders == clients[2].send(Server.ownership.standings())
+  listed = Person.all.filter(who => model.slots.any(slot => slot?.founder == who))
+  expect timeline.founders.map(it => (it.name, it.points.units))
+    == listed.map(who => (Text(names[Int(who)]), 5_000 * model.halves_on(who, model.today)))
+  for day in -91..=model.today {
+    points = timeline.snapshots.last_where(it => it.day <= day_at(day))?.points
+      else List.filled(listed.size, Points.units(0))
+    expect points.map(it => it.units) == listed.map(who => 5_000 * model.halves_on(who, day))
+  }
+
+  for slot in model.slots {
+    held = slot else continue
+    expect clients[0].send(Server.history.of_entry(held.id)).map(it => it.by).reversed()
+      == held.history.map(who => Text(names[Int(who)]))
+  }
+}
+
+test "the server agrees with a plain model" (steps: Steps) with scenarios {
+  set_time_limit(5m)
+  play(() => {
+    (ada, (bo, bo_id), (cy, _)) = (lead_with_rates(), invited("Bo"), invited("Cy"))
+    clients = [copy ada, bo, cy]
+    var model = Model {}
+    act(edit model, clients, :bo, 0, :write(Form { kind: :spending, amount: 4, day: :yesterday }))
+    act(edit model, clients, :cy, 0, :vouch)
+    act(edit model, clients, :cy, 1, :write(Form { kind: :hours, amount: 3, day: :in_garage }))
+    for step in steps {
+      match step {
+        :act(first, slot, action) => act(edit model, clients, first, slot, action)
+
+        // Steps that are drawn one at a time seldom get as far as a confirmed repayment.
+        :repay(first, slot, amount) => for action in [
+          Action.vouch,
+          :record(amount, :today),
+          :confirm,
+        ] {
+          act(edit model, clients, first, slot, action)
+        }
+        :change_bos_role => {
+          model.is_bo_founder = not model.is_bo_founder
+          ada.send(
+            Server.people.set_role(bo_id, if model.is_bo_founder { :founder } else { :observer })
+          )
+        }
+        :lower_rates => if model.pilot_starts is none {
+          model.pilot_starts = model.today + 1
+          ada.send(Server.periods.add(periods.pilot("{day_at(model.today + 1)}")))
+        }
+        :next_day => {
+          wait(24h)
+          model.today += 1
+        }
+        :crash => {
+          kill()
+          start([])
+        }
+      }
+
+      compare(model, clients)
+    }
+  })
+}
