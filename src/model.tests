@@ -39,10 +39,11 @@ type Action =
   | confirm
   | drop
 
-// Everyone tries an action in turn, starting with this person, until one of them is allowed.
+// An action is tried by everyone who may not do it, and then by one who may, counting from this
+// person.
 type Step =
   | act(Person, Slot, Action)
-  | repay(Person, Slot, Quantity)
+  | repay(Person, Slot, Quantity, Bool)
   | change_bos_role
   | lower_rates
   | next_day
@@ -192,24 +193,20 @@ fn send(client: TestClient, lead: TestClient, today: Int, saved_id: Text?, actio
 }
 
 fn act(edit model: Model, clients: [TestClient], first: Person, slot: Slot, action: Action) {
-  for turn in 0..3 {
-    who = Person.all[(Int(first) + turn) % 3]
-    is_allowed = model.allows(who, slot, action)
-    id = send(
-      clients[Int(who)],
-      clients[0],
-      model.today,
-      model.slots[slot]?.id,
-      action,
-    ) catch refusal {
-      expect not is_allowed and refusal.kind is :forbidden | :not_found | :invalid
-      continue
-    }
-
-    expect is_allowed
-    model.apply(who, slot, action, id)
-    return
+  (today, saved_id) = (model.today, model.slots[slot]?.id)
+  in_turn = Person.all.sorted_by(who => (Int(who) - Int(first)).floor_mod(3))
+  for who in in_turn.filter(who => not model.allows(who, slot, action)) {
+    expect send(clients[Int(who)], clients[0], today, saved_id, action) fails refusal
+      and refusal.kind is :forbidden | :not_found | :invalid
   }
+
+  allowed = in_turn.first_where(who => model.allows(who, slot, action)) else return
+  model.apply(
+    allowed,
+    slot,
+    action,
+    send(clients[Int(allowed)], clients[0], today, saved_id, action),
+  )
 }
 
 const names: [Str] = ["Lead founder", "Bo", "Cy"]
@@ -246,11 +243,11 @@ test "the server agrees with a plain model" (steps: Steps) with scenarios {
       match step {
         :act(first, slot, action) => act(edit model, clients, first, slot, action)
 
-        // Steps that are drawn one at a time seldom get as far as a confirmed repayment.
-        :repay(first, slot, amount) => for action in [
+        // Steps that are drawn one at a time seldom get as far as settling a repayment.
+        :repay(first, slot, amount, is_agreed) => for action in [
           Action.vouch,
           :record(amount, :today),
-          :confirm,
+          if is_agreed { :confirm } else { :drop },
         ] {
           act(edit model, clients, first, slot, action)
         }
