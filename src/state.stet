@@ -66,7 +66,12 @@ pub spec fn State.every_tally(self) -> [Tally] {
   @entries.entries().map(((_, stored)) => inside(stored).tally())
 }
 
-pub fn State.has_entries(self) -> Bool { @entries.size() > 0 }
+pub fn State.has_entries(self) -> Bool {
+  // The rules and the code both ask this before they let the past change.
+  claim result or every id: Text { @entries.row(id) is none }
+
+  @entries.size() > 0
+}
 
 pub fn State.add_entry(edit self, edit tx: Tx, added: Entry) -> Text {
   id = tx.new_id()
