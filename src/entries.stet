@@ -36,6 +36,10 @@ pub data EntryDetails {
 }
 
 export query one(user: User, db: State, now: Now, id: Text) -> EntryDetails {
+  claim if succeeds {
+    db.entry_at(id) is some(saved) and identical(result, describe(db, user, now, id, saved))
+  }
+
   describe(db, user, now, id, access.entry(db, user, id))
 }
 

@@ -8,7 +8,12 @@ import ./vouching
 
 const invoice = "%PDF-1.4\n20 laser diodes\n%%EOF\n"
 
-pub fn attach_file(founder: TestClient, id: Str, contents: Str = invoice, name: Str = "invoice.pdf") {
+pub fn attach_file(
+  founder: TestClient,
+  id: Str,
+  contents: Str = invoice,
+  name: Str = "invoice.pdf",
+) {
   file: Receipt = calls.Upload {
     client_file_name: name,
     client_content_type: "application/pdf",

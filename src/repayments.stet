@@ -29,6 +29,10 @@ export mutation record(
 }
 
 export mutation confirm(user: User, edit db: State, edit tx: Tx, seen: Seen<Version>) {
+  claim if succeeds {
+    (old db).entry_at(seen.value.id)?.revision == seen.value.revision
+  }
+
   saved = access.seen_entry(db, user, tx.now, seen, :confirm_repayment)
   payment = saved.proposal?.payment else panic("access has just checked for one")
   db.save_entry(edit tx, seen.value.id, saved.confirmed_by(user.id), :confirmed(payment))

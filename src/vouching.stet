@@ -7,6 +7,10 @@ import ./entry { Entry, Question, Version, Vouch }
 import ./state { State }
 
 export mutation vouch(user: User, edit db: State, edit tx: Tx, seen: Seen<Version>) {
+  claim if succeeds {
+    (old db).entry_at(seen.value.id)?.revision == seen.value.revision
+  }
+
   saved = access.seen_entry(db, user, tx.now, seen, :vouch)
   db.save_entry(
     edit tx,
