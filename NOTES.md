@@ -25,12 +25,13 @@ The brief is silent on these. Each says what the app does today.
 - A receipt is part of what's vouched for. Only its founder attaches or removes it, and only while the entry is unvouched.
 - Whoever vouched can take it back for 24 hours. After that, nobody can take points from you without your agreement.
 - Nobody logs a day that hasn't come.
-- The history of who did what is never rewritten.
+- The history says who did what to an entry, and when, and is never rewritten.
 
 ### Repayments
 - Repaying part of an entry removes exactly that fraction of the points that it first earned.
 - Nobody is repaid more than they put in, or for an entry that isn't vouched for.
 - A repayment counts once two people agree on it, one of whom is the person who was paid.
+- Until then, whoever recorded it or anyone who could confirm it can drop it, and nobody else can. Someone who is no longer a founder can only do so on their own entry.
 - A confirmed repayment is never changed or removed, and nor is the entry that it repays.
 - A preview changes nothing.
 
