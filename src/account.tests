@@ -54,3 +54,26 @@ test "someone changes their name, but not to one that's taken" with scenarios, t
       and e.field == "name"
   })
 }
+
+test "nobody takes a name that reads like another's, or that hides a character" with scenarios {
+  play(() => {
+    (ada, (bo, _)) = (signed_in("ada"), invited("Bo"))
+    for name in ["Lead  founder", "Lead\u{a0}founder", "Lead founder\u{200b}", "Bo\u{202e}"] {
+      expect bo.send(Server.account.rename(Edit.of("Bo", name))) fails e and e.field == "name"
+      expect ada.send(Server.people.invite(name, "cy@example.com", :founder)) fails e
+        and e.field == "name"
+    }
+  })
+}
+
+test "each lead that the settings add gets a name of their own" with scenarios {
+  play(() => {
+    for lead in ["bo", "cy"] {
+      scenarios.kill()
+      scenarios.start(["ADMIN_EMAIL={lead}@example.com"])
+    }
+
+    expect signed_in("cy").send(Server.people.list()).map(person => person.name)
+      == ["Lead founder", "Lead founder 2", "Lead founder 3"]
+  })
+}
