@@ -18,6 +18,15 @@ pub State is saved_state.Stored {
     kept_names = tx.keeps_rule("only a lead can set someone else's name", is_lead or only_own_name)
     proved require kept_names
 
+    kept_apart = tx.keeps_rule(
+      "a new name hides no character, and reads like nobody else's",
+      names.all_changes(before.names, (id, _, now) => {
+        name = now else return true
+        naming.is_visible(name) and not after.is_name_taken(id, name)
+      }),
+    )
+    proved require kept_apart
+
     kept_company =
       tx.keeps_rule("only a lead describes the company", is_lead or details == before.company)
     proved require kept_company

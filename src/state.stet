@@ -16,6 +16,7 @@ import ./entry_rules { Actor }
 import ./event { Deed, Event }
 import ./harm
 import ./history_rules
+import ./naming
 import ./roles { Role }
 
 pub type UserName = Text
@@ -56,6 +57,17 @@ pub const store_options: saved_state.Options = saved_state.Options {
 }
 
 pub fn State.name_of(self, id: Str) -> Text { @names.get(id) else "" }
+
+// Whether anyone but the account `id` has a name that reads like this one.
+pub fn State.is_name_taken(self, id: Str, name: Str) -> Bool {
+  claim result == any other: Text {
+    other != id and @names.row(other) is some(theirs) and naming.key(theirs) == naming.key(name)
+  }
+
+  @names.all()
+    .to_list()
+    .any(((other, theirs)) => other != id and naming.key(theirs) == naming.key(name))
+}
 
 // These three are for claims, which may look inside a row since they never run.
 pub spec fn inside(stored: Private<Entry>) -> Entry { opened(some(stored)) else never }

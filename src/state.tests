@@ -29,6 +29,15 @@ test "only a lead can set someone else's name" {
     == "only a lead can set someone else's name"
 }
 
+test "a new name hides no character, and reads like nobody else's" {
+  var db = State {}
+  db.names.put("bo", "Bo Li")
+  expect broken_rule(db, "bo", after => after.names.put("bo", "BO LI")) == ""
+  expect broken_rule(db, "cy", after => after.names.put("cy", "Bo Lin")) == ""
+  expect broken_rule(db, "cy", after => after.names.put("cy", each("bo  li", "Cy\u{202e}")))
+    == "a new name hides no character, and reads like nobody else's"
+}
+
 test "only a lead describes the company" {
   expect broken_rule(State {}, "ada", db => db.company.name = "Halo") == ""
   expect broken_rule(State {}, "bo", db => db.company.name = "Halo")
@@ -57,7 +66,7 @@ fn line_rule(user_id: Str, was: Entry?, now: Entry?, line: Event) -> Text {
 
 fn holding(entry: Entry?) -> State {
   var db = State { schedule: [garage(), prototype()] }
-  for id in ["bo", "olga"] { db.names.put(id, "Someone") }
+  for id in ["bo", "olga"] { db.names.put(id, id) }
   if entry is not none { force(edit db, entry, line_for("bo", none, entry)) }
   db
 }
