@@ -51,4 +51,5 @@ The brief is silent on these. Each says what the app does today.
 - A receipt is one picture or PDF, of up to 10 MB.
 - A confirmed repayment that was a mistake is put right by logging that amount again, with the first entry's dates.
 - A deleted entry's history stays in the company's activity.
-- People choose their own names, but can't take one that's in use.
+- People choose their own names. A name can't have a hidden character, or differ from one that's in use only by case or spacing. The history shows everyone by the name that they have now.
+- A lead from the server's settings is called "Lead founder" until they choose a name, with a number after it if that's taken.

@@ -20,5 +20,6 @@ pub Company is Json
 
 pub const unnamed = Company { name: "Our company", currency: :usd, time_zone: "UTC" }
 
-// What the first lead is called until they give their name.
+// What a lead from the server's settings is called until they give their name. A number follows if
+// it's taken.
 pub const placeholder_name = "Lead founder"

@@ -1,7 +1,7 @@
 // Signing in, and a person's own account. Nobody joins without an invitation (people.stet).
 import calls { Edit }
-import unicode
 import server/backend { Password, Session, User }
+import ./naming
 import ./state { database, State, UserName }
 
 export mutation sign_in(edit session: Session, email: Text, password: Password) by anyone {
@@ -22,16 +22,19 @@ export mutation change_password(
 export mutation rename(user: User, edit db: State, name: Edit<UserName>) -> UserName {
   chosen = name.over(db.names.get(user.id) else panic("every account has a name"))
   set_name(edit db, user.id, chosen)
-  chosen
 }
 
-// Entries and vouches are shown by name, so two people can't share one.
-pub fn set_name(edit db: State, id: Str, name: UserName) {
-  for row in db.names.all() {
-    if row.key() != id and unicode.name_key(row.value()) == unicode.name_key(name) {
-      fail calls.invalid("Someone on the team already has that name.", field: "name")
-    }
+// Returns the name as it's saved, without any stray spaces.
+pub fn set_name(edit db: State, id: Str, typed: UserName) -> UserName {
+  name: UserName = naming.single_spaced(typed)
+  if not naming.is_visible(name) {
+    fail calls.invalid("That name has a hidden character in it. Type it afresh.", field: "name")
+  }
+
+  if db.is_name_taken(id, name) {
+    fail calls.invalid("Someone on the team already has that name.", field: "name")
   }
 
   db.names.put(id, name)
+  name
 }

@@ -66,6 +66,27 @@ test "nobody takes a name that reads like another's, or that hides a character" 
   })
 }
 
+test "a name is saved without its stray spaces" with scenarios, test_tabs {
+  play(() => {
+    ada = signed_in("ada")
+    tab = ada.open_tab("/account")
+    tab.type("Your name", " Ada \u{a0}Okafor ")
+    tab.click("Save name")
+    expect tab.is_visible("Your name is saved.") and tab.value("Your name") == "Ada Okafor"
+    expect ada.send(Server.workspace.context()).my_name == "Ada Okafor"
+  })
+}
+
+test "any name is either saved or refused at its field" (name: UserName) {
+  var db = State {}
+  saved = set_name(edit db, "bo", name) catch e {
+    expect e.field == "name" and db.names.size() == 0
+    return
+  }
+
+  expect db.name_of("bo") == saved and naming.key(saved) == naming.key(name)
+}
+
 test "each lead that the settings add gets a name of their own" with scenarios {
   play(() => {
     for lead in ["bo", "cy"] {

@@ -18,5 +18,7 @@ pub fn key(name: Str) -> Text {
   unicode.name_key(single_spaced(shown))
 }
 
-// A name as a browser shows it.
-pub fn single_spaced(name: Str) -> Text { unicode.words(name).join(" ") }
+// A name as a browser shows it. `unicode.words` would also split at a byte order mark.
+pub fn single_spaced(name: Str) -> Text {
+  unicode.split_where(name, char => char.is_space()).filter(word => not word.is_empty()).join(" ")
+}

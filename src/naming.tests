@@ -17,4 +17,5 @@ test "a letter's case and form make no new name, but another letter does" {
   expect key("علی\u{200c}رضا") == key("علیرضا")
 }
 
+expect single_spaced(" B\u{feff}o \u{a0}\nLi ") == "B\u{feff}o Li"
 expect is_visible(each("José O’Neil", "李 雷", "דנה", "علی\u{200c}رضا", "Bo 🚀"))

@@ -12,16 +12,27 @@ import ./account_mail
 import ./roles { Role }
 import ./state { database, State, UserName }
 
-// If the role went to whoever came first, a stranger could take over a new server. If no lead can
-// sign in, a new ADMIN_EMAIL adds another, who can then disable the old ones.
+// If the role went to whoever came first, a stranger could take over a new server. A new
+// ADMIN_EMAIL adds another lead, who can then disable one who is lost or can't be trusted.
 pub fn add_first_lead() {
   members.add_admin_from_env_with(
     "ADMIN_EMAIL",
     "ADMIN_PASSWORD",
     database,
     Role.lead.rank(),
-    (draft, lead) => { draft.state.names.insert(lead.id, company.placeholder_name) },
+    (draft, lead) => give_placeholder_name(edit draft.state, lead.id),
   )
+}
+
+// An earlier lead may still have the plain one.
+fn give_placeholder_name(edit db: State, id: Str) {
+  var name: UserName = company.placeholder_name, number = 1
+  while db.is_name_taken(id, name) {
+    number += 1
+    name = "{company.placeholder_name} {number}"
+  }
+
+  _ = account.set_name(edit db, id, name) catch _ { panic("it's plain text, and nobody has it") }
 }
 
 pub data Person {
@@ -62,7 +73,7 @@ Invitation is backend.Change {
   fn save(self, staff: Staff, edit db: State, edit tx: Tx) {
     member = password_reset.invite(edit tx, @email, members.as_staff(staff), database)
     members.set_role(edit tx, member.id, @role.rank(), members.as_staff(staff), database)
-    account.set_name(edit db, member.id, @name)
+    _ = account.set_name(edit db, member.id, @name)
   }
 }
 

@@ -81,7 +81,7 @@ view FirstSteps(context: Context, has_rates: Bool) {
       <Step
         to="/account"
         title="Give your name"
-        is_done={context.my_name != company.placeholder_name}
+        is_done={not context.my_name.starts_with(company.placeholder_name)}
       >
         "It goes on your entries and vouches."
       </Step>
