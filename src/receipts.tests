@@ -72,6 +72,20 @@ test "only its founder changes a receipt, and not under a vouch" with scenarios 
   })
 }
 
+// Returns the name under which this person's browser would save the entry's receipt.
+fn download_name(reader: TestClient, id: Str) -> Text {
+  header = reader.get("/receipts/{id}").header("content-disposition")
+  Text(header.cut_text("filename*=UTF-8''").1 else panic("{header} names no file"))
+}
+
+test "a script that begins like a PDF isn't downloaded as a script" with scenarios {
+  play(() => {
+    Team { ada, bo, unvouched, .. } = small_company()
+    attach_file(bo, unvouched, "%PDF-1.4\ncalc.exe\n", name: "invoice.bat")
+    expect download_name(ada, unvouched) == "invoice.bat.pdf"
+  })
+}
+
 test "a receipt of 10 MB is kept, and a larger one is refused" with scenarios {
   set_time_limit(2m)
   play(() => {
