@@ -86,6 +86,40 @@ test "a script that begins like a PDF isn't downloaded as a script" with scenari
   })
 }
 
+test "whatever a receipt was called, it's downloaded as the kind of file that it is"
+    with scenarios {
+  (first_bytes, endings) = each<(List<u8>, List<Text>)>(
+    (concat(["%PDF-1.4\n"]), [".pdf"]),
+    (concat([[0x89], "PNG\r\n\u{1a}\n"]), [".png"]),
+    ([0xff, 0xd8, 0xff, 0xe0], [".jpg", ".jpeg"]),
+    (concat(["GIF89a"]), [".gif"]),
+    (concat(["RIFF0000WEBPVP8 "]), [".webp"]),
+  )
+  play(() => {
+    Team { ada, bo, unvouched, .. } = small_company()
+    fair_names = endings.flat_map(ending => ["scan{ending}", "SCAN{ending.upper_ascii()}"])
+
+    // A name is cut off at 255 bytes, which could bare an ending that was in the middle.
+    long_names = [247, 251].map(size => "{"a".repeat(size)}.bat{endings[0]}")
+    odd_names: List<Text> = [
+      "scan",
+      "scanpdf",
+      "scan.html",
+      "scan.pdf.exe",
+      "scan.png",
+      "s\u{202e}fdp.bat",
+    ]
+    for name in fair_names + long_names + odd_names {
+      bytes = concat([first_bytes, "<script>alert(1)</script>"])
+      file: Receipt = calls.Upload { client_file_name: name, client_content_type: "a/b", bytes }
+      bo.send(Server.receipts.attach(unvouched, file))
+      given = download_name(ada, unvouched)
+      expect endings.any(ending => given.lower_ascii().ends_with(ending)) and given.size <= 255
+      expect given == name or not fair_names.has(name)
+    }
+  })
+}
+
 test "a receipt of 10 MB is kept, and a larger one is refused" with scenarios {
   set_time_limit(2m)
   play(() => {
