@@ -48,7 +48,7 @@ The brief is silent on these. Each says what the app does today.
 - The chart counts an entry from its last day, whenever it was vouched for, and a repayment from the day that it was paid. A repayment can't be dated before that last day, or after today.
 - Work is repaid in hours, and an entry has one repayment waiting at a time. While one is, the entry can't change.
 - An unvouched entry has one open question at a time. An answer, an edit or a vouch closes it, and it doesn't stop another founder from vouching.
-- A receipt is one picture or PDF, of up to 10 MB.
+- A receipt is one PDF, or one PNG, JPEG, GIF or WebP picture, of up to 10 MB. If its name doesn't end as that type's do, the right ending is added when it's downloaded.
 - A confirmed repayment that was a mistake is put right by logging that amount again, with the first entry's dates.
 - A deleted entry's history stays in the company's activity.
 - People choose their own names. A name can't have a hidden character, or differ from one that's in use only by case or spacing. The history shows everyone by the name that they have now.
