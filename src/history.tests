@@ -1,5 +1,6 @@
 import test_tabs { css }
 import server/scenarios
+import ../share/company { Company }
 import ./entries { change_amount, put_in, seen }
 import ./main { play }
 import ./ownership { Team, small_company }
@@ -7,6 +8,7 @@ import ./people { id_of, invited }
 import ./periods { lead_with_rates }
 import ./repayments { confirm_payment, record_payment }
 import ./vouching
+import ./workspace { describe_company }
 
 test "an entry's history has each thing that was done to it, newest first"
     with scenarios, test_tabs {
@@ -42,6 +44,21 @@ test "a deleted entry stays in the company's activity" with scenarios, test_tabs
     tab = ada.open_tab("/activity")
     expect tab.texts(css(".history p"))[..2] == ["Bo deleted Laser diodes", "Bo logged Test rig"]
     expect tab.count(css(".history del")) == 3
+  })
+}
+
+test "a deleted entry's history stays in its own currency" with scenarios, test_tabs {
+  play(() => {
+    ada = lead_with_rates()
+    id = ada.send(Server.entries.log(put_in(:spending, 500, "2027-02-01")))
+    ada.send(Server.entries.delete(seen(ada, id)))
+    describe_company(ada, Company { name: "Halo", currency: :eur, time_zone: "UTC" })
+    _ = ada.send(Server.entries.log(put_in(:spending, 460, "2027-02-01")))
+    expect ada.open_tab("/activity").texts(css(".history small")) == [
+      "Spending · €460.00 · Feb 1, 2027",
+      "Spending · $500.00 · Feb 1, 2027",
+      "Spending · $500.00 · Feb 1, 2027",
+    ]
   })
 }
 
