@@ -1,5 +1,6 @@
 // One line of an entry's history, as it's saved.
 import json { Json }
+import ../share/company { Currency }
 import ../share/contribution { Contribution, Payment, Remark }
 
 pub type Deed =
@@ -19,4 +20,12 @@ pub type Deed =
 pub Deed is Json
 
 // `contribution` is as the deed left it, so the history shows each version that there's been.
-pub data Event { by: Text, at: Moment, deed: Deed, contribution: Contribution }
+// `currency` is the company's at the time, which can change once the entry has been deleted. It's
+// none only in lines that an earlier release saved.
+pub data Event {
+  by: Text,
+  at: Moment,
+  deed: Deed,
+  contribution: Contribution,
+  currency: Currency? = none,
+}

@@ -217,6 +217,12 @@ pub State is saved_state.Stored {
     )
     proved require kept_truthful
 
+    kept_line_currency = tx.keeps_rule(
+      "a line of history says what currency its amounts are in",
+      each_new_line(before, after, (_, line) => line.currency == details.currency),
+    )
+    proved require kept_line_currency
+
     kept_history = tx.keeps_rule(
       "the history is never rewritten",
       history.all_old_rows(before.history, _ => false),

@@ -86,7 +86,7 @@ fn force(edit db: State, entry: Entry?, line: Event) {
 // The line that an honest mutation would write.
 fn line_for(by: Str, was: Entry?, now: Entry?) -> Event {
   contribution = (now else was else bos_hours()).contribution
-  Event { by, at: this_morning(), deed: deed_between(was, now), contribution }
+  Event { by, at: this_morning(), deed: deed_between(was, now), contribution, currency: :usd }
 }
 
 fn deed_between(was: Entry?, now: Entry?) -> Deed {
@@ -359,6 +359,15 @@ test "a line of history says what was done" {
 
     misquoted = Event { ..line, contribution: put_in(:hours, 2, "2026-10-01") }
     expect line_rule(by, was, now, misquoted) == rule
+  }
+}
+
+test "a line of history says what currency its amounts are in" {
+  for Step { by, was, now } in fair_steps() {
+    for currency in [none, some(company.Currency.eur)] {
+      expect line_rule(by, was, now, Event { ..line_for(by, was, now), currency })
+        == "a line of history says what currency its amounts are in"
+    }
   }
 }
 
