@@ -50,6 +50,6 @@ The brief is silent on these. Each says what the app does today.
 - An unvouched entry has one open question at a time. An answer, an edit or a vouch closes it, and it doesn't stop another founder from vouching.
 - A receipt is one PDF, or one PNG, JPEG, GIF or WebP picture, of up to 10 MB. If its name doesn't end as that type's do, the right ending is added when it's downloaded.
 - A confirmed repayment that was a mistake is put right by logging that amount again, with the first entry's dates.
-- A deleted entry's history stays in the company's activity.
+- A deleted entry's history stays in the company's activity, in the currency that it was logged in.
 - People choose their own names. A name can't have a hidden character, or differ from one that's in use only by case or spacing. The history shows everyone by the name that they have now.
 - A lead from the server's settings is called "Lead founder" until they choose a name, with a number after it if that's taken.

@@ -1,5 +1,6 @@
 // Who did what, to one entry or to any. An entry's history outlasts it.
 import server/backend { User }
+import ../share/company { Currency }
 import ../share/contribution { Contribution }
 import ./access
 import ./event { Deed, Event }
@@ -13,6 +14,7 @@ pub data Happening {
   at: Moment,
   deed: Deed,
   contribution: Contribution,
+  currency: Currency,
 }
 
 // `older` is what to pass as `before` for the next page, if there is one.
@@ -50,5 +52,6 @@ fn happening(db: State, key: (Text, Text), event: Event) -> Happening {
     at: event.at,
     deed: event.deed,
     contribution: event.contribution,
+    currency: event.currency else db.company.currency,
   }
 }

@@ -107,7 +107,14 @@ pub fn State.delete_entry(edit self, edit tx: Tx, id: Str, deleted: Entry) {
 }
 
 fn State.add_event(edit self, edit tx: Tx, id: Str, about: Entry, deed: Deed) {
-  happened = Event { by: tx.user_id, at: tx.now, deed, contribution: about.contribution }
+  happened = Event {
+    by: tx.user_id,
+    at: tx.now,
+    deed,
+    contribution: about.contribution,
+    currency: @company.currency,
+  }
+
   @history.insert((id, tx.new_id()), Private(about.founder_id, happened))
 }
 

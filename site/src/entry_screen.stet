@@ -58,7 +58,7 @@ view EntryScreen(id: Text) at "/entries/{id}" in Shell {
         </div>
       }
       <div class="card">
-        <h2>"History"</h2><History happenings={@happenings} currency={@currency}/>
+        <h2>"History"</h2><History happenings={@happenings}/>
       </div>
     </div>
   </div>

@@ -2,16 +2,13 @@
 import avatar { Avatar }
 import locale
 import widgets/relative_time
-import ../../share/company { Currency }
 import ../../src/event { Deed }
 import ../../src/history { Happening }
-import ../../src/workspace
 import ./layout { Shell }
 import ./wording
 
 view ActivityScreen(before: Text? = none) at "/activity" in Shell {
   live activity = await Server.history.recent(before)
-  live context = await Server.workspace.context()
 
   <title>"Activity"</title>
   <header>
@@ -21,18 +18,14 @@ view ActivityScreen(before: Text? = none) at "/activity" in Shell {
     </hgroup>
   </header>
   if @activity.happenings.is_empty() { <p class="empty">"Nothing has happened yet."</p> }
-  <History
-    happenings={@activity.happenings}
-    currency={@context.company.currency}
-    names_entries={true}
-  />
+  <History happenings={@activity.happenings} names_entries={true}/>
   <nav class="row">
     if before is not none { <a href="/activity">"Newest"</a> }
     if @activity.older is some(older) { <a href="/activity?before={older}" class="end">"Older"</a> }
   </nav>
 }
 
-pub view History(happenings: List<Happening>, currency: Currency, names_entries: Bool = false) {
+pub view History(happenings: List<Happening>, names_entries: Bool = false) {
   <ol class="list history">
     for happening in happenings {
       <li>
@@ -48,7 +41,7 @@ pub view History(happenings: List<Happening>, currency: Currency, names_entries:
               <del>{happening.contribution.description}</del>
             }
           </p>
-          <small class="notes">{detail(happening, currency)}</small>
+          <small class="notes">{detail(happening)}</small>
         </div>
         <relative_time.RelativeTime class="muted when" at={happening.at} is_past={true}/>
       </li>
@@ -71,8 +64,8 @@ table verb(deed: Deed) -> Str {
   :dropped(_)    => "dropped a repayment of"
 }
 
-fn detail(happening: Happening, currency: Currency) -> Text {
-  logged = happening.contribution
+fn detail(happening: Happening) -> Text {
+  (logged, currency) = (happening.contribution, happening.currency)
   match happening.deed {
     :recorded(payment) | :confirmed(payment) | :dropped(payment) =>
       "{wording.amount(logged.kind, payment.amount, currency)} · {locale.date(payment.day)}"
