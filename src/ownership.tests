@@ -61,6 +61,22 @@ test "an observer sees the same split, with no way to log" with scenarios, test_
   })
 }
 
+test "two founders have different colors, however many advisers joined between them"
+    with scenarios, test_tabs {
+  play(() => {
+    ada = lead_with_rates()
+    for n in 1..=7 {
+      ada.send(Server.people.invite("Adviser {n}", "adviser{n}@example.com", :observer))
+    }
+
+    (bo, _) = invited("Bo")
+    _ = vouched(ada, bo, put_in(:hours, 8, "2027-01-01"))
+    _ = vouched(bo, ada, put_in(:hours, 8, "2027-02-01"))
+    tab = ada.open_tab("/")
+    expect tab.count(css("polygon")) == 2 and tab.count(css("polygon.founder-1")) == 1
+  })
+}
+
 test "a new company's lead is shown what's left to set up" with scenarios, test_tabs {
   play(() => {
     tab = signed_in("ada").open_tab("/")
