@@ -3,6 +3,9 @@ import ./contribution { Points }
 
 pub type Percent = Decimal(2)
 
+// How many colors the page has for founders.
+pub const color_count = 8
+
 // Whether this is `part` over `whole`, to the nearest hundredth of a percent, with a half going up.
 pub spec fn is_share(share: Percent, part: Int, whole: Int) -> Bool {
   0 <= share <= 100

@@ -2,6 +2,7 @@
 import server/backend { User }
 import ../share/contribution { Points }
 import ../share/rates { Kind }
+import ../share/split { color_count }
 import ./access
 import ./entry { Tally }
 import ./snapshots { Snapshot, is_timeline, snapshots_of }
@@ -24,13 +25,14 @@ pub data Standing {
 pub data Timeline { founders: List<Standing>, snapshots: List<Snapshot> }
 
 export query standings(user: User, db: State) -> List<Standing> {
-  claim succeeds and is_split(result, db, db.every_tally())
+  claim succeeds and is_split(result, db, db.every_tally()) and can_be_told_apart(result, db)
 
   everyone(db, access.tallies(db, user))
 }
 
 export query timeline(user: User, db: State) -> Timeline {
   claim succeeds and is_split(result.founders, db, db.every_tally())
+  claim succeeds and can_be_told_apart(result.founders, db)
   claim succeeds
     and is_timeline(result.snapshots, db.every_tally(), result.founders.map(founder => founder.id))
 
@@ -51,6 +53,15 @@ spec fn is_split(founders: [Standing], db: State, tallies: [Tally]) -> Bool {
     }
 }
 
+// Each founder is under their own name, and a color only comes again once all have been used.
+spec fn can_be_told_apart(founders: [Standing], db: State) -> Bool {
+  every j, founder in founders {
+    founder.name == db.name_of(founder.id) and every i in 0..j {
+      j - i >= color_count or founders[i].color % color_count != founder.color % color_count
+    }
+  }
+}
+
 spec fn is_listed(founders: [Standing], id: Str) -> Bool {
   any founder in founders { founder.id == id }
 }
@@ -64,6 +75,7 @@ spec fn adds_up(founder: Standing, tallies: [Tally]) -> Bool {
 // Everyone who has logged anything, in the order they joined.
 fn everyone(db: State, tallies: [Tally]) -> List<Standing> {
   claim is_split(result, db, tallies)
+  claim can_be_told_apart(result, db)
 
   ids = db.names.all().keys()
   var found = List<Standing>()

@@ -5,7 +5,7 @@ import ../../src/ownership { Standing }
 import ./wording
 
 // style.css gives each of these classes its `--founder` color.
-pub fn shade(founder: Standing) -> Int { founder.color % 8 + 1 }
+pub fn shade(founder: Standing) -> Int { founder.color % split.color_count + 1 }
 
 pub view Swatch(founder: Standing) { <span class="swatch founder-{shade(founder)}"></span> }
 
