@@ -45,6 +45,7 @@ The brief is silent on these. Each says what the app does today.
 - An entry covers one day or a run of days, all in one period, and can't have more than 24 hours for each of them.
 - An amount is from 0.01 to 1,000,000, and a rate from 0 to 10,000, each with two decimals.
 - Each share is rounded to a hundredth of a percent by itself, so equal points show as equal shares, and the shares may not add up to exactly 100%.
+- Founders who have an entry are listed and colored in the order that they joined. There are eight colors, so a ninth founder has the first one's.
 - The chart counts an entry from its last day, whenever it was vouched for, and a repayment from the day that it was paid. A repayment can't be dated before that last day, or after today.
 - Work is repaid in hours, and an entry has one repayment waiting at a time. While one is, the entry can't change.
 - An unvouched entry has one open question at a time. An answer, an edit or a vouch closes it, and it doesn't stop another founder from vouching.

@@ -8,8 +8,8 @@ import ./entry { Tally }
 import ./snapshots { Snapshot, is_timeline, snapshots_of }
 import ./state { State }
 
-// `waiting` is what the founder's unvouched entries would add. `color` stays the same as other
-// founders are added.
+// `waiting` is what the founder's unvouched entries would add. `color` is their place in the list,
+// so that advisers and invitations use none up.
 pub data Standing {
   key id: Text,
   name: Text,
@@ -84,13 +84,17 @@ fn everyone(db: State, tallies: [Tally]) -> List<Standing> {
       if ids[..position].has(tally.founder_id) { is_listed(found, tally.founder_id) }
     }
 
+    invariant every place, founder in found {
+      founder.color == place and founder.name == db.name_of(founder.id)
+    }
+
     invariant every founder in found { ids[..position].has(founder.id) }
     invariant every j in 0..found.size {
       every i in 0..j { found[i].id != found[j].id }
     }
 
     if tallies.any(tally => tally.founder_id == id) {
-      found.push(standing(tallies, id, db.name_of(id), color: position))
+      found.push(standing(tallies, id, db.name_of(id), color: found.size))
     }
   }
 
@@ -98,7 +102,7 @@ fn everyone(db: State, tallies: [Tally]) -> List<Standing> {
 }
 
 fn standing(tallies: [Tally], id: Str, name: Str, color: Int) -> Standing {
-  claim result.id == id and adds_up(result, tallies)
+  claim (result.id, result.name, result.color) == (id, name, color) and adds_up(result, tallies)
 
   own = tallies.filter(tally => tally.founder_id == id)
   Standing {
