@@ -3,10 +3,14 @@
 ## Open questions
 The brief is silent on these. Each says what the app does today.
 
-- **May a rate ever go up?** No. "Earlier periods are worth more" is taken strictly: a new period lowers at least one rate and raises none. So a kind that was undervalued at first can only catch up by lowering the others.
-- **Who says that a repayment happened?** Two people: whoever was paid, and another founder. So nobody can be bought out against their will, and someone who has left has to stay on as an observer to confirm theirs.
+- **May a rate ever go up?** No. "Earlier periods are worth more" is taken strictly: a new period lowers at least one rate and raises none. So a kind that was undervalued at first can only catch up by lowering the others. A slip is for good too: if a period begins with 0 points an hour, work never earns any again.
+- **Who says that a repayment happened?** Two people: whoever was paid, and another founder. So nobody can be bought out against their will, and someone who has left has to stay on as an observer to confirm theirs. But someone who was paid can turn the repayment down, and keep both the money and the points. The other way is to let two other founders confirm it.
 - **What is equipment worth?** What renting it for those days would have cost. It stays the lender's.
 - **Does someone who leaves keep their points?** Yes. There's no vesting.
+- **Should the 24 hours for taking back a vouch stop while it can't be done?** They run on. A third founder's waiting repayment blocks it, even one of 0.01, and whoever vouched can't drop that. So does being made an observer for the day, which a lead can do to someone who vouched for them. A mistaken vouch then stands. The other way is to pause the clock, or to let taking back drop a waiting repayment.
+- **May the same work be logged twice?** Yes. The limit of 24 hours a day is for each entry, so two copies give 48, and only whoever vouches would notice. The other way is to add up a founder's hours for each day, or to warn of a copy.
+- **May a lead start new rates early, by moving the time zone east?** Yes. A period for tomorrow can then begin at once, and the form for logging offers that date and its lower rates. The day before keeps its own. The other way is for a new zone to wait until the next day.
+- **Should a lead's own changes be in the activity?** Only changes to entries are. So nobody can later see that a role, a name, the time zone or an upcoming period was changed and changed back.
 
 ## Rules that always hold
 
@@ -23,7 +27,7 @@ The brief is silent on these. Each says what the app does today.
 - Nobody logs, edits or deletes an entry for someone else.
 - A vouch is for the entry as it stood. Changing the entry takes the vouch away.
 - A receipt is part of what's vouched for. Only its founder attaches or removes it, and only while the entry is unvouched.
-- Whoever vouched can take it back for 24 hours. After that, nobody can take points from you without your agreement.
+- Whoever vouched can take it back for 24 hours, if they're still a founder and the entry has no repayment, waiting or confirmed. After that, nobody can take points from you without your agreement.
 - Nobody logs a day that hasn't come.
 - The history says who did what to an entry, and when, and is never rewritten.
 
