@@ -107,6 +107,16 @@ pub fn State.delete_entry(edit self, edit tx: Tx, id: Str, deleted: Entry) {
 }
 
 fn State.add_event(edit self, edit tx: Tx, id: Str, about: Entry, deed: Deed) {
+  // The rules about a new line are proved from this, which saves a long search in each mutation.
+  claim every key: (Text, Text) {
+    identical(@history.row(key), (old @history).row(key))
+      or (key.0 == id
+        and opened(@history.row(key)) is some(line)
+        and (line.by, line.at, line.deed) == (tx.user_id, tx.now, deed)
+        and line.contribution == about.contribution
+        and line.currency == @company.currency)
+  }
+
   happened = Event {
     by: tx.user_id,
     at: tx.now,
