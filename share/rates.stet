@@ -71,6 +71,25 @@ pub fn period_after(periods: [Period], day: Date) -> Period? {
   periods.first_where(period => period.starts > day)
 }
 
+pub fn rate_on(periods: [Period], day: Date, kind: Kind) -> Rate? {
+  period_on(periods, day)?.rates.of_kind(kind)
+}
+
+// Whether the two have the same periods, but for `was` in the first and `now` in the second.
+pub fn differ_only_by(before: [Period], after: [Period], was: Period?, now: Period?) -> Bool {
+  before.all(period => period == was or after.has(period))
+    and after.all(period => period == now or before.has(period))
+}
+
+// Whether the only change is that today's period has higher rates.
+pub fn is_correction(before: [Period], after: [Period], today: Date) -> Bool {
+  was = period_on(before, today) else return false
+  now = period_on(after, today) else return false
+  (now.name, now.starts) == (was.name, was.starts)
+    and was.rates.are_below(now.rates)
+    and differ_only_by(before, after, was, now)
+}
+
 // A day's period is the one that started most recently.
 pub proof fn period_is_the_latest_begun(schedule: Schedule, day: Date) {
   claim if period_on(schedule, day) is some(found) {
@@ -90,10 +109,23 @@ pub proof fn earlier_is_worth_no_less(schedule: Schedule, kind: Kind, early: Dat
   }
 }
 
-// The server only lets through a change that leaves the begun periods alone. So no day up to today
-// gets different rates, even one that nobody has logged yet.
+// Apart from a correction, the server only lets through a change that leaves the begun periods
+// alone. So no day up to today gets different rates, even one that nobody has logged yet.
 pub proof fn past_days_keep_their_rates(before: [Period], after: [Period], today: Date, day: Date) {
   claim if begun_by(before, today) == begun_by(after, today) and day <= today {
+    period_on(before, day) == period_on(after, day)
+  }
+}
+
+// A correction doesn't reach a day whose period has ended.
+pub proof fn ended_periods_keep_their_rates(
+  before: Schedule,
+  after: Schedule,
+  today: Date,
+  day: Date,
+) {
+  require is_correction(before, after, today)
+  claim if any next in before { day < next.starts <= today } {
     period_on(before, day) == period_on(after, day)
   }
 }

@@ -17,6 +17,10 @@ pub fn prototype() -> Period {
   }
 }
 
+pub fn with_rates(period: Period, hours: Rate, spending: Rate, equipment: Rate) -> Period {
+  Period { ..period, rates: Rates { hours, spending, equipment } }
+}
+
 test "a period runs from its first day to the day before the next" {
   periods = [garage(), prototype()]
   expect period_on(periods, date("2026-08-31")) is none

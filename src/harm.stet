@@ -1,6 +1,8 @@
 // The harm that the rules are there to prevent, from the side of a founder whose points are at
 // stake. These are worded without the other rules, and count points by themselves, so that a slip
-// there isn't repeated here. `State.rules` runs them last.
+// there isn't repeated here. `State.rules` runs them after the rules that they back up.
+import time { Date }
+import ../share/rates { Period }
 import ./entry { Entry }
 
 pub fn gives_self_no_points(was: Entry?, now: Entry?, user_id: Str) -> Bool {
@@ -33,6 +35,15 @@ pub fn takes_only_what_was_agreed(was: Entry?, now: Entry?, user_id: Str, at: Mo
   agreed.by == first.founder_id
     and second.proposal is none
     and points_in(now) == points_in(was) - agreed.payment.amount.units * first.rate.units
+}
+
+// An entry keeps its own rate, but any edit prices it afresh. So its day's rate has to stay too.
+// Only a clock that was set back leaves one after today.
+pub fn costs_the_same(saved: Entry?, before: [Period], after: [Period], today: Date) -> Bool {
+  logged = saved?.contribution else return true
+  logged.day > today
+    or rates.rate_on(after, logged.day, logged.kind)
+      == rates.rate_on(before, logged.day, logged.kind)
 }
 
 // In ten-thousandths. `Entry.points` claims to give the same.

@@ -2,7 +2,8 @@
 import calls { Edit, Seen }
 import time { Date }
 import server/backend { Now, Staff, User }
-import ../share/rates { Period, Schedule }
+import ../share/rates { Kind, Period, Schedule }
+import ./access
 import ./state { State }
 
 export query list(_: User, db: State) -> List<Period> { db.schedule }
@@ -12,16 +13,27 @@ export mutation add(_: Staff, edit db: State, now: Now, period: Period) {
   save(edit db, now, with_period(db.schedule, period))
 }
 
+// Once a period is fixed, the only change that's left is a correction.
 // allow(mass-assignment): the lead sets every field of a period.
 export mutation change(
-  _: Staff,
+  staff: Staff,
   edit db: State,
   now: Now,
   starts: Date,
   change: Edit<Period>,
 ) -> Period {
-  period = change.over(starting_on(db, starts))
-  save(edit db, now, with_period(db.schedule.filter(other => other.starts != starts), period))
+  saved = starting_on(db, starts)
+  period = change.over(saved)
+  if period == saved { return period }
+
+  (today, others) = (db.today(now), db.schedule.filter(other => other.starts != starts))
+  if db.has_entries() and starts <= today {
+    check_correction(db.schedule, today, kinds_logged_since(db, staff, starts), saved, period)
+    db.schedule = with_period(others, period)
+  } else {
+    save(edit db, now, with_period(others, period))
+  }
+
   period
 }
 
@@ -43,6 +55,48 @@ fn save(edit db: State, now: Now, schedule: Schedule) {
   }
 
   db.schedule = schedule
+}
+
+// `logged` is the kinds that have an entry in the period.
+fn check_correction(schedule: Schedule, today: Date, logged: [Kind], was: Period, now: Period) {
+  claim succeeds
+    == (rates.period_on(schedule, today) == was
+      and (now.name, now.starts) == (was.name, was.starts)
+      and every kind: Kind {
+        now.rates.of_kind(kind) == was.rates.of_kind(kind)
+          or (now.rates.of_kind(kind) > was.rates.of_kind(kind) and not logged.has(kind))
+      })
+
+  if rates.period_on(schedule, today) != was {
+    fail calls.invalid("{was.name} has ended, so it can't be changed.")
+  }
+
+  if now.starts != was.starts {
+    fail calls.invalid("{was.name} has begun, so its first day is fixed.", field: "starts")
+  }
+
+  if now.name != was.name {
+    fail calls.invalid("{was.name} has begun, so its name is fixed.", field: "name")
+  }
+
+  for kind in Kind.all {
+    if now.rates.of_kind(kind) < was.rates.of_kind(kind) {
+      fail calls.invalid("{was.name} has begun, so its rate for {kind.name} can't be lowered.")
+    }
+
+    if now.rates.of_kind(kind) > was.rates.of_kind(kind) and logged.has(kind) {
+      fail calls.invalid("{was.name} already has an entry for {kind.name}, so that rate is fixed.")
+    }
+  }
+}
+
+// No entry is for a day that hasn't come, so from its first day, these are the kinds in today's
+// period.
+fn kinds_logged_since(db: State, staff: Staff, day: Date) -> List<Kind> {
+  entries = access.entries(db, User.of_staff(staff))
+  Kind.all.filter(kind => entries.any(((_, saved)) => {
+    saved.contribution.kind == kind and saved.contribution.last_day() >= day
+  }))
 }
 
 fn starting_on(db: State, day: Date) -> Period {

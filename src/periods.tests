@@ -1,10 +1,16 @@
+import tasks
 import test_tabs { css }
 import server/scenarios { TestClient, wait }
-import ../share/rates { Rates, date, garage, prototype }
+import ../share/contribution { Points }
+import ../share/rates { Rates, date, garage, prototype, with_rates }
 import ./account { signed_in }
-import ./entries { details, put_in }
+import ./entries { details, put_in, seen }
 import ./main { play }
+import ./ownership
 import ./people { invited }
+import ./vouching { vouched }
+import ./history
+import ./inbox
 
 // Adds Garage and Prototype, and returns the lead.
 pub fn lead_with_rates() -> TestClient {
@@ -77,13 +83,14 @@ test "the lead adds, changes and removes a period" with scenarios, test_tabs {
   })
 }
 
-test "once something is logged, only periods that haven't begun can change"
+test "once something is logged, a period that has begun isn't added, lowered or removed"
     with scenarios, test_tabs {
   play(() => {
     ada = lead_with_rates()
     _ = ada.send(Server.entries.log(put_in(:hours, 10, "2026-10-01")))
     cheaper = Edit.of(prototype(), Period { ..prototype(), rates: pilot("2027-01-01").rates })
-    expect ada.send(Server.periods.change(prototype().starts, cheaper)) fails e and is_fixed(e)
+    expect ada.send(Server.periods.change(prototype().starts, cheaper)) fails e
+      and e.message == "Prototype has begun, so its rate for hours can't be lowered."
     expect ada.send(Server.periods.remove(Seen.of(prototype()))) fails e and is_fixed(e)
     expect ada.send(Server.periods.add(pilot(each("2027-02-01", "2027-03-01")))) fails e
       and is_fixed(e)
@@ -118,4 +125,125 @@ test "new rates leave earlier days alone, and are fixed when their day comes" wi
 
 fn is_fixed(error: calls.CallError) -> Bool {
   error.message.contains("rates up to today are fixed")
+}
+
+pub data Startup { ada: TestClient, bo: TestClient, cy: TestClient, olga: TestClient, fifty: Text }
+
+fn first_year() -> Period { Period { ..garage(), starts: date("2026-03-01") } }
+
+pub fn seed() -> Period {
+  Period {
+    name: "Seed",
+    starts: date("2027-02-01"),
+    rates: Rates { hours: 0, spending: 2, equipment: 1 },
+  }
+}
+
+// Seed has begun with 0 points an hour. Bo has 1,100 points, and `fifty` is the $50 that he spent
+// in it.
+pub fn mistyped_startup() -> Startup {
+  ada = signed_in("ada")
+  _ = ada.send(Server.account.rename(Edit.of("Lead founder", "Ada")))
+  ada.send(Server.periods.add(first_year()))
+  ada.send(Server.periods.add(seed()))
+  (bo, cy, olga) = (invited("Bo").0, invited("Cy").0, invited("Olga", :observer).0)
+  _ = vouched(bo, cy, put_in(:hours, 10, "2026-06-01"))
+  fifty = vouched(bo, cy, put_in(:spending, 50, "2027-02-10", "Lenses"))
+  Startup { ada, bo, cy, olga, fifty }
+}
+
+pub fn change_period(lead: TestClient, was: Period, now: Period) {
+  _ = lead.send(Server.periods.change(was.starts, Edit.of(was, now)))
+}
+
+pub fn bos_points(reader: TestClient) -> Points? {
+  reader.send(Server.ownership.standings()).first_where(it => it.name == "Bo")?.points
+}
+
+test "a mistyped rate is corrected from its period's first day, until it's used" with scenarios {
+  play(() => {
+    Startup { ada, bo, cy, .. } = mistyped_startup()
+    corrected = with_rates(seed(), 60, 2, 1)
+    change_period(ada, seed(), corrected)
+    expect bos_points(ada) == 1_100
+
+    _ = vouched(bo, cy, put_in(:hours, 5, each("2027-02-01", "2027-02-03")))
+    expect bos_points(ada) == 1_400
+    expect change_period(ada, corrected, with_rates(seed(), 70, 2, 1)) fails e
+      and e.message == "Seed already has an entry for hours, so that rate is fixed."
+  })
+}
+
+test "a refused correction saves nothing, and says what's in the way" with scenarios {
+  play(() => {
+    Startup { ada, bo, .. } = mistyped_startup()
+    activity = ada.send(Server.history.recent(none))
+    for (was, now, reason) in [
+      (seed(), with_rates(seed(), 100.01, 2, 1), "Garage comes before Seed, so it has to be worth"),
+      (seed(), with_rates(seed(), 0, 3, 1), "Seed already has an entry for spending"),
+      (seed(), with_rates(seed(), 0, 2, 0.5), "its rate for equipment can't be lowered"),
+      (seed(), with_rates(seed(), 60, 3, 1), "Seed already has an entry for spending"),
+      (seed(), with_rates(seed(), 60, 2, 0.5), "its rate for equipment can't be lowered"),
+      (first_year(), with_rates(first_year(), 100, 4, 3), "Garage has ended"),
+      (seed(), Period { ..seed(), starts: date("2027-02-02") }, "its first day is fixed"),
+      (seed(), Period { ..seed(), starts: date("2027-03-02") }, "its first day is fixed"),
+      (seed(), Period { ..with_rates(seed(), 60, 2, 1), name: "Sprout" }, "its name is fixed"),
+    ] {
+      expect change_period(ada, was, now) fails e and e.message.contains(reason)
+    }
+
+    expect change_period(bo, seed(), with_rates(seed(), 60, 2, 1)) fails e and e.kind is :forbidden
+    expect ada.send(Server.periods.list()) == [first_year(), seed()]
+    expect ada.send(Server.history.recent(none)) == activity
+  })
+}
+
+test "an unvouched entry stops a correction, until it's deleted" with scenarios {
+  play(() => {
+    Startup { ada, cy, .. } = mistyped_startup()
+    (logged, corrected) = (put_in(:hours, 8, "2027-02-15"), with_rates(seed(), 60, 2, 1))
+    id = cy.send(Server.entries.log(logged))
+    expect change_period(ada, seed(), corrected) fails e and e.message.contains("entry for hours")
+    cy.send(Server.entries.delete(seen(cy, id)))
+    change_period(ada, seed(), corrected)
+    expect details(cy, cy.send(Server.entries.log(logged))).worth == 480
+  })
+}
+
+test "a period can be corrected on its first day and its last, but not after" with scenarios {
+  play(() => {
+    Startup { ada, bo, .. } = mistyped_startup()
+    next = with_rates(pilot("2027-03-02"), 0, 1, 1)
+    ada.send(Server.periods.add(next))
+    corrected = with_rates(seed(), 60, 2, 1)
+    change_period(ada, seed(), corrected)
+    _ = bo.send(Server.entries.log(put_in(:hours, 1, "2027-03-01")))
+
+    wait(15h)
+    expect change_period(ada, corrected, with_rates(seed(), 60, 2, 2)) fails e
+      and e.message == "Seed has ended, so it can't be changed."
+    expect change_period(ada, next, with_rates(next, 60, 2, 1)) fails e
+      and e.message.starts_with("Seed comes before Pilot")
+    change_period(ada, next, with_rates(next, 60, 1.99, 1))
+  })
+}
+
+test "an entry that races a correction has the rate that its period ends up with" with scenarios {
+  play(() => {
+    Startup { ada, bo, cy, .. } = mistyped_startup()
+    logging = Server.entries.log(put_in(:hours, 1, "2027-02-15"))
+    correcting = Server.periods.change(seed().starts, Edit.of(seed(), with_rates(seed(), 60, 2, 1)))
+    simulate(only: [], () => {
+      replies = tasks.map_index(3, i => match i {
+        0 => bo.post_call(logging)
+        1 => ada.post_call(correcting)
+        else => cy.post_call(logging)
+      })
+
+      rate = ada.send(Server.periods.list())[1].rates.hours
+      expect if replies[1].contains("entry for hours") { rate == 0 } else { rate == 60 }
+      waiting = ada.send(Server.inbox.list())
+      expect waiting.map(item => item.entry.rate) == [rate, rate]
+    })
+  })
 }

@@ -37,10 +37,20 @@ pub State is saved_state.Stored {
     today = before.today(tx.now)
     is_blank = not before.has_entries()
     kept_past = tx.keeps_rule(
-      "the rates up to today never change",
-      is_blank or rates.begun_by(schedule, today) == rates.begun_by(before.schedule, today),
+      "the rates up to today only change by a correction",
+      is_blank
+        or rates.begun_by(schedule, today) == rates.begun_by(before.schedule, today)
+        or rates.is_correction(before.schedule, schedule, today),
     )
     proved require kept_past
+
+    kept_worth = tx.keeps_rule(
+      "no change of rates alters what a logged entry is worth",
+      schedule == before.schedule or before.entries.all().values().all(row => {
+        harm.costs_the_same(opened(some(row)), before.schedule, schedule, today)
+      }),
+    )
+    proved require kept_worth
 
     // Otherwise a lead could reopen today's rates by moving the company west.
     kept_calendar =

@@ -2,7 +2,7 @@
 // one were weakened or removed.
 import server/attachments
 import ../share/contribution { Payment }
-import ../share/rates { date, garage, prototype }
+import ../share/rates { Period, date, garage, prototype, with_rates }
 import ./entries { put_in }
 import ./entry { Proposal, Question, Repayment, Vouch }
 import ./periods { pilot }
@@ -160,14 +160,40 @@ test "an entry has at most 24 hours for each of its days" {
 
 fn with_an_entry() -> State { holding(bos_hours()) }
 
-test "the rates up to today never change" {
-  rule = "the rates up to today never change"
+test "the rates up to today only change by a correction" {
+  rule = "the rates up to today only change by a correction"
   with_pilot_tomorrow = [garage(), prototype(), pilot("2027-03-02")]
   expect broken_rule(with_an_entry(), "ada", db => db.schedule = with_pilot_tomorrow) == ""
   expect broken_rule(with_an_entry(), "ada", db => db.schedule = [
     garage(), prototype(), pilot("2027-03-01"),
   ]) == rule
   expect broken_rule(with_an_entry(), "ada", db => db.schedule = [garage()]) == rule
+
+  corrected = with_rates(prototype(), 70, 3, 1.5)
+  expect schedule_rule(with_an_entry(), [garage(), corrected]) == ""
+  expect schedule_rule(
+    with_an_entry(),
+    each<Schedule>(
+      [garage(), with_rates(prototype(), 70, 2, 1.5)],
+      [garage(), Period { ..corrected, name: "Seed" }],
+      [garage(), Period { ..corrected, starts: date("2027-01-02") }],
+      [with_rates(garage(), 100, 5, 2), prototype()],
+      [with_rates(garage(), 100, 5, 2), corrected],
+      [corrected],
+    ),
+  ) == rule
+}
+
+fn schedule_rule(before: State, schedule: Schedule) -> Text {
+  broken_rule(before, "ada", db => db.schedule = schedule)
+}
+
+test "no change of rates alters what a logged entry is worth" {
+  logged = put_in(:hours, 10, each("2027-01-01", "2027-03-01"))
+  db = holding(Entry { ..each(bos_hours(), vouched_by("cy")), contribution: logged, rate: 60 })
+  expect schedule_rule(db, [garage(), with_rates(prototype(), 60, 4, 2)]) == ""
+  expect schedule_rule(db, [garage(), with_rates(prototype(), 60.01, 3, 1.5)])
+    == "no change of rates alters what a logged entry is worth"
 }
 
 test "the date never goes back, and amounts stay in their currency" {
