@@ -2,11 +2,31 @@
 import calls { Edit, Seen }
 import time { Date }
 import server/backend { Now, Staff, User }
-import ../share/rates { Kind, Period, Schedule }
+import ../share/rates { Kind, Period, Rate, Rates, Schedule }
 import ./access
 import ./state { State }
 
 export query list(_: User, db: State) -> List<Period> { db.schedule }
+
+// The kinds whose rate can be raised in the period that today falls in.
+export query correctable(staff: Staff, db: State, now: Now) -> List<Kind> {
+  current = rates.period_on(db.schedule, db.today(now)) else return []
+  earlier = db.schedule.last_where(period => period.starts < current.starts)
+  logged = kinds_logged_since(db, staff, current.starts)
+  Kind.all.filter(kind => not logged.has(kind) and has_room(current.rates, kind, earlier?.rates))
+}
+
+// Whether the smallest raise leaves a rate in range, and its period worth less than the last.
+fn has_room(current: Rates, kind: Kind, earlier: Rates?) -> Bool {
+  higher = Rate.of(current.of_kind(kind) + 0.01) else return false
+  raised = match kind {
+    :hours => Rates { ..current, hours: higher }
+    :spending => Rates { ..current, spending: higher }
+    :equipment => Rates { ..current, equipment: higher }
+  }
+
+  raised.are_below(earlier else return true)
+}
 
 // allow(mass-assignment): the lead sets every field of a period.
 export mutation add(_: Staff, edit db: State, now: Now, period: Period) {

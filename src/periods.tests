@@ -1,6 +1,6 @@
 import tasks
 import test_tabs { css }
-import server/scenarios { TestClient, wait }
+import server/scenarios { TestClient, becomes_true, wait }
 import ../share/contribution { Points }
 import ../share/rates { Rates, date, garage, prototype, with_rates }
 import ./account { signed_in }
@@ -97,14 +97,16 @@ test "once something is logged, a period that has begun isn't added, lowered or 
 
     ada.send(Server.periods.add(pilot("2027-03-02")))
     tab = ada.open_tab("/rates")
-    expect tab.texts(css(".period .fixed")) == ["Fixed", "Fixed"] and tab.is_enabled("Edit Pilot")
+    expect tab.texts(css(".period .fixed")) == ["Fixed"] and tab.is_enabled("Edit Pilot")
+    expect tab.is_enabled("Correct Prototype") and not tab.is_visible("Edit Prototype")
     tab.visit("/")
     expect tab.texts(css(".upcoming")) == ["“Pilot” begins on Mar 2, 2027, with lower rates."]
 
     wait(15h)
     tab.visit("/rates")
     expect tab.texts(css(".period .badge")) == ["Ended", "Ended", "Current"]
-    expect tab.count(css(".period .fixed")) == 3
+    expect tab.count(css(".period .fixed")) == 2
+    expect tab.texts(css(".period button")) == ["Correct"] and tab.is_enabled("Correct Pilot")
   })
 }
 
@@ -246,4 +248,47 @@ test "an entry that races a correction has the rate that its period ends up with
       expect waiting.map(item => item.entry.rate) == [rate, rate]
     })
   })
+}
+
+test "the rates screen offers the lead a correction while there's one to make"
+    with scenarios, test_tabs {
+  play(() => {
+    Startup { ada, bo, .. } = mistyped_startup()
+    expect bo.open_tab("/rates").count(css("main button")) == 0
+    tab = ada.open_tab("/rates")
+    tab.click("Correct Seed")
+    expect tab.is_disabled("Points for $1 spent") and tab.is_enabled("Points for $1 of rent saved")
+    tab.type("Points for an hour", "100.01")
+    tab.click("Save")
+    expect tab.has_text(css("form"), "Garage comes before Seed")
+    tab.type("Points for an hour", "60")
+    tab.click("Save")
+    expect tab.texts(css(".period dd")) == ["100", "4", "2", "60", "2", "1"]
+
+    tab.click("Correct Seed")
+    tab.type("Points for an hour", "70")
+    _ = bo.send(Server.entries.log(put_in(:hours, 1, "2027-02-01")))
+    _ = bo.send(Server.entries.log(put_in(:equipment, 1, "2027-03-01")))
+    expect becomes_true(15s, () => tab.count(css(".period .fixed")) == 2)
+    tab.click("Save")
+    expect tab.has_text(css("form"), "Seed already has an entry for hours")
+    tab.click("Cancel")
+    expect tab.count(css(".period button")) == 0
+  })
+}
+
+test "no correction is offered for a rate that has no room to rise" with scenarios {
+  play(() => {
+    Startup { ada, .. } = mistyped_startup()
+    expect ada.send(Server.periods.correctable()) == [:hours, :equipment]
+    change_period(ada, seed(), with_rates(seed(), 100, 2, 1.99))
+    expect ada.send(Server.periods.correctable()) == [:equipment]
+  })
+}
+
+test "a rate has no room at its limit, or where its period would equal the last" {
+  expect has_room(with_rates(seed(), 9_999.99, 2, 1).rates, :hours, none)
+  expect not has_room(with_rates(seed(), 10_000, 2, 1).rates, :hours, none)
+  expect has_room(with_rates(seed(), 100, 3.98, 2).rates, :spending, garage().rates)
+  expect not has_room(with_rates(seed(), 100, 3.99, 2).rates, :spending, garage().rates)
 }

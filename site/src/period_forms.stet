@@ -1,7 +1,8 @@
-// The lead founder's dialogs for adding a period and changing one.
+// The lead founder's dialogs for adding a period, changing one and correcting one.
 import editing { Draft }
+import locale
 import widgets/dialog
-import ../../share/rates { Period, Rates }
+import ../../share/rates { Kind, Period, Rates }
 import ../../src/periods
 import ../../src/workspace { Context }
 import ./layout { Field }
@@ -54,29 +55,59 @@ pub view PeriodEditor(period: Period, context: Context, on.close) {
   </dialog.AlertDialog>
 }
 
-view PeriodFields(edit period: Draft<Period>, context: Context, on.cancel) {
-  live currency = context.company.currency
+// Only the rates for `kinds` can be raised.
+pub view CorrectionDialog(period: Period, kinds: List<Kind>, context: Context, on.close) {
+  var draft = Draft.of(period)
 
+  <dialog.AlertDialog aria-label="Correct {period.name}" on.close={on.close()}>
+    <form
+      edits={edit @draft}
+      key={period.starts}
+      on.submit={
+        await Server.periods.change(period.starts, form)
+        on.close()
+      }
+    >
+      <h2>"Correct {period.name}"</h2>
+      <p class="muted">
+        "You can raise a rate until something of its kind is logged in this period. It then holds from {locale.date(period.starts)}, and can't be lowered again."
+      </p>
+      <RateFields period={edit @draft} kinds={kinds} context={context} on.cancel={on.close()}/>
+    </form>
+  </dialog.AlertDialog>
+}
+
+view PeriodFields(edit period: Draft<Period>, context: Context, on.cancel) {
   <div class="fields">
     <Field label="Name" value={edit @period.name} placeholder="Garage, Prototype…" required/>
     <Field label="First day" type="date" value={edit @period.starts} required/>
   </div>
+  <RateFields period={edit @period} kinds={Kind.all} context={context} on.cancel={on.cancel()}/>
+}
+
+// The end of each form. A rate that isn't for one of `kinds` is shown, but can't be changed.
+view RateFields(edit period: Draft<Period>, kinds: List<Kind>, context: Context, on.cancel) {
+  live currency = context.company.currency
+
   <Field
     label="Points for {wording.unit(:hours, @currency)}"
     inputmode="decimal"
     value={edit @period.rates.hours}
+    disabled={not kinds.has(:hours)}
     required
   />
   <Field
     label="Points for {wording.unit(:spending, @currency)}"
     inputmode="decimal"
     value={edit @period.rates.spending}
+    disabled={not kinds.has(:spending)}
     required
   />
   <Field
     label="Points for {wording.unit(:equipment, @currency)}"
     inputmode="decimal"
     value={edit @period.rates.equipment}
+    disabled={not kinds.has(:equipment)}
     required
   />
   <footer>

@@ -8,7 +8,7 @@ import ../../share/rates { Kind, Period, Rates }
 import ../../src/periods
 import ../../src/workspace { Context }
 import ./layout { Shell }
-import ./period_forms { NewPeriodDialog, PeriodEditor }
+import ./period_forms { CorrectionDialog, NewPeriodDialog, PeriodEditor }
 import ./wording
 
 view RatesScreen() at "/rates" in Shell {
@@ -43,7 +43,7 @@ view RatesScreen() at "/rates" in Shell {
     </ol>
     <p class="muted">
       if @context.has_entries {
-        "A period is fixed once it has begun, so new rates never change what's already been put in."
+        "A period is fixed once it has begun, so new rates never change what's already been logged. A lead can only raise a rate in the current period, until something of that kind is logged in it."
       } else {
         "Add any past periods now. Once something has been logged, every period that has begun is fixed."
       }
@@ -95,13 +95,44 @@ view PeriodCard(period: Period, next_starts: Date?, highest: Rates, context: Con
       }
     </dl>
     <div class="row actions">
-      if @has_begun and context.has_entries {
-        <span class="muted fixed"><Icon name={icons.lock}/>"Fixed"</span>
+      if @has_ended and context.has_entries {
+        <Fixed/>
       } else if context.my_role is :lead {
-        <PeriodButtons period={period} context={context}/>
+        if @has_begun and context.has_entries {
+          <CorrectButton period={period} context={context}/>
+        } else {
+          <PeriodButtons period={period} context={context}/>
+        }
       }
     </div>
   </li>
+}
+
+view Fixed() {
+  <span class="muted fixed"><Icon name={icons.lock}/>"Fixed"</span>
+}
+
+view CorrectButton(period: Period, context: Context) {
+  live correctable = Server.periods.correctable()
+  var is_correcting = false
+
+  kinds = @correctable else return
+
+  if kinds.is_empty() {
+    <Fixed/>
+  } else {
+    <button aria-label="Correct {period.name}" on.click={@is_correcting = true}>"Correct"</button>
+  }
+
+  // This stays open if an entry takes the last rate meanwhile, so that saving says why it can't.
+  if @is_correcting {
+    <CorrectionDialog
+      period={period}
+      kinds={kinds}
+      context={context}
+      on.close={@is_correcting = false}
+    />
+  }
 }
 
 view PeriodButtons(period: Period, context: Context) {
