@@ -4,6 +4,7 @@ import server/backend { Now, Tx, User }
 import ../share/contribution { Contribution, Payment, Points }
 import ../share/rates { Hundredths, Rate }
 import ./access
+import ./copies { Twin }
 import ./entry { Entry, Status, Version }
 import ./pricing
 import ./roles
@@ -16,6 +17,7 @@ pub data ReceiptDetails { name: Text, is_picture: Bool }
 // `points` is how many the payment removes.
 pub data PaymentDetails { payment: Payment, points: Points, recorded_by: Text, confirmed_by: Text? }
 
+// `twin` is there if this is a possible copy.
 pub data EntryDetails {
   version: Version,
   founder_id: Text,
@@ -26,6 +28,7 @@ pub data EntryDetails {
   worth: Points,
   points: Points,
   status: Status,
+  twin: Twin?,
   vouch: VouchDetails?,
   question: QuestionDetails?,
   receipt: ReceiptDetails?,
@@ -37,13 +40,30 @@ pub data EntryDetails {
 
 export query one(user: User, db: State, now: Now, id: Text) -> EntryDetails {
   claim if succeeds {
-    db.entry_at(id) is some(saved) and identical(result, describe(db, user, now, id, saved))
+    db.entry_at(id) is some(saved)
+      and identical(result, describe(db, user, now, id, saved, result.twin))
   }
 
-  describe(db, user, now, id, access.entry(db, user, id))
+  saved = access.entry(db, user, id)
+
+  // A vouched entry is never marked, so that saves reading the rest.
+  twin = if saved.vouch is none {
+    copies.twin_of(access.entries(db, user), id, saved)
+  } else {
+    none
+  }
+
+  describe(db, user, now, id, saved, twin)
 }
 
-pub fn describe(db: State, user: User, now: Moment, id: Str, saved: Entry) -> EntryDetails {
+pub fn describe(
+  db: State,
+  user: User,
+  now: Moment,
+  id: Str,
+  saved: Entry,
+  twin: Twin?,
+) -> EntryDetails {
   // The preview is worked out from these.
   claim result.contribution == saved.contribution
     and result.rate == saved.rate
@@ -65,6 +85,7 @@ pub fn describe(db: State, user: User, now: Moment, id: Str, saved: Entry) -> En
     worth: saved.worth(),
     points: saved.points(),
     status: saved.status(),
+    twin,
     vouch: saved.vouch.map(vouch => VouchDetails { by: db.name_of(vouch.by), at: vouch.at }),
     question: saved.question.map(asked => QuestionDetails {
       by: db.name_of(asked.by),

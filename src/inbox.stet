@@ -1,6 +1,7 @@
 // The entries that are waiting for someone to do something.
 import server/backend { Now, User }
 import ./access
+import ./copies
 import ./entries { EntryDetails }
 import ./entry { Entry }
 import ./state { State }
@@ -11,10 +12,15 @@ pub type Tray = to_confirm | to_answer | to_vouch | just_vouched
 pub data Item { tray: Tray, entry: EntryDetails }
 
 export query list(user: User, db: State, now: Now) -> List<Item> {
-  access.entries(db, user).filter_map(((id, saved)) => Item {
-    tray: try tray_for(user, now, saved),
-    entry: entries.describe(db, user, now, id, saved),
-  })
+  visible = access.entries(db, user)
+  twins = copies.twins_of(visible)
+  var items = List<Item>()
+  for i, (id, saved) in visible {
+    tray = tray_for(user, now, saved) else continue
+    items.push(Item { tray, entry: entries.describe(db, user, now, id, saved, twins[i]) })
+  }
+
+  items
 }
 
 export query count(user: User, db: State, now: Now) -> Int {

@@ -15,7 +15,7 @@ import ./layout { Shell }
 import ./payback { Payback, Proposed }
 import ./receipt_views { Receipt }
 import ./repayment_views { Repayments }
-import ./review { Review }
+import ./review { CopyWarning, Review }
 import ./split_views { SplitChange }
 import ./wording
 
@@ -35,6 +35,7 @@ view EntryScreen(id: Text) at "/entries/{id}" in Shell {
     </hgroup>
     <OwnerButtons entry={@entry}/>
   </header>
+  if @entry.twin is some(twin) { <CopyWarning twin={twin}/> }
   <Review entry={@entry}/>
   <Figures entry={@entry} currency={@currency}/>
   <div class="columns">

@@ -9,7 +9,7 @@ import ../../src/workspace
 import ./layout { Shell }
 import ./receipt_views { ReceiptLink }
 import ./repayment_views { ProposalButtons }
-import ./review { ReviewButtons }
+import ./review { CopyWarning, ReviewButtons }
 import ./wording
 
 table heading(tray: Tray) -> Str {
@@ -63,6 +63,7 @@ view InboxRow(entry: EntryDetails, currency: Currency) {
       if entry.receipt is some(receipt) {
         <p><ReceiptLink id={entry.version.id} name={receipt.name}/></p>
       }
+      if entry.twin is some(twin) { <CopyWarning twin={twin}/> }
     </div>
     if entry.proposal is some(proposed) {
       <b class="number">"−{wording.points(proposed.points)} points"</b>

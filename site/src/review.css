@@ -4,3 +4,4 @@
 }
 .review.is-vouched { background: var(--success-soft) }
 .review > p { flex: 1 1 14rem; max-width: none; margin: 0 }
+.possible-copy { max-width: none; overflow-wrap: anywhere }

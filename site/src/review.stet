@@ -4,6 +4,7 @@ import icons { Icon }
 import locale
 import widgets/dialog
 import ../../share/contribution { Remark }
+import ../../src/copies { Twin }
 import ../../src/entries { EntryDetails }
 import ../../src/entry { Status }
 import ../../src/vouching
@@ -18,6 +19,16 @@ pub view StatusBadge(status: Status) {
   >
     {wording.status(status)}
   </span>
+}
+
+pub view CopyWarning(twin: Twin) {
+  <p class="alert warning possible-copy">
+    <Icon name={icons.triangle_alert}/>
+    <span>
+      "Possible copy of " <a href="/entries/{twin.id}">{twin.description}</a>
+      ", which has the same founder, kind, amount and days."
+    </span>
+  </p>
 }
 
 pub view Review(entry: EntryDetails) {
