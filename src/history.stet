@@ -1,21 +1,19 @@
-// Who did what, to one entry or to any. An entry's history outlasts it.
+// Who did what, to one entry or in the whole company. An entry's history outlasts it.
 import server/backend { User }
 import ../share/company { Currency }
 import ../share/contribution { Contribution }
 import ./access
 import ./event { Deed, Event }
+import ./notice { Act, Notice }
 import ./state { State }
 
 // `entry_id` is none if the entry has been deleted.
-pub data Happening {
-  key id: Text,
-  entry_id: Text?,
-  by: Text,
-  at: Moment,
-  deed: Deed,
-  contribution: Contribution,
-  currency: Currency,
-}
+pub data EntryDeed { entry_id: Text?, deed: Deed, contribution: Contribution, currency: Currency }
+
+pub type Subject = entry(EntryDeed) | company(Act)
+
+// `by` is none for the server's own doing.
+pub data Happening { key id: Text, by: Text?, at: Moment, about: Subject }
 
 // `older` is what to pass as `before` for the next page, if there is one.
 pub data Activity { happenings: List<Happening>, older: Text? }
@@ -33,25 +31,50 @@ export query of_entry(user: User, db: State, id: Text) -> List<Happening> {
 
 export query recent(user: User, db: State, before: Text?) -> Activity {
   access.check_is_founder(user)
-  page = db.history
-    .all_by(it => it.newest)
-    .reversed()
-    .page(before else "", page_size, (key, stored) => {
-      happening(db, key, try access.read(user, stored))
-    })
 
-  Activity { happenings: page.items, older: page.next }
+  // An address that's mistyped, or is from an earlier release, gets the first page.
+  cursor = if before is some(id) and is_line(db, id) { before } else { none }
+
+  // The one past the page's end shows whether there's another page.
+  events = db.history
+    .all_by(it => it.newest)
+    .before(cursor)
+    .reversed()
+    .limit(page_size + 1)
+    .to_list()
+    .filter_map(((key, stored)) => happening(db, key, try access.read(user, stored)))
+  notices = db.notices.all()
+    .before(cursor)
+    .reversed()
+    .limit(page_size + 1)
+    .to_list()
+    .map(((id, saved)) => announcement(db, id, saved))
+
+  var happenings = (events + notices).sorted_by(it => it.id).reversed()
+  older: Text? = if happenings.size > page_size { happenings[page_size - 1].id } else { none }
+  happenings.truncate(page_size)
+  Activity { happenings, older }
+}
+
+fn is_line(db: State, id: Str) -> Bool {
+  db.notices.has(id) or db.history.count_by(it => it.newest, id) > 0
 }
 
 fn happening(db: State, key: (Text, Text), event: Event) -> Happening {
   (entry_id, id) = key
   Happening {
     id,
-    entry_id: if db.entries.has(entry_id) { copy entry_id } else { none },
     by: db.name_of(event.by),
     at: event.at,
-    deed: event.deed,
-    contribution: event.contribution,
-    currency: event.currency else db.company.currency,
+    about: :entry(EntryDeed {
+      entry_id: if db.entries.has(entry_id) { copy entry_id } else { none },
+      deed: event.deed,
+      contribution: event.contribution,
+      currency: event.currency else db.company.currency,
+    }),
   }
+}
+
+fn announcement(db: State, id: Str, saved: Notice) -> Happening {
+  Happening { id, by: saved.by.map(by => db.name_of(by)), at: saved.at, about: :company(saved.act) }
 }

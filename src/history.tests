@@ -1,7 +1,8 @@
 import test_tabs { css }
-import server/scenarios
+import server/scenarios { TestClient }
 import ../share/company { Company }
 import ./entries { change_amount, put_in, seen }
+import ./account { signed_in }
 import ./main { play }
 import ./ownership { Team, small_company }
 import ./people { id_of, invited }
@@ -62,6 +63,11 @@ test "a deleted entry's history stays in its own currency" with scenarios, test_
   })
 }
 
+fn description(line: Happening) -> Text? {
+  :entry(done) = line.about else return none
+  done.contribution.description
+}
+
 test "the second page of activity starts where the first one ends" with scenarios {
   play(() => {
     ada = lead_with_rates()
@@ -70,8 +76,7 @@ test "the second page of activity starts where the first one ends" with scenario
     }
 
     second = ada.send(Server.history.recent(ada.send(Server.history.recent(none)).older))
-    expect second.happenings.map(it => it.contribution.description) == ["2", "1"]
-      and second.older is none
+    expect second.happenings.filter_map(description) == ["2", "1"] and second.older is none
   })
 }
 
@@ -82,5 +87,60 @@ test "an observer sees the history of only their own entries" with scenarios {
     expect bo.send(Server.history.of_entry(diodes)).size == 2
     expect olga.send(Server.history.of_entry(diodes)).is_empty()
     expect bo.send(Server.history.recent(none)) fails e and e.kind is :forbidden
+  })
+}
+
+// The first line of each item in this founder's activity, newest first.
+pub fn activity(founder: TestClient) -> List<Text> {
+  founder.open_tab("/activity").texts(css(".history p"))
+}
+
+test "a change to the company adds one line with its values, and a save of the same adds none"
+    with scenarios, test_tabs {
+  play(() => {
+    ada = signed_in("ada")
+    halo = Company { name: "Halo", currency: :eur, time_zone: "UTC" }
+    describe_company(ada, halo)
+    describe_company(ada, halo)
+    expect describe_company(ada, Company { ..halo, time_zone: "Mars/Olympus" }) fails _
+    describe_company(ada, Company { ..halo, time_zone: "Asia/Tokyo" })
+    expect activity(ada) == [
+      "Lead founder changed the company's time zone from UTC to Asia/Tokyo",
+      "Lead founder changed the company's name from “Our company” to “Halo”, and its currency from USD to EUR",
+    ]
+  })
+}
+
+test "the pages have each line once, in order, however the two sorts are mixed" with scenarios {
+  (count, entry_every) = each((30, 2), (61, 2), (65, 33))
+  play(() => {
+    ada = lead_with_rates()
+    start = ada.send(Server.history.recent(none)).happenings.size
+    for n in start..count {
+      if n % entry_every == 0 {
+        _ = ada.send(Server.entries.log(put_in(:hours, 1, "2027-03-01", "{n}")))
+      } else {
+        describe_company(ada, Company { name: "{n}", currency: :usd, time_zone: "UTC" })
+      }
+    }
+
+    first = ada.send(Server.history.recent(none))
+    var page = copy first, lines = copy first.happenings
+    while page.older is not none {
+      expect page.happenings.size == 30
+      page = ada.send(Server.history.recent(page.older))
+      lines.extend(page.happenings)
+    }
+
+    numbers = lines.filter_map(line => match line.about {
+      :company(:described(_, now)) => some(Text(now.name))
+      else => description(line)
+    })
+
+    expect numbers == List.filled_by(count - start, i => "{count - 1 - i}")
+    expect lines.size == count and not page.happenings.is_empty()
+    for unknown in ["", "0", "x".repeat(40_000)] {
+      expect ada.send(Server.history.recent(unknown)) == first
+    }
   })
 }

@@ -226,7 +226,7 @@ fn compare(model: Model, clients: [TestClient]) {
   for slot in model.slots {
     held = slot else continue
     expect clients[0].send(Server.history.of_entry(held.id)).map(it => it.by).reversed()
-      == held.history.map(who => Text(names[Int(who)]))
+      == held.history.map(who => some(Text(names[Int(who)])))
   }
 }
 

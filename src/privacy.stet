@@ -1,6 +1,6 @@
-// Proves that what's in someone else's entry, receipt or history makes no difference to what an
-// observer is sent. Each proof calls a query, swaps one such row for any other, and calls it again.
-// Nothing calls this code. access.tests covers the other routes.
+// Proves that what's in someone else's entry, receipt or history, or in a notice, makes no
+// difference to what an observer is sent. Each proof calls a query, swaps one such row for any
+// other, and calls it again. Nothing calls this code. access.tests covers the other routes.
 import extra/data_table { Query }
 import server/backend { Now, User }
 import server/backend_uploads { SavedFile }
@@ -12,11 +12,16 @@ import ./event { Event }
 import ./history
 import ./inbox
 import ./ledger
+import ./notice { Notice }
 import ./ownership
 import ./state { State }
 
 // A row's key, and what to put there.
-pub type Swap = entry(Text, Entry) | receipt(Text, SavedFile) | line((Text, Text), Event)
+pub type Swap =
+  | entry(Text, Entry)
+  | receipt(Text, SavedFile)
+  | line((Text, Text), Event)
+  | notice(Text, Notice)
 
 // This doesn't ask access.stet who may see the row, or a mistake there would be repeated here.
 fn swapped(db: State, user: User, swap: Swap) -> State {
@@ -34,6 +39,7 @@ fn swapped(db: State, user: User, swap: Swap) -> State {
     :line(key, other) => if db.history.get(key) is some(stored) and stored.owner != user.id {
       changed.history.put(key, Private(stored.owner, other))
     }
+    :notice(id, other) => changed.notices.put(id, other)
   }
 
   changed

@@ -9,7 +9,7 @@ pub State is saved_state.Stored {
   staff_role = Role.lead.rank()
 
   fn rules(before: State, after: State, edit tx: saved_state.Tx) {
-    State { company: details, schedule, names, entries, receipts, history } = after
+    State { company: details, schedule, names, entries, receipts, history, notices } = after
     is_lead = roles.is_lead(tx.role)
 
     // ## The company and its rates
@@ -239,6 +239,33 @@ pub State is saved_state.Stored {
     )
     proved require kept_history
 
+    // ## The rest of the activity
+
+    kept_company_lines = tx.keeps_rule(
+      "a change to the company's details adds its line",
+      details == before.company
+        or adds_notice(before, after, act => act == :described(before.company, details)),
+    )
+    proved require kept_company_lines
+
+    kept_notices = tx.keeps_rule(
+      "the activity is never rewritten",
+      notices.all_old_rows(before.notices, _ => false),
+    )
+    proved require kept_notices
+
+    kept_notices_signed = tx.keeps_rule(
+      "a line of the activity names whoever made the change, and when",
+      each_new_notice(before, after, line => notice_rules.is_signed_by(line, actor)),
+    )
+    proved require kept_notices_signed
+
+    kept_notices_true = tx.keeps_rule(
+      "a line of the activity tells of a change that was made",
+      each_new_notice(before, after, line => notice_rules.is_true(line.act, before, after)),
+    )
+    proved require kept_notices_true
+
     // ## The harm that those prevent between them
 
     kept_from_giving = tx.keeps_rule(
@@ -282,6 +309,15 @@ inline fn each_new_line(before: State, after: State, rule: fn(Str, Event) -> Boo
   after.history.all_changes(before.history, (key, _, now) => {
     if opened(now) is some(line) { rule(key.0, line) } else { true }
   })
+}
+
+inline fn each_new_notice(before: State, after: State, rule: fn(Notice) -> Bool) -> Bool {
+  after.notices.all_changes(before.notices, (_, _, now) => rule(now else return true))
+}
+
+// Whether the change adds a line for which `is_wanted` is true.
+inline fn adds_notice(before: State, after: State, is_wanted: fn(Act) -> Bool) -> Bool {
+  not each_new_notice(before, after, line => not is_wanted(line.act))
 }
 
 fn change_to(id: Str, before: State, after: State) -> history_rules.Change {

@@ -17,6 +17,8 @@ import ./event { Deed, Event }
 import ./harm
 import ./history_rules
 import ./naming
+import ./notice { Act, Notice }
+import ./notice_rules
 import ./roles { Role }
 
 pub type UserName = Text
@@ -34,6 +36,9 @@ pub type State {
   // By the entry's id and the event's. Each row's owner is the entry's founder.
   pub history: store.Table<(Text, Text), Private<Event>, store.InMemory, HistoryIndexes> =
     store.Table(),
+
+  // The rest of the activity. Its ids sort among those of the history's events.
+  pub notices: store.Table<Text, Notice> = store.Table(),
 }
 
 // Ids sort in the order they were made.
@@ -126,6 +131,10 @@ fn State.add_event(edit self, edit tx: Tx, id: Str, about: Entry, deed: Deed) {
   }
 
   @history.insert((id, tx.new_id()), Private(about.founder_id, happened))
+}
+
+pub fn State.add_notice(edit self, edit tx: Tx, act: Act) {
+  @notices.insert(tx.new_id(), Notice { by: tx.user_id, at: tx.now, act })
 }
 
 // The date where the company is.

@@ -23,6 +23,16 @@ fn broken_rule(before: State, user_id: Str, make_edit: fn(edit State)) -> Text {
   if tx.broken_rule is some(rule) { "{rule.text()}" } else { "" }
 }
 
+// The same, for an edit that also adds these lines to the activity.
+fn notice_rule(before: State, user_id: Str, acts: [Act], make_edit: fn(edit State)) -> Text {
+  broken_rule(before, user_id, db => {
+    make_edit(edit db)
+    for i, act in acts {
+      db.notices.put("{i}", Notice { by: user_id, at: this_morning(), act })
+    }
+  })
+}
+
 test "only a lead can set someone else's name" {
   expect broken_rule(State {}, each("ada", "bo"), db => db.names.put("bo", "Bo")) == ""
   expect broken_rule(State {}, "cy", db => db.names.put("bo", "Bo"))
@@ -39,7 +49,7 @@ test "a new name hides no character, and reads like nobody else's" {
 }
 
 test "only a lead describes the company" {
-  expect broken_rule(State {}, "ada", db => db.company.name = "Halo") == ""
+  expect notice_rule(State {}, "ada", [described_as_halo()], db => db.company.name = "Halo") == ""
   expect broken_rule(State {}, "bo", db => db.company.name = "Halo")
     == "only a lead describes the company"
 }
@@ -452,4 +462,47 @@ test "everyone who has an entry has a name" {
   expect broken_rule(holding(none), "ada", db => db.names.remove("bo")) == ""
   expect broken_rule(with_an_entry(), "ada", db => db.names.remove("bo")) == rule
   expect entry_rule("cy", none, Entry { ..bos_hours(), founder_id: "cy" }) == rule
+}
+
+fn named(name: company.CompanyName) -> Company { Company { ..company.unnamed, name } }
+
+fn described_as_halo() -> Act { :described(company.unnamed, named("Halo")) }
+
+test "a change to the company's details adds its line" {
+  acts = each<List<Act>>(
+    [],
+    [:described(named("Halo"), company.unnamed)],
+    [:described(company.unnamed, named("Hal"))],
+  )
+  expect notice_rule(State {}, "ada", acts, db => db.company.name = "Halo")
+    == "a change to the company's details adds its line"
+}
+
+test "the activity is never rewritten" {
+  line = Notice { by: "ada", at: this_morning(), act: described_as_halo() }
+  var db = State {}
+  db.notices.put("1", line)
+  rule = "the activity is never rewritten"
+  expect broken_rule(db, "ada", after => after.notices.remove("1")) == rule
+  expect broken_rule(db, "ada", after => after.notices.put("1", Notice { ..line, by: "bo" }))
+    == rule
+}
+
+test "a line of the activity names whoever made the change, and when" {
+  line = Notice { by: "ada", at: this_morning(), act: described_as_halo() }
+  forged = each(
+    Notice { ..line, by: "bo" },
+    Notice { ..line, by: none },
+    Notice { ..line, at: line.at - 1s },
+  )
+  expect broken_rule(State {}, "ada", db => {
+    db.company.name = "Halo"
+    db.notices.put("1", forged)
+  }) == "a line of the activity names whoever made the change, and when"
+}
+
+test "a line of the activity tells of a change that was made" {
+  made_up = each(described_as_halo(), :described(company.unnamed, company.unnamed))
+  expect notice_rule(holding(none), "ada", [made_up], _ => {})
+    == "a line of the activity tells of a change that was made"
 }

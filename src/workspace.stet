@@ -2,7 +2,7 @@
 import calls { Edit }
 import time
 import tzdata
-import server/backend { Now, Staff, User }
+import server/backend { Now, Staff, Tx, User }
 import ../share/company { Company }
 import ./roles { Role }
 import ./state { State, UserName }
@@ -29,7 +29,7 @@ export query context(user: User, db: State, now: Now) -> Context {
 export query time_zones(_: Staff) -> List<Text> { tzdata.names() }
 
 // allow(mass-assignment): the lead sets every field of the company.
-export mutation save(_: Staff, edit db: State, now: Now, change: Edit<Company>) -> Company {
+export mutation save(_: Staff, edit db: State, edit tx: Tx, change: Edit<Company>) -> Company {
   details = change.over(db.company)
   if tzdata.load(details.time_zone) is none {
     fail calls.invalid("Choose a time zone from the list.", field: "time_zone")
@@ -42,13 +42,14 @@ export mutation save(_: Staff, edit db: State, now: Now, change: Edit<Company>) 
     )
   }
 
-  if db.has_entries() and state.date_in(details.time_zone, now) < db.today(now) {
+  if db.has_entries() and state.date_in(details.time_zone, tx.now) < db.today(tx.now) {
     fail calls.invalid(
       "It's still yesterday there. Try again once today has begun.",
       field: "time_zone",
     )
   }
 
+  if details != db.company { db.add_notice(edit tx, :described(db.company, details)) }
   db.company = details
   details
 }

@@ -1,10 +1,12 @@
 // Who did what: on an entry's own screen, and for the whole company.
 import avatar { Avatar }
+import icons { Icon }
 import locale
 import widgets/relative_time
 import ../../src/event { Deed }
-import ../../src/history { Happening }
+import ../../src/history { EntryDeed, Happening }
 import ./layout { Shell }
+import ./notice_wording
 import ./wording
 
 view ActivityScreen(before: Text? = none) at "/activity" in Shell {
@@ -14,7 +16,7 @@ view ActivityScreen(before: Text? = none) at "/activity" in Shell {
   <header>
     <hgroup>
       <h1>"Activity"</h1>
-      <p>"Everything that's been done to an entry, even one that has been deleted."</p>
+      <p>"Every change to the team, the rates, the company and the entries, even deleted ones."</p>
     </hgroup>
   </header>
   if @activity.happenings.is_empty() { <p class="empty">"Nothing has happened yet."</p> }
@@ -29,24 +31,36 @@ pub view History(happenings: List<Happening>, names_entries: Bool = false) {
   <ol class="list history">
     for happening in happenings {
       <li>
-        <Avatar name={happening.by}/>
+        if happening.by is some(name) {
+          <Avatar name={name}/>
+        } else {
+          <span class="avatar server"><Icon name={icons.server}/></span>
+        }
         <div>
-          <p>
-            "{happening.by} {verb(happening.deed)} "
-            if not names_entries {
-              "this"
-            } else if happening.entry_id is some(id) {
-              <a href="/entries/{id}">{happening.contribution.description}</a>
-            } else {
-              <del>{happening.contribution.description}</del>
-            }
-          </p>
-          <small class="notes">{detail(happening)}</small>
+          by = happening.by else "The server"
+          match happening.about {
+            :entry(done) => <EntryLine by={by} done={done} names_entry={names_entries}/>
+            :company(act) => <p>"{by} {notice_wording.sentence(act)}"</p>
+          }
         </div>
         <relative_time.RelativeTime class="muted when" at={happening.at} is_past={true}/>
       </li>
     }
   </ol>
+}
+
+view EntryLine(by: Str, done: EntryDeed, names_entry: Bool) {
+  <p>
+    "{by} {verb(done.deed)} "
+    if not names_entry {
+      "this"
+    } else if done.entry_id is some(id) {
+      <a href="/entries/{id}">{done.contribution.description}</a>
+    } else {
+      <del>{done.contribution.description}</del>
+    }
+  </p>
+  <small class="notes">{detail(done)}</small>
 }
 
 table verb(deed: Deed) -> Str {
@@ -64,9 +78,9 @@ table verb(deed: Deed) -> Str {
   :dropped(_)    => "dropped a repayment of"
 }
 
-fn detail(happening: Happening) -> Text {
-  (logged, currency) = (happening.contribution, happening.currency)
-  match happening.deed {
+fn detail(done: EntryDeed) -> Text {
+  (logged, currency) = (done.contribution, done.currency)
+  match done.deed {
     :recorded(payment) | :confirmed(payment) | :dropped(payment) =>
       "{wording.amount(logged.kind, payment.amount, currency)} · {locale.date(payment.day)}"
     :questioned(text) | :answered(text) => "“{text}”"
