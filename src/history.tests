@@ -1,12 +1,14 @@
+import calls
 import test_tabs { css }
 import server/scenarios { TestClient }
 import ../share/company { Company }
 import ./entries { change_amount, put_in, seen }
+import ../share/rates { Period, date, with_rates }
 import ./account { signed_in }
 import ./main { play }
 import ./ownership { Team, small_company }
 import ./people { id_of, invited }
-import ./periods { lead_with_rates }
+import ./periods { Startup, change_period, lead_with_rates, mistyped_startup, pilot, seed }
 import ./repayments { confirm_payment, record_payment }
 import ./vouching
 import ./workspace { describe_company }
@@ -76,7 +78,9 @@ test "the second page of activity starts where the first one ends" with scenario
     }
 
     second = ada.send(Server.history.recent(ada.send(Server.history.recent(none)).older))
-    expect second.happenings.filter_map(description) == ["2", "1"] and second.older is none
+
+    // The other two are the periods'.
+    expect second.happenings.map(description) == ["2", "1", none, none] and second.older is none
   })
 }
 
@@ -142,5 +146,41 @@ test "the pages have each line once, in order, however the two sorts are mixed" 
     for unknown in ["", "0", "x".repeat(40_000)] {
       expect ada.send(Server.history.recent(unknown)) == first
     }
+  })
+}
+
+test "each change to a period adds a line with its values" with scenarios, test_tabs {
+  play(() => {
+    Startup { ada, bo, .. } = mistyped_startup()
+    earlier = activity(bo)
+    added = with_rates(pilot("2027-06-01"), 0, 1, 1)
+    changed = with_rates(added, 0, 1.5, 1)
+    ada.send(Server.periods.add(added))
+    change_period(ada, added, changed)
+    change_period(ada, changed, changed)
+    ada.send(Server.periods.remove(calls.Seen.of(changed)))
+    describe_company(ada, Company { ..company.unnamed, time_zone: "Asia/Tokyo" })
+    expect activity(bo)
+      == [
+        "Ada changed the company's time zone from UTC to Asia/Tokyo",
+        "Ada removed the period Pilot, from Jun 1, 2027, with hours at 0, spending at 1.5 and equipment at 1",
+        "Ada changed Pilot's spending from 1 to 1.5",
+        "Ada added the period Pilot, from Jun 1, 2027, with hours at 0, spending at 1 and equipment at 1",
+      ] + earlier
+  })
+}
+
+test "a correction, a new name and a new first day each give the old value and the new"
+    with scenarios, test_tabs {
+  play(() => {
+    Startup { ada, bo, .. } = mistyped_startup()
+    change_period(ada, seed(), seed())
+    change_period(ada, seed(), with_rates(seed(), 60, 2, 1))
+    expect activity(bo)[..2] == ["Ada changed Seed's hours from 0 to 60", "Cy vouched for Lenses"]
+
+    ada.send(Server.periods.add(pilot("2027-06-01")))
+    change_period(ada, pilot("2027-06-01"), Period { ..pilot("2027-07-01"), name: "Trial" })
+    expect activity(bo)[0]
+      == "Ada changed Pilot's name from “Pilot” to “Trial”, and its first day from Jun 1, 2027 to Jul 1, 2027"
   })
 }

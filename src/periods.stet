@@ -1,7 +1,7 @@
 // The periods and their rates, which everyone sees and the lead founder sets.
 import calls { Edit, Seen }
 import time { Date }
-import server/backend { Now, Staff, User }
+import server/backend { Now, Staff, Tx, User }
 import ../share/rates { Kind, Period, Rate, Rates, Schedule }
 import ./access
 import ./state { State }
@@ -29,8 +29,9 @@ fn has_room(current: Rates, kind: Kind, earlier: Rates?) -> Bool {
 }
 
 // allow(mass-assignment): the lead sets every field of a period.
-export mutation add(_: Staff, edit db: State, now: Now, period: Period) {
-  save(edit db, now, with_period(db.schedule, period))
+export mutation add(_: Staff, edit db: State, edit tx: Tx, period: Period) {
+  save(edit db, tx.now, with_period(db.schedule, period))
+  db.add_notice(edit tx, :added_period(period))
 }
 
 // Once a period is fixed, the only change that's left is a correction.
@@ -38,7 +39,7 @@ export mutation add(_: Staff, edit db: State, now: Now, period: Period) {
 export mutation change(
   staff: Staff,
   edit db: State,
-  now: Now,
+  edit tx: Tx,
   starts: Date,
   change: Edit<Period>,
 ) -> Period {
@@ -46,26 +47,29 @@ export mutation change(
   period = change.over(saved)
   if period == saved { return period }
 
-  (today, others) = (db.today(now), db.schedule.filter(other => other.starts != starts))
+  (today, others) = (db.today(tx.now), db.schedule.filter(other => other.starts != starts))
   if db.has_entries() and starts <= today {
     check_correction(db.schedule, today, kinds_logged_since(db, staff, starts), saved, period)
     db.schedule = with_period(others, period)
   } else {
-    save(edit db, now, with_period(others, period))
+    save(edit db, tx.now, with_period(others, period))
   }
 
+  db.add_notice(edit tx, :changed_period(saved, period))
   period
 }
 
 // allow(mass-assignment): `seen` is only compared.
-export mutation remove(_: Staff, edit db: State, now: Now, seen: Seen<Period>) {
+export mutation remove(_: Staff, edit db: State, edit tx: Tx, seen: Seen<Period>) {
   starts = seen.value.starts
-  seen.check_unchanged(starting_on(db, starts))
-  save(edit db, now, in_order(db.schedule.filter(other => other.starts != starts)))
+  saved = starting_on(db, starts)
+  seen.check_unchanged(saved)
+  save(edit db, tx.now, in_order(db.schedule.filter(other => other.starts != starts)))
+  db.add_notice(edit tx, :removed_period(saved))
 }
 
 // Until something has been logged, the lead can still write down the company's past periods.
-fn save(edit db: State, now: Now, schedule: Schedule) {
+fn save(edit db: State, now: Moment, schedule: Schedule) {
   today = db.today(now)
   if db.has_entries() and rates.begun_by(schedule, today) != rates.begun_by(db.schedule, today) {
     fail calls.invalid(

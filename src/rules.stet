@@ -248,6 +248,17 @@ pub State is saved_state.Stored {
     )
     proved require kept_company_lines
 
+    kept_rate_lines = tx.keeps_rule(
+      "a change to the periods adds its line",
+      schedule == before.schedule
+        or adds_notice(
+          before,
+          after,
+          act => notice_rules.covers_rates(act, before.schedule, schedule),
+        ),
+    )
+    proved require kept_rate_lines
+
     kept_notices = tx.keeps_rule(
       "the activity is never rewritten",
       notices.all_old_rows(before.notices, _ => false),

@@ -55,7 +55,7 @@ test "only a lead describes the company" {
 }
 
 test "only a lead sets the rates" {
-  expect broken_rule(State {}, "ada", db => db.schedule = [garage()]) == ""
+  expect schedule_rule(State {}, [garage()]) == ""
   expect broken_rule(State {}, "bo", db => db.schedule = [garage()]) == "only a lead sets the rates"
 }
 
@@ -172,8 +172,7 @@ fn with_an_entry() -> State { holding(bos_hours()) }
 
 test "the rates up to today only change by a correction" {
   rule = "the rates up to today only change by a correction"
-  with_pilot_tomorrow = [garage(), prototype(), pilot("2027-03-02")]
-  expect broken_rule(with_an_entry(), "ada", db => db.schedule = with_pilot_tomorrow) == ""
+  expect schedule_rule(with_an_entry(), [garage(), prototype(), pilot("2027-03-02")]) == ""
   expect broken_rule(with_an_entry(), "ada", db => db.schedule = [
     garage(), prototype(), pilot("2027-03-01"),
   ]) == rule
@@ -194,8 +193,17 @@ test "the rates up to today only change by a correction" {
   ) == rule
 }
 
+// Returns the rule that stops the lead from adding or changing the last period, with an honest
+// line.
 fn schedule_rule(before: State, schedule: Schedule) -> Text {
-  broken_rule(before, "ada", db => db.schedule = schedule)
+  last = schedule.last() else panic("each test has a period")
+  act: Act = if before.schedule.get(schedule.size - 1) is some(was) {
+    :changed_period(was, last)
+  } else {
+    :added_period(last)
+  }
+
+  notice_rule(before, "ada", [act], db => db.schedule = schedule)
 }
 
 test "no change of rates alters what a logged entry is worth" {
@@ -478,6 +486,19 @@ test "a change to the company's details adds its line" {
     == "a change to the company's details adds its line"
 }
 
+test "a change to the periods adds its line" {
+  cheaper = with_rates(prototype(), 1, 1, 1)
+  (schedule, acts) = each<(Schedule, List<Act>)>(
+    ([garage(), cheaper], []),
+    ([garage(), cheaper], [:added_period(cheaper)]),
+    ([garage(), cheaper], [:changed_period(cheaper, prototype())]),
+    ([garage()], [:removed_period(garage())]),
+    ([cheaper], [:changed_period(prototype(), cheaper)]),
+  )
+  expect notice_rule(holding(none), "ada", acts, db => db.schedule = schedule)
+    == "a change to the periods adds its line"
+}
+
 test "the activity is never rewritten" {
   line = Notice { by: "ada", at: this_morning(), act: described_as_halo() }
   var db = State {}
@@ -502,7 +523,13 @@ test "a line of the activity names whoever made the change, and when" {
 }
 
 test "a line of the activity tells of a change that was made" {
-  made_up = each(described_as_halo(), :described(company.unnamed, company.unnamed))
+  made_up = each(
+    described_as_halo(),
+    :described(company.unnamed, company.unnamed),
+    :added_period(garage()),
+    :changed_period(garage(), garage()),
+    :removed_period(garage()),
+  )
   expect notice_rule(holding(none), "ada", [made_up], _ => {})
     == "a line of the activity tells of a change that was made"
 }

@@ -1,5 +1,7 @@
 // How a change to the team, the rates or the company is written in the activity.
+import locale
 import ../../share/company { Company }
+import ../../share/rates { Kind, Period }
 import ../../src/notice { Act }
 
 // What follows the name of whoever did it.
@@ -7,6 +9,10 @@ pub fn sentence(act: Act) -> Text {
   match act {
     :described(was, now) =>
       "changed the company's {changes(company_parts(was), company_parts(now))}"
+    :added_period(period) => "added the period {in_full(period)}"
+    :changed_period(was, now) =>
+      "changed {was.name}'s {changes(period_parts(was), period_parts(now))}"
+    :removed_period(period) => "removed the period {in_full(period)}"
   }
 }
 
@@ -19,6 +25,22 @@ fn company_parts(details: Company) -> List<Part> {
     Part { label: "currency", value: details.currency.code },
     Part { label: "time zone", value: details.time_zone },
   ]
+}
+
+fn period_parts(period: Period) -> List<Part> {
+  [
+    Part { label: "name", value: "“{period.name}”" },
+    Part { label: "first day", value: locale.date(period.starts) },
+  ] + rate_parts(period)
+}
+
+fn rate_parts(period: Period) -> List<Part> {
+  Kind.all.map(kind => Part { label: kind.name, value: locale.number(period.rates.of_kind(kind)) })
+}
+
+fn in_full(period: Period) -> Text {
+  each_rate = rate_parts(period).map(part => "{part.label} at {part.value}")
+  "{period.name}, from {locale.date(period.starts)}, with {each_rate[0]}, {each_rate[1]} and {each_rate[2]}"
 }
 
 // Gives the parts that differ, as in "hours from 0 to 60, and its spending from 1 to 2".
