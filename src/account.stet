@@ -1,6 +1,6 @@
 // Signing in, and a person's own account. Nobody joins without an invitation (people.stet).
 import calls { Edit }
-import server/backend { Password, Session, User }
+import server/backend { Password, Session, Tx, User }
 import ./naming
 import ./state { database, State, UserName }
 
@@ -19,9 +19,17 @@ export mutation change_password(
   backend.change_password(edit session, user, old_password, new_password, database, (_, _) => {})
 }
 
-export mutation rename(user: User, edit db: State, name: Edit<UserName>) -> UserName {
+export mutation rename(user: User, edit db: State, edit tx: Tx, name: Edit<UserName>) -> UserName {
   chosen = name.over(db.names.get(user.id) else panic("every account has a name"))
-  set_name(edit db, user.id, chosen)
+  change_name(edit db, edit tx, user.id, chosen)
+}
+
+// For someone who already has a name, so that a new one goes in the activity.
+pub fn change_name(edit db: State, edit tx: Tx, id: Str, typed: UserName) -> UserName {
+  was = db.name_of(id)
+  name = set_name(edit db, id, typed)
+  if name != was { db.add_account_notice(edit tx, id, :renamed(was, name)) }
+  name
 }
 
 // Returns the name as it's saved, without any stray spaces.

@@ -4,7 +4,7 @@ import ../share/company { Currency }
 import ../share/contribution { Contribution }
 import ./access
 import ./event { Deed, Event }
-import ./notice { Act, Notice }
+import ./notice { AccountAct, Act, Notice }
 import ./state { State }
 
 // `entry_id` is none if the entry has been deleted.
@@ -76,5 +76,10 @@ fn happening(db: State, key: (Text, Text), event: Event) -> Happening {
 }
 
 fn announcement(db: State, id: Str, saved: Notice) -> Happening {
-  Happening { id, by: saved.by.map(by => db.name_of(by)), at: saved.at, about: :company(saved.act) }
+  act: Act = match saved.act {
+    :account(then) => :account(AccountAct { ..then, name: db.names.get(then.id) else then.name })
+    else => saved.act
+  }
+
+  Happening { id, by: saved.by.map(by => db.name_of(by)), at: saved.at, about: :company(act) }
 }

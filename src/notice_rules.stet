@@ -1,11 +1,14 @@
 // What the rules ask of a line of the activity that isn't about an entry.
 import ../share/rates { Period }
 import ./entry_rules { Actor }
-import ./notice { Act, Notice }
+import ./notice { AccountAct, AccountStep, Act, Notice }
 import ./state { State }
+import ./roles
 
+// A lead from the server's settings counts as the actor, but didn't add themselves.
 pub fn is_signed_by(line: Notice, actor: Actor) -> Bool {
-  line.by == actor.id and line.at == actor.at
+  is_servers = step_for(line.act, actor.id) is some(:added_as_lead)
+  line.at == actor.at and if is_servers { line.by is none } else { line.by == actor.id }
 }
 
 // Whether the change from `before` to `after` did this, and it made a difference.
@@ -15,6 +18,15 @@ pub fn is_true(act: Act, before: State, after: State) -> Bool {
     :added_period(now) => is_new(now, before, after)
     :changed_period(was, now) => is_new(now, before, after) and is_new(was, after, before)
     :removed_period(was) => is_new(was, after, before)
+    :account(AccountAct { id, name, step }) => match step {
+      :withdrew => name == before.name_of(id) and not after.names.has(id)
+      :renamed(was, now) =>
+        was != now and was == before.name_of(id) and now == after.name_of(id) and name == now
+      :added_as_lead => name == after.name_of(id) and not before.names.has(id)
+
+      // The accounts' library keeps the rest, so a rule can't see what they were.
+      else => name == after.name_of(id)
+    }
   }
 }
 
@@ -30,4 +42,29 @@ pub fn covers_rates(act: Act, before: [Period], after: [Period]) -> Bool {
     :removed_period(was) => rates.differ_only_by(before, after, was, none)
     else => false
   }
+}
+
+// Whether this tells of the account's name going from `was` to `now`. It has none before it's
+// added, or after it's withdrawn.
+pub fn covers_name(act: Act, id: Str, was: Str?, now: Str?) -> Bool {
+  step = step_for(act, id) else return false
+  match step {
+    :invited(_) | :added_as_lead => was is none
+    :renamed(first, second) => was == first and now == second
+    :withdrew => now is none
+    else => false
+  }
+}
+
+pub fn covers_role(act: Act, id: Str, rank: Int) -> Bool {
+  step = step_for(act, id) else return false
+  match step {
+    :invited(role) | :set_role(_, role) => role.rank() == rank
+    :added_as_lead => roles.is_lead(rank)
+    else => false
+  }
+}
+
+fn step_for(act: Act, id: Str) -> AccountStep? {
+  if act is :account(done) and done.id == id { done.step } else { none }
 }

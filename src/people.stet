@@ -3,12 +3,14 @@
 //
 // Nothing here sets a password or an address, since whoever could do that could vouch in someone
 // else's name. People choose their own passwords, by a link that's mailed to them.
+import calls
 import server/backend { After, Staff, Tx, User }
 import server/members
 import server/password_reset
 import ../share/company
 import ./account
 import ./account_mail
+import ./notice { AccountAct, Notice }
 import ./roles { Role }
 import ./state { database, State, UserName }
 
@@ -20,8 +22,17 @@ pub fn add_first_lead() {
     "ADMIN_PASSWORD",
     database,
     Role.lead.rank(),
-    (draft, lead) => give_placeholder_name(edit draft.state, lead.id),
+    (draft, lead) => welcome_lead(edit draft.state, edit draft.tx, lead.id),
   )
+}
+
+// The first lead begins the team, so only a further one is a change to it.
+fn welcome_lead(edit db: State, edit tx: Tx, id: Str) {
+  is_first = db.names.size() == 0
+  give_placeholder_name(edit db, id)
+  if is_first { return }
+  added = AccountAct { id, name: db.name_of(id), step: :added_as_lead }
+  db.notices.insert(tx.new_id(), Notice { by: none, at: tx.now, act: :account(added) })
 }
 
 // An earlier lead may still have the plain one.
@@ -72,32 +83,55 @@ data Invitation { name: UserName, email: Text, role: Role }
 Invitation is backend.Change {
   fn save(self, staff: Staff, edit db: State, edit tx: Tx) {
     member = password_reset.invite(edit tx, @email, members.as_staff(staff), database)
-    members.set_role(edit tx, member.id, @role.rank(), members.as_staff(staff), database)
-    _ = account.set_name(edit db, member.id, @name)
+    is_again = db.names.has(member.id)
+    if is_again {
+      _ = account.change_name(edit db, edit tx, member.id, @name)
+      change_role(edit db, edit tx, staff, member.id, @role)
+    } else {
+      members.set_role(edit tx, member.id, @role.rank(), members.as_staff(staff), database)
+      _ = account.set_name(edit db, member.id, @name)
+    }
+
+    db.add_account_notice(edit tx, member.id, :invited(@role))
   }
 }
 
 // Removes someone who hasn't accepted, which ends their link and frees their address.
 export mutation withdraw(staff: Staff, edit db: State, edit tx: Tx, id: Text) {
   members.withdraw_invitation(edit tx, id, members.as_staff(staff), database)
+  db.add_account_notice(edit tx, id, :withdrew)
   db.names.remove(id)
 }
 
-export mutation set_role(staff: Staff, edit _db: State, edit tx: Tx, id: Text, role: Role) {
+export mutation set_role(staff: Staff, edit db: State, edit tx: Tx, id: Text, role: Role) {
+  change_role(edit db, edit tx, staff, id, role)
+}
+
+fn change_role(edit db: State, edit tx: Tx, staff: Staff, id: Str, role: Role) {
+  was = roles.with_rank(tx.members.get(id)?.role else fail calls.not_found())
+
+  // Your own account goes on to `set_role`, which refuses it.
+  if was == role and id != staff.id { return }
   members.set_role(edit tx, id, role.rank(), members.as_staff(staff), database)
+  db.add_account_notice(edit tx, id, :set_role(was, role))
 }
 
 // Someone who is disabled is signed out and can't sign in. Their entries and points stay.
 export mutation set_disabled(
   staff: Staff,
-  edit _db: State,
+  edit db: State,
   edit tx: Tx,
   id: Text,
   is_disabled: Bool,
 ) {
+  was_disabled = tx.members.get(id)?.disabled
   if is_disabled {
     members.disable(edit tx, id, members.as_staff(staff), database)
   } else {
     members.enable(edit tx, id, members.as_staff(staff), database)
+  }
+
+  if was_disabled != is_disabled {
+    db.add_account_notice(edit tx, id, if is_disabled { :disabled } else { :enabled })
   }
 }

@@ -1,9 +1,14 @@
+import calls { Edit }
+import tasks
 import test_tabs { css }
-import server/scenarios { TestClient, anonymous, checkpoint }
+import server/scenarios { TestClient, anonymous, checkpoint, kill, start }
 import ./account { mailed_code, signed_in }
+import ./entries { put_in }
+import ./history { activity }
 import ./main { play }
+import ./periods { Startup, mistyped_startup }
 import ./reset
-import ./workspace
+import ./workspace { describe_company }
 
 // Returns someone whom the lead has invited, and their account's id.
 pub fn invited(name: Str, role: Role = :founder) -> (TestClient, Text) {
@@ -71,5 +76,124 @@ test "an invitation can't be withdrawn or sent again once it's been accepted" wi
       and e.code == "taken"
     context = bo.send(Server.workspace.context())
     expect context.my_name == "Bo" and context.my_role is :founder
+  })
+}
+
+test "a change of role is in the activity, in order among the entries' lines"
+    with scenarios, test_tabs {
+  play(() => {
+    Startup { ada, bo, olga, .. } = mistyped_startup()
+    (earlier, cy_id) = (activity(bo), id_of(ada, "Cy"))
+    ada.send(Server.people.set_role(cy_id, :observer))
+    _ = bo.send(Server.entries.log(put_in(:hours, 1, "2027-03-01")))
+    ada.send(Server.people.set_role(cy_id, :founder))
+    describe_company(ada, company.unnamed)
+    expect activity(bo)
+      == [
+        "Ada changed Cy's role from observer to founder",
+        "Bo logged Optics",
+        "Ada changed Cy's role from founder to observer",
+      ] + earlier
+    expect olga.send(Server.history.recent(none)) fails e and e.kind is :forbidden
+  })
+}
+
+test "a withdrawn invitation and a new name stay in the activity, with no address"
+    with scenarios, test_tabs {
+  play(() => {
+    Startup { ada, bo, cy, .. } = mistyped_startup()
+    ada.send(Server.people.invite("Zed", "zed@example.com", :founder))
+    ada.send(Server.people.withdraw(id_of(ada, "Zed")))
+    _ = bo.send(Server.account.rename(Edit.of("Bo", "Bo Lind")))
+    kill()
+    start([])
+    lines = activity(cy)
+    expect lines[..3] == [
+      "Bo Lind changed their name from “Bo” to “Bo Lind”",
+      "Ada withdrew Zed's invitation",
+      "Ada invited Zed as a founder",
+    ]
+    expect lines.has("Ada invited Bo Lind as a founder")
+      and lines.has("Ada invited Olga as an observer")
+
+    reply = cy.post_call(Server.history.recent(none))
+    expect reply.contains("Zed") and not reply.contains("@") and not reply.contains("example.com")
+  })
+}
+
+test "inviting someone again tells of any new role or name" with scenarios, test_tabs {
+  play(() => {
+    ada = signed_in("ada")
+    ada.send(Server.people.invite("Zed", "zed@example.com", :observer))
+    ada.send(Server.people.invite("Zed", "zed@example.com", :observer))
+    ada.send(Server.people.invite("Zedd", "zed@example.com", :lead))
+    ada.send(Server.people.withdraw(id_of(ada, "Zed")))
+    expect activity(ada) == [
+      "Lead founder withdrew Zedd's invitation",
+      "Lead founder invited Zedd as a lead founder",
+      "Lead founder changed Zedd's role from observer to lead founder",
+      "Lead founder changed Zedd's name from “Zed” to “Zedd”",
+      "Lead founder invited Zed as an observer",
+      "Lead founder invited Zed as an observer",
+    ]
+  })
+}
+
+test "a change to an account adds a line only if it's saved and makes a difference"
+    with scenarios, test_tabs {
+  play(() => {
+    (ada, (bo, bo_id)) = (signed_in("ada"), invited("Bo"))
+    ada.send(Server.people.set_role(bo_id, :founder))
+    _ = bo.send(Server.account.rename(Edit.of("Bo", " Bo ")))
+    expect bo.send(Server.account.rename(Edit.of("Bo", "Lead founder"))) fails _
+    expect ada.send(Server.people.withdraw(bo_id)) fails _
+    expect ada.send(Server.people.invite("Bo", "other@example.com", :founder)) fails _
+    expect ada.send(Server.people.set_role("nobody", :founder)) fails e and e.kind is :not_found
+    expect ada.send(Server.people.set_role(id_of(ada, "ada"), each(:lead, :founder))) fails e
+      and e.kind is :forbidden
+    for is_disabled in [false, true, true, false] {
+      ada.send(Server.people.set_disabled(bo_id, is_disabled))
+    }
+
+    expect activity(ada) == [
+      "Lead founder enabled Bo's account again",
+      "Lead founder disabled Bo's account",
+      "Lead founder invited Bo as a founder",
+    ]
+  })
+}
+
+test "a further lead from the settings is the server's doing" with scenarios, test_tabs {
+  play(() => {
+    expect activity(signed_in("ada")).is_empty()
+    for _ in 0..2 {
+      kill()
+      start(["ADMIN_EMAIL=bo@example.com"])
+    }
+
+    expect activity(signed_in("bo"))
+      == ["The server added Lead founder 2 as a lead founder, from its settings"]
+  })
+}
+
+test "leads who change a role at once leave lines that follow on from each other" with scenarios {
+  play(() => {
+    (ada, (bo, _), (cy, cy_id)) = (signed_in("ada"), invited("Bo", :lead), invited("Cy"))
+    simulate(only: [], () => {
+      _ = tasks.map_index(3, i => match i {
+        0 => ada.send(Server.people.set_role(cy_id, :observer))
+        1 => bo.send(Server.people.set_role(cy_id, :observer))
+        else => bo.send(Server.people.set_role(cy_id, :lead))
+      })
+
+      var role = Role.founder
+      for line in ada.send(Server.history.recent(none)).happenings.reversed() {
+        :company(:account(AccountAct { step: :set_role(was, now), .. })) = line.about else continue
+        expect was == role and now != was
+        role = now
+      }
+
+      expect cy.send(Server.workspace.context()).my_role == role and role is not :founder
+    })
   })
 }

@@ -259,6 +259,24 @@ pub State is saved_state.Stored {
     )
     proved require kept_rate_lines
 
+    // The first lead has no line.
+    is_first_account = before.names.size() == 0
+    kept_name_lines = tx.keeps_rule(
+      "a name that's added, changed or removed adds its line",
+      is_first_account or names.all_changes(before.names, (id, was, now) => {
+        adds_notice(before, after, act => notice_rules.covers_name(act, id, was, now))
+      }),
+    )
+    proved require kept_name_lines
+
+    kept_role_lines = tx.keeps_rule(
+      "a change of role adds its line",
+      is_first_account or tx.members.new_roles().all(given => {
+        adds_notice(before, after, act => notice_rules.covers_role(act, given.id, given.role))
+      }),
+    )
+    proved require kept_role_lines
+
     kept_notices = tx.keeps_rule(
       "the activity is never rewritten",
       notices.all_old_rows(before.notices, _ => false),

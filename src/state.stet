@@ -17,7 +17,7 @@ import ./event { Deed, Event }
 import ./harm
 import ./history_rules
 import ./naming
-import ./notice { Act, Notice }
+import ./notice { AccountAct, AccountStep, Act, Notice }
 import ./notice_rules
 import ./roles { Role }
 
@@ -135,6 +135,10 @@ fn State.add_event(edit self, edit tx: Tx, id: Str, about: Entry, deed: Deed) {
 
 pub fn State.add_notice(edit self, edit tx: Tx, act: Act) {
   @notices.insert(tx.new_id(), Notice { by: tx.user_id, at: tx.now, act })
+}
+
+pub fn State.add_account_notice(edit self, edit tx: Tx, id: Str, step: AccountStep) {
+  @add_notice(edit tx, :account(AccountAct { id, name: @name_of(id), step }))
 }
 
 // The date where the company is.

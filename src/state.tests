@@ -42,8 +42,10 @@ test "only a lead can set someone else's name" {
 test "a new name hides no character, and reads like nobody else's" {
   var db = State {}
   db.names.put("bo", "Bo Li")
-  expect broken_rule(db, "bo", after => after.names.put("bo", "BO LI")) == ""
-  expect broken_rule(db, "cy", after => after.names.put("cy", "Bo Lin")) == ""
+  renamed = account_act("bo", "BO LI", :renamed("Bo Li", "BO LI"))
+  expect notice_rule(db, "bo", [renamed], after => after.names.put("bo", "BO LI")) == ""
+  invited = account_act("cy", "Bo Lin", :invited(:founder))
+  expect notice_rule(db, "cy", [invited], after => after.names.put("cy", "Bo Lin")) == ""
   expect broken_rule(db, "cy", after => after.names.put("cy", each("bo  li", "Cy\u{202e}")))
     == "a new name hides no character, and reads like nobody else's"
 }
@@ -467,8 +469,9 @@ test "an entry, its receipt and its history belong to its founder" {
 
 test "everyone who has an entry has a name" {
   rule = "everyone who has an entry has a name"
-  expect broken_rule(holding(none), "ada", db => db.names.remove("bo")) == ""
-  expect broken_rule(with_an_entry(), "ada", db => db.names.remove("bo")) == rule
+  withdrawn = account_act("bo", "bo", :withdrew)
+  expect notice_rule(holding(none), "ada", [withdrawn], db => db.names.remove("bo")) == ""
+  expect notice_rule(with_an_entry(), "ada", [withdrawn], db => db.names.remove("bo")) == rule
   expect entry_rule("cy", none, Entry { ..bos_hours(), founder_id: "cy" }) == rule
 }
 
@@ -497,6 +500,42 @@ test "a change to the periods adds its line" {
   )
   expect notice_rule(holding(none), "ada", acts, db => db.schedule = schedule)
     == "a change to the periods adds its line"
+}
+
+fn account_act(id: Str, name: Str, step: AccountStep) -> Act {
+  :account(AccountAct { id, name, step })
+}
+
+test "a name that's added, changed or removed adds its line" {
+  (id, name) = each<(Text, UserName?)>(("cy", "Cy"), ("bo", "Robert"), ("bo", none))
+  acts = each<List<Act>>(
+    [],
+    [account_act("olga", "olga", :invited(:founder))],
+    [account_act("bo", "Robert", :invited(:founder))],
+    [account_act("bo", "Robert", :renamed("Bob", "Robert"))],
+  )
+  expect notice_rule(holding(none), "ada", acts, db => {
+    if name is some(chosen) { db.names.put(id, chosen) } else { db.names.remove(id) }
+  }) == "a name that's added, changed or removed adds its line"
+}
+
+test "a change of role adds its line" {
+  var tx = saved_state.fake_tx("ada", this_morning(), rank_of("ada"))
+  id = members.add_account(edit tx, "cy@example.com", members.no_password(), database).id
+  members.set_role(edit tx, id, Role.founder.rank(), members.allowed_by_app(), database)
+
+  rule = "a change of role adds its line"
+  (step, expected) = each<(AccountStep?, Str)>(
+    (some(:set_role(:observer, :founder)), ""),
+    (some(:set_role(:founder, :observer)), rule),
+    (some(:enabled), rule),
+    (none, rule),
+  )
+  before = holding(none)
+  var after = copy before
+  if step is some(told) { after.add_account_notice(edit tx, id, told) }
+  saved_state.run_rules(before, after, edit tx)
+  expect "{tx.broken_rule?.text() else ""}" == expected
 }
 
 test "the activity is never rewritten" {
@@ -529,6 +568,10 @@ test "a line of the activity tells of a change that was made" {
     :added_period(garage()),
     :changed_period(garage(), garage()),
     :removed_period(garage()),
+    account_act("bo", "bo", :withdrew),
+    account_act("bo", "bo", :renamed("Robert", "bo")),
+    account_act("bo", "bo", :added_as_lead),
+    account_act("bo", "olga", :disabled),
   )
   expect notice_rule(holding(none), "ada", [made_up], _ => {})
     == "a line of the activity tells of a change that was made"

@@ -40,7 +40,7 @@ pub view History(happenings: List<Happening>, names_entries: Bool = false) {
           by = happening.by else "The server"
           match happening.about {
             :entry(done) => <EntryLine by={by} done={done} names_entry={names_entries}/>
-            :company(act) => <p>"{by} {notice_wording.sentence(act)}"</p>
+            :company(act) => <p>"{by} {notice_wording.sentence(by, act)}"</p>
           }
         </div>
         <relative_time.RelativeTime class="muted when" at={happening.at} is_past={true}/>

@@ -2,10 +2,12 @@
 import locale
 import ../../share/company { Company }
 import ../../share/rates { Kind, Period }
-import ../../src/notice { Act }
+import ../../src/notice { AccountAct, Act }
+import ../../src/roles { Role }
+import ./wording
 
-// What follows the name of whoever did it.
-pub fn sentence(act: Act) -> Text {
+// What follows `by`, the name of whoever did it.
+pub fn sentence(by: Str, act: Act) -> Text {
   match act {
     :described(was, now) =>
       "changed the company's {changes(company_parts(was), company_parts(now))}"
@@ -13,8 +15,21 @@ pub fn sentence(act: Act) -> Text {
     :changed_period(was, now) =>
       "changed {was.name}'s {changes(period_parts(was), period_parts(now))}"
     :removed_period(period) => "removed the period {in_full(period)}"
+    :account(AccountAct { name, step, .. }) => match step {
+      :invited(role) =>
+        "invited {name} as {if role is :observer { "an" } else { "a" }} {title(role)}"
+      :withdrew => "withdrew {name}'s invitation"
+      :set_role(was, now) => "changed {name}'s role from {title(was)} to {title(now)}"
+      :disabled => "disabled {name}'s account"
+      :enabled => "enabled {name}'s account again"
+      :renamed(was, now) if name == by => "changed their name from “{was}” to “{now}”"
+      :renamed(was, now) => "changed {name}'s name from “{was}” to “{now}”"
+      :added_as_lead => "added {name} as a lead founder, from its settings"
+    }
   }
 }
+
+fn title(role: Role) -> Text { wording.role(role).lower_ascii() }
 
 // One value of a record, as it's written.
 data Part { label: Text, value: Text }

@@ -7,12 +7,7 @@ import ../../src/people { Person }
 import ../../src/roles { Role }
 import ../../src/workspace
 import ./layout { Field, Shell }
-
-table title(role: Role) -> Str {
-  :observer => "Observer"
-  :founder  => "Founder"
-  :lead     => "Lead founder"
-}
+import ./wording
 
 table powers(role: Role) -> Str {
   :observer => "An adviser or a former founder. Sees the split and the rates, but not the others' entries."
@@ -37,7 +32,9 @@ view TeamScreen() at "/team" in Shell {
         for person in @everyone { <PersonRow person={person}/> }
       </ul>
       <dl class="roles">
-        for role in Role.all key role { <div><dt>{title(role)}</dt><dd>{powers(role)}</dd></div> }
+        for role in Role.all key role {
+          <div><dt>{wording.role(role)}</dt><dd>{powers(role)}</dd></div>
+        }
       </dl>
     </div>
     if @context.my_role is :lead { <InviteForm/> }
@@ -53,7 +50,7 @@ view PersonRow(person: Person) {
     </div>
     if person.is_invited { <span class="badge warning">"Invited"</span> }
     if person.is_disabled { <span class="badge danger">"Disabled"</span> }
-    <span class="badge" class.primary={person.role is :lead}>{title(person.role)}</span>
+    <span class="badge" class.primary={person.role is :lead}>{wording.role(person.role)}</span>
     if person.may_change { <PersonMenu person={person}/> }
   </li>
 }
@@ -63,7 +60,7 @@ view PersonMenu(person: Person) {
     view label() { <Icon name={icons.ellipsis}/> }
     for role in Role.all if role != person.role key role {
       <menus.MenuItem on.click={await Server.people.set_role(person.id, role)}>
-        "Make {title(role).lower_ascii()}"
+        "Make {wording.role(role).lower_ascii()}"
       </menus.MenuItem>
     }
     <menus.MenuItem on.click={await Server.people.set_disabled(person.id, not person.is_disabled)}>
@@ -92,7 +89,7 @@ view InviteForm() {
     <label>
       "Their role"
       <select name="role" value="founder">
-        for role in Role.all key role { <option value={role}>{title(role)}</option> }
+        for role in Role.all key role { <option value={role}>{wording.role(role)}</option> }
       </select>
     </label>
     <footer><button class="primary">"Invite"</button></footer>

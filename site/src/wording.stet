@@ -7,6 +7,13 @@ import ../../share/contribution { Contribution, Points }
 import ../../share/rates { Hundredths, Kind }
 import ../../share/split { Percent }
 import ../../src/entry { Status }
+import ../../src/roles { Role }
+
+pub table role(which: Role) -> Str {
+  :observer => "Observer"
+  :founder  => "Founder"
+  :lead     => "Lead founder"
+}
 
 pub table status(which: Status) -> Str {
   :waiting       => "Waiting"
