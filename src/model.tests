@@ -26,6 +26,8 @@ table Day   | offset: Int {
   tomorrow  | 1
 }
 
+type Era = garage | prototype | pilot
+
 data Form { kind: Kind, amount: Quantity, day: Day }
 
 type Action =
@@ -44,8 +46,10 @@ type Action =
 type Step =
   | act(Person, Slot, Action)
   | repay(Person, Slot, Quantity, Bool)
+  | repeat(Slot)
   | change_bos_role
   | lower_rates
+  | nudge_rate(Era, Kind, Bool)
   | next_day
   | crash
 
@@ -67,17 +71,49 @@ data Held {
   history: List<Person>,
 }
 
+// `rates` is by era and kind. `activity` has who made each line, and whether it's about an entry.
+// It begins with two periods and two invitations.
 data Model {
   slots: [Held?; 2] = [none, none],
   today: Int = 0,
   is_bo_founder: Bool = true,
   pilot_starts: Int? = none,
+  rates: List<[Int; 3]> = [[200, 8, 4], [120, 6, 3]],
+  activity: List<(Person, Bool)> = List.filled(4, (Person.ada, false)),
 }
 
-fn Model.rate(self, held: Held) -> Int {
-  is_in_pilot = @pilot_starts is some(starts) and held.day >= starts
-  halves = if held.day < -59 { [200, 8, 4] } else if is_in_pilot { [80, 4, 2] } else { [120, 6, 3] }
-  halves[Int(held.kind)]
+fn Model.era_on(self, day: Int) -> Int {
+  if day < -59 { 0 } else if @pilot_starts is some(starts) and day >= starts { 2 } else { 1 }
+}
+
+fn Model.rate(self, held: Held) -> Int { @rates[@era_on(held.day)][Int(held.kind)] }
+
+fn declines(eras: [[Int; 3]]) -> Bool {
+  for era in 1..eras.size {
+    if eras[era] == eras[era - 1] or [0, 1, 2].any(kind => eras[era][kind] > eras[era - 1][kind]) {
+      return false
+    }
+  }
+
+  true
+}
+
+// Returns the rates with this one moved, or none if the lead may not move it.
+fn Model.nudged(self, era: Int, kind: Kind, by: Int) -> List<[Int; 3]>? {
+  var eras = copy @rates
+  eras[era][Int(kind)] += by
+  is_open = era > @era_on(@today) or @slots.all(slot => slot is none)
+  is_used =
+    @slots.any(slot => slot is some(held) and held.kind == kind and @era_on(held.day) == era)
+  is_correction = era == @era_on(@today) and by > 0 and not is_used
+  if declines(eras) and (is_open or is_correction) { eras } else { none }
+}
+
+fn Model.twin(self, slot: Int) -> Text? {
+  (held, other) = (try @slots[slot], try @slots[1 - slot])
+  is_alike = (held.founder, held.kind, held.amount, held.day)
+    == (other.founder, other.kind, other.amount, other.day)
+  if held.vouch is none and is_alike { copy other.id } else { none }
 }
 
 fn Model.halves_on(self, founder: Person, day: Int) -> Int {
@@ -131,6 +167,7 @@ fn Model.apply(edit self, who: Person, slot: Slot, action: Action, id: Str) {
     }
     :delete => {
       @slots[slot] = none
+      @activity.push((who, true))
       return
     }
     :question => held.is_questioned = true
@@ -143,6 +180,7 @@ fn Model.apply(edit self, who: Person, slot: Slot, action: Action, id: Str) {
   }
 
   held.history.push(who)
+  @activity.push((who, true))
   @slots[slot] = held
 }
 
@@ -209,6 +247,41 @@ fn act(edit model: Model, clients: [TestClient], first: Person, slot: Slot, acti
   )
 }
 
+// Writes the other slot's entry in this one too, if a form can still name its day.
+fn repeat(edit model: Model, clients: [TestClient], slot: Slot) {
+  other = copy model.slots[1 - slot] else return
+  day = Day.all.first_where(it => model.today + it.offset == other.day) else return
+  if model.slots[slot] is some(held) and held.founder != other.founder {
+    act(edit model, clients, other.founder, slot, :delete)
+  }
+
+  form = Form { kind: other.kind, amount: other.amount, day }
+  act(edit model, clients, other.founder, slot, :write(form))
+}
+
+fn from_halves(halves: [Int; 3]) -> Rates {
+  Rates {
+    hours: Hundredths.units(50 * halves[0]),
+    spending: Hundredths.units(50 * halves[1]),
+    equipment: Hundredths.units(50 * halves[2]),
+  }
+}
+
+fn nudge_rate(edit model: Model, lead: TestClient, era: Int, kind: Kind, by: Int) {
+  var halves = copy model.rates.get(era) else return
+  halves[Int(kind)] += by
+  if halves[Int(kind)] < 0 { return }
+  was = copy lead.send(Server.periods.list())[era]
+  now = Period { ..was, rates: from_halves(halves) }
+  if model.nudged(era, kind, by) is some(eras) {
+    periods.change_period(lead, was, now)
+    model.rates = eras
+    model.activity.push((:ada, false))
+  } else {
+    expect periods.change_period(lead, was, now) fails refusal and refusal.kind is :invalid
+  }
+}
+
 const names: [Str] = ["Lead founder", "Bo", "Cy"]
 
 fn compare(model: Model, clients: [TestClient]) {
@@ -223,8 +296,15 @@ fn compare(model: Model, clients: [TestClient]) {
     expect points.map(it => it.units) == listed.map(who => 5_000 * model.halves_on(who, day))
   }
 
-  for slot in model.slots {
+  expect clients[0].send(Server.periods.list()).map(it => it.rates) == model.rates.map(from_halves)
+  expect clients[2].send(Server.history.recent(none)).happenings
+      .map(it => (it.by, it.about is :entry(_)))
+    == model.activity.reversed()[..min(30, model.activity.size)]
+      .map(((who, is_entrys)) => (some(Text(names[Int(who)])), is_entrys))
+
+  for i, slot in model.slots {
     held = slot else continue
+    expect details(clients[0], held.id).twin?.id == model.twin(i)
     expect clients[0].send(Server.history.of_entry(held.id)).map(it => it.by).reversed()
       == held.history.map(who => some(Text(names[Int(who)])))
   }
@@ -251,16 +331,22 @@ test "the server agrees with a plain model" (steps: Steps) with scenarios {
         ] {
           act(edit model, clients, first, slot, action)
         }
+        :repeat(slot) => repeat(edit model, clients, slot)
         :change_bos_role => {
+          model.activity.push((:ada, false))
           model.is_bo_founder = not model.is_bo_founder
           ada.send(
             Server.people.set_role(bo_id, if model.is_bo_founder { :founder } else { :observer })
           )
         }
-        :lower_rates => if model.pilot_starts is none {
+        :lower_rates => if model.pilot_starts is none and declines(model.rates + [[80, 4, 2]]) {
+          model.rates.push([80, 4, 2])
+          model.activity.push((:ada, false))
           model.pilot_starts = model.today + 1
           ada.send(Server.periods.add(periods.pilot("{day_at(model.today + 1)}")))
         }
+        :nudge_rate(era, kind, is_up) =>
+          nudge_rate(edit model, ada, Int(era), kind, if is_up { 1 } else { -1 })
         :next_day => {
           wait(24h)
           model.today += 1
