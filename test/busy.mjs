@@ -1,6 +1,6 @@
 #!/usr/bin/env node
 // Gives the built server five years of daily entries from two founders, and checks that the split is
-// right and that each screen's query still answers promptly.
+// right and that each screen's query still answers promptly, even with thousands waiting for a vouch.
 import assert from "node:assert/strict";
 import { spawn } from "node:child_process";
 import { mkdtempSync, rmSync } from "node:fs";
@@ -31,6 +31,8 @@ try {
   const [ada, bo] = await setUpCompany();
   await Promise.all([logEveryDay(ada, bo, 6), logEveryDay(bo, ada, 2.5)]);
   await checkScreens(ada);
+  await checkCopies(ada, bo);
+  await checkCorrection(ada);
 } finally {
   server.kill();
   await new Promise(resolve => server.on("close", resolve));
@@ -49,7 +51,7 @@ async function setUpCompany() {
 
 async function logEveryDay(founder, voucher, amount) {
   for (let offset = 0; offset < days; offset++) {
-    const day = new Date(Date.UTC(2020, 0, 1 + offset)).toISOString().slice(0, 10);
+    const day = dayAt(offset);
     const id = await founder("entries/log", { logged: { description: "Optics", amount, day } });
     await voucher("vouching/vouch", { seen: { id, revision: 0 } });
   }
@@ -62,6 +64,36 @@ async function checkScreens(founder) {
   const found = await promptly(founder, "ledger/search", { query: { search: "optics" } });
   assert.equal(found.points, 850 * days);
   assert.equal(await promptly(founder, "inbox/count", {}), 0);
+}
+
+// Bo logs each day's work a second time, and then one purchase as many times again.
+async function checkCopies(ada, bo) {
+  const ids = [];
+  for (let offset = 0; offset < days; offset++) {
+    const work = { description: "Again", amount: 2.5, day: dayAt(offset) };
+    const parts = { kind: "spending", description: "Lens", amount: 9, day: dayAt(0) };
+    await bo("entries/log", { logged: work });
+    ids.push(await bo("entries/log", { logged: parts }));
+  }
+
+  const inbox = await promptly(ada, "inbox/list", {});
+  const twins = inbox.filter(it => it.tray === "to_vouch").map(it => it.entry.twin);
+  assert.equal(twins.filter(twin => twin.description === "Optics").length, days);
+  assert.equal(twins.filter(twin => twin.id === ids[0]).length, days - 1);
+  assert.equal((await promptly(ada, "entries/one", { id: ids[0] })).twin.id, ids[1]);
+}
+
+async function checkCorrection(ada) {
+  assert.deepEqual(await promptly(ada, "periods/correctable", {}), ["equipment"]);
+  const [was] = await ada("periods/list", {});
+  const now = { ...was, rates: { ...was.rates, equipment: 3 } };
+  await promptly(ada, "periods/change", { starts: was.starts, change: { was, now } });
+  const { happenings } = await promptly(ada, "history/recent", {});
+  assert.deepEqual(happenings[0].about, { company: { changed_period: [was, now] } });
+}
+
+function dayAt(offset) {
+  return new Date(Date.UTC(2020, 0, 1 + offset)).toISOString().slice(0, 10);
 }
 
 async function promptly(founder, name, args) {
