@@ -117,6 +117,23 @@ pub proof fn past_days_keep_their_rates(before: [Period], after: [Period], today
   }
 }
 
+// If a period is swapped for one with the same first day, the new one has just the old one's days.
+pub proof fn a_swap_reaches_its_own_days(
+  before: Schedule,
+  after: Schedule,
+  was: Period,
+  now: Period,
+  day: Date,
+) {
+  require before.has(was), after.has(now), was.starts == now.starts
+  require differ_only_by(before, after, was, now)
+  claim period_on(after, day)
+    == if period_on(before, day) == was { some(now) } else { period_on(before, day) }
+
+  period_is_the_latest_begun(before, day)
+  period_is_the_latest_begun(after, day)
+}
+
 // A correction doesn't reach a day whose period has ended.
 pub proof fn ended_periods_keep_their_rates(
   before: Schedule,

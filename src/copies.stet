@@ -22,9 +22,26 @@ fn likeness(saved: Entry) -> Likeness {
   }
 }
 
+spec fn are_alike(first: Entry, second: Entry) -> Bool {
+  (one, other) = (first.contribution, second.contribution)
+  first.founder_id == second.founder_id
+    and (one.kind, one.amount, one.day) == (other.kind, other.amount, other.day)
+    and one.last_day() == other.last_day()
+}
+
+// An unvouched entry's twin is the first of the others that are like it.
+pub spec fn expected_twin(entries: [(Text, Entry)], id: Str, saved: Entry) -> Twin? {
+  if saved.vouch is not none { return none }
+  entries
+    .first_where(((other_id, other)) => other_id != id and are_alike(other, saved))
+    .map(((twin_id, twin)) => Twin { id: twin_id, description: twin.contribution.description })
+}
+
 // Returns none unless `saved` is a possible copy. `entries` has ids, and is in the order they were
 // logged.
 pub fn twin_of(entries: [(Text, Entry)], id: Str, saved: Entry) -> Twin? {
+  claim result == expected_twin(entries, id, saved)
+
   if saved.vouch is not none { return none }
   wanted = likeness(saved)
   (twin_id, twin) =
@@ -34,14 +51,44 @@ pub fn twin_of(entries: [(Text, Entry)], id: Str, saved: Entry) -> Twin? {
 
 // Each entry's twin, in the same order. Calling `twin_of` for each would compare every pair.
 pub fn twins_of(entries: [(Text, Entry)]) -> List<Twin?> {
-  var alike = Map<Likeness, List<Twin>>()
-  for (id, saved) in entries {
-    alike.get_or_insert(likeness(saved), [])
+  claim result.size == entries.size
+  claim every i, (id, saved) in entries { result[i] == expected_twin(entries, id, saved) }
+
+  groups = by_likeness(entries)
+  entries.map(((id, saved)) => {
+    proof its_group_has_its_twin(entries, id, saved)
+    if saved.vouch is not none { return none }
+    copy try groups[likeness(saved)].first_where(other => other.id != id)
+  })
+}
+
+spec fn group(entries: [(Text, Entry)], wanted: Likeness) -> [Twin] {
+  entries
+    .filter(((_, saved)) => likeness(saved) == wanted)
+    .map(((id, saved)) => Twin { id, description: saved.contribution.description })
+}
+
+fn by_likeness(entries: [(Text, Entry)]) -> Map<Likeness, List<Twin>> {
+  claim every wanted: Likeness { (result.get(wanted) else []) == group(entries, wanted) }
+
+  var groups = Map<Likeness, List<Twin>>()
+  for done, (id, saved) in entries {
+    invariant every wanted: Likeness {
+      (groups.get(wanted) else []) == group(entries[..done], wanted)
+    }
+
+    groups.get_or_insert(likeness(saved), [])
       .push(Twin { id, description: saved.contribution.description })
   }
 
-  entries.map(((id, saved)) => {
-    if saved.vouch is not none { return none }
-    copy try alike[likeness(saved)].first_where(other => other.id != id)
-  })
+  groups
+}
+
+proof fn its_group_has_its_twin(entries: [(Text, Entry)], id: Str, saved: Entry) {
+  claim if saved.vouch is none {
+    group(entries, likeness(saved)).first_where(other => other.id != id)
+      == expected_twin(entries, id, saved)
+  }
+
+  if entries.size > 0 { its_group_has_its_twin(entries[1..], id, saved) }
 }

@@ -40,8 +40,10 @@ pub data EntryDetails {
 
 export query one(user: User, db: State, now: Now, id: Text) -> EntryDetails {
   claim if succeeds {
+    visible = access.visible_rows(db, user).map(((key, stored)) => (key, state.inside(stored)))
     db.entry_at(id) is some(saved)
       and identical(result, describe(db, user, now, id, saved, result.twin))
+      and result.twin == copies.expected_twin(visible, id, saved)
   }
 
   saved = access.entry(db, user, id)
@@ -64,6 +66,8 @@ pub fn describe(
   saved: Entry,
   twin: Twin?,
 ) -> EntryDetails {
+  claim result.twin == twin
+
   // The preview is worked out from these.
   claim result.contribution == saved.contribution
     and result.rate == saved.rate

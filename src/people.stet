@@ -10,7 +10,7 @@ import server/password_reset
 import ../share/company
 import ./account
 import ./account_mail
-import ./notice { AccountAct, Notice }
+import ./notice { AccountAct, AccountStep, Notice }
 import ./roles { Role }
 import ./state { database, State, UserName }
 
@@ -28,6 +28,7 @@ pub fn add_first_lead() {
 
 // The first lead begins the team, so only a further one is a change to it.
 fn welcome_lead(edit db: State, edit tx: Tx, id: Str) {
+  if db.names.has(id) { panic("the account has just been added") }
   is_first = db.names.size() == 0
   give_placeholder_name(edit db, id)
   if is_first { return }
@@ -108,6 +109,12 @@ export mutation set_role(staff: Staff, edit db: State, edit tx: Tx, id: Text, ro
 }
 
 fn change_role(edit db: State, edit tx: Tx, staff: Staff, id: Str, role: Role) {
+  claim if succeeds
+      and (old tx.members).get(id) is some(member)
+      and roles.with_rank(member.role) != role {
+    adds_line(old db, db, id, :set_role(roles.with_rank(member.role), role))
+  }
+
   was = roles.with_rank(tx.members.get(id)?.role else fail calls.not_found())
 
   // Your own account goes on to `set_role`, which refuses it.
@@ -124,6 +131,11 @@ export mutation set_disabled(
   id: Text,
   is_disabled: Bool,
 ) {
+  // `State.rules` can't see who is disabled, so this stands in for a rule.
+  claim if succeeds and (old tx.members).get(id)?.disabled != is_disabled {
+    adds_line(old db, db, id, if is_disabled { :disabled } else { :enabled })
+  }
+
   was_disabled = tx.members.get(id)?.disabled
   if is_disabled {
     members.disable(edit tx, id, members.as_staff(staff), database)
@@ -133,5 +145,14 @@ export mutation set_disabled(
 
   if was_disabled != is_disabled {
     db.add_account_notice(edit tx, id, if is_disabled { :disabled } else { :enabled })
+  }
+}
+
+spec fn adds_line(before: State, after: State, id: Str, step: AccountStep) -> Bool {
+  any key: Text {
+    before.notices.row(key) is none
+      and after.notices.row(key)?.act is some(:account(done))
+      and done.id == id
+      and done.step == step
   }
 }

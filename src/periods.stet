@@ -4,6 +4,7 @@ import time { Date }
 import server/backend { Now, Staff, Tx, User }
 import ../share/rates { Kind, Period, Rate, Rates, Schedule }
 import ./access
+import ./harm
 import ./state { State }
 
 export query list(_: User, db: State) -> List<Period> { db.schedule }
@@ -43,16 +44,22 @@ export mutation change(
   starts: Date,
   change: Edit<Period>,
 ) -> Period {
+  claim if succeeds { db.schedule.has(result) }
+
   saved = starting_on(db, starts)
   period = change.over(saved)
   if period == saved { return period }
 
-  (today, others) = (db.today(tx.now), db.schedule.filter(other => other.starts != starts))
+  today = db.today(tx.now)
   if db.has_entries() and starts <= today {
-    check_correction(db.schedule, today, kinds_logged_since(db, staff, starts), saved, period)
-    db.schedule = with_period(others, period)
+    db.schedule =
+      corrected(db.schedule, today, kinds_logged_since(db, staff, starts), saved, period)
   } else {
-    save(edit db, tx.now, with_period(others, period))
+    save(edit db, tx.now, replaced(db.schedule, saved, period))
+  }
+
+  prove every (_, row) in db.entries.entries() {
+    harm.costs_the_same(state.inside(row), old db.schedule, db.schedule, today)
   }
 
   db.add_notice(edit tx, :changed_period(saved, period))
@@ -64,12 +71,26 @@ export mutation remove(_: Staff, edit db: State, edit tx: Tx, seen: Seen<Period>
   starts = seen.value.starts
   saved = starting_on(db, starts)
   seen.check_unchanged(saved)
-  save(edit db, tx.now, in_order(db.schedule.filter(other => other.starts != starts)))
+  save(edit db, tx.now, in_order(db.schedule.filter(other => other != saved)))
   db.add_notice(edit tx, :removed_period(saved))
 }
 
 // Until something has been logged, the lead can still write down the company's past periods.
 fn save(edit db: State, now: Moment, schedule: Schedule) {
+  claim if succeeds { identical(db, State { ..old db, schedule }) }
+  claim if succeeds and old db.has_entries() {
+    rates.begun_by(schedule, old db.today(now))
+      == rates.begun_by(old db.schedule, old db.today(now))
+  }
+
+  claim if succeeds and old db.has_entries() {
+    every day: Date {
+      if day <= old db.today(now) {
+        rates.period_on(schedule, day) == rates.period_on(old db.schedule, day)
+      }
+    }
+  }
+
   today = db.today(now)
   if db.has_entries() and rates.begun_by(schedule, today) != rates.begun_by(db.schedule, today) {
     fail calls.invalid(
@@ -82,6 +103,44 @@ fn save(edit db: State, now: Moment, schedule: Schedule) {
 }
 
 // `logged` is the kinds that have an entry in the period.
+fn corrected(
+  schedule: Schedule,
+  today: Date,
+  logged: [Kind],
+  was: Period,
+  now: Period,
+) -> Schedule {
+  proved require schedule.has(was) and was != now
+  claim if succeeds {
+    rates.is_correction(schedule, result, today) and is_swap(schedule, result, was, now)
+  }
+
+  claim if succeeds {
+    every day: Date {
+      every kind: Kind {
+        if day < was.starts or logged.has(kind) {
+          rates.rate_on(result, day, kind) == rates.rate_on(schedule, day, kind)
+        }
+      }
+    }
+  }
+
+  check_correction(schedule, today, logged, was, now)
+  changed = replaced(schedule, was, now)
+  prove every day: Date {
+    rates.period_on(changed, day)
+      == if rates.period_on(schedule, day) == was {
+        some(now)
+      } else {
+        rates.period_on(schedule, day)
+      }
+  } by {
+    rates.a_swap_reaches_its_own_days(schedule, changed, was, now, day)
+  }
+
+  changed
+}
+
 fn check_correction(schedule: Schedule, today: Date, logged: [Kind], was: Period, now: Period) {
   claim succeeds
     == (rates.period_on(schedule, today) == was
@@ -117,7 +176,17 @@ fn check_correction(schedule: Schedule, today: Date, logged: [Kind], was: Period
 // No entry is for a day that hasn't come, so from its first day, these are the kinds in today's
 // period.
 fn kinds_logged_since(db: State, staff: Staff, day: Date) -> List<Kind> {
-  entries = access.entries(db, User.of_staff(staff))
+  claim if succeeds {
+    every row in db.entries.entries() {
+      logged = state.inside(row.1).contribution
+      if logged.last_day() >= day { result.has(logged.kind) }
+    }
+  }
+
+  // Only a founder sees every entry.
+  user = User.of_staff(staff)
+  access.check_is_founder(user)
+  entries = access.entries(db, user)
   Kind.all.filter(kind => entries.any(((_, saved)) => {
     saved.contribution.kind == kind and saved.contribution.last_day() >= day
   }))
@@ -128,7 +197,27 @@ fn starting_on(db: State, day: Date) -> Period {
     else fail calls.not_found("That period has been moved or removed.")
 }
 
+spec fn is_swap(before: [Period], after: [Period], was: Period, now: Period) -> Bool {
+  rates.differ_only_by(before, after, was, now)
+    and after.has(now)
+    and not after.has(was)
+    and not before.has(now)
+}
+
+fn replaced(schedule: Schedule, was: Period, now: Period) -> Schedule {
+  proved require was != now
+  claim if succeeds { is_swap(schedule, result, was, now) }
+
+  with_period(schedule.filter(other => other != was), now)
+}
+
 fn with_period(others: [Period], period: Period) -> Schedule {
+  claim if succeeds {
+    rates.differ_only_by(others, result, none, period)
+      and result.has(period)
+      and not others.has(period)
+  }
+
   for other in others {
     if other.starts == period.starts {
       fail calls.invalid("{other.name} already starts on that day.", field: "starts")
@@ -149,6 +238,8 @@ fn check_worth_less(later: Period, earlier: Period) {
 }
 
 fn in_order(periods: [Period]) -> Schedule {
+  claim every period: Period { result.has(period) == periods.has(period) }
+
   Schedule.of(periods.sorted_by(period => period.starts))
     else panic("each period was compared with the rest as it was added")
 }

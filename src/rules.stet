@@ -46,7 +46,7 @@ pub State is saved_state.Stored {
 
     kept_worth = tx.keeps_rule(
       "no change of rates alters what a logged entry is worth",
-      schedule == before.schedule or before.entries.all().values().all(row => {
+      schedule == before.schedule or before.entries.all().to_list().all(((_, row)) => {
         harm.costs_the_same(opened(some(row)), before.schedule, schedule, today)
       }),
     )
@@ -269,13 +269,13 @@ pub State is saved_state.Stored {
     )
     proved require kept_name_lines
 
-    kept_role_lines = tx.keeps_rule(
+    // This is only checked, since a proof doesn't know that a change begins with no new roles.
+    tx.guard_rule(
       "a change of role adds its line",
       is_first_account or tx.members.new_roles().all(given => {
         adds_notice(before, after, act => notice_rules.covers_role(act, given.id, given.role))
       }),
     )
-    proved require kept_role_lines
 
     kept_notices = tx.keeps_rule(
       "the activity is never rewritten",
