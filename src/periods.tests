@@ -292,3 +292,15 @@ test "a rate has no room at its limit, or where its period would equal the last"
   expect has_room(with_rates(seed(), 100, 3.98, 2).rates, :spending, garage().rates)
   expect not has_room(with_rates(seed(), 100, 3.99, 2).rates, :spending, garage().rates)
 }
+
+test "a lead who is demoted on the rates screen loses just the buttons" with scenarios, test_tabs {
+  play(() => {
+    (Startup { ada, .. }, (di, di_id)) = (mistyped_startup(), invited("Di", :lead))
+    tab = di.open_tab("/rates")
+    expect tab.is_enabled("Correct Seed")
+    ada.send(Server.people.set_role(di_id, :founder))
+    expect becomes_true(15s, () => tab.count(css("main button")) == 0)
+    expect tab.count(css(".period")) == 2 and not tab.screen().contains("permission")
+    expect di.send(Server.periods.correctable()) fails e and e.kind is :forbidden
+  })
+}

@@ -34,7 +34,7 @@ pub view History(happenings: List<Happening>, names_entries: Bool = false) {
         if happening.by is some(name) {
           <Avatar name={name}/>
         } else {
-          <span class="avatar server"><Icon name={icons.server}/></span>
+          <span class="avatar"><Icon name={icons.server}/></span>
         }
         <div>
           by = happening.by else "The server"

@@ -5,3 +5,4 @@ li > :global(.row) { flex: 0 0 11.5rem; justify-content: end; margin-inline-star
 .about > a { font-weight: 600; color: inherit; text-decoration: none; overflow-wrap: anywhere }
 .about > a:hover { text-decoration: underline }
 .about > p { margin: .25rem 0 0; font-size: .875rem }
+.about > :global(.alert) { margin-top: .5rem }

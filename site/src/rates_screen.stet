@@ -43,7 +43,7 @@ view RatesScreen() at "/rates" in Shell {
     </ol>
     <p class="muted">
       if @context.has_entries {
-        "A period is fixed once it has begun, so new rates never change what's already been logged. A lead can only raise a rate in the current period, until something of that kind is logged in it."
+        "New rates never change what's already been logged. A lead can raise one of the current period's rates until something of that kind is logged in it. Otherwise a period is fixed once it has begun."
       } else {
         "Add any past periods now. Once something has been logged, every period that has begun is fixed."
       }
@@ -121,7 +121,7 @@ view CorrectButton(period: Period, context: Context) {
   if kinds.is_empty() {
     <Fixed/>
   } else {
-    <button aria-label="Correct {period.name}" on.click={@is_correcting = true}>"Correct"</button>
+    <button aria-label="Correct {period.name}" on.click={@is_correcting = true}><Icon name={icons.pencil}/>"Correct"</button>
   }
 
   // This stays open if an entry takes the last rate meanwhile, so that saving says why it can't.
