@@ -1,5 +1,5 @@
 // The rules about saved data. They run after every change, whichever mutation made it, and if one
-// is broken, nothing is saved. `stet prove` shows that no mutation breaks one of those in `rules`.
+// is broken, nothing is saved. `stet prove` shows that no mutation breaks a `keeps_rule`.
 part of state
 
 pub State is saved_state.Stored {

@@ -121,7 +121,9 @@ view CorrectButton(period: Period, context: Context) {
   if kinds.is_empty() {
     <Fixed/>
   } else {
-    <button aria-label="Correct {period.name}" on.click={@is_correcting = true}><Icon name={icons.pencil}/>"Correct"</button>
+    <button aria-label="Correct {period.name}" on.click={@is_correcting = true}>
+      <Icon name={icons.pencil}/>"Correct"
+    </button>
   }
 
   // This stays open if an entry takes the last rate meanwhile, so that saving says why it can't.
