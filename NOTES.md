@@ -7,8 +7,8 @@ None.
 
 ### Who may see and do what
 - Nobody joins without an invitation from the lead founder, and a visitor sees nothing.
-- An **observer**, such as an adviser or a former founder, sees the split, the rates and who is on the team. They see no entries but their own, and all that they can do to one is settle a repayment that's waiting.
-- A **founder** also sees every entry, logs their own, vouches for or questions the others', and records repayments.
+- An **observer**, such as an adviser or a former founder, sees the split, the rates and who is on the team. They see no entries, amounts owed or payouts but their own, and all that they can do is settle a repayment or a payout that's waiting.
+- A **founder** also sees every entry and payout, logs their own entries, vouches for or questions the others', records repayments, and previews and records payouts.
 - The **lead founder** is a founder who also sets the rates and the company's details, invites people and gives out roles. Only a lead sees email addresses.
 
 ### Entries
@@ -30,6 +30,12 @@ None.
 - A confirmed repayment is never changed or removed, and nor is the entry that it repays.
 - A preview changes nothing.
 
+### Payouts
+- A **payout** is one repayment spread over one person's entries of one kind. Each of its parts is a repayment of its entry, dated the day paid, under all the rules above.
+- A payout's parts add up to exactly its total, and they're all waiting, all confirmed or all dropped. Whoever could confirm or drop a single repayment does so for the whole payout, and nobody can for one part.
+- What's recorded is what was previewed. If one of its entries has changed since, or the parts would now differ, nothing is saved. No other change gets in the way.
+- Confirming a payout removes exactly the points that its preview showed, and only from the person paid.
+
 ### Rates
 - No change of rates alters what a logged entry is worth.
 - No rate is higher than in an earlier period, and each period has at least one that's lower.
@@ -39,7 +45,8 @@ None.
 
 ### The activity
 - Only founders see the activity, and no line of it is ever rewritten.
-- Each change to an entry adds a line, which says who did what, and when.
+- Each change to an entry adds a line to its history, which says who did what, and when. The activity has those lines, apart from the ones for a payout's parts.
+- Recording, confirming and dropping a payout each add one line, with who did it, the person paid, the kind, the total and the number of entries.
 - None of these is saved without its line, which also has the old and new values:
   - an invitation or its withdrawal, a change of role, and disabling or enabling someone;
   - a change of anyone's name;
@@ -59,6 +66,12 @@ None.
 - Founders who have an entry are listed and colored in the order that they joined. There are eight colors, so a ninth founder has the first one's.
 - The chart counts an entry from its last day, whenever it was vouched for, and a repayment from the day that it was paid. A repayment can't be dated before that last day, or after today.
 - Work is repaid in hours, and an entry has one repayment waiting at a time. While one is, the entry can't change.
+- What's owed is in hours or money, for each person who has an entry and each kind. It leaves out unvouched entries, and what's left includes what's waiting to be confirmed, singly or in a payout.
+- A payout draws on the person's vouched entries of its kind that have something left. Oldest first, the default, takes them by last day, and on a tie in the order logged. Newest first is the exact reverse. Each is repaid all that it has left before the next is touched.
+- A payout passes over an entry that has a repayment waiting, or whose last day is after the day paid. Its preview counts all of those, even ones that the total wouldn't have reached, and one with both reasons counts once, as waiting.
+- A payout's total is an amount, and it's paid today or earlier. A total that its entries can't take is refused, with the most that they can.
+- A payout is one item in the inbox. Its note is on its own screen, which each of its entries links to.
+- Waiting and confirmed payouts are listed, last recorded first. A dropped one has no screen, and its lines stay in the activity, in the currency that it was recorded in.
 - An unvouched entry has one open question at a time. An answer, an edit or a vouch closes it, and it doesn't stop another founder from vouching.
 - A receipt is one PDF, or one PNG, JPEG, GIF or WebP picture, of up to 10 MB. If its name doesn't end as that type's do, the right ending is added when it's downloaded.
 - A confirmed repayment that was a mistake is put right by logging that amount again, with the first entry's dates.
