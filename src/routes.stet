@@ -8,6 +8,7 @@ import ./entries
 import ./history
 import ./inbox
 import ./ledger
+import ./owed
 import ./ownership
 import ./people
 import ./periods
@@ -32,6 +33,7 @@ pub fn add(edit router: backend.Router) {
   history.add_routes(edit router)
   inbox.add_routes(edit router)
   ledger.add_routes(edit router)
+  owed.add_routes(edit router)
   ownership.add_routes(edit router)
   people.add_routes(edit router)
   periods.add_routes(edit router)

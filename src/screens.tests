@@ -84,6 +84,7 @@ test "every screen fits a phone" with scenarios, test_tabs {
       "entries",
       "entries/{halo.diodes}",
       "log",
+      "payouts",
       "activity",
       "rates",
       "team",

@@ -10,6 +10,7 @@ import ./history_views
 import ./inbox_screen
 import ./ledger_screen
 import ./overview_screen
+import ./owed_screen
 import ./rates_screen
 import ./reset_screens
 import ./sign_in { Welcome }

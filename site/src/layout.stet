@@ -49,6 +49,9 @@ pub view Shell(children: view()) in Layout {
         <a href="/entries" aria-current={current("entries")}>
           <Icon name={icons.book_open}/>"Ledger"
         </a>
+        <a href="/payouts" aria-current={current("payouts")}>
+          <Icon name={icons.hand_coins}/>"Payouts"
+        </a>
         if @context.my_role is not :observer {
           <a href="/activity" aria-current={current("activity")}>
             <Icon name={icons.history}/>"Activity"

@@ -1,0 +1,68 @@
+// What each person is owed.
+import extra/data_table
+import ../../share/company { Currency }
+import ../../src/owed { Balance }
+import ../../src/workspace { Context }
+import ./layout { Shell }
+import ./wording
+
+view OwedScreen() at "/payouts" in Shell {
+  live context = await Server.workspace.context()
+  live balances = await Server.owed.balances()
+
+  <title>"Payouts"</title>
+  <header>
+    <hgroup>
+      <h1>"What's owed"</h1>
+      <p>"The hours and money that have been vouched for, and how much has been paid back."</p>
+    </hgroup>
+  </header>
+  <Balances balances={@balances} context={@context}/>
+}
+
+view Balances(balances: List<Balance>, context: Context) {
+  live table = data_table.table(
+    balances,
+    balance => "{balance.founder_id} {balance.kind.name}",
+    columns(),
+    is_paged: false,
+  )
+
+  <data_table.Table
+    table={@table}
+    label="What's owed"
+    class="owed"
+    empty={
+      if context.my_role is :observer {
+        "You have no entries, so nothing is owed to you."
+      } else {
+        "Nothing has been logged yet."
+      }
+    }
+  >
+    view cell(balance, field) { {cell_text(balance, field, context.company.currency)} }
+  </data_table.Table>
+}
+
+// Hours and money can't be put in one order, so the amounts don't sort.
+fn columns() -> List<data_table.Column> {
+  [
+    data_table.column("founder", "Person", cell_class: "wrap"),
+    data_table.column("kind", "Kind"),
+    data_table.column("vouched", "Vouched for", sortable: false, numeric: true),
+    data_table.column("repaid", "Repaid", sortable: false, numeric: true),
+    data_table.column("left", "Left", sortable: false, numeric: true),
+    data_table.column("waiting", "Of that, waiting", sortable: false, numeric: true),
+  ]
+}
+
+fn cell_text(balance: Balance, field: Str, currency: Currency) -> Text {
+  match field {
+    "founder" => balance.founder
+    "kind" => wording.kind(balance.kind)
+    "vouched" => wording.amount(balance.kind, balance.vouched, currency)
+    "repaid" => wording.amount(balance.kind, balance.repaid, currency)
+    "left" => wording.amount(balance.kind, balance.left, currency)
+    else => wording.amount(balance.kind, balance.waiting, currency)
+  }
+}

@@ -1,0 +1,93 @@
+import calls { Edit }
+import test_tabs { css }
+import server/scenarios { TestClient, wait }
+import ../share/contribution { Contribution }
+import ../share/rates { Period, Rates, date }
+import ./account { signed_in }
+import ./entries { put_in }
+import ./main { play }
+import ./people { invited }
+import ./repayments { confirm_payment, record_payment }
+import ./vouching { vouched }
+import ./periods
+
+// The texts are ids.
+pub data Grant {
+  ada: TestClient,
+  bo: TestClient,
+  cy: TestClient,
+  olga: TestClient,
+  bo_id: Text,
+  boards: Text,
+  diodes: Text,
+  lenses: Text,
+  motor: Text,
+}
+
+// Ada and Bo have 5,000 points each. An hour ago, Cy vouched for everything but Motor.
+pub fn before_the_grant() -> Grant {
+  ada = signed_in("ada")
+  _ = ada.send(Server.account.rename(Edit.of("Lead founder", "Ada")))
+  for (name, starts, rates) in [
+    ("Garage", "2026-03-01", Rates { hours: 100, spending: 4, equipment: 2 }),
+    ("Seed", "2027-01-01", Rates { hours: 50, spending: 2, equipment: 1 }),
+  ] {
+    ada.send(Server.periods.add(Period { name, starts: date(starts), rates }))
+  }
+
+  ((bo, bo_id), cy, olga) = (invited("Bo"), invited("Cy").0, invited("Olga", :observer).0)
+  week = Contribution { ..put_in(:hours, 50, "2026-04-06"), until: date("2026-04-10") }
+  _ = vouched(ada, cy, week)
+  boards = vouched(bo, cy, put_in(:spending, 300, "2026-09-10", "Boards"))
+  diodes = vouched(bo, cy, put_in(:spending, 500, "2026-05-04", "Diodes"))
+  lenses = vouched(bo, cy, put_in(:spending, 100, "2026-09-10", "Lenses"))
+  _ = vouched(bo, cy, put_in(:spending, 200, "2027-02-10", "Cables"))
+  motor = bo.send(Server.entries.log(put_in(:spending, 70, "2026-04-01", "Motor")))
+  _ = vouched(bo, cy, put_in(:hours, 20, "2027-01-15", "Firmware"))
+  wait(1h)
+  Grant { ada, bo, cy, olga, bo_id, boards, diodes, lenses, motor }
+}
+
+// The table's rows, each with its cells joined.
+fn rows(reader: TestClient) -> List<Text> {
+  cells = reader.open_tab("/payouts").texts(css(".owed tbody td"))
+  cells.chunks(6).map(row => row.join(" | "))
+}
+
+test "what's owed is in hours or money, and leaves out what isn't vouched for"
+    with scenarios, test_tabs {
+  play(() => {
+    Grant { ada, bo, cy, boards, diodes, .. } = before_the_grant()
+    expect rows(cy)[3..5] == [
+      "Bo | Time | 20 h | 0 h | 20 h | 0 h",
+      "Bo | Spending | $1,100.00 | $0.00 | $1,100.00 | $0.00",
+    ]
+
+    record_payment(ada, diodes, 120)
+    confirm_payment(bo, diodes)
+    record_payment(ada, boards, 45.5)
+    _ = cy.send(Server.entries.log(put_in(:equipment, 9, "2027-02-01")))
+    expect rows(ada) == [
+      "Ada | Time | 50 h | 0 h | 50 h | 0 h",
+      "Ada | Spending | $0.00 | $0.00 | $0.00 | $0.00",
+      "Ada | Equipment | $0.00 | $0.00 | $0.00 | $0.00",
+      "Bo | Time | 20 h | 0 h | 20 h | 0 h",
+      "Bo | Spending | $1,100.00 | $120.00 | $980.00 | $45.50",
+      "Bo | Equipment | $0.00 | $0.00 | $0.00 | $0.00",
+      "Cy | Time | 0 h | 0 h | 0 h | 0 h",
+      "Cy | Spending | $0.00 | $0.00 | $0.00 | $0.00",
+      "Cy | Equipment | $0.00 | $0.00 | $0.00 | $0.00",
+    ]
+  })
+}
+
+test "an observer sees only what they're owed" with scenarios, test_tabs {
+  play(() => {
+    Grant { ada, bo, olga, bo_id, .. } = before_the_grant()
+    ada.send(Server.people.set_role(bo_id, :observer))
+    expect bo.send(Server.owed.balances()).map(it => (it.founder, it.left))
+      == [("Bo", 20), ("Bo", 1_100), ("Bo", 0)]
+    expect olga.send(Server.owed.balances()).is_empty()
+    expect olga.open_tab("/payouts").is_visible("You have no entries, so nothing is owed to you.")
+  })
+}
