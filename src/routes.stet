@@ -10,6 +10,7 @@ import ./inbox
 import ./ledger
 import ./owed
 import ./ownership
+import ./payouts
 import ./people
 import ./periods
 import ./receipts
@@ -35,6 +36,7 @@ pub fn add(edit router: backend.Router) {
   ledger.add_routes(edit router)
   owed.add_routes(edit router)
   ownership.add_routes(edit router)
+  payouts.add_routes(edit router)
   people.add_routes(edit router)
   periods.add_routes(edit router)
   receipts.add_routes(edit router)
