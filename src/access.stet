@@ -5,6 +5,7 @@ import server/backend { User }
 import server/backend_uploads { SavedFile }
 import server/private_rows { Private }
 import ./entry { Entry, Tally, time_to_take_back, Version }
+import ./payout { Payout }
 import ./state { State }
 import ./roles
 
@@ -70,6 +71,7 @@ spec fn may(user: User, now: Moment, saved: Entry, action: Action) -> Bool {
   (is_own, is_vouched) = (saved.founder_id == user.id, saved.vouch is not none)
   is_locked = saved.proposal is not none or not saved.repayments.is_empty()
   is_second_person = saved.proposal is some(waiting)
+    and waiting.payout_id is none
     and waiting.by != user.id
     and (is_own or (is_founder and waiting.by == saved.founder_id))
   match action {
@@ -85,7 +87,8 @@ spec fn may(user: User, now: Moment, saved: Entry, action: Action) -> Bool {
       and now - vouch.at < 24h
     :record_repayment => is_founder and is_vouched and saved.proposal is none and saved.left() > 0
     :confirm_repayment => is_second_person
-    :drop_repayment => is_second_person or saved.proposal?.by == user.id
+    :drop_repayment =>
+      is_second_person or (saved.proposal?.by == user.id and saved.proposal?.payout_id is none)
   }
 }
 
@@ -127,7 +130,16 @@ fn take_back_refusal(user: User, now: Moment, saved: Entry) -> Str? {
 
 fn proposal_refusal(user: User, saved: Entry, action: Action) -> Str? {
   proposal = saved.proposal else return "No repayment is waiting."
-  if proposal.by == user.id {
+  if proposal.payout_id is not none {
+    return "This is part of a payout, which is confirmed or dropped as a whole."
+  }
+
+  settling_refusal(user, saved.founder_id, proposal.by, action)
+}
+
+// Who may confirm or drop is the same for a repayment and for a payout.
+fn settling_refusal(user: User, paid_id: Str, recorded_by: Str, action: Action) -> Str? {
+  if recorded_by == user.id {
     return if action is :drop_repayment {
       none
     } else {
@@ -135,8 +147,8 @@ fn proposal_refusal(user: User, saved: Entry, action: Action) -> Str? {
     }
   }
 
-  if saved.founder_id == user.id { return none }
-  if proposal.by != saved.founder_id { return "Only whoever was paid can answer this." }
+  if paid_id == user.id { return none }
+  if recorded_by != paid_id { return "Only whoever was paid can answer this." }
   if roles.is_founder(user.role) { none } else { only_founders }
 }
 
@@ -174,6 +186,27 @@ pub fn seen_entry(
 
   saved = entry_to(db, user, now, seen.value.id, action)
   seen.check_unchanged(Version { id: seen.value.id, revision: saved.revision })
+  saved
+}
+
+// ## Payouts
+
+pub fn payout(db: State, user: User, id: Str) -> Payout {
+  if db.payouts.get(id) is some(stored) and read(user, stored) is some(found) { return found }
+  fail calls.not_found("There's no such payout. It may have been dropped.")
+}
+
+// Returns why `user` may not confirm or drop this payout, or none if they may.
+pub fn payout_refusal(user: User, saved: Payout, action: Action) -> Str? {
+  require action is :confirm_repayment | :drop_repayment
+
+  if saved.confirmed_by is not none { return "This payout has already been confirmed." }
+  settling_refusal(user, saved.terms.founder_id, saved.recorded_by, action)
+}
+
+pub fn payout_to(db: State, user: User, id: Str, action: Action) -> Payout {
+  saved = payout(db, user, id)
+  if payout_refusal(user, saved, action) is some(reason) { fail calls.forbidden(reason) }
   saved
 }
 

@@ -15,9 +15,15 @@ pub const time_to_take_back = 24h
 pub data Question { by: Text, text: Remark }
 
 // A repayment that one person has recorded. It removes no points until another confirms it.
-pub data Proposal { payment: Payment, by: Text }
+// `payout_id` is there if it's part of a payout.
+pub data Proposal { payment: Payment, by: Text, payout_id: Text? = none }
 
-pub data Repayment { payment: Payment, recorded_by: Text, confirmed_by: Text }
+pub data Repayment {
+  payment: Payment,
+  recorded_by: Text,
+  confirmed_by: Text,
+  payout_id: Text? = none,
+}
 
 // `rate` is that of the contribution's own period. `revision` goes up with every change, so that a
 // decision from a screen that's out of date can be refused.
@@ -108,9 +114,9 @@ pub fn Entry.confirmed_by(self, user_id: Str) -> Entry {
   claim preview.of(paid, @contribution.amount, @left(), @rate)?.removed.units
     == harm.points_in(self) - harm.points_in(result)
 
-  Proposal { payment, by } = @proposal else never
-  repayments = @repayments + [Repayment { payment, recorded_by: by, confirmed_by: user_id }]
-  Entry { ..self, repayments, proposal: none }
+  Proposal { payment, by, payout_id } = @proposal else never
+  confirmed = Repayment { payment, recorded_by: by, confirmed_by: user_id, payout_id }
+  Entry { ..self, repayments: @repayments + [confirmed], proposal: none }
 }
 
 // The part of an entry that goes into the split. It doesn't say what the entry was for.

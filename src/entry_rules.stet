@@ -114,6 +114,7 @@ pub fn repayment_is_agreed(was: Entry?, now: Entry?, actor: Actor) -> Bool {
     payment: proposal.payment,
     recorded_by: proposal.by,
     confirmed_by: actor.id,
+    payout_id: proposal.payout_id,
   }
 
   second.repayments == first.repayments + [confirmed]

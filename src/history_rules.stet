@@ -1,7 +1,7 @@
 // What the rules ask of a line that's added to an entry's history.
 import ./entry { Entry, Proposal, Question, Repayment, Vouch }
 import ./entry_rules { Actor }
-import ./event { Deed, Event }
+import ./event { Event }
 
 // What one change did to an entry. `was` is none if it was added, and `now` if it was deleted.
 pub data Change { was: Entry?, now: Entry?, had_receipt: Bool, has_receipt: Bool }
@@ -12,11 +12,13 @@ pub fn is_signed_by(line: Event, actor: Actor) -> Bool {
 
 // The line names what was done, and nothing else was done under its name.
 pub fn tells_of(line: Event, change: Change, actor: Actor) -> Bool {
+  is_about_repayment = line.deed is :recorded(_) | :confirmed(_) | :dropped(_)
+  if line.payout_id is not none and not is_about_repayment { return false }
   first =
     change.was else return line.deed is :logged and change.now?.contribution == line.contribution
   second = change.now else return line.deed is :deleted and first.contribution == line.contribution
   second.contribution == line.contribution
-    and is_edit(line.deed, first, second, actor)
+    and is_edit(line, first, second, actor)
     and match line.deed {
       :attached => change.has_receipt
       :detached => change.had_receipt and not change.has_receipt
@@ -24,8 +26,9 @@ pub fn tells_of(line: Event, change: Change, actor: Actor) -> Bool {
     }
 }
 
-// Whether doing just this deed to `first` gives `second`.
-fn is_edit(deed: Deed, first: Entry, second: Entry, actor: Actor) -> Bool {
+// Whether doing just this line's deed to `first` gives `second`.
+fn is_edit(line: Event, first: Entry, second: Entry, actor: Actor) -> Bool {
+  Event { deed, payout_id, .. } = line
   var (vouch, question, proposal) = (first.vouch, first.question, first.proposal)
   var repayments = first.repayments
   match deed {
@@ -42,12 +45,12 @@ fn is_edit(deed: Deed, first: Entry, second: Entry, actor: Actor) -> Bool {
       if vouch?.by != actor.id { return false }
       vouch = none
     }
-    :recorded(payment) => proposal = Proposal { payment, by: actor.id }
+    :recorded(payment) => proposal = Proposal { payment, by: actor.id, payout_id }
     :confirmed(payment) | :dropped(payment) => {
       waiting = first.proposal else return false
-      if waiting.payment != payment { return false }
+      if waiting.payment != payment or waiting.payout_id != payout_id { return false }
       if deed is :confirmed(_) {
-        repayments.push(Repayment { payment, recorded_by: waiting.by, confirmed_by: actor.id })
+        repayments.push(Repayment { payment, recorded_by: waiting.by, confirmed_by: actor.id, payout_id })
       }
 
       proposal = none

@@ -1,14 +1,16 @@
 // Paying someone back for many entries at once.
-import calls
+import calls { Seen }
 import fields
 import time { Date }
-import server/backend { Now, User }
+import server/backend { Now, Tx, User }
+import server/private_rows { Private }
 import ../share/company { Currency }
 import ../share/contribution { Amount, Points }
 import ../share/rates { Hundredths, Kind }
 import ./access
 import ./entry { Entry }
-import ./payout { Part, Plan, Terms }
+import ./event { Deed }
+import ./payout { Part, Payout, Plan, Terms }
 import ./spreading
 import ./state { State }
 
@@ -48,6 +50,51 @@ export query preview(user: User, db: State, now: Now, terms: Terms) -> Preview {
     waiting: entries.count(((_, saved)) => spreading.use_of(saved, terms) is :waiting),
     too_recent: entries.count(((_, saved)) => spreading.use_of(saved, terms) is :too_recent),
   }
+}
+
+export mutation record(user: User, edit db: State, edit tx: Tx, seen: Seen<Plan>) -> Text {
+  access.check_is_founder(user)
+  (terms, entries) = (seen.value.terms, access.entries(db, user))
+  check_fits(entries, terms, db.today(tx.now), db.company.currency)
+  parts = spreading.parts_of(entries, terms)
+  seen.check_unchanged(
+    Plan { terms, parts },
+    message: "The entries have changed since that preview, so nothing was saved. Check the new one.",
+  )
+
+  (id, recorded) = (tx.new_id(), Payout { terms, parts, recorded_by: user.id })
+  for part in recorded.parts {
+    saved = access.entry_to(db, user, tx.now, part.entry.id, :record_repayment)
+    proposal = recorded.proposal_for(id, part)
+    deed = Deed.recorded(proposal.payment)
+    db.save_entry(edit tx, part.entry.id, Entry { ..saved, proposal }, deed, payout_id: id)
+  }
+
+  db.payouts.insert(id, Private(terms.founder_id, recorded))
+  id
+}
+
+// A payout can't change while it waits, so its id is enough to say what's being decided.
+export mutation confirm(user: User, edit db: State, edit tx: Tx, id: Text) {
+  waiting = access.payout_to(db, user, id, :confirm_repayment)
+  for part in waiting.parts {
+    confirmed = access.entry(db, user, part.entry.id).confirmed_by(user.id)
+    deed = Deed.confirmed(waiting.proposal_for(id, part).payment)
+    db.save_entry(edit tx, part.entry.id, confirmed, deed, payout_id: id)
+  }
+
+  db.payouts.put(id, Private(waiting.terms.founder_id, Payout { ..waiting, confirmed_by: user.id }))
+}
+
+export mutation drop(user: User, edit db: State, edit tx: Tx, id: Text) {
+  waiting = access.payout_to(db, user, id, :drop_repayment)
+  for part in waiting.parts {
+    freed = Entry { ..access.entry(db, user, part.entry.id), proposal: none }
+    deed = Deed.dropped(waiting.proposal_for(id, part).payment)
+    db.save_entry(edit tx, part.entry.id, freed, deed, payout_id: id)
+  }
+
+  db.payouts.remove(id)
 }
 
 fn check_fits(entries: [(Text, Entry)], terms: Terms, today: Date, currency: Currency) {

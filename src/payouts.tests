@@ -1,13 +1,17 @@
-import server/scenarios { TestClient }
+import tasks
+import extra/data_table { Query }
+import server/scenarios { TestClient, kill, start }
 import ../share/contribution { Contribution }
 import ../share/rates { date }
-import ./entries { put_in }
+import ./entries { change_amount, details, put_in, seen }
 import ./main { play }
 import ./owed { Grant, before_the_grant }
+import ./periods { bos_points }
 import ./repayments { confirm_payment, record_payment }
 import ./vouching { vouched }
 import ./history
-import ./owed
+import ./ledger
+import ./ownership
 
 // A payout to Bo for spending, oldest first.
 pub fn to_bo(grant: Grant, total: Amount, day: Str = "2027-02-20") -> Terms {
@@ -16,6 +20,19 @@ pub fn to_bo(grant: Grant, total: Amount, day: Str = "2027-02-20") -> Terms {
 
 pub fn previewed(founder: TestClient, terms: Terms) -> Preview {
   founder.send(Server.payouts.preview(terms))
+}
+
+// Returns the payout's id.
+pub fn record_payout(founder: TestClient, terms: Terms) -> Text {
+  founder.send(Server.payouts.record(Seen.of(previewed(founder, terms).plan)))
+}
+
+// How much of Bo's spending is repaid, left and waiting.
+fn bos_spending(reader: TestClient) -> (Hundredths, Hundredths, Hundredths) {
+  found = reader.send(Server.owed.balances())
+      .first_where(it => it.founder == "Bo" and it.kind is :spending)
+    else panic("Bo has entries")
+  (found.repaid, found.left, found.waiting)
 }
 
 fn written(parts: [PartDetails]) -> Text {
@@ -92,5 +109,154 @@ test "a run of days is placed by its last, and only what's left of an entry is d
     record_payment(grant.ada, grant.lenses, 1)
     early = previewed(grant.ada, to_bo(grant, 0.01, "2026-09-08"))
     expect (early.waiting, early.too_recent) == (1, 2)
+  })
+}
+
+test "a payout waits for the person paid, and then each part is a repayment" with scenarios {
+  play(() => {
+    grant = before_the_grant()
+    Grant { ada, bo, cy, lenses, .. } = grant
+    id = record_payout(ada, to_bo(grant, 850))
+    expect bos_points(ada) == 5_000 and bos_spending(ada) == (0, 1_100, 850)
+    expect ada.send(Server.payouts.confirm(id)) fails e and e.kind is :forbidden
+    expect cy.send(Server.payouts.confirm(id)) fails e and e.kind is :forbidden
+    expect cy.send(Server.payouts.drop(id)) fails e and e.kind is :forbidden
+
+    bo.send(Server.payouts.confirm(id))
+    expect bos_points(ada) == 1_600 and bos_spending(ada) == (850, 250, 0)
+    snapshots = ada.send(Server.ownership.timeline()).snapshots
+    expect snapshots.last_where(it => it.day <= date("2027-02-19"))?.points == [5_000, 5_000]
+    expect snapshots.last_where(it => it.day <= date("2027-02-20"))?.points == [5_000, 1_600]
+    expect ada.send(Server.ledger.spreadsheet(Query { search: "lenses" }))
+      .contains(",50.00,200.0000")
+
+    for settling in [Server.payouts.confirm(id), Server.payouts.drop(id)] {
+      expect bo.send(settling) fails e and e.message == "This payout has already been confirmed."
+    }
+
+    expect change_amount(bo, lenses, 900) fails e and e.kind is :forbidden
+    record_payment(ada, lenses, 50)
+    confirm_payment(bo, lenses)
+    expect bos_points(ada) == 1_400
+  })
+}
+
+test "a waiting payout holds its entries, and dropping it frees them all" with scenarios {
+  play(() => {
+    grant = before_the_grant()
+    Grant { ada, bo, cy, boards, diodes, lenses, .. } = grant
+    id = record_payout(ada, to_bo(grant, 850))
+    expect confirm_payment(bo, diodes) fails e and e.message.starts_with("This is part of a payout")
+    for side in [ada, bo] {
+      expect side.send(Server.repayments.drop(seen(bo, diodes))) fails e and e.kind is :forbidden
+    }
+
+    expect change_amount(bo, boards, 301) fails e and e.kind is :forbidden
+    expect bo.send(Server.entries.delete(seen(bo, boards))) fails e and e.kind is :forbidden
+    expect cy.send(Server.vouching.take_back(seen(cy, boards))) fails e and e.kind is :forbidden
+    expect record_payment(cy, lenses, 10) fails e and e.kind is :forbidden
+
+    kill()
+    start([])
+    bo.send(Server.payouts.drop(id))
+    expect bos_points(ada) == 5_000 and bos_spending(ada) == (0, 1_100, 0)
+    expect bo.send(Server.payouts.confirm(id)) fails e and e.kind is :not_found
+    change_amount(bo, boards, 301)
+  })
+}
+
+test "several payouts and a repayment wait at once, on different entries" with scenarios {
+  play(() => {
+    grant = before_the_grant()
+    Grant { ada, bo, cy, diodes, .. } = grant
+    record_payment(cy, diodes, 100)
+    shown = previewed(ada, to_bo(grant, 350))
+    expect written(shown.parts) == "Boards 300.00, Lenses 50.00" and shown.waiting == 1
+    first = record_payout(ada, to_bo(grant, 350))
+
+    expect previewed(ada, to_bo(grant, 200.01)) fails e and e.message == too_much("$200.00")
+    expect written(previewed(ada, to_bo(grant, 200)).parts) == "Cables 200.00"
+    _ = record_payout(ada, to_bo(grant, 200))
+    expect bos_spending(ada) == (0, 1_100, 650)
+
+    bo.send(Server.payouts.confirm(first))
+    expect bos_points(ada) == 3_600 and bos_spending(ada) == (350, 750, 300)
+  })
+}
+
+test "what's recorded is what was previewed" with scenarios {
+  play(() => {
+    grant = before_the_grant()
+    Grant { ada, cy, lenses, motor, .. } = grant
+    var plan = previewed(ada, to_bo(grant, 850)).plan
+    match each("new parts", "same parts", "forged") {
+      "new parts" => cy.send(Server.vouching.vouch(seen(cy, motor)))
+      "same parts" => {
+        record_payment(cy, lenses, 1)
+        cy.send(Server.repayments.drop(seen(cy, lenses)))
+      }
+      else => plan.parts[0].points = 1
+    }
+
+    activity = ada.send(Server.history.recent(none))
+    expect ada.send(Server.payouts.record(Seen.of(plan))) fails e and e.code == "changed_elsewhere"
+    expect ada.send(Server.history.recent(none)) == activity and bos_spending(ada).2 == 0
+  })
+}
+
+test "other changes don't get in the way, and of two who record at once, one does" with scenarios {
+  play(() => {
+    grant = before_the_grant()
+    Grant { ada, bo, cy, lenses, motor, .. } = grant
+    cy.send(Server.vouching.vouch(seen(cy, motor)))
+    founders = [copy ada, copy cy]
+    shown = founders.map(founder => previewed(founder, to_bo(grant, 850)))
+    expect written(shown[0].parts) == "Motor 70.00, Diodes 500.00, Boards 280.00"
+
+    _ = vouched(bo, cy, put_in(:spending, 900, "2027-02-11"))
+    record_payment(cy, lenses, 1)
+    simulate(only: [], () => {
+      replies = tasks.map_index(
+        2,
+        i => founders[i].post_call(Server.payouts.record(Seen.of(shown[i].plan))),
+      )
+      expect replies.count(it => it.status() == 200) == 1 and bos_spending(ada).2 == 851
+    })
+  })
+}
+
+test "a payout to oneself is confirmed or dropped by another founder, and never both"
+    with scenarios {
+  play(() => {
+    grant = before_the_grant()
+    Grant { ada, bo, cy, .. } = grant
+    hours = Terms { ..to_bo(grant, 8), kind: :hours }
+    expect written(previewed(bo, hours).parts) == "Firmware 8.00"
+    id = record_payout(bo, hours)
+    expect bo.send(Server.payouts.confirm(id)) fails e and e.kind is :forbidden
+
+    simulate(only: [], () => {
+      worked = tasks.map_index(2, i => if i == 0 {
+        cy.post_call(Server.payouts.confirm(id)).status() == 200
+      } else {
+        ada.post_call(Server.payouts.drop(id)).status() == 200
+      })
+
+      expect worked[0] != worked[1] and bos_points(ada) == if worked[0] { 4_600 } else { 5_000 }
+    })
+  })
+}
+
+test "a payout is saved whole and once, even if the server crashes or its disk fails"
+    with scenarios {
+  play(() => {
+    grant = before_the_grant()
+    recording = Server.payouts.record(Seen.of(previewed(grant.ada, to_bo(grant, 850)).plan))
+    same_call = grant.ada.with_header("idempotency-key", "k1")
+    _ = simulate(() => same_call.post_call(recording))
+    waiting = bos_spending(grant.ada).2
+    expect waiting == 0 or waiting == 850
+    grant.bo.send(Server.payouts.confirm(same_call.send(recording)))
+    expect bos_points(grant.ada) == 1_600 and bos_spending(grant.ada) == (850, 250, 0)
   })
 }

@@ -9,7 +9,8 @@ pub State is saved_state.Stored {
   staff_role = Role.lead.rank()
 
   fn rules(before: State, after: State, edit tx: saved_state.Tx) {
-    State { company: details, schedule, names, entries, receipts, history, notices } = after
+    State { company: details, schedule, names, entries, receipts, history, payouts: _, notices } =
+      after
     is_lead = roles.is_lead(tx.role)
 
     // ## The company and its rates

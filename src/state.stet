@@ -19,6 +19,7 @@ import ./history_rules
 import ./naming
 import ./notice { AccountAct, AccountStep, Act, Notice }
 import ./notice_rules
+import ./payout { Payout }
 import ./roles { Role }
 
 pub type UserName = Text
@@ -36,6 +37,9 @@ pub type State {
   // By the entry's id and the event's. Each row's owner is the entry's founder.
   pub history: store.Table<(Text, Text), Private<Event>, store.InMemory, HistoryIndexes> =
     store.Table(),
+
+  // By id, apart from any that were dropped. Each row's owner is the person paid.
+  pub payouts: store.Table<Text, Private<Payout>> = store.Table(),
 
   // The rest of the activity. Its ids sort among those of the history's events.
   pub notices: store.Table<Text, Notice> = store.Table(),
@@ -97,12 +101,19 @@ pub fn State.add_entry(edit self, edit tx: Tx, added: Entry) -> Text {
   id
 }
 
-pub fn State.save_entry(edit self, edit tx: Tx, id: Str, saved: Entry, deed: Deed) {
+pub fn State.save_entry(
+  edit self,
+  edit tx: Tx,
+  id: Str,
+  saved: Entry,
+  deed: Deed,
+  payout_id: Text? = none,
+) {
   claim @entry_at(id) == Entry { ..saved, revision: saved.revision + 1 }
   claim @entries.differs_only_at(old @entries, id)
 
   @entries.put(id, Private(saved.founder_id, Entry { ..saved, revision: saved.revision + 1 }))
-  @add_event(edit tx, id, saved, deed)
+  @add_event(edit tx, id, saved, deed, payout_id: payout_id)
 }
 
 pub fn State.delete_entry(edit self, edit tx: Tx, id: Str, deleted: Entry) {
@@ -111,13 +122,20 @@ pub fn State.delete_entry(edit self, edit tx: Tx, id: Str, deleted: Entry) {
   @add_event(edit tx, id, deleted, :deleted)
 }
 
-fn State.add_event(edit self, edit tx: Tx, id: Str, about: Entry, deed: Deed) {
+fn State.add_event(
+  edit self,
+  edit tx: Tx,
+  id: Str,
+  about: Entry,
+  deed: Deed,
+  payout_id: Text? = none,
+) {
   // The rules about a new line are proved from this, which saves a long search in each mutation.
   claim every key: (Text, Text) {
     identical(@history.row(key), (old @history).row(key))
       or (key.0 == id
         and opened(@history.row(key)) is some(line)
-        and (line.by, line.at, line.deed) == (tx.user_id, tx.now, deed)
+        and (line.by, line.at, line.deed, line.payout_id) == (tx.user_id, tx.now, deed, payout_id)
         and line.contribution == about.contribution
         and line.currency == @company.currency)
   }
@@ -128,6 +146,7 @@ fn State.add_event(edit self, edit tx: Tx, id: Str, about: Entry, deed: Deed) {
     deed,
     contribution: about.contribution,
     currency: @company.currency,
+    payout_id,
   }
 
   @history.insert((id, tx.new_id()), Private(about.founder_id, happened))
