@@ -38,3 +38,5 @@ pub fn Payout.proposal_for(self, id: Str, part: Part) -> Proposal {
   payment = Payment { amount: part.amount, day: @terms.day }
   Proposal { payment, by: @recorded_by, payout_id: id }
 }
+
+pub type PayoutStep = recorded | confirmed | dropped

@@ -9,7 +9,7 @@ pub State is saved_state.Stored {
   staff_role = Role.lead.rank()
 
   fn rules(before: State, after: State, edit tx: saved_state.Tx) {
-    State { company: details, schedule, names, entries, receipts, history, payouts: _, notices } =
+    State { company: details, schedule, names, entries, receipts, history, payouts, notices } =
       after
     is_lead = roles.is_lead(tx.role)
 
@@ -201,6 +201,57 @@ pub State is saved_state.Stored {
     )
     proved require kept_owners
 
+    // ## Payouts
+
+    kept_payout_steps = tx.keeps_rule(
+      "a payout is recorded, and then only confirmed or dropped",
+      payouts.all_changes(before.payouts, (_, was, now) => {
+        payout_rules.step_between(opened(was), opened(now), actor) is not none
+      }),
+    )
+    proved require kept_payout_steps
+
+    kept_whole = tx.keeps_rule(
+      "each of a payout's parts is recorded, confirmed or dropped with it",
+      each_payout(before, after, actor, (id, changed, step) => changed.parts.all(part => {
+        was = opened(before.entries.get(part.entry.id))
+        payout_rules.part_follows(step, id, changed, part, was, opened(entries.get(part.entry.id)))
+      })),
+    )
+    proved require kept_whole
+
+    kept_together = tx.keeps_rule(
+      "no part of a payout is recorded, confirmed or dropped alone",
+      each_entry(before, after, (was, now) => {
+        if was?.proposal == now?.proposal { return true }
+        if was?.proposal?.payout_id is some(id) and not stops_waiting(id, before, after) {
+          return false
+        }
+
+        stops_waiting(now?.proposal?.payout_id else return true, after, before)
+      }),
+    )
+    proved require kept_together
+
+    kept_total = tx.keeps_rule(
+      "a payout's parts add up to its total",
+      each_payout(before, after, actor, (_, changed, step) => {
+        total = i128(changed.terms.total.units)
+        entries.total_change(before.entries, waiting_on)
+          == if step is :recorded { total } else { -total }
+      }),
+    )
+    proved require kept_total
+
+    kept_payout_owners = tx.keeps_rule(
+      "a payout belongs to the person paid",
+      payouts.all_changes(
+        before.payouts,
+        (_, _, now) => opened(now)?.terms.founder_id == now?.owner,
+      ),
+    )
+    proved require kept_payout_owners
+
     // ## The history
 
     kept_recorded = tx.keeps_rule(
@@ -313,6 +364,16 @@ pub State is saved_state.Stored {
       ),
     )
     proved require kept_from_taking
+
+    kept_promise = tx.keeps_rule(
+      "a payout removes just the points that were previewed, once it's confirmed, from the person paid",
+      each_payout(before, after, actor, (_, changed, step) => {
+        promised = if step is :confirmed { changed.parts.sum(part => part.points.units) } else { 0 }
+        -entries.total_change(before.entries, points_in) == i128(promised)
+          and each_entry(before, after, (was, _) => was?.founder_id == changed.terms.founder_id)
+      }),
+    )
+    proved require kept_promise
   }
 
   // The split lists the people who have names, so anyone without one would drop out of it. This is
@@ -333,6 +394,34 @@ pub State is saved_state.Stored {
 inline fn each_entry(before: State, after: State, rule: fn(Entry?, Entry?) -> Bool) -> Bool {
   after.entries.all_changes(before.entries, (_, was, now) => rule(opened(was), opened(now)))
 }
+
+// Whether `rule` is true of each payout that was recorded, confirmed or dropped, with its id.
+inline fn each_payout(
+  before: State,
+  after: State,
+  actor: Actor,
+  rule: fn(Str, Payout, PayoutStep) -> Bool,
+) -> Bool {
+  after.payouts.all_changes(before.payouts, (id, was, now) => {
+    step = payout_rules.step_between(opened(was), opened(now), actor) else return false
+    rule(id, opened(now else was) else return false, step)
+  })
+}
+
+// Whether this payout is waiting in `first`, and not in `second`.
+fn stops_waiting(id: Str, first: State, second: State) -> Bool {
+  is_waiting(first, id) and not is_waiting(second, id)
+}
+
+// This is asked for each part, so it doesn't copy the payout.
+fn is_waiting(db: State, id: Str) -> Bool {
+  db.payouts.read(id, row => row.read(private_rows.read_as(row.owner))?.confirmed_by is none)
+    else false
+}
+
+fn waiting_on(row: Private<Entry>) -> Int { payout_rules.waiting_on(opened(some(row))) }
+
+fn points_in(row: Private<Entry>) -> Int { harm.points_in(opened(some(row))) }
 
 // Whether `rule` is true of each line that was added to the history, and its entry's id.
 inline fn each_new_line(before: State, after: State, rule: fn(Str, Event) -> Bool) -> Bool {

@@ -19,7 +19,8 @@ import ./history_rules
 import ./naming
 import ./notice { AccountAct, AccountStep, Act, Notice }
 import ./notice_rules
-import ./payout { Payout }
+import ./payout { Payout, PayoutStep }
+import ./payout_rules
 import ./roles { Role }
 
 pub type UserName = Text

@@ -16,7 +16,7 @@ table rank_of(user_id: Str) -> Int {
 pub fn this_morning() -> Moment { date("2027-03-01").start_of_day() + 9h }
 
 // Returns the name of the rule that stops `user_id` from making this edit, or "" if none does.
-fn broken_rule(before: State, user_id: Str, make_edit: fn(edit State)) -> Text {
+pub fn broken_rule(before: State, user_id: Str, make_edit: fn(edit State)) -> Text {
   var after = copy before, tx = saved_state.fake_tx(user_id, this_morning(), rank_of(user_id))
   make_edit(edit after)
   saved_state.run_rules(before, after, edit tx)
@@ -76,7 +76,7 @@ fn line_rule(user_id: Str, was: Entry?, now: Entry?, line: Event) -> Text {
   broken_rule(holding(was), user_id, db => force(edit db, now, line))
 }
 
-fn holding(entry: Entry?) -> State {
+pub fn holding(entry: Entry?) -> State {
   var db = State { schedule: [garage(), prototype()] }
   for id in ["bo", "olga"] { db.names.put(id, id) }
   if entry is not none { force(edit db, entry, line_for("bo", none, entry)) }
@@ -96,7 +96,7 @@ fn force(edit db: State, entry: Entry?, line: Event) {
 }
 
 // The line that an honest mutation would write.
-fn line_for(by: Str, was: Entry?, now: Entry?) -> Event {
+pub fn line_for(by: Str, was: Entry?, now: Entry?) -> Event {
   contribution = (now else was else bos_hours()).contribution
   Event { by, at: this_morning(), deed: deed_between(was, now), contribution, currency: :usd }
 }
@@ -402,6 +402,8 @@ test "a line of history says what was done" {
     for deed in deeds.filter(other => other != line.deed) {
       expect line_rule(by, was, now, Event { ..line, deed }) == rule
     }
+
+    expect line_rule(by, was, now, Event { ..line, payout_id: "p" }) == rule
 
     misquoted = Event { ..line, contribution: put_in(:hours, 2, "2026-10-01") }
     expect line_rule(by, was, now, misquoted) == rule

@@ -1,0 +1,132 @@
+// These break each rule about payouts on purpose, as state.tests does for the others.
+import server/private_rows { Private }
+import ../share/rates { date }
+import ./entry { Question, Version }
+import ./event { Event }
+import ./payout { Terms }
+import ./state { State, broken_rule, holding, line_for, this_morning, vouched_by }
+
+// Bo's two entries, "a" and "b", and the payout "p".
+data Books { a: Entry, b: Entry, payout: Payout? = none, owner: Text = "bo" }
+
+fn part_on(id: Str) -> Part {
+  Part { entry: Version { id, revision: 0 }, amount: 4, points: 400 }
+}
+
+fn eight_hours() -> Payout {
+  terms = Terms { founder_id: "bo", kind: :hours, total: 8, day: date("2027-03-01") }
+  Payout { terms, parts: [part_on("a"), part_on("b")], recorded_by: "ada" }
+}
+
+fn free() -> Books { Books { a: vouched_by("cy"), b: vouched_by("cy") } }
+
+fn waiting(payout: Payout = eight_hours()) -> Books {
+  held = Entry { ..vouched_by("cy"), proposal: payout.proposal_for("p", part_on("a")) }
+  Books { a: held, b: held, payout }
+}
+
+fn confirmed() -> Books {
+  paid = waiting().a.confirmed_by("bo")
+  Books { a: paid, b: paid, payout: Payout { ..eight_hours(), confirmed_by: "bo" } }
+}
+
+// Returns the rule that stops `user_id` from making this change with honest lines, or "".
+fn rule_between(user_id: Str, was: Books, now: Books) -> Text {
+  var before = holding(none)
+  for (id, saved) in [("a", was.a), ("b", was.b)] {
+    before.entries.put(id, Private(saved.founder_id, saved))
+  }
+
+  if was.payout is some(saved) { before.payouts.put("p", Private(was.owner, saved)) }
+  broken_rule(before, user_id, db => {
+    force(edit db, user_id, "a", was.a, now.a)
+    force(edit db, user_id, "b", was.b, now.b)
+    if now.payout is some(saved) {
+      db.payouts.put("p", Private(now.owner, saved))
+    } else {
+      db.payouts.remove("p")
+    }
+  })
+}
+
+fn force(edit db: State, by: Str, id: Str, was: Entry, now: Entry) {
+  if was == now { return }
+  payout_id = (now.proposal else was.proposal)?.payout_id
+  db.entries.put(id, Private(now.founder_id, Entry { ..now, revision: 1 }))
+  db.history.put((id, id), Private(now.founder_id, Event { ..line_for(by, was, now), payout_id }))
+}
+
+test "a payout is recorded, and then only confirmed or dropped" {
+  expect rule_between("ada", free(), waiting()) == ""
+  expect rule_between("bo", waiting(), confirmed()) == ""
+  expect rule_between(each("ada", "bo"), waiting(), free()) == ""
+
+  var reworded = eight_hours()
+  reworded.terms.note = "In cash"
+  for (by, was, now) in [
+    ("ada", free(), Books { ..waiting(), payout: Payout { ..eight_hours(), recorded_by: "cy" } }),
+    ("ada", free(), Books { ..waiting(), payout: confirmed().payout }),
+    ("ada", waiting(), waiting(reworded)),
+    ("bo", waiting(), Books { ..confirmed(), payout: Payout { ..reworded, confirmed_by: "bo" } }),
+    ("cy", waiting(), Books { ..waiting(), payout: confirmed().payout }),
+    ("bo", confirmed(), Books { ..confirmed(), payout: none }),
+  ] {
+    expect rule_between(by, was, now) == "a payout is recorded, and then only confirmed or dropped"
+  }
+}
+
+test "each of a payout's parts is recorded, confirmed or dropped with it" {
+  rule = "each of a payout's parts is recorded, confirmed or dropped with it"
+  expect rule_between("ada", free(), Books { ..waiting(), b: free().b }) == rule
+  expect rule_between("bo", waiting(), Books { ..confirmed(), b: each(waiting().b, free().b) })
+    == rule
+  expect rule_between("bo", waiting(), Books { ..free(), b: each(waiting().b, confirmed().b) })
+    == rule
+
+  var wrong = eight_hours()
+  match each(0..4) {
+    0 => wrong.terms.kind = :spending
+    1 => wrong.terms.founder_id = "olga"
+    2 => wrong.terms.day = date("2027-02-28")
+    else => wrong = Payout { ..wrong, parts: [part_on("a"), Part { ..part_on("b"), points: 399 }] }
+  }
+
+  expect rule_between("ada", free(), Books { ..waiting(), payout: wrong }) == rule
+}
+
+test "no part of a payout is recorded, confirmed or dropped alone" {
+  rule = "no part of a payout is recorded, confirmed or dropped alone"
+  expect rule_between("bo", waiting(), Books { ..waiting(), b: each(confirmed().b, free().b) })
+    == rule
+  expect rule_between("ada", free(), Books { ..free(), b: waiting().b }) == rule
+  expect rule_between("ada", Books { ..waiting(), b: free().b }, waiting()) == rule
+}
+
+test "a payout's parts add up to its total" {
+  twice = Payout { ..eight_hours(), parts: [part_on("a"), part_on("a")] }
+  expect rule_between("ada", free(), Books { ..waiting(twice), b: free().b })
+    == "a payout's parts add up to its total"
+}
+
+test "a payout belongs to the person paid" {
+  expect rule_between("ada", free(), Books { ..waiting(), owner: "olga" })
+    == "a payout belongs to the person paid"
+}
+
+test "a payout removes just the points that were previewed, and only from the person paid" {
+  rule = "a payout removes just the points that were previewed, once it's confirmed, from the person paid"
+  single = Payout {
+    terms: Terms { ..eight_hours().terms, total: 4 },
+    parts: [part_on("a")],
+    recorded_by: "cy",
+  }
+
+  recorded = Books { ..waiting(single), b: free().b }
+  expect rule_between("cy", free(), recorded) == ""
+  expect rule_between("cy", free(), Books { ..recorded, b: Entry { ..free().b, vouch: none } })
+    == rule
+
+  olgas = Entry { ..free().b, founder_id: "olga", vouch: none }
+  asked = Entry { ..olgas, question: Question { by: "cy", text: "Why?" } }
+  expect rule_between("cy", Books { ..free(), b: olgas }, Books { ..recorded, b: asked }) == rule
+}
