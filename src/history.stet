@@ -4,13 +4,22 @@ import ../share/company { Currency }
 import ../share/contribution { Contribution }
 import ./access
 import ./event { Deed, Event }
-import ./notice { AccountAct, Act, Notice }
+import ./notice { AccountAct, Act, Notice, PayoutAct }
 import ./state { State }
 
 // `entry_id` is none if the entry has been deleted.
-pub data EntryDeed { entry_id: Text?, deed: Deed, contribution: Contribution, currency: Currency }
+pub data EntryDeed {
+  entry_id: Text?,
+  deed: Deed,
+  contribution: Contribution,
+  currency: Currency,
+  is_in_payout: Bool,
+}
 
-pub type Subject = entry(EntryDeed) | company(Act)
+// `founder` is the person paid. A payout isn't listed once it has been dropped.
+pub data PayoutDeed { act: PayoutAct, founder: Text, is_listed: Bool }
+
+pub type Subject = entry(EntryDeed) | payout(PayoutDeed) | company(Act)
 
 // `by` is none for the server's own doing.
 pub data Happening { key id: Text, by: Text?, at: Moment, about: Subject }
@@ -71,15 +80,22 @@ fn happening(db: State, key: (Text, Text), event: Event) -> Happening {
       deed: event.deed,
       contribution: event.contribution,
       currency: event.currency else db.company.currency,
+      is_in_payout: event.payout_id is not none,
     }),
   }
 }
 
 fn announcement(db: State, id: Str, saved: Notice) -> Happening {
-  act: Act = match saved.act {
-    :account(then) => :account(AccountAct { ..then, name: db.names.get(then.id) else then.name })
-    else => saved.act
+  about: Subject = match saved.act {
+    :account(then) =>
+      :company(:account(AccountAct { ..then, name: db.names.get(then.id) else then.name }))
+    :payout(act) => :payout(PayoutDeed {
+      act,
+      founder: db.name_of(act.founder_id),
+      is_listed: db.payouts.has(act.id),
+    })
+    else => :company(saved.act)
   }
 
-  Happening { id, by: saved.by.map(by => db.name_of(by)), at: saved.at, about: :company(act) }
+  Happening { id, by: saved.by.map(by => db.name_of(by)), at: saved.at, about }
 }

@@ -6,7 +6,10 @@ import ./entries { change_amount, put_in, seen }
 import ../share/rates { Period, date, with_rates }
 import ./account { signed_in }
 import ./main { play }
+import ./owed { Grant, before_the_grant }
 import ./ownership { Team, small_company }
+import ./payout { Terms }
+import ./payouts { record_payout, to_bo }
 import ./people { id_of, invited }
 import ./periods { Startup, change_period, lead_with_rates, mistyped_startup, pilot, seed }
 import ./repayments { confirm_payment, record_payment }
@@ -182,5 +185,50 @@ test "a correction, a new name and a new first day each give the old value and t
     change_period(ada, pilot("2027-06-01"), Period { ..pilot("2027-07-01"), name: "Trial" })
     expect activity(bo)[0]
       == "Ada changed Pilot's name from “Pilot” to “Trial”, and its first day from Jun 1, 2027 to Jul 1, 2027"
+  })
+}
+
+test "a payout has a line for each step, and its parts are only in their entries' histories"
+    with scenarios, test_tabs {
+  play(() => {
+    grant = before_the_grant()
+    Grant { ada, bo, cy, lenses, .. } = grant
+    earlier = activity(cy)
+    bo.send(Server.payouts.drop(record_payout(cy, to_bo(grant, 1))))
+    bo.send(Server.payouts.confirm(record_payout(ada, to_bo(grant, 850))))
+
+    tab = cy.open_tab("/activity")
+    expect tab.texts(css(".history p"))
+      == [
+        "Bo confirmed a payout to Bo",
+        "Ada recorded a payout to Bo",
+        "Bo dropped a payout to Bo",
+        "Cy recorded a payout to Bo",
+      ] + earlier
+    expect tab.texts(css(".history small"))[1..3]
+      == ["Spending · $850.00 · 3 entries", "Spending · $1.00 · 1 entry"]
+    expect tab.count(css(".history del")) == 2
+
+    tab.visit("/entries/{lenses}")
+    expect tab.texts(css(".history p"))[..3] == [
+      "Bo confirmed a repayment of this",
+      "Ada recorded a repayment of this",
+      "Cy vouched for this",
+    ]
+    expect tab.texts(css(".history small"))[..2]
+      .all(line => line == "$50.00 · Feb 20, 2027 · part of a payout")
+  })
+}
+
+test "a dropped payout's lines stay in their own currency" with scenarios, test_tabs {
+  play(() => {
+    (ada, (bo, bo_id)) = (lead_with_rates(), invited("Bo"))
+    id = vouching.vouched(bo, ada, put_in(:spending, 500, "2027-02-01"))
+    terms = Terms { founder_id: bo_id, kind: :spending, total: 20, day: date("2027-03-01") }
+    ada.send(Server.payouts.drop(record_payout(ada, terms)))
+    bo.send(Server.entries.delete(seen(bo, id)))
+    describe_company(ada, Company { name: "Halo", currency: :eur, time_zone: "UTC" })
+    expect ada.open_tab("/activity").texts(css(".history small"))[1]
+      == "Spending · $20.00 · 1 entry"
   })
 }

@@ -50,7 +50,12 @@ fn is_edit(line: Event, first: Entry, second: Entry, actor: Actor) -> Bool {
       waiting = first.proposal else return false
       if waiting.payment != payment or waiting.payout_id != payout_id { return false }
       if deed is :confirmed(_) {
-        repayments.push(Repayment { payment, recorded_by: waiting.by, confirmed_by: actor.id, payout_id })
+        repayments.push(Repayment {
+          payment,
+          recorded_by: waiting.by,
+          confirmed_by: actor.id,
+          payout_id,
+        })
       }
 
       proposal = none

@@ -22,6 +22,9 @@ import ./state { database }
 // Only these can look inside a saved entry. This doesn't cover a copy of one.
 claim never uses private_rows.read_as except [access.read, access.tallies, state.State.rules]
 
+// The history's index only looks at whether a line is for part of a payout.
+claim never uses private_rows.Private.read_for_index except [state.HistoryIndexes.add_keys]
+
 // Only `set_disabled` does these, and it claims to add a line to the activity.
 claim never uses members.disable except [people.set_disabled]
 claim never uses members.enable except [people.set_disabled]

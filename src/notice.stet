@@ -1,7 +1,9 @@
-// A line of the activity that isn't about an entry, as it's saved.
+// A line of the activity that isn't about one entry, as it's saved.
 import json { Json }
-import ../share/company { Company }
-import ../share/rates { Period }
+import ../share/company { Company, Currency }
+import ../share/contribution { Amount }
+import ../share/rates { Kind, Period }
+import ./payout { PayoutStep }
 import ./roles { Role }
 
 // Where a case has two values of one type, the old one comes first.
@@ -11,6 +13,7 @@ pub type Act =
   | changed_period(Period, Period)
   | removed_period(Period)
   | account(AccountAct)
+  | payout(PayoutAct)
 
 pub Act is Json
 
@@ -26,6 +29,17 @@ pub type AccountStep =
   | enabled
   | renamed(Text, Text)
   | added_as_lead
+
+// This outlasts a payout that's dropped, after which the company's currency may change.
+pub data PayoutAct {
+  id: Text,
+  step: PayoutStep,
+  founder_id: Text,
+  kind: Kind,
+  total: Amount,
+  currency: Currency,
+  entry_count: Int,
+}
 
 // `by` is none for the server's own doing.
 pub data Notice { by: Text?, at: Moment, act: Act }

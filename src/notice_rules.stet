@@ -1,7 +1,9 @@
-// What the rules ask of a line of the activity that isn't about an entry.
+// What the rules ask of a line of the activity that isn't about one entry.
+import ../share/company { Currency }
 import ../share/rates { Period }
 import ./entry_rules { Actor }
 import ./notice { AccountAct, AccountStep, Act, Notice }
+import ./payout { Payout, PayoutStep }
 import ./state { State }
 import ./roles
 
@@ -18,6 +20,9 @@ pub fn is_true(act: Act, before: State, after: State) -> Bool {
     :added_period(now) => is_new(now, before, after)
     :changed_period(was, now) => is_new(now, before, after) and is_new(was, after, before)
     :removed_period(was) => is_new(was, after, before)
+
+    // The rule that a payout adds its line checks what the line says.
+    :payout(done) => before.payouts.get(done.id) != after.payouts.get(done.id)
     :account(AccountAct { id, name, step }) => match step {
       :withdrew => name == before.name_of(id) and not after.names.has(id)
       :renamed(was, now) =>
@@ -63,6 +68,23 @@ pub fn covers_role(act: Act, id: Str, rank: Int) -> Bool {
     :added_as_lead => roles.is_lead(rank)
     else => false
   }
+}
+
+// Whether this tells of the payout with this id taking this step.
+pub fn covers_payout(
+  act: Act,
+  id: Str,
+  payout: Payout,
+  step: PayoutStep,
+  currency: Currency,
+) -> Bool {
+  :payout(done) = act else return false
+  terms = payout.terms
+  done.id == id
+    and (done.step, done.kind, done.total) == (step, terms.kind, terms.total)
+    and done.founder_id == terms.founder_id
+    and done.currency == currency
+    and done.entry_count == payout.parts.size
 }
 
 fn step_for(act: Act, id: Str) -> AccountStep? {

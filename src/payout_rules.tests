@@ -3,8 +3,9 @@ import server/private_rows { Private }
 import ../share/rates { date }
 import ./entry { Question, Version }
 import ./event { Event }
+import ./notice { Act, PayoutAct }
 import ./payout { Terms }
-import ./state { State, broken_rule, holding, line_for, this_morning, vouched_by }
+import ./state { State, holding, line_for, notice_rule, this_morning, vouched_by }
 
 // Bo's two entries, "a" and "b", and the payout "p".
 data Books { a: Entry, b: Entry, payout: Payout? = none, owner: Text = "bo" }
@@ -32,13 +33,32 @@ fn confirmed() -> Books {
 
 // Returns the rule that stops `user_id` from making this change with honest lines, or "".
 fn rule_between(user_id: Str, was: Books, now: Books) -> Text {
+  line_rule(user_id, was, now, if was.payout == now.payout { [] } else { [act_between(was, now)] })
+}
+
+fn act_between(was: Books, now: Books) -> PayoutAct {
+  Payout { terms, parts, .. } = (now.payout else was.payout) else panic("one of them has it")
+  step: PayoutStep = if was.payout is none {
+    :recorded
+  } else if now.payout is none {
+    :dropped
+  } else {
+    :confirmed
+  }
+
+  Terms { founder_id, kind, total, .. } = terms
+  PayoutAct { id: "p", step, founder_id, kind, total, currency: :usd, entry_count: parts.size }
+}
+
+// The same, for a change that adds these lines to the activity.
+fn line_rule(user_id: Str, was: Books, now: Books, acts: [PayoutAct]) -> Text {
   var before = holding(none)
   for (id, saved) in [("a", was.a), ("b", was.b)] {
     before.entries.put(id, Private(saved.founder_id, saved))
   }
 
   if was.payout is some(saved) { before.payouts.put("p", Private(was.owner, saved)) }
-  broken_rule(before, user_id, db => {
+  notice_rule(before, user_id, acts.map(act => Act.payout(act)), db => {
     force(edit db, user_id, "a", was.a, now.a)
     force(edit db, user_id, "b", was.b, now.b)
     if now.payout is some(saved) {
@@ -129,4 +149,25 @@ test "a payout removes just the points that were previewed, and only from the pe
   olgas = Entry { ..free().b, founder_id: "olga", vouch: none }
   asked = Entry { ..olgas, question: Question { by: "cy", text: "Why?" } }
   expect rule_between("cy", Books { ..free(), b: olgas }, Books { ..recorded, b: asked }) == rule
+}
+
+test "recording, confirming or dropping a payout adds its line, and no other" {
+  rule = "recording, confirming or dropping a payout adds its line, and no other"
+  (by, was, now) =
+    each(("ada", free(), waiting()), ("bo", waiting(), confirmed()), ("bo", waiting(), free()))
+  act = act_between(was, now)
+  expect line_rule(by, was, now, []) == rule and line_rule(by, was, now, [act, act]) == rule
+  for wrong in [
+    PayoutAct { ..act, id: "q" },
+    PayoutAct { ..act, step: if act.step is :dropped { :confirmed } else { :dropped } },
+    PayoutAct { ..act, founder_id: "ada" },
+    PayoutAct { ..act, kind: :spending },
+    PayoutAct { ..act, total: 4 },
+    PayoutAct { ..act, currency: :eur },
+    PayoutAct { ..act, entry_count: 1 },
+  ] {
+    expect line_rule(by, was, now, [wrong]) == rule
+  }
+
+  expect line_rule(by, was, was, [act]) == "a line of the activity tells of a change that was made"
 }

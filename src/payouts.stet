@@ -71,6 +71,7 @@ export mutation record(user: User, edit db: State, edit tx: Tx, seen: Seen<Plan>
   }
 
   db.payouts.insert(id, Private(terms.founder_id, recorded))
+  db.add_payout_notice(edit tx, id, recorded, :recorded)
   id
 }
 
@@ -84,6 +85,7 @@ export mutation confirm(user: User, edit db: State, edit tx: Tx, id: Text) {
   }
 
   db.payouts.put(id, Private(waiting.terms.founder_id, Payout { ..waiting, confirmed_by: user.id }))
+  db.add_payout_notice(edit tx, id, waiting, :confirmed)
 }
 
 export mutation drop(user: User, edit db: State, edit tx: Tx, id: Text) {
@@ -95,6 +97,7 @@ export mutation drop(user: User, edit db: State, edit tx: Tx, id: Text) {
   }
 
   db.payouts.remove(id)
+  db.add_payout_notice(edit tx, id, waiting, :dropped)
 }
 
 fn check_fits(entries: [(Text, Entry)], terms: Terms, today: Date, currency: Currency) {

@@ -321,6 +321,16 @@ pub State is saved_state.Stored {
     )
     proved require kept_name_lines
 
+    kept_payout_lines = tx.keeps_rule(
+      "recording, confirming or dropping a payout adds its line, and no other",
+      each_payout(before, after, actor, (id, changed, step) => {
+        notices.size() == before.notices.size() + 1 and adds_notice(before, after, act => {
+          notice_rules.covers_payout(act, id, changed, step, details.currency)
+        })
+      }),
+    )
+    proved require kept_payout_lines
+
     // This is only checked, since a proof doesn't know that a change begins with no new roles.
     tx.guard_rule(
       "a change of role adds its line",

@@ -20,7 +20,9 @@ pub fn use_of(saved: Entry, terms: Terms) -> Use {
 
 // The largest total that the entries can take.
 pub fn most(entries: [(Text, Entry)], terms: Terms) -> Hundredths {
-  entries.filter(((_, saved)) => use_of(saved, terms) is :drawn_on).sum(((_, saved)) => saved.left())
+  entries
+    .filter(((_, saved)) => use_of(saved, terms) is :drawn_on)
+    .sum(((_, saved)) => saved.left())
 }
 
 pub fn parts_of(entries: [(Text, Entry)], terms: Terms) -> List<Part> {

@@ -17,7 +17,7 @@ import ./event { Deed, Event }
 import ./harm
 import ./history_rules
 import ./naming
-import ./notice { AccountAct, AccountStep, Act, Notice }
+import ./notice { AccountAct, AccountStep, Act, Notice, PayoutAct }
 import ./notice_rules
 import ./payout { Payout, PayoutStep }
 import ./payout_rules
@@ -46,11 +46,14 @@ pub type State {
   pub notices: store.Table<Text, Notice> = store.Table(),
 }
 
-// Ids sort in the order they were made.
+// Ids sort in the order they were made. `newest` has the lines that the activity shows, so a page
+// of it never has to walk past a payout's parts.
 pub data HistoryIndexes { newest: store.Index<Text> }
 
 pub HistoryIndexes is store.Indexes<(Text, Text), Private<Event>> {
-  fn add_keys(edit self, key: (Text, Text), _event: Private<Event>) { @newest.add(key.1) }
+  fn add_keys(edit self, key: (Text, Text), stored: Private<Event>) {
+    if stored.read_for_index(@newest).payout_id is none { @newest.add(key.1) }
+  }
 }
 
 pub State is store.Tables
@@ -159,6 +162,18 @@ pub fn State.add_notice(edit self, edit tx: Tx, act: Act) {
 
 pub fn State.add_account_notice(edit self, edit tx: Tx, id: Str, step: AccountStep) {
   @add_notice(edit tx, :account(AccountAct { id, name: @name_of(id), step }))
+}
+
+pub fn State.add_payout_notice(edit self, edit tx: Tx, id: Str, about: Payout, step: PayoutStep) {
+  @add_notice(edit tx, :payout(PayoutAct {
+    id,
+    step,
+    founder_id: about.terms.founder_id,
+    kind: about.terms.kind,
+    total: about.terms.total,
+    currency: @company.currency,
+    entry_count: about.parts.size,
+  }))
 }
 
 // The date where the company is.

@@ -16,7 +16,7 @@ table rank_of(user_id: Str) -> Int {
 pub fn this_morning() -> Moment { date("2027-03-01").start_of_day() + 9h }
 
 // Returns the name of the rule that stops `user_id` from making this edit, or "" if none does.
-pub fn broken_rule(before: State, user_id: Str, make_edit: fn(edit State)) -> Text {
+fn broken_rule(before: State, user_id: Str, make_edit: fn(edit State)) -> Text {
   var after = copy before, tx = saved_state.fake_tx(user_id, this_morning(), rank_of(user_id))
   make_edit(edit after)
   saved_state.run_rules(before, after, edit tx)
@@ -24,7 +24,7 @@ pub fn broken_rule(before: State, user_id: Str, make_edit: fn(edit State)) -> Te
 }
 
 // The same, for an edit that also adds these lines to the activity.
-fn notice_rule(before: State, user_id: Str, acts: [Act], make_edit: fn(edit State)) -> Text {
+pub fn notice_rule(before: State, user_id: Str, acts: [Act], make_edit: fn(edit State)) -> Text {
   broken_rule(before, user_id, db => {
     make_edit(edit db)
     for i, act in acts {

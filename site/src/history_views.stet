@@ -4,7 +4,7 @@ import icons { Icon }
 import locale
 import widgets/relative_time
 import ../../src/event { Deed }
-import ../../src/history { EntryDeed, Happening }
+import ../../src/history { EntryDeed, Happening, PayoutDeed }
 import ./layout { Shell }
 import ./notice_wording
 import ./wording
@@ -16,7 +16,9 @@ view ActivityScreen(before: Text? = none) at "/activity" in Shell {
   <header>
     <hgroup>
       <h1>"Activity"</h1>
-      <p>"Every change to the team, the rates, the company and the entries, even deleted ones."</p>
+      <p>
+        "Every change to the team, the rates, the company, the payouts and the entries, even deleted ones."
+      </p>
     </hgroup>
   </header>
   if @activity.happenings.is_empty() { <p class="empty">"Nothing has happened yet."</p> }
@@ -40,6 +42,7 @@ pub view History(happenings: List<Happening>, names_entries: Bool = false) {
           by = happening.by else "The server"
           match happening.about {
             :entry(done) => <EntryLine by={by} done={done} names_entry={names_entries}/>
+            :payout(done) => <PayoutLine by={by} done={done}/>
             :company(act) => <p>"{by} {notice_wording.sentence(by, act)}"</p>
           }
         </div>
@@ -63,6 +66,20 @@ view EntryLine(by: Str, done: EntryDeed, names_entry: Bool) {
   <small class="notes">{detail(done)}</small>
 }
 
+view PayoutLine(by: Str, done: PayoutDeed) {
+  live act = done.act
+
+  <p>
+    "{by} {@act.step.name} "
+    if done.is_listed {
+      <a href="/payouts/{@act.id}">"a payout to {done.founder}"</a>
+    } else {
+      <del>"a payout to {done.founder}"</del>
+    }
+  </p>
+  <small>{wording.payout_summary(@act.kind, @act.total, @act.entry_count, @act.currency)}</small>
+}
+
 table verb(deed: Deed) -> Str {
   :logged        => "logged"
   :changed       => "changed"
@@ -81,8 +98,11 @@ table verb(deed: Deed) -> Str {
 fn detail(done: EntryDeed) -> Text {
   (logged, currency) = (done.contribution, done.currency)
   match done.deed {
-    :recorded(payment) | :confirmed(payment) | :dropped(payment) =>
-      "{wording.amount(logged.kind, payment.amount, currency)} · {locale.date(payment.day)}"
+    :recorded(payment) | :confirmed(payment) | :dropped(payment) => {
+      paid: Text =
+        "{wording.amount(logged.kind, payment.amount, currency)} · {locale.date(payment.day)}"
+      if done.is_in_payout { "{paid} · part of a payout" } else { paid }
+    }
     :questioned(text) | :answered(text) => "“{text}”"
     else => wording.summary(logged, currency)
   }

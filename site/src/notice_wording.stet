@@ -15,6 +15,7 @@ pub fn sentence(by: Str, act: Act) -> Text {
     :changed_period(was, now) =>
       "changed {was.name}'s {changes(period_parts(was), period_parts(now))}"
     :removed_period(period) => "removed the period {in_full(period)}"
+    :payout(_) => panic("the server sends a payout's line as a subject of its own")
     :account(AccountAct { name, step, .. }) => match step {
       :invited(role) =>
         "invited {name} as {if role is :observer { "an" } else { "a" }} {title(role)}"

@@ -72,3 +72,12 @@ pub fn days(first: Date, last: Date) -> Text {
 pub fn summary(logged: Contribution, currency: Currency) -> Text {
   "{kind(logged.kind)} · {amount(logged.kind, logged.amount, currency)} · {days(logged.day, logged.last_day())}"
 }
+
+pub fn payout_summary(
+  which: Kind,
+  total: Hundredths,
+  entry_count: Int,
+  currency: Currency,
+) -> Text {
+  "{kind(which)} · {amount(which, total, currency)} · {entry_count.with_noun("entry", "entries")}"
+}
