@@ -30,6 +30,24 @@ nav .badge { border-radius: 99px; background: var(--primary); color: var(--prima
 .me > a { display: flex; align-items: center; gap: .5rem; min-width: 0; color: inherit; text-decoration: none }
 .me > a > span:last-child { overflow: hidden; text-overflow: ellipsis; white-space: nowrap }
 
+/* An entry or a payout, in the inbox or the list of payouts. */
+.item { flex-wrap: wrap; align-items: center; gap: .5rem .75rem }
+.item > .row { flex: 0 0 11.5rem; justify-content: end; margin-inline-start: auto }
+.item > .tile { display: grid; place-items: center; align-self: start; width: 2.25rem; height: 2.25rem; border-radius: var(--radius); background: var(--selected); color: var(--primary-text) }
+.item > .about { flex: 1 1 14rem }
+.about > a { font-weight: 600; color: inherit; text-decoration: none; overflow-wrap: anywhere }
+.about > a:hover { text-decoration: underline }
+.about > p { margin: .25rem 0 0; font-size: .875rem }
+.about > .alert { margin-top: .5rem }
+
+/* Whether an entry has been vouched for, or a payout confirmed. */
+.review {
+  display: flex; flex-wrap: wrap; align-items: center; gap: .5rem .75rem; min-height: 3.75rem;
+  padding: .625rem 1rem; border-radius: var(--radius); background: var(--warning-soft);
+}
+.review.is-agreed { background: var(--success-soft) }
+.review > p { flex: 1 1 14rem; max-width: none; margin: 0 }
+
 .team > li { align-items: center; gap: .75rem }
 .roles { display: grid; gap: .5rem; font-size: .875rem; color: var(--muted-foreground) }
 .roles > div { display: grid; grid-template-columns: 7rem 1fr; gap: .5rem }

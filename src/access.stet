@@ -196,6 +196,11 @@ pub fn payout(db: State, user: User, id: Str) -> Payout {
   fail calls.not_found("There's no such payout. It may have been dropped.")
 }
 
+// Each payout that the user may see, with its id, in the order they were recorded.
+pub fn payouts(db: State, user: User) -> List<(Text, Payout)> {
+  db.payouts.all().to_list().filter_map(((id, stored)) => (copy id, copy try read(user, stored)))
+}
+
 // Returns why `user` may not confirm or drop this payout, or none if they may.
 pub fn payout_refusal(user: User, saved: Payout, action: Action) -> Str? {
   require action is :confirm_repayment | :drop_repayment

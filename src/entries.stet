@@ -15,7 +15,13 @@ pub data QuestionDetails { by: Text, text: Text }
 pub data ReceiptDetails { name: Text, is_picture: Bool }
 
 // `points` is how many the payment removes.
-pub data PaymentDetails { payment: Payment, points: Points, recorded_by: Text, confirmed_by: Text? }
+pub data PaymentDetails {
+  payment: Payment,
+  points: Points,
+  recorded_by: Text,
+  confirmed_by: Text?,
+  payout_id: Text?,
+}
 
 // `twin` is there if this is a possible copy.
 pub data EntryDetails {
@@ -103,12 +109,14 @@ pub fn describe(
       points: saved.points_of(paid.payment),
       recorded_by: db.name_of(paid.recorded_by),
       confirmed_by: db.name_of(paid.confirmed_by),
+      payout_id: paid.payout_id,
     }),
     proposal: saved.proposal.map(proposed => PaymentDetails {
       payment: proposed.payment,
       points: saved.points_of(proposed.payment),
       recorded_by: db.name_of(proposed.by),
       confirmed_by: none,
+      payout_id: proposed.payout_id,
     }),
     allowed: access.allowed(user, now, saved),
   }

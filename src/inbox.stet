@@ -1,9 +1,11 @@
-// The entries that are waiting for someone to do something.
+// The entries and payouts that are waiting for someone to do something.
 import server/backend { Now, User }
 import ./access
 import ./copies
 import ./entries { EntryDetails }
 import ./entry { Entry }
+import ./payout { Payout }
+import ./payouts { Summary }
 import ./state { State }
 
 // `just_vouched` asks nothing of them, but lets them take back a slip.
@@ -23,8 +25,18 @@ export query list(user: User, db: State, now: Now) -> List<Item> {
   items
 }
 
+// Each is one item, since nobody can confirm one of its parts.
+export query payouts_to_confirm(user: User, db: State) -> List<Summary> {
+  to_confirm(db, user).map(((id, saved)) => payouts.summarize(db, user, id, saved))
+}
+
+fn to_confirm(db: State, user: User) -> List<(Text, Payout)> {
+  access.payouts(db, user)
+    .filter(((_, saved)) => access.payout_refusal(user, saved, :confirm_repayment) is none)
+}
+
 export query count(user: User, db: State, now: Now) -> Int {
-  access.entries(db, user).count(((_, saved)) => {
+  to_confirm(db, user).size + access.entries(db, user).count(((_, saved)) => {
     tray_for(user, now, saved) is some(tray) and tray is not :just_vouched
   })
 }

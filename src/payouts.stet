@@ -26,6 +26,48 @@ pub data PartDetails {
 
 pub PartDetails is fields.Fields
 
+// It's waiting until it has a `confirmed_by`.
+pub data Summary {
+  key id: Text,
+  terms: Terms,
+  founder: Text,
+  entry_count: Int,
+  points: Points,
+  recorded_by: Text,
+  confirmed_by: Text?,
+  allowed: List<access.Action>,
+}
+
+pub data PayoutDetails { summary: Summary, parts: List<PartDetails> }
+
+// The last recorded comes first.
+export query list(user: User, db: State) -> List<Summary> {
+  access.payouts(db, user).map(((id, saved)) => summarize(db, user, id, saved)).reversed()
+}
+
+export query one(user: User, db: State, id: Text) -> PayoutDetails {
+  saved = access.payout(db, user, id)
+  PayoutDetails {
+    summary: summarize(db, user, id, saved),
+    parts: saved.parts.map(part => describe_part(db, user, part)),
+  }
+}
+
+pub fn summarize(db: State, user: User, id: Str, saved: Payout) -> Summary {
+  Summary {
+    id,
+    terms: saved.terms,
+    founder: db.name_of(saved.terms.founder_id),
+    entry_count: saved.parts.size,
+    points: payout.points_of(saved.parts),
+    recorded_by: db.name_of(saved.recorded_by),
+    confirmed_by: saved.confirmed_by.map(by => db.name_of(by)),
+    allowed: [access.Action.confirm_repayment, :drop_repayment].filter(
+      action => access.payout_refusal(user, saved, action) is none
+    ),
+  }
+}
+
 // `waiting` and `too_recent` count the entries that are passed over.
 pub data Preview {
   plan: Plan,

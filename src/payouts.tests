@@ -1,4 +1,5 @@
 import tasks
+import test_tabs { css }
 import extra/data_table { Query }
 import server/scenarios { TestClient, kill, start }
 import ../share/contribution { Contribution }
@@ -6,10 +7,12 @@ import ../share/rates { date }
 import ./entries { change_amount, details, put_in, seen }
 import ./main { play }
 import ./owed { Grant, before_the_grant }
+import ./people { id_of }
 import ./periods { bos_points }
 import ./repayments { confirm_payment, record_payment }
 import ./vouching { vouched }
 import ./history
+import ./inbox
 import ./ledger
 import ./ownership
 
@@ -34,6 +37,8 @@ fn bos_spending(reader: TestClient) -> (Hundredths, Hundredths, Hundredths) {
     else panic("Bo has entries")
   (found.repaid, found.left, found.waiting)
 }
+
+fn inbox_count(reader: TestClient) -> Int { reader.send(Server.inbox.count()) }
 
 fn written(parts: [PartDetails]) -> Text {
   parts.map(part => "{part.description} {part.amount}").join(", ")
@@ -118,6 +123,7 @@ test "a payout waits for the person paid, and then each part is a repayment" wit
     Grant { ada, bo, cy, lenses, .. } = grant
     id = record_payout(ada, to_bo(grant, 850))
     expect bos_points(ada) == 5_000 and bos_spending(ada) == (0, 1_100, 850)
+    expect inbox_count(bo) == 1 and inbox_count(ada) == 1  // Hers is Motor, to vouch for.
     expect ada.send(Server.payouts.confirm(id)) fails e and e.kind is :forbidden
     expect cy.send(Server.payouts.confirm(id)) fails e and e.kind is :forbidden
     expect cy.send(Server.payouts.drop(id)) fails e and e.kind is :forbidden
@@ -160,6 +166,7 @@ test "a waiting payout holds its entries, and dropping it frees them all" with s
     start([])
     bo.send(Server.payouts.drop(id))
     expect bos_points(ada) == 5_000 and bos_spending(ada) == (0, 1_100, 0)
+    expect ada.send(Server.payouts.list()).is_empty()
     expect bo.send(Server.payouts.confirm(id)) fails e and e.kind is :not_found
     change_amount(bo, boards, 301)
   })
@@ -177,7 +184,7 @@ test "several payouts and a repayment wait at once, on different entries" with s
     expect previewed(ada, to_bo(grant, 200.01)) fails e and e.message == too_much("$200.00")
     expect written(previewed(ada, to_bo(grant, 200)).parts) == "Cables 200.00"
     _ = record_payout(ada, to_bo(grant, 200))
-    expect bos_spending(ada) == (0, 1_100, 650)
+    expect bos_spending(ada) == (0, 1_100, 650) and inbox_count(bo) == 3
 
     bo.send(Server.payouts.confirm(first))
     expect bos_points(ada) == 3_600 and bos_spending(ada) == (350, 750, 300)
@@ -221,6 +228,7 @@ test "other changes don't get in the way, and of two who record at once, one doe
         i => founders[i].post_call(Server.payouts.record(Seen.of(shown[i].plan))),
       )
       expect replies.count(it => it.status() == 200) == 1 and bos_spending(ada).2 == 851
+      expect ada.send(Server.payouts.list()).size == 1
     })
   })
 }
@@ -235,6 +243,7 @@ test "a payout to oneself is confirmed or dropped by another founder, and never 
     id = record_payout(bo, hours)
     expect bo.send(Server.payouts.confirm(id)) fails e and e.kind is :forbidden
 
+    expect [ada, bo, cy].map(it => it.send(Server.inbox.payouts_to_confirm()).size) == [1, 0, 1]
     simulate(only: [], () => {
       worked = tasks.map_index(2, i => if i == 0 {
         cy.post_call(Server.payouts.confirm(id)).status() == 200
@@ -258,5 +267,91 @@ test "a payout is saved whole and once, even if the server crashes or its disk f
     expect waiting == 0 or waiting == 850
     grant.bo.send(Server.payouts.confirm(same_call.send(recording)))
     expect bos_points(grant.ada) == 1_600 and bos_spending(grant.ada) == (850, 250, 0)
+  })
+}
+
+// ## Through the page
+
+test "a payout is one item in the inbox, which opens to its parts and its effect"
+    with scenarios, test_tabs {
+  play(() => {
+    grant = before_the_grant()
+    id = record_payout(grant.ada, to_bo(grant, 850))
+    tab = grant.bo.open_tab("/inbox")
+    expect tab.texts(css("main h2")) == ["Payouts to confirm"]
+    expect tab.texts(css(".about small")) == ["Spending · $850.00 · 3 entries"]
+    expect tab.texts(css("nav .badge")) == ["1"] and tab.is_visible("−3,400 points")
+
+    tab.click("Payout to Bo")
+    expect tab.texts(css(".summary")) == ["Spending · $850.00 · 3 entries · paid on Feb 20, 2027"]
+    expect tab.texts(css(".shift")) == ["50.00% → 75.76%", "50.00% → 24.24%"]
+    expect tab.texts(css(".parts tbody td")).chunks(4).map(row => row.join(" | ")) == [
+      "Diodes | May 4, 2026 | $500.00 | 2,000",
+      "Boards | Sep 10, 2026 | $300.00 | 1,200",
+      "Lenses | Sep 10, 2026 | $50.00 | 200",
+    ]
+
+    tab.visit("/entries/{grant.lenses}")
+    expect not tab.is_visible("Confirm") and not tab.is_visible("Turn down")
+    tab.click("See the whole payout")
+    tab.click("Confirm")
+    expect tab.is_visible("It removes 3,400 points from Bo, and can't be undone.")
+    tab.click("Yes, it was paid")
+    expect tab.is_visible("Ada recorded this, and Bo confirmed it. It removed 3,400 points.")
+    expect tab.count(css(".shift")) == 0 and tab.count(css("nav .badge")) == 0
+
+    tab.visit("/entries/{grant.lenses}")
+    expect tab.attribute(css(".repayments a"), "href") == "/payouts/{id}"
+  })
+}
+
+test "the list has the last recorded first, and loses one that's dropped"
+    with scenarios, test_tabs {
+  play(() => {
+    grant = before_the_grant()
+    grant.bo.send(Server.payouts.confirm(record_payout(grant.ada, to_bo(grant, 500))))
+    _ = record_payout(grant.cy, to_bo(grant, 300, "2026-12-01"))
+    last = record_payout(grant.ada, Terms { ..to_bo(grant, 8), kind: :hours })
+    tab = grant.ada.open_tab("/payouts")
+    expect tab.texts(css(".item .badge")) == ["Waiting", "Waiting", "Confirmed"]
+    expect tab.texts(css(".item .number")) == ["−400 points", "−1,200 points", "−2,000 points"]
+
+    tab.visit("/payouts/{last}")
+    expect not tab.is_visible("Confirm")
+    tab.click("Withdraw")
+    expect tab.address() == "/payouts" and tab.count(css(".item")) == 2
+
+    bos = grant.bo.open_tab("/inbox")
+    expect bos.is_visible("Cy says that it was paid on Dec 1, 2026.")
+    bos.click("Turn down")
+    expect bos.is_visible("Nothing is waiting for you.") and bos_spending(grant.bo) == (500, 600, 0)
+  })
+}
+
+test "an observer confirms a payout to them, and sees no other" with scenarios, test_tabs {
+  play(() => {
+    grant = before_the_grant()
+    Grant { ada, bo, cy, olga, .. } = grant
+    adas_hours = Terms { ..to_bo(grant, 1), founder_id: id_of(ada, "Ada"), kind: :hours }
+    to_ada = record_payout(bo, adas_hours)
+    ada.send(Server.people.set_role(grant.bo_id, :observer))
+    plan = previewed(cy, to_bo(grant, 850)).plan
+    expect previewed(bo, plan.terms) fails e and e.kind is :forbidden
+    expect bo.send(Server.payouts.record(Seen.of(plan))) fails e and e.kind is :forbidden
+    expect bo.send(Server.payouts.drop(to_ada)) fails e and e.kind is :not_found
+
+    id = record_payout(ada, Terms { ..plan.terms, note: "From the grant" })
+    tab = bo.open_tab("/payouts")
+    expect not tab.has_text(css(".owed"), "Ada") and tab.count(css(".item")) == 1
+    tab.click("Payout to Bo")
+    expect tab.is_visible("From the grant")
+    tab.click("Confirm")
+    tab.click("Yes, it was paid")
+    expect bos_points(olga) == 1_600
+
+    expect olga.send(Server.payouts.list()).is_empty()
+    expect olga.send(Server.payouts.one(id)) fails e and e.kind is :not_found
+    expect olga.open_tab("/payouts/{id}").texts(css("h1"))
+      == ["There's no such payout. It may have been dropped."]
   })
 }

@@ -1,5 +1,5 @@
-// What's waiting for this person: repayments to confirm, questions to answer and entries to vouch
-// for.
+// What's waiting for this person: payouts and repayments to confirm, questions to answer and
+// entries to vouch for.
 import icons { Icon }
 import locale
 import ../../share/company { Currency }
@@ -7,6 +7,7 @@ import ../../src/entries { EntryDetails }
 import ../../src/inbox { Tray }
 import ../../src/workspace
 import ./layout { Shell }
+import ./payout_views { PayoutButtons, PayoutRow }
 import ./receipt_views { ReceiptLink }
 import ./repayment_views { ProposalButtons }
 import ./review { CopyWarning, ReviewButtons }
@@ -21,14 +22,27 @@ table heading(tray: Tray) -> Str {
 
 view InboxScreen() at "/inbox" in Shell {
   live items = await Server.inbox.list()
+  live payouts = await Server.inbox.payouts_to_confirm()
   live context = await Server.workspace.context()
 
   <title>"Inbox"</title>
   <header>
     <hgroup><h1>"Inbox"</h1><p>"What the other founders need from you."</p></hgroup>
   </header>
-  if @items.all(item => item.tray is :just_vouched) {
+  if @payouts.is_empty() and @items.all(item => item.tray is :just_vouched) {
     <p class="empty"><Icon name={icons.check_check}/>"Nothing is waiting for you."</p>
+  }
+  if not @payouts.is_empty() {
+    <div class="card">
+      <h2>"Payouts to confirm"</h2>
+      <ul class="list" tabindex="-1">
+        for payout in @payouts {
+          <PayoutRow payout={payout} currency={@context.company.currency}>
+            <PayoutButtons payout={payout}/>
+          </PayoutRow>
+        }
+      </ul>
+    </div>
   }
   for tray in Tray.all if @items.any(item => item.tray == tray) {
     <div class="card" data-tray={tray.name}>
@@ -45,7 +59,7 @@ view InboxScreen() at "/inbox" in Shell {
 view InboxRow(entry: EntryDetails, currency: Currency) {
   live logged = entry.contribution
 
-  <li>
+  <li class="item">
     <span class="tile"><Icon name={wording.icon(@logged.kind)}/></span>
     <div class="about">
       <a href="/entries/{entry.version.id}">{@logged.description}</a>

@@ -1,14 +1,17 @@
-// What each person is owed.
+// What each person is owed, and the payouts.
 import extra/data_table
 import ../../share/company { Currency }
 import ../../src/owed { Balance }
+import ../../src/payouts
 import ../../src/workspace { Context }
 import ./layout { Shell }
+import ./payout_views { PayoutRow }
 import ./wording
 
 view OwedScreen() at "/payouts" in Shell {
   live context = await Server.workspace.context()
   live balances = await Server.owed.balances()
+  live listed = await Server.payouts.list()
 
   <title>"Payouts"</title>
   <header>
@@ -18,6 +21,23 @@ view OwedScreen() at "/payouts" in Shell {
     </hgroup>
   </header>
   <Balances balances={@balances} context={@context}/>
+  <div class="card">
+    <h2>"Payouts"</h2>
+    if @listed.is_empty() {
+      <p class="muted">"None yet. A payout is one repayment, spread over many entries."</p>
+    }
+    <ul class="list">
+      for payout in @listed {
+        <PayoutRow payout={payout} currency={@context.company.currency}>
+          if payout.confirmed_by is none {
+            <span class="badge warning">"Waiting"</span>
+          } else {
+            <span class="badge success">"Confirmed"</span>
+          }
+        </PayoutRow>
+      }
+    </ul>
+  </div>
 }
 
 view Balances(balances: List<Balance>, context: Context) {

@@ -111,6 +111,10 @@ pub view Proposed(
     </hgroup>
     <ul class="list"><li><PaymentText entry={entry} paid={proposed} currency={currency}/></li></ul>
     <SplitChange founders={founders} founder_id={entry.founder_id} by={-proposed.points}/>
-    <ProposalButtons entry={entry} proposed={proposed}/>
+    if proposed.payout_id is some(id) {
+      <div><a class="button" href="/payouts/{id}">"See the whole payout"</a></div>
+    } else {
+      <ProposalButtons entry={entry} proposed={proposed}/>
+    }
   </div>
 }

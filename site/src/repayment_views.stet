@@ -4,6 +4,7 @@ import icons { Icon }
 import locale
 import widgets/dialog
 import ../../share/company { Currency }
+import ../../share/contribution { Points }
 import ../../src/entries { EntryDetails, PaymentDetails }
 import ../../src/repayments
 import ./wording
@@ -30,6 +31,9 @@ pub view PaymentText(entry: EntryDetails, paid: PaymentDetails, currency: Curren
       if paid.confirmed_by is some(name) { ", confirmed by {name}" }
     </small>
     if not paid.payment.note.is_blank() { <small class="notes">{paid.payment.note}</small> }
+    if paid.payout_id is some(id) {
+      <small>"Part of " <a href="/payouts/{id}">"a payout"</a></small>
+    }
   </div>
 }
 
@@ -42,12 +46,7 @@ pub view ProposalButtons(entry: EntryDetails, proposed: PaymentDetails) {
       <button
         class="primary"
         on.click={
-          detail: Text = "It removes {wording.points(proposed.points)} points from {entry.founder}, and can't be undone."
-          if await dialog.confirm(
-            "Was this really paid?",
-            detail: detail,
-            accept: "Yes, it was paid",
-          ) {
+          if await ask_if_paid(proposed.points, entry.founder) {
             await Server.repayments.confirm(@decision.seen)
           }
         }
@@ -61,4 +60,9 @@ pub view ProposalButtons(entry: EntryDetails, proposed: PaymentDetails) {
       </button>
     }
   </div>
+}
+
+pub fn ask_if_paid(points: Points, founder: Text) -> Bool {
+  detail: Text = "It removes {wording.points(points)} points from {founder}, and can't be undone."
+  await dialog.confirm("Was this really paid?", detail: detail, accept: "Yes, it was paid")
 }

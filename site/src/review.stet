@@ -32,7 +32,7 @@ pub view CopyWarning(twin: Twin) {
 }
 
 pub view Review(entry: EntryDetails) {
-  <div class="review" class.is-vouched={entry.vouch is not none} tabindex="-1">
+  <div class="review" class.is-agreed={entry.vouch is not none} tabindex="-1">
     if entry.vouch is some(vouch) {
       <Icon name={icons.badge_check}/>
       <p>"{vouch.by} vouched for this on {locale.moment_date(vouch.at)}."</p>

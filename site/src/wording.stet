@@ -7,6 +7,7 @@ import ../../share/contribution { Contribution, Points }
 import ../../share/rates { Hundredths, Kind }
 import ../../share/split { Percent }
 import ../../src/entry { Status }
+import ../../src/payout { Order }
 import ../../src/roles { Role }
 
 pub table role(which: Role) -> Str {
@@ -27,6 +28,11 @@ pub table kind(which: Kind) -> Str {
   :hours     => "Time"
   :spending  => "Spending"
   :equipment => "Equipment"
+}
+
+pub table order(which: Order) -> Str {
+  :oldest_first => "Oldest first"
+  :newest_first => "Newest first"
 }
 
 pub fn icon(which: Kind) -> icons.Drawing {
