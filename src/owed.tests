@@ -7,9 +7,9 @@ import ./account { signed_in }
 import ./entries { put_in }
 import ./main { play }
 import ./people { invited }
+import ./periods { lead_with_rates }
 import ./repayments { confirm_payment, record_payment }
 import ./vouching { vouched }
-import ./periods
 
 // The texts are ids.
 pub data Grant {
@@ -51,7 +51,7 @@ pub fn before_the_grant() -> Grant {
 // The table's rows, each with its cells joined.
 fn rows(reader: TestClient) -> List<Text> {
   cells = reader.open_tab("/payouts").texts(css(".owed tbody td"))
-  cells.chunks(6).map(row => row.join(" | "))
+  cells.chunks(5).map(row => row.join(" | "))
 }
 
 test "what's owed is in hours or money, and leaves out what isn't vouched for"
@@ -59,8 +59,8 @@ test "what's owed is in hours or money, and leaves out what isn't vouched for"
   play(() => {
     Grant { ada, bo, cy, boards, diodes, .. } = before_the_grant()
     expect rows(cy)[3..5] == [
-      "Bo | Time | 20 h | 0 h | 20 h | 0 h",
-      "Bo | Spending | $1,100.00 | $0.00 | $1,100.00 | $0.00",
+      "Bo · Time | 20 h | 0 h | 20 h | 0 h",
+      "Bo · Spending | $1,100.00 | $0.00 | $1,100.00 | $0.00",
     ]
 
     record_payment(ada, diodes, 120)
@@ -68,15 +68,15 @@ test "what's owed is in hours or money, and leaves out what isn't vouched for"
     record_payment(ada, boards, 45.5)
     _ = cy.send(Server.entries.log(put_in(:equipment, 9, "2027-02-01")))
     expect rows(ada) == [
-      "Ada | Time | 50 h | 0 h | 50 h | 0 h",
-      "Ada | Spending | $0.00 | $0.00 | $0.00 | $0.00",
-      "Ada | Equipment | $0.00 | $0.00 | $0.00 | $0.00",
-      "Bo | Time | 20 h | 0 h | 20 h | 0 h",
-      "Bo | Spending | $1,100.00 | $120.00 | $980.00 | $45.50",
-      "Bo | Equipment | $0.00 | $0.00 | $0.00 | $0.00",
-      "Cy | Time | 0 h | 0 h | 0 h | 0 h",
-      "Cy | Spending | $0.00 | $0.00 | $0.00 | $0.00",
-      "Cy | Equipment | $0.00 | $0.00 | $0.00 | $0.00",
+      "Ada · Time | 50 h | 0 h | 50 h | 0 h",
+      "Ada · Spending | $0.00 | $0.00 | $0.00 | $0.00",
+      "Ada · Equipment | $0.00 | $0.00 | $0.00 | $0.00",
+      "Bo · Time | 20 h | 0 h | 20 h | 0 h",
+      "Bo · Spending | $1,100.00 | $120.00 | $980.00 | $45.50",
+      "Bo · Equipment | $0.00 | $0.00 | $0.00 | $0.00",
+      "Cy · Time | 0 h | 0 h | 0 h | 0 h",
+      "Cy · Spending | $0.00 | $0.00 | $0.00 | $0.00",
+      "Cy · Equipment | $0.00 | $0.00 | $0.00 | $0.00",
     ]
   })
 }
@@ -89,5 +89,17 @@ test "an observer sees only what they're owed" with scenarios, test_tabs {
       == [("Bo", 20), ("Bo", 1_100), ("Bo", 0)]
     expect olga.send(Server.owed.balances()).is_empty()
     expect olga.open_tab("/payouts").is_visible("You have no entries, so nothing is owed to you.")
+  })
+}
+
+test "a large team's amounts are all there" with scenarios, test_tabs {
+  play(() => {
+    ada = lead_with_rates()
+    for n in 1..=12 {
+      _ = vouched(invited("F{n}").0, ada, put_in(:equipment, 7, "2027-02-01"))
+    }
+
+    expect rows(ada).size == 36
+      and rows(ada)[35] == "F12 · Equipment | $7.00 | $0.00 | $7.00 | $0.00"
   })
 }

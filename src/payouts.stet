@@ -10,7 +10,7 @@ import ../share/rates { Hundredths, Kind }
 import ./access
 import ./entry { Entry }
 import ./event { Deed }
-import ./payout { Part, Payout, Plan, Terms }
+import ./payout { Order, Part, Payout, Plan, Terms }
 import ./spreading
 import ./state { State }
 
@@ -73,31 +73,42 @@ pub data Preview {
   plan: Plan,
   parts: List<PartDetails>,
   points: Points,
+  other_order: Order,
   points_in_other_order: Points,
   waiting: Int,
   too_recent: Int,
 }
 
-export query preview(user: User, db: State, now: Now, terms: Terms) -> Preview {
+// A refusal is sent as an answer, since a page keeps a query's last result if it later fails.
+pub type Answer = fits(Preview) | refused(Text)
+
+export query preview(user: User, db: State, now: Now, terms: Terms) -> Answer {
   access.check_is_founder(user)
   entries = access.entries(db, user)
-  check_fits(entries, terms, db.today(now), db.company.currency)
+  if refusal(entries, terms, db.today(now), db.company.currency) is some(reason) {
+    return :refused(reason)
+  }
+
   parts = spreading.parts_of(entries, terms)
   in_other_order = spreading.parts_of(entries, Terms { ..terms, order: terms.order.other() })
-  Preview {
+  :fits(Preview {
     plan: Plan { terms, parts },
     parts: parts.map(part => describe_part(db, user, part)),
     points: payout.points_of(parts),
+    other_order: terms.order.other(),
     points_in_other_order: payout.points_of(in_other_order),
     waiting: entries.count(((_, saved)) => spreading.use_of(saved, terms) is :waiting),
     too_recent: entries.count(((_, saved)) => spreading.use_of(saved, terms) is :too_recent),
-  }
+  })
 }
 
 export mutation record(user: User, edit db: State, edit tx: Tx, seen: Seen<Plan>) -> Text {
   access.check_is_founder(user)
   (terms, entries) = (seen.value.terms, access.entries(db, user))
-  check_fits(entries, terms, db.today(tx.now), db.company.currency)
+  if refusal(entries, terms, db.today(tx.now), db.company.currency) is some(reason) {
+    fail calls.invalid(reason)
+  }
+
   parts = spreading.parts_of(entries, terms)
   seen.check_unchanged(
     Plan { terms, parts },
@@ -142,18 +153,12 @@ export mutation drop(user: User, edit db: State, edit tx: Tx, id: Text) {
   db.add_payout_notice(edit tx, id, waiting, :dropped)
 }
 
-fn check_fits(entries: [(Text, Entry)], terms: Terms, today: Date, currency: Currency) {
-  if terms.day > today {
-    fail calls.invalid("That day hasn't come yet. Record it once it's paid.", field: "day")
-  }
-
+// Returns why there can be no such payout, or none if there can.
+fn refusal(entries: [(Text, Entry)], terms: Terms, today: Date, currency: Currency) -> Text? {
+  if terms.day > today { return "That day hasn't come yet. Record it once it's paid." }
   most = spreading.most(entries, terms)
-  if terms.total > most {
-    fail calls.invalid(
-      "The entries that this can draw on can take {with_unit(most, terms.kind, currency)} at most.",
-      field: "total",
-    )
-  }
+  if terms.total <= most { return none }
+  "The entries that this can draw on can take {with_unit(most, terms.kind, currency)} at most."
 }
 
 fn with_unit(amount: Hundredths, kind: Kind, currency: Currency) -> Text {

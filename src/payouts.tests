@@ -1,7 +1,7 @@
 import tasks
-import test_tabs { css }
+import test_tabs { BrowserTab, css }
 import extra/data_table { Query }
-import server/scenarios { TestClient, kill, start }
+import server/scenarios { TestClient, becomes_true, kill, start, wait }
 import ../share/contribution { Contribution }
 import ../share/rates { date }
 import ./entries { change_amount, details, put_in, seen }
@@ -22,7 +22,18 @@ pub fn to_bo(grant: Grant, total: Amount, day: Str = "2027-02-20") -> Terms {
 }
 
 pub fn previewed(founder: TestClient, terms: Terms) -> Preview {
-  founder.send(Server.payouts.preview(terms))
+  match founder.send(Server.payouts.preview(terms)) {
+    :fits(preview) => preview
+    :refused(reason) => {
+      // Recording it is refused in the same words.
+      _ = founder.send(Server.payouts.record(Seen.of(Plan { terms, parts: [] }))) catch e {
+        expect e.kind is :invalid and e.message == reason
+        fail e
+      }
+
+      panic("it was recorded")
+    }
+  }
 }
 
 // Returns the payout's id.
@@ -83,7 +94,8 @@ test "a payout passes over later entries, and can't be more than the rest can ta
 
     expect previewed(grant.ada, to_bo(grant, 1, "2027-03-01")).points == 4
     for day in ["2027-03-02", "9999-12-31"] {
-      expect previewed(grant.ada, to_bo(grant, 1, day)) fails e and e.field == "day"
+      expect previewed(grant.ada, to_bo(grant, 1, day)) fails e
+        and e.message.starts_with("That day hasn't come")
     }
 
     for terms in [
@@ -343,6 +355,8 @@ test "an observer confirms a payout to them, and sees no other" with scenarios, 
     id = record_payout(ada, Terms { ..plan.terms, note: "From the grant" })
     tab = bo.open_tab("/payouts")
     expect not tab.has_text(css(".owed"), "Ada") and tab.count(css(".item")) == 1
+    expect not tab.is_visible("Record a payout")
+    expect bo.open_tab("/pay").is_visible("Only a founder can record a payout.")
     tab.click("Payout to Bo")
     expect tab.is_visible("From the grant")
     tab.click("Confirm")
@@ -353,5 +367,107 @@ test "an observer confirms a payout to them, and sees no other" with scenarios, 
     expect olga.send(Server.payouts.one(id)) fails e and e.kind is :not_found
     expect olga.open_tab("/payouts/{id}").texts(css("h1"))
       == ["There's no such payout. It may have been dropped."]
+  })
+}
+
+// Fills in a payout to Bo for spending, and asks for its preview.
+pub fn ask_for_preview(tab: BrowserTab, total: Str, day: Str = "2027-02-20") {
+  tab.type("Person paid", "Bo")
+  tab.type("Repaid (USD)", total)
+  tab.type("Paid on", day)
+  tab.click("Preview")
+}
+
+fn shown_parts(tab: BrowserTab) -> Text {
+  tab.texts(css(".parts tbody td")).chunks(4).map(row => "{row[0]} {row[2]}").join(", ")
+}
+
+test "a founder previews a payout in each order, and records the one that's shown"
+    with scenarios, test_tabs {
+  play(() => {
+    grant = before_the_grant()
+    tab = grant.ada.open_tab("/payouts")
+    tab.click("Record a payout")
+    ask_for_preview(tab, "850")
+    expect shown_parts(tab) == "Diodes $500.00, Boards $300.00, Lenses $50.00"
+    expect tab.texts(css(".stats dt")) == ["Oldest first removes", "Newest first would remove"]
+    expect tab.texts(css(".stats dd")) == ["3,400", "points", "3,000", "points"]
+    expect tab.texts(css(".shift")) == ["50.00% → 75.76%", "50.00% → 24.24%"]
+    expect tab.is_visible("Spending · $850.00 · 3 entries · paid on Feb 20, 2027")
+    expect tab.is_visible("No entry is passed over.")
+
+    tab.type("Order", "Newest first")
+    expect not tab.is_visible("Record this payout")
+    tab.type("Note (optional)", "From the grant")
+    tab.click("Preview")
+    expect shown_parts(tab) == "Cables $200.00, Lenses $100.00, Boards $300.00, Diodes $250.00"
+    expect tab.texts(css(".shift")) == ["50.00% → 71.43%", "50.00% → 28.57%"]
+    expect bos_spending(grant.ada).2 == 0
+
+    // This changes the split, but none of the parts.
+    _ = vouched(grant.bo, grant.cy, put_in(:hours, 1, "2027-02-11"))
+    expect becomes_true(15s, () => tab.texts(css(".shift b")) == ["70.92%", "29.08%"])
+    tab.set_network(each(:ok, :lost_reply(1)))
+    tab.click("Record this payout")
+    wait(45s)
+    expect tab.is_visible("Ada recorded this. Once it's confirmed, it removes 3,000 points.")
+    expect tab.is_visible("From the grant") and bos_spending(grant.ada).2 == 850
+
+    // Nothing is left in the form, to be recorded twice.
+    tab.visit("/pay")
+    expect tab.value("Repaid (USD)") == ""
+  })
+}
+
+test "the form says what's passed over, and why a payout is refused" with scenarios, test_tabs {
+  play(() => {
+    grant = before_the_grant()
+    record_payment(grant.cy, grant.diodes, 100)
+    tab = grant.ada.open_tab("/pay")
+    for (total, day, refusal) in [
+      ("0", "2027-02-20", "Enter an amount from 0.01 to 1,000,000."),
+      ("1", "2027-03-02", "That day hasn't come yet."),
+      ("400.01", "2027-02-09", "can take $400.00 at most."),
+    ] {
+      ask_for_preview(tab, total, day)
+      expect tab.has_text(css("main"), refusal) and not tab.is_visible("Record this payout")
+    }
+
+    ask_for_preview(tab, "400", "2027-02-09")
+    expect tab.texts(css(".passed-over")) == [
+      "2 entries are passed over: 1 with a repayment waiting, and 1 whose last day is after the day paid.",
+    ]
+
+    record_payment(grant.cy, grant.lenses, 1)
+    expect becomes_true(15s, () => tab.has_text(css("main"), "can take $300.00 at most."))
+    expect not tab.is_visible("Record this payout")
+  })
+}
+
+test "a preview that's out of date saves nothing, and the new one is shown"
+    with scenarios, test_tabs {
+  play(() => {
+    grant = before_the_grant()
+    tab = grant.ada.open_tab("/pay")
+    ask_for_preview(tab, "850")
+    vouching_for_motor = Server.vouching.vouch(seen(grant.cy, grant.motor))
+
+    // The server catches a change that the page hasn't had, and the page one that it has.
+    if each(false, true) {
+      tab.set_network(:late_request(5s))
+      tab.click("Record this payout")
+      grant.cy.send(vouching_for_motor)
+      tab.set_network(:ok)
+      wait(15s)
+    } else {
+      grant.cy.send(vouching_for_motor)
+      wait(15s)
+      tab.click("Record this payout")
+    }
+
+    expect tab.has_text(css("body"), "changed since") and bos_spending(grant.ada).2 == 0
+    expect shown_parts(tab) == "Motor $70.00, Diodes $500.00, Boards $280.00"
+    tab.click("Record this payout")
+    expect bos_spending(grant.ada).2 == 850
   })
 }

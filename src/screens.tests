@@ -8,13 +8,15 @@ import ../share/rates { Hundredths, Kind, Period, Rates, date }
 import ./account { signed_in }
 import ./entries { put_in, seen }
 import ./main { play }
-import ./people { invited }
+import ./payout { Terms }
+import ./payouts { ask_for_preview, record_payout }
+import ./people { id_of, invited }
 import ./repayments { confirm_payment, record_payment }
 import ./vouching { vouched }
 import ./workspace { describe_company }
 import ./periods
 
-pub data Halo { ada: TestClient, bo: TestClient, olga: TestClient, diodes: Text }
+pub data Halo { ada: TestClient, bo: TestClient, olga: TestClient, diodes: Text, payout: Text }
 
 pub fn halo_lidar() -> Halo {
   ada = signed_in("ada")
@@ -46,13 +48,21 @@ pub fn halo_lidar() -> Halo {
   wait(25h)
 
   record_payment(ada, boards, 600)
+  payout = record_payout(ada, Terms {
+    founder_id: id_of(ada, "Bo"),
+    kind: :hours,
+    total: 640,
+    day: date("2027-02-26"),
+    note: "Back pay, from the grant",
+  })
+
   rig = bo.send(Server.entries.log(put_in(:equipment, 900, "2027-02-24", "My 2 GHz oscilloscope")))
   cy.send(Server.vouching.question(seen(cy, rig), "Is that a week's rent, or a month's?"))
   _ = cy.send(Server.entries.log(put_in(:hours, 11.5, "2027-03-01", "Fog test at the airfield")))
   _ = di.send(
     Server.entries.log(put_in(:spending, 342.18, "2027-02-26", "Retroreflective targets"))
   )
-  Halo { ada, bo, olga: invited("Olga", :observer).0, diodes }
+  Halo { ada, bo, olga: invited("Olga", :observer).0, diodes, payout }
 }
 
 fn add_period(lead: TestClient, name: Str, starts: Str, rates: Rates) {
@@ -85,14 +95,19 @@ test "every screen fits a phone" with scenarios, test_tabs {
       "entries/{halo.diodes}",
       "log",
       "payouts",
+      "payouts/{halo.payout}",
       "activity",
       "rates",
       "team",
       "account",
+      "pay",
     ] {
       tab.visit("/{screen}")
       expect tab.count(css("main h1")) == 1 and not tab.overflows_horizontally(css("html"))
     }
+
+    ask_for_preview(tab, "5000")
+    expect tab.is_visible("Record this payout") and not tab.overflows_horizontally(css("html"))
   })
 }
 
@@ -102,6 +117,8 @@ test "clicking and typing at random never breaks the page" with scenarios, test_
     halo = halo_lidar()
     halo.ada.open_tab("/rates").run_random_steps(60)
     halo.bo.open_tab("/entries/{halo.diodes}").run_random_steps(60)
+    halo.bo.open_tab("/payouts/{halo.payout}").run_random_steps(30)
+    halo.ada.open_tab("/pay").run_random_steps(30)
     halo.olga.open_tab("/").run_random_steps(30)
   })
 }

@@ -11,6 +11,7 @@ import ./inbox_screen
 import ./ledger_screen
 import ./overview_screen
 import ./owed_screen
+import ./pay_screen
 import ./payout_screen
 import ./rates_screen
 import ./reset_screens

@@ -1,4 +1,5 @@
 // What each person is owed, and the payouts.
+import icons { Icon }
 import extra/data_table
 import ../../share/company { Currency }
 import ../../src/owed { Balance }
@@ -19,6 +20,9 @@ view OwedScreen() at "/payouts" in Shell {
       <h1>"What's owed"</h1>
       <p>"The hours and money that have been vouched for, and how much has been paid back."</p>
     </hgroup>
+    if @context.my_role is not :observer {
+      <a class="button primary" href="/pay"><Icon name={icons.hand_coins}/>"Record a payout"</a>
+    }
   </header>
   <Balances balances={@balances} context={@context}/>
   <div class="card">
@@ -67,8 +71,7 @@ view Balances(balances: List<Balance>, context: Context) {
 // Hours and money can't be put in one order, so the amounts don't sort.
 fn columns() -> List<data_table.Column> {
   [
-    data_table.column("founder", "Person", cell_class: "wrap"),
-    data_table.column("kind", "Kind"),
+    data_table.column("founder", "Person and kind", cell_class: "wrap"),
     data_table.column("vouched", "Vouched for", sortable: false, numeric: true),
     data_table.column("repaid", "Repaid", sortable: false, numeric: true),
     data_table.column("left", "Left", sortable: false, numeric: true),
@@ -78,8 +81,7 @@ fn columns() -> List<data_table.Column> {
 
 fn cell_text(balance: Balance, field: Str, currency: Currency) -> Text {
   match field {
-    "founder" => balance.founder
-    "kind" => wording.kind(balance.kind)
+    "founder" => "{balance.founder} · {wording.kind(balance.kind)}"
     "vouched" => wording.amount(balance.kind, balance.vouched, currency)
     "repaid" => wording.amount(balance.kind, balance.repaid, currency)
     "left" => wording.amount(balance.kind, balance.left, currency)
