@@ -2,12 +2,14 @@ import calls { Edit }
 import server/access_test { Customer }
 import server/scenarios { Reply, TestClient, anonymous }
 import server/two_worlds
-import ../share/contribution { Contribution, Payment }
+import ../share/contribution { Amount, Contribution, Payment }
 import ../share/rates { date, garage }
 import ./account { signed_in }
 import ./entries { details, put_in, seen }
 import ./ledger { lines }
 import ./main { play }
+import ./payout { Plan, Terms }
+import ./payouts { previewed, record_payout }
 import ./people { id_of, invited }
 import ./periods { lead_with_rates, pilot }
 import ./receipts { attach_file }
@@ -39,6 +41,8 @@ test "only a lead can tell what someone's email address is" with scenarios {
       () => ada.post_call(Server.people.invite("Ann", "amy@example.com", :founder)),
     )
     _ = bo.post_call(Server.periods.remove(Seen.of(pilot("2027-06-01"))))
+    _ = vouched(bo, ada, put_in(:spending, 8, "2027-02-01"))
+    try_paying(bo, previewed(bo, spending_of(id_of(ada, "Bo"), 1)).plan)
   })
 }
 
@@ -57,6 +61,7 @@ test "an observer can't tell what an entry was for" with scenarios {
     expect olga.send(Server.periods.remove(Seen.of(garage()))) fails e and e.kind is :forbidden
     expect attach_file(olga, lines(ada)[0].id) fails e and e.kind is :not_found
     _ = olga.send(Server.account.rename(Edit.of("Olga", "Olga B")))
+    try_paying(olga, Plan { terms: spending_of(id_of(ada, "Ada"), 1), parts: [] })
   })
 }
 
@@ -79,11 +84,45 @@ test "an observer can't read any note, receipt, question or answer, or tell that
       () => write_everywhere(bo, ada, open, repaid, other_words),
     )
 
+    try_paying(olga, Plan { terms: spending_of(id_of(ada, "Bo"), 1), parts: [] })
+
     // An id and its revision have to agree, which the test wouldn't manage by itself.
     for id in [open, repaid] {
       for revision in 0..=5 { try_each_decision(olga, Seen.of(Version { id, revision })) }
     }
   })
+}
+
+// Until it's confirmed, a payout moves no points. Olga has one of her own.
+test "an observer can't tell what someone else's payout is, or what they're owed" with scenarios {
+  set_time_limit(5m)
+  two_worlds.run(play, worlds => {
+    (ada, (bo, bo_id), (olga, olga_id)) = (lead_with_rates(), invited("Bo"), invited("Olga"))
+    _ = vouched(olga, ada, put_in(:spending, 8, "2027-02-01"))
+    _ = record_payout(ada, spending_of(olga_id, 1))
+    ada.send(Server.people.set_role(olga_id, :observer))
+    for day in ["2027-02-01", "2027-02-02"] { _ = vouched(bo, ada, put_in(:spending, 70, day)) }
+    small = previewed(ada, spending_of(bo_id, 20)).plan
+    large = previewed(ada, Terms { ..spending_of(bo_id, 90), note: "From the grant" }).plan
+    _ = worlds.secretly_either(
+      owner: ada,
+      outsiders: [olga, anonymous()],
+      () => ada.post_call(Server.payouts.record(Seen.of(small))),
+      () => ada.post_call(Server.payouts.record(Seen.of(large))),
+    )
+    try_paying(olga, small)
+    _ = olga.post_call(Server.periods.remove(Seen.of(garage())))
+    expect attach_file(olga, small.parts[0].entry.id) fails e and e.kind is :not_found
+  })
+}
+
+fn spending_of(founder_id: Str, total: Amount) -> Terms {
+  Terms { founder_id, kind: :spending, total, day: date("2027-03-01") }
+}
+
+fn try_paying(outsider: TestClient, plan: Plan) {
+  _ = outsider.post_call(Server.payouts.preview(plan.terms))
+  _ = outsider.post_call(Server.payouts.record(Seen.of(plan)))
 }
 
 // Puts `words` in each place that takes any. With none, it makes only the change that moves points.
@@ -150,9 +189,13 @@ fn set_up_users(name: Str) -> Customer {
   (to_repay, to_answer, invitee) =
     (seen(lead, scope), seen(lead, leads_own), id_of(lead, "new-{name}"))
 
+  back_pay = Terms { ..spending_of(observer_id, 2), kind: :hours, note: "{name}'s back pay" }
+  to_pay = Seen.of(previewed(lead, back_pay).plan)
+
   // Each of these only works once, so the test has the others try it first. It only does that for
   // people whom no later step mentions, so these come last, after every read.
   lead.send(Server.repayments.record(to_repay, Payment { amount: 3, day: date("2027-03-01") }))
+  _ = lead.send(Server.payouts.record(to_pay))
   lead.send(Server.vouching.answer(to_answer, "The collimator."))
   lead.send(Server.people.withdraw(invitee))
   Customer {
@@ -171,6 +214,7 @@ fn set_up_users(name: Str) -> Customer {
 // Returns the id of one that's vouched for.
 fn add_entries(founder: TestClient, lead: TestClient, name: Str) -> Text {
   _ = vouched(founder, lead, put_in(:hours, 8, "2027-02-01", "{name}'s hours"))
+  _ = vouched(founder, lead, put_in(:hours, 2, "2027-02-02", "{name}'s overtime"))
   parts = founder.send(Server.entries.log(put_in(:spending, 80, "2027-02-02", "{name}'s parts")))
   attach_file(founder, parts, "%PDF-1.4\n{name}'s receipt")
   vouched(founder, lead, put_in(:equipment, 9, "2027-02-01", "{name}'s scope"))

@@ -8,16 +8,21 @@ import ../share/rates { Hundredths, Kind, Period, Rates, date }
 import ./entries { details, seen }
 import ./entry { Version }
 import ./main { play }
+import ./payout { Order, Terms }
+import ./payouts { record_payout }
 import ./people { id_of, invited }
 import ./periods { lead_with_rates }
 import ./repayments
 import ./vouching
 import ./ownership
 import ./history
+import ./owed
 
 type Person = ada | bo | cy
 type Slot = Int where 0 <= it <= 1
 type Quantity = Int where 1 <= it <= 4
+
+type Total = Int where 1 <= it <= 8
 
 table Day   | offset: Int {
   today     | 0
@@ -29,6 +34,10 @@ table Day   | offset: Int {
 type Era = garage | prototype | pilot
 
 data Form { kind: Kind, amount: Quantity, day: Day }
+
+// A payout for the founder and the kind of one slot. `beside` first puts a vouched entry like that
+// in the other slot, on that day, so that there are two to draw on.
+data Sum { total: Total, day: Day, order: Order, beside: Day? }
 
 type Action =
   | write(Form)
@@ -47,6 +56,8 @@ type Step =
   | act(Person, Slot, Action)
   | repay(Person, Slot, Quantity, Bool)
   | repeat(Slot)
+  | pay_out(Person, Slot, Sum, Bool?)
+  | settle_payout(Person, Slot, Bool)
   | change_bos_role
   | lower_rates
   | nudge_rate(Era, Kind, Bool)
@@ -56,7 +67,7 @@ type Step =
 type Steps = List<Step> where it.size <= 14
 
 // Days count from the scene's first, and points are in halves.
-data Paid { by: Person, amount: Int, day: Int }
+data Paid { by: Person, amount: Int, day: Int, payout: Text? = none }
 
 data Held {
   id: Text,
@@ -132,6 +143,7 @@ fn Model.allows(self, who: Person, slot: Slot, action: Action) -> Bool {
   is_own = who == held.founder
   if not is_founder and not (is_own and action is :confirm | :drop) { return false }
   is_free = held.waiting is none and held.repaid.is_empty()
+  if action is :confirm | :drop and held.waiting?.payout is not none { return false }
   is_other_side =
     held.waiting is some(paid) and who != paid.by and (is_own or paid.by == held.founder)
   match action {
@@ -184,9 +196,40 @@ fn Model.apply(edit self, who: Person, slot: Slot, action: Action, id: Str) {
   @slots[slot] = held
 }
 
+// Returns how much a payout takes from each slot, in the order drawn on, or none if it's too much.
+fn Model.parts(self, founder: Person, kind: Kind, sum: Sum) -> List<(Int, Int)>? {
+  // Each hour or dollar that could be repaid, by its day, its entry's id and its slot.
+  var units = List<(Int, Text, Int)>()
+  for i, slot in @slots {
+    held = slot else continue
+    if held.founder != founder or held.kind != kind or held.vouch is none { continue }
+    if held.waiting is not none or held.day > @today + sum.day.offset { continue }
+    for _ in held.repaid.sum(paid => paid.amount)..held.amount {
+      units.push((held.day, held.id, i))
+    }
+  }
+
+  if sum.day is :tomorrow or sum.total > units.size { return none }
+  units.sort()
+  if sum.order is :newest_first { units.reverse() }
+  var taken = Map<Int, Int>()
+  for (_, _, slot) in units[..sum.total] { taken.get_or_insert(slot, 0) += 1 }
+  taken.map((slot, amount) => (slot, amount))
+}
+
+// Each part is settled as a single repayment would be, but they share a line of the activity.
+fn Model.settle(edit self, who: Person, payout: Str, action: Action) {
+  activity = copy @activity
+  for slot in 0..=1 {
+    if @slots[slot]?.waiting?.payout == payout { @apply(who, slot, action, "") }
+  }
+
+  @activity = activity + [(who, false)]
+}
+
 fn day_at(offset: Int) -> Date { date("2027-03-01").plus_days(offset) else panic("it's near") }
 
-fn whole(amount: Quantity) -> Hundredths { Hundredths.units(100 * amount) }
+fn whole(amount: Int) -> Hundredths { Hundredths.units(100 * amount) }
 
 // Returns the entry's id. The lead reads it, so that an observer has what they'd need to try.
 fn send(client: TestClient, lead: TestClient, today: Int, saved_id: Text?, action: Action) -> Text {
@@ -259,6 +302,81 @@ fn repeat(edit model: Model, clients: [TestClient], slot: Slot) {
   act(edit model, clients, other.founder, slot, :write(form))
 }
 
+fn pay_out(edit model: Model, clients: [TestClient], who: Person, slot: Slot, sum: Sum) {
+  Held { founder, kind, id, .. } = copy model.slots[slot] else return
+  act(edit model, clients, who, slot, :vouch)
+  if sum.beside is some(day) {
+    if model.slots[1 - slot]?.founder != founder {
+      act(edit model, clients, who, 1 - slot, :delete)
+    }
+
+    act(edit model, clients, founder, 1 - slot, :write(Form { kind, amount: 3, day }))
+    act(edit model, clients, who, 1 - slot, :vouch)
+  }
+
+  day = model.today + sum.day.offset
+  terms = Terms {
+    founder_id: details(clients[0], id).founder_id,
+    kind,
+    total: whole(sum.total),
+    day: day_at(day),
+    order: sum.order,
+  }
+
+  if who is :bo and not model.is_bo_founder {
+    expect record_payout(clients[1], terms) fails refusal and refusal.kind is :forbidden
+    return
+  }
+
+  parts = model.parts(founder, kind, sum) else {
+    expect record_payout(clients[Int(who)], terms) fails refusal and refusal.kind is :invalid
+    return
+  }
+
+  payout = record_payout(clients[Int(who)], terms)
+  saved = clients[0].send(Server.payouts.one(payout)).parts
+  expect saved.size == parts.size
+  for i, (drawn_on, amount) in parts {
+    var held = model.slots[drawn_on] else never
+    expect saved[i].id == held.id and saved[i].amount == whole(amount)
+    expect saved[i].points.units == 5_000 * amount * model.rate(held)
+    held.waiting = Paid { by: who, amount, day, payout }
+    held.history.push(who)
+    model.slots[drawn_on] = held
+  }
+
+  model.activity.push((who, false))
+}
+
+// It's tried as `act` tries an action, and is allowed to whoever could settle the part were it
+// alone.
+fn settle_payout(
+  edit model: Model,
+  clients: [TestClient],
+  first: Person,
+  slot: Slot,
+  is_agreed: Bool,
+) {
+  var alone = copy model
+  edit held = alone.slots[slot] else return
+  edit paid = held.waiting else return
+  payout = paid.payout.take() else return
+  (action, call) = if is_agreed {
+    (Action.confirm, Server.payouts.confirm(payout))
+  } else {
+    (Action.drop, Server.payouts.drop(payout))
+  }
+
+  in_turn = Person.all.sorted_by(who => (Int(who) - Int(first)).floor_mod(3))
+  for who in in_turn.filter(who => not alone.allows(who, slot, action)) {
+    expect clients[Int(who)].send(call) fails refusal and refusal.kind is :forbidden | :not_found
+  }
+
+  allowed = in_turn.first_where(who => alone.allows(who, slot, action)) else never
+  clients[Int(allowed)].send(call)
+  model.settle(allowed, payout, action)
+}
+
 fn from_halves(halves: [Int; 3]) -> Rates {
   Rates {
     hours: Hundredths.units(50 * halves[0]),
@@ -302,6 +420,20 @@ fn compare(model: Model, clients: [TestClient]) {
     == model.activity.reversed()[..min(30, model.activity.size)]
       .map(((who, is_entrys)) => (some(Text(names[Int(who)])), is_entrys))
 
+  balances = clients[2].send(Server.owed.balances())
+  expect balances.size == 3 * listed.size
+  for i, balance in balances {
+    counted = model.slots
+      .filter_map(slot => copy slot)
+      .filter(
+        it => it.founder == listed[i / 3] and it.kind == balance.kind and it.vouch is not none
+      )
+    (put_in, repaid) =
+      (counted.sum(it => it.amount), counted.sum(it => it.repaid.sum(paid => paid.amount)))
+    expect [balance.vouched, balance.repaid, balance.left, balance.waiting]
+      == [put_in, repaid, put_in - repaid, counted.sum(it => it.waiting?.amount else 0)].map(whole)
+  }
+
   for i, slot in model.slots {
     held = slot else continue
     expect details(clients[0], held.id).twin?.id == model.twin(i)
@@ -332,6 +464,12 @@ test "the server agrees with a plain model" (steps: Steps) with scenarios {
           act(edit model, clients, first, slot, action)
         }
         :repeat(slot) => repeat(edit model, clients, slot)
+        :pay_out(who, slot, sum, verdict) => {
+          pay_out(edit model, clients, who, slot, sum)
+          if verdict is some(is_agreed) { settle_payout(edit model, clients, who, slot, is_agreed) }
+        }
+        :settle_payout(first, slot, is_agreed) =>
+          settle_payout(edit model, clients, first, slot, is_agreed)
         :change_bos_role => {
           model.activity.push((:ada, false))
           model.is_bo_founder = not model.is_bo_founder
