@@ -1,6 +1,7 @@
 #!/usr/bin/env node
 // Gives the built server five years of daily entries from two founders, and checks that the split is
 // right and that each screen's query still answers promptly, even with thousands waiting for a vouch.
+// Then it pays one of them back for thousands of entries at once.
 import assert from "node:assert/strict";
 import { spawn } from "node:child_process";
 import { mkdtempSync, rmSync } from "node:fs";
@@ -9,6 +10,7 @@ import { join } from "node:path";
 import { setTimeout as sleep } from "node:timers/promises";
 
 const days = 1826;
+const loans = 2000;
 const password = "a-long-password";
 const { PROGRAM, PORT, URL: origin } = process.env;
 const folder = mkdtempSync(join(tmpdir(), "ledger-"));
@@ -33,6 +35,7 @@ try {
   await checkScreens(ada);
   await checkCopies(ada, bo);
   await checkCorrection(ada);
+  await checkPayout(ada, bo);
 } finally {
   server.kill();
   await new Promise(resolve => server.on("close", resolve));
@@ -90,6 +93,37 @@ async function checkCorrection(ada) {
   await promptly(ada, "periods/change", { starts: was.starts, change: { was, now } });
   const { happenings } = await promptly(ada, "history/recent", {});
   assert.deepEqual(happenings[0].about, { company: { changed_period: [was, now] } });
+}
+
+// Each text is as long as it may be, since each part saves its entry again.
+async function checkPayout(ada, bo) {
+  const [description, notes] = ["🔭".repeat(120), "🔭".repeat(2000)];
+  for (let n = 0; n < loans; n++) {
+    const logged = { kind: "equipment", description, notes, amount: 10, day: dayAt(n % days) };
+    await ada("vouching/vouch", { seen: { id: await bo("entries/log", { logged }), revision: 0 } });
+  }
+
+  const [, before] = await ada("ownership/standings", {});
+  const total = 10 * loans - 1;
+  const terms = { founder_id: before.id, kind: "equipment", total, day: dayAt(days), note: notes };
+  const waiting = await bo("inbox/count", {});
+  for (const step of ["drop", "confirm"]) {
+    const { fits } = await promptly(ada, "payouts/preview", { terms });
+    assert.equal(fits.points, 3 * total);
+    const id = await promptly(ada, "payouts/record", { seen: fits.plan });
+    assert.equal(await promptly(bo, "inbox/count", {}), waiting + 1);
+    assert.equal((await promptly(bo, "inbox/payouts_to_confirm", {})).length, 1);
+    assert.equal((await promptly(bo, "payouts/one", { id })).parts.length, loans);
+    await promptly(bo, `payouts/${step}`, { id });
+  }
+
+  const [, after] = await promptly(ada, "ownership/standings", {});
+  assert.equal(after.points, before.points - 3 * total);
+  assert.equal((await promptly(ada, "owed/balances", {})).at(-1).left, 1);
+  assert.equal((await promptly(ada, "payouts/list", {})).length, 1);
+  const { happenings } = await promptly(ada, "history/recent", {});
+  const steps = happenings.slice(0, 5).map(it => it.about.payout?.act.step);
+  assert.deepEqual(steps, ["confirmed", "recorded", "dropped", "recorded", undefined]);
 }
 
 function dayAt(offset) {
