@@ -198,12 +198,28 @@ pub fn payout(db: State, user: User, id: Str) -> Payout {
 
 // Each payout that the user may see, with its id, in the order they were recorded.
 pub fn payouts(db: State, user: User) -> List<(Text, Payout)> {
+  claim identical(
+    result,
+    visible_payouts(db, user).map(((id, stored)) => (id, state.inside(stored))),
+  )
+
   db.payouts.all().to_list().filter_map(((id, stored)) => (copy id, copy try read(user, stored)))
+}
+
+pub spec fn visible_payouts(db: State, user: User) -> [(Text, Private<Payout>)] {
+  db.payouts.entries()
+    .filter(((_, stored)) => roles.is_founder(user.role) or stored.owner == user.id)
 }
 
 // Returns why `user` may not confirm or drop this payout, or none if they may.
 pub fn payout_refusal(user: User, saved: Payout, action: Action) -> Str? {
   require action is :confirm_repayment | :drop_repayment
+  spec paid_id = saved.terms.founder_id
+  spec is_second_person = saved.recorded_by != user.id
+    and (paid_id == user.id or (roles.is_founder(user.role) and saved.recorded_by == paid_id))
+  claim (result is none)
+    == (saved.confirmed_by is none
+      and (is_second_person or (action is :drop_repayment and saved.recorded_by == user.id)))
 
   if saved.confirmed_by is not none { return "This payout has already been confirmed." }
   settling_refusal(user, saved.terms.founder_id, saved.recorded_by, action)

@@ -37,6 +37,20 @@ pub fn takes_only_what_was_agreed(was: Entry?, now: Entry?, user_id: Str, at: Mo
     and points_in(now) == points_in(was) - agreed.payment.amount.units * first.rate.units
 }
 
+// Asked of each entry that changes with a payout. It's the paid person's, and it keeps its points
+// unless the payout is being confirmed, when it loses just those that were at stake.
+pub fn loses_only_its_stake(was: Entry?, now: Entry?, paid_id: Str, is_confirmed: Bool) -> Bool {
+  lost = if is_confirmed { at_stake(was) - at_stake(now) } else { 0 }
+  was?.founder_id == paid_id and points_in(now) == points_in(was) - lost
+}
+
+// The points that a waiting repayment would remove, in ten-thousandths.
+pub fn at_stake(saved: Entry?) -> Int {
+  found = saved else return 0
+  waiting = found.proposal else return 0
+  waiting.payment.amount.units * found.rate.units
+}
+
 // An entry keeps its own rate, but any edit prices it afresh. So its day's rate has to stay too.
 // Only a clock that was set back leaves one after today.
 pub fn costs_the_same(saved: Entry?, before: [Period], after: [Period], today: Date) -> Bool {
@@ -48,6 +62,16 @@ pub fn costs_the_same(saved: Entry?, before: [Period], after: [Period], today: D
 
 // In ten-thousandths. `Entry.points` claims to give the same.
 pub fn points_in(saved: Entry?) -> Int {
+  claim result == units_in(saved)
+
+  found = saved else return 0
+  if found.vouch is none { return 0 }
+  repaid = found.repayments.sum(repayment => repayment.payment.amount.units)
+  (found.contribution.amount.units - repaid) * found.rate.units
+}
+
+// The same, for a claim about many entries, which can't call a function that might overflow.
+pub spec fn units_in(saved: Entry?) -> Int {
   found = saved else return 0
   if found.vouch is none { return 0 }
   repaid = found.repayments.sum(repayment => repayment.payment.amount.units)

@@ -31,6 +31,15 @@ test "only whoever vouched takes points by undoing it, and only for a day" {
   expect not is_agreed("cy", vouched_by("cy"), Entry { ..vouched_by("cy"), founder_id: "ada" })
 }
 
+test "an entry loses just its stake in a payout, and only to a confirmation" {
+  (waiting, paid) = (proposed_by("ada"), repaid("ada", "bo"))
+  expect loses_only_its_stake(waiting, paid, "bo", true)
+  expect loses_only_its_stake(waiting, vouched_by("cy"), "bo", false)
+  expect not loses_only_its_stake(waiting, paid, "ada", true)
+  expect not loses_only_its_stake(waiting, paid, "bo", false)
+  expect not loses_only_its_stake(waiting, each(vouched_by("cy"), bos_hours()), "bo", true)
+}
+
 test "a waiting repayment lets someone else take what it's worth, and nothing else" {
   expect is_agreed("ada", proposed_by("bo"), each(repaid("bo", "ada"), vouched_by("cy")))
   expect not is_agreed("ada", vouched_by("cy"), proposed_by("bo"))

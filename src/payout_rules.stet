@@ -5,15 +5,10 @@ import ./entry { Entry }
 import ./entry_rules { Actor }
 import ./payout { Part, Payout, PayoutStep }
 
-// Returns none if the change is anything but the actor's recording, confirming or dropping it.
-pub fn step_between(was: Payout?, now: Payout?, actor: Actor) -> PayoutStep? {
-  first = was else {
-    return if now?.recorded_by == actor.id and now?.confirmed_by is none { :recorded } else { none }
-  }
-
-  if first.confirmed_by is not none { return none }
-  if now is none { return :dropped }
-  if now == Payout { ..first, confirmed_by: actor.id } { :confirmed } else { none }
+// Whether the change is the actor's recording, confirming or dropping it, and nothing else.
+pub fn is_a_step(was: Payout?, now: Payout?, actor: Actor) -> Bool {
+  first = was else return now?.recorded_by == actor.id and now?.confirmed_by is none
+  first.confirmed_by is none and (now is none or now == Payout { ..first, confirmed_by: actor.id })
 }
 
 // Whether a part's entry, in going from `was` to `now`, took the same step as its payout.
@@ -33,7 +28,7 @@ pub fn part_follows(
 }
 
 // Whether just this part is waiting on the entry, and would remove the points that it says.
-pub fn waits_for(saved: Entry, id: Str, payout: Payout, part: Part) -> Bool {
+fn waits_for(saved: Entry, id: Str, payout: Payout, part: Part) -> Bool {
   saved.founder_id == payout.terms.founder_id
     and saved.contribution.kind == payout.terms.kind
     and saved.proposal is some(waiting)
@@ -42,6 +37,3 @@ pub fn waits_for(saved: Entry, id: Str, payout: Payout, part: Part) -> Bool {
     and waiting.payout_id == id
     and part.points.units == part.amount.units * saved.rate.units
 }
-
-// How much of the entry, in hundredths, is waiting to be repaid.
-pub fn waiting_on(saved: Entry?) -> Int { saved?.proposal?.payment.amount.units else 0 }

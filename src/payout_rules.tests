@@ -133,8 +133,8 @@ test "a payout belongs to the person paid" {
     == "a payout belongs to the person paid"
 }
 
-test "a payout removes just the points that were previewed, and only from the person paid" {
-  rule = "a payout removes just the points that were previewed, once it's confirmed, from the person paid"
+test "a payout removes just the points at stake, and only from the person paid" {
+  rule = "a payout removes just the points at stake, once it's confirmed, from the person paid"
   single = Payout {
     terms: Terms { ..eight_hours().terms, total: 4 },
     parts: [part_on("a")],
@@ -170,4 +170,12 @@ test "recording, confirming or dropping a payout adds its line, and no other" {
   }
 
   expect line_rule(by, was, was, [act]) == "a line of the activity tells of a change that was made"
+}
+
+// One entry is listed twice, and a cheaper one takes the place of its second part.
+test "a payout has just the points at stake that were previewed" {
+  twice = Payout { ..eight_hours(), parts: [part_on("a"), part_on("a")] }
+  (was, now) = (Books { ..free(), b: Entry { ..free().b, rate: 60 } }, waiting(twice))
+  expect rule_between("ada", was, Books { ..now, b: Entry { ..now.b, rate: 60 } })
+    == "a payout has just the points at stake that were previewed"
 }

@@ -9,8 +9,9 @@ import ../share/contribution { Amount, Points }
 import ../share/rates { Hundredths, Kind }
 import ./access
 import ./entry { Entry }
-import ./event { Deed }
 import ./payout { Order, Part, Payout, Plan, Terms }
+import ./payout_parts { Move }
+import ./roles
 import ./spreading
 import ./state { State }
 
@@ -46,6 +47,12 @@ export query list(user: User, db: State) -> List<Summary> {
 }
 
 export query one(user: User, db: State, id: Text) -> PayoutDetails {
+  claim if succeeds {
+    db.payout_at(id) is some(found)
+      and result.summary.points.units == found.parts.sum(part => part.points.units)
+      and are_described(found.parts, result.parts)
+  }
+
   saved = access.payout(db, user, id)
   PayoutDetails {
     summary: summarize(db, user, id, saved),
@@ -83,6 +90,13 @@ pub data Preview {
 pub type Answer = fits(Preview) | refused(Text)
 
 export query preview(user: User, db: State, now: Now, terms: Terms) -> Answer {
+  // The figures that are shown are those of the plan that's recorded.
+  claim if succeeds and result is :fits(shown) {
+    shown.plan.terms == terms
+      and shown.points.units == shown.plan.parts.sum(part => part.points.units)
+      and are_described(shown.plan.parts, shown.parts)
+  }
+
   access.check_is_founder(user)
   entries = access.entries(db, user)
   if refusal(entries, terms, db.today(now), db.company.currency) is some(reason) {
@@ -103,9 +117,28 @@ export query preview(user: User, db: State, now: Now, terms: Terms) -> Answer {
 }
 
 export mutation record(user: User, edit db: State, edit tx: Tx, seen: Seen<Plan>) -> Text {
+  check_plan(db, user, tx.now, seen)
+  Plan { terms, parts } = seen.value
+  (id, recorded) = (tx.new_id(), Payout { terms, parts, recorded_by: user.id })
+  payout_parts.apply(edit db, edit tx, user, Move { id, payout: recorded, step: :recorded })
+  db.payouts.insert(id, Private(terms.founder_id, recorded))
+  db.add_payout_notice(edit tx, id, recorded, :recorded)
+  id
+}
+
+// Refuses unless this is the plan that a preview would give now.
+fn check_plan(db: State, user: User, now: Moment, seen: Seen<Plan>) {
+  claim if succeeds {
+    roles.is_founder(user.role) and seen.value.terms.day <= db.today(now)
+  }
+
+  claim if succeeds {
+    every part in seen.value.parts { db.entry_at(part.entry.id)?.revision == part.entry.revision }
+  }
+
   access.check_is_founder(user)
   (terms, entries) = (seen.value.terms, access.entries(db, user))
-  if refusal(entries, terms, db.today(tx.now), db.company.currency) is some(reason) {
+  if refusal(entries, terms, db.today(now), db.company.currency) is some(reason) {
     fail calls.invalid(reason)
   }
 
@@ -114,41 +147,19 @@ export mutation record(user: User, edit db: State, edit tx: Tx, seen: Seen<Plan>
     Plan { terms, parts },
     message: "The entries have changed since that preview, so nothing was saved. Check the new one.",
   )
-
-  (id, recorded) = (tx.new_id(), Payout { terms, parts, recorded_by: user.id })
-  for part in recorded.parts {
-    saved = access.entry_to(db, user, tx.now, part.entry.id, :record_repayment)
-    proposal = recorded.proposal_for(id, part)
-    deed = Deed.recorded(proposal.payment)
-    db.save_entry(edit tx, part.entry.id, Entry { ..saved, proposal }, deed, payout_id: id)
-  }
-
-  db.payouts.insert(id, Private(terms.founder_id, recorded))
-  db.add_payout_notice(edit tx, id, recorded, :recorded)
-  id
 }
 
 // A payout can't change while it waits, so its id is enough to say what's being decided.
 export mutation confirm(user: User, edit db: State, edit tx: Tx, id: Text) {
   waiting = access.payout_to(db, user, id, :confirm_repayment)
-  for part in waiting.parts {
-    confirmed = access.entry(db, user, part.entry.id).confirmed_by(user.id)
-    deed = Deed.confirmed(waiting.proposal_for(id, part).payment)
-    db.save_entry(edit tx, part.entry.id, confirmed, deed, payout_id: id)
-  }
-
+  payout_parts.apply(edit db, edit tx, user, Move { id, payout: waiting, step: :confirmed })
   db.payouts.put(id, Private(waiting.terms.founder_id, Payout { ..waiting, confirmed_by: user.id }))
   db.add_payout_notice(edit tx, id, waiting, :confirmed)
 }
 
 export mutation drop(user: User, edit db: State, edit tx: Tx, id: Text) {
   waiting = access.payout_to(db, user, id, :drop_repayment)
-  for part in waiting.parts {
-    freed = Entry { ..access.entry(db, user, part.entry.id), proposal: none }
-    deed = Deed.dropped(waiting.proposal_for(id, part).payment)
-    db.save_entry(edit tx, part.entry.id, freed, deed, payout_id: id)
-  }
-
+  payout_parts.apply(edit db, edit tx, user, Move { id, payout: waiting, step: :dropped })
   db.payouts.remove(id)
   db.add_payout_notice(edit tx, id, waiting, :dropped)
 }
@@ -166,6 +177,14 @@ fn with_unit(amount: Hundredths, kind: Kind, currency: Currency) -> Text {
   if kind is :hours { "{number} hours" } else { "{currency.symbol}{number}" }
 }
 
+spec fn are_described(parts: [Part], shown: [PartDetails]) -> Bool {
+  shown.size == parts.size and every i, part in parts {
+    shown[i].id == part.entry.id
+      and shown[i].amount == part.amount
+      and shown[i].points == part.points
+  }
+}
+
 fn describe_part(db: State, user: User, part: Part) -> PartDetails {
   logged = access.entry(db, user, part.entry.id).contribution
   PartDetails {
@@ -176,4 +195,27 @@ fn describe_part(db: State, user: User, part: Part) -> PartDetails {
     amount: part.amount,
     points: part.points,
   }
+}
+
+// Nothing calls this. On `record` itself, the claim would hide its edits from the rules' proofs.
+pub fn records_the_plan(
+  user: User,
+  edit db: State,
+  edit tx: Tx,
+  seen: Seen<Plan>,
+) -> ProofOnly<Text> {
+  claim if succeeds {
+    db.payout_at(result) is some(saved)
+      and saved.terms == seen.value.terms
+      and saved.parts == seen.value.parts
+  }
+
+  claim if succeeds {
+    every part in seen.value.parts {
+      (old db).entry_at(part.entry.id)?.revision == part.entry.revision
+    }
+  }
+
+  id = record(user, edit db, edit tx, seen)
+  proof_only(id)
 }

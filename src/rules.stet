@@ -206,14 +206,14 @@ pub State is saved_state.Stored {
     kept_payout_steps = tx.keeps_rule(
       "a payout is recorded, and then only confirmed or dropped",
       payouts.all_changes(before.payouts, (_, was, now) => {
-        payout_rules.step_between(opened(was), opened(now), actor) is not none
+        payout_rules.is_a_step(opened(was), opened(now), actor)
       }),
     )
     proved require kept_payout_steps
 
     kept_whole = tx.keeps_rule(
       "each of a payout's parts is recorded, confirmed or dropped with it",
-      each_payout(before, after, actor, (id, changed, step) => changed.parts.all(part => {
+      each_payout(before, after, (id, changed, step) => changed.parts.all(part => {
         was = opened(before.entries.get(part.entry.id))
         payout_rules.part_follows(step, id, changed, part, was, opened(entries.get(part.entry.id)))
       })),
@@ -235,9 +235,9 @@ pub State is saved_state.Stored {
 
     kept_total = tx.keeps_rule(
       "a payout's parts add up to its total",
-      each_payout(before, after, actor, (_, changed, step) => {
+      each_payout(before, after, (_, changed, step) => {
         total = i128(changed.terms.total.units)
-        entries.total_change(before.entries, waiting_on)
+        entries.total_change(before.entries, amount_waiting)
           == if step is :recorded { total } else { -total }
       }),
     )
@@ -323,7 +323,7 @@ pub State is saved_state.Stored {
 
     kept_payout_lines = tx.keeps_rule(
       "recording, confirming or dropping a payout adds its line, and no other",
-      each_payout(before, after, actor, (id, changed, step) => {
+      each_payout(before, after, (id, changed, step) => {
         notices.size() == before.notices.size() + 1 and adds_notice(before, after, act => {
           notice_rules.covers_payout(act, id, changed, step, details.currency)
         })
@@ -375,13 +375,21 @@ pub State is saved_state.Stored {
     )
     proved require kept_from_taking
 
-    kept_promise = tx.keeps_rule(
-      "a payout removes just the points that were previewed, once it's confirmed, from the person paid",
-      each_payout(before, after, actor, (_, changed, step) => {
-        promised = if step is :confirmed { changed.parts.sum(part => part.points.units) } else { 0 }
-        -entries.total_change(before.entries, points_in) == i128(promised)
-          and each_entry(before, after, (was, _) => was?.founder_id == changed.terms.founder_id)
+    kept_stake = tx.keeps_rule(
+      "a payout has just the points at stake that were previewed",
+      each_payout(before, after, (_, changed, step) => {
+        promised = changed.parts.sum(part => part.points.units)
+        entries.total_change(before.entries, points_at_stake)
+          == i128(if step is :recorded { promised } else { -promised })
       }),
+    )
+    proved require kept_stake
+
+    kept_promise = tx.keeps_rule(
+      "a payout removes just the points at stake, once it's confirmed, from the person paid",
+      each_payout(before, after, (_, changed, step) => each_entry(before, after, (was, now) => {
+        harm.loses_only_its_stake(was, now, changed.terms.founder_id, step is :confirmed)
+      })),
     )
     proved require kept_promise
   }
@@ -409,12 +417,11 @@ inline fn each_entry(before: State, after: State, rule: fn(Entry?, Entry?) -> Bo
 inline fn each_payout(
   before: State,
   after: State,
-  actor: Actor,
   rule: fn(Str, Payout, PayoutStep) -> Bool,
 ) -> Bool {
   after.payouts.all_changes(before.payouts, (id, was, now) => {
-    step = payout_rules.step_between(opened(was), opened(now), actor) else return false
-    rule(id, opened(now else was) else return false, step)
+    first = opened(was) else return rule(id, opened(now) else return true, :recorded)
+    rule(id, first, if now is none { :dropped } else { :confirmed })
   })
 }
 
@@ -429,9 +436,11 @@ fn is_waiting(db: State, id: Str) -> Bool {
     else false
 }
 
-fn waiting_on(row: Private<Entry>) -> Int { payout_rules.waiting_on(opened(some(row))) }
+pub fn amount_waiting(row: Private<Entry>) -> Int {
+  opened(some(row))?.proposal?.payment.amount.units else 0
+}
 
-fn points_in(row: Private<Entry>) -> Int { harm.points_in(opened(some(row))) }
+pub fn points_at_stake(row: Private<Entry>) -> Int { harm.at_stake(opened(some(row))) }
 
 // Whether `rule` is true of each line that was added to the history, and its entry's id.
 inline fn each_new_line(before: State, after: State, rule: fn(Str, Event) -> Bool) -> Bool {

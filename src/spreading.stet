@@ -27,20 +27,48 @@ pub fn most(entries: [(Text, Entry)], terms: Terms) -> Hundredths {
 
 pub fn parts_of(entries: [(Text, Entry)], terms: Terms) -> List<Part> {
   require terms.total <= most(entries, terms)
+  claim result.sum(part => part.amount.units) == terms.total.units
+  claim every i, part in result {
+    any (id, saved) in entries {
+      use_of(saved, terms) is :drawn_on
+        and is_part_of(part, id, saved, is_last: i == result.size - 1)
+    }
+  }
 
   sources = entries.filter(((_, saved)) => use_of(saved, terms) is :drawn_on)
   fill(in_order(sources, terms.order), terms.total)
 }
 
 fn in_order(entries: [(Text, Entry)], order: Order) -> List<(Text, Entry)> {
+  claim is_permutation(result, entries)
+  claim every j in 0..result.size {
+    every i in 0..j {
+      (first, second) = (result[i].1.contribution.last_day(), result[j].1.contribution.last_day())
+      if order is :oldest_first { first <= second } else { first >= second }
+    }
+  }
+
   oldest_first = entries.sorted_by(((_, saved)) => saved.contribution.last_day())
   if order is :oldest_first { oldest_first } else { oldest_first.reversed() }
 }
 
 // Repays each of `sources` all that it has left, in their order, until the total runs out.
 fn fill(sources: [(Text, Entry)], total: Hundredths) -> List<Part> {
+  require 0 <= total <= sources.sum(((_, saved)) => saved.left())
+  claim result.sum(part => part.amount.units) == total.units and result.size <= sources.size
+  claim every i, part in result {
+    is_part_of(part, sources[i].0, sources[i].1, is_last: i == result.size - 1)
+  }
+
   var parts = List<Part>(), rest = total
-  for (id, saved) in sources {
+  for done, (id, saved) in sources {
+    invariant parts.size == done
+      and parts.sum(part => part.amount.units) == total.units - rest.units
+    invariant 0 <= rest <= sources[done..].sum(((_, later)) => later.left())
+    invariant every i, part in parts {
+      is_part_of(part, sources[i].0, sources[i].1, is_last: i == done - 1 and rest == 0)
+    }
+
     if rest == 0 { break }
     amount: Amount = min(rest, saved.left())
     points = contribution.points_for(amount, saved.rate)
@@ -49,4 +77,11 @@ fn fill(sources: [(Text, Entry)], total: Hundredths) -> List<Part> {
   }
 
   parts
+}
+
+// It quotes the entry's revision, and has its rate. Only the last part may leave anything.
+spec fn is_part_of(part: Part, id: Text, saved: Entry, is_last: Bool) -> Bool {
+  part.entry == Version { id, revision: saved.revision }
+    and part.points.units == part.amount.units * saved.rate.units
+    and (part.amount == saved.left() or (is_last and part.amount < saved.left()))
 }

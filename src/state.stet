@@ -82,10 +82,14 @@ pub fn State.is_name_taken(self, id: Str, name: Str) -> Bool {
     .any(((other, theirs)) => other != id and naming.key(theirs) == naming.key(name))
 }
 
-// These three are for claims, which may look inside a row since they never run.
-pub spec fn inside(stored: Private<Entry>) -> Entry { opened(some(stored)) else never }
+// These are for claims, which may look inside a row since they never run.
+pub spec fn inside<T: Copy + Owned>(stored: Private<T>) -> T { opened(some(stored)) else never }
 
 pub spec fn State.entry_at(self, id: Str) -> Entry? { opened(@entries.row(id)) }
+
+pub spec fn State.payout_at(self, id: Str) -> Payout? { opened(@payouts.row(id)) }
+
+pub spec fn State.line_at(self, key: (Text, Text)) -> Event? { opened(@history.row(key)) }
 
 pub spec fn State.every_tally(self) -> [Tally] {
   @entries.entries().map(((_, stored)) => inside(stored).tally())
