@@ -9,6 +9,14 @@ import ./payout { Order, Part, Terms }
 pub type Use = drawn_on | waiting | too_recent | not_owed
 
 pub fn use_of(saved: Entry, terms: Terms) -> Use {
+  // The claim on `parts_of` calls this too, so only this one would notice a slip here.
+  claim (result is :drawn_on)
+    == ((saved.founder_id == terms.founder_id and saved.contribution.kind == terms.kind)
+      and (saved.vouch is not none and saved.proposal is none)
+      and saved.repaid() < saved.contribution.amount
+      and max(saved.contribution.day, saved.contribution.until else saved.contribution.day)
+        <= terms.day)
+
   is_owed = saved.founder_id == terms.founder_id
     and saved.contribution.kind == terms.kind
     and saved.vouch is not none
