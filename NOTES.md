@@ -1,7 +1,7 @@
 # Notes
 
 ## Open questions
-None.
+- The ticket has **Vouch for these** cover every unvouched entry that's found, but nobody vouches for their own. So it leaves the founder's own entries, and the question counts them as a third reason. Is that count wanted?
 
 ## Rules that always hold
 
@@ -19,6 +19,7 @@ None.
 - A vouch is for the entry as it stood. Changing the entry takes the vouch away.
 - A receipt is part of what's vouched for. Only its founder attaches or removes it, and only while the entry is unvouched.
 - Whoever vouched can take it back for 24 hours, if they're still a founder and the entry has no repayment, waiting or confirmed. Those hours never pause, even while it can't be done. After that, nobody can take points from you without your agreement.
+- **Vouch for these** vouches only for entries that the ledger's search and filters found, as they stood when it asked. It never vouches for one that has an open question or is a possible copy, and never replaces a vouch.
 - Nobody logs a day that hasn't come.
 - There's no vesting, so someone who leaves keeps their points.
 
@@ -60,13 +61,15 @@ None.
 - "Today" is the date in the company's time zone. While the ledger has any entry, the currency is fixed, and the zone can't be moved to one where it's still yesterday. It can move east at once, even if that begins tomorrow's period.
 - An entry covers one day or a run of days, all in one period, and can't have more than 24 hours for each of them.
 - Equipment counts at what renting it for those days would have cost, and stays the lender's.
-- An unvouched entry is a **possible copy** while another, vouched or not, has the same founder, kind, amount, first day and last day. It's marked in the inbox and on its own screen, with a link to the earliest logged of those others. It can be vouched for all the same.
+- An unvouched entry is a **possible copy** while another, vouched or not, has the same founder, kind, amount, first day and last day. It's marked in the inbox and on its own screen, with a link to the earliest logged of those others. It can be vouched for by itself all the same.
+- Vouch for these is for founders, and covers every page of the ledger. It asks first, with the number of entries, each person's number and points, and how many are left as questioned, as possible copies and as the founder's own. An entry is counted once, under the first of those reasons that it has. A copy is left even if the search doesn't find its twin.
+- On yes, the entries that it asked about get an ordinary vouch each, in one step, and the founder is told how many did. One that has since been vouched for, changed in any other way or deleted, or has become a possible copy, is skipped and doesn't stop the rest. None is added.
 - An amount is from 0.01 to 1,000,000, and a rate from 0 to 10,000, each with two decimals.
 - Each share is rounded to a hundredth of a percent by itself, so equal points show as equal shares, and the shares may not add up to exactly 100%.
 - Founders who have an entry are listed and colored in the order that they joined. There are eight colors, so a ninth founder has the first one's.
 - The chart counts an entry from its last day, whenever it was vouched for, and a repayment from the day that it was paid. A repayment can't be dated before that last day, or after today.
 - Work is repaid in hours, and an entry has one repayment waiting at a time. While one is, the entry can't change.
-- What's owed is in hours or money, for each person who has an entry and each kind. It leaves out unvouched entries, and what's left includes what's waiting to be confirmed, singly or in a payout.
+- What's owed is in hours or money, for each person and kind that has a vouched entry, even one that's fully repaid. It leaves out unvouched entries, and what's left includes what's waiting to be confirmed, singly or in a payout. With no rows, it says that nothing has been vouched for yet, or to an observer, nothing of theirs.
 - A payout draws on the person's vouched entries of its kind that have something left. Oldest first, the default, takes them by last day, and on a tie in the order logged. Newest first is the exact reverse. Each is repaid all that it has left before the next is touched.
 - A payout passes over an entry that has a repayment waiting, or whose last day is after the day paid. Its preview counts all of those, even ones that the total wouldn't have reached, and one with both reasons counts once, as waiting.
 - A payout's total is an amount, and it's paid today or earlier. A total that its entries can't take is refused, with the most that they can.
