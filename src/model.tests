@@ -402,6 +402,31 @@ fn nudge_rate(edit model: Model, lead: TestClient, era: Int, kind: Kind, by: Int
 
 const names: [Str] = ["Lead founder", "Bo", "Cy"]
 
+// Each row has what's vouched for, repaid, left and waiting.
+fn Model.owed(self) -> List<(Text, Kind, [Hundredths; 4])> {
+  var rows = List<(Text, Kind, [Hundredths; 4])>()
+  for who in Person.all {
+    for kind in Kind.all {
+      counted = @slots
+        .filter_map(slot => copy slot)
+        .filter(it => it.founder == who and it.kind == kind and it.vouch is not none)
+      if counted.is_empty() { continue }
+      (put_in, repaid) =
+        (counted.sum(it => it.amount), counted.sum(it => it.repaid.sum(paid => paid.amount)))
+      waiting = counted.sum(it => it.waiting?.amount else 0)
+      rows.push(
+        (
+          names[Int(who)],
+          kind,
+          [whole(put_in), whole(repaid), whole(put_in - repaid), whole(waiting)],
+        )
+      )
+    }
+  }
+
+  rows
+}
+
 fn compare(model: Model, clients: [TestClient]) {
   timeline = clients[1].send(Server.ownership.timeline())
   expect timeline.founders == clients[2].send(Server.ownership.standings())
@@ -420,19 +445,9 @@ fn compare(model: Model, clients: [TestClient]) {
     == model.activity.reversed()[..min(30, model.activity.size)]
       .map(((who, is_entrys)) => (some(Text(names[Int(who)])), is_entrys))
 
-  balances = clients[2].send(Server.owed.balances())
-  expect balances.size == 3 * listed.size
-  for i, balance in balances {
-    counted = model.slots
-      .filter_map(slot => copy slot)
-      .filter(
-        it => it.founder == listed[i / 3] and it.kind == balance.kind and it.vouch is not none
-      )
-    (put_in, repaid) =
-      (counted.sum(it => it.amount), counted.sum(it => it.repaid.sum(paid => paid.amount)))
-    expect [balance.vouched, balance.repaid, balance.left, balance.waiting]
-      == [put_in, repaid, put_in - repaid, counted.sum(it => it.waiting?.amount else 0)].map(whole)
-  }
+  expect clients[2].send(Server.owed.balances())
+      .map(it => (it.founder, it.kind, [it.vouched, it.repaid, it.left, it.waiting]))
+    == model.owed()
 
   for i, slot in model.slots {
     held = slot else continue

@@ -19,13 +19,14 @@ pub data Balance {
 
 pub Balance is fields.Fields
 
-// There's one for each kind, for everyone whose entries the user may see, in the order they joined.
+// There's one for each person and kind with a vouched entry that the user may see. People are in
+// the order they joined.
 export query balances(user: User, db: State) -> List<Balance> {
   visible = access.entries(db, user).map(((_, saved)) => copy saved)
   db.names.all()
     .to_list()
-    .filter(((id, _)) => visible.any(saved => saved.founder_id == id))
     .flat_map(((id, name)) => Kind.all.map(kind => balance(visible, id, name, kind)))
+    .filter(row => row.vouched > 0)
 }
 
 fn balance(entries: [Entry], founder_id: Str, founder: Str, kind: Kind) -> Balance {

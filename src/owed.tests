@@ -2,9 +2,9 @@ import calls { Edit }
 import test_tabs { css }
 import server/scenarios { TestClient, wait }
 import ../share/contribution { Contribution }
-import ../share/rates { Period, Rates, date }
+import ../share/rates { Kind, Period, Rates, date }
 import ./account { signed_in }
-import ./entries { put_in }
+import ./entries { put_in, seen }
 import ./main { play }
 import ./people { invited }
 import ./periods { lead_with_rates }
@@ -58,7 +58,7 @@ test "what's owed is in hours or money, and leaves out what isn't vouched for"
     with scenarios, test_tabs {
   play(() => {
     Grant { ada, bo, cy, boards, diodes, .. } = before_the_grant()
-    expect rows(cy)[3..5] == [
+    expect rows(cy)[1..] == [
       "Bo · Time | 20 h | 0 h | 20 h | 0 h",
       "Bo · Spending | $1,100.00 | $0.00 | $1,100.00 | $0.00",
     ]
@@ -69,15 +69,24 @@ test "what's owed is in hours or money, and leaves out what isn't vouched for"
     _ = cy.send(Server.entries.log(put_in(:equipment, 9, "2027-02-01")))
     expect rows(ada) == [
       "Ada · Time | 50 h | 0 h | 50 h | 0 h",
-      "Ada · Spending | $0.00 | $0.00 | $0.00 | $0.00",
-      "Ada · Equipment | $0.00 | $0.00 | $0.00 | $0.00",
       "Bo · Time | 20 h | 0 h | 20 h | 0 h",
       "Bo · Spending | $1,100.00 | $120.00 | $980.00 | $45.50",
-      "Bo · Equipment | $0.00 | $0.00 | $0.00 | $0.00",
-      "Cy · Time | 0 h | 0 h | 0 h | 0 h",
-      "Cy · Spending | $0.00 | $0.00 | $0.00 | $0.00",
-      "Cy · Equipment | $0.00 | $0.00 | $0.00 | $0.00",
     ]
+  })
+}
+
+test "a row comes with its first vouch, and stays once it's fully repaid"
+    with scenarios, test_tabs {
+  play(() => {
+    (ada, (bo, _)) = (lead_with_rates(), invited("Bo"))
+    id = bo.send(Server.entries.log(put_in(:spending, 0.01, "2027-02-01")))
+    expect ada.open_tab("/payouts").is_visible("Nothing has been vouched for yet.")
+
+    ada.send(Server.vouching.vouch(seen(ada, id)))
+    expect rows(ada) == ["Bo · Spending | $0.01 | $0.00 | $0.01 | $0.00"]
+    record_payment(ada, id, 0.01)
+    confirm_payment(bo, id)
+    expect rows(ada) == ["Bo · Spending | $0.01 | $0.01 | $0.00 | $0.00"]
   })
 }
 
@@ -86,9 +95,9 @@ test "an observer sees only what they're owed" with scenarios, test_tabs {
     Grant { ada, bo, olga, bo_id, .. } = before_the_grant()
     ada.send(Server.people.set_role(bo_id, :observer))
     expect bo.send(Server.owed.balances()).map(it => (it.founder, it.left))
-      == [("Bo", 20), ("Bo", 1_100), ("Bo", 0)]
+      == [("Bo", 20), ("Bo", 1_100)]
     expect olga.send(Server.owed.balances()).is_empty()
-    expect olga.open_tab("/payouts").is_visible("You have no entries, so nothing is owed to you.")
+    expect olga.open_tab("/payouts").is_visible("Nothing of yours has been vouched for yet.")
   })
 }
 
@@ -96,7 +105,8 @@ test "a large team's amounts are all there" with scenarios, test_tabs {
   play(() => {
     ada = lead_with_rates()
     for n in 1..=12 {
-      _ = vouched(invited("F{n}").0, ada, put_in(:equipment, 7, "2027-02-01"))
+      founder = invited("F{n}").0
+      for kind in Kind.all { _ = vouched(founder, ada, put_in(kind, 7, "2027-02-01")) }
     }
 
     expect rows(ada).size == 36

@@ -58,9 +58,9 @@ view Balances(balances: List<Balance>, context: Context) {
     class="owed"
     empty={
       if context.my_role is :observer {
-        "You have no entries, so nothing is owed to you."
+        "Nothing of yours has been vouched for yet."
       } else {
-        "Nothing has been logged yet."
+        "Nothing has been vouched for yet."
       }
     }
   >
