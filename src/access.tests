@@ -203,7 +203,7 @@ fn set_up_users(name: Str) -> Customer {
     staff: [copy lead, copy founder],
     staff_only: [
       only_for_leads,
-      "/_calls/payouts/preview /_calls/payouts/record",
+      "/_calls/bulk_vouching/* /_calls/payouts/preview /_calls/payouts/record",
       "/_calls/history/recent /_calls/receipts/* /_calls/repayments/record /_calls/vouching/* /_calls/entries/* except /_calls/entries/one",
     ],
     refused: [(signed_out, "/_calls/workspace/context"), (founder, only_for_leads)],

@@ -95,6 +95,11 @@ fn line_for(db: State, id: Str, saved: Entry) -> Line {
   }
 }
 
+// Whether the query's search and filters find this entry, on any page.
+pub fn finds(db: State, query: Query, id: Str, saved: Entry) -> Bool {
+  matches(line_for(db, id, saved), query)
+}
+
 fn matches(line: Line, query: Query) -> Bool {
   passes(query, "founder", line.founder_id)
     and passes(query, "kind", line.kind.name)

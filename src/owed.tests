@@ -24,8 +24,10 @@ pub data Grant {
   motor: Text,
 }
 
-// Ada and Bo have 5,000 points each. An hour ago, Cy vouched for everything but Motor.
-pub fn before_the_grant() -> Grant {
+pub data Team { ada: TestClient, bo: TestClient, cy: TestClient, olga: TestClient, bo_id: Text }
+
+// Ada leads, and Olga observes. The only entry is a week of Ada's, which has 5,000 points.
+pub fn after_adas_week() -> Team {
   ada = signed_in("ada")
   _ = ada.send(Server.account.rename(Edit.of("Lead founder", "Ada")))
   for (name, starts, rates) in [
@@ -38,6 +40,12 @@ pub fn before_the_grant() -> Grant {
   ((bo, bo_id), cy, olga) = (invited("Bo"), invited("Cy").0, invited("Olga", :observer).0)
   week = Contribution { ..put_in(:hours, 50, "2026-04-06"), until: date("2026-04-10") }
   _ = vouched(ada, cy, week)
+  Team { ada, bo, cy, olga, bo_id }
+}
+
+// Ada and Bo have 5,000 points each. An hour ago, Cy vouched for everything but Motor.
+pub fn before_the_grant() -> Grant {
+  Team { ada, bo, cy, olga, bo_id } = after_adas_week()
   boards = vouched(bo, cy, put_in(:spending, 300, "2026-09-10", "Boards"))
   diodes = vouched(bo, cy, put_in(:spending, 500, "2026-05-04", "Diodes"))
   lenses = vouched(bo, cy, put_in(:spending, 100, "2026-09-10", "Lenses"))
@@ -49,7 +57,7 @@ pub fn before_the_grant() -> Grant {
 }
 
 // The table's rows, each with its cells joined.
-fn rows(reader: TestClient) -> List<Text> {
+pub fn rows(reader: TestClient) -> List<Text> {
   cells = reader.open_tab("/payouts").texts(css(".owed tbody td"))
   cells.chunks(5).map(row => row.join(" | "))
 }

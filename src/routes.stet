@@ -4,6 +4,7 @@ import server/http
 import server/verbs { Verbs }
 import ./account
 import ./account_mail
+import ./bulk_vouching
 import ./entries
 import ./history
 import ./inbox
@@ -30,6 +31,7 @@ pub fn config() -> http.Config {
 // A file's add_routes serves its queries and mutations.
 pub fn add(edit router: backend.Router) {
   account.add_routes(edit router)
+  bulk_vouching.add_routes(edit router)
   entries.add_routes(edit router)
   history.add_routes(edit router)
   inbox.add_routes(edit router)
