@@ -15,6 +15,7 @@ import ./periods { lead_with_rates, pilot }
 import ./receipts { attach_file }
 import ./repayments { confirm_payment, record_payment }
 import ./vouching { vouched }
+import ./bulk_vouching
 
 // This finds each export by itself, and fails if someone can use what isn't for their role, or see
 // or change what's another's.
@@ -154,6 +155,7 @@ fn try_each_decision(outsider: TestClient, version: Seen<Version>) {
   _ = outsider.post_call(Server.entries.delete(version))
   _ = outsider.post_call(Server.receipts.remove(version))
   _ = outsider.post_call(Server.vouching.vouch(version))
+  _ = outsider.post_call(Server.bulk_vouching.vouch([version.value]))
   _ = outsider.post_call(Server.vouching.take_back(version))
   _ = outsider.post_call(Server.vouching.question(version, "Why?"))
   _ = outsider.post_call(Server.vouching.answer(version, "So."))

@@ -1,12 +1,13 @@
 // Vouching in one go for the entries that the ledger's search and filters find.
 import extra/data_table { Query }
-import server/backend { Now, User }
+import server/backend { Now, Tx, User }
 import ../share/contribution { Points }
 import ./access
 import ./copies { Twin }
 import ./entry { Entry, Version }
 import ./ledger
 import ./state { State }
+import ./vouching
 
 pub data Subtotal { key founder_id: Text, founder: Text, entry_count: Int, points: Points }
 
@@ -44,6 +45,16 @@ fn subtotal(ready: [Judged], founder_id: Str, founder: Str) -> Subtotal {
     entry_count: theirs.size,
     points: theirs.sum(it => it.saved.worth()),
   }
+}
+
+// Returns how many were vouched for. `shown` is from a preview, so each entry is judged again. One
+// can become a possible copy without changing.
+export mutation vouch(user: User, edit db: State, edit tx: Tx, shown: List<Version>) -> Int {
+  access.check_is_founder(user)
+  wanted = Set.of(shown)
+  ready = judge(db, user, tx.now).filter(it => it.verdict is :ready and wanted.has(it.version()))
+  for it in ready { vouching.add_vouch(edit db, edit tx, user, it.id, it.saved) }
+  ready.size
 }
 
 // An entry is ready for a founder's vouch, or else this is the first reason to leave it.

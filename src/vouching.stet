@@ -12,12 +12,13 @@ export mutation vouch(user: User, edit db: State, edit tx: Tx, seen: Seen<Versio
   }
 
   saved = access.seen_entry(db, user, tx.now, seen, :vouch)
-  db.save_entry(
-    edit tx,
-    seen.value.id,
-    Entry { ..saved, vouch: Vouch { by: user.id, at: tx.now }, question: none },
-    :vouched,
-  )
+  add_vouch(edit db, edit tx, user, seen.value.id, saved)
+}
+
+// The caller has checked that the user may vouch for it.
+pub fn add_vouch(edit db: State, edit tx: Tx, user: User, id: Str, saved: Entry) {
+  vouched = Entry { ..saved, vouch: Vouch { by: user.id, at: tx.now }, question: none }
+  db.save_entry(edit tx, id, vouched, :vouched)
 }
 
 export mutation take_back(user: User, edit db: State, edit tx: Tx, seen: Seen<Version>) {
