@@ -1,13 +1,17 @@
+import calls
 import tasks
-import server/scenarios { TestClient, anonymous, kill, start, wait }
+import test_tabs { BrowserTab, css }
+import server/scenarios { TestClient, anonymous, becomes_true, kill, start, wait }
 import ./entries { change_amount, details, put_in, seen }
 import ./main { play }
-import ./owed { Team, after_adas_week }
+import ./owed { Team, after_adas_week, rows }
 import ./periods { bos_points }
 import ./receipts { attach_file }
+import ./repayments { confirm_payment, record_payment }
 import ./vouching { vouched }
 import ./history
 import ./people
+import ./account
 
 // The texts are ids, and `firmware` is in the order of the days.
 pub data MonthEnd {
@@ -191,5 +195,161 @@ test "an observer is refused both requests, even one who was a founder when aske
     expect asked(anonymous()) fails e and e.kind is :signed_out
     expect say_yes(anonymous(), adas) fails e and e.kind is :signed_out
     expect asked(ada) == adas
+  })
+}
+
+// ## Through the page
+
+// Presses the button, and returns what the question says.
+fn press(tab: BrowserTab) -> Text {
+  tab.click("Vouch for these")
+  tab.texts(css(".batch h2, .batch li > *, .batch p")).join(" | ")
+}
+
+fn activity_size(reader: TestClient) -> Int {
+  var size = 0, before: Text? = none
+  loop {
+    page = reader.send(Server.history.recent(before))
+    size += page.happenings.size
+    before = copy page.older else return size
+  }
+}
+
+test "the button asks about the whole ledger, and only a yes changes it" with scenarios, test_tabs {
+  play(() => {
+    MonthEnd { team, lenses, .. } = month_end()
+    ada = team.ada
+    (tab, lines_before, batch) = (ada.open_tab("/entries"), activity_size(ada), asked(ada))
+    expect press(tab)
+      == "Vouch for 32 entries? | Bo 31 entries | 14,000 points | Cy 1 entry | 900 points | "
+        + "1 questioned entry is left. | 1 possible copy is left."
+
+    tab.click("Cancel")
+    expect tab.count(css(".batch")) == 0 and tab.texts(css("nav .badge")) == ["33"]
+    expect asked(ada) == batch and activity_size(ada) == lines_before
+
+    _ = press(tab)
+    tab.click("Yes, vouch")
+    expect tab.is_visible("You vouched for 32 entries.") and tab.count(css(".batch")) == 0
+    expect tab.texts(css("nav .badge")) == ["1"] and tab.is_visible("36 entries · 20,100 points")
+    expect activity_size(ada) == lines_before + 32 and voucher(ada, lenses) == "Cy"
+    tab.visit("/")
+    expect tab.texts(css(".share")) == ["24.88%", "70.65%", "4.48%"]
+  })
+}
+
+test "the button covers every page of a search, even if its reply is lost"
+    with scenarios, test_tabs {
+  play(() => {
+    MonthEnd { team, diodes, scope, .. } = month_end()
+    tab = team.ada.open_tab("/entries")
+    tab.type(css("input[type=search]"), "firmware")
+    tab.click("Next page")
+    expect tab.count(css("tbody .row-link")) == 5
+    expect press(tab) == "Vouch for 30 entries? | Bo 30 entries | 12,000 points"
+    tab.set_network(each(:ok, :lost_reply(1)))
+    tab.click("Yes, vouch")
+    expect becomes_true(15s, () => tab.is_visible("You vouched for 30 entries."))
+    expect bos_points(team.ada) == 12_200
+    for id in [diodes, scope] { expect details(team.ada, id).status is :waiting }
+  })
+}
+
+test "the button follows the filters, and leaves a copy whose twin isn't found"
+    with scenarios, test_tabs {
+  play(() => {
+    MonthEnd { team, boards, optics, .. } = month_end()
+    ada = team.ada
+    tab = ada.open_tab("/entries?filter=founder:{team.bo_id},kind:spending")
+    expect press(tab)
+      == "Vouch for 1 entry? | Bo 1 entry | 2,000 points | "
+        + "1 questioned entry is left. | 1 possible copy is left."
+
+    tab.click("Yes, vouch")
+    expect bos_points(ada) == 2_200 and details(ada, boards).status is :questioned
+
+    tab.type(css("input[type=search]"), "optics")
+    expect press(tab) == "There's nothing to vouch for | 1 possible copy is left."
+    expect tab.texts(css(".batch button")) == ["Close"]
+    tab.click("Close")
+    tab.visit("/entries/{optics}")
+    tab.click("Vouch for Optics")
+    expect bos_points(ada) == 2_400
+  })
+}
+
+test "a vouch that arrives while the question is open is kept" with scenarios, test_tabs {
+  play(() => {
+    MonthEnd { team, firmware, .. } = month_end()
+    Team { ada, cy, .. } = team
+    tab = ada.open_tab("/entries?search=firmware")
+    _ = press(tab)
+    cy.send(Server.vouching.vouch(seen(cy, firmware[0])))
+    expect becomes_true(15s, () => tab.has_text(css(".summary"), "400 points"))
+    expect tab.is_visible("Vouch for 30 entries?")
+
+    tab.click("Yes, vouch")
+    expect tab.is_visible(
+      "You vouched for 29 entries. 1 was skipped, since the ledger changed meanwhile."
+    )
+    expect bos_points(ada) == 12_200 and voucher(ada, firmware[0]) == "Cy"
+  })
+}
+
+test "going back to another search drops the question" with scenarios, test_tabs {
+  play(() => {
+    tab = month_end().team.ada.open_tab("/entries?search=scope")
+    tab.click("Ledger")
+    expect press(tab).starts_with("Vouch for 32 entries?")
+    tab.back()
+    expect tab.address() == "/entries?search=scope" and tab.count(css(".batch")) == 0
+  })
+}
+
+test "a founder is told that their own are left, and an observer has no button"
+    with scenarios, test_tabs {
+  play(() => {
+    Team { bo, olga, .. } = month_end().team
+    expect press(bo.open_tab("/entries?search=firmware"))
+      == "There's nothing to vouch for | 30 entries of your own are left."
+
+    tab = olga.open_tab("/entries")
+    expect tab.is_visible("Download") and not tab.is_visible("Vouch for these")
+  })
+}
+
+test "what's owed gains a row for each person and kind that's vouched for"
+    with scenarios, test_tabs {
+  play(() => {
+    MonthEnd { team, lenses, .. } = month_end()
+    Team { ada, bo, .. } = team
+    adas_time = "Ada · Time | 50 h | 0 h | 50 h | 0 h"
+    expect rows(ada) == [adas_time, "Bo · Spending | $100.00 | $0.00 | $100.00 | $0.00"]
+    record_payment(ada, lenses, 100)
+    confirm_payment(bo, lenses)
+    expect rows(ada) == [adas_time, "Bo · Spending | $100.00 | $100.00 | $0.00 | $0.00"]
+
+    expect say_yes(ada, asked(ada)) == 32
+    expect rows(ada) == [
+      adas_time,
+      "Bo · Time | 240 h | 0 h | 240 h | 0 h",
+      "Bo · Spending | $600.00 | $100.00 | $500.00 | $0.00",
+      "Cy · Equipment | $900.00 | $0.00 | $900.00 | $0.00",
+    ]
+  })
+}
+
+test "the question fits a phone, with the longest name and the most points"
+    with scenarios, test_tabs {
+  play(() => {
+    Team { ada, bo, .. } = month_end().team
+    _ = bo.send(Server.account.rename(calls.Edit.of("Bo", "W".repeat(60))))
+    _ = bo.send(Server.entries.log(put_in(:spending, 999_999.99, "2026-05-04")))
+    tab = ada.open_tab("/entries")
+    tab.resize(360, 740)
+    expect press(tab).contains("4,013,999.96 points")
+    expect not tab.overflows_horizontally(css("dialog"))
+    tab.click("Yes, vouch")
+    expect tab.is_visible("You vouched for 33 entries.")
   })
 }

@@ -119,6 +119,7 @@ test "clicking and typing at random never breaks the page" with scenarios, test_
     halo.bo.open_tab("/entries/{halo.diodes}").run_random_steps(60)
     halo.bo.open_tab("/payouts/{halo.payout}").run_random_steps(30)
     halo.ada.open_tab("/pay").run_random_steps(30)
+    halo.ada.open_tab("/entries").run_random_steps(30)
     halo.olga.open_tab("/").run_random_steps(30)
   })
 }

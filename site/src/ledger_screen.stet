@@ -9,6 +9,7 @@ import ../../src/ledger { Line }
 import ../../src/workspace
 import ./layout { LogButton, Shell }
 import ./review { StatusBadge }
+import ./vouch_for_these { VouchForThese }
 import ./wording
 
 view LedgerScreen(
@@ -76,6 +77,10 @@ view LedgerScreen(
         <Icon name={icons.download}/>
         "Download"
       </button>
+      if @context.my_role is not :observer {
+        // The key drops an open question if Back brings another search.
+        <VouchForThese query={@query} key="{@search}|{@filter}"/>
+      }
     }
     view cell(line, field) {
       <Cell line={line} field={field} currency={@context.company.currency}/>
