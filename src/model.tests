@@ -2,6 +2,7 @@
 // can't see a fair call being refused, or a reply that's wrong, and this can.
 import calls
 import time { Date }
+import extra/data_table { Query }
 import server/scenarios { TestClient, kill, start, wait }
 import ../share/contribution { Contribution, Payment, Points }
 import ../share/rates { Hundredths, Kind, Period, Rates, date }
@@ -14,6 +15,7 @@ import ./people { id_of, invited }
 import ./periods { lead_with_rates }
 import ./repayments
 import ./vouching
+import ./bulk_vouching
 import ./ownership
 import ./history
 import ./owed
@@ -50,12 +52,16 @@ type Action =
   | confirm
   | drop
 
+// What happens between the question and the yes.
+type Meanwhile = act(Slot, Action) | repeat(Slot)
+
 // An action is tried by everyone who may not do it, and then by one who may, counting from this
 // person.
 type Step =
   | act(Person, Slot, Action)
   | repay(Person, Slot, Quantity, Bool)
   | repeat(Slot)
+  | vouch_for_these(Person, Kind?, Meanwhile?)
   | pay_out(Person, Slot, Sum, Bool?)
   | settle_payout(Person, Slot, Bool)
   | change_bos_role
@@ -302,6 +308,65 @@ fn repeat(edit model: Model, clients: [TestClient], slot: Slot) {
   act(edit model, clients, other.founder, slot, :write(form))
 }
 
+// Returns why the button leaves this slot's unvouched entry, or none if it doesn't.
+fn Model.reason_to_leave(self, who: Person, slot: Int) -> Text? {
+  held = @slots[slot] else never
+  if held.is_questioned { return "questioned" }
+  if @twin(slot) is not none { return "copy" }
+  if held.founder == who { "own" } else { none }
+}
+
+// The ledger is filtered by `kind`, if there is one.
+fn vouch_for_these(
+  edit model: Model,
+  clients: [TestClient],
+  who: Person,
+  kind: Kind?,
+  meanwhile: Meanwhile?,
+) {
+  filter: Text = if kind is some(chosen) { "kind:{chosen.name}" } else { "" }
+  (client, asking) = (clients[Int(who)], Server.bulk_vouching.preview(Query { filter }))
+  if who is :bo and not model.is_bo_founder {
+    expect client.send(asking) fails refusal and refusal.kind is :forbidden
+    return
+  }
+
+  var reasons = List<Text>(), covered = List<(Int, Held)>()
+  for slot, filled in model.slots {
+    held = filled else continue
+    if held.vouch is not none or (kind is not none and kind != held.kind) { continue }
+    if model.reason_to_leave(who, slot) is some(reason) {
+      reasons.push(reason)
+    } else {
+      covered.push((slot, held))
+    }
+  }
+
+  batch = client.send(asking)
+  expect [batch.questioned, batch.possible_copies, batch.own]
+    == ["questioned", "copy", "own"].map(reason => reasons.count(it => it == reason))
+  expect batch.people.map(it => (it.founder, it.entry_count, it.points.units))
+    == Person.all.filter_map(person => {
+      theirs = covered.filter(it => it.1.founder == person)
+      if theirs.is_empty() { return none }
+      (
+        Text(names[Int(person)]),
+        theirs.size,
+        theirs.sum(it => 5_000 * it.1.amount * model.rate(it.1)),
+      )
+    })
+
+  match meanwhile {
+    some(:act(slot, action)) => act(edit model, clients, who, slot, action)
+    some(:repeat(slot)) => repeat(edit model, clients, slot)
+    none => {}
+  }
+
+  covered.retain(((slot, held)) => model.slots[slot] == held and model.twin(slot) is none)
+  expect client.send(Server.bulk_vouching.vouch(batch.entries)) == covered.size
+  for (slot, _) in covered { model.apply(who, slot, :vouch, "") }
+}
+
 fn pay_out(edit model: Model, clients: [TestClient], who: Person, slot: Slot, sum: Sum) {
   Held { founder, kind, id, .. } = copy model.slots[slot] else return
   act(edit model, clients, who, slot, :vouch)
@@ -479,6 +544,8 @@ test "the server agrees with a plain model" (steps: Steps) with scenarios {
           act(edit model, clients, first, slot, action)
         }
         :repeat(slot) => repeat(edit model, clients, slot)
+        :vouch_for_these(who, kind, meanwhile) =>
+          vouch_for_these(edit model, clients, who, kind, meanwhile)
         :pay_out(who, slot, sum, verdict) => {
           pay_out(edit model, clients, who, slot, sum)
           if verdict is some(is_agreed) { settle_payout(edit model, clients, who, slot, is_agreed) }

@@ -1,7 +1,7 @@
 #!/usr/bin/env node
 // Gives the built server five years of daily entries from two founders, and checks that the split is
 // right and that each screen's query still answers promptly, even with thousands waiting for a vouch.
-// Then it pays one of them back for thousands of entries at once.
+// Then it pays one of them back for thousands of entries at once, and vouches for thousands more.
 import assert from "node:assert/strict";
 import { spawn } from "node:child_process";
 import { mkdtempSync, rmSync } from "node:fs";
@@ -11,6 +11,7 @@ import { setTimeout as sleep } from "node:timers/promises";
 
 const days = 1826;
 const loans = 2000;
+const purchases = 2000;
 const password = "a-long-password";
 const { PROGRAM, PORT, URL: origin } = process.env;
 const folder = mkdtempSync(join(tmpdir(), "ledger-"));
@@ -36,6 +37,7 @@ try {
   await checkCopies(ada, bo);
   await checkCorrection(ada);
   await checkPayout(ada, bo);
+  await checkVouchingInOneGo(ada, bo);
 } finally {
   server.kill();
   await new Promise(resolve => server.on("close", resolve));
@@ -124,6 +126,28 @@ async function checkPayout(ada, bo) {
   const { happenings } = await promptly(ada, "history/recent", {});
   const steps = happenings.slice(0, 5).map(it => it.about.payout?.act.step);
   assert.deepEqual(steps, ["confirmed", "recorded", "dropped", "recorded", undefined]);
+}
+
+// The texts are as long as they may be here too. The copies from earlier are still waiting.
+async function checkVouchingInOneGo(ada, bo) {
+  const [description, notes] = ["🔬".repeat(120), "🔬".repeat(2000)];
+  for (let amount = 1; amount <= purchases; amount++) {
+    await bo("entries/log", { logged: { kind: "spending", description, notes, amount, day: dayAt(1) } });
+  }
+
+  const [, before] = await ada("ownership/standings", {});
+  const points = (4 * purchases * (purchases + 1)) / 2;
+  const found = await promptly(ada, "bulk_vouching/preview", { query: { search: "🔬 bo" } });
+  const batch = await promptly(ada, "bulk_vouching/preview", { query: {} });
+  assert.deepEqual(found.entries, batch.entries);
+  assert.deepEqual(batch.people.map(it => [it.entry_count, it.points]), [[purchases, points]]);
+  assert.equal(batch.possible_copies, 2 * days);
+
+  assert.equal(await promptly(ada, "bulk_vouching/vouch", { shown: batch.entries }), purchases);
+  assert.equal(await promptly(ada, "bulk_vouching/vouch", { shown: batch.entries }), 0);
+  assert.equal((await ada("ownership/standings", {}))[1].points, before.points + points);
+  assert.equal(await promptly(ada, "inbox/count", {}), 2 * days);
+  await promptly(ada, "history/recent", {});
 }
 
 function dayAt(offset) {
