@@ -4,8 +4,9 @@ import server/backend { Now, Tx, User }
 import ../share/contribution { Points }
 import ./access
 import ./copies { Twin }
-import ./entry { Entry, Version }
+import ./entry { Entry, Version, Vouch }
 import ./ledger
+import ./roles
 import ./state { State }
 import ./vouching
 
@@ -22,6 +23,19 @@ pub data Batch {
 
 // People are in the order they joined.
 export query preview(user: User, db: State, now: Now, query: Query) -> Batch {
+  claim succeeds == roles.is_founder(user.role)
+
+  // It asks about just those that are found and ready.
+  claim if succeeds {
+    every version in result.entries { is_covered(db, user, query, version) }
+  }
+
+  claim if succeeds {
+    every version: Version {
+      if is_covered(db, user, query, version) { result.entries.has(version) }
+    }
+  }
+
   access.check_is_founder(user)
   found = judge(db, user, now).filter(it => ledger.finds(db, query, it.id, it.saved))
   ready = found.filter(it => it.verdict is :ready)
@@ -51,10 +65,43 @@ fn subtotal(ready: [Judged], founder_id: Str, founder: Str) -> Subtotal {
 // can become a possible copy without changing.
 export mutation vouch(user: User, edit db: State, edit tx: Tx, shown: List<Version>) -> Int {
   access.check_is_founder(user)
-  wanted = Set.of(shown)
-  ready = judge(db, user, tx.now).filter(it => it.verdict is :ready and wanted.has(it.version()))
-  for it in ready { vouching.add_vouch(edit db, edit tx, user, it.id, it.saved) }
+  ready = still_ready(db, user, tx.now, shown)
+  vouch_for_each(edit db, edit tx, user, ready)
   ready.size
+}
+
+fn still_ready(db: State, user: User, now: Moment, shown: [Version]) -> List<Judged> {
+  proved require roles.is_founder(user.role)
+  claim every it in result {
+    db.entry_at(it.id) == it.saved and shown.has(it.version()) and is_ready(db, user, it.version())
+  }
+
+  claim every version in shown {
+    if is_ready(db, user, version) {
+      any it in result { it.id == version.id }
+    }
+  }
+
+  wanted = Set.of(shown)
+  judge(db, user, now).filter(it => it.verdict is :ready and wanted.has(it.version()))
+}
+
+fn vouch_for_each(edit db: State, edit tx: Tx, user: User, ready: [Judged]) {
+  proved require every it in ready { db.entry_at(it.id) == it.saved and it.saved.vouch is none }
+  spec given = Vouch { by: user.id, at: (old tx).now }
+  claim has_only_vouched(old db, db, given, ready)
+  claim has_only_their_lines(old db, db, tx.user_id, tx.now)
+  claim if succeeds {
+    every it in ready { has_vouched(old db, db, given, it.id) }
+  }
+
+  for done, it in ready {
+    invariant has_only_vouched(old db, db, given, ready)
+    invariant has_only_their_lines(old db, db, tx.user_id, tx.now)
+    invariant every earlier in ready[..done] { has_vouched(old db, db, given, earlier.id) }
+
+    vouching.add_vouch(edit db, edit tx, user, it.id, it.saved)
+  }
 }
 
 // An entry is ready for a founder's vouch, or else this is the first reason to leave it.
@@ -66,10 +113,21 @@ fn Judged.version(self) -> Version { Version { id: @id, revision: @saved.revisio
 
 // This goes through the whole ledger, since a search may find a copy and not its twin.
 fn judge(db: State, user: User, now: Moment) -> List<Judged> {
+  proved require roles.is_founder(user.role)
+  claim every it in result { is_fair(db, user, it) }
+  claim every id: Text {
+    db.entry_at(id) is none or any it in result { it.id == id }
+  }
+
   entries = access.entries(db, user)
   twins = copies.twins_of(entries)
   var judged = List<Judged>()
   for i, (id, saved) in entries {
+    invariant judged.size == i
+    invariant every j, it in judged { it.id == entries[j].0 }
+    invariant every it in judged { is_fair(db, user, it) }
+
+    proof a_twin_is_any_alike(db, entries, id, saved)
     judged.push(Judged { id, saved, verdict: verdict_on(user, now, saved, twins[i]) })
   }
 
@@ -81,4 +139,115 @@ fn verdict_on(user: User, now: Moment, saved: Entry, twin: Twin?) -> Verdict {
   if saved.question is not none { return :questioned }
   if twin is not none { return :possible_copy }
   if access.refusal(user, now, saved, :vouch) is none { :ready } else { :own }
+}
+
+// ## What's claimed
+
+// It's another founder's entry, as it stands, with no vouch, no open question and no twin.
+spec fn is_ready(db: State, user: User, version: Version) -> Bool {
+  saved = db.entry_at(version.id) else return false
+  saved.revision == version.revision
+    and saved.founder_id != user.id
+    and saved.vouch is none
+    and saved.question is none
+    and is_unlike_the_rest(db, version.id, saved)
+}
+
+spec fn is_unlike_the_rest(db: State, id: Text, saved: Entry) -> Bool {
+  every other_id: Text {
+    if other_id != id and db.entry_at(other_id) is some(other) {
+      not copies.are_alike(other, saved)
+    }
+  }
+}
+
+spec fn is_covered(db: State, user: User, query: Query, version: Version) -> Bool {
+  is_ready(db, user, version)
+    and db.entry_at(version.id) is some(saved)
+    and ledger.finds(db, query, version.id, saved)
+}
+
+// Nothing calls this. On `vouch` itself, the claims would hide its edits from the rules' proofs.
+pub fn vouches_for_just_those(
+  user: User,
+  edit db: State,
+  edit tx: Tx,
+  shown: List<Version>,
+) -> ProofOnly<Int> {
+  spec given = Vouch { by: user.id, at: (old tx).now }
+  claim if succeeds {
+    every version in shown {
+      if is_ready(old db, user, version) { db.entry_at(version.id)?.vouch == given }
+    }
+  }
+
+  claim every id: Text {
+    identical(db.entry_at(id), (old db).entry_at(id))
+      or any version in shown { version.id == id and is_ready(old db, user, version) }
+  }
+
+  // Nobody loses their vouch or their question.
+  claim every id: Text {
+    if (old db).entry_at(id) is some(was) and (was.vouch is not none or was.question is not none) {
+      db.entry_at(id) == was
+    }
+  }
+
+  count = vouch(user, edit db, edit tx, shown)
+  proof_only(count)
+}
+
+// ## What the proofs need to know
+
+spec fn is_fair(db: State, user: User, judged: Judged) -> Bool {
+  db.entry_at(judged.id) == judged.saved
+    and (judged.verdict is :ready) == is_ready(db, user, judged.version())
+}
+
+proof fn a_twin_is_any_alike(db: State, entries: [(Text, Entry)], id: Text, saved: Entry) {
+  require is_the_ledger(db, entries)
+  claim if saved.vouch is none {
+    (copies.expected_twin(entries, id, saved) is none) == is_unlike_the_rest(db, id, saved)
+  }
+}
+
+spec fn is_the_ledger(db: State, entries: [(Text, Entry)]) -> Bool {
+  (every (id, saved) in entries { db.entry_at(id) == saved }) and every id: Text {
+    db.entry_at(id) is none or any it in entries { it.0 == id }
+  }
+}
+
+// Each entry is as it was, or is one of these and has been vouched for.
+spec fn has_only_vouched(before: State, after: State, given: Vouch, ready: [Judged]) -> Bool {
+  every id: Text {
+    after.line_count(id) >= before.line_count(id)
+      and (identical(after.entries.row(id), before.entries.row(id))
+        or (has_vouched(before, after, given, id) and any it in ready { it.id == id }))
+  }
+}
+
+spec fn has_vouched(before: State, after: State, given: Vouch, id: Text) -> Bool {
+  was = before.entry_at(id) else return false
+  now = after.entry_at(id) else return false
+  (now.vouch == given and now.question is none and now.revision > was.revision)
+    and (now.founder_id, now.contribution, now.rate) == (was.founder_id, was.contribution, was.rate)
+    and (now.repayments == was.repayments and now.proposal == was.proposal)
+    and after.entries.row(id)?.owner == was.founder_id
+    and after.line_count(id) > before.line_count(id)
+}
+
+// Each line is as it was, or is new and tells of its entry's vouch.
+spec fn has_only_their_lines(before: State, after: State, by: Str, at: Moment) -> Bool {
+  every key: (Text, Text) {
+    identical(after.history.row(key), before.history.row(key))
+      or (before.history.row(key) is none
+        and before.entry_at(key.0) is some(was)
+        and was.vouch is none
+        and after.entry_at(key.0)?.vouch is not none
+        and after.history.row(key)?.owner == was.founder_id
+        and after.line_at(key) is some(line)
+        and (line.by == by and line.at == at and line.deed is :vouched and line.payout_id is none)
+        and line.currency == before.company.currency
+        and line.contribution == was.contribution)
+  }
 }

@@ -22,7 +22,7 @@ fn likeness(saved: Entry) -> Likeness {
   }
 }
 
-spec fn are_alike(first: Entry, second: Entry) -> Bool {
+pub spec fn are_alike(first: Entry, second: Entry) -> Bool {
   (one, other) = (first.contribution, second.contribution)
   first.founder_id == second.founder_id
     and (one.kind, one.amount, one.day) == (other.kind, other.amount, other.day)

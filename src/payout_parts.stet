@@ -31,7 +31,7 @@ pub fn apply(edit db: State, edit tx: Tx, user: User, move: Move) {
 fn apply_to(edit db: State, edit tx: Tx, user: User, move: Move, part: Part) {
   spec id = part.entry.id
   claim db.entries.differs_only_at(old db.entries, id)
-  claim every other: Text { line_count(db, other) >= line_count(old db, other) }
+  claim every other: Text { db.line_count(other) >= (old db).line_count(other) }
   claim if succeeds { has_stepped(old db, db, user.id, move, id) }
   claim if succeeds { has_followed(old db, db, move, part) }
   claim if succeeds { has_totals(old db, db, move.step, [part]) }
@@ -84,7 +84,7 @@ fn deed_for(step: PayoutStep, proposal: Proposal) -> Deed {
 // Each entry is as it was, or has taken the step once.
 spec fn has_only_stepped(before: State, after: State, user_id: Str, move: Move) -> Bool {
   every id: Text {
-    line_count(after, id) >= line_count(before, id)
+    after.line_count(id) >= before.line_count(id)
       and (identical(after.entries.row(id), before.entries.row(id))
         or has_stepped(before, after, user_id, move, id))
   }
@@ -96,7 +96,7 @@ spec fn has_stepped(before: State, after: State, user_id: Str, move: Move, id: T
   is_step(move, was, now, user_id)
     and now.revision > was.revision
     and after.entries.row(id)?.owner == was.founder_id
-    and line_count(after, id) > line_count(before, id)
+    and after.line_count(id) > before.line_count(id)
 }
 
 spec fn is_step(move: Move, was: Entry, now: Entry, user_id: Str) -> Bool {
@@ -121,8 +121,6 @@ spec fn is_step(move: Move, was: Entry, now: Entry, user_id: Str) -> Bool {
 spec fn held(step: PayoutStep, was: Entry?, now: Entry?) -> Proposal? {
   if step is :recorded { now?.proposal } else { was?.proposal }
 }
-
-spec fn line_count(db: State, id: Text) -> Int { db.history.count_in(:under(id)) }
 
 spec fn has_only_their_lines(before: State, after: State, by: Str, at: Moment, move: Move) -> Bool {
   every key: (Text, Text) {

@@ -6,6 +6,7 @@ import server/backend { Now, User }
 import server/backend_uploads { SavedFile }
 import server/private_rows { Private }
 import ./access
+import ./bulk_vouching
 import ./entries
 import ./entry { Entry }
 import ./event { Event }
@@ -96,6 +97,21 @@ pub fn the_spreadsheet_hides_it(db: State, user: User, swap: Swap, query: Query)
   changed = swapped(db, user, swap)
   before = outcome(() => ledger.spreadsheet(user, db, query))
   after = outcome(() => ledger.spreadsheet(user, changed, query))
+  proof_only(identical(before, after))
+}
+
+pub fn vouch_for_these_hides_it(
+  db: State,
+  user: User,
+  swap: Swap,
+  now: Now,
+  query: Query,
+) -> ProofOnly<Bool> fails nothing {
+  claim result
+
+  changed = swapped(db, user, swap)
+  before = outcome(() => bulk_vouching.preview(user, db, now, query))
+  after = outcome(() => bulk_vouching.preview(user, changed, now, query))
   proof_only(identical(before, after))
 }
 

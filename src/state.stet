@@ -91,6 +91,8 @@ pub spec fn State.payout_at(self, id: Str) -> Payout? { opened(@payouts.row(id))
 
 pub spec fn State.line_at(self, key: (Text, Text)) -> Event? { opened(@history.row(key)) }
 
+pub spec fn State.line_count(self, id: Text) -> Int { @history.count_in(:under(id)) }
+
 pub spec fn State.every_tally(self) -> [Tally] {
   @entries.entries().map(((_, stored)) => inside(stored).tally())
 }

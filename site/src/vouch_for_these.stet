@@ -22,8 +22,13 @@ pub view VouchForThese(query: Query) {
     <Icon name={icons.check_check}/>
     "Vouch for these"
   </button>
-  if @asked is some(batch) { 
-    <Question batch={batch} is_saving={vouch.running} on.yes={vouch(batch)} on.close={@asked = none}/>
+  if @asked is some(batch) {
+    <Question
+      batch={batch}
+      is_saving={vouch.running}
+      on.yes={vouch(batch)}
+      on.close={@asked = none}
+    />
   }
 }
 
