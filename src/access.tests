@@ -183,6 +183,7 @@ fn set_up_users(name: Str) -> Customer {
   ((signed_out, _), (leaver, leaver_id)) = (invited("old-{name}"), invited("left-{name}"))
   expect signed_out.post("/_calls/sign_out", "").status() == 204
   scope = add_entries(observer, lead, name)
+  slip = vouched(observer, lead, put_in(:spending, 5, "2027-02-03", "{name}'s cables"))
   lead.send(Server.people.set_role(observer_id, :observer))
 
   lead.send(Server.people.invite("new-{name}", "new-{name}@example.com", :founder))
@@ -191,6 +192,7 @@ fn set_up_users(name: Str) -> Customer {
   (to_repay, to_answer, invitee) =
     (seen(lead, scope), seen(lead, leads_own), id_of(lead, "new-{name}"))
 
+  to_take_back = seen(lead, slip)
   back_pay = Terms { ..spending_of(observer_id, 2), kind: :hours, note: "{name}'s back pay" }
   to_pay = Seen.of(previewed(lead, back_pay).plan)
 
@@ -199,6 +201,7 @@ fn set_up_users(name: Str) -> Customer {
   lead.send(Server.repayments.record(to_repay, Payment { amount: 3, day: date("2027-03-01") }))
   _ = lead.send(Server.payouts.record(to_pay))
   lead.send(Server.vouching.answer(to_answer, "The collimator."))
+  lead.send(Server.vouching.take_back(to_take_back))
   lead.send(Server.people.withdraw(invitee))
   Customer {
     people: [observer],
