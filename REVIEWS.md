@@ -28,3 +28,34 @@ The program did each of these, and README.md or NOTES.md allows it. Those most l
 7. **Someone who was paid can keep the points.** Ada recorded repaying all of Cy's $100. Cy turned it down and kept 400 points, and nobody can overrule that.
 8. **A lead can vouch for themselves through a second address.** Ada invited "Аda", with a Cyrillic А, who vouched for her entry. The team and the activity show the account, under a name that looks like hers.
 9. **An observer can work out amounts.** Bo's one entry on a day raised his points in the chart by 4,938.24. At that period's rate of 4, that's the $1,234.56 that he spent.
+
+## 2027-01-09, at becaab9
+**No bug found.** This review looked where the one above didn't.
+
+### What was tried
+On the built server, in Chromium, and in scenes for the clock and the network:
+- Upgrading from each of the three earlier saved formats after a crash, with open tabs, an unused invitation, receipts and waiting repayments. The points and the activity were kept, and each older build refused the newer data.
+- Each data file cut short, changed by a bit or missing, the folder reached through a link, a second server on it, and one receipt on two entries.
+- A mail relay that was down across a crash, and then refused, deferred or hung on some addresses. The good invitations still arrived, and each link worked once. ADMIN_EMAIL as the address of a founder, an observer, or someone invited or disabled.
+- Double clicks and taps on Vouch, Back during Delete's question, an entry or payout removed while it was on screen, and typing or vouching before the page's script had loaded.
+- Two leads changing one period, being demoted or disabled with the ledger open, and a second person signing in on the same browser.
+- Amounts typed in nine locales, half-typed dates, odd amounts in the what-if, markup and control characters in descriptions, and odd names for people and files.
+- Recording a payout with a lost reply, late or offline, forms left open over midnight, and the server's clock set back three hours.
+- The chart with no points, 1.2 trillion points and a span of 1,000 years. Five founders with 9,130 entries, where an inbox of 7,304 was slowest at under 3 s.
+
+Backups weren't tried, since `stet deploy` doesn't run where this review was done.
+
+Three blemishes, which lose nothing that's saved:
+- At midnight, a payout's untouched "Paid on" moves to the new day while its preview keeps the old one. The preview's day is recorded.
+- With no spaces, a company name of 60 letters makes the screens wider than a phone, and an upcoming period's name of 40 does so to the overview.
+- After an upgrade from either of the first two formats, an open "Log a contribution" gives way to "This page is out of date", and doesn't quote what was typed.
+
+### For the owner to decide
+The program did each of these, and README.md or NOTES.md allows it. Those most likely to hurt come first.
+1. **One payment can be recorded twice.** Bo had four entries of $500 and was paid $1,000. He and Ada each recorded that payout, with the same total and day, and each confirmed the other's from the inbox. Bo lost all 8,000 points, and not 4,000. The only hint was "2 entries are passed over" in the second preview. Logging the two entries again restored the points, but What's owed still said that $2,000 was repaid. Should a payout or repayment be marked as a possible copy?
+2. **A rate that's typed too low can cap that kind for good.** Ada typed 5 for 50 in today's period, and Cy logged 0.01 hours there, which nobody vouched for. The correction was refused, and so was a new period at 50, since no later rate can be higher. Only Cy can clear the way.
+3. **A disabled lead can come back through an invitation.** Bo, a lead, invited a second address as a lead, and Ada then disabled him. The link still worked, and that account disabled Ada. Should disabling or demoting a lead end the invitations that they sent?
+4. **Nobody can reject an entry.** Cy logged $1,000,000 and was then disabled. Vouch for these offered it until Ada questioned it. She couldn't delete it, and the overview went on showing everyone, observers too, "If all vouched" with Cy at 99.90%.
+5. **The inbox doesn't show a payout's order or note.** Bo recorded his own $1,000 as newest first, with the note "for the old diodes". Cy confirmed it from the inbox, and saw neither. It removed 2,000 points, where oldest first would have removed 4,000. Only whoever records it is shown both figures.
+6. **What was vouched for can't always be seen again.** Bo changed a vouched entry's notes from "Invoice 12" to "Invoice 99", which took the vouch away, and removed its receipt. The history says that he did, but no screen has the old notes or the receipt.
+7. **An invitation that bounces looks like one that arrived.** The relay refused an address, and the server gave up on it. Ada got no error, the team still listed that person as invited, and only the server's log said otherwise.
