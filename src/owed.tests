@@ -1,7 +1,7 @@
 import calls { Edit }
 import test_tabs { css }
 import server/scenarios { TestClient, wait }
-import ../share/contribution { Contribution }
+import ../share/contribution { Amount, Contribution }
 import ../share/rates { Kind, Period, Rates, date }
 import ./account { signed_in }
 import ./entries { put_in, seen }
@@ -26,8 +26,8 @@ pub data Grant {
 
 pub data Team { ada: TestClient, bo: TestClient, cy: TestClient, olga: TestClient, bo_id: Text }
 
-// Ada leads, and Olga observes. The only entry is a week of Ada's, which has 5,000 points.
-pub fn after_adas_week() -> Team {
+// Ada leads, and Olga observes. The only entry is a week of Ada's, at 100 points an hour.
+pub fn after_adas_week(hours: Amount = 50) -> Team {
   ada = signed_in("ada")
   _ = ada.send(Server.account.rename(Edit.of("Lead founder", "Ada")))
   for (name, starts, rates) in [
@@ -38,9 +38,19 @@ pub fn after_adas_week() -> Team {
   }
 
   ((bo, bo_id), cy, olga) = (invited("Bo"), invited("Cy").0, invited("Olga", :observer).0)
-  week = Contribution { ..put_in(:hours, 50, "2026-04-06"), until: date("2026-04-10") }
+  week = Contribution { ..put_in(:hours, hours, "2026-04-06"), until: date("2026-04-10") }
   _ = vouched(ada, cy, week)
   Team { ada, bo, cy, olga, bo_id }
+}
+
+// Ada has 6,000 points. Bo has 8,000, from four purchases of $500, whose ids are returned too.
+pub fn after_bos_purchases() -> (Team, List<Text>) {
+  team = after_adas_week(hours: 60)
+  purchases = List.filled_by(4, i => {
+    vouched(team.bo, team.cy, put_in(:spending, 500, "2026-05-0{i + 1}", "Purchase {i + 1}"))
+  })
+
+  (team, purchases)
 }
 
 // Ada and Bo have 5,000 points each. An hour ago, Cy vouched for everything but Motor.
