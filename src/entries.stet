@@ -6,6 +6,7 @@ import ../share/rates { Hundredths, Rate }
 import ./access
 import ./copies { Twin }
 import ./entry { Entry, Status, Version }
+import ./payment_copies { Record }
 import ./pricing
 import ./roles
 import ./state { State }
@@ -23,7 +24,7 @@ pub data PaymentDetails {
   payout_id: Text?,
 }
 
-// `twin` is there if this is a possible copy.
+// `twin` is there if this is a possible copy, and `proposal_twin` if its waiting repayment is.
 pub data EntryDetails {
   version: Version,
   founder_id: Text,
@@ -41,6 +42,7 @@ pub data EntryDetails {
   left: Hundredths,
   repayments: List<PaymentDetails>,
   proposal: PaymentDetails?,
+  proposal_twin: Record?,
   allowed: List<access.Action>,
 }
 
@@ -48,8 +50,9 @@ export query one(user: User, db: State, now: Now, id: Text) -> EntryDetails {
   claim if succeeds {
     visible = access.visible_rows(db, user).map(((key, stored)) => (key, state.inside(stored)))
     db.entry_at(id) is some(saved)
-      and identical(result, describe(db, user, now, id, saved, result.twin))
+      and identical(result, describe(db, user, now, id, saved, result.twin, result.proposal_twin))
       and result.twin == copies.expected_twin(visible, id, saved)
+      and payment_copies.is_repayments_mark(db, user, id, saved, result.proposal_twin)
   }
 
   saved = access.entry(db, user, id)
@@ -61,7 +64,7 @@ export query one(user: User, db: State, now: Now, id: Text) -> EntryDetails {
     none
   }
 
-  describe(db, user, now, id, saved, twin)
+  describe(db, user, now, id, saved, twin, none)
 }
 
 pub fn describe(
@@ -71,8 +74,9 @@ pub fn describe(
   id: Str,
   saved: Entry,
   twin: Twin?,
+  proposal_twin: Record?,
 ) -> EntryDetails {
-  claim result.twin == twin
+  claim result.version.id == id and result.twin == twin and result.proposal_twin == proposal_twin
 
   // The preview is worked out from these.
   claim result.contribution == saved.contribution
@@ -118,6 +122,7 @@ pub fn describe(
       confirmed_by: none,
       payout_id: proposed.payout_id,
     }),
+    proposal_twin,
     allowed: access.allowed(user, now, saved),
   }
 }

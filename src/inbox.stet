@@ -4,6 +4,7 @@ import ./access
 import ./copies
 import ./entries { EntryDetails }
 import ./entry { Entry }
+import ./payment_copies { Record }
 import ./payout { Payout }
 import ./payouts { Summary }
 import ./state { State }
@@ -14,20 +15,41 @@ pub type Tray = to_confirm | to_answer | to_vouch | just_vouched
 pub data Item { tray: Tray, entry: EntryDetails }
 
 export query list(user: User, db: State, now: Now) -> List<Item> {
+  claim if succeeds {
+    every item in result {
+      id = item.entry.version.id
+      db.entry_at(id) is some(saved)
+        and payment_copies.is_repayments_mark(db, user, id, saved, item.entry.proposal_twin)
+    }
+  }
+
   visible = access.entries(db, user)
   twins = copies.twins_of(visible)
   var items = List<Item>()
   for i, (id, saved) in visible {
     tray = tray_for(user, now, saved) else continue
-    items.push(Item { tray, entry: entries.describe(db, user, now, id, saved, twins[i]) })
+    items.push(Item { tray, entry: entries.describe(db, user, now, id, saved, twins[i], none) })
   }
 
   items
 }
 
+// `twin` is there if it's a possible copy.
+pub data PayoutItem { summary: Summary, twin: Record? }
+
 // Each is one item, since nobody can confirm one of its parts.
-export query payouts_to_confirm(user: User, db: State) -> List<Summary> {
-  to_confirm(db, user).map(((id, saved)) => payouts.summarize(db, user, id, saved))
+export query payouts_to_confirm(user: User, db: State) -> List<PayoutItem> {
+  claim if succeeds {
+    every item in result {
+      db.payout_at(item.summary.id) is some(saved)
+        and payment_copies.is_payouts_mark(db, user, item.summary.id, saved, item.twin)
+    }
+  }
+
+  to_confirm(db, user).map(((id, saved)) => PayoutItem {
+    summary: payouts.summarize(db, user, id, saved),
+    twin: none,
+  })
 }
 
 fn to_confirm(db: State, user: User) -> List<(Text, Payout)> {

@@ -2,14 +2,16 @@ import test_tabs { BrowserTab, css }
 import server/scenarios { TestClient, becomes_true }
 import ../share/contribution { Amount }
 import ../share/rates { date }
-import ./entries { seen }
+import ./entries { details, put_in, seen }
 import ./main { play }
-import ./owed { Team, after_bos_purchases, rows }
+import ./owed { Team, after_adas_week, after_bos_purchases, rows }
 import ./payout { Terms }
 import ./payouts { ask_for_preview, record_payout }
 import ./periods { bos_points }
-import ./repayments { record_payment }
-import ./people
+import ./repayments { confirm_payment, record_payment }
+import ./vouching { vouched }
+import ./inbox
+import ./people { id_of }
 import ./roles
 
 const day_paid = "2027-02-20"
@@ -122,6 +124,116 @@ test "a repayment that repeats a confirmed payout is marked, and that fits a pho
     for address in ["/inbox", "/entries/{purchases[3]}"] {
       tab.visit(address)
       expect mark(tab) == "/payouts/{payout}" and not tab.overflows_horizontally(css("html"))
+    }
+  })
+}
+
+// ## Against a plain list of the payments
+
+type Slot = Int where 0 <= it <= 2
+
+// A payment differs from the usual one in at most one of these, so that many match.
+type Detail = person | kind | amount | day
+type Outcome = waits | confirmed | dropped
+
+// A payout, or with a slot, a single repayment of that entry.
+data Drawn { slot: Slot?, differs_in: Detail?, outcome: Outcome }
+
+// `address` is its screen's.
+data Listed { address: Text, paid: Likeness, is_waiting: Bool }
+
+fn address_of(record: Record) -> Text {
+  match record {
+    :payout(id) => "/payouts/{id}"
+    :waiting_on(id) | :confirmed_on(id) => "/entries/{id}"
+  }
+}
+
+// Checks a mark against all the payments but the one at position `own`.
+fn check_mark(twin: Record?, listed: [Listed], own: Int?, paid: Likeness) {
+  var others = List<Text>()
+  for i, other in listed {
+    if own != i and other.paid == paid { others.push(other.address) }
+  }
+
+  expect if twin is some(record) { others.has(address_of(record)) } else { others.is_empty() }
+}
+
+fn check_marks(listed: [Listed], cy: TestClient, payees: [TestClient]) {
+  var in_inbox = Map<Text, Record?>()
+  for payee in payees {
+    for item in payee.send(Server.inbox.payouts_to_confirm()) {
+      in_inbox["/payouts/{item.summary.id}"] = item.twin
+    }
+
+    for item in payee.send(Server.inbox.list()).filter(it => it.tray is :to_confirm) {
+      in_inbox["/entries/{item.entry.version.id}"] = item.entry.proposal_twin
+    }
+  }
+
+  for i, it in listed {
+    id = it.address.cut_last('/').1 else never
+    on_screen = if it.address.starts_with("/payouts") {
+      cy.send(Server.payouts.one(id)).twin
+    } else {
+      details(cy, id).proposal_twin
+    }
+
+    if it.is_waiting {
+      for twin in [on_screen, copy in_inbox[it.address]] { check_mark(twin, listed, i, it.paid) }
+    } else if not listed.any(other => other.address == it.address and other.is_waiting) {
+      expect on_screen is none
+    }
+  }
+}
+
+test "whatever is recorded, a waiting payment is marked just when another matches it" (
+  draws: [Drawn; 8],
+) with scenarios {
+  set_time_limit(3m)
+  play(() => {
+    Team { ada, bo, cy, bo_id, .. } = after_adas_week()
+    (payees, ids) = ([copy bo, copy ada], [bo_id, id_of(ada, "Ada")])
+
+    // A payout splits over the first two entries, so that one part is like the smaller payments.
+    var entries = Map<(Int, Kind), List<Text>>()
+    for (who, kind) in [(0, Kind.spending), (0, Kind.equipment), (1, Kind.spending)] {
+      entries[(who, kind)] = [Amount(1), 20, 21].map(
+        amount => vouched(payees[who], cy, put_in(kind, amount, "2026-05-01"))
+      )
+    }
+
+    var listed = List<Listed>()
+    for Drawn { slot, differs_in, outcome } in draws {
+      who = if differs_in == :person { 1 } else { 0 }
+      paid = Likeness {
+        founder_id: ids[who],
+        kind: if differs_in == :kind { :equipment } else { :spending },
+        amount: if differs_in == :amount { 1 } else { 2 },
+        day: date(if differs_in == :day { "2027-02-21" } else { day_paid }),
+      }
+
+      is_waiting = outcome is :waits
+      if slot is some(position) {
+        id = entries[(who, paid.kind)][position]
+        found = details(cy, id)
+        if found.proposal is not none or found.left < paid.amount { continue }
+        record_payment(cy, id, paid.amount, "{paid.day}")
+        if outcome is :confirmed { confirm_payment(payees[who], id) }
+        if outcome is :dropped { cy.send(Server.repayments.drop(seen(cy, id))) }
+        listed.push(Listed { address: "/entries/{id}", paid, is_waiting })
+      } else {
+        terms = Terms { founder_id: ids[who], kind: paid.kind, total: paid.amount, day: paid.day }
+        :fits(preview) = cy.send(Server.payouts.preview(terms)) else continue
+        check_mark(preview.twin, listed, none, paid)
+        id = record_payout(cy, terms)
+        if outcome is :confirmed { payees[who].send(Server.payouts.confirm(id)) }
+        if outcome is :dropped { cy.send(Server.payouts.drop(id)) }
+        listed.push(Listed { address: "/payouts/{id}", paid, is_waiting })
+      }
+
+      if outcome is :dropped { _ = listed.pop() }
+      check_marks(listed, cy, payees)
     }
   })
 }

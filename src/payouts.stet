@@ -9,6 +9,7 @@ import ../share/contribution { Amount, Points }
 import ../share/rates { Hundredths, Kind }
 import ./access
 import ./entry { Entry }
+import ./payment_copies { Record }
 import ./payout { Order, Part, Payout, Plan, Terms }
 import ./payout_parts { Move }
 import ./roles
@@ -39,7 +40,8 @@ pub data Summary {
   allowed: List<access.Action>,
 }
 
-pub data PayoutDetails { summary: Summary, parts: List<PartDetails> }
+// `twin` is there if it's a possible copy.
+pub data PayoutDetails { summary: Summary, parts: List<PartDetails>, twin: Record? }
 
 // The last recorded comes first.
 export query list(user: User, db: State) -> List<Summary> {
@@ -51,12 +53,14 @@ export query one(user: User, db: State, id: Text) -> PayoutDetails {
     db.payout_at(id) is some(found)
       and result.summary.points.units == found.parts.sum(part => part.points.units)
       and are_described(found.parts, result.parts)
+      and payment_copies.is_payouts_mark(db, user, id, found, result.twin)
   }
 
   saved = access.payout(db, user, id)
   PayoutDetails {
     summary: summarize(db, user, id, saved),
     parts: saved.parts.map(part => describe_part(db, user, part)),
+    twin: none,
   }
 }
 
@@ -75,7 +79,7 @@ pub fn summarize(db: State, user: User, id: Str, saved: Payout) -> Summary {
   }
 }
 
-// `waiting` and `too_recent` count the entries that are passed over.
+// `waiting` and `too_recent` count the entries that are passed over. `twin` is there if this would be a possible copy.
 pub data Preview {
   plan: Plan,
   parts: List<PartDetails>,
@@ -84,6 +88,7 @@ pub data Preview {
   points_in_other_order: Points,
   waiting: Int,
   too_recent: Int,
+  twin: Record?,
 }
 
 // A refusal is sent as an answer, since a page keeps a query's last result if it later fails.
@@ -95,6 +100,10 @@ export query preview(user: User, db: State, now: Now, terms: Terms) -> Answer {
     shown.plan.terms == terms
       and shown.points.units == shown.plan.parts.sum(part => part.points.units)
       and are_described(shown.plan.parts, shown.parts)
+  }
+
+  claim if succeeds and result is :fits(shown) {
+    payment_copies.is_mark(db, user, none, payment_copies.paid_by(terms), shown.twin)
   }
 
   access.check_is_founder(user)
@@ -113,6 +122,7 @@ export query preview(user: User, db: State, now: Now, terms: Terms) -> Answer {
     points_in_other_order: payout.points_of(in_other_order),
     waiting: entries.count(((_, saved)) => spreading.use_of(saved, terms) is :waiting),
     too_recent: entries.count(((_, saved)) => spreading.use_of(saved, terms) is :too_recent),
+    twin: none,
   })
 }
 

@@ -36,9 +36,9 @@ view InboxScreen() at "/inbox" in Shell {
     <div class="card">
       <h2>"Payouts to confirm"</h2>
       <ul class="list" tabindex="-1">
-        for payout in @payouts {
-          <PayoutRow payout={payout} currency={@context.company.currency}>
-            <PayoutButtons payout={payout}/>
+        for item in @payouts key item.summary.id {
+          <PayoutRow payout={item.summary} currency={@context.company.currency}>
+            <PayoutButtons payout={item.summary}/>
           </PayoutRow>
         }
       </ul>
