@@ -37,6 +37,10 @@
 - What's recorded is what was previewed. If one of its entries has changed since, or the parts would now differ, nothing is saved. No other change gets in the way.
 - Confirming a payout removes exactly the points that its preview showed, and only from the person paid.
 
+### Payments that may be copies
+- A waiting payout or single repayment is marked as a **possible copy** exactly when another of either sort, waiting or confirmed, has the same person paid, kind, amount and day paid. A payout counts by its total, and never by its parts.
+- The mark never stops it from being recorded or confirmed, and moves no points.
+
 ### Rates
 - No change of rates alters what a logged entry is worth.
 - No rate is higher than in an earlier period, and each period has at least one that's lower.
@@ -73,6 +77,7 @@
 - A payout draws on the person's vouched entries of its kind that have something left. Oldest first, the default, takes them by last day, and on a tie in the order logged. Newest first is the exact reverse. Each is repaid all that it has left before the next is touched.
 - A payout passes over an entry that has a repayment waiting, or whose last day is after the day paid. Its preview counts all of those, even ones that the total wouldn't have reached, and one with both reasons counts once, as waiting.
 - A payout's total is an amount, and it's paid today or earlier. A total that its entries can't take is refused, with the most that they can.
+- A payment's mark is in the inbox and on its own screen, which for a single repayment is its entry's. It links to any one of those that match, which can be an earlier repayment on the same entry. A payout's preview warns too, and so does "Was this really paid?".
 - A payout is one item in the inbox. Its note is on its own screen, which each of its entries links to.
 - Waiting and confirmed payouts are listed, last recorded first. A dropped one has no screen, and its lines stay in the activity, in the currency that it was recorded in.
 - An unvouched entry has one open question at a time. An answer, an edit or a vouch closes it, and it doesn't stop another founder from vouching.

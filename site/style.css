@@ -39,6 +39,7 @@ nav .badge { border-radius: 99px; background: var(--primary); color: var(--prima
 .about > a:hover { text-decoration: underline }
 .about > p { margin: .25rem 0 0; font-size: .875rem }
 .about > .alert { margin-top: .5rem }
+.possible-copy { max-width: none; overflow-wrap: anywhere }
 
 /* Whether an entry has been vouched for, or a payout confirmed. */
 .review {

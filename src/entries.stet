@@ -64,7 +64,14 @@ export query one(user: User, db: State, now: Now, id: Text) -> EntryDetails {
     none
   }
 
-  describe(db, user, now, id, saved, twin, none)
+  proposal_twin = if payment_copies.waiting_alone(saved) is some(paid) {
+    payments = payment_copies.gather(access.entries(db, user), access.payouts(db, user))
+    payments.twin(some(:waiting_on(id)), paid)
+  } else {
+    none
+  }
+
+  describe(db, user, now, id, saved, twin, proposal_twin)
 }
 
 pub fn describe(

@@ -16,22 +16,33 @@ pub data Item { tray: Tray, entry: EntryDetails }
 
 export query list(user: User, db: State, now: Now) -> List<Item> {
   claim if succeeds {
-    every item in result {
-      id = item.entry.version.id
-      db.entry_at(id) is some(saved)
-        and payment_copies.is_repayments_mark(db, user, id, saved, item.entry.proposal_twin)
-    }
+    every item in result { has_its_repayments_mark(db, user, item.entry) }
   }
 
   visible = access.entries(db, user)
   twins = copies.twins_of(visible)
+  payments = payment_copies.gather(visible, access.payouts(db, user))
   var items = List<Item>()
   for i, (id, saved) in visible {
+    invariant every item in items { has_its_repayments_mark(db, user, item.entry) }
+
     tray = tray_for(user, now, saved) else continue
-    items.push(Item { tray, entry: entries.describe(db, user, now, id, saved, twins[i], none) })
+    proposal_twin = if payment_copies.waiting_alone(saved) is some(paid) {
+      payments.twin(some(:waiting_on(id)), paid)
+    } else {
+      none
+    }
+
+    details = entries.describe(db, user, now, id, saved, twins[i], proposal_twin)
+    items.push(Item { tray, entry: details })
   }
 
   items
+}
+
+spec fn has_its_repayments_mark(db: State, user: User, shown: EntryDetails) -> Bool {
+  db.entry_at(shown.version.id) is some(saved)
+    and payment_copies.is_repayments_mark(db, user, shown.version.id, saved, shown.proposal_twin)
 }
 
 // `twin` is there if it's a possible copy.
@@ -46,9 +57,12 @@ export query payouts_to_confirm(user: User, db: State) -> List<PayoutItem> {
     }
   }
 
-  to_confirm(db, user).map(((id, saved)) => PayoutItem {
+  waiting = to_confirm(db, user)
+  if waiting.is_empty() { return [] }  // That's usual, and saves reading the entries.
+  payments = payment_copies.gather(access.entries(db, user), access.payouts(db, user))
+  waiting.map(((id, saved)) => PayoutItem {
     summary: payouts.summarize(db, user, id, saved),
-    twin: none,
+    twin: payments.twin(some(:payout(id)), payment_copies.of_payout(saved.terms)),
   })
 }
 

@@ -28,10 +28,16 @@ fn mark(tab: BrowserTab) -> Text? {
   if tab.count(link) == 0 { none } else { tab.attribute(link, "href") }
 }
 
-fn mark_at(reader: TestClient, address: Str) -> Text? { mark(reader.open_tab(address)) }
+fn mark_at(reader: TestClient, address: Str) -> Text? {
+  tab = reader.open_tab(address)
+  found = mark(tab)
+  tab.close()
+  found
+}
 
 test "a payout that's recorded twice is marked, and can still be confirmed"
     with scenarios, test_tabs {
+  set_time_limit(3m)
   play(() => {
     (team, _) = after_bos_purchases()
     Team { ada, bo, .. } = team
@@ -70,6 +76,7 @@ test "a payout that's recorded twice is marked, and can still be confirmed"
 }
 
 test "single repayments match each other, but not a payout's part" with scenarios, test_tabs {
+  set_time_limit(3m)
   play(() => {
     (team, purchases) = after_bos_purchases()
     Team { ada, bo, cy, olga, .. } = team

@@ -57,10 +57,17 @@ export query one(user: User, db: State, id: Text) -> PayoutDetails {
   }
 
   saved = access.payout(db, user, id)
+  twin = if saved.confirmed_by is none {
+    payments = payment_copies.gather(access.entries(db, user), access.payouts(db, user))
+    payments.twin(some(:payout(id)), payment_copies.of_payout(saved.terms))
+  } else {
+    none
+  }
+
   PayoutDetails {
     summary: summarize(db, user, id, saved),
     parts: saved.parts.map(part => describe_part(db, user, part)),
-    twin: none,
+    twin,
   }
 }
 
@@ -79,7 +86,8 @@ pub fn summarize(db: State, user: User, id: Str, saved: Payout) -> Summary {
   }
 }
 
-// `waiting` and `too_recent` count the entries that are passed over. `twin` is there if this would be a possible copy.
+// `waiting` and `too_recent` count the entries that are passed over. `twin` is there if this would
+// be a possible copy.
 pub data Preview {
   plan: Plan,
   parts: List<PartDetails>,
@@ -114,6 +122,7 @@ export query preview(user: User, db: State, now: Now, terms: Terms) -> Answer {
 
   parts = spreading.parts_of(entries, terms)
   in_other_order = spreading.parts_of(entries, Terms { ..terms, order: terms.order.other() })
+  payments = payment_copies.gather(entries, access.payouts(db, user))
   :fits(Preview {
     plan: Plan { terms, parts },
     parts: parts.map(part => describe_part(db, user, part)),
@@ -122,7 +131,7 @@ export query preview(user: User, db: State, now: Now, terms: Terms) -> Answer {
     points_in_other_order: payout.points_of(in_other_order),
     waiting: entries.count(((_, saved)) => spreading.use_of(saved, terms) is :waiting),
     too_recent: entries.count(((_, saved)) => spreading.use_of(saved, terms) is :too_recent),
-    twin: none,
+    twin: payments.twin(none, payment_copies.of_payout(terms)),
   })
 }
 

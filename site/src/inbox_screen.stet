@@ -9,7 +9,7 @@ import ../../src/workspace
 import ./layout { Shell }
 import ./payout_views { PayoutButtons, PayoutRow }
 import ./receipt_views { ReceiptLink }
-import ./repayment_views { ProposalButtons }
+import ./repayment_views { PaymentCopyWarning, ProposalButtons }
 import ./review { CopyWarning, ReviewButtons }
 import ./wording
 
@@ -37,8 +37,8 @@ view InboxScreen() at "/inbox" in Shell {
       <h2>"Payouts to confirm"</h2>
       <ul class="list" tabindex="-1">
         for item in @payouts key item.summary.id {
-          <PayoutRow payout={item.summary} currency={@context.company.currency}>
-            <PayoutButtons payout={item.summary}/>
+          <PayoutRow payout={item.summary} twin={item.twin} currency={@context.company.currency}>
+            <PayoutButtons payout={item.summary} twin={item.twin}/>
           </PayoutRow>
         }
       </ul>
@@ -78,6 +78,7 @@ view InboxRow(entry: EntryDetails, currency: Currency) {
         <p><ReceiptLink id={entry.version.id} name={receipt.name}/></p>
       }
       if entry.twin is some(twin) { <CopyWarning twin={twin}/> }
+      if entry.proposal_twin is some(twin) { <PaymentCopyWarning twin={twin}/> }
     </div>
     if entry.proposal is some(proposed) {
       <b class="number">"−{wording.points(proposed.points)} points"</b>

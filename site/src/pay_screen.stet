@@ -11,6 +11,7 @@ import ../../src/payouts { Preview }
 import ../../src/workspace { Context }
 import ./layout { Field, Shell }
 import ./payout_views { Parts }
+import ./repayment_views { PaymentCopyWarning }
 import ./split_views { SplitChange }
 import ./wording
 
@@ -111,6 +112,7 @@ view PreviewCard(preview: Preview, founders: List<Standing>, currency: Currency)
         " · paid on {locale.date(@terms.day)}"
       </p>
     </hgroup>
+    if preview.twin is some(twin) { <PaymentCopyWarning twin={twin}/> }
     <dl class="stats">
       <div>
         <dt>"{wording.order(@terms.order)} removes"</dt>

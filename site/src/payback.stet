@@ -11,7 +11,7 @@ import ../../src/ownership { Standing }
 import ../../src/repayments
 import ../../src/workspace { Context }
 import ./layout { Field }
-import ./repayment_views { PaymentText, ProposalButtons }
+import ./repayment_views { PaymentCopyWarning, PaymentText, ProposalButtons }
 import ./split_views { SplitChange }
 import ./wording
 
@@ -109,6 +109,7 @@ pub view Proposed(
         "Once it's confirmed, it removes {wording.points(proposed.points)} points."
       </p>
     </hgroup>
+    if entry.proposal_twin is some(twin) { <PaymentCopyWarning twin={twin}/> }
     <ul class="list"><li><PaymentText entry={entry} paid={proposed} currency={currency}/></li></ul>
     <SplitChange founders={founders} founder_id={entry.founder_id} by={-proposed.points}/>
     if proposed.payout_id is some(id) {

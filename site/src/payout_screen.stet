@@ -4,10 +4,12 @@ import locale
 import router
 import widgets/toasts
 import ../../src/ownership
+import ../../src/payment_copies { Record }
 import ../../src/payouts { Summary }
 import ../../src/workspace
 import ./layout { Shell }
 import ./payout_views { Parts, PayoutButtons }
+import ./repayment_views { PaymentCopyWarning }
 import ./split_views { SplitChange }
 import ./wording
 
@@ -29,7 +31,8 @@ view PayoutScreen(id: Text) at "/payouts/{id}" in Shell {
       </p>
     </hgroup>
   </header>
-  <Agreement payout={@payout}/>
+  if @found.twin is some(twin) { <PaymentCopyWarning twin={twin}/> }
+  <Agreement payout={@payout} twin={@found.twin}/>
   if not @terms.note.is_blank() {
     <div class="card stack"><h2>"Note"</h2><p class="notes">{@terms.note}</p></div>
   }
@@ -43,7 +46,7 @@ view PayoutScreen(id: Text) at "/payouts/{id}" in Shell {
   <Parts parts={@found.parts} kind={@terms.kind} currency={@currency}/>
 }
 
-view Agreement(payout: Summary) {
+view Agreement(payout: Summary, twin: Record?) {
   live points = wording.points(payout.points)
 
   <div class="review" class.is-agreed={payout.confirmed_by is not none} tabindex="-1">
@@ -57,6 +60,7 @@ view Agreement(payout: Summary) {
       <p>"{payout.recorded_by} recorded this. Once it's confirmed, it removes {@points} points."</p>
       <PayoutButtons
         payout={payout}
+        twin={twin}
         on.dropped={
           router.replace("/payouts")
           toasts.show("The payout is dropped.")

@@ -4,12 +4,13 @@ import locale
 import extra/data_table
 import ../../share/company { Currency }
 import ../../share/rates { Kind }
+import ../../src/payment_copies { Record }
 import ../../src/payouts { PartDetails, Summary }
-import ./repayment_views { ask_if_paid }
+import ./repayment_views { PaymentCopyWarning, ask_if_paid }
 import ./wording
 
 // An item of a list, which ends with `children`.
-pub view PayoutRow(payout: Summary, currency: Currency, children: view()) {
+pub view PayoutRow(payout: Summary, currency: Currency, twin: Record? = none, children: view()) {
   <li class="item">
     <span class="tile"><Icon name={icons.hand_coins}/></span>
     <div class="about">
@@ -20,13 +21,14 @@ pub view PayoutRow(payout: Summary, currency: Currency, children: view()) {
         )}
       </small>
       <p>"{payout.recorded_by} says that it was paid on {locale.date(payout.terms.day)}."</p>
+      if twin is some(other) { <PaymentCopyWarning twin={other}/> }
     </div>
     <b class="number">"−{wording.points(payout.points)} points"</b>
     children()
   </li>
 }
 
-pub view PayoutButtons(payout: Summary, on.dropped) {
+pub view PayoutButtons(payout: Summary, twin: Record?, on.dropped) {
   live may_confirm = payout.allowed.has(:confirm_repayment)
 
   <div class="row">
@@ -34,7 +36,7 @@ pub view PayoutButtons(payout: Summary, on.dropped) {
       <button
         class="primary"
         on.click={
-          if await ask_if_paid(payout.points, payout.founder) {
+          if await ask_if_paid(payout.points, payout.founder, twin) {
             await Server.payouts.confirm(payout.id)
           }
         }

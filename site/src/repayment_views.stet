@@ -6,6 +6,7 @@ import widgets/dialog
 import ../../share/company { Currency }
 import ../../share/contribution { Points }
 import ../../src/entries { EntryDetails, PaymentDetails }
+import ../../src/payment_copies { Record }
 import ../../src/repayments
 import ./wording
 
@@ -46,7 +47,7 @@ pub view ProposalButtons(entry: EntryDetails, proposed: PaymentDetails) {
       <button
         class="primary"
         on.click={
-          if await ask_if_paid(proposed.points, entry.founder) {
+          if await ask_if_paid(proposed.points, entry.founder, entry.proposal_twin) {
             await Server.repayments.confirm(@decision.seen)
           }
         }
@@ -62,7 +63,29 @@ pub view ProposalButtons(entry: EntryDetails, proposed: PaymentDetails) {
   </div>
 }
 
-pub fn ask_if_paid(points: Points, founder: Text) -> Bool {
-  detail: Text = "It removes {wording.points(points)} points from {founder}, and can't be undone."
+// The mark on a waiting payout or single repayment.
+pub view PaymentCopyWarning(twin: Record) {
+  <p class="alert warning possible-copy">
+    <Icon name={icons.triangle_alert}/>
+    <span>
+      "Possible copy of "
+      match twin {
+        :payout(id) => <a href="/payouts/{id}">"a payout"</a>
+        :waiting_on(id) | :confirmed_on(id) => <a href="/entries/{id}">"a single repayment"</a>
+      }
+      ", which has {in_common}."
+    </span>
+  </p>
+}
+
+const in_common = "the same person paid, kind, amount and day paid"
+
+pub fn ask_if_paid(points: Points, founder: Text, twin: Record?) -> Bool {
+  var detail: Text =
+    "It removes {wording.points(points)} points from {founder}, and can't be undone."
+  if twin is not none {
+    detail = "It may be a copy, since another payout or repayment has {in_common}. {detail}"
+  }
+
   await dialog.confirm("Was this really paid?", detail: detail, accept: "Yes, it was paid")
 }

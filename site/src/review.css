@@ -1,1 +1,0 @@
-.possible-copy { max-width: none; overflow-wrap: anywhere }
