@@ -1,11 +1,12 @@
 import calls { Edit }
 import tasks
 import test_tabs { css }
-import server/scenarios { TestClient, anonymous, checkpoint, kill, start }
+import server/scenarios { TestClient, anonymous, checkpoint, consistently, kill, start, wait }
 import ./account { mailed_code, signed_in }
 import ./entries { put_in }
 import ./history { activity }
 import ./main { play }
+import ./owed { Team, after_bos_purchases }
 import ./periods { Startup, mistyped_startup }
 import ./reset
 import ./workspace { describe_company }
@@ -195,5 +196,71 @@ test "leads who change a role at once leave lines that follow on from each other
 
       expect cy.send(Server.workspace.context()).my_role == role and role is not :founder
     })
+  })
+}
+
+// ## The invitations of a lead who is disabled or demoted
+
+// Returns the code in their link.
+fn invite_by(lead: TestClient, name: Str, role: Role) -> Text {
+  since = checkpoint()
+  lead.send(Server.people.invite(name, "{name.lower_ascii()}@example.com", role))
+  mailed_code(name, since)
+}
+
+pub fn link_works(code: Str) -> Bool {
+  anonymous().send(Server.reset.set_password(code, "a-password")) catch e {
+    expect e.code == "bad-link"
+    return false
+  }
+
+  true
+}
+
+pub fn team_names(reader: TestClient) -> List<Text> {
+  reader.send(Server.people.list()).map(person => person.name)
+}
+
+test "a lead who is disabled or demoted loses the invitations that they were the last to send"
+    with scenarios, test_tabs {
+  play(() => {
+    Team { ada, bo, bo_id, .. } = after_bos_purchases().0
+    ada.send(Server.people.set_role(bo_id, :lead))
+    (dis, eds) = (invite_by(bo, "Di", :lead), invite_by(bo, "Ed", :observer))
+    expect link_works(invite_by(bo, "Fay", :founder))
+    _ = invite_by(bo, "Gus", :founder)
+    (guss, earlier) = (invite_by(ada, "Gus", :founder), activity(ada))
+
+    (removing, line, restoring) = each(
+      (
+        Server.people.set_disabled(bo_id, true),
+        "Ada disabled Bo's account",
+        Server.people.set_disabled(bo_id, false),
+      ),
+      (
+        Server.people.set_role(bo_id, :founder),
+        "Ada changed Bo's role from lead founder to founder",
+        Server.people.set_role(bo_id, :lead),
+      ),
+    )
+    ada.send(removing)
+    expect not link_works(dis) and not link_works(eds)
+    expect activity(ada)[..4]
+      == ["Ada withdrew Ed's invitation", "Ada withdrew Di's invitation", line, earlier[0]]
+
+    ada.send(restoring)
+    expect team_names(ada) == ["Ada", "Bo", "Cy", "Olga", "Fay", "Gus"]
+    expect not link_works(dis) and not link_works(eds) and link_works(guss)
+    expect signed_in("Fay").send(Server.workspace.context()).my_role is :founder
+
+    // Fay's mail shows that the others' would have come by then.
+    wait(1h)
+    since = checkpoint()
+    for name in ["di", "ed", "fay"] {
+      anonymous().send(Server.reset.send_link("{name}@example.com"))
+    }
+
+    _ = mailed_code("fay", since)
+    expect consistently(20s, () => since.outgoing_calls("MAIL").size == 1)
   })
 }
