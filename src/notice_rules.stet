@@ -87,6 +87,12 @@ pub fn covers_payout(
     and done.entry_count == payout.parts.size
 }
 
+// The account that this disables, or leaves with a role other than lead.
+pub fn ousted_by(act: Act) -> Text? {
+  :account(done) = act else return none
+  if done.step is :disabled | :set_role(_, :founder | :observer) { copy done.id } else { none }
+}
+
 fn step_for(act: Act, id: Str) -> AccountStep? {
   if act is :account(done) and done.id == id { done.step } else { none }
 }

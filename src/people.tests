@@ -202,7 +202,7 @@ test "leads who change a role at once leave lines that follow on from each other
 // ## The invitations of a lead who is disabled or demoted
 
 // Returns the code in their link.
-fn invite_by(lead: TestClient, name: Str, role: Role) -> Text {
+pub fn invite_by(lead: TestClient, name: Str, role: Role) -> Text {
   since = checkpoint()
   lead.send(Server.people.invite(name, "{name.lower_ascii()}@example.com", role))
   mailed_code(name, since)
@@ -223,6 +223,7 @@ pub fn team_names(reader: TestClient) -> List<Text> {
 
 test "a lead who is disabled or demoted loses the invitations that they were the last to send"
     with scenarios, test_tabs {
+  set_time_limit(3m)
   play(() => {
     Team { ada, bo, bo_id, .. } = after_bos_purchases().0
     ada.send(Server.people.set_role(bo_id, :lead))

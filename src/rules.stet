@@ -339,6 +339,15 @@ pub State is saved_state.Stored {
       }),
     )
 
+    // This is only checked too, since a proof doesn't know what the accounts' library removes.
+    tx.guard_rule(
+      "a lead who is disabled or demoted has no invitation left to accept",
+      each_new_notice(before, after, line => {
+        id = notice_rules.ousted_by(line.act) else return true
+        invitations.pending_from(after, tx.members, id).is_empty()
+      }),
+    )
+
     kept_notices = tx.keeps_rule(
       "the activity is never rewritten",
       notices.all_old_rows(before.notices, _ => false),

@@ -16,6 +16,7 @@ import ./entry_rules { Actor }
 import ./event { Deed, Event }
 import ./harm
 import ./history_rules
+import ./invitations
 import ./naming
 import ./notice { AccountAct, AccountStep, Act, Notice, PayoutAct }
 import ./notice_rules

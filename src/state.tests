@@ -540,6 +540,30 @@ test "a change of role adds its line" {
   expect "{tx.broken_rule?.text() else ""}" == expected
 }
 
+test "a lead who is disabled or demoted has no invitation left to accept" {
+  var tx = saved_state.fake_tx("ada", this_morning(), rank_of("ada"))
+  id = members.add_account(edit tx, "di@example.com", members.no_password(), database).id
+  rule = "a lead who is disabled or demoted has no invitation left to accept"
+  (senders, step, expected) = each<(List<Text>, AccountStep, Str)>(
+    (["cy", "bo"], :disabled, rule),
+    (["bo"], :set_role(:lead, :founder), rule),
+    (["bo"], :set_role(:lead, :observer), rule),
+    (["bo"], :enabled, ""),
+    (["bo", "cy"], :disabled, ""),
+    ([], :disabled, ""),
+  )
+  var before = holding(none)
+  for i, by in senders {
+    act = account_act(id, "Di", :invited(:lead))
+    before.notices.put("{i}", Notice { by, at: this_morning(), act })
+  }
+
+  var after = copy before
+  after.add_account_notice(edit tx, "bo", step)
+  saved_state.run_rules(before, after, edit tx)
+  expect "{tx.broken_rule?.text() else ""}" == expected
+}
+
 test "the activity is never rewritten" {
   line = Notice { by: "ada", at: this_morning(), act: described_as_halo() }
   var db = State {}

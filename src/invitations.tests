@@ -1,0 +1,115 @@
+import tasks
+import server/scenarios { TestClient, kill, start }
+import ./account { signed_in }
+import ./main { play }
+import ./people { id_of, invite_by, invited, link_works, team_names }
+import ./roles { Role }
+
+// Ada is always a lead, and Bo and Cy begin as leads.
+type Lead = ada | bo | cy
+type Invitee = di | ed | fay
+
+type Step =
+  | invite(Lead, Invitee, Role)
+  | accept(Invitee)
+  | promote(Lead, Invitee)
+  | disable(Lead, Invitee)
+  | remove(Lead, Removal)
+  | crash
+
+// `keep` saves their role again, and enables them though they aren't disabled.
+type Removal = disable | make_founder | make_observer | keep
+
+data Sent { by: Lead, code: Text, is_accepted: Bool = false, is_disabled: Bool = false }
+
+fn try_step(edit team: Map<Invitee, Sent>, edit leads: List<TestClient>, step: Step) {
+  match step {
+    :invite(by, who, role) => if team.get(who) is none {
+      team[who] = Sent { by, code: invite_by(leads[Int(by)], who.name, role) }
+    } else if not team[who].is_accepted and not team[who].is_disabled {
+      // A lead can't invite another lead again.
+      leads[Int(by)].send(Server.people.set_role(id_of(leads[0], who.name), :founder))
+      team[who] = Sent { by, code: invite_by(leads[Int(by)], who.name, role) }
+    }
+    :accept(who) => if edit team.get(who) is some(sent) and not sent.is_accepted {
+      sent.is_accepted = link_works(sent.code)
+      expect sent.is_accepted != sent.is_disabled
+    }
+    :promote(by, who) => if team.has(who) {
+      leads[Int(by)].send(Server.people.set_role(id_of(leads[0], who.name), :lead))
+    }
+    :disable(by, who) => if edit team.get(who) is some(sent) {
+      leads[Int(by)].send(Server.people.set_disabled(id_of(leads[0], who.name), true))
+      sent.is_disabled = true
+    }
+    :remove(who, removal) => if who is not :ada { remove(edit team, edit leads, who, removal) }
+    :crash => {
+      kill()
+      start([])
+    }
+  }
+}
+
+// Ada puts them back at once, which restores nothing.
+fn remove(
+  edit team: Map<Invitee, Sent>,
+  edit leads: List<TestClient>,
+  who: Lead,
+  removal: Removal,
+) {
+  (ada, id) = (copy leads[0], id_of(leads[0], who.name))
+  match removal {
+    :disable => ada.send(Server.people.set_disabled(id, true))
+    :make_founder => ada.send(Server.people.set_role(id, :founder))
+    :make_observer => ada.send(Server.people.set_role(id, :observer))
+    :keep => {}
+  }
+
+  ada.send(Server.people.set_disabled(id, false))
+  ada.send(Server.people.set_role(id, :lead))
+  if removal is :keep { return }
+  if removal is :disable { leads[Int(who)] = signed_in(who.name) }
+  for _, sent in team {
+    if sent.by == who and not sent.is_accepted { expect not link_works(sent.code) }
+  }
+
+  team.retain((_, sent) => sent.by != who or sent.is_accepted)
+}
+
+test "whatever the leads do, an invitation lasts just as long as its last sender does" (
+  first: [(Lead, Role); 3],
+  steps: [Step; 8],
+) with scenarios {
+  set_time_limit(3m)
+  play(() => {
+    var leads: List<TestClient> = [signed_in("ada"), invited("bo", :lead).0, invited("cy", :lead).0]
+    var team = Map<Invitee, Sent>()
+    for i, (by, role) in first {
+      try_step(edit team, edit leads, :invite(by, Invitee.all[i], role))
+    }
+
+    for step in steps[..] + [Step.remove(:bo, :disable), :remove(:cy, :make_founder)] {
+      try_step(edit team, edit leads, step)
+      expect team_names(leads[0])[3..] == team.keys().map(who => Text(who.name))
+    }
+
+    for who in Invitee.all { try_step(edit team, edit leads, :accept(who)) }
+  })
+}
+
+test "an invitation that races its sender's removal doesn't outlast it" with scenarios {
+  play(() => {
+    (ada, (bo, bo_id)) = (signed_in("ada"), invited("Bo", :lead))
+    removing =
+      each(Server.people.set_disabled(bo_id, true), Server.people.set_role(bo_id, :founder))
+    simulate(only: [], () => {
+      _ = tasks.map_index(2, i => if i == 0 {
+        _ = bo.post_call(Server.people.invite("Di", "di@example.com", :lead))
+      } else {
+        ada.send(removing)
+      })
+
+      expect team_names(ada) == ["Lead founder", "Bo"]
+    })
+  })
+}
