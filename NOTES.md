@@ -7,6 +7,7 @@
 
 ### Who may see and do what
 - Nobody joins without an invitation from the lead founder, and a visitor sees nothing.
+- Once a lead is disabled or demoted, nobody gets in by an unaccepted invitation that the activity shows they were the last to send. Enabling or promoting them again restores none.
 - An **observer**, such as an adviser or a former founder, sees the split, the rates and who is on the team. They see no entries, amounts owed or payouts but their own, and all that they can do is settle a repayment or a payout that's waiting.
 - A **founder** also sees every entry and payout, logs their own entries, vouches for or questions the others', records repayments, and previews and records payouts.
 - The **lead founder** is a founder who also sets the rates and the company's details, invites people and gives out roles. Only a lead sees email addresses.
@@ -86,6 +87,7 @@
 - A deleted entry's history stays in the company's activity, in the currency that it was logged in.
 - People choose their own names. A name can't have a hidden character, or differ from one that's in use only by case or spacing.
 - The history shows everyone by the name that they have now, and someone whose invitation was withdrawn by the name that they had at each line.
+- Disabling a lead, or giving them another role, withdraws those invitations in the same step. Each has its usual line after the lead's own, in the name of whoever made the change. Changing an invited person's role isn't sending their invitation.
 - Inviting someone again before they've accepted sends a new link, so it adds a line. If it changes their name or role, each of those adds one too.
 - The first lead has no line in the activity, and nor does a change to the team, the rates or the company that an earlier release saved.
 - A lead from the server's settings is called "Lead founder" until they choose a name, with a number after it if that's taken.

@@ -24,11 +24,8 @@ data Sent { by: Lead, code: Text, is_accepted: Bool = false, is_disabled: Bool =
 
 fn try_step(edit team: Map<Invitee, Sent>, edit leads: List<TestClient>, step: Step) {
   match step {
-    :invite(by, who, role) => if team.get(who) is none {
-      team[who] = Sent { by, code: invite_by(leads[Int(by)], who.name, role) }
-    } else if not team[who].is_accepted and not team[who].is_disabled {
-      // A lead can't invite another lead again.
-      leads[Int(by)].send(Server.people.set_role(id_of(leads[0], who.name), :founder))
+    :invite(by, who, role) => if not team.has(who)
+        or not (team[who].is_accepted or team[who].is_disabled) {
       team[who] = Sent { by, code: invite_by(leads[Int(by)], who.name, role) }
     }
     :accept(who) => if edit team.get(who) is some(sent) and not sent.is_accepted {

@@ -10,6 +10,7 @@ import server/password_reset
 import ../share/company
 import ./account
 import ./account_mail
+import ./invitations
 import ./notice { AccountAct, AccountStep, Notice }
 import ./roles { Role }
 import ./state { database, State, UserName }
@@ -99,6 +100,22 @@ Invitation is backend.Change {
 
 // Removes someone who hasn't accepted, which ends their link and frees their address.
 export mutation withdraw(staff: Staff, edit db: State, edit tx: Tx, id: Text) {
+  withdraw_one(edit db, edit tx, staff, id)
+}
+
+// Otherwise a lead who is disabled or demoted could come back through an address of their own.
+fn withdraw_all_from(edit db: State, edit tx: Tx, staff: Staff, lead_id: Str) {
+  claim has_only_withdrawn(old db, db, tx.user_id, tx.now, lead_id)
+
+  for id in invitations.pending_from(db, tx.members, lead_id) {
+    invariant has_only_withdrawn(old db, db, tx.user_id, tx.now, lead_id)
+
+    if id == lead_id or not db.names.has(id) { panic("each is someone else, and comes once") }
+    withdraw_one(edit db, edit tx, staff, id)
+  }
+}
+
+fn withdraw_one(edit db: State, edit tx: Tx, staff: Staff, id: Str) {
   members.withdraw_invitation(edit tx, id, members.as_staff(staff), database)
   db.add_account_notice(edit tx, id, :withdrew)
   db.names.remove(id)
@@ -106,6 +123,7 @@ export mutation withdraw(staff: Staff, edit db: State, edit tx: Tx, id: Text) {
 
 export mutation set_role(staff: Staff, edit db: State, edit tx: Tx, id: Text, role: Role) {
   change_role(edit db, edit tx, staff, id, role)
+  if role is not :lead { withdraw_all_from(edit db, edit tx, staff, id) }
 }
 
 fn change_role(edit db: State, edit tx: Tx, staff: Staff, id: Str, role: Role) {
@@ -146,6 +164,8 @@ export mutation set_disabled(
   if was_disabled != is_disabled {
     db.add_account_notice(edit tx, id, if is_disabled { :disabled } else { :enabled })
   }
+
+  if is_disabled { withdraw_all_from(edit db, edit tx, staff, id) }
 }
 
 spec fn adds_line(before: State, after: State, id: Str, step: AccountStep) -> Bool {
@@ -155,4 +175,21 @@ spec fn adds_line(before: State, after: State, id: Str, step: AccountStep) -> Bo
       and done.id == id
       and done.step == step
   }
+}
+
+// Each name and line is as it was, apart from other people's withdrawals, each with its new line.
+spec fn has_only_withdrawn(before: State, after: State, by: Str, at: Moment, lead_id: Str) -> Bool {
+  (every id: Text {
+    identical(after.names.row(id), before.names.row(id))
+      or (id != lead_id and after.names.row(id) is none and adds_line(before, after, id, :withdrew))
+  })
+    and every key: Text {
+      identical(after.notices.row(key), before.notices.row(key))
+        or (before.notices.row(key) is none
+          and after.notices.row(key) is some(line)
+          and (line.by == by and line.at == at)
+          and line.act is :account(done)
+          and (done.step is :withdrew and done.name == before.name_of(done.id))
+          and after.names.row(done.id) is none)
+    }
 }

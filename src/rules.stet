@@ -316,7 +316,7 @@ pub State is saved_state.Stored {
     kept_name_lines = tx.keeps_rule(
       "a name that's added, changed or removed adds its line",
       is_first_account or names.all_changes(before.names, (id, was, now) => {
-        adds_notice(before, after, act => notice_rules.covers_name(act, id, was, now))
+        adds_name_notice(before, after, id, was, now)
       }),
     )
     proved require kept_name_lines
@@ -465,6 +465,20 @@ inline fn each_new_notice(before: State, after: State, rule: fn(Notice) -> Bool)
 // Whether the change adds a line for which `is_wanted` is true.
 inline fn adds_notice(before: State, after: State, is_wanted: fn(Act) -> Bool) -> Bool {
   not each_new_notice(before, after, line => not is_wanted(line.act))
+}
+
+// One change can withdraw many names. A proof can't follow `adds_notice` through that loop, so this
+// walks the table.
+fn adds_name_notice(before: State, after: State, id: Str, was: Str?, now: Str?) -> Bool {
+  claim result == any key: Text {
+    before.notices.row(key) is none
+      and after.notices.row(key) is some(line)
+      and notice_rules.covers_name(line.act, id, was, now)
+  }
+
+  after.notices.all().to_list().any(((key, line)) => {
+    notice_rules.covers_name(line.act, id, was, now) and not before.notices.has(key)
+  })
 }
 
 fn change_to(id: Str, before: State, after: State) -> history_rules.Change {
