@@ -2,9 +2,10 @@ import calls
 import tasks
 import test_tabs { BrowserTab, css }
 import server/scenarios { TestClient, anonymous, becomes_true, kill, start, wait }
+import ../share/contribution { Contribution }
 import ./entries { change_amount, details, put_in, seen }
 import ./main { play }
-import ./owed { Team, after_adas_week, rows }
+import ./owed { Team, after_adas_week, after_bos_purchases, rows }
 import ./periods { bos_points }
 import ./receipts { attach_file }
 import ./repayments { confirm_payment, record_payment }
@@ -351,5 +352,37 @@ test "the question fits a phone, with the longest name and the most points"
     expect not tab.overflows_horizontally(css("dialog"))
     tab.click("Yes, vouch")
     expect tab.is_visible("You vouched for 33 entries.")
+  })
+}
+
+// ## Doubts
+
+test "an edit leaves a question open, so the button leaves the entry until it's answered"
+    with scenarios, test_tabs {
+  set_time_limit(3m)
+  play(() => {
+    Team { ada, bo, cy, .. } = after_bos_purchases().0
+    logged = put_in(:spending, 300, "2026-09-10", "Boards")
+    boards = bo.send(Server.entries.log(logged))
+    ask_about(cy, boards)
+    _ = bo.send(Server.entries.change(boards, calls.Edit.of(logged, Contribution {
+      ..logged,
+      notes: " ",
+    })))
+
+    expect details(ada, boards).status is :questioned
+    change_amount(bo, boards, 250)
+    expect details(ada, boards).status is :questioned
+
+    (adas, bos) = (ada.open_tab("/entries"), bo.open_tab("/inbox"))
+    expect bos.texts(css("[data-tray=to_answer] .about > *"))
+      == ["Boards", "Bo · Spending · $250.00 · Sep 10, 2026", "Cy asks: “What was it for?”"]
+    expect press(adas) == "There's nothing to vouch for | 1 questioned entry is left."
+    adas.click("Close")
+
+    bo.send(Server.vouching.answer(seen(bo, boards), "The receiver."))
+    expect press(adas) == "Vouch for 1 entry? | Bo 1 entry | 1,000 points"
+    adas.click("Yes, vouch")
+    expect bos_points(ada) == 9_000
   })
 }
