@@ -34,7 +34,7 @@ fn is_edit(line: Event, first: Entry, second: Entry, actor: Actor) -> Bool {
   match deed {
     :logged | :deleted => return false
     :attached | :detached => {}
-    :changed => (vouch, question) = (none, none)
+    :changed => vouch = none
     :questioned(text) => question = Question { by: actor.id, text }
     :answered(_) => {
       if question is none { return false }

@@ -180,7 +180,6 @@ fn Model.apply(edit self, who: Person, slot: Slot, action: Action, id: Str) {
         amount,
         day: today + day.offset,
         vouch: none,
-        is_questioned: false,
       }
     }
     :delete => {
@@ -516,7 +515,8 @@ fn compare(model: Model, clients: [TestClient]) {
 
   for i, slot in model.slots {
     held = slot else continue
-    expect details(clients[0], held.id).twin?.id == model.twin(i)
+    shown = details(clients[0], held.id)
+    expect shown.twin?.id == model.twin(i) and (shown.question is not none) == held.is_questioned
     expect clients[0].send(Server.history.of_entry(held.id)).map(it => it.by).reversed()
       == held.history.map(who => some(Text(names[Int(who)])))
   }

@@ -384,6 +384,14 @@ pub State is saved_state.Stored {
     )
     proved require kept_from_taking
 
+    kept_asked = tx.keeps_rule(
+      "only an answer or a vouch closes a question",
+      each_new_line(before, after, (id, line) => {
+        harm.loses_no_question(opened(before.entries.get(id)), opened(entries.get(id)), line.deed)
+      }),
+    )
+    proved require kept_asked
+
     kept_stake = tx.keeps_rule(
       "a payout has just the points at stake that were previewed",
       each_payout(before, after, (_, changed, step) => {

@@ -272,6 +272,13 @@ test "another founder asks one question at a time, and only the entry's founder 
   expect entry_rule("ada", vouched_by("cy"), asked_late) == rule
 }
 
+test "an edit leaves a question as it was" {
+  edited = Entry { ..questioned_by("cy"), contribution: put_in(:hours, 5, "2026-10-01") }
+  expect entry_rule("bo", questioned_by("cy"), edited) == ""
+  expect entry_rule("bo", questioned_by("cy"), Entry { ..edited, question: none })
+    == "a line of history says what was done"
+}
+
 test "an observer only settles a waiting repayment" {
   rule = "an observer only settles a waiting repayment"
   expect entry_rule("olga", bos_hours(), questioned_by("olga")) == rule
@@ -352,7 +359,7 @@ test "each change to an entry adds to its history, which is never rewritten" {
     == "the history is never rewritten"
 }
 
-fn questioned_by(by: Str) -> Entry {
+pub fn questioned_by(by: Str) -> Entry {
   Entry { ..bos_hours(), question: Question { by, text: "Which optics?" } }
 }
 
