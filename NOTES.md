@@ -18,6 +18,7 @@
 - A vouched entry earns its amount times the rate of the period in which it was put in, however late it's logged or vouched for.
 - Nobody logs, edits or deletes an entry for someone else.
 - A vouch is for the entry as it stood. Changing the entry takes the vouch away.
+- Only an answer or a vouch closes a question. An edit leaves it open.
 - A receipt is part of what's vouched for. Only its founder attaches or removes it, and only while the entry is unvouched.
 - Whoever vouched can take it back for 24 hours, if they're still a founder and the entry has no repayment, waiting or confirmed. Those hours never pause, even while it can't be done. After that, nobody can take points from you without your agreement.
 - **Vouch for these** vouches only for entries that the ledger's search and filters found, as they stood when it asked. It never vouches for one that has an open question or is a possible copy, and never replaces a vouch.
@@ -81,7 +82,7 @@
 - A payment's mark is in the inbox and on its own screen, which for a single repayment is its entry's. It links to any one of those that match, which can be an earlier repayment on the same entry. A payout's preview warns too, and so does "Was this really paid?".
 - A payout is one item in the inbox. Its note is on its own screen, which each of its entries links to.
 - Waiting and confirmed payouts are listed, last recorded first. A dropped one has no screen, and its lines stay in the activity, in the currency that it was recorded in.
-- An unvouched entry has one open question at a time. An answer, an edit or a vouch closes it, and it doesn't stop another founder from vouching.
+- An unvouched entry has one open question at a time. It doesn't stop another founder from vouching.
 - A receipt is one PDF, or one PNG, JPEG, GIF or WebP picture, of up to 10 MB. If its name doesn't end as that type's do, the right ending is added when it's downloaded.
 - A confirmed repayment that was a mistake is put right by logging that amount again, with the first entry's dates.
 - A deleted entry's history stays in the company's activity, in the currency that it was logged in.

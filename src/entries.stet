@@ -160,12 +160,7 @@ export mutation change(
   logged = edited.over(saved.contribution)
   if logged != saved.contribution {
     rate = pricing.rate_for(db.schedule, db.today(tx.now), logged)
-    db.save_entry(
-      edit tx,
-      id,
-      Entry { ..saved, contribution: logged, rate, vouch: none, question: none },
-      :changed,
-    )
+    db.save_entry(edit tx, id, Entry { ..saved, contribution: logged, rate, vouch: none }, :changed)
   }
 
   logged

@@ -174,13 +174,7 @@ fn Model.apply(edit self, who: Person, slot: Slot, action: Action, id: Str) {
   match action {
     :write(Form { kind, amount, day }) => {
       if (held.kind, held.amount, held.day) == (kind, amount, today + day.offset) { return }
-      held = Held {
-        ..held,
-        kind,
-        amount,
-        day: today + day.offset,
-        vouch: none,
-      }
+      held = Held { ..held, kind, amount, day: today + day.offset, vouch: none }
     }
     :delete => {
       @slots[slot] = none

@@ -133,7 +133,7 @@ test "a founder asks about an entry, and vouches once it's answered" with scenar
   })
 }
 
-test "only another founder asks, only its founder answers, and an edit settles it" with scenarios {
+test "only another founder asks, only its founder answers, and a vouch settles it" with scenarios {
   play(() => {
     (ada, (bo, _)) = (lead_with_rates(), invited("Bo"))
     id = ada.send(Server.entries.log(ten_hours()))
@@ -145,8 +145,9 @@ test "only another founder asks, only its founder answers, and an edit settles i
     expect bo.send(Server.vouching.answer(seen(bo, id), "Yes.")) fails e and e.kind is :forbidden
 
     change_amount(ada, id, 8)
-    expect details(ada, id).status is :waiting
+    expect details(ada, id).status is :questioned
     bo.send(Server.vouching.vouch(seen(bo, id)))
+    expect details(ada, id).question is none
     expect bo.send(Server.vouching.question(seen(bo, id), "Why?")) fails e and e.kind is :forbidden
   })
 }
