@@ -386,3 +386,48 @@ test "an edit leaves a question open, so the button leaves the entry until it's 
     expect bos_points(ada) == 9_000
   })
 }
+
+test "the button leaves an entry whose vouch was taken back, even once it's edited"
+    with scenarios, test_tabs {
+  set_time_limit(3m)
+  play(() => {
+    Team { ada, bo, cy, .. } = after_bos_purchases().0
+    lenses = bo.send(Server.entries.log(put_in(:spending, 100, "2027-02-10", "Lenses")))
+    optics = bo.send(Server.entries.log(put_in(:spending, 200, "2027-02-10", "Optics")))
+    expect say_yes(ada, asked(ada)) == 2 and bos_points(ada) == 8_600
+    ada.send(Server.vouching.take_back(seen(ada, optics)))
+    expect bos_points(ada) == 8_200
+
+    for stage in ["at first", "restarted", "edited"] {
+      if stage == "restarted" {
+        kill()
+        start([])
+      }
+
+      if stage == "edited" { change_amount(bo, optics, 150) }
+      for founder in [ada, bo, cy] {
+        expect press_as(founder)
+          == "There's nothing to vouch for | 1 entry whose vouch was taken back is left."
+      }
+
+      // Nor does a request that's made up get any further.
+      expect ada.send(Server.bulk_vouching.vouch([details(ada, optics).version])) == 0
+    }
+
+    expect ada.open_tab("/inbox").texts(css("[data-tray=to_vouch] .about > a")) == ["Optics"]
+    ask_about(cy, optics)
+    expect press_as(ada) == "There's nothing to vouch for | 1 questioned entry is left."
+    cy.send(Server.vouching.vouch(seen(cy, optics)))
+    expect bos_points(ada) == 8_500
+
+    change_amount(bo, lenses, 120)
+    expect press_as(ada) == "Vouch for 1 entry? | Bo 1 entry | 240 points"
+  })
+}
+
+fn press_as(founder: TestClient) -> Text {
+  tab = founder.open_tab("/entries")
+  said = press(tab)
+  tab.close()
+  said
+}
