@@ -12,11 +12,12 @@ import ./vouching
 
 pub data Subtotal { key founder_id: Text, founder: Text, entry_count: Int, points: Points }
 
-// `entries` are the ones to vouch for, and the three numbers count those that are left.
+// `entries` are the ones to vouch for, and the four numbers count those that are left.
 pub data Batch {
   entries: List<Version>,
   people: List<Subtotal>,
   questioned: Int,
+  taken_back: Int,
   possible_copies: Int,
   own: Int,
 }
@@ -46,6 +47,7 @@ export query preview(user: User, db: State, now: Now, query: Query) -> Batch {
       .map(((id, name)) => subtotal(ready, id, name))
       .filter(person => person.entry_count > 0),
     questioned: found.count(it => it.verdict is :questioned),
+    taken_back: 0,
     possible_copies: found.count(it => it.verdict is :possible_copy),
     own: found.count(it => it.verdict is :own),
   }
@@ -143,14 +145,20 @@ fn verdict_on(user: User, now: Moment, saved: Entry, twin: Twin?) -> Verdict {
 
 // ## What's claimed
 
-// It's another founder's entry, as it stands, with no vouch, no open question and no twin.
+// It's another founder's entry, as it stands, with no vouch, no open question and no twin. Nobody
+// has ever taken back a vouch for it.
 spec fn is_ready(db: State, user: User, version: Version) -> Bool {
   saved = db.entry_at(version.id) else return false
   saved.revision == version.revision
     and saved.founder_id != user.id
     and saved.vouch is none
     and saved.question is none
+    and not had_vouch_taken_back(db, version.id)
     and is_unlike_the_rest(db, version.id, saved)
+}
+
+spec fn had_vouch_taken_back(db: State, id: Text) -> Bool {
+  any key: (Text, Text) { key.0 == id and db.line_at(key)?.deed == :took_back }
 }
 
 spec fn is_unlike_the_rest(db: State, id: Text, saved: Entry) -> Bool {
@@ -191,6 +199,11 @@ pub fn vouches_for_just_those(
     if (old db).entry_at(id) is some(was) and (was.vouch is not none or was.question is not none) {
       db.entry_at(id) == was
     }
+  }
+
+  // Whatever has been done to it since, an entry whose vouch was taken back is left alone.
+  claim every key: (Text, Text) {
+    if (old db).line_at(key)?.deed == :took_back { db.entry_at(key.0) == (old db).entry_at(key.0) }
   }
 
   count = vouch(user, edit db, edit tx, shown)

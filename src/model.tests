@@ -60,6 +60,7 @@ type Meanwhile = act(Slot, Action) | repeat(Slot)
 type Step =
   | act(Person, Slot, Action)
   | repay(Person, Slot, Quantity, Bool)
+  | doubt(Person, Slot)
   | repeat(Slot)
   | vouch_for_these(Person, Kind?, Meanwhile?)
   | pay_out(Person, Slot, Sum, Bool?)
@@ -83,6 +84,7 @@ data Held {
   day: Int,
   vouch: (Person, Int)? = none,
   is_questioned: Bool = false,
+  was_taken_back: Bool = false,
   waiting: Paid? = none,
   repaid: List<Paid> = [],
   history: List<Person>,
@@ -184,7 +186,7 @@ fn Model.apply(edit self, who: Person, slot: Slot, action: Action, id: Str) {
     :question => held.is_questioned = true
     :answer => held.is_questioned = false
     :vouch => held = Held { ..held, vouch: (who, today), is_questioned: false }
-    :take_back => held.vouch = none
+    :take_back => held = Held { ..held, vouch: none, was_taken_back: true }
     :record(amount, day) => held.waiting = Paid { by: who, amount, day: today + day.offset }
     :confirm => held.repaid.push(held.waiting.take() else panic("it was allowed"))
     :drop => held.waiting = none
@@ -305,6 +307,7 @@ fn repeat(edit model: Model, clients: [TestClient], slot: Slot) {
 fn Model.reason_to_leave(self, who: Person, slot: Int) -> Text? {
   held = @slots[slot] else never
   if held.is_questioned { return "questioned" }
+  if held.was_taken_back { return "taken back" }
   if @twin(slot) is not none { return "copy" }
   if held.founder == who { "own" } else { none }
 }
@@ -336,8 +339,8 @@ fn vouch_for_these(
   }
 
   batch = client.send(asking)
-  expect [batch.questioned, batch.possible_copies, batch.own]
-    == ["questioned", "copy", "own"].map(reason => reasons.count(it => it == reason))
+  expect [batch.questioned, batch.taken_back, batch.possible_copies, batch.own]
+    == ["questioned", "taken back", "copy", "own"].map(reason => reasons.count(it => it == reason))
   expect batch.people.map(it => (it.founder, it.entry_count, it.points.units))
     == Person.all.filter_map(person => {
       theirs = covered.filter(it => it.1.founder == person)
@@ -535,6 +538,9 @@ test "the server agrees with a plain model" (steps: Steps) with scenarios {
           :record(amount, :today),
           if is_agreed { :confirm } else { :drop },
         ] {
+          act(edit model, clients, first, slot, action)
+        }
+        :doubt(first, slot) => for action in [Action.vouch, :take_back] {
           act(edit model, clients, first, slot, action)
         }
         :repeat(slot) => repeat(edit model, clients, slot)
