@@ -1,7 +1,7 @@
 # Notes
 
 ## Open questions
-- The ticket has **Vouch for these** cover every unvouched entry that's found, but nobody vouches for their own. So it leaves the founder's own entries, and the question counts them as a third reason. Is that count wanted?
+None.
 
 ## Rules that always hold
 
@@ -21,7 +21,7 @@
 - Only an answer or a vouch closes a question. An edit leaves it open.
 - A receipt is part of what's vouched for. Only its founder attaches or removes it, and only while the entry is unvouched.
 - Whoever vouched can take it back for 24 hours, if they're still a founder and the entry has no repayment, waiting or confirmed. Those hours never pause, even while it can't be done. After that, nobody can take points from you without your agreement.
-- **Vouch for these** vouches only for entries that the ledger's search and filters found, as they stood when it asked. It never vouches for one that has an open question or is a possible copy, and never replaces a vouch.
+- **Vouch for these** vouches only for entries that the ledger's search and filters found, as they stood when it asked. It never vouches for one that has an open question or is a possible copy, or whose vouch has ever been taken back, by anyone and whatever edits have followed. It never replaces a vouch.
 - Nobody logs a day that hasn't come.
 - There's no vesting, so someone who leaves keeps their points.
 
@@ -68,7 +68,7 @@
 - An entry covers one day or a run of days, all in one period, and can't have more than 24 hours for each of them.
 - Equipment counts at what renting it for those days would have cost, and stays the lender's.
 - An unvouched entry is a **possible copy** while another, vouched or not, has the same founder, kind, amount, first day and last day. It's marked in the inbox and on its own screen, with a link to the earliest logged of those others. It can be vouched for by itself all the same.
-- Vouch for these is for founders, and covers every page of the ledger. It asks first, with the number of entries, each person's number and points, and how many are left as questioned, as possible copies and as the founder's own. An entry is counted once, under the first of those reasons that it has. A copy is left even if the search doesn't find its twin.
+- Vouch for these is for founders, and covers every page of the ledger. It asks first, with the number of entries, each person's number and points, and how many are left as questioned, as taken back, as possible copies and as the founder's own. An entry is counted once, under the first of those reasons that it has. A copy is left even if the search doesn't find its twin. Losing a vouch through an edit isn't having it taken back. An entry whose vouch was taken back stays in the inbox, and can be vouched for by itself.
 - On yes, the entries that it asked about get an ordinary vouch each, in one step, and the founder is told how many did. One that has since been vouched for, changed in any other way or deleted, or has become a possible copy, is skipped and doesn't stop the rest. None is added.
 - An amount is from 0.01 to 1,000,000, and a rate from 0 to 10,000, each with two decimals.
 - Each share is rounded to a hundredth of a percent by itself, so equal points show as equal shares, and the shares may not add up to exactly 100%.

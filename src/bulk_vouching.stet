@@ -47,7 +47,7 @@ export query preview(user: User, db: State, now: Now, query: Query) -> Batch {
       .map(((id, name)) => subtotal(ready, id, name))
       .filter(person => person.entry_count > 0),
     questioned: found.count(it => it.verdict is :questioned),
-    taken_back: 0,
+    taken_back: found.count(it => it.verdict is :taken_back),
     possible_copies: found.count(it => it.verdict is :possible_copy),
     own: found.count(it => it.verdict is :own),
   }
@@ -107,7 +107,7 @@ fn vouch_for_each(edit db: State, edit tx: Tx, user: User, ready: [Judged]) {
 }
 
 // An entry is ready for a founder's vouch, or else this is the first reason to leave it.
-type Verdict = vouched | questioned | possible_copy | own | ready
+type Verdict = vouched | questioned | taken_back | possible_copy | own | ready
 
 data Judged { id: Text, saved: Entry, verdict: Verdict }
 
@@ -130,17 +130,28 @@ fn judge(db: State, user: User, now: Moment) -> List<Judged> {
     invariant every it in judged { is_fair(db, user, it) }
 
     proof a_twin_is_any_alike(db, entries, id, saved)
-    judged.push(Judged { id, saved, verdict: verdict_on(user, now, saved, twins[i]) })
+    judged.push(Judged { id, saved, verdict: verdict_on(db, user, now, id, saved, twins[i]) })
   }
 
   judged
 }
 
-fn verdict_on(user: User, now: Moment, saved: Entry, twin: Twin?) -> Verdict {
+fn verdict_on(db: State, user: User, now: Moment, id: Text, saved: Entry, twin: Twin?) -> Verdict {
   if saved.vouch is not none { return :vouched }
   if saved.question is not none { return :questioned }
+  if shows_taking_back(db, user, id) { return :taken_back }
   if twin is not none { return :possible_copy }
   if access.refusal(user, now, saved, :vouch) is none { :ready } else { :own }
+}
+
+// An entry itself keeps no sign of a vouch that was taken back, but its history does.
+fn shows_taking_back(db: State, user: User, id: Text) -> Bool {
+  claim if roles.is_founder(user.role) { result == had_vouch_taken_back(db, id) }
+
+  db.history.all()
+    .under(id)
+    .to_list()
+    .any(((_, stored)) => access.read(user, stored)?.deed == :took_back)
 }
 
 // ## What's claimed

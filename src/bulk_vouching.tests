@@ -92,7 +92,7 @@ test "the question covers what the search and filters find, whatever the page or
 
 test "an entry that's left is counted once, under its first reason" with scenarios {
   play(() => {
-    MonthEnd { team, optics, .. } = month_end()
+    MonthEnd { team, optics, scope, .. } = month_end()
     bos = asked(team.bo)
     expect people(bos) == [("Cy", 1, 900)] and left(bos) == (1, 1, 31)
 
@@ -102,6 +102,10 @@ test "an entry that's left is counted once, under its first reason" with scenari
     // Neither of these is vouched for, so each is a possible copy of the other.
     _ = team.cy.send(Server.entries.log(put_in(:equipment, 900, "2027-02-24", "Scope")))
     expect asked(team.bo).entries.is_empty() and left(asked(team.bo)) == (2, 2, 31)
+
+    team.ada.send(Server.vouching.vouch(seen(team.ada, scope)))
+    team.ada.send(Server.vouching.take_back(seen(team.ada, scope)))
+    expect asked(team.cy).taken_back == 1 and left(asked(team.cy)) == (2, 1, 0)
   })
 }
 

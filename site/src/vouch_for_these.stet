@@ -69,6 +69,11 @@ fn reasons(batch: Batch) -> List<Text> {
   var lines = List<Text>()
   for (count, one, many) in [
     (batch.questioned, "questioned entry is", "questioned entries are"),
+    (
+      batch.taken_back,
+      "entry whose vouch was taken back is",
+      "entries whose vouches were taken back are",
+    ),
     (batch.possible_copies, "possible copy is", "possible copies are"),
     (batch.own, "entry of your own is", "entries of your own are"),
   ] {
