@@ -7,7 +7,8 @@ import ./account { signed_in }
 import ./entries { put_in, seen }
 import ./entry { Entry, Repayment, Vouch }
 import ./main { play }
-import ./people { invited }
+import ./owed { after_bos_purchases }
+import ./people { id_of, invited }
 import ./periods { lead_with_rates }
 import ./repayments { confirm_payment, record_payment }
 import ./vouching { vouched }
@@ -40,6 +41,33 @@ test "the split counts vouched entries, and follows a new vouch" with scenarios,
     team.ada.send(Server.vouching.vouch(seen(team.ada, team.unvouched)))
     expect becomes_true(15s, () => tab.texts(css(".standings .share")) == ["53.57%", "46.43%"])
     expect tab.count(css(".if-vouched")) == 0
+  })
+}
+
+test "what's unvouched leaves out questioned entries, and says so" with scenarios, test_tabs {
+  set_time_limit(3m)
+  play(() => {
+    owed.Team { ada, cy, olga, .. } = after_bos_purchases().0
+    bogus = cy.send(Server.entries.log(put_in(:spending, 1_000_000, "2026-05-04")))
+    scope = cy.send(Server.entries.log(put_in(:equipment, 1_000, "2027-02-24", "Scope")))
+    ada.send(Server.people.set_disabled(id_of(ada, "Cy"), true))
+    tabs = [ada.open_tab("/"), olga.open_tab("/")]
+    note = "“Unvouched” and “If all vouched” leave out entries that have an open question."
+    for (doubted, figures) in [
+      (none, "0 0.15% 0 0.20% 4,001,000 99.65%"),
+      (some(bogus), "0 40.00% 0 53.33% 1,000 6.67%"),
+      (some(scope), ""),
+    ] {
+      if doubted is some(id) { ada.send(Server.vouching.question(seen(ada, id), "Really?")) }
+      for tab in tabs {
+        tab.reload()
+        expect tab.texts(css(".if-vouched dd")).join(" ") == figures
+        expect tab.texts(css(".standings .share")) == ["42.86%", "57.14%", "0.00%"]
+        if doubted is not none { expect tab.is_visible(note) == (figures != "") }
+      }
+    }
+
+    expect ada.send(Server.entries.delete(seen(ada, bogus))) fails e and e.kind is :forbidden
   })
 }
 
