@@ -155,7 +155,7 @@ spec fn repaid_by(repayments: [Repayment], day: Date) -> Int {
 pub fn Entry.tally(self) -> Tally {
   claim result.founder_id == @founder_id and result.points == @points()
   claim result.kind == @contribution.kind
-  claim result.waiting == if @vouch is none { @worth() } else { 0 }
+  claim result.waiting == if @vouch is none and @question is none { @worth() } else { 0 }
 
   // The chart has the right points on every day, and ends at the split's.
   claim every day: Date { units_by(result.movements, day) == @units_on(day) }

@@ -494,6 +494,13 @@ fn compare(model: Model, clients: [TestClient]) {
   listed = Person.all.filter(who => model.slots.any(slot => slot?.founder == who))
   expect timeline.founders.map(it => (it.name, it.points.units))
     == listed.map(who => (Text(names[Int(who)]), 5_000 * model.halves_on(who, model.today)))
+  expect timeline.founders.map(it => it.waiting.units)
+    == listed.map(who => model.slots.sum(slot => {
+      held = slot else return 0
+      is_counted = held.founder == who and held.vouch is none and not held.is_questioned
+      if is_counted { 5_000 * held.amount * model.rate(held) } else { 0 }
+    }))
+
   for day in -91..=model.today {
     points = timeline.snapshots.last_where(it => it.day <= day_at(day))?.points
       else List.filled(listed.size, Points.units(0))
