@@ -72,6 +72,7 @@ None.
 - On yes, the entries that it asked about get an ordinary vouch each, in one step, and the founder is told how many did. One that has since been vouched for, changed in any other way or deleted, or has become a possible copy, is skipped and doesn't stop the rest. None is added.
 - An amount is from 0.01 to 1,000,000, and a rate from 0 to 10,000, each with two decimals.
 - Each share is rounded to a hundredth of a percent by itself, so equal points show as equal shares, and the shares may not add up to exactly 100%.
+- The overview's "Unvouched" and "If all vouched" leave out entries that have an open question, and say so. They're only shown while some other entry would add points.
 - Founders who have an entry are listed and colored in the order that they joined. There are eight colors, so a ninth founder has the first one's.
 - The chart counts an entry from its last day, whenever it was vouched for, and a repayment from the day that it was paid. A repayment can't be dated before that last day, or after today.
 - Work is repaid in hours, and an entry has one repayment waiting at a time. While one is, the entry can't change.

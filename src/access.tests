@@ -67,7 +67,7 @@ test "an observer can't tell what an entry was for" with scenarios {
 }
 
 // Olga was a founder, so her own screens have something on them.
-test "an observer can't read any note, receipt, question or answer, or tell that there is one"
+test "an observer can't read any note, receipt, question or answer, and only sees that a question is open"
     with scenarios {
   set_time_limit(5m)
   other_words = each<Str?>("laser", none)
@@ -126,7 +126,8 @@ fn try_paying(outsider: TestClient, plan: Plan) {
   _ = outsider.post_call(Server.payouts.record(Seen.of(plan)))
 }
 
-// Puts `words` in each place that takes any. With none, it makes only the change that moves points.
+// Puts `words` in each place that takes any. With none, it makes only the changes that the split
+// shows: a repayment that's confirmed, and a question that's left open.
 fn write_everywhere(
   founder: TestClient,
   other: TestClient,
@@ -145,9 +146,9 @@ fn write_everywhere(
     attach_file(founder, open, "%PDF-1.4\n{word}", name: "{word}.pdf")
     other.send(Server.vouching.question(seen(other, open), "Which {word}?"))
     founder.send(Server.vouching.answer(seen(founder, open), "The first {word}."))
-    other.send(Server.vouching.question(seen(other, open), "Was the {word} needed?"))
   }
 
+  other.send(Server.vouching.question(seen(other, open), "Was the {words else "rest"} needed?"))
   founder.post_call(Server.entries.one(open))
 }
 

@@ -165,7 +165,7 @@ pub fn Entry.tally(self) -> Tally {
     founder_id: @founder_id,
     kind: @contribution.kind,
     points: @points(),
-    waiting: if @vouch is none { @worth() } else { 0 },
+    waiting: if @status() is :waiting { @worth() } else { 0 },
     movements: @movements(),
   }
 }

@@ -8,8 +8,8 @@ import ./entry { Tally }
 import ./snapshots { Snapshot, is_timeline, snapshots_of }
 import ./state { State }
 
-// `waiting` is what the founder's unvouched entries would add. `color` is their place in the list,
-// so that advisers and invitations use none up.
+// `waiting` is what the founder's unvouched entries would add, apart from questioned ones. `color`
+// is their place in the list, so that advisers and invitations use none up.
 pub data Standing {
   key id: Text,
   name: Text,

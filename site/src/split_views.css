@@ -9,6 +9,7 @@
 .standings dl { display: grid; gap: .125rem; margin: .75rem 0 0; padding-top: .75rem; border-top: 1px solid var(--border); font-size: .875rem }
 .standings dl > div { display: flex; justify-content: space-between; align-items: baseline; gap: .5rem }
 .standings dt, .if-vouched { color: var(--muted-foreground) }
+.left-out { max-width: none; margin-top: .5rem; font-size: .8125rem }
 .standings dd { margin: 0; font-variant-numeric: tabular-nums }
 @media (width < 32rem) {
   .standings { grid-template-columns: 1fr 1fr; gap: .5rem }

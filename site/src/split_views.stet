@@ -28,6 +28,7 @@ pub view SplitBar(founders: List<Standing>, shares: List<Percent>) {
 pub view Split(founders: List<Standing>) {
   live shares = split.shares(founders.map(founder => founder.points))
   live shares_if_vouched = split.shares(founders.map(founder => founder.points + founder.waiting))
+  live is_any_waiting = founders.any(founder => founder.waiting > 0)
 
   <SplitBar founders={founders} shares={@shares}/>
   <ul class="standings">
@@ -41,7 +42,7 @@ pub view Split(founders: List<Standing>) {
           <Part label={wording.kind(:spending)} points={founder.from_spending}/>
           <Part label={wording.kind(:equipment)} points={founder.from_equipment}/>
         </dl>
-        if founders.any(anyone => anyone.waiting > 0) {
+        if @is_any_waiting {
           <dl class="if-vouched">
             <Part label="Unvouched" points={founder.waiting}/>
             <div>
@@ -52,6 +53,11 @@ pub view Split(founders: List<Standing>) {
       </li>
     }
   </ul>
+  if @is_any_waiting {
+    <p class="muted left-out">
+      "“Unvouched” and “If all vouched” leave out entries that have an open question."
+    </p>
+  }
 }
 
 view Part(label: Str, points: Points) {
