@@ -4,7 +4,7 @@ import ./account { signed_in }   // so that stet eval has it
 import ./screens { halo_lidar }  // and this
 
 // Starts the server and runs a scene. Ada is the lead founder.
-pub fn play(scene: fn()) {
+pub fn play(files: [(Str, [u8])] = [], scene: fn()) {
   settings: [Str] = [
     "ADMIN_EMAIL=ada@example.com",
     "ADMIN_PASSWORD=a-password",
@@ -13,5 +13,5 @@ pub fn play(scene: fn()) {
     "SITE_URL=https://app.example",
   ]
 
-  scenarios.run(main, settings: settings, scene)
+  scenarios.run(main, settings: settings, files: files, scene)
 }

@@ -1,0 +1,2 @@
+
+1841559052 55696 80 2 6467
