@@ -1,7 +1,7 @@
 # Notes
 
 ## Open questions
-None.
+- The ticket's five rules apply "to what's already saved". That's taken to cover what an earlier release has already let through: a question that an edit closed is opened again, and an invitation from a lead who was already removed is refused. So a founder may have to answer an old question that their edit did settle. Is that wanted?
 
 ## Rules that always hold
 
@@ -84,6 +84,7 @@ None.
 - A payout is one item in the inbox. Its note is on its own screen, which each of its entries links to.
 - Waiting and confirmed payouts are listed, last recorded first. A dropped one has no screen, and its lines stay in the activity, in the currency that it was recorded in.
 - An unvouched entry has one open question at a time. It doesn't stop another founder from vouching.
+- If an edit closed an unvouched entry's latest question in an earlier release, the server opens it again as it starts. That adds a line, which is shown as the server's doing.
 - A receipt is one PDF, or one PNG, JPEG, GIF or WebP picture, of up to 10 MB. If its name doesn't end as that type's do, the right ending is added when it's downloaded.
 - A confirmed repayment that was a mistake is put right by logging that amount again, with the first entry's dates.
 - A deleted entry's history stays in the company's activity, in the currency that it was logged in.

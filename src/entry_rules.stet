@@ -5,7 +5,7 @@ import ../share/rates { Schedule }
 import ./entry { Entry, Repayment, time_to_take_back, Vouch }
 import ./pricing
 
-// Whoever makes a change, and when.
+// Whoever makes a change, and when. The server's id is "".
 pub data Actor { id: Text, is_founder: Bool, at: Moment, today: Date }
 
 pub fn only_its_founder_writes(was: Entry?, now: Entry?, actor: Actor) -> Bool {
@@ -47,7 +47,7 @@ pub fn revision_goes_up(was: Entry?, now: Entry?) -> Bool {
 // it.
 pub fn question_is_anothers(was: Entry?, now: Entry?, actor: Actor) -> Bool {
   second = now else return true
-  if second.question == was?.question { return true }
+  if second.question == was?.question or is_reopening(was, now, actor) { return true }
   asked = second.question
     else return actor.id == second.founder_id or (was?.vouch is none and second.vouch is not none)
 
@@ -57,9 +57,18 @@ pub fn question_is_anothers(was: Entry?, now: Entry?, actor: Actor) -> Bool {
     and actor.id != second.founder_id
 }
 
+// Whether the server gives an unvouched entry a question, and changes nothing else. A rule of its
+// own says which question that has to be.
+pub fn is_reopening(was: Entry?, now: Entry?, actor: Actor) -> Bool {
+  (first, second) = (was else return false, now else return false)
+  actor.id.is_empty()
+    and (first.vouch is none and first.question is none and second.question is not none)
+    and (second.contribution, second.vouch) == (first.contribution, first.vouch)
+}
+
 // All that an observer changes is what becomes of a waiting repayment.
 pub fn observer_only_settles(was: Entry?, now: Entry?, actor: Actor) -> Bool {
-  if actor.is_founder { return true }
+  if actor.is_founder or is_reopening(was, now, actor) { return true }
   first = was else return false
   second = now else return false
   first.proposal is not none

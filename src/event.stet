@@ -16,13 +16,14 @@ pub type Deed =
   | recorded(Payment)
   | confirmed(Payment)
   | dropped(Payment)
+  | reopened
 
 pub Deed is Json
 
-// `contribution` is as the deed left it, so the history shows each version that there's been.
-// `currency` is the company's at the time, which can change once the entry has been deleted. It's
-// none only in lines that an earlier release saved. `payout_id` is there if the deed was to a part
-// of a payout.
+// `by` is "" for the server's own doing. `contribution` is as the deed left it, so the history
+// shows each version that there's been. `currency` is the company's at the time, which can change
+// once the entry has been deleted. It's none only in lines that an earlier release saved.
+// `payout_id` is there if the deed was to a part of a payout.
 pub data Event {
   by: Text,
   at: Moment,

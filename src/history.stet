@@ -73,7 +73,7 @@ fn happening(db: State, key: (Text, Text), event: Event) -> Happening {
   (entry_id, id) = key
   Happening {
     id,
-    by: db.name_of(event.by),
+    by: if event.by.is_empty() { none } else { db.name_of(event.by) },
     at: event.at,
     about: :entry(EntryDeed {
       entry_id: if db.entries.has(entry_id) { copy entry_id } else { none },

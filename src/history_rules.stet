@@ -40,6 +40,10 @@ fn is_edit(line: Event, first: Entry, second: Entry, actor: Actor) -> Bool {
       if question is none { return false }
       question = none
     }
+    :reopened => {
+      if not entry_rules.is_reopening(first, second, actor) { return false }
+      question = second.question
+    }
     :vouched => (vouch, question) = (some(Vouch { by: actor.id, at: actor.at }), none)
     :took_back => {
       if vouch?.by != actor.id { return false }

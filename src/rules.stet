@@ -114,6 +114,14 @@ pub State is saved_state.Stored {
     )
     proved require kept_questions
 
+    // This is only checked, since a proof would have to follow the order of the history.
+    tx.guard_rule(
+      "the server only reopens a question that had no answer or vouch",
+      not actor.id.is_empty() or entries.all_changes(before.entries, (id, _, now) => {
+        is_unanswered(before, id, opened(now)?.question else return false)
+      }),
+    )
+
     kept_own_proposals = tx.keeps_rule(
       "a founder records a repayment in their own name",
       each_entry(before, after, (was, now) => entry_rules.proposal_is_own(was, now, actor)),
@@ -487,6 +495,17 @@ fn adds_name_notice(before: State, after: State, id: Str, was: Str?, now: Str?) 
   after.notices.all().to_list().any(((key, line)) => {
     notice_rules.covers_name(line.act, id, was, now) and not before.notices.has(key)
   })
+}
+
+// Whether the entry's history has this question, with no answer or vouch after it.
+fn is_unanswered(db: State, id: Str, question: Question) -> Bool {
+  var is_open = false
+  for line in db.history.all().under(id).values().filter_map(row => opened(some(row))) {
+    if line.deed is :answered(_) | :vouched { is_open = false }
+    if line.deed is :questioned(text) { is_open = question == Question { by: line.by, text } }
+  }
+
+  is_open
 }
 
 fn change_to(id: Str, before: State, after: State) -> history_rules.Change {

@@ -11,7 +11,7 @@ import server/saved_state { Tx }
 import server/store
 import ../share/company { Company }
 import ../share/rates { Schedule }
-import ./entry { Entry, Tally }
+import ./entry { Entry, Question, Tally }
 import ./entry_rules { Actor }
 import ./event { Deed, Event }
 import ./harm

@@ -4,13 +4,13 @@ import server/attachments
 import ../share/contribution { Payment }
 import ../share/rates { Period, date, garage, prototype, with_rates }
 import ./entries { put_in }
-import ./entry { Proposal, Question, Repayment, Vouch }
+import ./entry { Proposal, Repayment, Vouch }
 import ./periods { pilot }
 
 table rank_of(user_id: Str) -> Int {
-  "ada"  => Role.lead.rank()
-  "olga" => Role.observer.rank()
-  else   => Role.founder.rank()
+  "ada"        => Role.lead.rank()
+  "olga" or "" => Role.observer.rank()
+  else         => Role.founder.rank()
 }
 
 pub fn this_morning() -> Moment { date("2027-03-01").start_of_day() + 9h }
@@ -279,6 +279,33 @@ test "an edit leaves a question as it was" {
     == "a line of history says what was done"
 }
 
+// Returns the rule that stops `user_id` from reopening `now`'s question, after Cy's deeds.
+fn reopening_rule(user_id: Str, deeds: [Deed], now: Entry) -> Text {
+  var before = holding(bos_hours())
+  for deed in deeds {
+    force(edit before, bos_hours(), Event { ..line_for("cy", none, bos_hours()), deed })
+  }
+
+  line = Event { ..line_for(user_id, none, now), deed: :reopened }
+  broken_rule(before, user_id, db => force(edit db, now, line))
+}
+
+test "the server only reopens a question that had no answer or vouch" {
+  (asked, now) = (Deed.questioned("Which optics?"), questioned_by("cy"))
+  expect reopening_rule("", [asked, :changed], now) == ""
+  expect reopening_rule("cy", [asked, :changed], now) == "a line of history says what was done"
+
+  rule = "the server only reopens a question that had no answer or vouch"
+  expect reopening_rule("", [asked, :changed], questioned_by("ada")) == rule
+  deeds = each<List<Deed>>(
+    [],
+    [asked, :answered("These.")],
+    [asked, :vouched, :changed],
+    [:questioned("Why?")],
+  )
+  expect reopening_rule("", deeds, now) == rule
+}
+
 test "an observer only settles a waiting repayment" {
   rule = "an observer only settles a waiting repayment"
   expect entry_rule("olga", bos_hours(), questioned_by("olga")) == rule
@@ -399,6 +426,7 @@ test "a line of history says what was done" {
   deeds = fair_steps().map(step => deed_between(step.was, step.now)) + [
     Deed.attached,
     :detached,
+    :reopened,
     :questioned("Why?"),
     :recorded(other_payment),
     :confirmed(other_payment),

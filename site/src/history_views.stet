@@ -86,6 +86,7 @@ table verb(deed: Deed) -> Str {
   :deleted       => "deleted"
   :questioned(_) => "asked about"
   :answered(_)   => "answered a question about"
+  :reopened      => "reopened an unanswered question about"
   :attached      => "attached a receipt to"
   :detached      => "removed the receipt from"
   :vouched       => "vouched for"
