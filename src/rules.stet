@@ -423,12 +423,12 @@ pub State is saved_state.Stored {
   // only checked, since it rests on the accounts' library refusing to withdraw someone who has
   // joined.
   fn invariants(before: State, after: State, edit checks: saved_state.Checks) {
+    // One change can withdraw many names, and the entries are only read once for them all.
+    keeps_names = after.names.all_changes(before.names, (_, _, now) => now is not none)
     checks.guard_rule(
       "everyone who has an entry has a name",
       after.entries.all_new_values(before.entries, row => row.owner, id => after.names.has(id))
-        and after.names.all_changes(before.names, (id, _, now) => {
-          now is not none or after.entries.all().values().all(row => row.owner != id)
-        }),
+        and (keeps_names or after.entries.all().values().all(row => after.names.has(row.owner))),
     )
   }
 }

@@ -2,6 +2,7 @@
 // Gives the built server five years of daily entries from two founders, and checks that the split is
 // right and that each screen's query still answers promptly, even with thousands waiting for a vouch.
 // Then it pays one of them back for thousands of entries at once, and vouches for thousands more.
+// Last come thousands of matching repayments, and a lead who is demoted with 500 invitations out.
 import assert from "node:assert/strict";
 import { spawn } from "node:child_process";
 import { mkdtempSync, rmSync } from "node:fs";
@@ -12,6 +13,7 @@ import { setTimeout as sleep } from "node:timers/promises";
 const days = 1826;
 const loans = 2000;
 const purchases = 2000;
+const invitations = 500;
 const password = "a-long-password";
 const { PROGRAM, PORT, URL: origin } = process.env;
 const folder = mkdtempSync(join(tmpdir(), "ledger-"));
@@ -38,6 +40,8 @@ try {
   await checkCorrection(ada);
   await checkPayout(ada, bo);
   await checkVouchingInOneGo(ada, bo);
+  await checkCopiedPayments(ada, bo);
+  await checkDemotion(ada, bo);
 } finally {
   server.kill();
   await new Promise(resolve => server.on("close", resolve));
@@ -148,6 +152,32 @@ async function checkVouchingInOneGo(ada, bo) {
   assert.equal((await ada("ownership/standings", {}))[1].points, before.points + points);
   assert.equal(await promptly(ada, "inbox/count", {}), 2 * days);
   await promptly(ada, "history/recent", {});
+}
+
+// Ada records the same repayment on each of the purchases that she has just vouched for.
+async function checkCopiedPayments(ada, bo) {
+  const payment = { amount: 1, day: dayAt(days) };
+  const items = await ada("inbox/list", {});
+  for (const { entry } of items.filter(it => it.entry.contribution.description.startsWith("🔬"))) {
+    await ada("repayments/record", { seen: entry.version, payment });
+  }
+
+  const waiting = (await promptly(bo, "inbox/list", {})).filter(it => it.tray === "to_confirm");
+  assert.equal(waiting.filter(it => it.entry.proposal_twin).length, purchases);
+  const [first, second] = waiting.map(it => it.entry.version.id);
+  const { proposal_twin } = await promptly(bo, "entries/one", { id: first });
+  assert.deepEqual(proposal_twin, { waiting_on: second });
+}
+
+async function checkDemotion(ada, bo) {
+  const [, { id }] = await ada("people/list", {});
+  await ada("people/set_role", { id, role: "lead" });
+  for (let n = 0; n < invitations; n++) {
+    await bo("people/invite", { name: `Guest ${n}`, email: `guest${n}@example.com`, role: "lead" });
+  }
+
+  await promptly(ada, "people/set_role", { id, role: "founder" });
+  assert.equal((await ada("people/list", {})).length, 2);
 }
 
 function dayAt(offset) {
