@@ -4,7 +4,10 @@ import ./account { signed_in }   // so that stet eval has it
 import ./screens { halo_lidar }  // and this
 
 // Starts the server and runs a scene. Ada is the lead founder.
-pub fn play(files: [(Str, [u8])] = [], scene: fn()) {
+pub fn play(scene: fn()) { play_on([], scene) }
+
+// The same, on a disk that already has these files.
+pub fn play_on(files: [(Str, [u8])], scene: fn()) {
   settings: [Str] = [
     "ADMIN_EMAIL=ada@example.com",
     "ADMIN_PASSWORD=a-password",

@@ -12,7 +12,7 @@ import extra/data_table { Query }
 import server/scenarios { anonymous, checkpoint, kill, start, wait }
 import ./account { mailed_code, signed_in }
 import ./history { activity }
-import ./main { play }
+import ./main { play_on }
 import ./people { id_of, invite_by, link_works, team_names }
 import ./bulk_vouching
 import ./inbox
@@ -39,7 +39,7 @@ fn play_upgraded(scene: fn()) {
     ("data/state.repeats", repeats),
   ]
 
-  play(files: files, () => {
+  play_on(files, () => {
     // Every scene's calls have the same idempotency keys, so the saved ones have to expire first.
     wait(48h)
     scene()
