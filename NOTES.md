@@ -90,7 +90,7 @@
 - A deleted entry's history stays in the company's activity, in the currency that it was logged in.
 - People choose their own names. A name can't have a hidden character, or differ from one that's in use only by case or spacing.
 - The history shows everyone by the name that they have now, and someone whose invitation was withdrawn by the name that they had at each line.
-- Disabling a lead, or giving them another role, withdraws those invitations in the same step. Each has its usual line after the lead's own, in the name of whoever made the change. Changing an invited person's role isn't sending their invitation.
+- Disabling a lead, or giving them another role, withdraws every unaccepted invitation that they were the last to send, in the same step. Each has its usual line after the lead's own, in the name of whoever made the change. Changing an invited person's role isn't sending their invitation.
 - If an earlier release disabled or demoted the sender, the invited person is still listed, but no link lets them in until a lead invites them again.
 - Inviting someone again before they've accepted sends a new link, so it adds a line. If it changes their name or role, each of those adds one too.
 - The first lead has no line in the activity, and nor does a change to the team, the rates or the company that an earlier release saved.
