@@ -2,20 +2,25 @@ import calls { Edit }
 import server/access_test { Customer }
 import server/scenarios { Reply, TestClient, anonymous }
 import server/two_worlds
-import ../share/contribution { Amount, Contribution, Payment }
+import ../share/contribution { Contribution, Payment }
 import ../share/rates { date, garage }
-import ./account { signed_in }
-import ./entries { details, put_in, seen }
-import ./ledger { lines }
+import ./account
+import ./bulk_vouching
+import ./entries
 import ./main { play }
 import ./payout { Plan, Terms }
-import ./payouts { previewed, record_payout }
-import ./people { id_of, invited }
+import ./payouts
+import ./people
 import ./periods { lead_with_rates, pilot }
-import ./receipts { attach_file }
-import ./repayments { confirm_payment, record_payment }
-import ./vouching { vouched }
-import ./bulk_vouching
+import ./receipts
+import ./repayments
+import ./vouching
+import ./testing/helpers {
+  attach_file, confirm_payment, details, id_of, invited, ledger_lines, previewed, put_in,
+  record_payment, record_payout, seen, signed_in, terms_for, vouched,
+}
+
+const today = "2027-03-01"
 
 // This finds each export by itself, and fails if someone can use what isn't for their role, or see
 // or change what's another's.
@@ -43,7 +48,7 @@ test "only a lead can tell what someone's email address is" with scenarios {
     )
     _ = bo.post_call(Server.periods.remove(Seen.of(pilot("2027-06-01"))))
     _ = vouched(bo, ada, put_in(:spending, 8, "2027-02-01"))
-    try_paying(bo, previewed(bo, spending_of(id_of(ada, "Bo"), 1)).plan)
+    try_paying(bo, previewed(bo, terms_for(id_of(ada, "Bo"), 1, today)).plan)
   })
 }
 
@@ -60,9 +65,9 @@ test "an observer can't tell what an entry was for" with scenarios {
       () => ada.post_call(Server.entries.log(put_in(:spending, 900, "2027-02-01", "Laser diodes"))),
     )
     expect olga.send(Server.periods.remove(Seen.of(garage()))) fails e and e.kind is :forbidden
-    expect attach_file(olga, lines(ada)[0].id) fails e and e.kind is :not_found
+    expect attach_file(olga, ledger_lines(ada)[0].id) fails e and e.kind is :not_found
     _ = olga.send(Server.account.rename(Edit.of("Olga", "Olga B")))
-    try_paying(olga, Plan { terms: spending_of(id_of(ada, "Ada"), 1), parts: [] })
+    try_paying(olga, Plan { terms: terms_for(id_of(ada, "Ada"), 1, today), parts: [] })
   })
 }
 
@@ -85,7 +90,7 @@ test "an observer can't read any note, receipt, question or answer, and only see
       () => write_everywhere(bo, ada, open, repaid, other_words),
     )
 
-    try_paying(olga, Plan { terms: spending_of(id_of(ada, "Bo"), 1), parts: [] })
+    try_paying(olga, Plan { terms: terms_for(id_of(ada, "Bo"), 1, today), parts: [] })
 
     // An id and its revision have to agree, which the test wouldn't manage by itself.
     for id in [open, repaid] {
@@ -100,11 +105,11 @@ test "an observer can't tell what someone else's payout is, or what they're owed
   two_worlds.run(play, worlds => {
     (ada, (bo, bo_id), (olga, olga_id)) = (lead_with_rates(), invited("Bo"), invited("Olga"))
     _ = vouched(olga, ada, put_in(:spending, 8, "2027-02-01"))
-    _ = record_payout(ada, spending_of(olga_id, 1))
+    _ = record_payout(ada, terms_for(olga_id, 1, today))
     ada.send(Server.people.set_role(olga_id, :observer))
     for day in ["2027-02-01", "2027-02-02"] { _ = vouched(bo, ada, put_in(:spending, 70, day)) }
-    small = previewed(ada, spending_of(bo_id, 20)).plan
-    large = previewed(ada, Terms { ..spending_of(bo_id, 90), note: "From the grant" }).plan
+    small = previewed(ada, terms_for(bo_id, 20, today)).plan
+    large = previewed(ada, Terms { ..terms_for(bo_id, 90, today), note: "From the grant" }).plan
     _ = worlds.secretly_either(
       owner: ada,
       outsiders: [olga, anonymous()],
@@ -115,10 +120,6 @@ test "an observer can't tell what someone else's payout is, or what they're owed
     _ = olga.post_call(Server.periods.remove(Seen.of(garage())))
     expect attach_file(olga, small.parts[0].entry.id) fails e and e.kind is :not_found
   })
-}
-
-fn spending_of(founder_id: Str, total: Amount) -> Terms {
-  Terms { founder_id, kind: :spending, total, day: date("2027-03-01") }
 }
 
 fn try_paying(outsider: TestClient, plan: Plan) {
@@ -135,7 +136,7 @@ fn write_everywhere(
   repaid: Str,
   words: Str?,
 ) -> Reply {
-  payment = Payment { amount: 20, day: date("2027-03-01"), note: words else "" }
+  payment = Payment { amount: 20, day: date(today), note: words else "" }
   other.send(Server.repayments.record(seen(other, repaid), payment))
   confirm_payment(founder, repaid)
   if words is some(word) {
@@ -160,10 +161,7 @@ fn try_each_decision(outsider: TestClient, version: Seen<Version>) {
   _ = outsider.post_call(Server.vouching.take_back(version))
   _ = outsider.post_call(Server.vouching.question(version, "Why?"))
   _ = outsider.post_call(Server.vouching.answer(version, "So."))
-  _ = outsider.post_call(Server.repayments.record(version, Payment {
-    amount: 1,
-    day: date("2027-03-01"),
-  }))
+  _ = outsider.post_call(Server.repayments.record(version, Payment { amount: 1, day: date(today) }))
 
   _ = outsider.post_call(Server.repayments.confirm(version))
   _ = outsider.post_call(Server.repayments.drop(version))
@@ -194,12 +192,12 @@ fn set_up_users(name: Str) -> Customer {
     (seen(lead, scope), seen(lead, leads_own), id_of(lead, "new-{name}"))
 
   to_take_back = seen(lead, slip)
-  back_pay = Terms { ..spending_of(observer_id, 2), kind: :hours, note: "{name}'s back pay" }
+  back_pay = Terms { ..terms_for(observer_id, 2, today), kind: :hours, note: "{name}'s back pay" }
   to_pay = Seen.of(previewed(lead, back_pay).plan)
 
   // Each of these only works once, so the test has the others try it first. It only does that for
   // people whom no later step mentions, so these come last, after every read.
-  lead.send(Server.repayments.record(to_repay, Payment { amount: 3, day: date("2027-03-01") }))
+  lead.send(Server.repayments.record(to_repay, Payment { amount: 3, day: date(today) }))
   _ = lead.send(Server.payouts.record(to_pay))
   lead.send(Server.vouching.answer(to_answer, "The collimator."))
   lead.send(Server.vouching.take_back(to_take_back))

@@ -3,16 +3,16 @@ import tasks
 import test_tabs { BrowserTab, css }
 import server/scenarios { TestClient, anonymous, becomes_true, kill, start, wait }
 import ../share/contribution { Contribution }
-import ./entries { change_amount, details, put_in, seen }
-import ./main { play }
-import ./owed { Team, after_adas_week, after_bos_purchases, rows }
-import ./periods { bos_points }
-import ./receipts { attach_file }
-import ./repayments { confirm_payment, record_payment }
-import ./vouching { vouched }
-import ./history
-import ./people
 import ./account
+import ./entries
+import ./history
+import ./main { play }
+import ./owed { Team, after_adas_week, after_bos_purchases }
+import ./people
+import ./testing/helpers {
+  ask_about, attach_file, bos_points, change_amount, confirm_payment, details, owed_rows, put_in,
+  record_payment, seen, vouched,
+}
 
 // The texts are ids, and `firmware` is in the order of the days.
 pub data MonthEnd {
@@ -41,10 +41,6 @@ pub fn month_end() -> MonthEnd {
   optics = bo.send(Server.entries.log(put_in(:spending, 100, "2027-02-10", "Optics")))
   scope = cy.send(Server.entries.log(put_in(:equipment, 900, "2027-02-24", "Scope")))
   MonthEnd { team, firmware, diodes, boards, lenses, optics, scope }
-}
-
-fn ask_about(founder: TestClient, id: Str) {
-  founder.send(Server.vouching.question(seen(founder, id), "What was it for?"))
 }
 
 fn asked(founder: TestClient, search: Str = "", filter: Str = "") -> Batch {
@@ -329,13 +325,13 @@ test "what's owed gains a row for each person and kind that's vouched for"
     MonthEnd { team, lenses, .. } = month_end()
     Team { ada, bo, .. } = team
     adas_time = "Ada · Time | 50 h | 0 h | 50 h | 0 h"
-    expect rows(ada) == [adas_time, "Bo · Spending | $100.00 | $0.00 | $100.00 | $0.00"]
+    expect owed_rows(ada) == [adas_time, "Bo · Spending | $100.00 | $0.00 | $100.00 | $0.00"]
     record_payment(ada, lenses, 100)
     confirm_payment(bo, lenses)
-    expect rows(ada) == [adas_time, "Bo · Spending | $100.00 | $100.00 | $0.00 | $0.00"]
+    expect owed_rows(ada) == [adas_time, "Bo · Spending | $100.00 | $100.00 | $0.00 | $0.00"]
 
     expect say_yes(ada, asked(ada)) == 32
-    expect rows(ada) == [
+    expect owed_rows(ada) == [
       adas_time,
       "Bo · Time | 240 h | 0 h | 240 h | 0 h",
       "Bo · Spending | $600.00 | $100.00 | $500.00 | $0.00",

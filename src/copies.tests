@@ -2,12 +2,13 @@ import test_tabs { css }
 import server/scenarios { TestClient, becomes_true }
 import ../share/contribution { Contribution }
 import ../share/rates { date }
-import ./entries { change_amount, details, put_in, seen }
+import ./entries
 import ./inbox
 import ./main { play }
-import ./people { id_of }
-import ./periods { Startup, bos_points, mistyped_startup }
+import ./people
+import ./periods { Startup, mistyped_startup }
 import ./state { bos_hours, vouched_by }
+import ./testing/helpers { bos_points, change_amount, details, id_of, put_in, seen }
 
 fn week_28(description: Str) -> Contribution {
   Contribution { ..put_in(:hours, 40, "2026-07-06", description), until: date("2026-07-10") }

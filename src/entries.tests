@@ -1,24 +1,10 @@
 import test_tabs { css }
 import server/scenarios { TestClient, anonymous, kill, start }
 import ../share/contribution { Amount }
-import ../share/rates { Kind, date }
-import ./account { signed_in }
+import ../share/rates { date }
 import ./main { play }
-import ./people { invited }
 import ./periods { lead_with_rates }
-
-pub fn put_in(kind: Kind, amount: Amount, day: Str, description: Str = "Optics") -> Contribution {
-  Contribution { kind, description, amount, day: date(day) }
-}
-
-pub fn details(reader: TestClient, id: Str) -> EntryDetails { reader.send(Server.entries.one(id)) }
-
-pub fn seen(reader: TestClient, id: Str) -> Seen<Version> { Seen.of(details(reader, id).version) }
-
-pub fn change_amount(founder: TestClient, id: Str, amount: Amount) {
-  saved = details(founder, id).contribution
-  _ = founder.send(Server.entries.change(id, Edit.of(saved, Contribution { ..saved, amount })))
-}
+import ./testing/helpers { change_amount, details, invited, put_in, seen, signed_in }
 
 fn refusal(founder: TestClient, logged: Contribution) -> Text {
   _ = founder.send(Server.entries.log(logged)) catch e { return "{e.field else ""}: {e.message}" }

@@ -1,20 +1,20 @@
 import calls
 import test_tabs { css }
-import server/scenarios { TestClient }
+import server/scenarios
 import ../share/company { Company }
-import ./entries { change_amount, put_in, seen }
-import ../share/rates { Period, date, with_rates }
-import ./account { signed_in }
+import ../share/rates { Period, with_rates }
+import ./entries
 import ./main { play }
 import ./owed { Grant, before_the_grant }
 import ./ownership { Team, small_company }
-import ./payout { Terms }
-import ./payouts { record_payout, to_bo }
-import ./people { id_of, invited }
-import ./periods { Startup, change_period, lead_with_rates, mistyped_startup, pilot, seed }
-import ./repayments { confirm_payment, record_payment }
+import ./payouts
+import ./people
+import ./periods { Startup, lead_with_rates, mistyped_startup, pilot, seed }
 import ./vouching
-import ./workspace { describe_company }
+import ./testing/helpers {
+  activity, change_amount, change_period, confirm_payment, describe_company, id_of, invited, put_in,
+  record_payment, record_payout, seen, signed_in, terms_for, vouched,
+}
 
 test "an entry's history has each thing that was done to it, newest first"
     with scenarios, test_tabs {
@@ -95,11 +95,6 @@ test "an observer sees the history of only their own entries" with scenarios {
     expect olga.send(Server.history.of_entry(diodes)).is_empty()
     expect bo.send(Server.history.recent(none)) fails e and e.kind is :forbidden
   })
-}
-
-// The first line of each item in this founder's activity, newest first.
-pub fn activity(founder: TestClient) -> List<Text> {
-  founder.open_tab("/activity").texts(css(".history p"))
 }
 
 test "a change to the company adds one line with its values, and a save of the same adds none"
@@ -194,8 +189,8 @@ test "a payout has a line for each step, and its parts are only in their entries
     grant = before_the_grant()
     Grant { ada, bo, cy, lenses, .. } = grant
     earlier = activity(cy)
-    bo.send(Server.payouts.drop(record_payout(cy, to_bo(grant, 1))))
-    bo.send(Server.payouts.confirm(record_payout(ada, to_bo(grant, 850))))
+    bo.send(Server.payouts.drop(record_payout(cy, terms_for(grant.bo_id, 1))))
+    bo.send(Server.payouts.confirm(record_payout(ada, terms_for(grant.bo_id, 850))))
 
     tab = cy.open_tab("/activity")
     expect tab.texts(css(".history p"))
@@ -223,9 +218,8 @@ test "a payout has a line for each step, and its parts are only in their entries
 test "a dropped payout's lines stay in their own currency" with scenarios, test_tabs {
   play(() => {
     (ada, (bo, bo_id)) = (lead_with_rates(), invited("Bo"))
-    id = vouching.vouched(bo, ada, put_in(:spending, 500, "2027-02-01"))
-    terms = Terms { founder_id: bo_id, kind: :spending, total: 20, day: date("2027-03-01") }
-    ada.send(Server.payouts.drop(record_payout(ada, terms)))
+    id = vouched(bo, ada, put_in(:spending, 500, "2027-02-01"))
+    ada.send(Server.payouts.drop(record_payout(ada, terms_for(bo_id, 20, "2027-03-01"))))
     bo.send(Server.entries.delete(seen(bo, id)))
     describe_company(ada, Company { name: "Halo", currency: :eur, time_zone: "UTC" })
     expect ada.open_tab("/activity").texts(css(".history small"))[1]

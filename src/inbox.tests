@@ -1,10 +1,9 @@
 import test_tabs { css }
 import server/scenarios { becomes_true, wait }
-import ./entries { change_amount, details, put_in, seen }
 import ./main { play }
 import ./ownership { Team, small_company }
-import ./repayments { record_payment }
 import ./vouching
+import ./testing/helpers { change_amount, details, put_in, record_payment, seen }
 
 test "each founder's inbox has just what's theirs to do" with scenarios, test_tabs {
   play(() => {

@@ -1,9 +1,9 @@
 import tasks
 import server/scenarios { TestClient, kill, start }
-import ./account { signed_in }
 import ./main { play }
-import ./people { id_of, invite_by, invited, link_works, team_names }
+import ./people
 import ./roles { Role }
+import ./testing/helpers { id_of, invite_by, invited, link_works, signed_in, team_names }
 
 // Ada is always a lead, and Bo and Cy begin as leads.
 type Lead = ada | bo | cy

@@ -1,15 +1,10 @@
 import test_tabs { BrowserTab, css }
-import server/scenarios { TestClient, wait }
-import ./entries { put_in }
+import server/scenarios { TestClient }
+import ./entries
 import ./main { play }
-import ./people { invited }
+import ./people
 import ./periods { lead_with_rates }
-import ./repayments { confirm_payment, record_payment }
-import ./vouching { vouched }
-
-pub fn lines(reader: TestClient) -> List<Line> {
-  reader.send(Server.ledger.search(Query {})).page.rows
-}
+import ./testing/helpers { confirm_payment, invited, ledger_lines, put_in, record_payment, vouched }
 
 fn titles(tab: BrowserTab) -> List<Text> { tab.texts(css("tbody .row-link")) }
 
@@ -74,15 +69,15 @@ test "a founder who becomes an observer sees only their own entries" with scenar
   play(() => {
     (ada, bo, bo_id) = with_three_entries()
     ada.send(Server.people.set_role(bo_id, :observer))
-    expect lines(bo).map(line => line.description) == ["Laser diodes"]
+    expect ledger_lines(bo).map(line => line.description) == ["Laser diodes"]
   })
 }
 
 test "the entries that match are downloaded as a spreadsheet" with scenarios, test_tabs {
   play(() => {
     (ada, bo, _) = with_three_entries()
-    record_payment(ada, lines(ada)[1].id, 100)
-    confirm_payment(bo, lines(ada)[1].id)
+    record_payment(ada, ledger_lines(ada)[1].id, 100)
+    confirm_payment(bo, ledger_lines(ada)[1].id)
     _ = bo.send(Server.entries.log(put_in(:hours, 1, "2027-01-20", "=laser()")))
     tab = ada.open_tab("/entries?search=laser")
     tab.click("Download")

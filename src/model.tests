@@ -6,19 +6,20 @@ import extra/data_table { Query }
 import server/scenarios { TestClient, kill, start, wait }
 import ../share/contribution { Contribution, Payment, Points }
 import ../share/rates { Hundredths, Kind, Period, Rates, date }
-import ./entries { details, seen }
+import ./bulk_vouching
+import ./entries
 import ./entry { Version }
+import ./history
 import ./main { play }
+import ./owed
+import ./ownership
 import ./payout { Order, Terms }
-import ./payouts { record_payout }
-import ./people { id_of, invited }
+import ./payouts
+import ./people
 import ./periods { lead_with_rates }
 import ./repayments
 import ./vouching
-import ./bulk_vouching
-import ./ownership
-import ./history
-import ./owed
+import ./testing/helpers { change_period, details, invited, record_payout, seen }
 
 type Person = ada | bo | cy
 type Slot = Int where 0 <= it <= 1
@@ -453,11 +454,11 @@ fn nudge_rate(edit model: Model, lead: TestClient, era: Int, kind: Kind, by: Int
   was = copy lead.send(Server.periods.list())[era]
   now = Period { ..was, rates: from_halves(halves) }
   if model.nudged(era, kind, by) is some(eras) {
-    periods.change_period(lead, was, now)
+    change_period(lead, was, now)
     model.rates = eras
     model.activity.push((:ada, false))
   } else {
-    expect periods.change_period(lead, was, now) fails refusal and refusal.kind is :invalid
+    expect change_period(lead, was, now) fails refusal and refusal.kind is :invalid
   }
 }
 

@@ -1,15 +1,17 @@
 import calls { Edit }
-import test_tabs { css }
+import test_tabs
 import server/scenarios { TestClient, wait }
 import ../share/contribution { Amount, Contribution }
-import ../share/rates { Kind, Period, Rates, date }
-import ./account { signed_in }
-import ./entries { put_in, seen }
+import ../share/rates { Period, Rates, date }
+import ./account
+import ./entries
 import ./main { play }
-import ./people { invited }
+import ./people
 import ./periods { lead_with_rates }
-import ./repayments { confirm_payment, record_payment }
-import ./vouching { vouched }
+import ./vouching
+import ./testing/helpers {
+  confirm_payment, invited, owed_rows, put_in, record_payment, seen, signed_in, vouched,
+}
 
 // The texts are ids.
 pub data Grant {
@@ -66,17 +68,11 @@ pub fn before_the_grant() -> Grant {
   Grant { ada, bo, cy, olga, bo_id, boards, diodes, lenses, motor }
 }
 
-// The table's rows, each with its cells joined.
-pub fn rows(reader: TestClient) -> List<Text> {
-  cells = reader.open_tab("/payouts").texts(css(".owed tbody td"))
-  cells.chunks(5).map(row => row.join(" | "))
-}
-
 test "what's owed is in hours or money, and leaves out what isn't vouched for"
     with scenarios, test_tabs {
   play(() => {
     Grant { ada, bo, cy, boards, diodes, .. } = before_the_grant()
-    expect rows(cy)[1..] == [
+    expect owed_rows(cy)[1..] == [
       "Bo · Time | 20 h | 0 h | 20 h | 0 h",
       "Bo · Spending | $1,100.00 | $0.00 | $1,100.00 | $0.00",
     ]
@@ -85,7 +81,7 @@ test "what's owed is in hours or money, and leaves out what isn't vouched for"
     confirm_payment(bo, diodes)
     record_payment(ada, boards, 45.5)
     _ = cy.send(Server.entries.log(put_in(:equipment, 9, "2027-02-01")))
-    expect rows(ada) == [
+    expect owed_rows(ada) == [
       "Ada · Time | 50 h | 0 h | 50 h | 0 h",
       "Bo · Time | 20 h | 0 h | 20 h | 0 h",
       "Bo · Spending | $1,100.00 | $120.00 | $980.00 | $45.50",
@@ -101,10 +97,10 @@ test "a row comes with its first vouch, and stays once it's fully repaid"
     expect ada.open_tab("/payouts").is_visible("Nothing has been vouched for yet.")
 
     ada.send(Server.vouching.vouch(seen(ada, id)))
-    expect rows(ada) == ["Bo · Spending | $0.01 | $0.00 | $0.01 | $0.00"]
+    expect owed_rows(ada) == ["Bo · Spending | $0.01 | $0.00 | $0.01 | $0.00"]
     record_payment(ada, id, 0.01)
     confirm_payment(bo, id)
-    expect rows(ada) == ["Bo · Spending | $0.01 | $0.01 | $0.00 | $0.00"]
+    expect owed_rows(ada) == ["Bo · Spending | $0.01 | $0.01 | $0.00 | $0.00"]
   })
 }
 
@@ -127,7 +123,7 @@ test "a large team's amounts are all there" with scenarios, test_tabs {
       for kind in Kind.all { _ = vouched(founder, ada, put_in(kind, 7, "2027-02-01")) }
     }
 
-    expect rows(ada).size == 36
-      and rows(ada)[35] == "F12 · Equipment | $7.00 | $0.00 | $7.00 | $0.00"
+    expect owed_rows(ada).size == 36
+      and owed_rows(ada)[35] == "F12 · Equipment | $7.00 | $0.00 | $7.00 | $0.00"
   })
 }

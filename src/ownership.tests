@@ -1,17 +1,18 @@
 import test_tabs { css }
 import time { Date }
 import server/scenarios { TestClient, becomes_true }
-import ../share/contribution { Amount, Contribution, Payment }
+import ../share/contribution { Contribution, Payment }
 import ../share/rates { Rate, date }
-import ./account { signed_in }
-import ./entries { put_in, seen }
+import ./entries
 import ./entry { Entry, Repayment, Vouch }
 import ./main { play }
 import ./owed { after_bos_purchases }
-import ./people { id_of, invited }
+import ./people
 import ./periods { lead_with_rates }
-import ./repayments { confirm_payment, record_payment }
-import ./vouching { vouched }
+import ./vouching
+import ./testing/helpers {
+  confirm_payment, id_of, invited, put_in, record_payment, seen, signed_in, vouched,
+}
 
 pub data Team { ada: TestClient, bo: TestClient, diodes: Text, unvouched: Text }
 

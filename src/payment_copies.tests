@@ -1,26 +1,19 @@
 import test_tabs { BrowserTab, css }
-import server/scenarios { TestClient, becomes_true }
-import ../share/contribution { Amount }
+import server/scenarios { TestClient }
 import ../share/rates { date }
-import ./entries { details, put_in, seen }
-import ./main { play }
-import ./owed { Team, after_adas_week, after_bos_purchases, rows }
-import ./payout { Terms }
-import ./payouts { ask_for_preview, record_payout }
-import ./periods { bos_points }
-import ./repayments { confirm_payment, record_payment }
-import ./vouching { vouched }
 import ./inbox
-import ./people { id_of }
+import ./main { play }
+import ./owed { Team, after_adas_week, after_bos_purchases }
+import ./payouts
+import ./people
+import ./repayments
 import ./roles
-
-const day_paid = "2027-02-20"
+import ./testing/helpers {
+  ask_for_preview, bos_points, confirm_payment, day_paid, details, id_of, owed_rows, put_in,
+  record_payment, record_payout, seen, terms_for, vouched,
+}
 
 const warning = "It may be a copy, since another payout or repayment has the same person paid, kind, amount and day paid."
-
-fn to_bo(team: Team, total: Amount) -> Terms {
-  Terms { founder_id: team.bo_id, kind: :spending, total, day: date(day_paid) }
-}
 
 // Where the screen's one mark leads, if it has a mark.
 fn mark(tab: BrowserTab) -> Text? {
@@ -41,7 +34,7 @@ test "a payout that's recorded twice is marked, and can still be confirmed"
   play(() => {
     (team, _) = after_bos_purchases()
     Team { ada, bo, .. } = team
-    bos: Text = "/payouts/{record_payout(bo, to_bo(team, 1_000))}"
+    bos: Text = "/payouts/{record_payout(bo, terms_for(team.bo_id, 1_000))}"
     expect mark_at(bo, bos) is none and mark_at(ada, "/inbox") is none
 
     tab = ada.open_tab("/pay")
@@ -65,7 +58,7 @@ test "a payout that's recorded twice is marked, and can still be confirmed"
     if each(false, true) {
       bos_tab.click("Turn down")
       expect bos_points(ada) == 4_000
-      expect rows(ada)[1] == "Bo · Spending | $2,000.00 | $1,000.00 | $1,000.00 | $0.00"
+      expect owed_rows(ada)[1] == "Bo · Spending | $2,000.00 | $1,000.00 | $1,000.00 | $0.00"
     } else {
       bos_tab.click("Confirm")
       expect bos_tab.has_text(css("dialog"), warning)
@@ -81,7 +74,7 @@ test "single repayments match each other, but not a payout's part" with scenario
     (team, purchases) = after_bos_purchases()
     Team { ada, bo, cy, olga, .. } = team
     screens = purchases.map(id => Text("/entries/{id}"))
-    payout: Text = "/payouts/{record_payout(ada, to_bo(team, 600))}"
+    payout: Text = "/payouts/{record_payout(ada, terms_for(team.bo_id, 600))}"
     record_payment(cy, purchases[3], 500, day_paid)
     everywhere: List<Text> = screens + [copy payout, "/inbox"]
     expect everywhere.all(address => mark_at(bo, address) is none)
@@ -121,7 +114,7 @@ test "a repayment that repeats a confirmed payout is marked, and that fits a pho
   play(() => {
     (team, purchases) = after_bos_purchases()
     Team { ada, bo, .. } = team
-    payout = record_payout(ada, to_bo(team, 200))
+    payout = record_payout(ada, terms_for(team.bo_id, 200))
     bo.send(Server.payouts.confirm(payout))
     record_payment(bo, purchases[3], 200, day_paid)
     expect bos_points(ada) == 7_200

@@ -5,7 +5,7 @@ import ./entry { Question, Version }
 import ./event { Event }
 import ./notice { Act, PayoutAct }
 import ./payout { Terms }
-import ./state { State, holding, line_for, notice_rule, this_morning, vouched_by }
+import ./state { State, holding, line_for, notice_rule, vouched_by }
 
 // Bo's two entries, "a" and "b", and the payout "p".
 data Books { a: Entry, b: Entry, payout: Payout? = none, owner: Text = "bo" }

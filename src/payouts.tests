@@ -4,41 +4,19 @@ import extra/data_table { Query }
 import server/scenarios { TestClient, becomes_true, kill, start, wait }
 import ../share/contribution { Contribution }
 import ../share/rates { date }
-import ./entries { change_amount, details, put_in, seen }
-import ./main { play }
-import ./owed { Grant, before_the_grant }
-import ./people { id_of }
-import ./periods { bos_points }
-import ./repayments { confirm_payment, record_payment }
-import ./vouching { vouched }
+import ./entries
 import ./history
 import ./inbox
 import ./ledger
+import ./main { play }
+import ./owed { Grant, before_the_grant }
 import ./ownership
-
-// A payout to Bo for spending, oldest first.
-pub fn to_bo(grant: Grant, total: Amount, day: Str = "2027-02-20") -> Terms {
-  Terms { founder_id: grant.bo_id, kind: :spending, total, day: date(day) }
-}
-
-pub fn previewed(founder: TestClient, terms: Terms) -> Preview {
-  match founder.send(Server.payouts.preview(terms)) {
-    :fits(preview) => preview
-    :refused(reason) => {
-      // Recording it is refused in the same words.
-      _ = founder.send(Server.payouts.record(Seen.of(Plan { terms, parts: [] }))) catch e {
-        expect e.kind is :invalid and e.message == reason
-        fail e
-      }
-
-      panic("it was recorded")
-    }
-  }
-}
-
-// Returns the payout's id.
-pub fn record_payout(founder: TestClient, terms: Terms) -> Text {
-  founder.send(Server.payouts.record(Seen.of(previewed(founder, terms).plan)))
+import ./people
+import ./repayments
+import ./vouching
+import ./testing/helpers {
+  ask_for_preview, bos_points, change_amount, confirm_payment, id_of, previewed, put_in,
+  record_payment, record_payout, seen, terms_for, vouched,
 }
 
 // How much of Bo's spending is repaid, left and waiting.
@@ -63,13 +41,13 @@ test "a preview fills the oldest entries or the newest, and changes nothing" wit
     (balances, activity) =
       (grant.ada.send(Server.owed.balances()), grant.ada.send(Server.history.recent(none)))
 
-    oldest = previewed(grant.ada, to_bo(grant, 850))
+    oldest = previewed(grant.ada, terms_for(grant.bo_id, 850))
     expect written(oldest.parts) == "Diodes 500.00, Boards 300.00, Lenses 50.00"
     expect oldest.parts.map(part => part.points) == [2_000, 1_200, 200]
     expect (oldest.points, oldest.points_in_other_order) == (3_400, 3_000)
     expect (oldest.waiting, oldest.too_recent) == (0, 0)
 
-    newest = previewed(grant.ada, Terms { ..to_bo(grant, 850), order: :newest_first })
+    newest = previewed(grant.ada, Terms { ..terms_for(grant.bo_id, 850), order: :newest_first })
     expect written(newest.parts) == "Cables 200.00, Lenses 100.00, Boards 300.00, Diodes 250.00"
     expect (newest.points, newest.points_in_other_order) == (3_000, 3_400)
 
@@ -81,27 +59,27 @@ test "a preview fills the oldest entries or the newest, and changes nothing" wit
 test "a payout passes over later entries, and can't be more than the rest can take" with scenarios {
   play(() => {
     grant = before_the_grant()
-    early = previewed(grant.ada, to_bo(grant, 900, "2027-02-09"))
+    early = previewed(grant.ada, terms_for(grant.bo_id, 900, "2027-02-09"))
     expect (early.points, early.waiting, early.too_recent) == (3_600, 0, 1)
-    expect previewed(grant.ada, to_bo(grant, 900.01, "2027-02-09")) fails e
+    expect previewed(grant.ada, terms_for(grant.bo_id, 900.01, "2027-02-09")) fails e
       and e.message == too_much("$900.00")
 
-    expect previewed(grant.ada, to_bo(grant, 1_100, "2027-02-10")).points == 4_000
-    expect previewed(grant.ada, to_bo(grant, 1_100.01, "2027-02-10")) fails e
+    expect previewed(grant.ada, terms_for(grant.bo_id, 1_100, "2027-02-10")).points == 4_000
+    expect previewed(grant.ada, terms_for(grant.bo_id, 1_100.01, "2027-02-10")) fails e
       and e.message == too_much("$1,100.00")
-    expect previewed(grant.ada, Terms { ..to_bo(grant, 20.01), kind: :hours }) fails e
+    expect previewed(grant.ada, Terms { ..terms_for(grant.bo_id, 20.01), kind: :hours }) fails e
       and e.message == too_much("20.00 hours")
 
-    expect previewed(grant.ada, to_bo(grant, 1, "2027-03-01")).points == 4
+    expect previewed(grant.ada, terms_for(grant.bo_id, 1, "2027-03-01")).points == 4
     for day in ["2027-03-02", "9999-12-31"] {
-      expect previewed(grant.ada, to_bo(grant, 1, day)) fails e
+      expect previewed(grant.ada, terms_for(grant.bo_id, 1, day)) fails e
         and e.message.starts_with("That day hasn't come")
     }
 
     for terms in [
-      Terms { ..to_bo(grant, 0.01), kind: :equipment },
-      Terms { ..to_bo(grant, 0.01), founder_id: "nobody" },
-      to_bo(grant, 0.01, "2026-05-03"),
+      Terms { ..terms_for(grant.bo_id, 0.01), kind: :equipment },
+      Terms { ..terms_for(grant.bo_id, 0.01), founder_id: "nobody" },
+      terms_for(grant.bo_id, 0.01, "2026-05-03"),
     ] {
       expect previewed(grant.ada, terms) fails e and e.message == too_much("$0.00")
     }
@@ -119,12 +97,12 @@ test "a run of days is placed by its last, and only what's left of an entry is d
       confirm_payment(grant.bo, id)
     }
 
-    expect written(previewed(grant.ada, to_bo(grant, 41)).parts)
+    expect written(previewed(grant.ada, terms_for(grant.bo_id, 41)).parts)
       == "Diodes 0.01, Rent 40.00, Lenses 0.99"
 
     // Boards isn't counted, since nothing is left of it. Lenses is also too recent.
     record_payment(grant.ada, grant.lenses, 1)
-    early = previewed(grant.ada, to_bo(grant, 0.01, "2026-09-08"))
+    early = previewed(grant.ada, terms_for(grant.bo_id, 0.01, "2026-09-08"))
     expect (early.waiting, early.too_recent) == (1, 2)
   })
 }
@@ -133,7 +111,7 @@ test "a payout waits for the person paid, and then each part is a repayment" wit
   play(() => {
     grant = before_the_grant()
     Grant { ada, bo, cy, lenses, .. } = grant
-    id = record_payout(ada, to_bo(grant, 850))
+    id = record_payout(ada, terms_for(grant.bo_id, 850))
     expect bos_points(ada) == 5_000 and bos_spending(ada) == (0, 1_100, 850)
     expect inbox_count(bo) == 1 and inbox_count(ada) == 1  // Hers is Motor, to vouch for.
     expect ada.send(Server.payouts.confirm(id)) fails e and e.kind is :forbidden
@@ -163,7 +141,7 @@ test "a waiting payout holds its entries, and dropping it frees them all" with s
   play(() => {
     grant = before_the_grant()
     Grant { ada, bo, cy, boards, diodes, lenses, .. } = grant
-    id = record_payout(ada, to_bo(grant, 850))
+    id = record_payout(ada, terms_for(grant.bo_id, 850))
     expect confirm_payment(bo, diodes) fails e and e.message.starts_with("This is part of a payout")
     for side in [ada, bo] {
       expect side.send(Server.repayments.drop(seen(bo, diodes))) fails e and e.kind is :forbidden
@@ -189,13 +167,14 @@ test "several payouts and a repayment wait at once, on different entries" with s
     grant = before_the_grant()
     Grant { ada, bo, cy, diodes, .. } = grant
     record_payment(cy, diodes, 100)
-    shown = previewed(ada, to_bo(grant, 350))
+    shown = previewed(ada, terms_for(grant.bo_id, 350))
     expect written(shown.parts) == "Boards 300.00, Lenses 50.00" and shown.waiting == 1
-    first = record_payout(ada, to_bo(grant, 350))
+    first = record_payout(ada, terms_for(grant.bo_id, 350))
 
-    expect previewed(ada, to_bo(grant, 200.01)) fails e and e.message == too_much("$200.00")
-    expect written(previewed(ada, to_bo(grant, 200)).parts) == "Cables 200.00"
-    _ = record_payout(ada, to_bo(grant, 200))
+    expect previewed(ada, terms_for(grant.bo_id, 200.01)) fails e
+      and e.message == too_much("$200.00")
+    expect written(previewed(ada, terms_for(grant.bo_id, 200)).parts) == "Cables 200.00"
+    _ = record_payout(ada, terms_for(grant.bo_id, 200))
     expect bos_spending(ada) == (0, 1_100, 650) and inbox_count(bo) == 3
 
     bo.send(Server.payouts.confirm(first))
@@ -207,7 +186,7 @@ test "what's recorded is what was previewed" with scenarios {
   play(() => {
     grant = before_the_grant()
     Grant { ada, cy, lenses, motor, .. } = grant
-    var plan = previewed(ada, to_bo(grant, 850)).plan
+    var plan = previewed(ada, terms_for(grant.bo_id, 850)).plan
     match each("new parts", "same parts", "forged") {
       "new parts" => cy.send(Server.vouching.vouch(seen(cy, motor)))
       "same parts" => {
@@ -229,7 +208,7 @@ test "other changes don't get in the way, and of two who record at once, one doe
     Grant { ada, bo, cy, lenses, motor, .. } = grant
     cy.send(Server.vouching.vouch(seen(cy, motor)))
     founders = [copy ada, copy cy]
-    shown = founders.map(founder => previewed(founder, to_bo(grant, 850)))
+    shown = founders.map(founder => previewed(founder, terms_for(grant.bo_id, 850)))
     expect written(shown[0].parts) == "Motor 70.00, Diodes 500.00, Boards 280.00"
 
     _ = vouched(bo, cy, put_in(:spending, 900, "2027-02-11"))
@@ -250,7 +229,7 @@ test "a payout to oneself is confirmed or dropped by another founder, and never 
   play(() => {
     grant = before_the_grant()
     Grant { ada, bo, cy, .. } = grant
-    hours = Terms { ..to_bo(grant, 8), kind: :hours }
+    hours = Terms { ..terms_for(grant.bo_id, 8), kind: :hours }
     expect written(previewed(bo, hours).parts) == "Firmware 8.00"
     id = record_payout(bo, hours)
     expect bo.send(Server.payouts.confirm(id)) fails e and e.kind is :forbidden
@@ -272,7 +251,8 @@ test "a payout is saved whole and once, even if the server crashes or its disk f
     with scenarios {
   play(() => {
     grant = before_the_grant()
-    recording = Server.payouts.record(Seen.of(previewed(grant.ada, to_bo(grant, 850)).plan))
+    recording =
+      Server.payouts.record(Seen.of(previewed(grant.ada, terms_for(grant.bo_id, 850)).plan))
     same_call = grant.ada.with_header("idempotency-key", "k1")
     _ = simulate(() => same_call.post_call(recording))
     waiting = bos_spending(grant.ada).2
@@ -288,7 +268,7 @@ test "a payout is one item in the inbox, which opens to its parts and its effect
     with scenarios, test_tabs {
   play(() => {
     grant = before_the_grant()
-    id = record_payout(grant.ada, to_bo(grant, 850))
+    id = record_payout(grant.ada, terms_for(grant.bo_id, 850))
     tab = grant.bo.open_tab("/inbox")
     expect tab.texts(css("main h2")) == ["Payouts to confirm"]
     expect tab.texts(css(".about small")) == ["Spending · $850.00 · 3 entries"]
@@ -321,9 +301,9 @@ test "the list has the last recorded first, and loses one that's dropped"
     with scenarios, test_tabs {
   play(() => {
     grant = before_the_grant()
-    grant.bo.send(Server.payouts.confirm(record_payout(grant.ada, to_bo(grant, 500))))
-    _ = record_payout(grant.cy, to_bo(grant, 300, "2026-12-01"))
-    last = record_payout(grant.ada, Terms { ..to_bo(grant, 8), kind: :hours })
+    grant.bo.send(Server.payouts.confirm(record_payout(grant.ada, terms_for(grant.bo_id, 500))))
+    _ = record_payout(grant.cy, terms_for(grant.bo_id, 300, "2026-12-01"))
+    last = record_payout(grant.ada, Terms { ..terms_for(grant.bo_id, 8), kind: :hours })
     tab = grant.ada.open_tab("/payouts")
     expect tab.texts(css(".item .badge")) == ["Waiting", "Waiting", "Confirmed"]
     expect tab.texts(css(".item .number")) == ["−400 points", "−1,200 points", "−2,000 points"]
@@ -344,10 +324,10 @@ test "an observer confirms a payout to them, and sees no other" with scenarios, 
   play(() => {
     grant = before_the_grant()
     Grant { ada, bo, cy, olga, .. } = grant
-    adas_hours = Terms { ..to_bo(grant, 1), founder_id: id_of(ada, "Ada"), kind: :hours }
+    adas_hours = Terms { ..terms_for(grant.bo_id, 1), founder_id: id_of(ada, "Ada"), kind: :hours }
     to_ada = record_payout(bo, adas_hours)
     ada.send(Server.people.set_role(grant.bo_id, :observer))
-    plan = previewed(cy, to_bo(grant, 850)).plan
+    plan = previewed(cy, terms_for(grant.bo_id, 850)).plan
     expect previewed(bo, plan.terms) fails e and e.kind is :forbidden
     expect bo.send(Server.payouts.record(Seen.of(plan))) fails e and e.kind is :forbidden
     expect bo.send(Server.payouts.drop(to_ada)) fails e and e.kind is :not_found
@@ -368,14 +348,6 @@ test "an observer confirms a payout to them, and sees no other" with scenarios, 
     expect olga.open_tab("/payouts/{id}").texts(css("h1"))
       == ["There's no such payout. It may have been dropped."]
   })
-}
-
-// Fills in a payout to Bo for spending, and asks for its preview.
-pub fn ask_for_preview(tab: BrowserTab, total: Str, day: Str = "2027-02-20") {
-  tab.type("Person paid", "Bo")
-  tab.type("Repaid (USD)", total)
-  tab.type("Paid on", day)
-  tab.click("Preview")
 }
 
 fn shown_parts(tab: BrowserTab) -> Text {

@@ -1,28 +1,17 @@
 import calls { Edit }
 import tasks
 import test_tabs { css }
-import server/scenarios { TestClient, anonymous, checkpoint, consistently, kill, start, wait }
-import ./account { mailed_code, signed_in }
-import ./entries { put_in }
-import ./history { activity }
+import server/scenarios { anonymous, checkpoint, consistently, kill, start, wait }
+import ./entries
+import ./history
 import ./main { play }
 import ./owed { Team, after_bos_purchases }
 import ./periods { Startup, mistyped_startup }
 import ./reset
-import ./workspace { describe_company }
-
-// Returns someone whom the lead has invited, and their account's id.
-pub fn invited(name: Str, role: Role = :founder) -> (TestClient, Text) {
-  (lead, since) = (signed_in("ada"), checkpoint())
-  lead.send(Server.people.invite(name, "{name.lower_ascii()}@example.com", role))
-  anonymous().send(Server.reset.set_password(mailed_code(name, since), "a-password"))
-  (signed_in(name), id_of(lead, name))
-}
-
-pub fn id_of(lead: TestClient, name: Str) -> Text {
-  everyone = lead.send(Server.people.list())
-  address: Text = "{name.lower_ascii()}@example.com"
-  copy (everyone.first_where(it => it.email == address) else panic("not listed")).id
+import ./workspace
+import ./testing/helpers {
+  activity, describe_company, id_of, invite_by, invited, link_works, mailed_code, put_in, signed_in,
+  team_names,
 }
 
 test "the lead invites a founder, makes them an observer, and disables them"
@@ -200,26 +189,6 @@ test "leads who change a role at once leave lines that follow on from each other
 }
 
 // ## The invitations of a lead who is disabled or demoted
-
-// Returns the code in their link.
-pub fn invite_by(lead: TestClient, name: Str, role: Role) -> Text {
-  since = checkpoint()
-  lead.send(Server.people.invite(name, "{name.lower_ascii()}@example.com", role))
-  mailed_code(name, since)
-}
-
-pub fn link_works(code: Str) -> Bool {
-  anonymous().send(Server.reset.set_password(code, "a-password")) catch e {
-    expect e.code == "bad-link"
-    return false
-  }
-
-  true
-}
-
-pub fn team_names(reader: TestClient) -> List<Text> {
-  reader.send(Server.people.list()).map(person => person.name)
-}
 
 test "a lead who is disabled or demoted loses the invitations that they were the last to send"
     with scenarios, test_tabs {

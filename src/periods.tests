@@ -1,16 +1,16 @@
 import tasks
 import test_tabs { css }
 import server/scenarios { TestClient, becomes_true, wait }
-import ../share/contribution { Points }
-import ../share/rates { Rates, date, garage, prototype, with_rates }
-import ./account { signed_in }
-import ./entries { details, put_in, seen }
-import ./main { play }
-import ./ownership
-import ./people { invited }
-import ./vouching { vouched }
+import ../share/rates { date, garage, prototype, with_rates }
+import ./account
+import ./entries
 import ./history
 import ./inbox
+import ./main { play }
+import ./people
+import ./testing/helpers {
+  bos_points, change_period, details, invited, put_in, seen, signed_in, vouched,
+}
 
 // Adds Garage and Prototype, and returns the lead.
 pub fn lead_with_rates() -> TestClient {
@@ -152,14 +152,6 @@ pub fn mistyped_startup() -> Startup {
   _ = vouched(bo, cy, put_in(:hours, 10, "2026-06-01"))
   fifty = vouched(bo, cy, put_in(:spending, 50, "2027-02-10", "Lenses"))
   Startup { ada, bo, cy, olga, fifty }
-}
-
-pub fn change_period(lead: TestClient, was: Period, now: Period) {
-  _ = lead.send(Server.periods.change(was.starts, Edit.of(was, now)))
-}
-
-pub fn bos_points(reader: TestClient) -> Points? {
-  reader.send(Server.ownership.standings()).first_where(it => it.name == "Bo")?.points
 }
 
 test "a mistyped rate is corrected from its period's first day, until it's used" with scenarios {

@@ -1,27 +1,10 @@
 import test_tabs { css }
 import server/scenarios { TestClient, anonymous, kill, start }
-import ./entries { details, seen }
+import ./entries
 import ./main { play }
 import ./ownership { Team, small_company }
-import ./people { invited }
 import ./vouching
-
-const invoice = "%PDF-1.4\n20 laser diodes\n%%EOF\n"
-
-pub fn attach_file(
-  founder: TestClient,
-  id: Str,
-  contents: Str = invoice,
-  name: Str = "invoice.pdf",
-) {
-  file: Receipt = calls.Upload {
-    client_file_name: name,
-    client_content_type: "application/pdf",
-    bytes: contents.bytes,
-  }
-
-  founder.send(Server.receipts.attach(id, file))
-}
+import ./testing/helpers { attach_file, details, invited, invoice, seen }
 
 test "a founder attaches a receipt, which the others see in their inbox" with scenarios, test_tabs {
   play(() => {

@@ -1,21 +1,14 @@
 import tasks
 import test_tabs { css }
-import server/scenarios { TestClient, becomes_true, kill, start, wait }
-import ../share/contribution { Amount }
+import server/scenarios { kill, start, wait }
 import ../share/rates { Kind, date }
-import ./entries { change_amount, details, put_in, seen }
+import ./entries
 import ./main { play }
 import ./ownership { Team, small_company }
-import ./people { id_of, invited }
+import ./people
 import ./vouching
-
-pub fn record_payment(recorder: TestClient, id: Str, amount: Amount, day: Str = "2027-03-01") {
-  payment = Payment { amount, day: date(day) }
-  recorder.send(Server.repayments.record(seen(recorder, id), payment))
-}
-
-pub fn confirm_payment(confirmer: TestClient, id: Str) {
-  confirmer.send(Server.repayments.confirm(seen(confirmer, id)))
+import ./testing/helpers {
+  change_amount, confirm_payment, details, id_of, invited, put_in, record_payment, seen, vouched,
 }
 
 test "each repayment removes its fraction of the points that were first earned" with scenarios {
@@ -187,7 +180,7 @@ test "for each kind and period, the preview is what a repayment then does"
   play(() => {
     Team { ada, bo, .. } = small_company()
     (kind, day) = (each(Kind.hours, :spending, :equipment), each("2026-11-02", "2027-02-02"))
-    id = vouching.vouched(bo, ada, put_in(kind, 23.99, day))
+    id = vouched(bo, ada, put_in(kind, 23.99, day))
     tab = bo.open_tab("/")
     for amount in ["7.33", "16.66"] {
       points_before = details(bo, id).points

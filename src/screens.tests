@@ -4,17 +4,17 @@ import test_tabs { css }
 import server/scenarios { TestClient, wait }
 import ../share/company { Company }
 import ../share/contribution { Contribution }
-import ../share/rates { Hundredths, Kind, Period, Rates, date }
-import ./account { signed_in }
-import ./entries { put_in, seen }
+import ../share/rates { Hundredths, Period, Rates, date }
+import ./account
+import ./entries
 import ./main { play }
 import ./payout { Terms }
-import ./payouts { ask_for_preview, record_payout }
-import ./people { id_of, invited }
-import ./repayments { confirm_payment, record_payment }
-import ./vouching { vouched }
-import ./workspace { describe_company }
 import ./periods
+import ./vouching
+import ./testing/helpers {
+  ask_for_preview, confirm_payment, describe_company, id_of, invited, put_in, record_payment,
+  record_payout, seen, signed_in, vouched,
+}
 
 pub data Halo { ada: TestClient, bo: TestClient, olga: TestClient, diodes: Text, payout: Text }
 

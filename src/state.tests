@@ -3,9 +3,9 @@
 import server/attachments
 import ../share/contribution { Payment }
 import ../share/rates { Period, date, garage, prototype, with_rates }
-import ./entries { put_in }
 import ./entry { Proposal, Repayment, Vouch }
 import ./periods { pilot }
+import ./testing/helpers { put_in }
 
 table rank_of(user_id: Str) -> Int {
   "ada"        => Role.lead.rank()

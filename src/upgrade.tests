@@ -10,15 +10,16 @@ import calls
 import test_tabs
 import extra/data_table { Query }
 import server/scenarios { anonymous, checkpoint, kill, start, wait }
-import ./account { mailed_code, signed_in }
-import ./history { activity }
-import ./main { play_on }
-import ./people { id_of, invite_by, link_works, team_names }
 import ./bulk_vouching
 import ./inbox
+import ./main { play_on }
 import ./payouts
+import ./people
 import ./reset
 import ./vouching
+import ./testing/helpers {
+  activity, id_of, invite_by, link_works, mailed_code, signed_in, team_names,
+}
 
 const first: [u8] = embed "../test/earlier_data/state.0"
 const second: [u8] = embed "../test/earlier_data/state.1"

@@ -1,18 +1,11 @@
 import tasks
 import test_tabs { css }
-import server/scenarios { TestClient, becomes_true, wait }
+import server/scenarios { becomes_true, wait }
 import ../share/contribution { Contribution }
-import ./entries { change_amount, details, put_in, seen }
+import ./entries
 import ./main { play }
-import ./people { invited }
 import ./periods { lead_with_rates }
-
-// Logs a contribution, has someone vouch for it, and returns its id.
-pub fn vouched(founder: TestClient, voucher: TestClient, logged: Contribution) -> Text {
-  id = founder.send(Server.entries.log(logged))
-  voucher.send(Server.vouching.vouch(seen(voucher, id)))
-  id
-}
+import ./testing/helpers { change_amount, details, invited, put_in, seen, vouched }
 
 fn ten_hours() -> Contribution { put_in(:hours, 10, "2027-02-01") }
 

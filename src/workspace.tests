@@ -1,15 +1,9 @@
 import test_tabs { css }
-import server/scenarios { TestClient, anonymous }
-import ./account { signed_in }
-import ./entries { put_in }
+import server/scenarios { anonymous }
+import ./entries
 import ./main { play }
-import ./people { invited }
 import ./periods { lead_with_rates }
-
-pub fn describe_company(lead: TestClient, details: Company) {
-  saved = lead.send(Server.workspace.context()).company
-  _ = lead.send(Server.workspace.save(Edit.of(saved, details)))
-}
+import ./testing/helpers { describe_company, invited, put_in, signed_in }
 
 test "the lead names the company, and its time zone decides the date" with scenarios, test_tabs {
   play(() => {
