@@ -1,6 +1,6 @@
 pub fn date(text: Str) -> Date { Date.parse(text) else panic("{text} isn't a date") }
 
-// The tests' company has these two periods. No two of their rates are the same.
+// Most of the tests' companies have these two periods. No two of their rates are the same.
 pub fn garage() -> Period {
   Period {
     name: "Garage",
@@ -14,6 +14,15 @@ pub fn prototype() -> Period {
     name: "Prototype",
     starts: date("2027-01-01"),
     rates: Rates { hours: 60, spending: 3, equipment: 1.5 },
+  }
+}
+
+// This is worth less than both, so it can follow them.
+pub fn pilot(starts: Str) -> Period {
+  Period {
+    name: "Pilot",
+    starts: date(starts),
+    rates: Rates { hours: 40, spending: 2, equipment: 1 },
   }
 }
 

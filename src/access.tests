@@ -3,7 +3,7 @@ import server/access_test { Customer }
 import server/scenarios { Reply, TestClient, anonymous }
 import server/two_worlds
 import ../share/contribution { Contribution, Payment }
-import ../share/rates { date, garage }
+import ../share/rates { date, garage, pilot }
 import ./account
 import ./bulk_vouching
 import ./entries
@@ -11,10 +11,11 @@ import ./main { play }
 import ./payout { Plan, Terms }
 import ./payouts
 import ./people
-import ./periods { lead_with_rates, pilot }
+import ./periods
 import ./receipts
 import ./repayments
 import ./vouching
+import ./testing/companies { lead_with_rates }
 import ./testing/helpers {
   attach_file, confirm_payment, details, id_of, invited, ledger_lines, previewed, put_in,
   record_payment, record_payout, seen, signed_in, terms_for, vouched,

@@ -7,40 +7,11 @@ import ./account
 import ./entries
 import ./history
 import ./main { play }
-import ./owed { Team, after_adas_week, after_bos_purchases }
 import ./people
+import ./testing/companies { MonthEnd, Team, after_bos_purchases, month_end }
 import ./testing/helpers {
   ask_about, attach_file, bos_points, change_amount, confirm_payment, details, owed_rows, put_in,
-  record_payment, seen, vouched,
-}
-
-// The texts are ids, and `firmware` is in the order of the days.
-pub data MonthEnd {
-  team: Team,
-  firmware: List<Text>,
-  diodes: Text,
-  boards: Text,
-  lenses: Text,
-  optics: Text,
-  scope: Text,
-}
-
-// Boards is questioned, Lenses is vouched for, and Optics may be a copy of it. The other 32 of Bo's
-// and Cy's entries are waiting.
-pub fn month_end() -> MonthEnd {
-  team = after_adas_week()
-  Team { bo, cy, .. } = team
-  firmware = List.filled_by(30, i => {
-    bo.send(Server.entries.log(put_in(:hours, 8, "2027-01-{(i + 1).zero_pad(2)}", "Firmware")))
-  })
-
-  diodes = bo.send(Server.entries.log(put_in(:spending, 500, "2026-05-04", "Diodes")))
-  boards = bo.send(Server.entries.log(put_in(:spending, 300, "2026-09-10", "Boards")))
-  ask_about(cy, boards)
-  lenses = vouched(bo, cy, put_in(:spending, 100, "2027-02-10", "Lenses"))
-  optics = bo.send(Server.entries.log(put_in(:spending, 100, "2027-02-10", "Optics")))
-  scope = cy.send(Server.entries.log(put_in(:equipment, 900, "2027-02-24", "Scope")))
-  MonthEnd { team, firmware, diodes, boards, lenses, optics, scope }
+  record_payment, seen,
 }
 
 fn asked(founder: TestClient, search: Str = "", filter: Str = "") -> Batch {
@@ -361,7 +332,7 @@ test "an edit leaves a question open, so the button leaves the entry until it's 
     with scenarios, test_tabs {
   set_time_limit(3m)
   play(() => {
-    Team { ada, bo, cy, .. } = after_bos_purchases().0
+    Team { ada, bo, cy, .. } = after_bos_purchases().team
     logged = put_in(:spending, 300, "2026-09-10", "Boards")
     boards = bo.send(Server.entries.log(logged))
     ask_about(cy, boards)
@@ -391,7 +362,7 @@ test "the button leaves an entry whose vouch was taken back, even once it's edit
     with scenarios, test_tabs {
   set_time_limit(3m)
   play(() => {
-    Team { ada, bo, cy, .. } = after_bos_purchases().0
+    Team { ada, bo, cy, .. } = after_bos_purchases().team
     lenses = bo.send(Server.entries.log(put_in(:spending, 100, "2027-02-10", "Lenses")))
     optics = bo.send(Server.entries.log(put_in(:spending, 200, "2027-02-10", "Optics")))
     expect say_yes(ada, asked(ada)) == 2 and bos_points(ada) == 8_600

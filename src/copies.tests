@@ -6,8 +6,8 @@ import ./entries
 import ./inbox
 import ./main { play }
 import ./people
-import ./periods { Startup, mistyped_startup }
 import ./state { bos_hours, vouched_by }
+import ./testing/companies { Startup, Team, mistyped_startup }
 import ./testing/helpers { bos_points, change_amount, details, id_of, put_in, seen }
 
 fn week_28(description: Str) -> Contribution {
@@ -24,7 +24,7 @@ fn marks(founder: TestClient) -> List<Text> {
 test "work that's logged twice is marked until it's vouched for or changed"
     with scenarios, test_tabs {
   play(() => {
-    Startup { ada, bo, cy, .. } = mistyped_startup()
+    Team { ada, bo, cy, .. } = mistyped_startup().team
     firmware = bo.send(Server.entries.log(week_28("Firmware")))
     again = bo.send(Server.entries.log(week_28("Week 28")))
     (adas, links) = (ada.open_tab("/inbox"), css(".possible-copy a"))
@@ -48,7 +48,8 @@ test "work that's logged twice is marked until it's vouched for or changed"
 test "a copy of a vouched entry is marked on its own screen, and can still be vouched for"
     with scenarios, test_tabs {
   play(() => {
-    Startup { ada, bo, cy, fifty, .. } = mistyped_startup()
+    Startup { team, fifty } = mistyped_startup()
+    Team { ada, bo, cy, .. } = team
     again = bo.send(Server.entries.log(put_in(:spending, 50, "2027-02-10", "Again")))
     _ = cy.send(Server.entries.log(put_in(:spending, 50, "2027-02-10", "Cy's")))
     _ = bo.send(Server.entries.log(put_in(:equipment, 50, "2027-02-10", "Scope")))
@@ -66,7 +67,7 @@ test "a copy of a vouched entry is marked on its own screen, and can still be vo
 
 test "the link is to the earliest logged of the others that are still there" with scenarios {
   play(() => {
-    Startup { ada, bo, .. } = mistyped_startup()
+    Team { ada, bo, .. } = mistyped_startup().team
     first = bo.send(Server.entries.log(Contribution { ..week_28("Z"), amount: 39 }))
     ids = ["Y", "X"].map(name => bo.send(Server.entries.log(week_28(name))))
     change_amount(bo, first, 40)

@@ -3,7 +3,7 @@ import server/scenarios { TestClient, anonymous, kill, start }
 import ../share/contribution { Amount }
 import ../share/rates { date }
 import ./main { play }
-import ./periods { lead_with_rates }
+import ./testing/companies { lead_with_rates }
 import ./testing/helpers { change_amount, details, invited, put_in, seen, signed_in }
 
 fn refusal(founder: TestClient, logged: Contribution) -> Text {

@@ -2,15 +2,16 @@ import calls
 import test_tabs { css }
 import server/scenarios
 import ../share/company { Company }
-import ../share/rates { Period, with_rates }
+import ../share/rates { Period, pilot, with_rates }
 import ./entries
 import ./main { play }
-import ./owed { Grant, before_the_grant }
-import ./ownership { Team, small_company }
 import ./payouts
 import ./people
-import ./periods { Startup, lead_with_rates, mistyped_startup, pilot, seed }
+import ./periods
 import ./vouching
+import ./testing/companies {
+  Grant, Pair, Team, before_the_grant, lead_with_rates, mistyped_startup, seed, small_company,
+}
 import ./testing/helpers {
   activity, change_amount, change_period, confirm_payment, describe_company, id_of, invited, put_in,
   record_payment, record_payout, seen, signed_in, terms_for, vouched,
@@ -19,7 +20,7 @@ import ./testing/helpers {
 test "an entry's history has each thing that was done to it, newest first"
     with scenarios, test_tabs {
   play(() => {
-    Team { ada, bo, diodes, .. } = small_company()
+    Pair { ada, bo, diodes, .. } = small_company()
     ada.send(Server.vouching.take_back(seen(ada, diodes)))
     change_amount(bo, diodes, 450)
     ada.send(Server.vouching.vouch(seen(ada, diodes)))
@@ -45,7 +46,7 @@ test "an entry's history has each thing that was done to it, newest first"
 
 test "a deleted entry stays in the company's activity" with scenarios, test_tabs {
   play(() => {
-    Team { ada, bo, diodes, .. } = small_company()
+    Pair { ada, bo, diodes, .. } = small_company()
     bo.send(Server.entries.delete(seen(bo, diodes)))
     tab = ada.open_tab("/activity")
     expect tab.texts(css(".history p"))[..2] == ["Bo deleted Laser diodes", "Bo logged Test rig"]
@@ -89,7 +90,7 @@ test "the second page of activity starts where the first one ends" with scenario
 
 test "an observer sees the history of only their own entries" with scenarios {
   play(() => {
-    (Team { ada, bo, diodes, .. }, (olga, _)) = (small_company(), invited("Olga", :observer))
+    (Pair { ada, bo, diodes, .. }, (olga, _)) = (small_company(), invited("Olga", :observer))
     ada.send(Server.people.set_role(id_of(ada, "Bo"), :observer))
     expect bo.send(Server.history.of_entry(diodes)).size == 2
     expect olga.send(Server.history.of_entry(diodes)).is_empty()
@@ -149,7 +150,7 @@ test "the pages have each line once, in order, however the two sorts are mixed" 
 
 test "each change to a period adds a line with its values" with scenarios, test_tabs {
   play(() => {
-    Startup { ada, bo, .. } = mistyped_startup()
+    Team { ada, bo, .. } = mistyped_startup().team
     earlier = activity(bo)
     added = with_rates(pilot("2027-06-01"), 0, 1, 1)
     changed = with_rates(added, 0, 1.5, 1)
@@ -171,7 +172,7 @@ test "each change to a period adds a line with its values" with scenarios, test_
 test "a correction, a new name and a new first day each give the old value and the new"
     with scenarios, test_tabs {
   play(() => {
-    Startup { ada, bo, .. } = mistyped_startup()
+    Team { ada, bo, .. } = mistyped_startup().team
     change_period(ada, seed(), seed())
     change_period(ada, seed(), with_rates(seed(), 60, 2, 1))
     expect activity(bo)[..2] == ["Ada changed Seed's hours from 0 to 60", "Cy vouched for Lenses"]
@@ -186,11 +187,11 @@ test "a correction, a new name and a new first day each give the old value and t
 test "a payout has a line for each step, and its parts are only in their entries' histories"
     with scenarios, test_tabs {
   play(() => {
-    grant = before_the_grant()
-    Grant { ada, bo, cy, lenses, .. } = grant
+    Grant { team, lenses, .. } = before_the_grant()
+    Team { ada, bo, cy, bo_id, .. } = team
     earlier = activity(cy)
-    bo.send(Server.payouts.drop(record_payout(cy, terms_for(grant.bo_id, 1))))
-    bo.send(Server.payouts.confirm(record_payout(ada, terms_for(grant.bo_id, 850))))
+    bo.send(Server.payouts.drop(record_payout(cy, terms_for(bo_id, 1))))
+    bo.send(Server.payouts.confirm(record_payout(ada, terms_for(bo_id, 850))))
 
     tab = cy.open_tab("/activity")
     expect tab.texts(css(".history p"))

@@ -1,13 +1,13 @@
 import test_tabs { css }
 import server/scenarios { becomes_true, wait }
 import ./main { play }
-import ./ownership { Team, small_company }
 import ./vouching
+import ./testing/companies { Pair, small_company }
 import ./testing/helpers { change_amount, details, put_in, record_payment, seen }
 
 test "each founder's inbox has just what's theirs to do" with scenarios, test_tabs {
   play(() => {
-    Team { ada, bo, diodes, unvouched } = small_company()
+    Pair { ada, bo, diodes, unvouched } = small_company()
     wait(24h)
     _ = ada.send(Server.entries.log(put_in(:spending, 30, "2027-03-01", "Solder")))
     ada.send(Server.vouching.question(seen(ada, unvouched), "Which rig?"))
@@ -30,7 +30,7 @@ test "each founder's inbox has just what's theirs to do" with scenarios, test_ta
 
 test "Vouch is stopped once if the entry has changed on the screen" with scenarios, test_tabs {
   play(() => {
-    Team { ada, bo, unvouched, .. } = small_company()
+    Pair { ada, bo, unvouched, .. } = small_company()
     tab = ada.open_tab("/inbox")
     change_amount(bo, unvouched, 24)
     expect becomes_true(15s, () => tab.is_visible("1,440 points"))

@@ -3,7 +3,7 @@ import server/scenarios { TestClient }
 import ./entries
 import ./main { play }
 import ./people
-import ./periods { lead_with_rates }
+import ./testing/companies { lead_with_rates }
 import ./testing/helpers { confirm_payment, invited, ledger_lines, put_in, record_payment, vouched }
 
 fn titles(tab: BrowserTab) -> List<Text> { tab.texts(css("tbody .row-link")) }

@@ -1,7 +1,7 @@
 // Scenes run the real main on a simulated network, disk and clock.
 import server/scenarios
-import ./screens { halo_lidar }         // so that stet eval has it
-import ./testing/helpers { signed_in }  // and this
+import ./testing/companies { halo_lidar }  // so that stet eval has it
+import ./testing/helpers { signed_in }     // and this
 
 // Starts the server and runs a scene. Ada is the lead founder.
 pub fn play(scene: fn()) { play_on([], scene) }

@@ -5,7 +5,7 @@ import time { Date }
 import extra/data_table { Query }
 import server/scenarios { TestClient, kill, start, wait }
 import ../share/contribution { Contribution, Payment, Points }
-import ../share/rates { Hundredths, Kind, Period, Rates, date }
+import ../share/rates { Hundredths, Kind, Period, Rates, date, pilot }
 import ./bulk_vouching
 import ./entries
 import ./entry { Version }
@@ -16,9 +16,10 @@ import ./ownership
 import ./payout { Order, Terms }
 import ./payouts
 import ./people
-import ./periods { lead_with_rates }
+import ./periods
 import ./repayments
 import ./vouching
+import ./testing/companies { lead_with_rates }
 import ./testing/helpers { change_period, details, invited, record_payout, seen }
 
 type Person = ada | bo | cy
@@ -571,7 +572,7 @@ test "the server agrees with a plain model" (steps: Steps) with scenarios {
           model.rates.push([80, 4, 2])
           model.activity.push((:ada, false))
           model.pilot_starts = model.today + 1
-          ada.send(Server.periods.add(periods.pilot("{day_at(model.today + 1)}")))
+          ada.send(Server.periods.add(pilot("{day_at(model.today + 1)}")))
         }
         :nudge_rate(era, kind, is_up) =>
           nudge_rate(edit model, ada, Int(era), kind, if is_up { 1 } else { -1 })

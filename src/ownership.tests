@@ -1,30 +1,16 @@
 import test_tabs { css }
 import time { Date }
-import server/scenarios { TestClient, becomes_true }
+import server/scenarios { becomes_true }
 import ../share/contribution { Contribution, Payment }
 import ../share/rates { Rate, date }
 import ./entries
 import ./entry { Entry, Repayment, Vouch }
 import ./main { play }
-import ./owed { after_bos_purchases }
 import ./people
-import ./periods { lead_with_rates }
 import ./vouching
+import ./testing/companies { Team, after_bos_purchases, lead_with_rates, small_company }
 import ./testing/helpers {
   confirm_payment, id_of, invited, put_in, record_payment, seen, signed_in, vouched,
-}
-
-pub data Team { ada: TestClient, bo: TestClient, diodes: Text, unvouched: Text }
-
-// Ada has 1,000 + 2,000 points, and Bo has 1,500 + 500, with 600 more waiting.
-pub fn small_company() -> Team {
-  (ada, (bo, _)) = (lead_with_rates(), invited("Bo"))
-  diodes = vouched(bo, ada, put_in(:spending, 500, "2027-01-10", "Laser diodes"))
-  _ = vouched(ada, bo, put_in(:hours, 10, "2026-10-01", "Laser driver"))
-  _ = vouched(ada, bo, put_in(:equipment, 1_000, "2026-12-01", "Oscilloscope"))
-  _ = vouched(bo, ada, put_in(:hours, 5, "2026-12-01", "Firmware"))
-  unvouched = bo.send(Server.entries.log(put_in(:hours, 10, "2027-02-01", "Test rig")))
-  Team { ada, bo, diodes, unvouched }
 }
 
 test "the split counts vouched entries, and follows a new vouch" with scenarios, test_tabs {
@@ -48,7 +34,7 @@ test "the split counts vouched entries, and follows a new vouch" with scenarios,
 test "what's unvouched leaves out questioned entries, and says so" with scenarios, test_tabs {
   set_time_limit(3m)
   play(() => {
-    owed.Team { ada, cy, olga, .. } = after_bos_purchases().0
+    Team { ada, cy, olga, .. } = after_bos_purchases().team
     bogus = cy.send(Server.entries.log(put_in(:spending, 1_000_000, "2026-05-04")))
     scope = cy.send(Server.entries.log(put_in(:equipment, 1_000, "2027-02-24", "Scope")))
     ada.send(Server.people.set_disabled(id_of(ada, "Cy"), true))

@@ -3,11 +3,11 @@ import server/scenarios { TestClient }
 import ../share/rates { date }
 import ./inbox
 import ./main { play }
-import ./owed { Team, after_adas_week, after_bos_purchases }
 import ./payouts
 import ./people
 import ./repayments
 import ./roles
+import ./testing/companies { Purchases, Team, after_adas_week, after_bos_purchases }
 import ./testing/helpers {
   ask_for_preview, bos_points, confirm_payment, day_paid, details, id_of, owed_rows, put_in,
   record_payment, record_payout, seen, terms_for, vouched,
@@ -32,7 +32,7 @@ test "a payout that's recorded twice is marked, and can still be confirmed"
     with scenarios, test_tabs {
   set_time_limit(3m)
   play(() => {
-    (team, _) = after_bos_purchases()
+    team = after_bos_purchases().team
     Team { ada, bo, .. } = team
     bos: Text = "/payouts/{record_payout(bo, terms_for(team.bo_id, 1_000))}"
     expect mark_at(bo, bos) is none and mark_at(ada, "/inbox") is none
@@ -71,7 +71,7 @@ test "a payout that's recorded twice is marked, and can still be confirmed"
 test "single repayments match each other, but not a payout's part" with scenarios, test_tabs {
   set_time_limit(3m)
   play(() => {
-    (team, purchases) = after_bos_purchases()
+    Purchases { team, purchases } = after_bos_purchases()
     Team { ada, bo, cy, olga, .. } = team
     screens = purchases.map(id => Text("/entries/{id}"))
     payout: Text = "/payouts/{record_payout(ada, terms_for(team.bo_id, 600))}"
@@ -112,7 +112,7 @@ test "single repayments match each other, but not a payout's part" with scenario
 test "a repayment that repeats a confirmed payout is marked, and that fits a phone"
     with scenarios, test_tabs {
   play(() => {
-    (team, purchases) = after_bos_purchases()
+    Purchases { team, purchases } = after_bos_purchases()
     Team { ada, bo, .. } = team
     payout = record_payout(ada, terms_for(team.bo_id, 200))
     bo.send(Server.payouts.confirm(payout))

@@ -9,11 +9,12 @@ import ./history
 import ./inbox
 import ./ledger
 import ./main { play }
-import ./owed { Grant, before_the_grant }
+import ./owed
 import ./ownership
 import ./people
 import ./repayments
 import ./vouching
+import ./testing/companies { Grant, Team, before_the_grant }
 import ./testing/helpers {
   ask_for_preview, bos_points, change_amount, confirm_payment, id_of, previewed, put_in,
   record_payment, record_payout, seen, terms_for, vouched,
@@ -37,51 +38,50 @@ fn too_much(most: Str) -> Text { "The entries that this can draw on can take {mo
 
 test "a preview fills the oldest entries or the newest, and changes nothing" with scenarios {
   play(() => {
-    grant = before_the_grant()
-    (balances, activity) =
-      (grant.ada.send(Server.owed.balances()), grant.ada.send(Server.history.recent(none)))
+    Team { ada, bo_id, .. } = before_the_grant().team
+    (balances, activity) = (ada.send(Server.owed.balances()), ada.send(Server.history.recent(none)))
 
-    oldest = previewed(grant.ada, terms_for(grant.bo_id, 850))
+    oldest = previewed(ada, terms_for(bo_id, 850))
     expect written(oldest.parts) == "Diodes 500.00, Boards 300.00, Lenses 50.00"
     expect oldest.parts.map(part => part.points) == [2_000, 1_200, 200]
     expect (oldest.points, oldest.points_in_other_order) == (3_400, 3_000)
     expect (oldest.waiting, oldest.too_recent) == (0, 0)
 
-    newest = previewed(grant.ada, Terms { ..terms_for(grant.bo_id, 850), order: :newest_first })
+    newest = previewed(ada, Terms { ..terms_for(bo_id, 850), order: :newest_first })
     expect written(newest.parts) == "Cables 200.00, Lenses 100.00, Boards 300.00, Diodes 250.00"
     expect (newest.points, newest.points_in_other_order) == (3_000, 3_400)
 
-    expect grant.ada.send(Server.owed.balances()) == balances
-    expect grant.ada.send(Server.history.recent(none)) == activity
+    expect ada.send(Server.owed.balances()) == balances
+    expect ada.send(Server.history.recent(none)) == activity
   })
 }
 
 test "a payout passes over later entries, and can't be more than the rest can take" with scenarios {
   play(() => {
-    grant = before_the_grant()
-    early = previewed(grant.ada, terms_for(grant.bo_id, 900, "2027-02-09"))
+    Team { ada, bo_id, .. } = before_the_grant().team
+    early = previewed(ada, terms_for(bo_id, 900, "2027-02-09"))
     expect (early.points, early.waiting, early.too_recent) == (3_600, 0, 1)
-    expect previewed(grant.ada, terms_for(grant.bo_id, 900.01, "2027-02-09")) fails e
+    expect previewed(ada, terms_for(bo_id, 900.01, "2027-02-09")) fails e
       and e.message == too_much("$900.00")
 
-    expect previewed(grant.ada, terms_for(grant.bo_id, 1_100, "2027-02-10")).points == 4_000
-    expect previewed(grant.ada, terms_for(grant.bo_id, 1_100.01, "2027-02-10")) fails e
+    expect previewed(ada, terms_for(bo_id, 1_100, "2027-02-10")).points == 4_000
+    expect previewed(ada, terms_for(bo_id, 1_100.01, "2027-02-10")) fails e
       and e.message == too_much("$1,100.00")
-    expect previewed(grant.ada, Terms { ..terms_for(grant.bo_id, 20.01), kind: :hours }) fails e
+    expect previewed(ada, Terms { ..terms_for(bo_id, 20.01), kind: :hours }) fails e
       and e.message == too_much("20.00 hours")
 
-    expect previewed(grant.ada, terms_for(grant.bo_id, 1, "2027-03-01")).points == 4
+    expect previewed(ada, terms_for(bo_id, 1, "2027-03-01")).points == 4
     for day in ["2027-03-02", "9999-12-31"] {
-      expect previewed(grant.ada, terms_for(grant.bo_id, 1, day)) fails e
+      expect previewed(ada, terms_for(bo_id, 1, day)) fails e
         and e.message.starts_with("That day hasn't come")
     }
 
     for terms in [
-      Terms { ..terms_for(grant.bo_id, 0.01), kind: :equipment },
-      Terms { ..terms_for(grant.bo_id, 0.01), founder_id: "nobody" },
-      terms_for(grant.bo_id, 0.01, "2026-05-03"),
+      Terms { ..terms_for(bo_id, 0.01), kind: :equipment },
+      Terms { ..terms_for(bo_id, 0.01), founder_id: "nobody" },
+      terms_for(bo_id, 0.01, "2026-05-03"),
     ] {
-      expect previewed(grant.ada, terms) fails e and e.message == too_much("$0.00")
+      expect previewed(ada, terms) fails e and e.message == too_much("$0.00")
     }
   })
 }
@@ -89,29 +89,30 @@ test "a payout passes over later entries, and can't be more than the rest can ta
 test "a run of days is placed by its last, and only what's left of an entry is drawn on"
     with scenarios {
   play(() => {
-    grant = before_the_grant()
+    Grant { team, boards, diodes, lenses, .. } = before_the_grant()
+    Team { ada, bo, cy, bo_id, .. } = team
     rent = Contribution { ..put_in(:spending, 40, "2026-03-01", "Rent"), until: date("2026-09-09") }
-    _ = vouched(grant.bo, grant.cy, rent)
-    for (id, amount) in [(grant.diodes, Amount(499.99)), (grant.boards, Amount(300))] {
-      record_payment(grant.ada, id, amount)
-      confirm_payment(grant.bo, id)
+    _ = vouched(bo, cy, rent)
+    for (id, amount) in [(diodes, Amount(499.99)), (boards, Amount(300))] {
+      record_payment(ada, id, amount)
+      confirm_payment(bo, id)
     }
 
-    expect written(previewed(grant.ada, terms_for(grant.bo_id, 41)).parts)
+    expect written(previewed(ada, terms_for(bo_id, 41)).parts)
       == "Diodes 0.01, Rent 40.00, Lenses 0.99"
 
     // Boards isn't counted, since nothing is left of it. Lenses is also too recent.
-    record_payment(grant.ada, grant.lenses, 1)
-    early = previewed(grant.ada, terms_for(grant.bo_id, 0.01, "2026-09-08"))
+    record_payment(ada, lenses, 1)
+    early = previewed(ada, terms_for(bo_id, 0.01, "2026-09-08"))
     expect (early.waiting, early.too_recent) == (1, 2)
   })
 }
 
 test "a payout waits for the person paid, and then each part is a repayment" with scenarios {
   play(() => {
-    grant = before_the_grant()
-    Grant { ada, bo, cy, lenses, .. } = grant
-    id = record_payout(ada, terms_for(grant.bo_id, 850))
+    Grant { team, lenses, .. } = before_the_grant()
+    Team { ada, bo, cy, bo_id, .. } = team
+    id = record_payout(ada, terms_for(bo_id, 850))
     expect bos_points(ada) == 5_000 and bos_spending(ada) == (0, 1_100, 850)
     expect inbox_count(bo) == 1 and inbox_count(ada) == 1  // Hers is Motor, to vouch for.
     expect ada.send(Server.payouts.confirm(id)) fails e and e.kind is :forbidden
@@ -139,9 +140,9 @@ test "a payout waits for the person paid, and then each part is a repayment" wit
 
 test "a waiting payout holds its entries, and dropping it frees them all" with scenarios {
   play(() => {
-    grant = before_the_grant()
-    Grant { ada, bo, cy, boards, diodes, lenses, .. } = grant
-    id = record_payout(ada, terms_for(grant.bo_id, 850))
+    Grant { team, boards, diodes, lenses, .. } = before_the_grant()
+    Team { ada, bo, cy, bo_id, .. } = team
+    id = record_payout(ada, terms_for(bo_id, 850))
     expect confirm_payment(bo, diodes) fails e and e.message.starts_with("This is part of a payout")
     for side in [ada, bo] {
       expect side.send(Server.repayments.drop(seen(bo, diodes))) fails e and e.kind is :forbidden
@@ -164,17 +165,16 @@ test "a waiting payout holds its entries, and dropping it frees them all" with s
 
 test "several payouts and a repayment wait at once, on different entries" with scenarios {
   play(() => {
-    grant = before_the_grant()
-    Grant { ada, bo, cy, diodes, .. } = grant
+    Grant { team, diodes, .. } = before_the_grant()
+    Team { ada, bo, cy, bo_id, .. } = team
     record_payment(cy, diodes, 100)
-    shown = previewed(ada, terms_for(grant.bo_id, 350))
+    shown = previewed(ada, terms_for(bo_id, 350))
     expect written(shown.parts) == "Boards 300.00, Lenses 50.00" and shown.waiting == 1
-    first = record_payout(ada, terms_for(grant.bo_id, 350))
+    first = record_payout(ada, terms_for(bo_id, 350))
 
-    expect previewed(ada, terms_for(grant.bo_id, 200.01)) fails e
-      and e.message == too_much("$200.00")
-    expect written(previewed(ada, terms_for(grant.bo_id, 200)).parts) == "Cables 200.00"
-    _ = record_payout(ada, terms_for(grant.bo_id, 200))
+    expect previewed(ada, terms_for(bo_id, 200.01)) fails e and e.message == too_much("$200.00")
+    expect written(previewed(ada, terms_for(bo_id, 200)).parts) == "Cables 200.00"
+    _ = record_payout(ada, terms_for(bo_id, 200))
     expect bos_spending(ada) == (0, 1_100, 650) and inbox_count(bo) == 3
 
     bo.send(Server.payouts.confirm(first))
@@ -184,9 +184,9 @@ test "several payouts and a repayment wait at once, on different entries" with s
 
 test "what's recorded is what was previewed" with scenarios {
   play(() => {
-    grant = before_the_grant()
-    Grant { ada, cy, lenses, motor, .. } = grant
-    var plan = previewed(ada, terms_for(grant.bo_id, 850)).plan
+    Grant { team, lenses, motor, .. } = before_the_grant()
+    Team { ada, cy, bo_id, .. } = team
+    var plan = previewed(ada, terms_for(bo_id, 850)).plan
     match each("new parts", "same parts", "forged") {
       "new parts" => cy.send(Server.vouching.vouch(seen(cy, motor)))
       "same parts" => {
@@ -204,11 +204,11 @@ test "what's recorded is what was previewed" with scenarios {
 
 test "other changes don't get in the way, and of two who record at once, one does" with scenarios {
   play(() => {
-    grant = before_the_grant()
-    Grant { ada, bo, cy, lenses, motor, .. } = grant
+    Grant { team, lenses, motor, .. } = before_the_grant()
+    Team { ada, bo, cy, bo_id, .. } = team
     cy.send(Server.vouching.vouch(seen(cy, motor)))
     founders = [copy ada, copy cy]
-    shown = founders.map(founder => previewed(founder, terms_for(grant.bo_id, 850)))
+    shown = founders.map(founder => previewed(founder, terms_for(bo_id, 850)))
     expect written(shown[0].parts) == "Motor 70.00, Diodes 500.00, Boards 280.00"
 
     _ = vouched(bo, cy, put_in(:spending, 900, "2027-02-11"))
@@ -227,9 +227,8 @@ test "other changes don't get in the way, and of two who record at once, one doe
 test "a payout to oneself is confirmed or dropped by another founder, and never both"
     with scenarios {
   play(() => {
-    grant = before_the_grant()
-    Grant { ada, bo, cy, .. } = grant
-    hours = Terms { ..terms_for(grant.bo_id, 8), kind: :hours }
+    Team { ada, bo, cy, bo_id, .. } = before_the_grant().team
+    hours = Terms { ..terms_for(bo_id, 8), kind: :hours }
     expect written(previewed(bo, hours).parts) == "Firmware 8.00"
     id = record_payout(bo, hours)
     expect bo.send(Server.payouts.confirm(id)) fails e and e.kind is :forbidden
@@ -250,15 +249,14 @@ test "a payout to oneself is confirmed or dropped by another founder, and never 
 test "a payout is saved whole and once, even if the server crashes or its disk fails"
     with scenarios {
   play(() => {
-    grant = before_the_grant()
-    recording =
-      Server.payouts.record(Seen.of(previewed(grant.ada, terms_for(grant.bo_id, 850)).plan))
-    same_call = grant.ada.with_header("idempotency-key", "k1")
+    Team { ada, bo, bo_id, .. } = before_the_grant().team
+    recording = Server.payouts.record(Seen.of(previewed(ada, terms_for(bo_id, 850)).plan))
+    same_call = ada.with_header("idempotency-key", "k1")
     _ = simulate(() => same_call.post_call(recording))
-    waiting = bos_spending(grant.ada).2
+    waiting = bos_spending(ada).2
     expect waiting == 0 or waiting == 850
-    grant.bo.send(Server.payouts.confirm(same_call.send(recording)))
-    expect bos_points(grant.ada) == 1_600 and bos_spending(grant.ada) == (850, 250, 0)
+    bo.send(Server.payouts.confirm(same_call.send(recording)))
+    expect bos_points(ada) == 1_600 and bos_spending(ada) == (850, 250, 0)
   })
 }
 
@@ -267,9 +265,10 @@ test "a payout is saved whole and once, even if the server crashes or its disk f
 test "a payout is one item in the inbox, which opens to its parts and its effect"
     with scenarios, test_tabs {
   play(() => {
-    grant = before_the_grant()
-    id = record_payout(grant.ada, terms_for(grant.bo_id, 850))
-    tab = grant.bo.open_tab("/inbox")
+    Grant { team, lenses, .. } = before_the_grant()
+    Team { ada, bo, bo_id, .. } = team
+    id = record_payout(ada, terms_for(bo_id, 850))
+    tab = bo.open_tab("/inbox")
     expect tab.texts(css("main h2")) == ["Payouts to confirm"]
     expect tab.texts(css(".about small")) == ["Spending · $850.00 · 3 entries"]
     expect tab.texts(css("nav .badge")) == ["1"] and tab.is_visible("−3,400 points")
@@ -283,7 +282,7 @@ test "a payout is one item in the inbox, which opens to its parts and its effect
       "Lenses | Sep 10, 2026 | $50.00 | 200",
     ]
 
-    tab.visit("/entries/{grant.lenses}")
+    tab.visit("/entries/{lenses}")
     expect not tab.is_visible("Confirm") and not tab.is_visible("Turn down")
     tab.click("See the whole payout")
     tab.click("Confirm")
@@ -292,7 +291,7 @@ test "a payout is one item in the inbox, which opens to its parts and its effect
     expect tab.is_visible("Ada recorded this, and Bo confirmed it. It removed 3,400 points.")
     expect tab.count(css(".shift")) == 0 and tab.count(css("nav .badge")) == 0
 
-    tab.visit("/entries/{grant.lenses}")
+    tab.visit("/entries/{lenses}")
     expect tab.attribute(css(".repayments a"), "href") == "/payouts/{id}"
   })
 }
@@ -300,11 +299,11 @@ test "a payout is one item in the inbox, which opens to its parts and its effect
 test "the list has the last recorded first, and loses one that's dropped"
     with scenarios, test_tabs {
   play(() => {
-    grant = before_the_grant()
-    grant.bo.send(Server.payouts.confirm(record_payout(grant.ada, terms_for(grant.bo_id, 500))))
-    _ = record_payout(grant.cy, terms_for(grant.bo_id, 300, "2026-12-01"))
-    last = record_payout(grant.ada, Terms { ..terms_for(grant.bo_id, 8), kind: :hours })
-    tab = grant.ada.open_tab("/payouts")
+    Team { ada, bo, cy, bo_id, .. } = before_the_grant().team
+    bo.send(Server.payouts.confirm(record_payout(ada, terms_for(bo_id, 500))))
+    _ = record_payout(cy, terms_for(bo_id, 300, "2026-12-01"))
+    last = record_payout(ada, Terms { ..terms_for(bo_id, 8), kind: :hours })
+    tab = ada.open_tab("/payouts")
     expect tab.texts(css(".item .badge")) == ["Waiting", "Waiting", "Confirmed"]
     expect tab.texts(css(".item .number")) == ["−400 points", "−1,200 points", "−2,000 points"]
 
@@ -313,21 +312,20 @@ test "the list has the last recorded first, and loses one that's dropped"
     tab.click("Withdraw")
     expect tab.address() == "/payouts" and tab.count(css(".item")) == 2
 
-    bos = grant.bo.open_tab("/inbox")
+    bos = bo.open_tab("/inbox")
     expect bos.is_visible("Cy says that it was paid on Dec 1, 2026.")
     bos.click("Turn down")
-    expect bos.is_visible("Nothing is waiting for you.") and bos_spending(grant.bo) == (500, 600, 0)
+    expect bos.is_visible("Nothing is waiting for you.") and bos_spending(bo) == (500, 600, 0)
   })
 }
 
 test "an observer confirms a payout to them, and sees no other" with scenarios, test_tabs {
   play(() => {
-    grant = before_the_grant()
-    Grant { ada, bo, cy, olga, .. } = grant
-    adas_hours = Terms { ..terms_for(grant.bo_id, 1), founder_id: id_of(ada, "Ada"), kind: :hours }
+    Team { ada, bo, cy, olga, bo_id } = before_the_grant().team
+    adas_hours = Terms { ..terms_for(bo_id, 1), founder_id: id_of(ada, "Ada"), kind: :hours }
     to_ada = record_payout(bo, adas_hours)
-    ada.send(Server.people.set_role(grant.bo_id, :observer))
-    plan = previewed(cy, terms_for(grant.bo_id, 850)).plan
+    ada.send(Server.people.set_role(bo_id, :observer))
+    plan = previewed(cy, terms_for(bo_id, 850)).plan
     expect previewed(bo, plan.terms) fails e and e.kind is :forbidden
     expect bo.send(Server.payouts.record(Seen.of(plan))) fails e and e.kind is :forbidden
     expect bo.send(Server.payouts.drop(to_ada)) fails e and e.kind is :not_found
@@ -357,8 +355,8 @@ fn shown_parts(tab: BrowserTab) -> Text {
 test "a founder previews a payout in each order, and records the one that's shown"
     with scenarios, test_tabs {
   play(() => {
-    grant = before_the_grant()
-    tab = grant.ada.open_tab("/payouts")
+    Team { ada, bo, cy, .. } = before_the_grant().team
+    tab = ada.open_tab("/payouts")
     tab.click("Record a payout")
     ask_for_preview(tab, "850")
     expect shown_parts(tab) == "Diodes $500.00, Boards $300.00, Lenses $50.00"
@@ -374,16 +372,16 @@ test "a founder previews a payout in each order, and records the one that's show
     tab.click("Preview")
     expect shown_parts(tab) == "Cables $200.00, Lenses $100.00, Boards $300.00, Diodes $250.00"
     expect tab.texts(css(".shift")) == ["50.00% → 71.43%", "50.00% → 28.57%"]
-    expect bos_spending(grant.ada).2 == 0
+    expect bos_spending(ada).2 == 0
 
     // This changes the split, but none of the parts.
-    _ = vouched(grant.bo, grant.cy, put_in(:hours, 1, "2027-02-11"))
+    _ = vouched(bo, cy, put_in(:hours, 1, "2027-02-11"))
     expect becomes_true(15s, () => tab.texts(css(".shift b")) == ["70.92%", "29.08%"])
     tab.set_network(each(:ok, :lost_reply(1)))
     tab.click("Record this payout")
     wait(45s)
     expect tab.is_visible("Ada recorded this. Once it's confirmed, it removes 3,000 points.")
-    expect tab.is_visible("From the grant") and bos_spending(grant.ada).2 == 850
+    expect tab.is_visible("From the grant") and bos_spending(ada).2 == 850
 
     // Nothing is left in the form, to be recorded twice.
     tab.visit("/pay")
@@ -393,9 +391,10 @@ test "a founder previews a payout in each order, and records the one that's show
 
 test "the form says what's passed over, and why a payout is refused" with scenarios, test_tabs {
   play(() => {
-    grant = before_the_grant()
-    record_payment(grant.cy, grant.diodes, 100)
-    tab = grant.ada.open_tab("/pay")
+    Grant { team, diodes, lenses, .. } = before_the_grant()
+    Team { ada, cy, .. } = team
+    record_payment(cy, diodes, 100)
+    tab = ada.open_tab("/pay")
     for (total, day, refusal) in [
       ("0", "2027-02-20", "Enter an amount from 0.01 to 1,000,000."),
       ("1", "2027-03-02", "That day hasn't come yet."),
@@ -410,7 +409,7 @@ test "the form says what's passed over, and why a payout is refused" with scenar
       "2 entries are passed over: 1 with a repayment waiting, and 1 whose last day is after the day paid.",
     ]
 
-    record_payment(grant.cy, grant.lenses, 1)
+    record_payment(cy, lenses, 1)
     expect becomes_true(15s, () => tab.has_text(css("main"), "can take $300.00 at most."))
     expect not tab.is_visible("Record this payout")
   })
@@ -419,27 +418,28 @@ test "the form says what's passed over, and why a payout is refused" with scenar
 test "a preview that's out of date saves nothing, and the new one is shown"
     with scenarios, test_tabs {
   play(() => {
-    grant = before_the_grant()
-    tab = grant.ada.open_tab("/pay")
+    Grant { team, motor, .. } = before_the_grant()
+    Team { ada, cy, .. } = team
+    tab = ada.open_tab("/pay")
     ask_for_preview(tab, "850")
-    vouching_for_motor = Server.vouching.vouch(seen(grant.cy, grant.motor))
+    vouching_for_motor = Server.vouching.vouch(seen(cy, motor))
 
     // The server catches a change that the page hasn't had, and the page one that it has.
     if each(false, true) {
       tab.set_network(:late_request(5s))
       tab.click("Record this payout")
-      grant.cy.send(vouching_for_motor)
+      cy.send(vouching_for_motor)
       tab.set_network(:ok)
       wait(15s)
     } else {
-      grant.cy.send(vouching_for_motor)
+      cy.send(vouching_for_motor)
       wait(15s)
       tab.click("Record this payout")
     }
 
-    expect tab.has_text(css("body"), "changed since") and bos_spending(grant.ada).2 == 0
+    expect tab.has_text(css("body"), "changed since") and bos_spending(ada).2 == 0
     expect shown_parts(tab) == "Motor $70.00, Diodes $500.00, Boards $280.00"
     tab.click("Record this payout")
-    expect bos_spending(grant.ada).2 == 850
+    expect bos_spending(ada).2 == 850
   })
 }

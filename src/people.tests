@@ -5,10 +5,9 @@ import server/scenarios { anonymous, checkpoint, consistently, kill, start, wait
 import ./entries
 import ./history
 import ./main { play }
-import ./owed { Team, after_bos_purchases }
-import ./periods { Startup, mistyped_startup }
 import ./reset
 import ./workspace
+import ./testing/companies { Team, after_bos_purchases, mistyped_startup }
 import ./testing/helpers {
   activity, describe_company, id_of, invite_by, invited, link_works, mailed_code, put_in, signed_in,
   team_names,
@@ -72,7 +71,7 @@ test "an invitation can't be withdrawn or sent again once it's been accepted" wi
 test "a change of role is in the activity, in order among the entries' lines"
     with scenarios, test_tabs {
   play(() => {
-    Startup { ada, bo, olga, .. } = mistyped_startup()
+    Team { ada, bo, olga, .. } = mistyped_startup().team
     (earlier, cy_id) = (activity(bo), id_of(ada, "Cy"))
     ada.send(Server.people.set_role(cy_id, :observer))
     _ = bo.send(Server.entries.log(put_in(:hours, 1, "2027-03-01")))
@@ -91,7 +90,7 @@ test "a change of role is in the activity, in order among the entries' lines"
 test "a withdrawn invitation and a new name stay in the activity, with no address"
     with scenarios, test_tabs {
   play(() => {
-    Startup { ada, bo, cy, .. } = mistyped_startup()
+    Team { ada, bo, cy, .. } = mistyped_startup().team
     ada.send(Server.people.invite("Zed", "zed@example.com", :founder))
     ada.send(Server.people.withdraw(id_of(ada, "Zed")))
     _ = bo.send(Server.account.rename(Edit.of("Bo", "Bo Lind")))
@@ -194,7 +193,7 @@ test "a lead who is disabled or demoted loses the invitations that they were the
     with scenarios, test_tabs {
   set_time_limit(3m)
   play(() => {
-    Team { ada, bo, bo_id, .. } = after_bos_purchases().0
+    Team { ada, bo, bo_id, .. } = after_bos_purchases().team
     ada.send(Server.people.set_role(bo_id, :lead))
     (dis, eds) = (invite_by(bo, "Di", :lead), invite_by(bo, "Ed", :observer))
     expect link_works(invite_by(bo, "Fay", :founder))

@@ -1,32 +1,14 @@
 import tasks
 import test_tabs { css }
-import server/scenarios { TestClient, becomes_true, wait }
-import ../share/rates { date, garage, prototype, with_rates }
-import ./account
+import server/scenarios { becomes_true, wait }
+import ../share/rates { date, garage, pilot, prototype, with_rates }
 import ./entries
 import ./history
 import ./inbox
 import ./main { play }
 import ./people
-import ./testing/helpers {
-  bos_points, change_period, details, invited, put_in, seen, signed_in, vouched,
-}
-
-// Adds Garage and Prototype, and returns the lead.
-pub fn lead_with_rates() -> TestClient {
-  ada = signed_in("ada")
-  ada.send(Server.periods.add(prototype()))
-  ada.send(Server.periods.add(garage()))
-  ada
-}
-
-pub fn pilot(starts: Str) -> Period {
-  Period {
-    name: "Pilot",
-    starts: date(starts),
-    rates: Rates { hours: 40, spending: 2, equipment: 1 },
-  }
-}
+import ./testing/companies { Team, first_year, lead_with_rates, mistyped_startup, seed }
+import ./testing/helpers { bos_points, change_period, details, invited, put_in, seen, vouched }
 
 test "a period that's worth more than an earlier one is refused" with scenarios {
   play(() => {
@@ -129,34 +111,9 @@ fn is_fixed(error: calls.CallError) -> Bool {
   error.message.contains("rates up to today are fixed")
 }
 
-pub data Startup { ada: TestClient, bo: TestClient, cy: TestClient, olga: TestClient, fifty: Text }
-
-fn first_year() -> Period { Period { ..garage(), starts: date("2026-03-01") } }
-
-pub fn seed() -> Period {
-  Period {
-    name: "Seed",
-    starts: date("2027-02-01"),
-    rates: Rates { hours: 0, spending: 2, equipment: 1 },
-  }
-}
-
-// Seed has begun with 0 points an hour. Bo has 1,100 points, and `fifty` is the $50 that he spent
-// in it.
-pub fn mistyped_startup() -> Startup {
-  ada = signed_in("ada")
-  _ = ada.send(Server.account.rename(Edit.of("Lead founder", "Ada")))
-  ada.send(Server.periods.add(first_year()))
-  ada.send(Server.periods.add(seed()))
-  (bo, cy, olga) = (invited("Bo").0, invited("Cy").0, invited("Olga", :observer).0)
-  _ = vouched(bo, cy, put_in(:hours, 10, "2026-06-01"))
-  fifty = vouched(bo, cy, put_in(:spending, 50, "2027-02-10", "Lenses"))
-  Startup { ada, bo, cy, olga, fifty }
-}
-
 test "a mistyped rate is corrected from its period's first day, until it's used" with scenarios {
   play(() => {
-    Startup { ada, bo, cy, .. } = mistyped_startup()
+    Team { ada, bo, cy, .. } = mistyped_startup().team
     corrected = with_rates(seed(), 60, 2, 1)
     change_period(ada, seed(), corrected)
     expect bos_points(ada) == 1_100
@@ -170,7 +127,7 @@ test "a mistyped rate is corrected from its period's first day, until it's used"
 
 test "a refused correction saves nothing, and says what's in the way" with scenarios {
   play(() => {
-    Startup { ada, bo, .. } = mistyped_startup()
+    Team { ada, bo, .. } = mistyped_startup().team
     activity = ada.send(Server.history.recent(none))
     for (was, now, reason) in [
       (seed(), with_rates(seed(), 100.01, 2, 1), "Garage comes before Seed, so it has to be worth"),
@@ -194,7 +151,7 @@ test "a refused correction saves nothing, and says what's in the way" with scena
 
 test "an unvouched entry stops a correction, until it's deleted" with scenarios {
   play(() => {
-    Startup { ada, cy, .. } = mistyped_startup()
+    Team { ada, cy, .. } = mistyped_startup().team
     (logged, corrected) = (put_in(:hours, 8, "2027-02-15"), with_rates(seed(), 60, 2, 1))
     id = cy.send(Server.entries.log(logged))
     expect change_period(ada, seed(), corrected) fails e and e.message.contains("entry for hours")
@@ -206,7 +163,7 @@ test "an unvouched entry stops a correction, until it's deleted" with scenarios 
 
 test "a period can be corrected on its first day and its last, but not after" with scenarios {
   play(() => {
-    Startup { ada, bo, .. } = mistyped_startup()
+    Team { ada, bo, .. } = mistyped_startup().team
     next = with_rates(pilot("2027-03-02"), 0, 1, 1)
     ada.send(Server.periods.add(next))
     corrected = with_rates(seed(), 60, 2, 1)
@@ -224,7 +181,7 @@ test "a period can be corrected on its first day and its last, but not after" wi
 
 test "an entry that races a correction has the rate that its period ends up with" with scenarios {
   play(() => {
-    Startup { ada, bo, cy, .. } = mistyped_startup()
+    Team { ada, bo, cy, .. } = mistyped_startup().team
     logging = Server.entries.log(put_in(:hours, 1, "2027-02-15"))
     correcting = Server.periods.change(seed().starts, Edit.of(seed(), with_rates(seed(), 60, 2, 1)))
     simulate(only: [], () => {
@@ -245,7 +202,7 @@ test "an entry that races a correction has the rate that its period ends up with
 test "the rates screen offers the lead a correction while there's one to make"
     with scenarios, test_tabs {
   play(() => {
-    Startup { ada, bo, .. } = mistyped_startup()
+    Team { ada, bo, .. } = mistyped_startup().team
     expect bo.open_tab("/rates").count(css("main button")) == 0
     tab = ada.open_tab("/rates")
     tab.click("Correct Seed")
@@ -271,7 +228,7 @@ test "the rates screen offers the lead a correction while there's one to make"
 
 test "no correction is offered for a rate that has no room to rise" with scenarios {
   play(() => {
-    Startup { ada, .. } = mistyped_startup()
+    ada = mistyped_startup().team.ada
     expect ada.send(Server.periods.correctable()) == [:hours, :equipment]
     change_period(ada, seed(), with_rates(seed(), 100, 2, 1.99))
     expect ada.send(Server.periods.correctable()) == [:equipment]
@@ -287,7 +244,7 @@ test "a rate has no room at its limit, or where its period would equal the last"
 
 test "a lead who is demoted on the rates screen loses just the buttons" with scenarios, test_tabs {
   play(() => {
-    (Startup { ada, .. }, (di, di_id)) = (mistyped_startup(), invited("Di", :lead))
+    (ada, (di, di_id)) = (mistyped_startup().team.ada, invited("Di", :lead))
     tab = di.open_tab("/rates")
     expect tab.is_enabled("Correct Seed")
     ada.send(Server.people.set_role(di_id, :founder))

@@ -2,13 +2,13 @@ import test_tabs { css }
 import server/scenarios { TestClient, anonymous, kill, start }
 import ./entries
 import ./main { play }
-import ./ownership { Team, small_company }
 import ./vouching
+import ./testing/companies { Pair, small_company }
 import ./testing/helpers { attach_file, details, invited, invoice, seen }
 
 test "a founder attaches a receipt, which the others see in their inbox" with scenarios, test_tabs {
   play(() => {
-    Team { ada, bo, unvouched, .. } = small_company()
+    Pair { ada, bo, unvouched, .. } = small_company()
     tab = bo.open_tab("/entries/{unvouched}")
     tab.add_file("invoice.pdf", "application/pdf", invoice.bytes)
     tab.drop_files(css(".drop-zone"), ["invoice.pdf"])
@@ -23,7 +23,7 @@ test "a founder attaches a receipt, which the others see in their inbox" with sc
 test "a receipt outlasts a restart, is hidden from outsiders, and goes with its entry"
     with scenarios {
   play(() => {
-    (Team { ada, bo, unvouched, .. }, (olga, _)) = (small_company(), invited("Olga", :observer))
+    (Pair { ada, bo, unvouched, .. }, (olga, _)) = (small_company(), invited("Olga", :observer))
     attach_file(bo, unvouched)
     kill()
     start([])
@@ -37,7 +37,7 @@ test "a receipt outlasts a restart, is hidden from outsiders, and goes with its 
 
 test "only its founder changes a receipt, and not under a vouch" with scenarios {
   play(() => {
-    Team { ada, bo, unvouched, .. } = small_company()
+    Pair { ada, bo, unvouched, .. } = small_company()
     expect attach_file(ada, unvouched) fails e and e.kind is :forbidden
     expect attach_file(bo, unvouched, "<script>") fails e
       and e.message == "Choose a picture or a PDF."
@@ -63,7 +63,7 @@ fn download_name(reader: TestClient, id: Str) -> Text {
 
 test "a script that begins like a PDF isn't downloaded as a script" with scenarios {
   play(() => {
-    Team { ada, bo, unvouched, .. } = small_company()
+    Pair { ada, bo, unvouched, .. } = small_company()
     attach_file(bo, unvouched, "%PDF-1.4\ncalc.exe\n", name: "invoice.bat")
     expect download_name(ada, unvouched) == "invoice.bat.pdf"
   })
@@ -79,7 +79,7 @@ test "whatever a receipt was called, it's downloaded as the kind of file that it
     (concat(["RIFF0000WEBPVP8 "]), [".webp"]),
   )
   play(() => {
-    Team { ada, bo, unvouched, .. } = small_company()
+    Pair { ada, bo, unvouched, .. } = small_company()
     fair_names = endings.flat_map(ending => ["scan{ending}", "SCAN{ending.upper_ascii()}"])
 
     // A name is cut off at 255 bytes, which could bare an ending that was in the middle.
@@ -106,7 +106,7 @@ test "whatever a receipt was called, it's downloaded as the kind of file that it
 test "a receipt of 10 MB is kept, and a larger one is refused" with scenarios {
   set_time_limit(2m)
   play(() => {
-    Team { bo, unvouched, .. } = small_company()
+    Pair { bo, unvouched, .. } = small_company()
     largest = invoice.pad_end(10_000_000)
     expect attach_file(bo, unvouched, "{largest} ") fails _
     attach_file(bo, unvouched, largest)

@@ -4,9 +4,9 @@ import server/scenarios { kill, start, wait }
 import ../share/rates { Kind, date }
 import ./entries
 import ./main { play }
-import ./ownership { Team, small_company }
 import ./people
 import ./vouching
+import ./testing/companies { Pair, small_company }
 import ./testing/helpers {
   change_amount, confirm_payment, details, id_of, invited, put_in, record_payment, seen, vouched,
 }
@@ -78,7 +78,7 @@ test "a repayment needs a vouched entry, and a day since it was put in" with sce
 
 test "an entry with a repayment can't be edited, deleted or lose its vouch" with scenarios {
   play(() => {
-    Team { ada, bo, diodes, .. } = small_company()
+    Pair { ada, bo, diodes, .. } = small_company()
     record_payment(ada, diodes, 100)
     if each(false, true) { confirm_payment(bo, diodes) }
     expect change_amount(bo, diodes, 900) fails e and e.kind is :forbidden
@@ -89,7 +89,7 @@ test "an entry with a repayment can't be edited, deleted or lose its vouch" with
 
 test "a repayment that was swapped for a larger one isn't confirmed unseen" with scenarios {
   play(() => {
-    Team { ada, bo, diodes, .. } = small_company()
+    Pair { ada, bo, diodes, .. } = small_company()
     record_payment(ada, diodes, 5)
     as_it_was = seen(bo, diodes)
     ada.send(Server.repayments.drop(seen(ada, diodes)))
@@ -100,7 +100,7 @@ test "a repayment that was swapped for a larger one isn't confirmed unseen" with
 
 test "a payment that two people record at once, and two confirm, counts once" with scenarios {
   play(() => {
-    Team { ada, bo, diodes, .. } = small_company()
+    Pair { ada, bo, diodes, .. } = small_company()
     others = [ada, invited("Cy").0]
     simulate(only: [], () => {
       recording =
@@ -116,7 +116,7 @@ test "a payment that two people record at once, and two confirm, counts once" wi
 
 test "a confirmation is saved once, even if the server crashes or its disk fails" with scenarios {
   play(() => {
-    Team { ada, bo, diodes, .. } = small_company()
+    Pair { ada, bo, diodes, .. } = small_company()
     record_payment(ada, diodes, 100)
     (same_call, confirming) =
       (bo.with_header("idempotency-key", "k1"), Server.repayments.confirm(seen(bo, diodes)))
@@ -178,7 +178,7 @@ test "a repayment does what its preview said" with scenarios, test_tabs {
 test "for each kind and period, the preview is what a repayment then does"
     with scenarios, test_tabs {
   play(() => {
-    Team { ada, bo, .. } = small_company()
+    Pair { ada, bo, .. } = small_company()
     (kind, day) = (each(Kind.hours, :spending, :equipment), each("2026-11-02", "2027-02-02"))
     id = vouched(bo, ada, put_in(kind, 23.99, day))
     tab = bo.open_tab("/")

@@ -2,9 +2,8 @@
 // one were weakened or removed.
 import server/attachments
 import ../share/contribution { Payment }
-import ../share/rates { Period, date, garage, prototype, with_rates }
+import ../share/rates { Period, date, garage, pilot, prototype, with_rates }
 import ./entry { Proposal, Repayment, Vouch }
-import ./periods { pilot }
 import ./testing/helpers { put_in }
 
 table rank_of(user_id: Str) -> Int {

@@ -4,7 +4,7 @@ import server/scenarios { becomes_true, wait }
 import ../share/contribution { Contribution }
 import ./entries
 import ./main { play }
-import ./periods { lead_with_rates }
+import ./testing/companies { lead_with_rates }
 import ./testing/helpers { change_amount, details, invited, put_in, seen, vouched }
 
 fn ten_hours() -> Contribution { put_in(:hours, 10, "2027-02-01") }

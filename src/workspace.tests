@@ -2,7 +2,7 @@ import test_tabs { css }
 import server/scenarios { anonymous }
 import ./entries
 import ./main { play }
-import ./periods { lead_with_rates }
+import ./testing/companies { lead_with_rates }
 import ./testing/helpers { describe_company, invited, put_in, signed_in }
 
 test "the lead names the company, and its time zone decides the date" with scenarios, test_tabs {
