@@ -8,7 +8,7 @@ import ./entries
 import ./history
 import ./main { play }
 import ./people
-import ./testing/companies { MonthEnd, Team, after_bos_purchases, month_end }
+import ./testing/companies { MonthEnd, Purchases, Team, after_bos_purchases, month_end }
 import ./testing/helpers {
   ask_about, attach_file, bos_points, change_amount, confirm_payment, details, owed_rows, put_in,
   record_payment, seen,
@@ -393,6 +393,33 @@ test "the button leaves an entry whose vouch was taken back, even once it's edit
 
     change_amount(bo, lenses, 120)
     expect press_as(ada) == "Vouch for 1 entry? | Bo 1 entry | 240 points"
+  })
+}
+
+// Bo's points on the overview, and how many more are unvouched.
+fn bos_card(reader: TestClient) -> List<Text> {
+  card = ".standings > :nth-child(2)"
+  reader.open_tab("/").texts(css("{card} .total, {card} .if-vouched > :first-child dd"))
+}
+
+test "a doubt outlasts an answer, but not deleting the entry and logging it afresh"
+    with scenarios, test_tabs {
+  set_time_limit(3m)
+  play(() => {
+    Purchases { team, purchases } = after_bos_purchases()
+    Team { ada, bo, cy, olga, .. } = team
+    cy.send(Server.vouching.take_back(seen(cy, purchases[3])))
+    expect bos_card(olga) == ["6,000 points", "2,000"]
+    ask_about(ada, purchases[3])
+    expect bos_card(olga) == ["6,000 points"]
+    bo.send(Server.vouching.answer(seen(bo, purchases[3]), "The receiver."))
+    expect bos_card(olga) == ["6,000 points", "2,000"]
+    expect press_as(ada)
+      == "There's nothing to vouch for | 1 entry whose vouch was taken back is left."
+
+    bo.send(Server.entries.delete(seen(bo, purchases[3])))
+    _ = bo.send(Server.entries.log(put_in(:spending, 500, "2026-05-04")))
+    expect say_yes(ada, asked(ada)) == 1 and bos_points(ada) == 8_000
   })
 }
 

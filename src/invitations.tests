@@ -3,7 +3,27 @@ import server/scenarios { TestClient, kill, start }
 import ./main { play }
 import ./people
 import ./roles { Role }
-import ./testing/helpers { id_of, invite_by, invited, link_works, signed_in, team_names }
+import ./workspace
+import ./testing/companies { Team, after_bos_purchases }
+import ./testing/helpers {
+  bos_points, id_of, invite_by, invited, link_works, signed_in, team_names,
+}
+
+test "someone whom a demoted lead invited can be invited again, and gets only the new role"
+    with scenarios {
+  play(() => {
+    Team { ada, bo, bo_id, .. } = after_bos_purchases().team
+    ada.send(Server.people.set_role(bo_id, :lead))
+    first = invite_by(bo, "Di", :lead)
+    ada.send(Server.people.set_role(bo_id, :observer))
+    second = invite_by(ada, "Di", :founder)
+    expect not link_works(first) and link_works(second)
+    expect signed_in("Di").send(Server.workspace.context()).my_role is :founder
+    expect bos_points(ada) == 8_000
+  })
+}
+
+// ## Against a plain list of the invitations
 
 // Ada is always a lead, and Bo and Cy begin as leads.
 type Lead = ada | bo | cy

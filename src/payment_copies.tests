@@ -128,6 +128,49 @@ test "a repayment that repeats a confirmed payout is marked, and that fits a pho
   })
 }
 
+test "a repayment that repeats one on its own entry links to that entry" with scenarios, test_tabs {
+  play(() => {
+    Purchases { team, purchases } = after_bos_purchases()
+    Team { ada, bo, cy, .. } = team
+    record_payment(ada, purchases[0], 200, "2027-01-08")
+    confirm_payment(bo, purchases[0])
+    expect bos_points(ada) == 7_200
+
+    payment = Payment { amount: 200, day: date("2027-01-08"), note: "Cash" }
+    bo.send(Server.repayments.record(seen(bo, purchases[0]), payment))
+    screen: Text = "/entries/{purchases[0]}"
+    tab = cy.open_tab(screen)
+    expect mark(tab) == screen and mark_at(cy, "/inbox") == screen
+    expect tab.texts(css(".possible-copy")) == [
+      "Possible copy of a single repayment, which has the same person paid, kind, amount and day paid.",
+    ]
+
+    tab.click("Confirm")
+    tab.click("Yes, it was paid")
+    expect mark(tab) is none and bos_points(ada) == 6_400 and details(cy, purchases[0]).left == 100
+  })
+}
+
+test "payouts match whatever their orders and notes, until one is withdrawn"
+    with scenarios, test_tabs {
+  play(() => {
+    Team { ada, bo, cy, bo_id, .. } = after_bos_purchases().team
+    terms = terms_for(bo_id, 600, "2027-01-08")
+    adas = record_payout(ada, terms)
+    cys = record_payout(cy, Terms { ..terms, order: :newest_first, note: "Grant" })
+    parts = [adas, cys].flat_map(id => ada.send(Server.payouts.one(id)).parts)
+    expect parts.map(part => "{part.description} {part.amount}")
+      == ["Purchase 1 500.00", "Purchase 2 100.00", "Purchase 4 500.00", "Purchase 3 100.00"]
+
+    tab = ada.open_tab("/payouts/{adas}")
+    expect mark(tab) == "/payouts/{cys}" and mark_at(cy, "/payouts/{cys}") == "/payouts/{adas}"
+    tab.click("Withdraw")
+    expect mark_at(cy, "/payouts/{cys}") is none and mark_at(bo, "/inbox") is none
+    bo.send(Server.payouts.confirm(cys))
+    expect bos_points(ada) == 5_600
+  })
+}
+
 // ## Against a plain list of the payments
 
 type Slot = Int where 0 <= it <= 2

@@ -1,6 +1,6 @@
 import tasks
 import test_tabs { css }
-import server/scenarios { kill, start, wait }
+import server/scenarios { becomes_true, kill, start, wait }
 import ../share/rates { Kind, date }
 import ./entries
 import ./main { play }
@@ -8,7 +8,8 @@ import ./people
 import ./vouching
 import ./testing/companies { Pair, small_company }
 import ./testing/helpers {
-  change_amount, confirm_payment, details, id_of, invited, put_in, record_payment, seen, vouched,
+  bos_points, change_amount, confirm_payment, details, id_of, invited, put_in, record_payment, seen,
+  vouched,
 }
 
 test "each repayment removes its fraction of the points that were first earned" with scenarios {
@@ -171,6 +172,30 @@ test "a repayment does what its preview said" with scenarios, test_tabs {
     expect bos.is_visible("That's 60.00% of the entry, so it would remove 900 of its 1,500 points.")
     bos.visit("/")
     expect bos.texts(css(".standings .share")) == ["68.18%", "31.82%"]
+  })
+}
+
+test "Confirm is stopped once if the repayment is swapped, even while it's asking"
+    with scenarios, test_tabs {
+  play(() => {
+    Pair { ada, bo, diodes, .. } = small_company()
+    record_payment(ada, diodes, 5)
+    (tab, is_asking) = (bo.open_tab("/entries/{diodes}"), each(false, true))
+    if is_asking { tab.click("Confirm") }
+
+    // The page is kept from seeing the gap between the two, in which it has no Confirm.
+    tab.set_network(:offline)
+    ada.send(Server.repayments.drop(seen(ada, diodes)))
+    record_payment(ada, diodes, 500)
+    tab.set_network(:ok)
+    expect becomes_true(1m, () => tab.has_text(css(".payback"), "it removes 1,500 points"))
+    if not is_asking { tab.click("Confirm") }
+    tab.click("Yes, it was paid")
+    expect tab.has_text(css("body"), "has changed since") and bos_points(ada) == 2_000
+
+    tab.click("Confirm")
+    tab.click("Yes, it was paid")
+    expect bos_points(ada) == 500
   })
 }
 
