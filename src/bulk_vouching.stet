@@ -3,7 +3,7 @@ import extra/data_table { Query }
 import server/backend { Now, Tx, User }
 import ../share/contribution { Points }
 import ./access
-import ./copies { Twin }
+import ./copies { EntryTwin }
 import ./entry { Entry, Version, Vouch }
 import ./ledger
 import ./roles
@@ -136,7 +136,14 @@ fn judge(db: State, user: User, now: Moment) -> List<Judged> {
   judged
 }
 
-fn verdict_on(db: State, user: User, now: Moment, id: Text, saved: Entry, twin: Twin?) -> Verdict {
+fn verdict_on(
+  db: State,
+  user: User,
+  now: Moment,
+  id: Text,
+  saved: Entry,
+  twin: EntryTwin?,
+) -> Verdict {
   if saved.vouch is not none { return :vouched }
   if saved.question is not none { return :questioned }
   if shows_taking_back(db, user, id) { return :taken_back }

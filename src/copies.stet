@@ -1,19 +1,19 @@
 // Finds the entries that may have been logged twice. It's only a warning, since a repeat can be
-// real.
+// real. payment_copies.stet does the same for payments.
 import time { Date }
 import ../share/contribution { Amount }
 import ../share/rates { Kind }
 import ./entry { Entry }
 
 // The other entry, which one may be a copy of.
-pub data Twin { id: Text, description: Text }
+pub data EntryTwin { id: Text, description: Text }
 
 // What two entries have in common if one may be a copy.
-data Likeness { founder_id: Text, kind: Kind, amount: Amount, day: Date, last_day: Date }
+data EntryLikeness { founder_id: Text, kind: Kind, amount: Amount, day: Date, last_day: Date }
 
-fn likeness(saved: Entry) -> Likeness {
+fn likeness(saved: Entry) -> EntryLikeness {
   logged = saved.contribution
-  Likeness {
+  EntryLikeness {
     founder_id: saved.founder_id,
     kind: logged.kind,
     amount: logged.amount,
@@ -30,27 +30,27 @@ pub spec fn are_alike(first: Entry, second: Entry) -> Bool {
 }
 
 // An unvouched entry's twin is the first of the others that are like it.
-pub spec fn expected_twin(entries: [(Text, Entry)], id: Str, saved: Entry) -> Twin? {
+pub spec fn expected_twin(entries: [(Text, Entry)], id: Str, saved: Entry) -> EntryTwin? {
   if saved.vouch is not none { return none }
   entries
     .first_where(((other_id, other)) => other_id != id and are_alike(other, saved))
-    .map(((twin_id, twin)) => Twin { id: twin_id, description: twin.contribution.description })
+    .map(((twin_id, twin)) => EntryTwin { id: twin_id, description: twin.contribution.description })
 }
 
 // Returns none unless `saved` is a possible copy. `entries` has ids, and is in the order they were
 // logged.
-pub fn twin_of(entries: [(Text, Entry)], id: Str, saved: Entry) -> Twin? {
+pub fn twin_of(entries: [(Text, Entry)], id: Str, saved: Entry) -> EntryTwin? {
   claim result == expected_twin(entries, id, saved)
 
   if saved.vouch is not none { return none }
   wanted = likeness(saved)
   (twin_id, twin) =
     try entries.first_where(((other_id, other)) => other_id != id and likeness(other) == wanted)
-  Twin { id: twin_id, description: twin.contribution.description }
+  EntryTwin { id: twin_id, description: twin.contribution.description }
 }
 
 // Each entry's twin, in the same order. Calling `twin_of` for each would compare every pair.
-pub fn twins_of(entries: [(Text, Entry)]) -> List<Twin?> {
+pub fn twins_of(entries: [(Text, Entry)]) -> List<EntryTwin?> {
   claim result.size == entries.size
   claim every i, (id, saved) in entries { result[i] == expected_twin(entries, id, saved) }
 
@@ -62,23 +62,23 @@ pub fn twins_of(entries: [(Text, Entry)]) -> List<Twin?> {
   })
 }
 
-spec fn group(entries: [(Text, Entry)], wanted: Likeness) -> [Twin] {
+spec fn group(entries: [(Text, Entry)], wanted: EntryLikeness) -> [EntryTwin] {
   entries
     .filter(((_, saved)) => likeness(saved) == wanted)
-    .map(((id, saved)) => Twin { id, description: saved.contribution.description })
+    .map(((id, saved)) => EntryTwin { id, description: saved.contribution.description })
 }
 
-fn by_likeness(entries: [(Text, Entry)]) -> Map<Likeness, List<Twin>> {
-  claim every wanted: Likeness { (result.get(wanted) else []) == group(entries, wanted) }
+fn by_likeness(entries: [(Text, Entry)]) -> Map<EntryLikeness, List<EntryTwin>> {
+  claim every wanted: EntryLikeness { (result.get(wanted) else []) == group(entries, wanted) }
 
-  var groups = Map<Likeness, List<Twin>>()
+  var groups = Map<EntryLikeness, List<EntryTwin>>()
   for done, (id, saved) in entries {
-    invariant every wanted: Likeness {
+    invariant every wanted: EntryLikeness {
       (groups.get(wanted) else []) == group(entries[..done], wanted)
     }
 
     groups.get_or_insert(likeness(saved), [])
-      .push(Twin { id, description: saved.contribution.description })
+      .push(EntryTwin { id, description: saved.contribution.description })
   }
 
   groups

@@ -4,9 +4,9 @@ import server/backend { Now, Tx, User }
 import ../share/contribution { Contribution, Payment, Points }
 import ../share/rates { Hundredths, Rate }
 import ./access
-import ./copies { Twin }
+import ./copies { EntryTwin }
 import ./entry { Entry, Status, Version }
-import ./payment_copies { Record }
+import ./payment_copies { PaymentTwin }
 import ./pricing
 import ./roles
 import ./state { State }
@@ -35,14 +35,14 @@ pub data EntryDetails {
   worth: Points,
   points: Points,
   status: Status,
-  twin: Twin?,
+  twin: EntryTwin?,
   vouch: VouchDetails?,
   question: QuestionDetails?,
   receipt: ReceiptDetails?,
   left: Hundredths,
   repayments: List<PaymentDetails>,
   proposal: PaymentDetails?,
-  proposal_twin: Record?,
+  proposal_twin: PaymentTwin?,
   allowed: List<access.Action>,
 }
 
@@ -64,13 +64,7 @@ export query one(user: User, db: State, now: Now, id: Text) -> EntryDetails {
     none
   }
 
-  proposal_twin = if payment_copies.waiting_alone(saved) is some(paid) {
-    payments = payment_copies.gather(access.entries(db, user), access.payouts(db, user))
-    payments.twin(some(:waiting_on(id)), paid)
-  } else {
-    none
-  }
-
+  proposal_twin = payment_copies.mark_on_repayment(db, user, id, saved)
   describe(db, user, now, id, saved, twin, proposal_twin)
 }
 
@@ -80,8 +74,8 @@ pub fn describe(
   now: Moment,
   id: Str,
   saved: Entry,
-  twin: Twin?,
-  proposal_twin: Record?,
+  twin: EntryTwin?,
+  proposal_twin: PaymentTwin?,
 ) -> EntryDetails {
   claim result.version.id == id and result.twin == twin and result.proposal_twin == proposal_twin
 

@@ -4,7 +4,7 @@ import ./access
 import ./copies
 import ./entries { EntryDetails }
 import ./entry { Entry }
-import ./payment_copies { Record }
+import ./payment_copies { PaymentTwin }
 import ./payout { Payout }
 import ./payouts { Summary }
 import ./state { State }
@@ -20,20 +20,14 @@ export query list(user: User, db: State, now: Now) -> List<Item> {
   }
 
   visible = access.entries(db, user)
-  twins = copies.twins_of(visible)
-  payments = payment_copies.gather(visible, access.payouts(db, user))
+  entry_twins = copies.twins_of(visible)
+  payment_twins = payment_copies.marks_on_repayments(db, user, visible)
   var items = List<Item>()
   for i, (id, saved) in visible {
     invariant every item in items { has_its_repayments_mark(db, user, item.entry) }
 
     tray = tray_for(user, now, saved) else continue
-    proposal_twin = if payment_copies.waiting_alone(saved) is some(paid) {
-      payments.twin(some(:waiting_on(id)), paid)
-    } else {
-      none
-    }
-
-    details = entries.describe(db, user, now, id, saved, twins[i], proposal_twin)
+    details = entries.describe(db, user, now, id, saved, entry_twins[i], payment_twins[i])
     items.push(Item { tray, entry: details })
   }
 
@@ -46,7 +40,7 @@ spec fn has_its_repayments_mark(db: State, user: User, shown: EntryDetails) -> B
 }
 
 // `twin` is there if it's a possible copy.
-pub data PayoutItem { summary: Summary, twin: Record? }
+pub data PayoutItem { summary: Summary, twin: PaymentTwin? }
 
 // Each is one item, since nobody can confirm one of its parts.
 export query payouts_to_confirm(user: User, db: State) -> List<PayoutItem> {
@@ -58,11 +52,10 @@ export query payouts_to_confirm(user: User, db: State) -> List<PayoutItem> {
   }
 
   waiting = to_confirm(db, user)
-  if waiting.is_empty() { return [] }  // That's usual, and saves reading the entries.
-  payments = payment_copies.gather(access.entries(db, user), access.payouts(db, user))
-  waiting.map(((id, saved)) => PayoutItem {
-    summary: payouts.summarize(db, user, id, saved),
-    twin: payments.twin(some(:payout(id)), payment_copies.of_payout(saved.terms)),
+  twins = payment_copies.marks_on_payouts(db, user, waiting)
+  List.filled_by(waiting.size, i => {
+    (id, saved) = waiting[i]
+    PayoutItem { summary: payouts.summarize(db, user, id, saved), twin: twins[i] }
   })
 }
 

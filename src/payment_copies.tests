@@ -183,27 +183,27 @@ type Outcome = waits | confirmed | dropped
 data Drawn { slot: Slot?, differs_in: Detail?, outcome: Outcome }
 
 // `address` is its screen's.
-data Listed { address: Text, paid: Likeness, is_waiting: Bool }
+data Listed { address: Text, paid: PaymentLikeness, is_waiting: Bool }
 
-fn address_of(record: Record) -> Text {
-  match record {
+fn address_of(twin: PaymentTwin) -> Text {
+  match twin {
     :payout(id) => "/payouts/{id}"
     :waiting_on(id) | :confirmed_on(id) => "/entries/{id}"
   }
 }
 
 // Checks a mark against all the payments but the one at position `own`.
-fn check_mark(twin: Record?, listed: [Listed], own: Int?, paid: Likeness) {
+fn check_mark(twin: PaymentTwin?, listed: [Listed], own: Int?, paid: PaymentLikeness) {
   var others = List<Text>()
   for i, other in listed {
     if own != i and other.paid == paid { others.push(other.address) }
   }
 
-  expect if twin is some(record) { others.has(address_of(record)) } else { others.is_empty() }
+  expect if twin is some(other) { others.has(address_of(other)) } else { others.is_empty() }
 }
 
 fn check_marks(listed: [Listed], cy: TestClient, payees: [TestClient]) {
-  var in_inbox = Map<Text, Record?>()
+  var in_inbox = Map<Text, PaymentTwin?>()
   for payee in payees {
     for item in payee.send(Server.inbox.payouts_to_confirm()) {
       in_inbox["/payouts/{item.summary.id}"] = item.twin
@@ -249,7 +249,7 @@ test "whatever is recorded, a waiting payment is marked just when another matche
     var listed = List<Listed>()
     for Drawn { slot, differs_in, outcome } in draws {
       who = if differs_in == :person { 1 } else { 0 }
-      paid = Likeness {
+      paid = PaymentLikeness {
         founder_id: ids[who],
         kind: if differs_in == :kind { :equipment } else { :spending },
         amount: if differs_in == :amount { 1 } else { 2 },

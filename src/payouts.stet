@@ -9,7 +9,7 @@ import ../share/contribution { Amount, Points }
 import ../share/rates { Hundredths, Kind }
 import ./access
 import ./entry { Entry }
-import ./payment_copies { Record }
+import ./payment_copies { PaymentTwin }
 import ./payout { Order, Part, Payout, Plan, Terms }
 import ./payout_parts { Move }
 import ./roles
@@ -41,7 +41,7 @@ pub data Summary {
 }
 
 // `twin` is there if it's a possible copy.
-pub data PayoutDetails { summary: Summary, parts: List<PartDetails>, twin: Record? }
+pub data PayoutDetails { summary: Summary, parts: List<PartDetails>, twin: PaymentTwin? }
 
 // The last recorded comes first.
 export query list(user: User, db: State) -> List<Summary> {
@@ -57,17 +57,10 @@ export query one(user: User, db: State, id: Text) -> PayoutDetails {
   }
 
   saved = access.payout(db, user, id)
-  twin = if saved.confirmed_by is none {
-    payments = payment_copies.gather(access.entries(db, user), access.payouts(db, user))
-    payments.twin(some(:payout(id)), payment_copies.of_payout(saved.terms))
-  } else {
-    none
-  }
-
   PayoutDetails {
     summary: summarize(db, user, id, saved),
     parts: saved.parts.map(part => describe_part(db, user, part)),
-    twin,
+    twin: payment_copies.mark_on_payout(db, user, id, saved),
   }
 }
 
@@ -96,7 +89,7 @@ pub data Preview {
   points_in_other_order: Points,
   waiting: Int,
   too_recent: Int,
-  twin: Record?,
+  twin: PaymentTwin?,
 }
 
 // A refusal is sent as an answer, since a page keeps a query's last result if it later fails.
@@ -122,7 +115,6 @@ export query preview(user: User, db: State, now: Now, terms: Terms) -> Answer {
 
   parts = spreading.parts_of(entries, terms)
   in_other_order = spreading.parts_of(entries, Terms { ..terms, order: terms.order.other() })
-  payments = payment_copies.gather(entries, access.payouts(db, user))
   :fits(Preview {
     plan: Plan { terms, parts },
     parts: parts.map(part => describe_part(db, user, part)),
@@ -131,7 +123,7 @@ export query preview(user: User, db: State, now: Now, terms: Terms) -> Answer {
     points_in_other_order: payout.points_of(in_other_order),
     waiting: entries.count(((_, saved)) => spreading.use_of(saved, terms) is :waiting),
     too_recent: entries.count(((_, saved)) => spreading.use_of(saved, terms) is :too_recent),
-    twin: payments.twin(none, payment_copies.of_payout(terms)),
+    twin: payment_copies.mark_on_preview(db, user, entries, terms),
   })
 }
 

@@ -4,7 +4,7 @@ import locale
 import router
 import widgets/toasts
 import ../../src/ownership
-import ../../src/payment_copies { Record }
+import ../../src/payment_copies { PaymentTwin }
 import ../../src/payouts { Summary }
 import ../../src/workspace
 import ./layout { Shell }
@@ -46,7 +46,7 @@ view PayoutScreen(id: Text) at "/payouts/{id}" in Shell {
   <Parts parts={@found.parts} kind={@terms.kind} currency={@currency}/>
 }
 
-view Agreement(payout: Summary, twin: Record?) {
+view Agreement(payout: Summary, twin: PaymentTwin?) {
   live points = wording.points(payout.points)
 
   <div class="review" class.is-agreed={payout.confirmed_by is not none} tabindex="-1">

@@ -4,13 +4,18 @@ import locale
 import extra/data_table
 import ../../share/company { Currency }
 import ../../share/rates { Kind }
-import ../../src/payment_copies { Record }
+import ../../src/payment_copies { PaymentTwin }
 import ../../src/payouts { PartDetails, Summary }
 import ./repayment_views { PaymentCopyWarning, ask_if_paid }
 import ./wording
 
 // An item of a list, which ends with `children`.
-pub view PayoutRow(payout: Summary, currency: Currency, twin: Record? = none, children: view()) {
+pub view PayoutRow(
+  payout: Summary,
+  currency: Currency,
+  twin: PaymentTwin? = none,
+  children: view(),
+) {
   <li class="item">
     <span class="tile"><Icon name={icons.hand_coins}/></span>
     <div class="about">
@@ -28,7 +33,7 @@ pub view PayoutRow(payout: Summary, currency: Currency, twin: Record? = none, ch
   </li>
 }
 
-pub view PayoutButtons(payout: Summary, twin: Record?, on.dropped) {
+pub view PayoutButtons(payout: Summary, twin: PaymentTwin?, on.dropped) {
   live may_confirm = payout.allowed.has(:confirm_repayment)
 
   <div class="row">

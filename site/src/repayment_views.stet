@@ -6,7 +6,7 @@ import widgets/dialog
 import ../../share/company { Currency }
 import ../../share/contribution { Points }
 import ../../src/entries { EntryDetails, PaymentDetails }
-import ../../src/payment_copies { Record }
+import ../../src/payment_copies { PaymentTwin }
 import ../../src/repayments
 import ./wording
 
@@ -64,7 +64,7 @@ pub view ProposalButtons(entry: EntryDetails, proposed: PaymentDetails) {
 }
 
 // The mark on a waiting payout or single repayment.
-pub view PaymentCopyWarning(twin: Record) {
+pub view PaymentCopyWarning(twin: PaymentTwin) {
   <p class="alert warning possible-copy">
     <Icon name={icons.triangle_alert}/>
     <span>
@@ -80,7 +80,7 @@ pub view PaymentCopyWarning(twin: Record) {
 
 const in_common = "the same person paid, kind, amount and day paid"
 
-pub fn ask_if_paid(points: Points, founder: Text, twin: Record?) -> Bool {
+pub fn ask_if_paid(points: Points, founder: Text, twin: PaymentTwin?) -> Bool {
   var detail: Text =
     "It removes {wording.points(points)} points from {founder}, and can't be undone."
   if twin is not none {

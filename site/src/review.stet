@@ -4,7 +4,7 @@ import icons { Icon }
 import locale
 import widgets/dialog
 import ../../share/contribution { Remark }
-import ../../src/copies { Twin }
+import ../../src/copies { EntryTwin }
 import ../../src/entries { EntryDetails }
 import ../../src/entry { Status }
 import ../../src/vouching
@@ -21,7 +21,7 @@ pub view StatusBadge(status: Status) {
   </span>
 }
 
-pub view CopyWarning(twin: Twin) {
+pub view CopyWarning(twin: EntryTwin) {
   <p class="alert warning possible-copy">
     <Icon name={icons.triangle_alert}/>
     <span>
