@@ -4,7 +4,7 @@ import calls { Seen }
 import server/backend { User }
 import server/backend_uploads { SavedFile }
 import server/private_rows { Private }
-import ./entry { Entry, Question, Tally, time_to_take_back, Version }
+import ./entry { Entry, Tally, time_to_take_back, Version }
 import ./payout { Payout }
 import ./state { State }
 import ./roles
@@ -48,25 +48,6 @@ pub fn tallies(db: State, _user: User) -> List<Tally> {
   db.entries.all()
     .to_list()
     .map(((_, stored)) => (stored.read(private_rows.read_as(stored.owner)) else never).tally())
-}
-
-// The entry with its question put back, if one was closed with no answer and no vouch. This reads
-// anyone's, so main.stet keeps it for the server's own use.
-pub fn with_lost_question(db: State, id: Text) -> Entry? {
-  claim if result is some(reopened) {
-    db.entry_at(id) is some(saved)
-      and (saved.vouch is none and saved.question is none and reopened.question is not none)
-      and reopened == Entry { ..saved, question: reopened.question }
-  }
-
-  stored = try db.entries.get(id)
-  reader = private_rows.read_as(stored.owner)
-  saved = try stored.read(reader)
-  if saved.status() is not :waiting { return none }
-  lines = db.history.all().under(id).values().filter_map(line => copy try line.read(reader))
-  last = try lines.last_where(line => line.deed is :questioned(_) | :answered(_) | :vouched)
-  :questioned(text) = last.deed else return none
-  Entry { ..saved, question: Question { by: last.by, text } }
 }
 
 pub fn check_is_founder(user: User) {

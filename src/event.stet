@@ -16,7 +16,7 @@ pub type Deed =
   | recorded(Payment)
   | confirmed(Payment)
   | dropped(Payment)
-  | reopened
+  | reopened  // only by repairs.stet
 
 pub Deed is Json
 

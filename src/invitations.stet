@@ -2,7 +2,6 @@
 // known sender.
 import server/members { Members }
 import ./notice { AccountAct, Notice }
-import ./notice_rules
 import ./state { State }
 
 // The accounts whose latest invitation is from this lead, and hasn't been accepted.
@@ -28,20 +27,6 @@ fn last_sent_by(db: State, lead_id: Str) -> List<Text> {
   }
 
   ids
-}
-
-// Whether the last to invite this account has since been disabled or demoted. That withdraws the
-// invitation, but an earlier release left it.
-pub fn has_lapsed(db: State, id: Str) -> Bool {
-  var ousted = Set<Text>()
-  for (_, line) in reverse db.notices.all().to_list() {
-    if notice_rules.ousted_by(line.act) is some(lead_id) { ousted.add(lead_id) }
-    if line.act is :account(done) and done.id == id and done.step is :invited(_) {
-      return line.by is some(sender) and ousted.has(sender)
-    }
-  }
-
-  false
 }
 
 // Whether the activity's latest invitation to this account is from this lead.

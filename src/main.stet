@@ -16,7 +16,7 @@ import server/saved_state
 import ./access
 import ./people
 import ./privacy  // so that it's proved
-import ./reopening
+import ./repairs
 import ./routes
 import ./state { database }
 
@@ -24,11 +24,11 @@ import ./state { database }
 claim never uses private_rows.read_as except [
   access.read,
   access.tallies,
-  access.with_lost_question,
+  repairs.with_lost_question,
   state.State.rules,
 ]
 
-claim never uses access.with_lost_question except [reopening.reopen_questions]
+claim never uses repairs.with_lost_question except [repairs.reopen_questions]
 
 // The history's index only looks at whether a line is for part of a payout.
 claim never uses private_rows.Private.read_for_index except [state.HistoryIndexes.add_keys]
@@ -47,7 +47,7 @@ fn main() {
     // After a deploy, a returning visitor then downloads only what has changed in the scripts.
     earlier_pages.remember(edit page, database.upload_folder().path)
     people.add_first_lead()
-    reopening.reopen_questions()
+    repairs.reopen_questions()
 
     // Up to four cores serve requests. They share what's provided above, and each has its own
     // copy of anything that's created inside this call (stet doc SERVICE.cores).

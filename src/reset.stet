@@ -1,9 +1,8 @@
 // Choosing a password by a mailed link, for someone who has forgotten theirs or has been invited.
-import error
 import server/backend { Password, Session }
 import server/backend_password_reset
 import ./account_mail
-import ./invitations
+import ./repairs
 import ./state { database }
 
 // This succeeds whether or not the address has an account, so it can't be used to look for members.
@@ -14,11 +13,10 @@ export mutation send_link(edit session: Session, email: Text) by anyone {
 
 // A link works once. This signs the member out everywhere, and doesn't sign them in.
 export mutation set_password(edit session: Session, code: Text, password: Password) by anyone {
-  // By the time that the closure runs, their account no longer shows that it was only invited.
+  // Only an earlier release's data needs this list and the closure. By the time that runs, their
+  // account no longer shows that it was only invited.
   invited = database.members().list().items.filter(it => it.invited).map(it => it.id)
   backend_password_reset.finish(session, code, password, database, (draft, member) => {
-    if invited.has(member.id) and invitations.has_lapsed(draft.state, member.id) {
-      fail error.forbidden("This invitation has ended. Ask for a new one.", code: "bad-link")
-    }
+    if invited.has(member.id) { repairs.refuse_lapsed_invitation(draft.state, member.id) }
   })
 }
