@@ -2,11 +2,14 @@
 // being added, and `now` is none for one that's being deleted.
 import time { Date }
 import ../share/rates { Schedule }
+import ./author
 import ./entry { Entry, Repayment, time_to_take_back, Vouch }
 import ./pricing
 
-// Whoever makes a change, and when. The server's id is "".
+// Whoever makes a change, and when.
 pub data Actor { id: Text, is_founder: Bool, at: Moment, today: Date }
+
+pub fn Actor.is_server(self) -> Bool { author.with_id(@id) is :server }
 
 pub fn only_its_founder_writes(was: Entry?, now: Entry?, actor: Actor) -> Bool {
   if was is some(first) and now is some(second) {
@@ -61,7 +64,7 @@ pub fn question_is_anothers(was: Entry?, now: Entry?, actor: Actor) -> Bool {
 // own says which question that has to be.
 pub fn is_reopening(was: Entry?, now: Entry?, actor: Actor) -> Bool {
   (first, second) = (was else return false, now else return false)
-  actor.id.is_empty()
+  actor.is_server()
     and (first.vouch is none and first.question is none and second.question is not none)
     and (second.contribution, second.vouch) == (first.contribution, first.vouch)
 }

@@ -2,6 +2,7 @@
 import json { Json }
 import ../share/company { Currency }
 import ../share/contribution { Contribution, Payment, Remark }
+import ./author { Author }
 
 pub type Deed =
   | logged
@@ -20,10 +21,10 @@ pub type Deed =
 
 pub Deed is Json
 
-// `by` is "" for the server's own doing. `contribution` is as the deed left it, so the history
-// shows each version that there's been. `currency` is the company's at the time, which can change
-// once the entry has been deleted. It's none only in lines that an earlier release saved.
-// `payout_id` is there if the deed was to a part of a payout.
+// `contribution` is as the deed left it, so the history shows each version that there's been.
+// `currency` is the company's at the time, which can change once the entry has been deleted. It's
+// none only in lines that an earlier release saved. `payout_id` is there if the deed was to a part
+// of a payout.
 pub data Event {
   by: Text,
   at: Moment,
@@ -32,3 +33,5 @@ pub data Event {
   currency: Currency? = none,
   payout_id: Text? = none,
 }
+
+pub fn Event.author(self) -> Author { author.with_id(@by) }

@@ -3,6 +3,7 @@ import server/backend { User }
 import ../share/company { Currency }
 import ../share/contribution { Contribution }
 import ./access
+import ./author { Author }
 import ./event { Deed, Event }
 import ./notice { AccountAct, Act, Notice, PayoutAct }
 import ./state { State }
@@ -21,7 +22,7 @@ pub data PayoutDeed { act: PayoutAct, founder: Text, is_listed: Bool }
 
 pub type Subject = entry(EntryDeed) | payout(PayoutDeed) | company(Act)
 
-// `by` is none for the server's own doing.
+// `by` is the author's name, or none if that's the server.
 pub data Happening { key id: Text, by: Text?, at: Moment, about: Subject }
 
 // `older` is what to pass as `before` for the next page, if there is one.
@@ -73,7 +74,7 @@ fn happening(db: State, key: (Text, Text), event: Event) -> Happening {
   (entry_id, id) = key
   Happening {
     id,
-    by: if event.by.is_empty() { none } else { db.name_of(event.by) },
+    by: name_of(db, event.author()),
     at: event.at,
     about: :entry(EntryDeed {
       entry_id: if db.entries.has(entry_id) { copy entry_id } else { none },
@@ -97,5 +98,12 @@ fn announcement(db: State, id: Str, saved: Notice) -> Happening {
     else => :company(saved.act)
   }
 
-  Happening { id, by: saved.by.map(by => db.name_of(by)), at: saved.at, about }
+  Happening { id, by: name_of(db, saved.author()), at: saved.at, about }
+}
+
+fn name_of(db: State, by: Author) -> Text? {
+  match by {
+    :server => none
+    :person(id) => db.name_of(id)
+  }
 }

@@ -3,6 +3,7 @@ import json { Json }
 import ../share/company { Company, Currency }
 import ../share/contribution { Amount }
 import ../share/rates { Kind, Period }
+import ./author { Author }
 import ./payout { PayoutStep }
 import ./roles { Role }
 
@@ -41,5 +42,10 @@ pub data PayoutAct {
   entry_count: Int,
 }
 
-// `by` is none for the server's own doing.
 pub data Notice { by: Text?, at: Moment, act: Act }
+
+pub fn by_the_server(at: Moment, act: Act) -> Notice { Notice { by: none, at, act } }
+
+pub fn Notice.author(self) -> Author {
+  if @by is some(id) { :person(id) } else { :server }
+}

@@ -10,7 +10,7 @@ import ./roles
 // A lead from the server's settings counts as the actor, but didn't add themselves.
 pub fn is_signed_by(line: Notice, actor: Actor) -> Bool {
   is_servers = step_for(line.act, actor.id) is some(:added_as_lead)
-  line.at == actor.at and if is_servers { line.by is none } else { line.by == actor.id }
+  line.at == actor.at and line.author() == if is_servers { :server } else { :person(actor.id) }
 }
 
 // Whether the change from `before` to `after` did this, and it made a difference.

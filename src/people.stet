@@ -11,7 +11,7 @@ import ../share/company
 import ./account
 import ./account_mail
 import ./invitations
-import ./notice { AccountAct, AccountStep, Notice }
+import ./notice { AccountAct, AccountStep }
 import ./roles { Role }
 import ./state { database, State, UserName }
 
@@ -34,7 +34,7 @@ fn welcome_lead(edit db: State, edit tx: Tx, id: Str) {
   give_placeholder_name(edit db, id)
   if is_first { return }
   added = AccountAct { id, name: db.name_of(id), step: :added_as_lead }
-  db.notices.insert(tx.new_id(), Notice { by: none, at: tx.now, act: :account(added) })
+  db.notices.insert(tx.new_id(), notice.by_the_server(tx.now, :account(added)))
 }
 
 // An earlier lead may still have the plain one.

@@ -57,7 +57,7 @@ fn has_lapsed(db: State, id: Str) -> Bool {
   for (_, line) in reverse db.notices.all().to_list() {
     if notice_rules.ousted_by(line.act) is some(lead_id) { ousted.add(lead_id) }
     if line.act is :account(done) and done.id == id and done.step is :invited(_) {
-      return line.by is some(sender) and ousted.has(sender)
+      return line.author() is :person(sender) and ousted.has(sender)
     }
   }
 

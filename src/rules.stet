@@ -117,7 +117,7 @@ pub State is saved_state.Stored {
     // This is only checked, since a proof would have to follow the order of the history.
     tx.guard_rule(
       "the server only reopens a question that had no answer or vouch",
-      not actor.id.is_empty() or entries.all_changes(before.entries, (id, _, now) => {
+      not actor.is_server() or entries.all_changes(before.entries, (id, _, now) => {
         is_unanswered(before, id, opened(now)?.question else return false)
       }),
     )

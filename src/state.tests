@@ -6,10 +6,13 @@ import ../share/rates { Period, date, garage, pilot, prototype, with_rates }
 import ./entry { Proposal, Repayment, Vouch }
 import ./testing/helpers { put_in }
 
+// The user id of a change that the server makes by itself.
+pub const the_server = ""
+
 table rank_of(user_id: Str) -> Int {
-  "ada"        => Role.lead.rank()
-  "olga" or "" => Role.observer.rank()
-  else         => Role.founder.rank()
+  "ada"                      => Role.lead.rank()
+  "olga" or state.the_server => Role.observer.rank()
+  else                       => Role.founder.rank()
 }
 
 pub fn this_morning() -> Moment { date("2027-03-01").start_of_day() + 9h }
@@ -291,18 +294,18 @@ fn reopening_rule(user_id: Str, deeds: [Deed], now: Entry) -> Text {
 
 test "the server only reopens a question that had no answer or vouch" {
   (asked, now) = (Deed.questioned("Which optics?"), questioned_by("cy"))
-  expect reopening_rule("", [asked, :changed], now) == ""
+  expect reopening_rule(the_server, [asked, :changed], now) == ""
   expect reopening_rule("cy", [asked, :changed], now) == "a line of history says what was done"
 
   rule = "the server only reopens a question that had no answer or vouch"
-  expect reopening_rule("", [asked, :changed], questioned_by("ada")) == rule
+  expect reopening_rule(the_server, [asked, :changed], questioned_by("ada")) == rule
   deeds = each<List<Deed>>(
     [],
     [asked, :answered("These.")],
     [asked, :vouched, :changed],
     [:questioned("Why?")],
   )
-  expect reopening_rule("", deeds, now) == rule
+  expect reopening_rule(the_server, deeds, now) == rule
 }
 
 test "an observer only settles a waiting repayment" {
