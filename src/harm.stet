@@ -1,10 +1,9 @@
 // The harm that the rules are there to prevent, from the side of a founder whose points are at
 // stake. These are worded without the other rules, and count points by themselves, so that a slip
-// there isn't repeated here. `State.rules` runs them after the rules that they back up.
+// there isn't repeated here. rules.stet runs them after the rules that they back up.
 import time { Date }
 import ../share/rates { Period }
 import ./entry { Entry }
-import ./event { Deed }
 
 pub fn gives_self_no_points(was: Entry?, now: Entry?, user_id: Str) -> Bool {
   own_before = if was?.founder_id == user_id { points_in(was) } else { 0 }
@@ -50,14 +49,6 @@ pub fn at_stake(saved: Entry?) -> Int {
   found = saved else return 0
   waiting = found.proposal else return 0
   waiting.payment.amount.units * found.rate.units
-}
-
-// A question stays as it was asked until its entry is vouched for or deleted, or a line of history
-// has an answer. `deed` is what the change's line says was done.
-pub fn loses_no_question(was: Entry?, now: Entry?, deed: Deed) -> Bool {
-  asked = was?.question else return true
-  second = now else return true
-  second.question == asked or second.vouch is not none or deed is :answered(_)
 }
 
 // An entry keeps its own rate, but any edit prices it afresh. So its day's rate has to stay too.

@@ -1,8 +1,6 @@
 // The other rules refuse each of these first, so they're put to the functions themselves.
 import ./entry { Repayment }
-import ./state {
-  bos_hours, four_hours, proposed_by, questioned_by, repaid, this_morning, vouched_by,
-}
+import ./state { bos_hours, four_hours, proposed_by, repaid, this_morning, vouched_by }
 
 test "nobody gives themselves points" {
   expect gives_self_no_points(none, bos_hours(), "bo")
@@ -56,13 +54,4 @@ test "a waiting repayment lets someone else take what it's worth, and nothing el
   payment.amount = 4.01
   repayments = [Repayment { payment, recorded_by: "bo", confirmed_by: "ada" }]
   expect not is_agreed("ada", proposed_by("bo"), Entry { ..vouched_by("cy"), repayments })
-}
-
-test "only an answer or a vouch closes a question" {
-  asked = questioned_by("cy")
-  expect loses_no_question(asked, bos_hours(), :answered("These."))
-  expect loses_no_question(asked, vouched_by("ada"), :vouched)
-  expect loses_no_question(asked, asked, :changed) and loses_no_question(asked, none, :deleted)
-  expect not loses_no_question(asked, bos_hours(), each(Deed.changed, :attached, :detached))
-  expect not loses_no_question(asked, questioned_by("ada"), :questioned("Which optics?"))
 }

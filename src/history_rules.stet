@@ -2,6 +2,7 @@
 import ./entry { Entry, Proposal, Question, Repayment, Vouch }
 import ./entry_rules { Actor }
 import ./event { Event }
+import ./question_rules
 
 // What one change did to an entry. `was` is none if it was added, and `now` if it was deleted.
 pub data Change { was: Entry?, now: Entry?, had_receipt: Bool, has_receipt: Bool }
@@ -41,7 +42,7 @@ fn is_edit(line: Event, first: Entry, second: Entry, actor: Actor) -> Bool {
       question = none
     }
     :reopened => {
-      if not entry_rules.is_reopening(first, second, actor) { return false }
+      if not question_rules.is_reopening(first, second, actor) { return false }
       question = second.question
     }
     :vouched => (vouch, question) = (some(Vouch { by: actor.id, at: actor.at }), none)

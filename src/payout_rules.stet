@@ -1,6 +1,6 @@
 // What the rules ask of one change to a payout. `was` is none for one that's being recorded, and
 // `now` is none for one that's being dropped. Who may do each follows from the rules about its
-// parts, in entry_rules.stet.
+// parts, in repayment_rules.stet.
 import ./entry { Entry }
 import ./entry_rules { Actor }
 import ./payout { Part, Payout, PayoutStep }

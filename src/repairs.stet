@@ -10,7 +10,7 @@ import ./state { database, State }
 // ## Questions that an edit closed
 
 // Only an answer or a vouch closes a question now, so the server opens those again as it starts.
-// The rules let that step through by `entry_rules.is_reopening`.
+// The rules let that step through by `question_rules.is_reopening`.
 pub fn reopen_questions() {
   for id in database.state().entries.all().keys() {
     if with_lost_question(database.state(), id) is none { continue }

@@ -22,7 +22,10 @@ import ./notice { AccountAct, AccountStep, Act, Notice, PayoutAct }
 import ./notice_rules
 import ./payout { Payout, PayoutStep }
 import ./payout_rules
+import ./question_rules
+import ./repayment_rules
 import ./roles { Role }
+import ./vouch_rules
 
 pub type UserName = Text
   where not it.is_blank() and it.char_count() <= 60, "Enter a name of up to 60 characters."

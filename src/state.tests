@@ -103,6 +103,13 @@ pub fn line_for(by: Str, was: Entry?, now: Entry?) -> Event {
   Event { by, at: this_morning(), deed: deed_between(was, now), contribution, currency: :usd }
 }
 
+// Asks the rule that a line says what was done, for a change that an earlier rule stops first.
+pub fn is_truthful(by: Str, was: Entry?, now: Entry?, line: Event) -> Bool {
+  actor = Actor { id: by, is_founder: true, at: this_morning(), today: date("2027-03-01") }
+  change = history_rules.Change { was, now, had_receipt: false, has_receipt: false }
+  history_rules.tells_of(line, change, actor)
+}
+
 fn deed_between(was: Entry?, now: Entry?) -> Deed {
   first = was else return :logged
   second = now else return :deleted
@@ -277,8 +284,15 @@ test "another founder asks one question at a time, and only the entry's founder 
 test "an edit leaves a question as it was" {
   edited = Entry { ..questioned_by("cy"), contribution: put_in(:hours, 5, "2026-10-01") }
   expect entry_rule("bo", questioned_by("cy"), edited) == ""
-  expect entry_rule("bo", questioned_by("cy"), Entry { ..edited, question: none })
-    == "a line of history says what was done"
+  closed = Entry { ..edited, question: none }
+  expect entry_rule("bo", questioned_by("cy"), closed)
+    == "only an answer or a vouch closes a question"
+  expect not is_truthful(
+    "bo",
+    questioned_by("cy"),
+    closed,
+    line_for("bo", questioned_by("cy"), closed),
+  )
 }
 
 // Returns the rule that stops `user_id` from reopening `now`'s question, after Cy's deeds.
@@ -436,8 +450,15 @@ test "a line of history says what was done" {
   ]
   for Step { by, was, now } in fair_steps() {
     line = line_for(by, was, now)
+    expect is_truthful(by, was, now, line)
     for deed in deeds.filter(other => other != line.deed) {
-      expect line_rule(by, was, now, Event { ..line, deed }) == rule
+      expect not is_truthful(by, was, now, Event { ..line, deed })
+      expect line_rule(by, was, now, Event { ..line, deed })
+        == if line.deed is :answered(_) {
+          "only an answer or a vouch closes a question"
+        } else {
+          rule
+        }
     }
 
     expect line_rule(by, was, now, Event { ..line, payout_id: "p" }) == rule
