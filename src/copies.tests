@@ -6,9 +6,9 @@ import ./entries
 import ./inbox
 import ./main { play }
 import ./people
-import ./state { bos_hours, vouched_by }
 import ./testing/companies { Startup, Team, mistyped_startup }
 import ./testing/helpers { bos_points, change_amount, details, id_of, put_in, seen }
+import ./testing/samples { bos_hours, vouched_by }
 
 fn week_28(description: Str) -> Contribution {
   Contribution { ..put_in(:hours, 40, "2026-07-06", description), until: date("2026-07-10") }

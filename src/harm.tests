@@ -1,6 +1,6 @@
 // The other rules refuse each of these first, so they're put to the functions themselves.
 import ./entry { Repayment }
-import ./state { bos_hours, four_hours, proposed_by, repaid, this_morning, vouched_by }
+import ./testing/samples { bos_hours, four_hours, proposed_by, repaid, this_morning, vouched_by }
 
 test "nobody gives themselves points" {
   expect gives_self_no_points(none, bos_hours(), "bo")

@@ -1,11 +1,13 @@
-// These break each rule about payouts on purpose, as state.tests does for the others.
+// Breaks each rule about payouts on purpose.
 import server/private_rows { Private }
 import ../share/rates { date }
 import ./entry { Question, Version }
 import ./event { Event }
 import ./notice { Act, PayoutAct }
 import ./payout { Terms }
-import ./state { State, holding, line_for, notice_rule, vouched_by }
+import ./state { State }
+import ./testing/rule_breaking { holding, notice_rule }
+import ./testing/samples { line_for, vouched_by }
 
 // Bo's two entries, "a" and "b", and the payout "p".
 data Books { a: Entry, b: Entry, payout: Payout? = none, owner: Text = "bo" }
@@ -33,7 +35,12 @@ fn confirmed() -> Books {
 
 // Returns the rule that stops `user_id` from making this change with honest lines, or "".
 fn rule_between(user_id: Str, was: Books, now: Books) -> Text {
-  line_rule(user_id, was, now, if was.payout == now.payout { [] } else { [act_between(was, now)] })
+  payout_notice_rule(
+    user_id,
+    was,
+    now,
+    if was.payout == now.payout { [] } else { [act_between(was, now)] },
+  )
 }
 
 fn act_between(was: Books, now: Books) -> PayoutAct {
@@ -51,7 +58,7 @@ fn act_between(was: Books, now: Books) -> PayoutAct {
 }
 
 // The same, for a change that adds these lines to the activity.
-fn line_rule(user_id: Str, was: Books, now: Books, acts: [PayoutAct]) -> Text {
+fn payout_notice_rule(user_id: Str, was: Books, now: Books, acts: [PayoutAct]) -> Text {
   var before = holding(none)
   for (id, saved) in [("a", was.a), ("b", was.b)] {
     before.entries.put(id, Private(saved.founder_id, saved))
@@ -59,8 +66,8 @@ fn line_rule(user_id: Str, was: Books, now: Books, acts: [PayoutAct]) -> Text {
 
   if was.payout is some(saved) { before.payouts.put("p", Private(was.owner, saved)) }
   notice_rule(before, user_id, acts.map(act => Act.payout(act)), db => {
-    force(edit db, user_id, "a", was.a, now.a)
-    force(edit db, user_id, "b", was.b, now.b)
+    force_part(edit db, user_id, "a", was.a, now.a)
+    force_part(edit db, user_id, "b", was.b, now.b)
     if now.payout is some(saved) {
       db.payouts.put("p", Private(now.owner, saved))
     } else {
@@ -69,7 +76,8 @@ fn line_rule(user_id: Str, was: Books, now: Books, acts: [PayoutAct]) -> Text {
   })
 }
 
-fn force(edit db: State, by: Str, id: Str, was: Entry, now: Entry) {
+// Changes the entry that a part is on, with an honest line of history.
+fn force_part(edit db: State, by: Str, id: Str, was: Entry, now: Entry) {
   if was == now { return }
   payout_id = (now.proposal else was.proposal)?.payout_id
   db.entries.put(id, Private(now.founder_id, Entry { ..now, revision: 1 }))
@@ -133,6 +141,37 @@ test "a payout belongs to the person paid" {
     == "a payout belongs to the person paid"
 }
 
+test "recording, confirming or dropping a payout adds its line, and no other" {
+  rule = "recording, confirming or dropping a payout adds its line, and no other"
+  (by, was, now) =
+    each(("ada", free(), waiting()), ("bo", waiting(), confirmed()), ("bo", waiting(), free()))
+  act = act_between(was, now)
+  expect payout_notice_rule(by, was, now, []) == rule
+    and payout_notice_rule(by, was, now, [act, act]) == rule
+  for wrong in [
+    PayoutAct { ..act, id: "q" },
+    PayoutAct { ..act, step: if act.step is :dropped { :confirmed } else { :dropped } },
+    PayoutAct { ..act, founder_id: "ada" },
+    PayoutAct { ..act, kind: :spending },
+    PayoutAct { ..act, total: 4 },
+    PayoutAct { ..act, currency: :eur },
+    PayoutAct { ..act, entry_count: 1 },
+  ] {
+    expect payout_notice_rule(by, was, now, [wrong]) == rule
+  }
+
+  expect payout_notice_rule(by, was, was, [act])
+    == "a line of the activity tells of a change that was made"
+}
+
+// One entry is listed twice, and a cheaper one takes the place of its second part.
+test "a payout has just the points at stake that were previewed" {
+  twice = Payout { ..eight_hours(), parts: [part_on("a"), part_on("a")] }
+  (was, now) = (Books { ..free(), b: Entry { ..free().b, rate: 60 } }, waiting(twice))
+  expect rule_between("ada", was, Books { ..now, b: Entry { ..now.b, rate: 60 } })
+    == "a payout has just the points at stake that were previewed"
+}
+
 test "a payout removes just the points at stake, and only from the person paid" {
   rule = "a payout removes just the points at stake, once it's confirmed, from the person paid"
   single = Payout {
@@ -149,33 +188,4 @@ test "a payout removes just the points at stake, and only from the person paid" 
   olgas = Entry { ..free().b, founder_id: "olga", vouch: none }
   asked = Entry { ..olgas, question: Question { by: "cy", text: "Why?" } }
   expect rule_between("cy", Books { ..free(), b: olgas }, Books { ..recorded, b: asked }) == rule
-}
-
-test "recording, confirming or dropping a payout adds its line, and no other" {
-  rule = "recording, confirming or dropping a payout adds its line, and no other"
-  (by, was, now) =
-    each(("ada", free(), waiting()), ("bo", waiting(), confirmed()), ("bo", waiting(), free()))
-  act = act_between(was, now)
-  expect line_rule(by, was, now, []) == rule and line_rule(by, was, now, [act, act]) == rule
-  for wrong in [
-    PayoutAct { ..act, id: "q" },
-    PayoutAct { ..act, step: if act.step is :dropped { :confirmed } else { :dropped } },
-    PayoutAct { ..act, founder_id: "ada" },
-    PayoutAct { ..act, kind: :spending },
-    PayoutAct { ..act, total: 4 },
-    PayoutAct { ..act, currency: :eur },
-    PayoutAct { ..act, entry_count: 1 },
-  ] {
-    expect line_rule(by, was, now, [wrong]) == rule
-  }
-
-  expect line_rule(by, was, was, [act]) == "a line of the activity tells of a change that was made"
-}
-
-// One entry is listed twice, and a cheaper one takes the place of its second part.
-test "a payout has just the points at stake that were previewed" {
-  twice = Payout { ..eight_hours(), parts: [part_on("a"), part_on("a")] }
-  (was, now) = (Books { ..free(), b: Entry { ..free().b, rate: 60 } }, waiting(twice))
-  expect rule_between("ada", was, Books { ..now, b: Entry { ..now.b, rate: 60 } })
-    == "a payout has just the points at stake that were previewed"
 }

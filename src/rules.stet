@@ -1,7 +1,9 @@
 // The rules about saved data. They run after every change, whichever mutation made it, and if one
 // is broken, nothing is saved. `stet prove` shows that no mutation breaks a `keeps_rule`.
 //
-// Each subject has a section below, whose rules ask the functions in the file that's named after it.
+// Each subject has a section below, and files named after it. So the rules in `check_vouch_rules`
+// ask the functions in vouch_rules.stet, and vouch_rules.tests breaks each of them on purpose. The
+// team and the company need no such functions, so they only have tests.
 part of state
 
 pub State is saved_state.Stored {
