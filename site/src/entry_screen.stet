@@ -10,12 +10,13 @@ import ../../src/entries { EntryDetails }
 import ../../src/history
 import ../../src/ownership { Standing }
 import ../../src/workspace
+import ./copy_warnings { EntryCopyWarning }
 import ./history_views { History }
 import ./layout { Shell }
 import ./payback { Payback, Proposed }
 import ./receipt_views { Receipt }
 import ./repayment_views { Repayments }
-import ./review { CopyWarning, Review }
+import ./review { Review }
 import ./split_views { SplitChange }
 import ./wording
 
@@ -35,7 +36,7 @@ view EntryScreen(id: Text) at "/entries/{id}" in Shell {
     </hgroup>
     <OwnerButtons entry={@entry}/>
   </header>
-  if @entry.twin is some(twin) { <CopyWarning twin={twin}/> }
+  if @entry.twin is some(twin) { <EntryCopyWarning twin={twin}/> }
   <Review entry={@entry}/>
   <Figures entry={@entry} currency={@currency}/>
   <div class="columns">

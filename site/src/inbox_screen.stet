@@ -6,11 +6,12 @@ import ../../share/company { Currency }
 import ../../src/entries { EntryDetails }
 import ../../src/inbox { Tray }
 import ../../src/workspace
+import ./copy_warnings { EntryCopyWarning, PaymentCopyWarning }
 import ./layout { Shell }
-import ./payout_views { PayoutButtons, PayoutRow }
+import ./payout_views { PayoutRow }
 import ./receipt_views { ReceiptLink }
-import ./repayment_views { PaymentCopyWarning, ProposalButtons }
-import ./review { CopyWarning, ReviewButtons }
+import ./review { ReviewButtons }
+import ./settling { PayoutButtons, ProposalButtons }
 import ./wording
 
 table heading(tray: Tray) -> Str {
@@ -77,7 +78,7 @@ view InboxRow(entry: EntryDetails, currency: Currency) {
       if entry.receipt is some(receipt) {
         <p><ReceiptLink id={entry.version.id} name={receipt.name}/></p>
       }
-      if entry.twin is some(twin) { <CopyWarning twin={twin}/> }
+      if entry.twin is some(twin) { <EntryCopyWarning twin={twin}/> }
       if entry.proposal_twin is some(twin) { <PaymentCopyWarning twin={twin}/> }
     </div>
     if entry.proposal is some(proposed) {

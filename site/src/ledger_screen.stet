@@ -20,22 +20,11 @@ view LedgerScreen(
   edit page_size: Int = 25,
 ) at "/entries" in Shell {
   live context = await Server.workspace.context()
-  live found = await Server.ledger.search(Query {
-    search: @search,
-    filter: @filter,
-    sort: @sort,
-    page: @page,
-    page_size: @page_size,
-  })
 
-  live query = Query {
-    search: @search,
-    filter: @filter,
-    sort: @sort,
-    page: @page,
-    page_size: @page_size,
-  }
-
+  // An awaited query runs before its view is drawn, so it can't use `@query`. Nor can the table use
+  // the one that comes back in `@found`, which is behind while the next page loads.
+  live found = await Server.ledger.search(query_of(@search, @filter, @sort, @page, @page_size))
+  live query = query_of(@search, @filter, @sort, @page, @page_size)
   live table = data_table.table(
     @found.page.rows,
     line => line.id,
@@ -86,6 +75,10 @@ view LedgerScreen(
       <Cell line={line} field={field} currency={@context.company.currency}/>
     }
   </DataTable>
+}
+
+fn query_of(search: Text, filter: Text, sort: Text, page: Int, page_size: Int) -> Query {
+  Query { search, filter, sort, page, page_size }
 }
 
 fn columns(founders: [FilterOption]) -> List<data_table.Column> {

@@ -9,9 +9,9 @@ import ../../src/ownership { Standing }
 import ../../src/payout { Order, Terms }
 import ../../src/payouts { Preview }
 import ../../src/workspace { Context }
+import ./copy_warnings { PaymentCopyWarning }
 import ./layout { Field, Shell }
 import ./payout_views { Parts }
-import ./repayment_views { PaymentCopyWarning }
 import ./split_views { SplitChange }
 import ./wording
 

@@ -10,8 +10,10 @@ import ../../src/entries { EntryDetails, PaymentDetails }
 import ../../src/ownership { Standing }
 import ../../src/repayments
 import ../../src/workspace { Context }
+import ./copy_warnings { PaymentCopyWarning }
 import ./layout { Field }
-import ./repayment_views { PaymentCopyWarning, PaymentText, ProposalButtons }
+import ./repayment_views { PaymentText }
+import ./settling { ProposalButtons }
 import ./split_views { SplitChange }
 import ./wording
 

@@ -7,9 +7,10 @@ import ../../src/ownership
 import ../../src/payment_copies { PaymentTwin }
 import ../../src/payouts { Summary }
 import ../../src/workspace
+import ./copy_warnings { PaymentCopyWarning }
 import ./layout { Shell }
-import ./payout_views { Parts, PayoutButtons }
-import ./repayment_views { PaymentCopyWarning }
+import ./payout_views { Parts }
+import ./settling { PayoutButtons }
 import ./split_views { SplitChange }
 import ./wording
 

@@ -6,7 +6,7 @@ import ../../share/company { Currency }
 import ../../share/rates { Kind }
 import ../../src/payment_copies { PaymentTwin }
 import ../../src/payouts { PartDetails, Summary }
-import ./repayment_views { PaymentCopyWarning, ask_if_paid }
+import ./copy_warnings { PaymentCopyWarning }
 import ./wording
 
 // An item of a list, which ends with `children`.
@@ -31,35 +31,6 @@ pub view PayoutRow(
     <b class="number">"−{wording.points(payout.points)} points"</b>
     children()
   </li>
-}
-
-pub view PayoutButtons(payout: Summary, twin: PaymentTwin?, on.dropped) {
-  live may_confirm = payout.allowed.has(:confirm_repayment)
-
-  <div class="row">
-    if @may_confirm {
-      <button
-        class="primary"
-        on.click={
-          if await ask_if_paid(payout.points, payout.founder, twin) {
-            await Server.payouts.confirm(payout.id)
-          }
-        }
-      >
-        "Confirm"
-      </button>
-    }
-    if payout.allowed.has(:drop_repayment) {
-      <button
-        on.click={
-          await Server.payouts.drop(payout.id)
-          await on.dropped()
-        }
-      >
-        if @may_confirm { "Turn down" } else { "Withdraw" }
-      </button>
-    }
-  </div>
 }
 
 // These are in the order that the payout draws on them, a page at a time.

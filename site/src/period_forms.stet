@@ -32,7 +32,8 @@ pub view NewPeriodDialog(latest: Period?, context: Context, on.close) {
           "Start on the day that anyone first put something in. The rates are a suggestion, and later periods can only lower them."
         }
       </p>
-      <PeriodFields period={edit @draft} context={context} on.cancel={on.close()}/>
+      <PeriodFields period={edit @draft} context={context}/>
+      <SaveOrCancel on.cancel={on.close()}/>
     </form>
   </dialog.AlertDialog>
 }
@@ -50,7 +51,8 @@ pub view PeriodEditor(period: Period, context: Context, on.close) {
       }
     >
       <h2>"Edit {period.name}"</h2>
-      <PeriodFields period={edit @draft} context={context} on.cancel={on.close()}/>
+      <PeriodFields period={edit @draft} context={context}/>
+      <SaveOrCancel on.cancel={on.close()}/>
     </form>
   </dialog.AlertDialog>
 }
@@ -72,21 +74,22 @@ pub view CorrectionDialog(period: Period, kinds: List<Kind>, context: Context, o
       <p class="muted">
         "You can raise a rate until something of its kind is logged in this period. It then holds from {locale.date(period.starts)}, and can't be lowered again."
       </p>
-      <RateFields period={edit @draft} kinds={kinds} context={context} on.cancel={on.close()}/>
+      <RateFields period={edit @draft} kinds={kinds} context={context}/>
+      <SaveOrCancel on.cancel={on.close()}/>
     </form>
   </dialog.AlertDialog>
 }
 
-view PeriodFields(edit period: Draft<Period>, context: Context, on.cancel) {
+view PeriodFields(edit period: Draft<Period>, context: Context) {
   <div class="fields">
     <Field label="Name" value={edit @period.name} placeholder="Garage, Prototype…" required/>
     <Field label="First day" type="date" value={edit @period.starts} required/>
   </div>
-  <RateFields period={edit @period} kinds={Kind.all} context={context} on.cancel={on.cancel()}/>
+  <RateFields period={edit @period} kinds={Kind.all} context={context}/>
 }
 
-// The end of each form. A rate that isn't for one of `kinds` is shown, but can't be changed.
-view RateFields(edit period: Draft<Period>, kinds: List<Kind>, context: Context, on.cancel) {
+// A rate that isn't for one of `kinds` is shown, but can't be changed.
+view RateFields(edit period: Draft<Period>, kinds: List<Kind>, context: Context) {
   live currency = context.company.currency
 
   <Field
@@ -110,6 +113,9 @@ view RateFields(edit period: Draft<Period>, kinds: List<Kind>, context: Context,
     disabled={not kinds.has(:equipment)}
     required
   />
+}
+
+view SaveOrCancel(on.cancel) {
   <footer>
     <button type="button" on.click={on.cancel()}>"Cancel"</button>
     <button class="primary">"Save"</button>

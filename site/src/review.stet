@@ -4,7 +4,6 @@ import icons { Icon }
 import locale
 import widgets/dialog
 import ../../share/contribution { Remark }
-import ../../src/copies { EntryTwin }
 import ../../src/entries { EntryDetails }
 import ../../src/entry { Status }
 import ../../src/vouching
@@ -19,16 +18,6 @@ pub view StatusBadge(status: Status) {
   >
     {wording.status(status)}
   </span>
-}
-
-pub view CopyWarning(twin: EntryTwin) {
-  <p class="alert warning possible-copy">
-    <Icon name={icons.triangle_alert}/>
-    <span>
-      "Possible copy of " <a href="/entries/{twin.id}">{twin.description}</a>
-      ", which has the same founder, kind, amount and days."
-    </span>
-  </p>
 }
 
 pub view Review(entry: EntryDetails) {
