@@ -4,8 +4,10 @@ import time { Date }
 
 pub type Kind = hours | spending | equipment
 
-// Points for an hour, or for one unit of the company's currency.
+// A number with two decimals, such as an amount or a rate.
 pub type Hundredths = Decimal(2)
+
+// Points for an hour, or for one unit of the company's currency.
 pub type Rate = Hundredths where 0 <= it <= 10_000, "Enter from 0 to 10,000 points."
 
 pub data Rates { hours: Rate, spending: Rate, equipment: Rate }

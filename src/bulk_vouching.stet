@@ -92,14 +92,14 @@ fn vouch_for_each(edit db: State, edit tx: Tx, user: User, ready: [Judged]) {
   proved require every it in ready { db.entry_at(it.id) == it.saved and it.saved.vouch is none }
   spec given = Vouch { by: user.id, at: (old tx).now }
   claim has_only_vouched(old db, db, given, ready)
-  claim has_only_their_lines(old db, db, tx.user_id, tx.now)
+  claim has_only_vouch_lines(old db, db, tx.user_id, tx.now)
   claim if succeeds {
     every it in ready { has_vouched(old db, db, given, it.id) }
   }
 
   for done, it in ready {
     invariant has_only_vouched(old db, db, given, ready)
-    invariant has_only_their_lines(old db, db, tx.user_id, tx.now)
+    invariant has_only_vouch_lines(old db, db, tx.user_id, tx.now)
     invariant every earlier in ready[..done] { has_vouched(old db, db, given, earlier.id) }
 
     vouching.add_vouch(edit db, edit tx, user, it.id, it.saved)
@@ -268,7 +268,7 @@ spec fn has_vouched(before: State, after: State, given: Vouch, id: Text) -> Bool
 }
 
 // Each line is as it was, or is new and tells of its entry's vouch.
-spec fn has_only_their_lines(before: State, after: State, by: Str, at: Moment) -> Bool {
+spec fn has_only_vouch_lines(before: State, after: State, by: Str, at: Moment) -> Bool {
   every key: (Text, Text) {
     identical(after.history.row(key), before.history.row(key))
       or (before.history.row(key) is none

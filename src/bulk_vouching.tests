@@ -35,7 +35,10 @@ fn people(batch: Batch) -> List<(Text, Int, Points)> {
   batch.people.map(it => (it.founder, it.entry_count, it.points))
 }
 
-fn left(batch: Batch) -> (Int, Int, Int) { (batch.questioned, batch.possible_copies, batch.own) }
+// How many are left for each reason, in the order that the reasons are tried.
+fn left(batch: Batch) -> (Int, Int, Int, Int) {
+  (batch.questioned, batch.taken_back, batch.possible_copies, batch.own)
+}
 
 test "the question covers what the search and filters find, whatever the page or the order"
     with scenarios {
@@ -43,16 +46,18 @@ test "the question covers what the search and filters find, whatever the page or
     MonthEnd { team, firmware, diodes, scope, .. } = month_end()
     all = asked(team.ada)
     expect all.entries.map(it => it.id) == firmware + [diodes, scope]
-    expect people(all) == [("Bo", 31, 14_000), ("Cy", 1, 900)] and left(all) == (1, 1, 0)
+    expect people(all) == [("Bo", 31, 14_000), ("Cy", 1, 900)] and left(all) == (1, 0, 1, 0)
 
     last_page = Query { search: "FIRM bo", sort: "points", page: 6, page_size: 5 }
     paged = team.ada.send(Server.bulk_vouching.preview(last_page))
-    expect paged.entries.map(it => it.id) == firmware and left(paged) == (0, 0, 0)
+    expect paged.entries.map(it => it.id) == firmware and left(paged) == (0, 0, 0, 0)
 
     questioned = asked(team.ada, filter: "status:questioned")
-    expect questioned.entries.is_empty() and left(questioned) == (1, 0, 0)
+    expect questioned.entries.is_empty() and left(questioned) == (1, 0, 0, 0)
     for nothing in [asked(team.ada, filter: "status:vouched"), asked(team.ada, "lidar")] {
-      expect nothing.entries.is_empty() and nothing.people.is_empty() and left(nothing) == (0, 0, 0)
+      expect nothing.entries.is_empty()
+        and nothing.people.is_empty()
+        and left(nothing) == (0, 0, 0, 0)
     }
   })
 }
@@ -61,18 +66,18 @@ test "an entry that's left is counted once, under its first reason" with scenari
   play(() => {
     MonthEnd { team, optics, scope, .. } = month_end()
     bos = asked(team.bo)
-    expect people(bos) == [("Cy", 1, 900)] and left(bos) == (1, 1, 31)
+    expect people(bos) == [("Cy", 1, 900)] and left(bos) == (1, 0, 1, 31)
 
     ask_about(team.cy, optics)
-    expect left(asked(team.ada)) == (2, 0, 0) and left(asked(team.bo)) == (2, 0, 31)
+    expect left(asked(team.ada)) == (2, 0, 0, 0) and left(asked(team.bo)) == (2, 0, 0, 31)
 
     // Neither of these is vouched for, so each is a possible copy of the other.
     _ = team.cy.send(Server.entries.log(put_in(:equipment, 900, "2027-02-24", "Scope")))
-    expect asked(team.bo).entries.is_empty() and left(asked(team.bo)) == (2, 2, 31)
+    expect asked(team.bo).entries.is_empty() and left(asked(team.bo)) == (2, 0, 2, 31)
 
     team.ada.send(Server.vouching.vouch(seen(team.ada, scope)))
     team.ada.send(Server.vouching.take_back(seen(team.ada, scope)))
-    expect asked(team.cy).taken_back == 1 and left(asked(team.cy)) == (2, 1, 0)
+    expect left(asked(team.cy)) == (2, 1, 1, 0)
   })
 }
 

@@ -1,12 +1,59 @@
 import tasks
-import server/scenarios { TestClient, kill, start }
+import test_tabs
+import server/scenarios { TestClient, anonymous, checkpoint, consistently, kill, start, wait }
 import ./main { play }
 import ./people
+import ./reset
 import ./roles { Role }
 import ./workspace
 import ./testing/companies { Team, after_bos_purchases }
 import ./testing/helpers {
-  bos_points, id_of, invite_by, invited, link_works, signed_in, team_names,
+  activity, bos_points, id_of, invite_by, invited, link_works, mailed_code, signed_in, team_names,
+}
+
+test "a lead who is disabled or demoted loses the invitations that they were the last to send"
+    with scenarios, test_tabs {
+  set_time_limit(3m)
+  play(() => {
+    Team { ada, bo, bo_id, .. } = after_bos_purchases().team
+    ada.send(Server.people.set_role(bo_id, :lead))
+    (dis, eds) = (invite_by(bo, "Di", :lead), invite_by(bo, "Ed", :observer))
+    expect link_works(invite_by(bo, "Fay", :founder))
+    _ = invite_by(bo, "Gus", :founder)
+    (guss, earlier) = (invite_by(ada, "Gus", :founder), activity(ada))
+
+    (removing, line, restoring) = each(
+      (
+        Server.people.set_disabled(bo_id, true),
+        "Ada disabled Bo's account",
+        Server.people.set_disabled(bo_id, false),
+      ),
+      (
+        Server.people.set_role(bo_id, :founder),
+        "Ada changed Bo's role from lead founder to founder",
+        Server.people.set_role(bo_id, :lead),
+      ),
+    )
+    ada.send(removing)
+    expect not link_works(dis) and not link_works(eds)
+    expect activity(ada)[..4]
+      == ["Ada withdrew Ed's invitation", "Ada withdrew Di's invitation", line, earlier[0]]
+
+    ada.send(restoring)
+    expect team_names(ada) == ["Ada", "Bo", "Cy", "Olga", "Fay", "Gus"]
+    expect not link_works(dis) and not link_works(eds) and link_works(guss)
+    expect signed_in("Fay").send(Server.workspace.context()).my_role is :founder
+
+    // Fay's mail shows that the others' would have come by then.
+    wait(1h)
+    since = checkpoint()
+    for name in ["di", "ed", "fay"] {
+      anonymous().send(Server.reset.send_link("{name}@example.com"))
+    }
+
+    _ = mailed_code("fay", since)
+    expect consistently(20s, () => since.outgoing_calls("MAIL").size == 1)
+  })
 }
 
 test "someone whom a demoted lead invited can be invited again, and gets only the new role"
@@ -20,6 +67,23 @@ test "someone whom a demoted lead invited can be invited again, and gets only th
     expect not link_works(first) and link_works(second)
     expect signed_in("Di").send(Server.workspace.context()).my_role is :founder
     expect bos_points(ada) == 8_000
+  })
+}
+
+test "an invitation that races its sender's removal doesn't outlast it" with scenarios {
+  play(() => {
+    (ada, (bo, bo_id)) = (signed_in("ada"), invited("Bo", :lead))
+    removing =
+      each(Server.people.set_disabled(bo_id, true), Server.people.set_role(bo_id, :founder))
+    simulate(only: [], () => {
+      _ = tasks.map_index(2, i => if i == 0 {
+        _ = bo.post_call(Server.people.invite("Di", "di@example.com", :lead))
+      } else {
+        ada.send(removing)
+      })
+
+      expect team_names(ada) == ["Lead founder", "Bo"]
+    })
   })
 }
 
@@ -111,22 +175,5 @@ test "whatever the leads do, an invitation lasts just as long as its last sender
     }
 
     for who in Invitee.all { try_step(edit team, edit leads, :accept(who)) }
-  })
-}
-
-test "an invitation that races its sender's removal doesn't outlast it" with scenarios {
-  play(() => {
-    (ada, (bo, bo_id)) = (signed_in("ada"), invited("Bo", :lead))
-    removing =
-      each(Server.people.set_disabled(bo_id, true), Server.people.set_role(bo_id, :founder))
-    simulate(only: [], () => {
-      _ = tasks.map_index(2, i => if i == 0 {
-        _ = bo.post_call(Server.people.invite("Di", "di@example.com", :lead))
-      } else {
-        ada.send(removing)
-      })
-
-      expect team_names(ada) == ["Lead founder", "Bo"]
-    })
   })
 }

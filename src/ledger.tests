@@ -18,7 +18,7 @@ fn download(tab: BrowserTab) -> List<Text> {
   newest.text().replace("\"", "").lines().map(line => Text(line))
 }
 
-// Returns the lead, and Bo's id.
+// Returns the lead, Bo, and Bo's id.
 fn with_three_entries() -> (TestClient, TestClient, Text) {
   (ada, (bo, bo_id)) = (lead_with_rates(), invited("Bo"))
   _ = vouched(bo, ada, put_in(:spending, 250, "2027-01-15", "Laser diodes"))

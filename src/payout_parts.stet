@@ -14,13 +14,13 @@ pub data Move { id: Text, payout: Payout, step: PayoutStep }
 pub fn apply(edit db: State, edit tx: Tx, user: User, move: Move) {
   spec parts = move.payout.parts
   claim if succeeds { has_only_stepped(old db, db, user.id, move) }
-  claim if succeeds { has_only_their_lines(old db, db, tx.user_id, tx.now, move) }
+  claim if succeeds { has_only_part_lines(old db, db, tx.user_id, tx.now, move) }
   claim if succeeds { have_followed(old db, db, move, parts) }
   claim if succeeds { has_totals(old db, db, move.step, parts) }
 
   for done, part in move.payout.parts {
     invariant has_only_stepped(old db, db, user.id, move)
-    invariant has_only_their_lines(old db, db, tx.user_id, tx.now, move)
+    invariant has_only_part_lines(old db, db, tx.user_id, tx.now, move)
     invariant have_followed(old db, db, move, parts[..done])
     invariant has_totals(old db, db, move.step, parts[..done])
 
@@ -122,7 +122,7 @@ spec fn held(step: PayoutStep, was: Entry?, now: Entry?) -> Proposal? {
   if step is :recorded { now?.proposal } else { was?.proposal }
 }
 
-spec fn has_only_their_lines(before: State, after: State, by: Str, at: Moment, move: Move) -> Bool {
+spec fn has_only_part_lines(before: State, after: State, by: Str, at: Moment, move: Move) -> Bool {
   every key: (Text, Text) {
     identical(after.history.row(key), before.history.row(key))
       or is_its_line(before, after, by, at, move, key)

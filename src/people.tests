@@ -1,16 +1,15 @@
 import calls { Edit }
 import tasks
 import test_tabs { css }
-import server/scenarios { anonymous, checkpoint, consistently, kill, start, wait }
+import server/scenarios { anonymous, checkpoint, kill, start }
 import ./entries
 import ./history
 import ./main { play }
 import ./reset
 import ./workspace
-import ./testing/companies { Team, after_bos_purchases, mistyped_startup }
+import ./testing/companies { Team, mistyped_startup }
 import ./testing/helpers {
-  activity, describe_company, id_of, invite_by, invited, link_works, mailed_code, put_in, signed_in,
-  team_names,
+  activity, describe_company, id_of, invited, mailed_code, put_in, signed_in,
 }
 
 test "the lead invites a founder, makes them an observer, and disables them"
@@ -184,52 +183,5 @@ test "leads who change a role at once leave lines that follow on from each other
 
       expect cy.send(Server.workspace.context()).my_role == role and role is not :founder
     })
-  })
-}
-
-// ## The invitations of a lead who is disabled or demoted
-
-test "a lead who is disabled or demoted loses the invitations that they were the last to send"
-    with scenarios, test_tabs {
-  set_time_limit(3m)
-  play(() => {
-    Team { ada, bo, bo_id, .. } = after_bos_purchases().team
-    ada.send(Server.people.set_role(bo_id, :lead))
-    (dis, eds) = (invite_by(bo, "Di", :lead), invite_by(bo, "Ed", :observer))
-    expect link_works(invite_by(bo, "Fay", :founder))
-    _ = invite_by(bo, "Gus", :founder)
-    (guss, earlier) = (invite_by(ada, "Gus", :founder), activity(ada))
-
-    (removing, line, restoring) = each(
-      (
-        Server.people.set_disabled(bo_id, true),
-        "Ada disabled Bo's account",
-        Server.people.set_disabled(bo_id, false),
-      ),
-      (
-        Server.people.set_role(bo_id, :founder),
-        "Ada changed Bo's role from lead founder to founder",
-        Server.people.set_role(bo_id, :lead),
-      ),
-    )
-    ada.send(removing)
-    expect not link_works(dis) and not link_works(eds)
-    expect activity(ada)[..4]
-      == ["Ada withdrew Ed's invitation", "Ada withdrew Di's invitation", line, earlier[0]]
-
-    ada.send(restoring)
-    expect team_names(ada) == ["Ada", "Bo", "Cy", "Olga", "Fay", "Gus"]
-    expect not link_works(dis) and not link_works(eds) and link_works(guss)
-    expect signed_in("Fay").send(Server.workspace.context()).my_role is :founder
-
-    // Fay's mail shows that the others' would have come by then.
-    wait(1h)
-    since = checkpoint()
-    for name in ["di", "ed", "fay"] {
-      anonymous().send(Server.reset.send_link("{name}@example.com"))
-    }
-
-    _ = mailed_code("fay", since)
-    expect consistently(20s, () => since.outgoing_calls("MAIL").size == 1)
   })
 }
