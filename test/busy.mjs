@@ -59,11 +59,11 @@ async function setUpCompany() {
 }
 
 async function logEveryDay(founder, voucher, amount) {
-  for (let offset = 0; offset < days; offset++) {
+  await inBatches(days, async offset => {
     const day = dayAt(offset);
     const id = await founder("entries/log", { logged: { description: "Optics", amount, day } });
     await voucher("vouching/vouch", { seen: { id, revision: 0 } });
-  }
+  });
 }
 
 async function checkScreens(founder) {
@@ -78,13 +78,14 @@ async function checkScreens(founder) {
 // Bo logs each day's work a second time, and then one purchase as many times again.
 async function checkCopies(ada, bo) {
   const ids = [];
-  for (let offset = 0; offset < days; offset++) {
+  await inBatches(days, async offset => {
     const work = { description: "Again", amount: 2.5, day: dayAt(offset) };
     const parts = { kind: "spending", description: "Lens", amount: 9, day: dayAt(0) };
     await bo("entries/log", { logged: work });
     ids.push(await bo("entries/log", { logged: parts }));
-  }
+  });
 
+  ids.sort(); // That puts them in the order that they were logged.
   const inbox = await promptly(ada, "inbox/list", {});
   const twins = inbox.filter(it => it.tray === "to_vouch").map(it => it.entry.twin);
   assert.equal(twins.filter(twin => twin.description === "Optics").length, days);
@@ -104,10 +105,10 @@ async function checkCorrection(ada) {
 // Each text is as long as it may be, since each part saves its entry again.
 async function checkPayout(ada, bo) {
   const [description, notes] = ["🔭".repeat(120), "🔭".repeat(2000)];
-  for (let n = 0; n < loans; n++) {
+  await inBatches(loans, async n => {
     const logged = { kind: "equipment", description, notes, amount: 10, day: dayAt(n % days) };
     await ada("vouching/vouch", { seen: { id: await bo("entries/log", { logged }), revision: 0 } });
-  }
+  });
 
   const [, before] = await ada("ownership/standings", {});
   const total = 10 * loans - 1;
@@ -135,9 +136,10 @@ async function checkPayout(ada, bo) {
 // The texts are as long as they may be here too. The copies from earlier are still waiting.
 async function checkVouchingInOneGo(ada, bo) {
   const [description, notes] = ["🔬".repeat(120), "🔬".repeat(2000)];
-  for (let amount = 1; amount <= purchases; amount++) {
+  await inBatches(purchases, async n => {
+    const amount = n + 1;
     await bo("entries/log", { logged: { kind: "spending", description, notes, amount, day: dayAt(1) } });
-  }
+  });
 
   const [, before] = await ada("ownership/standings", {});
   const points = (4 * purchases * (purchases + 1)) / 2;
@@ -158,9 +160,10 @@ async function checkVouchingInOneGo(ada, bo) {
 async function checkCopiedPayments(ada, bo) {
   const payment = { amount: 1, day: dayAt(days) };
   const items = await ada("inbox/list", {});
-  for (const { entry } of items.filter(it => it.entry.contribution.description.startsWith("🔬"))) {
-    await ada("repayments/record", { seen: entry.version, payment });
-  }
+  const vouched = items.filter(it => it.entry.contribution.description.startsWith("🔬"));
+  await inBatches(vouched.length, async n => {
+    await ada("repayments/record", { seen: vouched[n].entry.version, payment });
+  });
 
   const waiting = (await promptly(bo, "inbox/list", {})).filter(it => it.tray === "to_confirm");
   assert.equal(waiting.filter(it => it.entry.proposal_twin).length, purchases);
@@ -178,6 +181,13 @@ async function checkDemotion(ada, bo) {
 
   await promptly(ada, "people/set_role", { id, role: "founder" });
   assert.equal((await ada("people/list", {})).length, 2);
+}
+
+// Each save waits for the disk, and those that arrive together share that wait.
+async function inBatches(count, step) {
+  for (let first = 0; first < count; first += 8) {
+    await Promise.all(Array.from({ length: Math.min(8, count - first) }, (_, i) => step(first + i)));
+  }
 }
 
 function dayAt(offset) {
