@@ -35,7 +35,7 @@ pub type State {
   pub schedule: Schedule = [],
   pub names: store.Table<Text, UserName> = store.Table(),  // by account id
 
-  // By id. Each row's owner is its founder, and only access.stet can look inside.
+  // By id. Each row's owner is its founder, and main.stet lists what may look inside.
   pub entries: store.Table<Text, Private<Entry>> = store.Table(),
   pub receipts: store.Table<Text, Private<SavedFile>> = store.Table(),  // by the entry's id
 
